@@ -1,0 +1,124 @@
+// A number that remembers which measurements it came from, and how strongly it depends on each.
+//
+// Its uncertainty is never stored, but is worked out from those measurements when it's asked for.
+// That's what makes a reading that's used twice count once: its two effects are added, with their
+// signs, before anything is squared.
+
+// One independent cause of error. A `reading` belongs to one row, and a `constant` was measured
+// once and is shared by every row. `line` is a point's scatter about the line, beyond what its
+// instruments explain.
+pub type Source = reading(column: Int, row: Int) | constant(column: Int) | line(row: Int)
+
+// How uncertain one measurement is, from its instrument's scale and from its repeats.
+pub data Doubt { scale: F64 = 0.0, scatter: F64 = 0.0 }
+
+pub fn Doubt.size(self) -> F64 { @scale.hypot(@scatter) }
+
+// `rate` is the partial derivative of a quantity with respect to one source.
+pub data Term { rate: F64, doubt: Doubt }
+
+// How far this source alone could move the quantity.
+pub fn Term.effect(self) -> F64 { @rate.abs() * @doubt.size() }
+
+pub data Quantity { value: F64, terms: Map<Source, Term> }
+
+pub fn exact(value: F64) -> Quantity { Quantity { value, terms: Map() } }
+
+pub fn measured(value: F64, source: Source, doubt: Doubt) -> Quantity {
+  var quantity = exact(value)
+  quantity.terms[source] = Term { rate: 1.0, doubt }
+  quantity
+}
+
+pub fn Quantity.rate(self, source: Source) -> F64 { @terms.get(source)?.rate else 0.0 }
+
+// The sources are independent, so their effects add in quadrature.
+pub fn Quantity.uncertainty(self) -> F64 {
+  var total = 0.0
+  for _, term in @terms { total = total.hypot(term.effect()) }
+  total
+}
+
+// The square of the uncertainty that one row doesn't share with the others.
+pub fn Quantity.own_variance(self) -> F64 {
+  var total = 0.0
+  for source, term in @terms {
+    if source is not :constant(_) { total += term.effect().powi(2) }
+  }
+
+  total
+}
+
+pub fn Quantity.is_finite(self) -> Bool { @value.is_finite() and @uncertainty().is_finite() }
+
+// Records that this quantity changes by `rate` for each unit that `input` does. It's the chain
+// rule, and every calculation's uncertainty goes through it.
+pub fn Quantity.depend_on(edit self, input: Quantity, rate: F64) {
+  // A source that's reached a second time is added to the term that it already has.
+  claim every source, term in input.terms {
+    identical(@rate(source), net((old self).rate(source), rate * term.rate))
+  }
+
+  claim every source: Source {
+    input.terms.has(source) or identical(@terms.get(source), (old @terms).get(source))
+  }
+
+  claim identical(@value, old @value)
+
+  for source, term in input.terms {
+    @terms[source] = Term { rate: net(@rate(source), rate * term.rate), doubt: term.doubt }
+  }
+}
+
+// Adds two rates. Those that should cancel, as in x / x, can miss by a float's last digit, which
+// would then be shown as an absurdly small uncertainty.
+fn net(a: F64, b: F64) -> F64 {
+  if (a + b).abs() < 1e-13 * a.abs() { 0.0 } else { a + b }
+}
+
+// Returns f(self), given f's value and its derivative there.
+pub fn Quantity.through(self, value: F64, rate: F64) -> Quantity {
+  var output = exact(value)
+  output.depend_on(self, rate)
+  output
+}
+
+// Returns f(a, b), given f's value and its two partial derivatives there.
+fn joined(value: F64, a: Quantity, a_rate: F64, b: Quantity, b_rate: F64) -> Quantity {
+  var output = a.through(value, a_rate)
+  output.depend_on(b, b_rate)
+  output
+}
+
+pub fn Quantity.plus(self, other: Quantity) -> Quantity {
+  joined(@value + other.value, self, 1.0, other, 1.0)
+}
+
+pub fn Quantity.minus(self, other: Quantity) -> Quantity {
+  joined(@value - other.value, self, 1.0, other, -1.0)
+}
+
+pub fn Quantity.times(self, other: Quantity) -> Quantity {
+  joined(@value * other.value, self, other.value, other, @value)
+}
+
+pub fn Quantity.over(self, other: Quantity) -> Quantity {
+  quotient = @value / other.value
+  joined(quotient, self, 1.0 / other.value, other, -quotient / other.value)
+}
+
+pub fn Quantity.to_the(self, power: Quantity) -> Quantity {
+  value = @value.pow(power.value)
+  base_rate = if power.value == 0.0 { 0.0 } else { power.value * @value.pow(power.value - 1.0) }
+  power_rate = if value == 0.0 { 0.0 } else { value * @value.ln() }
+  joined(value, self, base_rate, power, power_rate)
+}
+
+// A measurement taken from itself leaves no uncertainty, however it was arrived at.
+pub proof fn cancels_itself(x: Quantity, source: Source) {
+  require x.rate(source).abs() <= 1e50
+  claim x.minus(x).rate(source) == 0.0
+
+  rate = x.rate(source)
+  prove net(net(0.0, 1.0 * rate), -1.0 * rate) == 0.0
+}
