@@ -1,0 +1,95 @@
+// What's typed in one cell, and the measurement that it makes.
+//
+// A cell holds one reading, or several repeats with spaces between them. One that the student has
+// excluded stays in the cell, in brackets, as it would stay in a notebook with a line through it.
+import json { Json }
+import ./quantity { Doubt }
+
+// `zero_error` is what the instrument shows when it should show 0. A count has a `division` of 0.
+pub data Instrument { division: F64, zero_error: F64 = 0.0 }
+pub Instrument is Json
+
+// Courses disagree on how much of a division one reading is uncertain by.
+pub table ScaleRule | label: Str        | divisor: F64 {
+  half              | "Half a division" | 2.0
+  whole             | "One division"    | 1.0
+  uniform           | "Division ÷ √12"  | 3.4641016151377544
+}
+
+pub ScaleRule is Json
+
+pub data Reading { text: Text, value: F64, is_excluded: Bool }
+
+// Something that the student has to mend, said in a whole sentence.
+pub data Mistake { message: Text }
+
+pub fn parse_number(text: Str) -> F64? { text.trim().replace("−", "-").to_float() }
+
+pub fn parse(cell: Str) -> List<Reading> {
+  var found = List<Reading>()
+  for word in cell.replace(", ", " ").replace(";", " ").replace("\u{a0}", " ").words() {
+    bracketed = word.strip_prefix("[")?.strip_suffix("]")
+    text = bracketed else word
+    value = parse_number(text) else fail Mistake { message: why_unreadable(text) }
+    found.push(Reading { text, value, is_excluded: bracketed is not none })
+  }
+
+  found
+}
+
+// "20,21" could be one reading or two, and "1,250" could be 1.25 or 1250, so a comma isn't guessed
+// at.
+fn why_unreadable(word: Str) -> Text {
+  if word.has(',') {
+    return "Use a point for decimals, and a space between repeats."
+  }
+
+  "“{word}” isn't a number."
+}
+
+// Returns the cell's text with one repeat excluded or put back, and the rest as they were typed.
+pub fn with_exclusion(readings: [Reading], position: Int, is_excluded: Bool) -> Text {
+  var words = List<Text>()
+  for at, reading in readings {
+    is_out = if at == position { is_excluded } else { reading.is_excluded }
+    words.push(if is_out { "[{reading.text}]" } else { reading.text })
+  }
+
+  words.join(" ")
+}
+
+// `deviation` is the standard deviation of the values, or 0 if there's just one.
+pub data Spread { mean: F64, deviation: F64 }
+
+pub fn spread_of(values: [F64]) -> Spread {
+  require values.size > 0
+
+  // Working from the first value gives equal repeats a deviation of exactly 0.
+  count = F64(values.size)
+  mean = values[0] + values.sum(value => value - values[0]) / count
+  squares = values.sum(value => (value - mean).powi(2))
+  Spread { mean, deviation: if values.size == 1 { 0.0 } else { (squares / (count - 1.0)).sqrt() } }
+}
+
+// `used` has the repeats that went into it, and `value` is their mean less the zero error.
+pub data Measurement { used: List<F64>, spread: Spread, value: F64, doubt: Doubt }
+
+pub fn measure(readings: [Reading], instrument: Instrument, rule: ScaleRule) -> Measurement? {
+  // Every repeat counts, however odd it is, until it's excluded.
+  claim (result is none) == readings.all(reading => reading.is_excluded)
+  claim if result is some(made) {
+    identical(made.used, readings.filter(it => not it.is_excluded).map(it => it.value))
+  }
+
+  used = readings.filter(reading => not reading.is_excluded).map(reading => reading.value)
+  if used.is_empty() { return none }
+
+  // Repeats average away their scatter, but can't make the scale any finer.
+  spread = spread_of(used)
+  doubt = Doubt {
+    scale: instrument.division / rule.divisor,
+    scatter: spread.deviation / F64(used.size).sqrt(),
+  }
+
+  Measurement { used, spread, value: spread.mean - instrument.zero_error, doubt }
+}

@@ -1,0 +1,46 @@
+fn measurement(cell: Str, instrument: Instrument, rule: ScaleRule = :half) -> Measurement {
+  measure(parse(cell), instrument, rule) else panic("the cell has a reading")
+}
+
+test "repeats are read with spaces, semicolons, or a comma and a space" {
+  expect parse(" 1.5  2, 3; −4e-1 ").map(reading => reading.value) == [1.5, 2.0, 3.0, -0.4]
+  expect parse("").is_empty()
+}
+
+test "anything else is refused, and never guessed at" {
+  expect parse("20,21") fails Mistake {
+    message: "Use a point for decimals, and a space between repeats.",
+  }
+
+  expect parse("1 2O") fails Mistake { message: "“2O” isn't a number." }
+  expect parse("inf") fails Mistake { .. }
+  expect parse("[1") fails Mistake { .. }
+}
+
+test "the zero error is taken off, whichever its sign" {
+  expect measurement("5.25", Instrument { division: 0.01, zero_error: 0.25 }).value == 5.0
+  expect measurement("5.25", Instrument { division: 0.01, zero_error: -0.25 }).value == 5.5
+}
+
+test "one reading is as uncertain as the rule says" {
+  ruler = Instrument { division: 0.1 }
+  expect measurement("5", ruler).doubt == Doubt { scale: 0.05 }
+  expect measurement("5", ruler, rule: :whole).doubt.scale == 0.1
+  expect measurement("5", ruler, rule: :uniform).doubt.scale.is_near(0.0288675, 1e-7)
+}
+
+test "repeats add the standard error of their mean" {
+  // Their standard deviation is 2, so the standard error is 2 / √3.
+  made = measurement("8 10 12", Instrument { division: 1.0 })
+  expect made.value == 10.0 and made.doubt.scale == 0.5
+  expect made.doubt.scatter.is_near(1.1547005, 1e-7)
+  expect measurement("0.1 0.1 0.1", Instrument { division: 0.0 }).doubt.size() == 0.0
+}
+
+test "an excluded repeat stays in the cell, and out of the mean" {
+  cell = with_exclusion(parse("8.0 99 12.00"), 1, true)
+  expect cell == "8.0 [99] 12.00"
+  expect measurement(cell, Instrument { division: 1.0 }).value == 10.0
+  expect with_exclusion(parse(cell), 1, false) == "8.0 99 12.00"
+  expect measure(parse("[99]"), Instrument { division: 1.0 }, :half) is none
+}
