@@ -1,0 +1,80 @@
+// Works out a formula's value, and how it depends on each measurement.
+import math
+import ./formula { Formula, Function, Operator }
+import ./quantity { Quantity, exact }
+import ./readings { Mistake }
+
+// `known` has to have each of the formula's names.
+pub fn evaluate(formula: Formula, known: Map<Text, Quantity>) -> Quantity fails Mistake {
+  output = match formula {
+    :number(value, _) => exact(value)
+    :pi => exact(math.pi)
+    :name(name) => copy (known.get(name) else panic("every name is looked up first"))
+    :negated(inner) => exact(0.0).minus(evaluate(inner, known))
+    :call(function, inner) => apply(function, evaluate(inner, known))
+    :joined(left, operator, right) => join(evaluate(left, known), operator, evaluate(right, known))
+  }
+
+  if not output.value.is_finite() {
+    fail Mistake { message: "The value is too large to work out." }
+  }
+
+  if not output.is_finite() {
+    fail Mistake { message: "The formula has no slope here, so its uncertainty can't be found." }
+  }
+
+  output
+}
+
+fn join(left: Quantity, operator: Operator, right: Quantity) -> Quantity fails Mistake {
+  if operator == :divide and right.value == 0.0
+      or operator == :power and left.value == 0.0 and right.value < 0.0 {
+    fail Mistake { message: "This divides by zero." }
+  }
+
+  if operator == :power and left.value < 0.0 and right.value != right.value.round() {
+    fail Mistake { message: "A negative number has no fractional power." }
+  }
+
+  match operator {
+    :add => left.plus(right)
+    :subtract => left.minus(right)
+    :multiply => left.times(right)
+    :divide => left.over(right)
+    :power => left.to_the(right)
+  }
+}
+
+fn apply(function: Function, input: Quantity) -> Quantity fails Mistake {
+  x = input.value
+  if unmet_need(function, x) is some(need) {
+    fail Mistake { message: "{function.name} needs a number {need}." }
+  }
+
+  (value, rate) = match function {
+    :sqrt => (x.sqrt(), 0.5 / x.sqrt())
+    :ln => (x.ln(), 1.0 / x)
+    :log => (x.log10(), 1.0 / (x * F64(10.0).ln()))
+    :exp => (x.exp(), x.exp())
+    :sin => (x.sin(), x.cos())
+    :cos => (x.cos(), -x.sin())
+    :tan => (x.tan(), 1.0 / x.cos().powi(2))
+    :asin => (x.asin(), 1.0 / (1.0 - x * x).sqrt())
+    :acos => (x.acos(), -1.0 / (1.0 - x * x).sqrt())
+    :atan => (x.atan(), 1.0 / (1.0 + x * x))
+    :abs => (x.abs(), if x < 0.0 { -1.0 } else { 1.0 })
+    :rad => (x.to_radians(), math.pi / 180.0)
+    :deg => (x.to_degrees(), 180.0 / math.pi)
+  }
+
+  input.through(value, rate)
+}
+
+fn unmet_need(function: Function, x: F64) -> Str? {
+  match function {
+    :sqrt if x < 0.0 => "that isn't negative"
+    :ln | :log if x <= 0.0 => "above zero"
+    :asin | :acos if x.abs() > 1.0 => "from −1 to 1"
+    else => none
+  }
+}
