@@ -1,0 +1,127 @@
+// All that the student has entered for one experiment. Nothing here is calculated.
+import json { Json }
+import ./formula
+import ./readings { Instrument, Mistake, ScaleRule }
+
+// A `reading` is taken in every row, and a `constant` is measured once for the whole experiment.
+pub type Kind = reading(Instrument) | constant(Instrument, cell: Text) | formula(Text)
+
+pub data Column { key id: Int, symbol: Text, label: Text = "", unit: Text = "", kind: Kind }
+
+// `cells` has the text that was typed, by its column's id.
+pub data Row { cells: Map<Int, Text> = Map(), is_excluded: Bool = false }
+
+// `x` and `y` are columns' ids.
+pub data Graph {
+  x: Int? = none,
+  y: Int? = none,
+  is_weighted: Bool = true,
+  is_through_origin: Bool = false,
+}
+
+// What the experiment sets out to find. Its formula may use the line's slope and intercept.
+pub data Goal { symbol: Text = "", unit: Text = "", formula: Text = "slope", accepted: F64? = none }
+
+pub type Experiment {
+  pub title: Text,
+  pub graph: Graph = Graph {},
+  pub goal: Goal = Goal {},
+  pub scale_rule: ScaleRule = :half,
+  pub readonly columns: List<Column> = [],
+  pub readonly rows: List<Row> = [],
+}
+  // Two columns that shared an id would be taken for one measurement, and two that shared a symbol
+  // would leave a formula to guess.
+  // allow(slow-guard): Columns are added by hand, so there are few.
+  claim every i, a in @columns {
+    every j, b in @columns { i == j or (a.id != b.id and a.symbol != b.symbol) }
+  }
+  // No edit excludes a row or puts one back, other than the student's choice to do so.
+  claim every method except [set_excluded, remove_row] { keeps_exclusions(old @rows, @rows) }
+
+pub Experiment is Json
+
+spec fn keeps_exclusions(before: [Row], after: [Row]) -> Bool {
+  after.size >= before.size and every at, row in after {
+    row.is_excluded == (at < before.size and before[at].is_excluded)
+  }
+}
+
+pub fn Experiment.new(title: Str) -> Experiment { Experiment { title } }
+
+pub fn Experiment.column(self, id: Int?) -> read Column? {
+  @columns.first_where(column => column.id == id)
+}
+
+pub fn Experiment.unused_id(self) -> Int { (@columns.map(column => column.id).max() else 0) + 1 }
+
+pub fn Experiment.check_symbol(self, symbol: Str, id: Int) fails Mistake {
+  if symbol.is_empty() {
+    fail Mistake { message: "Give it a symbol, such as L or T2." }
+  }
+
+  if symbol is "slope" | "intercept" or not formula.is_name(symbol) {
+    fail Mistake {
+      message: "“{symbol}” can't be a symbol. Use a word of your own that starts with a letter.",
+    }
+  }
+
+  if @columns.any(other => other.symbol == symbol and other.id != id) {
+    fail Mistake { message: "{symbol} is already in use." }
+  }
+}
+
+// Adds the column, or replaces the one that has its id. Formulas follow a change of symbol.
+pub fn Experiment.put_column(edit self, column: Column) fails Mistake {
+  @check_symbol(column.symbol, column.id)
+  at = @columns.find_where(other => other.id == column.id) else return @columns.push(column)
+  former = replace(edit @columns[at], column)
+  @goal.formula = formula.renamed(@goal.formula, former.symbol, column.symbol)
+  for edit other in @columns {
+    if edit other.kind is :formula(text) {
+      text = formula.renamed(text, former.symbol, column.symbol)
+    }
+  }
+}
+
+// Its readings go too, so that a later column with the same id starts out empty.
+pub fn Experiment.remove_column(edit self, id: Int) {
+  at = @columns.find_where(column => column.id == id) else return
+  _ = @columns.remove(at)
+  for edit row in @rows { _ = row.cells.swap_remove(id) }
+  if @graph.x == id { @graph.x = none }
+  if @graph.y == id { @graph.y = none }
+}
+
+// What's typed for a column in a row. A constant has the same in every row, or in none.
+pub fn Experiment.cell(self, column: Column, row: Int?) -> Text {
+  if column.kind is :constant(_, cell) { return cell }
+  @rows.get(row else return "")?.cells.get(column.id) else ""
+}
+
+// Typing past the last row adds rows.
+pub fn Experiment.set_cell(edit self, id: Int, row: Int?, text: Str) {
+  at = @columns.find_where(column => column.id == id) else return
+  if @cell(@columns[at], row) == text { return }
+  if edit @columns[at].kind is :constant(_, cell) {
+    cell = text
+  } else if row is some(position) {
+    while @rows.size <= position { @rows.push(Row {}) }
+    @rows[position].cells[id] = text
+  }
+}
+
+pub fn Experiment.set_excluded(edit self, row: Int, is_excluded: Bool) {
+  if edit @rows.get(row) is some(found) { found.is_excluded = is_excluded }
+}
+
+pub fn Experiment.remove_row(edit self, row: Int) {
+  if 0 <= row < @rows.size { _ = @rows.remove(row) }
+}
+
+pub fn Column.instrument(self) -> Instrument? {
+  match @kind {
+    :reading(instrument) | :constant(instrument, _) => instrument
+    :formula(_) => none
+  }
+}
