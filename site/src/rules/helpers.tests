@@ -1,0 +1,24 @@
+// Builds experiments for the tests.
+import ./experiment { Column, Experiment, Kind }
+import ./readings { Instrument }
+
+pub fn reading(division: F64, zero_error: F64 = 0.0) -> Kind {
+  :reading(Instrument { division, zero_error })
+}
+
+pub fn constant(division: F64, cell: Str) -> Kind { :constant(Instrument { division }, cell) }
+
+// The columns' ids count from 1. Each row has its cells with "|" between them, for the first
+// columns.
+pub fn lab_with(columns: List<(Text, Kind)>, rows: [Str]) -> Experiment {
+  var lab = Experiment("Test")
+  for (symbol, kind) in columns {
+    lab.put_column(Column { id: lab.unused_id(), symbol, kind }) catch _ { panic("bad symbol") }
+  }
+
+  for row, line in rows {
+    for at, cell in line.split('|').list() { lab.set_cell(at + 1, row, cell.trim()) }
+  }
+
+  lab
+}

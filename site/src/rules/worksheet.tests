@@ -1,0 +1,71 @@
+import ./helpers { constant, lab_with, reading }
+
+fn is_about(cell: Cell, value: F64, uncertainty: F64) -> Bool {
+  :known(found) = cell else return false
+  found.value.is_near(value, 1e-9) and found.uncertainty().is_near(uncertainty, 1e-9)
+}
+
+test "a formula may use a column that comes after it" {
+  lab = lab_with(
+    [("t", reading(0.2, zero_error: 0.5)), ("Q", :formula("T^2")), ("T", :formula("t / 10"))],
+    ["20.5"],
+  )
+  expect is_about(work_out(lab).cell("Q", 0), 4.0, 0.04)
+}
+
+test "a reading that arrives by two columns is still one measurement" {
+  lab = lab_with(
+    [
+      ("x", reading(0.2)), ("a", :formula("3 * x")), ("b", :formula("2 * x")),
+      ("c", :formula("a - b")),
+    ],
+    ["7"],
+  )
+  expect is_about(work_out(lab).cell("c", 0), 7.0, 0.1)
+}
+
+test "a formula of constants is a constant" {
+  lab = lab_with(
+    [
+      ("F", reading(1.0)),
+      ("d", constant(0.2, "3")),
+      ("A", :formula("d^2")),
+      ("p", :formula("F / A")),
+    ],
+    [],
+  )
+  sheet = work_out(lab)
+  expect sheet.plan.shared == Set.of(["d", "A"])
+  expect is_about(sheet.cell("A", none), 9.0, 0.6)
+  expect sheet.cell("p", none) == :missing
+}
+
+test "a blank or a mistake affects only the cells that need it" {
+  lab = lab_with(
+    [("x", reading(1.0)), ("y", reading(1.0)), ("r", :formula("1 / x"))],
+    ["2 | oops", " | 1", "0 | 1", "1e308 -1e308 | 1"],
+  )
+  sheet = work_out(lab)
+  expect is_about(sheet.cell("r", 0), 0.5, 0.125)
+  expect sheet.cell("y", 0) == :wrong("“oops” isn't a number.")
+  expect sheet.cell("r", 1) == :missing
+  expect sheet.cell("r", 2) == :wrong("This divides by zero.")
+  expect sheet.cell("x", 3) == :wrong("That's too large to work with.")
+}
+
+test "a circle of formulas, or an unknown name, is a fault of its column" {
+  lab = lab_with(
+    [
+      ("x", reading(1.0)),
+      ("a", :formula("b + x")),
+      ("b", :formula("a")),
+      ("c", :formula("z")),
+      ("d", :formula("c + 1")),
+    ],
+    ["1"],
+  )
+  sheet = work_out(lab)
+  expect sheet.plan.faults.keys().sorted() == ["a", "b", "c"]
+  expect sheet.plan.faults.get("c") == "Nothing is called z."
+  expect ["a", "b", "c", "d"].all(symbol => sheet.cell(symbol, 0) == :missing)
+}
