@@ -1,5 +1,7 @@
 // Builds experiments for the tests.
 import ./experiment { Column, Experiment, Kind }
+import ./fit { Point }
+import ./quantity
 import ./readings { Instrument }
 
 pub fn reading(division: F64, zero_error: F64 = 0.0) -> Kind {
@@ -21,4 +23,13 @@ pub fn lab_with(columns: List<(Text, Kind)>, rows: [Str]) -> Experiment {
   }
 
   lab
+}
+
+// Each y has this uncertainty, and each x has none.
+pub fn points_at(pairs: [(F64, F64)], scale: F64) -> List<Point> {
+  List.filled_by(pairs.size, row => Point {
+    row,
+    x: quantity.exact(pairs[row].0),
+    y: quantity.measured(pairs[row].1, :reading(2, row), quantity.Doubt { scale }),
+  })
 }

@@ -1,0 +1,53 @@
+// Least squares on plain numbers.
+
+pub data Dot { x: F64, y: F64, weight: F64 }
+
+// The line passes through (`centre_x`, `centre_y`), which is the dots' weighted mean, or else the
+// origin. `spread` is Σ weight × (x − centre_x)², and `centre_share` is 1 / Σ weight, or 0 if the
+// line is pinned to the origin.
+pub data Line { slope: F64, centre_x: F64, centre_y: F64, spread: F64, centre_share: F64 }
+
+// Differences smaller than this share of a number are a float's noise.
+const noise = 1e-13
+
+// Returns none if the dots' x values don't settle a slope.
+pub fn through(dots: [Dot], is_through_origin: Bool) -> Line? {
+  centre_share = if is_through_origin { 0.0 } else { 1.0 / dots.sum(dot => dot.weight) }
+  centre_x = centre_share * dots.sum(dot => dot.weight * dot.x)
+  centre_y = centre_share * dots.sum(dot => dot.weight * dot.y)
+  if dots.all(dot => (dot.x - centre_x).abs() <= noise * dot.x.abs()) { return none }
+
+  spread = dots.sum(dot => dot.weight * (dot.x - centre_x).powi(2))
+  slope = dots.sum(dot => dot.weight * (dot.x - centre_x) * (dot.y - centre_y)) / spread
+  if not (slope.is_finite() and spread.is_finite()) { return none }
+  Line { slope, centre_x, centre_y, spread, centre_share }
+}
+
+pub fn Line.at(self, x: F64) -> F64 { @centre_y + @slope * (x - @centre_x) }
+
+// How far a point is above the line.
+pub fn Line.residual(self, x: F64, y: F64) -> F64 {
+  gap = y - @at(x)
+  size = y.abs() + @centre_y.abs() + (@slope * x).abs()
+  if gap.abs() <= noise * size { 0.0 } else { gap }
+}
+
+// The variance of the line's height at x, if each dot's variance is 1 / weight.
+pub fn Line.looseness(self, x: F64) -> F64 { @centre_share + (x - @centre_x).powi(2) / @spread }
+
+// The share of a dot's own error that's left in its residual, once the line has bent toward it.
+pub fn Line.slack(self, dot: Dot) -> F64 { 1.0 - dot.weight * @looseness(dot.x) }
+
+// Returns the partial derivatives of the slope with respect to a dot's x and its y.
+pub fn Line.slope_rates(self, dot: Dot) -> (F64, F64) {
+  lever = dot.x - @centre_x
+  by_x = dot.weight * (@residual(dot.x, dot.y) - @slope * lever) / @spread
+  (by_x, dot.weight * lever / @spread)
+}
+
+// Returns the partial derivatives of the intercept with respect to a dot's x and its y.
+pub fn Line.intercept_rates(self, dot: Dot) -> (F64, F64) {
+  (slope_by_x, slope_by_y) = @slope_rates(dot)
+  share = dot.weight * @centre_share
+  (-@slope * share - @centre_x * slope_by_x, share - @centre_x * slope_by_y)
+}
