@@ -58,6 +58,10 @@ pub fn with_exclusion(readings: [Reading], position: Int, is_excluded: Bool) -> 
   words.join(" ")
 }
 
+pub fn in_use(readings: [Reading]) -> List<F64> {
+  readings.filter(reading => not reading.is_excluded).map(reading => reading.value)
+}
+
 // `deviation` is the standard deviation of the values, or 0 if there's just one.
 pub data Spread { mean: F64, deviation: F64 }
 
@@ -81,7 +85,7 @@ pub fn measure(readings: [Reading], instrument: Instrument, rule: ScaleRule) -> 
     identical(made.used, readings.filter(it => not it.is_excluded).map(it => it.value))
   }
 
-  used = readings.filter(reading => not reading.is_excluded).map(reading => reading.value)
+  used = in_use(readings)
   if used.is_empty() { return none }
 
   // Repeats average away their scatter, but can't make the scale any finer.

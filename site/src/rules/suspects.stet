@@ -1,0 +1,109 @@
+// Finds the readings that are worth taking again. It only points at them, and changes nothing.
+//
+// A reading is judged against the others, without itself, since a bad one drags a line or a mean
+// toward it and so hides its own error.
+import ./experiment { Graph }
+import ./fit { Fit, Point }
+import ./readings { Reading }
+
+// `gap` is how far the point is above the line through the others, and `expected` is how far its
+// instruments and the others' scatter would usually put it.
+pub data Stray { row: Int, gap: F64, expected: F64 }
+
+// One of a cell's repeats, by its position there, and the mean of the rest.
+pub data OddRepeat { position: Int, reading: Reading, others_mean: F64 }
+
+// A reading has to be off by more than this many of its standard uncertainties.
+const least_margin = 3.0
+
+// Scatter that's estimated from a few readings is itself uncertain, so it needs a wider margin.
+// These are Student's t at 99%, by degrees of freedom.
+table margin(freedom: Int) -> F64 {
+  1    => 63.66
+  2    => 9.92
+  3    => 5.84
+  4    => 4.60
+  5    => 4.03
+  6    => 3.71
+  7    => 3.50
+  8    => 3.36
+  9    => 3.25
+  10   => 3.17
+  else => least_margin
+}
+
+// Two bad points can hide each other, so the worst few are set aside one after another. Whenever
+// the latest of them is a stray, all so far are judged against the points that are left.
+pub fn strays(points: [Point], graph: Graph, whole: Fit) -> List<Stray> {
+  same_weighting = Graph { ..graph, is_weighted: whole.is_weighted }
+  var rest: List<Point> = points, current = copy whole
+  var aside = List<Point>(), found = List<Stray>()
+  for _ in 0..((points.size - 2) / 3).clamp(1, 3) {
+    worst = rest.remove(worst_position(current))
+    current = fit.fit(rest, same_weighting) else break
+    if current.freedom == 0 { break }
+    aside.push(worst)
+    if judge(worst, current) is not none { found = aside.filter_map(it => judge(it, current)) }
+  }
+
+  found.sorted_by(stray => stray.row)
+}
+
+fn worst_position(fitted: Fit) -> Int {
+  var worst = 0, most = 0.0
+  for at, dot in fitted.dots {
+    // A dot with no slack holds up the line by itself, so there's nothing to compare it with.
+    slack = fitted.line.slack(dot)
+    if slack < 1e-9 { continue }
+    misfit = dot.weight * fitted.line.residual(dot.x, dot.y).powi(2) / slack
+    if misfit > most { (worst, most) = (at, misfit) }
+  }
+
+  worst
+}
+
+// A point is a stray if neither its instruments nor the others' scatter can explain its distance
+// from their line.
+fn judge(point: Point, others: Fit) -> Stray? {
+  gap = others.line.residual(point.x.value, point.y.value)
+  predicted = others.slope.times(point.x).plus(others.intercept)
+  by_instruments = point.y.minus(predicted).own_variance().sqrt()
+  own_share = if others.is_weighted { point.variance(others.slope.value) } else { 1.0 }
+  by_scatter = (others.scatter * (own_share + others.line.looseness(point.x.value))).sqrt()
+  if gap.abs() <= max(least_margin * by_instruments, margin(others.freedom) * by_scatter) {
+    return none
+  }
+
+  Stray { row: point.row, gap, expected: max(by_instruments, by_scatter) }
+}
+
+// The scatter within cells, added up so that several cells' can be pooled.
+pub data Pool { squares: F64 = 0.0, freedom: Int = 0 }
+
+pub fn Pool.of(repeats: [Reading]) -> Pool {
+  values = readings.in_use(repeats)
+  if values.size < 2 { return Pool {} }
+  freedom = values.size - 1
+  Pool { squares: readings.spread_of(values).deviation.powi(2) * F64(freedom), freedom }
+}
+
+// Looks for one repeat that disagrees with the rest of its cell. Two or three repeats say little
+// about their own scatter, so that of the column's other cells, `elsewhere`, is taken in too.
+pub fn odd_repeat(repeats: [Reading], elsewhere: [Pool], scale_doubt: F64) -> OddRepeat? {
+  values = readings.in_use(repeats)
+  if values.size < 3 { return none }
+
+  mean = readings.spread_of(values).mean
+  candidates = List.filled_by(repeats.size, at => at).filter(at => not repeats[at].is_excluded)
+  position = try candidates.max_by(at => (repeats[at].value - mean).abs().ordered_bits())
+  rest = repeats[..position] + repeats[position + 1..]
+  others = readings.spread_of(readings.in_use(rest))
+  pools = elsewhere + [Pool.of(rest)]
+  freedom = pools.sum(pool => pool.freedom)
+  pooled = (pools.sum(pool => pool.squares) / F64(freedom)).sqrt()
+  deviation = max(max(pooled, others.deviation), scale_doubt)
+  expected = deviation * (1.0 + 1.0 / F64(values.size - 1)).sqrt()
+  if (repeats[position].value - others.mean).abs() <= margin(freedom) * expected { return none }
+
+  OddRepeat { position, reading: repeats[position], others_mean: others.mean }
+}
