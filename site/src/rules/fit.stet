@@ -32,7 +32,10 @@ pub fn points_needed(graph: Graph) -> Int {
 
 // Returns none if the points don't settle a line.
 pub fn fit(points: [Point], graph: Graph) -> Fit? {
-  claim if result is some(found) { found.rows == points.map(point => point.row) }
+  // The line is fitted to every point that it's given, just as it was measured.
+  claim if result is some(found) {
+    found.rows == points.map(point => point.row) and are_at(found.dots, points)
+  }
 
   freedom = points.size - points_needed(graph)
   if freedom < 0 { return none }
@@ -52,6 +55,12 @@ pub fn fit(points: [Point], graph: Graph) -> Fit? {
     freedom,
     scatter: if freedom == 0 { 0.0 } else { misfit / F64(freedom) },
     is_weighted,
+  }
+}
+
+spec fn are_at(dots: [Dot], points: [Point]) -> Bool {
+  dots.size == points.size and every at, dot in dots {
+    identical(dot.x, points[at].x.value) and identical(dot.y, points[at].y.value)
   }
 }
 

@@ -9,6 +9,13 @@
 // instruments explain.
 pub type Source = reading(column: Int, row: Int) | constant(column: Int) | line(row: Int)
 
+pub fn Source.column(self) -> Int? {
+  match self {
+    :reading(column, _) | :constant(column) => column
+    :line(_) => none
+  }
+}
+
 // How uncertain one measurement is, from its instrument's scale and from its repeats.
 pub data Doubt { scale: F64 = 0.0, scatter: F64 = 0.0 }
 

@@ -1,0 +1,157 @@
+// Everything that follows from an experiment: its cells, its line, its suspects and its answer.
+import ./budget { Share }
+import ./experiment { Column, Experiment }
+import ./fit { Fit, Point }
+import ./formula { Formula }
+import ./quantity { Quantity }
+import ./readings { Mistake }
+import ./rounding
+import ./suspects { OddRepeat, Pool, Stray }
+import ./worksheet { Cells, Worksheet }
+
+// `row` is none in a constant.
+pub data OddCell { column: Column, row: Int?, repeat: OddRepeat }
+
+// `inputs` has what the formula's names stand for.
+pub data Answer { quantity: Quantity, formula: Formula, inputs: Cells, ranking: List<Share> }
+
+// While there's no answer, this says what it's waiting for.
+pub type Outcome = found(Answer) | waiting(Text)
+
+// `points` has every row that can be plotted, even one that's excluded.
+pub data Analysis {
+  sheet: Worksheet,
+  points: List<Point>,
+  fit: Fit?,
+  strays: List<Stray>,
+  odd_cells: List<OddCell>,
+  outcome: Outcome,
+}
+
+pub fn analyze(lab: Experiment) -> Analysis {
+  // Rounding affects only what's displayed.
+  claim rounding.round never called and rounding.plain never called
+
+  // A row that can be plotted is in the fit unless the student has excluded it, suspect or not.
+  claim if result.fit is some(fitted) {
+    every row, entry in lab.rows {
+      fitted.rows.has(row)
+        == (point_at(lab, result.sheet, row) is not none and not entry.is_excluded)
+    }
+  }
+
+  sheet = worksheet.work_out(lab)
+  included = points_of(lab, sheet, with_excluded: false)
+  fitted = fit.fit(included, lab.graph)
+  Analysis {
+    points: points_of(lab, sheet, with_excluded: true),
+    strays: if fitted is some(whole) { suspects.strays(included, lab.graph, whole) } else { [] },
+    odd_cells: lab.columns.flat_map(column => odd_cells(lab, column)),
+    outcome: outcome(lab, sheet, fitted),
+    fit: fitted,
+    sheet,
+  }
+}
+
+fn points_of(lab: Experiment, sheet: Worksheet, with_excluded: Bool) -> List<Point> {
+  claim every row, entry in lab.rows {
+    result.any(point => point.row == row)
+      == (point_at(lab, sheet, row) is not none and (with_excluded or not entry.is_excluded))
+  }
+
+  var points = List<Point>()
+  for row, entry in lab.rows {
+    invariant every point in points { point.row < row }
+    invariant every done in 0..row {
+      points.any(point => point.row == done)
+        == (point_at(lab, sheet, done) is not none
+          and (with_excluded or not lab.rows[done].is_excluded))
+    }
+
+    if entry.is_excluded and not with_excluded { continue }
+    if point_at(lab, sheet, row) is some(point) { points.push(point) }
+  }
+
+  points
+}
+
+fn point_at(lab: Experiment, sheet: Worksheet, row: Int) -> Point? {
+  :known(x) = sheet.cell((try lab.column(lab.graph.x)).symbol, row) else return none
+  :known(y) = sheet.cell((try lab.column(lab.graph.y)).symbol, row) else return none
+  Point { row, x, y }
+}
+
+fn odd_cells(lab: Experiment, column: Column) -> List<OddCell> {
+  instrument = column.instrument() else return []
+  rows = rows_in_use(lab, column)
+
+  // A cell that can't be read has no repeats to judge, and is marked as a mistake instead.
+  cells = rows.map(row => readings.parse(lab.cell(column, row)) catch _ { [] })
+  pools = cells.map(repeats => Pool.of(repeats))
+  var found = List<OddCell>()
+  for at, row in rows {
+    elsewhere = pools[..at] + pools[at + 1..]
+    odd = suspects.odd_repeat(cells[at], elsewhere, instrument.division / lab.scale_rule.divisor)
+    if odd is some(repeat) { found.push(OddCell { column, row, repeat }) }
+  }
+
+  found
+}
+
+fn rows_in_use(lab: Experiment, column: Column) -> List<Int?> {
+  if column.kind is :constant(_, _) { return [none] }
+  var rows = List<Int?>()
+  for at, row in lab.rows {
+    if not row.is_excluded { rows.push(at) }
+  }
+
+  rows
+}
+
+// Parses the formula for the answer, which can't use anything that changes from row to row.
+pub fn parse_goal(text: Str, columns: [Column]) -> Formula fails Mistake {
+  symbols = columns.map(column => column.symbol) + ["slope", "intercept"]
+  parsed = worksheet.parse_among(text, symbols)
+  shared = worksheet.plan_for(columns).shared
+  for name in parsed.names() {
+    if not (is_from_line(name) or shared.has(name)) {
+      fail Mistake { message: "{name} isn't the same in every row. Plot it, and use the slope." }
+    }
+  }
+
+  parsed
+}
+
+fn is_from_line(name: Str) -> Bool { name is "slope" | "intercept" }
+
+fn outcome(lab: Experiment, sheet: Worksheet, fitted: Fit?) -> Outcome {
+  goal = parse_goal(lab.goal.formula, lab.columns) catch mistake {
+    return :waiting(mistake.message)
+  }
+
+  var inputs = copy sheet.constants
+  if fitted is some(found) {
+    inputs["slope"] = :known(found.slope)
+    inputs["intercept"] = :known(found.intercept)
+  }
+
+  match worksheet.calculate(goal, inputs) {
+    :known(quantity) =>
+      :found(Answer { ranking: budget.ranking(quantity), quantity, formula: goal, inputs })
+    :wrong(message) => :waiting(message)
+    :missing => {
+      name = goal.names().first_where(it => inputs.get(it) is not some(:known(_)))
+        else panic("only a missing input leaves a formula without a value")
+      :waiting(if is_from_line(name) { why_no_line(lab) } else { "{name} has no value yet." })
+    }
+  }
+}
+
+pub fn why_no_line(lab: Experiment) -> Text {
+  if lab.column(lab.graph.x) is some(x) and lab.column(lab.graph.y) is not none {
+    if lab.graph.is_through_origin { return "The line needs a row where {x.symbol} isn't 0." }
+    return "The line needs two full rows with different values of {x.symbol}."
+  }
+
+  "Pick two columns to plot."
+}

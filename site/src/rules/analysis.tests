@@ -1,0 +1,105 @@
+import ./experiment { Graph }
+import ./helpers { constant, lab_with, reading }
+
+// Each y is uncertain by 0.1, and k by 0.1. The x values are counts, and Sxx is 10.
+fn trial(rows: [Str], goal: Str = "slope") -> Experiment {
+  var lab = lab_with(
+    [
+      ("x", reading(0.0)),
+      ("y", reading(0.2)),
+      ("k", constant(0.2, "4")),
+      ("z", :formula("k * y")),
+    ],
+    rows,
+  )
+  lab.graph = Graph { x: 1, y: 2 }
+  lab.goal.formula = goal
+  lab
+}
+
+const straight: List<Str> = ["1 | 2", "2 | 4", "3 | 6", "4 | 8", "5 | 10"]
+
+fn answer_of(lab: Experiment) -> Answer {
+  :found(answer) = analyze(lab).outcome else panic("there's an answer")
+  answer
+}
+
+test "the sources of error are ranked by their share of the variance" {
+  // The slope is 2 ± 0.1/√10, which adds 0.016 to the variance, and k adds 0.04.
+  answer = answer_of(trial(straight, goal: "k * slope"))
+  expect answer.quantity.value.is_near(8.0, 1e-9)
+  expect answer.quantity.uncertainty().is_near(0.2366432, 1e-7)
+  expect answer.ranking.map(share => (share.column, share.percent().to_fixed(1)))
+    == [(some(3), "71.4"), (some(2), "28.6")]
+}
+
+test "a constant that's in the graph and divided out again doesn't count at all" {
+  var lab = trial(straight, goal: "slope / k")
+  lab.graph.y = 4
+  answer = answer_of(lab)
+  expect answer.quantity.uncertainty().is_near(0.0316228, 1e-7)
+  expect answer.ranking.map(share => share.column) == [some(2)]
+}
+
+test "the line is surest at its middle, where the slope's error and the intercept's cancel" {
+  middle = answer_of(trial(straight, goal: "3 * slope + intercept"))
+  expect middle.quantity.uncertainty().is_near(0.0447214, 1e-7)
+}
+
+test "a suspect stays in the fit until it's excluded" {
+  var lab = trial(["1 | 2", "2 | 4", "3 | 6", "4 | 8", "5 | 15"])
+  expect analyze(lab).strays.map(stray => stray.row) == [4]
+  expect answer_of(lab).quantity.value.is_near(3.0, 1e-9)
+  expect answer_of(lab).ranking[0].column is none
+
+  lab.set_excluded(4, true)
+  expect analyze(lab).strays.is_empty() and analyze(lab).points.size == 5
+  expect answer_of(lab).quantity.value.is_near(2.0, 1e-9)
+}
+
+test "an odd repeat is found in a row or a constant, but not in an excluded row" {
+  var lab = trial(["1 | 2 2.1 2", "2 | 4 40 4.1"])
+  lab.set_cell(3, none, "4 4.1 4 0.4 4")
+  expect analyze(lab).odd_cells.map(odd => (odd.column.symbol, odd.row))
+    == [("y", some(1)), ("k", none)]
+  lab.set_excluded(1, true)
+  expect analyze(lab).odd_cells.map(odd => odd.column.symbol) == ["k"]
+}
+
+test "an answer from constants alone needs no line" {
+  expect answer_of(trial([], goal: "k^2")).quantity.uncertainty().is_near(0.8, 1e-9)
+}
+
+test "a missing answer says what it's waiting for" {
+  expect analyze(Experiment("New")).outcome == :waiting("Pick two columns to plot.")
+  expect analyze(trial(["1 | 2", "3"])).outcome
+    == :waiting("The line needs two full rows with different values of x.")
+  expect analyze(trial(straight, goal: "y / 2")).outcome
+    == :waiting("y isn't the same in every row. Plot it, and use the slope.")
+  expect analyze(trial(straight, goal: "1 / intercept")).outcome
+    == :waiting("This divides by zero.")
+
+  var lab = trial(straight, goal: "k * slope")
+  lab.set_cell(3, none, "")
+  expect analyze(lab).outcome == :waiting("k has no value yet.")
+}
+
+test "any readings give finite results, whose shares add up" (
+  rows: List<(F64, F64, Bool)>,
+  is_weighted: Bool,
+  is_through_origin: Bool,
+) {
+  var lab = trial([], goal: "k * slope + intercept")
+  lab.graph = Graph { x: 1, y: 4, is_weighted, is_through_origin }
+  for at, (x, y, is_excluded) in rows {
+    lab.set_cell(1, at, "{x}")
+    lab.set_cell(2, at, "{y}")
+    lab.set_excluded(at, is_excluded)
+  }
+
+  found = analyze(lab)
+  expect found.strays.all(stray => not lab.rows[stray.row].is_excluded)
+  :found(answer) = found.outcome else return
+  expect answer.quantity.is_finite()
+  expect answer.ranking.sum(share => share.percent()).is_near(100.0, 1e-5)
+}
