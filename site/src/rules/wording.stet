@@ -1,0 +1,31 @@
+// Writes quantities and columns for the page.
+import ./experiment { Column }
+import ./quantity { Quantity }
+import ./rounding { Figures, plain }
+
+// A quantity with no uncertainty is written by itself.
+pub fn amount(quantity: Quantity, figures: Figures, unit: Str = "") -> Text {
+  rounded = rounding.round(quantity.value, quantity.uncertainty(), figures)
+  with_unit(rounded?.text() else plain(quantity.value), unit)
+}
+
+pub fn with_unit(number: Str, unit: Str) -> Text {
+  if unit is "" | "°" { "{number}{unit}" } else { "{number} {unit}" }
+}
+
+// Enough figures to show any number as a person would have typed it.
+pub fn as_typed(number: F64) -> Text { plain(number, figures: 12) }
+
+// Says what a column's instrument is like.
+pub fn instrument_note(column: Column) -> Text {
+  instrument = column.instrument() else return ""
+  scale = if instrument.division == 0.0 {
+    "counted"
+  } else {
+    "division {as_typed(instrument.division)}"
+  }
+
+  if instrument.zero_error == 0.0 { return scale }
+  sign = if instrument.zero_error > 0.0 { "+" } else { "" }
+  "{scale}, zero {sign}{as_typed(instrument.zero_error)}"
+}

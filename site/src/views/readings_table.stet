@@ -1,0 +1,69 @@
+// The table of readings, which always ends with a blank row to type in.
+import fields
+import icons { Icon }
+import extra/data_table { Query }
+import ../bench
+import ../rules/experiment { Column }
+import ./cells { CellValue, ColumnHeading, ReadingField }
+
+data Line { number: Int }
+Line is fields.Fields
+
+live columns = bench.lab.columns.filter(it => not bench.found.sheet.plan.shared.has(it.symbol))
+
+fn column_for(field: Str) -> Column? { @columns.first_where(column => "{column.id}" == field) }
+
+pub view ReadingsTable() {
+  live lines = List.filled_by(bench.lab.rows.size + 1, at => Line { number: at + 1 })
+  live layout = [data_table.column("number", "Row", sortable: false)]
+    + @columns.map(it => data_table.column("{it.id}", it.symbol, has_data: false))
+    + [data_table.actions_column("Use or delete")]
+  live table =
+    data_table.table(@lines, line => "{line.number}", @layout, Query { page_size: @lines.size })
+
+  <data_table.Table table={@table} label="Readings" cards={false} class="readings">
+    view header(index, heading) {
+      if column_for(heading.field) is some(column) {
+        <th scope="col"><ColumnHeading column={column}/></th>
+      } else {
+        <data_table.Header table={@table} index={index} column={heading}/>
+      }
+    }
+    view cell(line, field) {
+      if column_for(field) is some(column) {
+        <Entry column={column} row={line.number - 1}/>
+      } else if field == "number" {
+        "{line.number}"
+      } else {
+        <RowControls row={line.number - 1}/>
+      }
+    }
+  </data_table.Table>
+}
+
+view Entry(column: Column, row: Int) {
+  <div class="entry">
+    if column.kind is :reading(_) { <ReadingField column={column} row={row}/> }
+    <CellValue column={column} row={row}/>
+  </div>
+}
+
+view RowControls(row: Int) {
+  entry = bench.lab.rows.get(row) else return
+
+  <div class="row-controls" class.is-excluded={entry.is_excluded}>
+    <input
+      type="checkbox"
+      aria-label="Use row {row + 1} in the fit"
+      checked={not entry.is_excluded}
+      on.change={bench.change(lab => lab.set_excluded(row, not checked))}
+    />
+    <button
+      class="ghost icon small"
+      aria-label="Delete row {row + 1}"
+      on.click={bench.change(lab => lab.remove_row(row))}
+    >
+      <Icon name={icons.trash_2}/>
+    </button>
+  </div>
+}
