@@ -1,4 +1,5 @@
 // A student's table of readings, which carries uncertainty through to a rounded result.
+import widgets/toasts
 import ./bench
 import ./views/constants { Constants }
 import ./views/readings_table { ReadingsTable }
@@ -12,5 +13,6 @@ view Page() {
       <h2>"Readings"</h2>
       <ReadingsTable/>
     </section>
+    <toasts.ToastList/>
   </main>
 }

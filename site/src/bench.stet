@@ -13,9 +13,11 @@ pub live book = @store.value
 pub live lab: Experiment = @book.open()
 pub live found = analysis.analyze(@lab)
 
-pub fn change_book(make_change: pure fn(edit Notebook)) { @store.change(make_change) }
+pub fn change_book<E>(make_change: pure fn(edit Notebook) fails E) fails E {
+  @store.change(make_change)
+}
 
-pub fn change(make_change: pure fn(edit Experiment)) {
+pub fn change<E>(make_change: pure fn(edit Experiment) fails E) fails E {
   change_book(book => {
     var changed = copy book.open()
     make_change(edit changed)

@@ -37,13 +37,16 @@ pub view CellValue(column: Column, row: Int?) {
   }
 }
 
-pub view ReadingField(column: Column, row: Int?, ...input) {
-  fn enter(text: Str) {
-    (id, at) = (column.id, row)
-    bench.change(lab => lab.set_cell(id, at, text.trim()))
-  }
+pub fn field_id(column: Int, row: Int?) -> Text { "cell-{column}-{row else 0}" }
 
+pub fn enter(column: Int, row: Int?, text: Str) {
+  bench.change(lab => lab.set_cell(column, row, text.trim()))
+}
+
+// What's typed is kept at Enter or on leaving the field, so that half a number is never plotted.
+pub view ReadingField(column: Column, row: Int?, ...input) {
   <input
+    id="cell-{column.id}-{row else 0}"
     class="reading"
     aria-label={
       if row is some(at) {
@@ -54,9 +57,10 @@ pub view ReadingField(column: Column, row: Int?, ...input) {
     }
     aria-invalid={bench.found.sheet.cell(column.symbol, row) is :wrong(_)}
     autocomplete="off"
+    enterkeyhint="next"
     spellcheck="false"
     value={bench.lab.cell(column, row)}
-    on.change={enter(value)}
+    on.change={enter(column.id, row, value)}
     ...
   />
 }

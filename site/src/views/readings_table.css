@@ -1,2 +1,1 @@
-.entry { display: flex; align-items: center; gap: 0.625rem }
 .row-controls { display: flex; align-items: center; gap: 0.375rem }

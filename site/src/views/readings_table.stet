@@ -4,7 +4,8 @@ import icons { Icon }
 import extra/data_table { Query }
 import ../bench
 import ../rules/experiment { Column }
-import ./cells { CellValue, ColumnHeading, ReadingField }
+import ./cells { ColumnHeading }
+import ./entry { Entry }
 
 data Line { number: Int }
 Line is fields.Fields
@@ -39,13 +40,6 @@ pub view ReadingsTable() {
       }
     }
   </data_table.Table>
-}
-
-view Entry(column: Column, row: Int) {
-  <div class="entry">
-    if column.kind is :reading(_) { <ReadingField column={column} row={row}/> }
-    <CellValue column={column} row={row}/>
-  </div>
 }
 
 view RowControls(row: Int) {

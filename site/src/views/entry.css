@@ -1,0 +1,1 @@
+.entry { display: flex; align-items: center; gap: 0.625rem }

@@ -1,0 +1,56 @@
+// One cell of the table, with the keys that move among the cells and a spreadsheet's paste.
+import extra/data_table/clipboard_text
+import widgets/toasts
+import ../bench
+import ../rules/experiment { Column }
+import ../rules/pasting
+import ./cells { CellValue, ReadingField }
+
+// A column's fields are all as wide as its longest entry.
+live widths = Map.of(bench.lab.columns, column => {
+  longest = bench.lab.rows.map(row => row.cells.get(column.id)?.char_count() else 0).max() else 0
+  (column.id, longest + 3)
+})
+
+pub view Entry(column: Column, row: Int) {
+  <div class="entry">
+    if column.kind is :reading(_) {
+      <ReadingField
+        column={column}
+        row={row}
+        style.min-width="{max(@widths.get(column.id) else 0, 8)}ch"
+        on.keydown={move(column.id, row, value, event)}
+        on.paste={paste(column.id, row, event)}
+      />
+    }
+    <CellValue column={column} row={row}/>
+  </div>
+}
+
+// Enter goes along a row and then on to the next, which is the order that readings are taken in.
+fn move(id: Int, row: Int, text: Str, event: KeyEvent) {
+  ids = pasting.reading_ids(bench.lab)
+  at = ids.find(id) else return
+  (next_id, next_row) = match event.key {
+    "Enter" if at + 1 < ids.size => (ids[at + 1], row)
+    "Enter" => (ids[0], row + 1)
+    "ArrowDown" => (id, row + 1)
+    "ArrowUp" => (id, row - 1)
+    else => return
+  }
+
+  // The row below may only come to be once this entry is kept.
+  event.prevent_default()
+  cells.enter(id, row, text)
+  if 0 <= next_row <= bench.lab.rows.size { Window.focus(cells.field_id(next_id, next_row)) }
+}
+
+fn paste(id: Int, row: Int, event: TextEvent) {
+  if not (event.text.has('\t') or event.text.trim().has('\n')) { return }
+
+  event.prevent_default()
+  block = clipboard_text.read(event.text)
+  bench.change(lab => pasting.paste(edit lab, id, row, block)) catch mistake {
+    toasts.show(mistake.message, kind: :warning)
+  }
+}
