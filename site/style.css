@@ -36,3 +36,10 @@ var sub { font-style: normal }
 
 .panel > header { display: flex; flex-wrap: wrap; align-items: center; gap: 0.375rem }
 .panel h2 { margin-inline-end: auto; font-size: 1.1875rem }
+
+.hint { color: var(--muted-foreground); font-size: 0.8125rem }
+
+.field-row { display: flex; align-items: start; gap: 0.75rem }
+.field-row > label { flex: 1; min-width: 0 }
+.field-row > .roomy { flex: 2 }
+dialog footer .leading { margin-inline-end: auto }

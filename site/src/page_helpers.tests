@@ -1,5 +1,5 @@
 // Steps and questions that several of the page's tests share.
-import test_tabs { BrowserTab, css }
+import test_tabs { BrowserTab, css, role }
 
 pub fn enter(tab: BrowserTab, field: Str, text: Str) {
   tab.type(field, text)
@@ -9,4 +9,31 @@ pub fn enter(tab: BrowserTab, field: Str, text: Str) {
 // Returns the values that the table shows in a row, which counts from 1.
 pub fn row_values(tab: BrowserTab, number: Int) -> List<Text> {
   tab.texts(css(".readings tbody tr:nth-child({number}) .amount"))
+}
+
+pub fn add_readings(
+  tab: BrowserTab,
+  symbol: Str,
+  division: Str,
+  zero_error: Str = "",
+  unit: Str = "",
+) {
+  tab.click(role(:button, "Readings"))
+  tab.type("Symbol", symbol)
+  tab.type("Unit", unit)
+  tab.type("Smallest division", division)
+  tab.type("Zero error", zero_error)
+  tab.click("Add")
+}
+
+pub fn add_formula(tab: BrowserTab, symbol: Str, formula: Str) {
+  tab.click(role(:button, "Formula"))
+  tab.type("Symbol", symbol)
+  tab.type(role(:field, "Formula"), formula)
+  tab.click("Add")
+}
+
+// A fraction's layout puts spaces in its text, so typeset formulas are compared without any.
+pub fn math_texts(tab: BrowserTab, selector: Str) -> List<Text> {
+  tab.texts(css(selector)).map(text => text.replace(" ", ""))
 }

@@ -77,8 +77,8 @@ pub fn Quantity.depend_on(edit self, input: Quantity, rate: F64) {
   }
 }
 
-// Adds two rates. Those that should cancel, as in x / x, can miss by a float's last digit, which
-// would then be shown as an absurdly small uncertainty.
+// Adds two numbers. Those that should cancel, such as the rates in x / x, can miss by a float's
+// last digit, which would then be shown as an absurdly small value or uncertainty.
 fn net(a: F64, b: F64) -> F64 {
   if (a + b).abs() < 1e-13 * a.abs() { 0.0 } else { a + b }
 }
@@ -98,11 +98,11 @@ fn joined(value: F64, a: Quantity, a_rate: F64, b: Quantity, b_rate: F64) -> Qua
 }
 
 pub fn Quantity.plus(self, other: Quantity) -> Quantity {
-  joined(@value + other.value, self, 1.0, other, 1.0)
+  joined(net(@value, other.value), self, 1.0, other, 1.0)
 }
 
 pub fn Quantity.minus(self, other: Quantity) -> Quantity {
-  joined(@value - other.value, self, 1.0, other, -1.0)
+  joined(net(@value, -other.value), self, 1.0, other, -1.0)
 }
 
 pub fn Quantity.times(self, other: Quantity) -> Quantity {

@@ -1,8 +1,10 @@
-.column-heading { display: grid; gap: 0.125rem; text-align: start; font-weight: 400 }
+.column-heading { display: grid; align-content: start; width: 100%; text-align: start; font-weight: 400; line-height: 1.35 }
 .column-name { color: var(--foreground); font-size: 0.9375rem; white-space: nowrap }
-.column-name var { font-weight: 700 }
-.column-label, small { color: var(--muted-foreground) }
-small { font-size: 0.75rem }
+.column-name :global(var) { font-weight: 700 }
+.column-name :global(svg) { display: inline; width: 0.75rem; height: 0.75rem; margin-inline-start: 0.375rem; opacity: 0.45 }
+.column-heading:hover .column-name { color: var(--primary-text) }
+.column-label { color: var(--foreground); font-size: 0.8125rem }
+small { color: var(--muted-foreground); font-size: 0.75rem }
 small.mistake { color: var(--mistake) }
 
 /* A reading is in a typewriter's face, to set what was observed apart from what was calculated. */

@@ -1,31 +1,36 @@
 // The pieces that the table and the constants share.
+import icons { Icon }
 import ../bench
+import ../rules/column_form
 import ../rules/experiment { Column }
 import ../rules/wording
+import ./column_dialog
+import ./math { Symbol }
 
-// What follows an underscore is a subscript.
-pub view Symbol(name: Str) {
-  (base, subscript) = name.cut('_')
-
-  <var>
-    {base} if subscript is some(lowered) { <sub>{lowered}</sub> }
-  </var>
-}
-
+// Pressing it opens the column's dialog.
 pub view ColumnHeading(column: Column) {
-  <div class="column-heading">
+  <button
+    class="plain column-heading"
+    aria-label="Change {column.symbol}"
+    on.click={column_dialog.edit_column(column)}
+  >
     <span class="column-name">
       <Symbol name={column.symbol}/>
-      if not column.unit.is_empty() { <span class="unit">" ({column.unit})"</span> }
-      <span class="column-label">" {column.label}"</span>
+      if not column.unit.is_empty() { " ({column.unit})" }
+      <Icon name={icons.pencil}/>
     </span>
+    if not column.label.is_empty() { <span class="column-label">{column.label}</span> }
     <small>
       if column.kind is :formula(text) { "= {text}" } else { {wording.instrument_note(column)} }
     </small>
-    if bench.found.sheet.plan.faults.get(column.symbol) is some(fault) {
-      <small class="mistake">{fault}</small>
-    }
-  </div>
+    if caution(column) is some(message) { <small class="mistake">{message}</small> }
+  </button>
+}
+
+fn caution(column: Column) -> Text? {
+  :formula(text) = column.kind else return none
+  if bench.found.sheet.plan.faults.get(column.symbol) is some(fault) { return fault }
+  column_form.degrees_warning(text, bench.lab.columns)
 }
 
 // A cell's value after the zero error is taken off or the formula is worked out.

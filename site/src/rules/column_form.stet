@@ -1,0 +1,116 @@
+// A column as it's typed into its form, where any part may still be wrong.
+import ./experiment { Column, Experiment, Kind }
+import ./formula { Formula }
+import ./readings { Instrument, Mistake }
+import ./worksheet
+
+pub table Sort | noun: Str {
+  reading      | "column of readings"
+  constant     | "single measurement"
+  formula      | "formula"
+}
+
+pub data ColumnForm {
+  id: Int,
+  sort: Sort,
+  symbol: Text = "",
+  label: Text = "",
+  unit: Text = "",
+  division: Text = "",
+  zero_error: Text = "",
+  cell: Text = "",
+  formula: Text = "",
+}
+
+pub fn ColumnForm.of(column: Column) -> ColumnForm {
+  var form = ColumnForm {
+    id: column.id,
+    sort: :reading,
+    symbol: column.symbol,
+    label: column.label,
+    unit: column.unit,
+  }
+
+  if column.instrument() is some(instrument) {
+    form.division = instrument.division.without_exponent()
+    form.zero_error = instrument.zero_error.without_exponent()
+  }
+
+  match column.kind {
+    :reading(_) => form
+    :constant(_, cell) => ColumnForm { ..form, sort: :constant, cell }
+    :formula(text) => ColumnForm { ..form, sort: :formula, formula: text }
+  }
+}
+
+// Adds the column or changes it. After a mistake, the experiment is as it was.
+pub fn ColumnForm.save(self, edit lab: Experiment) fails Mistake {
+  claim if fails { identical(lab, old lab) }
+
+  symbol: Text = @symbol.trim()
+  var changed = copy lab
+  changed.check_symbol(symbol, @id)
+  changed.put_column(Column {
+    id: @id,
+    symbol,
+    label: @label.trim(),
+    unit: @unit.trim(),
+    kind: @kind(),
+  })
+
+  if worksheet.plan_for(changed.columns).faults.get(symbol) is some(message) {
+    fail Mistake { message }
+  }
+
+  lab = changed
+}
+
+fn ColumnForm.kind(self) -> Kind fails Mistake {
+  match @sort {
+    :reading => :reading(@instrument())
+    :constant => :constant(@instrument(), @cell.trim())
+    :formula => :formula(@formula.trim().strip_prefix("=")?.trim() else @formula.trim())
+  }
+}
+
+fn ColumnForm.instrument(self) -> Instrument fails Mistake {
+  division = readings.parse_number(@division) else -1.0
+  if division < 0.0 {
+    fail Mistake {
+      message: "Give the smallest division as a number such as 0.01, or 0 for a count.",
+    }
+  }
+
+  if @zero_error.is_blank() { return Instrument { division } }
+  zero_error = readings.parse_number(@zero_error) else fail Mistake {
+    message: "Give the zero error as a number such as −0.02, or leave it blank.",
+  }
+
+  Instrument { division, zero_error }
+}
+
+// Units are only labels, but taking the sine of degrees is too easy a slip to let pass.
+pub fn degrees_warning(text: Str, columns: [Column]) -> Text? {
+  parsed = formula.parse(text) catch _ { return none }
+  in_degrees = columns.filter(it => it.unit is "°" | "deg" | "degree" | "degrees")
+  angle = try in_degrees.first_where(column => takes_as_radians(parsed, column.symbol))
+  "{angle.symbol} is in degrees, so write rad({angle.symbol})."
+}
+
+fn takes_as_radians(part: Formula, symbol: Text) -> Bool {
+  match part {
+    :call(:sin | :cos | :tan, angle) => angle.names().has(symbol) and not converts(angle)
+    :call(_, inner) | :negated(inner) => takes_as_radians(inner, symbol)
+    :joined(left, _, right) => takes_as_radians(left, symbol) or takes_as_radians(right, symbol)
+    else => false
+  }
+}
+
+fn converts(angle: Formula) -> Bool {
+  match angle {
+    :pi | :call(:rad, _) => true
+    :call(_, inner) | :negated(inner) => converts(inner)
+    :joined(left, _, right) => converts(left) or converts(right)
+    else => false
+  }
+}

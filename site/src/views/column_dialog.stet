@@ -1,0 +1,90 @@
+// The dialog that adds or changes a column.
+import widgets/dialog
+import ../bench
+import ../rules/column_form { ColumnForm, Sort }
+import ../rules/experiment { Column }
+import ./formula_field { FormulaField }
+import ./hinted_field { HintedField }
+
+var opened: ColumnForm? = none
+
+pub fn add_column(sort: Sort) { @opened = ColumnForm { id: bench.lab.unused_id(), sort } }
+
+pub fn edit_column(column: Column) { @opened = ColumnForm.of(column) }
+
+pub view ColumnDialog() {
+  if @opened is some(start) { <Editor start={start} on.close={@opened = none}/> }
+}
+
+view Editor(start: ColumnForm, on.close) {
+  var form = start
+  var problem: Text? = none
+  live is_new = start.symbol.is_empty()
+  live title = if @is_new { "Add a {start.sort.noun}" } else { "Change {start.symbol}" }
+  live others = bench.lab.columns.filter(column => column.id != start.id)
+
+  fn save() {
+    filled = copy @form
+    bench.change(lab => filled.save(edit lab)) catch mistake {
+      @problem = mistake.message
+      return
+    }
+
+    on.close()
+  }
+
+  fn delete() {
+    id = start.id
+    bench.change(lab => lab.remove_column(id))
+    on.close()
+  }
+
+  <dialog.AlertDialog aria-label={@title} on.close={on.close()}>
+    <form on.submit={save()} on.input={@problem = none}>
+      <h2>{@title}</h2>
+      <div class="field-row">
+        <label>"Symbol" <input autofocus autocapitalize="off" value={edit @form.symbol}/></label>
+        <label>"Unit" <input autocapitalize="off" value={edit @form.unit}/></label>
+        <label class="roomy">"Name" <input placeholder="Optional" value={edit @form.label}/></label>
+      </div>
+      if start.sort == :formula {
+        <FormulaField text={edit @form.formula} symbols={@others.map(column => column.symbol)}/>
+      } else {
+        <InstrumentFields form={edit @form}/>
+      }
+      if @problem is some(message) { <p class="alert danger" role="alert">{message}</p> }
+      <footer>
+        if not @is_new {
+          <button type="button" class="ghost danger leading" on.click={delete()}>"Delete"</button>
+        }
+        <button type="button" on.click={on.close()}>"Cancel"</button>
+        <button class="primary">
+          if @is_new { "Add" } else { "Save" }
+        </button>
+      </footer>
+    </form>
+  </dialog.AlertDialog>
+}
+
+view InstrumentFields(edit form: ColumnForm) {
+  <div class="field-row">
+    <HintedField
+      label="Smallest division"
+      hint="The finest step on the scale or display, in the same unit."
+      text={edit @form.division}
+    />
+    <HintedField
+      label="Zero error"
+      hint="What it shows when it should show 0. This is taken off each reading."
+      placeholder="0"
+      text={edit @form.zero_error}
+    />
+  </div>
+  if @form.sort == :constant {
+    <HintedField
+      label="Readings"
+      hint="Put a space between repeats. Every row shares this one measurement."
+      text={edit @form.cell}
+    />
+  }
+}

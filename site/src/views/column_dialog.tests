@@ -1,0 +1,81 @@
+import test_tabs { css, open_tab, role }
+import ../page_helpers { add_formula, add_readings, enter, math_texts, row_values }
+
+with test_tabs
+
+test "a new column of readings uses its division and zero error" {
+  tab = open_tab("/")
+  add_readings(tab, "w", "0.2", zero_error: "-0.4")
+  enter(tab, "w in row 1", "3")
+  expect row_values(tab, 1).last() == "3.40 ± 0.10"
+}
+
+test "a single measurement joins the constants" {
+  tab = open_tab("/")
+  tab.click("Measured once")
+  tab.type("Symbol", "h")
+  tab.type("Smallest division", "1")
+  tab.type(role(:field, "Readings"), "12")
+  tab.click("Add")
+  expect tab.texts(css(".constants .amount")).last() == "12.0 ± 0.5"
+}
+
+test "a reading used twice in a formula is one measurement" {
+  tab = open_tab("/")
+  add_formula(tab, "a", "x + x")
+  add_formula(tab, "b", "ε * L - x")
+  expect row_values(tab, 1)[4..] == ["0.80 ± 0.10", "0"]
+}
+
+test "a mistake keeps the form open with what was typed, and Cancel changes nothing" {
+  tab = open_tab("/")
+  tab.click("Change x")
+  tab.type("Smallest division", "-1")
+  tab.click("Save")
+  expect tab.has_text(role(:alert), "Give the smallest division")
+  tab.type("Symbol", "m")
+  tab.click("Save")
+  expect tab.texts(role(:alert)) == ["m is already in use."]
+  tab.click("Cancel")
+  tab.click("Change x")
+  expect tab.value("Smallest division") == "0.1" and tab.value("Zero error") == "0.2"
+}
+
+test "a formula can't need itself, or something that isn't there" {
+  tab = open_tab("/")
+  tab.click("Change A")
+  tab.type(role(:field, "Formula"), "2 * ")
+  tab.click("Add σ to the formula")
+  tab.click("Save")
+  expect tab.texts(role(:alert)) == ["A depends on a formula that needs its own value."]
+  tab.type(role(:field, "Formula"), "D^2")
+  tab.click("Save")
+  expect tab.texts(role(:alert)) == ["Nothing is called D."]
+}
+
+test "formulas follow a new symbol, and say when a deleted one is missing" {
+  tab = open_tab("/")
+  tab.click("Change x")
+  tab.type("Symbol", "e")
+  tab.click("Save")
+  expect tab.is_visible("= e / L") and row_values(tab, 1)[3] == "0.147 ± 0.018"
+  tab.click("Change e")
+  tab.click("Delete")
+  expect tab.is_visible("Nothing is called e.") and row_values(tab, 1).size == 2
+}
+
+test "the preview shows how a formula is read" {
+  tab = open_tab("/")
+  tab.click("Formula")
+  tab.type(role(:field, "Formula"), "(m - (x - 1)) * (-L)^2 / (2*pi)")
+  expect math_texts(tab, ".preview") == ["((m−(x−1))×(−L)^2)/(2×π)"]
+}
+
+test "the sine of an angle in degrees gets a warning" {
+  tab = open_tab("/")
+  add_readings(tab, "i", "1", unit: "°")
+  add_formula(tab, "a", "sin(rad(i)) + cos(i * pi / 180)")
+  expect not tab.is_visible("i is in degrees, so write rad(i).")
+  add_formula(tab, "b", "2 * sin(i / 2)")
+  expect tab.is_visible("i is in degrees, so write rad(i).")
+}
