@@ -24,6 +24,10 @@ var sub { font-style: normal }
 
 .bench { max-width: 90rem; margin-inline: auto; padding: 1rem 1.5rem 3rem }
 
+/* The two sides face each other like a notebook's pages: readings on the left, findings on the right. */
+.spread { display: grid; grid-template-columns: minmax(0, 3fr) minmax(0, 2fr); align-items: start; gap: 1rem }
+.side { display: grid; grid-template-columns: minmax(0, 1fr); gap: 1rem }
+
 .panel {
   display: grid;
   grid-template-columns: minmax(0, 1fr);

@@ -3,11 +3,15 @@ import widgets/toasts
 import ./bench
 import ./views/column_dialog { ColumnDialog }
 import ./views/observations { Observations }
+import ./views/result { Result }
 
 view Page() {
   <main class="bench">
     <h1>{bench.lab.title}</h1>
-    <Observations/>
+    <div class="spread">
+      <div class="side"><Observations/></div>
+      <div class="side"><Result/></div>
+    </div>
     <ColumnDialog/>
     <toasts.ToastList/>
   </main>

@@ -37,3 +37,5 @@ pub fn add_formula(tab: BrowserTab, symbol: Str, formula: Str) {
 pub fn math_texts(tab: BrowserTab, selector: Str) -> List<Text> {
   tab.texts(css(selector)).map(text => text.replace(" ", ""))
 }
+
+pub fn headline(tab: BrowserTab) -> Text { tab.texts(css(".headline")).join("") }

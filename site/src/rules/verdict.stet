@@ -1,0 +1,61 @@
+// Says in words what the answer's uncertainty means for the student.
+import ./budget { Share }
+import ./experiment { Experiment }
+import ./quantity { Quantity }
+
+// What a source of error is called in a sentence.
+pub fn source_name(lab: Experiment, share: Share) -> Text {
+  column = lab.column(share.column) else return "Scatter about the line"
+  if column.label.is_empty() { column.symbol } else { "{column.label} {column.symbol}" }
+}
+
+// What would do most to shrink this source of error.
+pub fn advice(lab: Experiment, share: Share, has_strays: Bool) -> Text {
+  column = lab.column(share.column) else {
+    if has_strays {
+      return "The points stray more than the instruments explain. Start with the marked rows."
+    }
+
+    return "The points stray more than the instruments explain. Look for a curve in the residuals, or repeat each reading."
+  }
+
+  if share.doubt.scatter > share.doubt.scale {
+    return "It's mostly scatter between repeats, so take more of them. Four times as many would halve that."
+  }
+
+  if column.kind is :reading(_) {
+    "It's mostly the size of a division, so repeats won't help. Use a finer instrument, or add rows over a wider range."
+  } else {
+    "It's mostly the size of a division, so repeats won't help. Use a finer instrument."
+  }
+}
+
+pub fn percent(share: F64) -> Text {
+  if share < 1.0 { return "<1%" }
+  if 99.0 < share < 100.0 { return ">99%" }
+  "{share.to_fixed(0)}%"
+}
+
+// Returns none for a value that's exact, or that can't be told from 0.
+pub fn relative_uncertainty(answer: Quantity) -> F64? {
+  if answer.uncertainty() == 0.0 or answer.uncertainty() >= answer.value.abs() { return none }
+  100.0 * answer.uncertainty() / answer.value.abs()
+}
+
+pub table Agreement | words: Str         | tone: Literal {
+  agrees            | "Agrees with"      | "success"
+  doubtful          | "Is some way from" | "warning"
+  disagrees         | "Disagrees with"   | "danger"
+}
+
+// Returns how well the answer matches an accepted value, and how many uncertainties it's away.
+pub fn compare(answer: Quantity, accepted: F64) -> (Agreement, F64)? {
+  if answer.uncertainty() == 0.0 { return none }
+  distance = (answer.value - accepted).abs() / answer.uncertainty()
+  (
+    if distance <= 2.0 { :agrees } else if distance <= 3.0 { :doubtful } else { :disagrees },
+    distance,
+  )
+}
+
+expect [0.4, 1.0, 61.5, 99.7, 100.0].map(percent) == ["<1%", "1%", "62%", ">99%", "100%"]

@@ -1,0 +1,85 @@
+// The answer, and the ranking of what limits it.
+import ../bench
+import ../rules/analysis { Answer }
+import ../rules/budget { Share }
+import ../rules/rounding { plain }
+import ../rules/verdict
+import ../rules/wording
+import ./goal_dialog { GoalButton }
+import ./math { Math, Symbol }
+
+pub view Result() {
+  <section class="panel" aria-label="Result">
+    <header><h2>"Result"</h2><GoalButton/></header>
+    match bench.found.outcome {
+      :found(answer) => {
+        <Headline answer={answer}/>
+        if not answer.ranking.is_empty() { <Ranking shares={answer.ranking}/> }
+      }
+      :waiting(reason) => <p class="waiting">{reason}</p>
+    }
+  </section>
+}
+
+view Headline(answer: Answer) {
+  goal = bench.lab.goal
+
+  <p class="headline" role="status">
+    if goal.symbol.is_empty() {
+      <Math formula={answer.formula}/>
+    } else {
+      <Symbol name={goal.symbol}/>
+    }
+    " = "
+    <strong>{wording.amount(answer.quantity, bench.book.figures, unit: goal.unit)}</strong>
+  </p>
+  <p class="remarks">
+    if verdict.relative_uncertainty(answer.quantity) is some(percent) {
+      <span class="badge">"± {plain(percent, figures: 2)}%"</span>
+    }
+    if goal.accepted is some(accepted)
+        and verdict.compare(answer.quantity, accepted) is some((agreement, distance)) {
+      <span class="badge {agreement.tone}">
+        "{agreement.words} {wording.as_typed(accepted)}: off by {distance.to_fixed(1)} × the uncertainty"
+      </span>
+    }
+  </p>
+}
+
+view Ranking(shares: [Share]) {
+  first = shares.first() else return
+
+  <p class="limit">
+    <strong>"{verdict.source_name(bench.lab, first)} limits the answer. "</strong>
+    {verdict.advice(bench.lab, first, not bench.found.strays.is_empty())}
+  </p>
+  <ol class="ranking" aria-label="Sources of error, by their share of the variance">
+    for share in shares key share.column else 0 { <Source share={share}/> }
+  </ol>
+  <p class="hint legend">
+    <span>"Shares of the uncertainty², from"</span>
+    <span><i class="scale"></i>"divisions"</span>
+    <span><i class="scatter"></i>"scatter"</span>
+  </p>
+}
+
+view Source(share: Share) {
+  from_scale = share.percent() * (share.doubt.scale / share.doubt.size()).powi(2)
+
+  <li>
+    <span class="source">
+      if bench.lab.column(share.column) is some(column) {
+        "{column.label} "
+        <Symbol name={column.symbol}/>
+      } else {
+        {verdict.source_name(bench.lab, share)}
+      }
+    </span>
+    <span class="bar">
+      <i class="scale" style.width="{from_scale.round_to(1)}%"></i>
+      <i class="scatter" style.width="{(share.percent() - from_scale).round_to(1)}%"></i>
+    </span>
+    <span class="amount percent">{verdict.percent(share.percent())}</span>
+    <span class="amount hint">"± {plain(share.doubt.size(), figures: 2)}"</span>
+  </li>
+}

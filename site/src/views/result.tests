@@ -1,0 +1,65 @@
+import test_tabs { css, open_tab, role }
+import ../page_helpers { enter, headline }
+
+with test_tabs
+
+test "the result is rounded to its uncertainty, and compared with the accepted value" {
+  tab = open_tab("/")
+  expect headline(tab) == "E = 192 ± 11 GPa"
+  expect tab.texts(css(".remarks .badge"))
+    == ["± 5.7%", "Agrees with 200: off by 0.8 × the uncertainty"]
+}
+
+test "the sources of error are ranked, and the first is named" {
+  tab = open_tab("/")
+  expect tab.texts(css(".ranking li")) == [
+    "Scatter about the line 62% ± 8.6",
+    "Diameter d 24% ± 5.4",
+    "Extension x 13% ± 4",
+    "Load m <1% ± 0.61",
+    "Length L <1% ± 0.035",
+  ]
+  expect tab.has_text(css(".limit"), "Scatter about the line limits the answer.")
+
+  tab.click("Use row 6 in the fit")
+  expect headline(tab) == "E = 200 ± 7 GPa"
+  expect tab.texts(css(".ranking .percent")) == ["62%", "37%", "<1%", "<1%"]
+  expect tab.has_text(
+    css(".limit"),
+    "Diameter d limits the answer. It's mostly the size of a division",
+  )
+
+  // The scale's 0.005 and the scatter's 0.00408 split d's 61.9% as 3 to 2.
+  expect tab.attribute(css(".ranking li:first-child .scale"), "style")?.contains("37.2%") == true
+  expect tab.attribute(css(".ranking li:first-child .scatter"), "style")?.contains("24.8%") == true
+}
+
+test "the advice changes when repeats scatter more than the scale" {
+  tab = open_tab("/")
+  enter(tab, "Readings of d", "0.44 0.52 0.48")
+  expect tab.has_text(
+    css(".limit"),
+    "Diameter d limits the answer. It's mostly scatter between repeats",
+  )
+}
+
+test "the answer can be any formula of the line and the constants" {
+  tab = open_tab("/")
+  tab.click("What to find")
+  tab.type("Symbol", "k")
+  tab.type("Unit", "N/mm")
+  tab.type(role(:field, "Formula"), "slope * m")
+  tab.click("Save")
+  expect tab.texts(role(:alert)) == ["m isn't the same in every row. Plot it, and use the slope."]
+  tab.type(role(:field, "Formula"), "slope * A / L")
+  tab.type("Accepted value", "2O")
+  tab.click("Save")
+  expect tab.has_text(role(:alert), "Give the accepted value as a number")
+  tab.type("Accepted value", "20")
+  tab.click("Save")
+
+  // The wire's stiffness doesn't depend on its size, so d and L cancel.
+  expect headline(tab) == "k = 11.7 ± 0.6 N/mm"
+  expect tab.texts(css(".ranking .source")) == ["Scatter about the line", "Extension x", "Load m"]
+  expect tab.has_text(css(".remarks"), "Disagrees with 20")
+}
