@@ -38,8 +38,9 @@ var sub { font-style: normal }
   border-radius: 0.75rem;
 }
 
+.panel :is(h2, h3, p) { margin: 0 }
 .panel > header { display: flex; flex-wrap: wrap; align-items: center; gap: 0.375rem }
-.panel h2 { margin-inline-end: auto; font-size: 1.1875rem }
+.panel > header h2 { margin-inline-end: auto; font: 700 1.25rem/1.2 var(--font-heading) }
 
 .hint { color: var(--muted-foreground); font-size: 0.8125rem }
 

@@ -29,3 +29,10 @@ pub fn instrument_note(column: Column) -> Text {
   sign = if instrument.zero_error > 0.0 { "+" } else { "" }
   "{scale}, zero {sign}{as_typed(instrument.zero_error)}"
 }
+
+// The unit of a slope. Nothing is canceled, unless the two are the same.
+pub fn unit_ratio(top: Str, bottom: Str) -> Text {
+  if top == bottom { return "" }
+  if bottom.is_empty() { return top }
+  "{top} per {bottom}".trim()
+}

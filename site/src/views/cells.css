@@ -1,4 +1,4 @@
-.column-heading { display: grid; align-content: start; width: 100%; text-align: start; font-weight: 400; line-height: 1.35 }
+.column-heading { display: grid; place-content: start; gap: 0; width: 100%; white-space: nowrap; text-align: start; font-weight: 400; line-height: 1.35 }
 .column-name { color: var(--foreground); font-size: 0.9375rem; white-space: nowrap }
 .column-name :global(var) { font-weight: 700 }
 .column-name :global(svg) { display: inline; width: 0.75rem; height: 0.75rem; margin-inline-start: 0.375rem; opacity: 0.45 }

@@ -1,1 +1,1 @@
-.entry { display: flex; align-items: center; gap: 0.625rem }
+.entry { display: flex; align-items: center; gap: 0.5rem }

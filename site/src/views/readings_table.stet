@@ -16,9 +16,9 @@ fn column_for(field: Str) -> Column? { @columns.first_where(column => "{column.i
 
 pub view ReadingsTable() {
   live lines = List.filled_by(bench.lab.rows.size + 1, at => Line { number: at + 1 })
-  live layout = [data_table.column("number", "Row", sortable: false)]
+  live layout = [data_table.column("number", "Row", sortable: false, width: 48)]
     + @columns.map(it => data_table.column("{it.id}", it.symbol, has_data: false))
-    + [data_table.actions_column("Use or delete")]
+    + [data_table.actions_column("Use or delete", width: 64)]
   live table =
     data_table.table(@lines, line => "{line.number}", @layout, Query { page_size: @lines.size })
 

@@ -7,7 +7,7 @@
 
 .remarks { display: flex; flex-wrap: wrap; gap: 0.375rem }
 .remarks .badge { height: auto; white-space: normal }
-.limit { margin-top: 0.25rem; padding-top: 0.625rem; border-top: 1px solid var(--border) }
+.limit { padding-top: 0.625rem; border-top: 1px solid var(--border) }
 
 .ranking {
   display: grid;
