@@ -1,4 +1,6 @@
 // A student's table of readings, which carries uncertainty through to a rounded result.
+import widgets/dialog
+import widgets/shortcuts { Command }
 import widgets/toasts
 import widgets/tooltips
 import ./bench
@@ -6,16 +8,40 @@ import ./views/column_dialog { ColumnDialog }
 import ./views/graph { Graph }
 import ./views/observations { Observations }
 import ./views/result { Result }
+import ./views/top_bar { TopBar }
+
+type Shortcut = undo | redo
+
+const commands: List<Command<Shortcut>> = [
+  Command { id: Shortcut.undo, label: "Undo", keys: "mod+z" },
+  Command { id: Shortcut.redo, label: "Redo", keys: "mod+shift+z" },
+]
 
 view Page() {
-  <main class="bench">
-    <h1>{bench.lab.title}</h1>
-    <div class="spread">
+  var listener = shortcuts.Listener()
+
+  fn press(key: KeyEvent) {
+    shortcut = @listener.press(key, commands) else return
+    match shortcut {
+      :undo => bench.undo()
+      :redo => bench.redo()
+    }
+  }
+
+  <div class="bench" on.keydown={press(event)}>
+    <TopBar/>
+    if bench.is_unreadable {
+      <p class="alert warning" role="alert">
+        "The notebook that was saved in this browser can't be read, so this is an example."
+      </p>
+    }
+    <main class="spread">
       <div class="side"><Observations/></div>
       <div class="side"><Result/><Graph/></div>
-    </div>
+    </main>
     <ColumnDialog/>
+    <dialog.ConfirmDialog/>
     <toasts.ToastList/>
     <tooltips.Tooltips/>
-  </main>
+  </div>
 }

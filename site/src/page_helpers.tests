@@ -39,3 +39,9 @@ pub fn math_texts(tab: BrowserTab, selector: Str) -> List<Text> {
 }
 
 pub fn headline(tab: BrowserTab) -> Text { tab.texts(css(".headline")).join("") }
+
+pub fn add_example(tab: BrowserTab, title: Str) {
+  tab.click("Notebook")
+  tab.click("Add an example")
+  tab.click("Add {title}")
+}

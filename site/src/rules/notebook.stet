@@ -15,7 +15,7 @@ pub Notebook is Json
 
 pub fn Notebook.new(first: Experiment) -> Notebook { Notebook { experiments: [first], open_at: 0 } }
 
-pub fn blank() -> Experiment { Experiment("Untitled experiment") }
+pub fn blank() -> Experiment { Experiment("") }
 
 pub fn Notebook.open(self) -> read Experiment { @experiments[@open_at] }
 

@@ -6,14 +6,19 @@ import ../rules/experiment { Column }
 import ./formula_field { FormulaField }
 import ./hinted_field { HintedField }
 
-var opened: ColumnForm? = none
+// The form that's open, and the edition of the notebook that it was filled from.
+var opened: (ColumnForm, Int)? = none
 
-pub fn add_column(sort: Sort) { @opened = ColumnForm { id: bench.lab.unused_id(), sort } }
+pub fn add_column(sort: Sort) {
+  @opened = (ColumnForm { id: bench.lab.unused_id(), sort }, bench.edition)
+}
 
-pub fn edit_column(column: Column) { @opened = ColumnForm.of(column) }
+pub fn edit_column(column: Column) { @opened = (ColumnForm.of(column), bench.edition) }
 
 pub view ColumnDialog() {
-  if @opened is some(start) { <Editor start={start} on.close={@opened = none}/> }
+  if @opened is some((start, edition)) and edition == bench.edition {
+    <Editor start={start} on.close={@opened = none}/>
+  }
 }
 
 view Editor(start: ColumnForm, on.close) {
@@ -36,6 +41,7 @@ view Editor(start: ColumnForm, on.close) {
   fn delete() {
     id = start.id
     bench.change(lab => lab.remove_column(id))
+    bench.offer_undo("Deleted {start.symbol}.")
     on.close()
   }
 

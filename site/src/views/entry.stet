@@ -1,5 +1,6 @@
 // One cell of the table, with the keys that move among the cells and a spreadsheet's paste.
 import extra/data_table/clipboard_text
+import widgets/shortcuts
 import widgets/toasts
 import ../bench
 import ../rules/experiment { Column }
@@ -19,12 +20,23 @@ pub view Entry(column: Column, row: Int) {
         column={column}
         row={row}
         style.min-width="{max(@widths.get(column.id) else 0, 8)}ch"
-        on.keydown={move(column.id, row, value, event)}
+        on.keydown={press(column, row, value, event)}
         on.paste={paste(column.id, row, event)}
       />
     }
     <CellValue column={column} row={row}/>
   </div>
+}
+
+// A field leaves Undo to the browser, but only while it has typing of its own to take back.
+fn press(column: Column, row: Int, text: Str, event: KeyEvent) {
+  keys = shortcuts.keys_of(event)
+  if keys is some("mod+z" | "mod+shift+z") and text == bench.lab.cell(column, row) {
+    event.prevent_default()
+    if event.shift { bench.redo() } else { bench.undo() }
+  } else {
+    move(column.id, row, text, event)
+  }
 }
 
 // Enter goes along a row and then on to the next, which is the order that readings are taken in.

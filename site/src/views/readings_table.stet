@@ -52,12 +52,13 @@ view RowControls(row: Int) {
       checked={not entry.is_excluded}
       on.change={bench.change(lab => lab.set_excluded(row, not checked))}
     />
-    <button
-      class="ghost icon small"
-      aria-label="Delete row {row + 1}"
-      on.click={bench.change(lab => lab.remove_row(row))}
-    >
+    <button class="ghost icon small" aria-label="Delete row {row + 1}" on.click={delete_row(row)}>
       <Icon name={icons.trash_2}/>
     </button>
   </div>
+}
+
+fn delete_row(row: Int) {
+  bench.change(lab => lab.remove_row(row))
+  bench.offer_undo("Deleted row {row + 1}.")
 }

@@ -10,7 +10,7 @@ import ./math { Math, Symbol }
 
 pub view Result() {
   <section class="panel" aria-label="Result">
-    <header><h2>"Result"</h2><GoalButton/></header>
+    <header><h2>"Result"</h2><GoalButton key={bench.edition}/></header>
     match bench.found.outcome {
       :found(answer) => {
         <Headline answer={answer}/>

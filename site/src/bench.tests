@@ -1,0 +1,90 @@
+import test_tabs { css, open_tab, role, wait }
+import ./page_helpers { add_example, add_formula, add_readings, enter, headline }
+
+with test_tabs
+
+test "an experiment is built from nothing" {
+  tab = open_tab("/")
+  tab.click("New experiment")
+  expect tab.is_visible("Add a column of readings") and tab.count(css(".headline")) == 0
+  add_readings(tab, "n", "0")
+  add_readings(tab, "w", "0.2", zero_error: "1")
+  add_formula(tab, "h", "w / 2")
+  tab.type("Horizontal axis", "n")
+  tab.type("Vertical axis", "h")
+  expect tab.has_text(css(".waiting"), "The line needs two full rows with different values of n.")
+  for row in 1..=5 {
+    enter(tab, "n in row {row}", "{row}")
+    enter(tab, "w in row {row}", "{4 * row + 1}")
+  }
+
+  // Each h is uncertain by 0.05, and Sxx is 10.
+  expect headline(tab) == "slope = 2.000 ± 0.016"
+}
+
+test "each experiment keeps its own readings" {
+  tab = open_tab("/")
+  enter(tab, "Title", "My wire")
+  enter(tab, "m in row 1", "0.52")
+  add_example(tab, "Discharge of a capacitor")
+  tab.reload()
+  expect headline(tab) == "C = 467 ± 6 µF"
+  tab.click("Notebook")
+  tab.click("My wire")
+  expect tab.value("m in row 1") == "0.52"
+}
+
+test "an experiment is deleted only after a yes" {
+  tab = open_tab("/")
+  for (answer, title) in [("Cancel", "Young’s modulus of a steel wire"), ("Delete", "")] {
+    tab.click("Notebook")
+    tab.click("Delete this experiment")
+    tab.click(answer)
+    expect tab.value("Title") == title
+  }
+}
+
+test "Undo and Redo take one entry at a time, by the keys too" {
+  tab = open_tab("/")
+  enter(tab, "m in row 1", "0.6")
+  enter(tab, "x in row 1", "0.7")
+  tab.press("ctrl+z")
+  expect tab.value("m in row 1") == "0.6" and tab.value("x in row 1") == "0.6 0.6"
+  tab.click("Undo last change")
+  expect tab.value("m in row 1") == "0.50" and tab.is_disabled("Undo last change")
+  tab.focus("Notebook")
+  tab.press("ctrl+shift+z")
+  expect tab.value("m in row 1") == "0.6"
+}
+
+test "a deletion's Undo brings back the readings, and goes once something else has changed" {
+  tab = open_tab("/")
+  tab.click("Change x")
+  tab.click("Delete")
+  tab.click(role(:button, "Undo"))
+  expect headline(tab) == "E = 192 ± 11 GPa"
+  tab.click("Delete row 1")
+  expect tab.is_visible("Deleted row 1.")
+  enter(tab, "m in row 1", "1.02")
+  expect not tab.is_visible("Deleted row 1.")
+}
+
+test "two tabs keep each other's readings, and neither can undo the other's" {
+  (first, second) = (open_tab("/"), open_tab("/"))
+  enter(first, "m in row 1", "0.52")
+  first.click("Change x")
+  wait(1s)
+  enter(second, "m in row 2", "1.02")
+  wait(1s)
+  expect first.count(role(:dialog)) == 0 and not first.is_visible("Smallest division")
+  expect first.value("m in row 2") == "1.02" and second.value("m in row 1") == "0.52"
+  expect first.is_disabled("Undo last change")
+}
+
+test "a browser that can't save still works out the answer" {
+  tab = open_tab("/")
+  tab.set_storage_full(true)
+  tab.click("Use row 6 in the fit")
+  enter(tab, "m in row 9", "4.5")
+  expect headline(tab) == "E = 200 ± 7 GPa" and tab.value("m in row 9") == "4.5"
+}

@@ -1,0 +1,86 @@
+// The experiment's title, and the commands for the notebook as a whole.
+import icons { Icon }
+import widgets/dialog
+import widgets/menus
+import ../bench
+import ../rules/examples { Example }
+import ../rules/notebook
+
+pub view TopBar() {
+  <header class="top-bar">
+    <div class="naming">
+      <h1><Icon name={icons.flask_conical}/>"Lab Observation Table"</h1>
+      <input
+        aria-label="Title"
+        placeholder="Untitled experiment"
+        value={bench.lab.title}
+        on.change={bench.change(lab => lab.title = value.trim())}
+      />
+    </div>
+    <div class="commands">
+      <button
+        class="ghost icon"
+        aria-label="Undo last change"
+        data-tip="Undo"
+        disabled={not bench.can_undo}
+        on.click={bench.undo()}
+      >
+        <Icon name={icons.undo_2}/>
+      </button>
+      <button
+        class="ghost icon"
+        aria-label="Redo"
+        data-tip="Redo"
+        disabled={not bench.can_redo}
+        on.click={bench.redo()}
+      >
+        <Icon name={icons.redo_2}/>
+      </button>
+      <ExperimentsMenu/>
+      <button class="primary" on.click={bench.change_book(book => book.add(notebook.blank()))}>
+        "New experiment"
+      </button>
+    </div>
+  </header>
+}
+
+view ExperimentsMenu() {
+  <menus.Menu class="ghost">
+    view label() { <Icon name={icons.notebook_text}/>"Notebook" }
+    for at, lab in bench.book.experiments key at {
+      <menus.RadioItem
+        checked={at == bench.book.open_at}
+        on.click={bench.change_book(book => book.turn_to(at))}
+      >
+        {lab.name()}
+      </menus.RadioItem>
+    }
+    <hr/>
+    <menus.Submenu>
+      view label() { "Add an example" }
+      for example in Example.all {
+        <menus.MenuItem
+          aria-label="Add {example.title}"
+          on.click={bench.change_book(book => book.add(example.experiment()))}
+        >
+          {example.title}
+        </menus.MenuItem>
+      }
+    </menus.Submenu>
+    <menus.MenuItem on.click={delete_experiment()}>"Delete this experiment"</menus.MenuItem>
+  </menus.Menu>
+}
+
+action delete_experiment() {
+  skip if running
+
+  edition = bench.edition
+  is_sure = await dialog.confirm(
+    "Delete “{bench.lab.name()}” and its readings?",
+    accept: "Delete",
+    is_destructive: true,
+  )
+
+  // Another tab may have opened a different experiment while the question was up.
+  if is_sure and edition == bench.edition { bench.change_book(book => book.remove_open()) }
+}
