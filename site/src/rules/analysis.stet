@@ -5,12 +5,13 @@ import ./fit { Fit, Point }
 import ./formula { Formula }
 import ./quantity { Quantity }
 import ./readings { Mistake }
+import ./repeats { Repeat }
 import ./rounding
-import ./suspects { OddRepeat, Pool, Stray }
+import ./suspects { Pool, Stray }
 import ./worksheet { Cells, Worksheet }
 
-// `row` is none in a constant.
-pub data OddCell { column: Column, row: Int?, repeat: OddRepeat }
+// A repeat that disagrees with the rest of its cell.
+pub data OddCell { repeat: Repeat, others_mean: F64 }
 
 // `inputs` has what the formula's names stand for.
 pub data Answer { quantity: Quantity, formula: Formula, inputs: Cells, ranking: List<Share> }
@@ -83,29 +84,18 @@ fn point_at(lab: Experiment, sheet: Worksheet, row: Int) -> Point? {
 
 fn odd_cells(lab: Experiment, column: Column) -> List<OddCell> {
   instrument = column.instrument() else return []
-  rows = rows_in_use(lab, column)
-
-  // A cell that can't be read has no repeats to judge, and is marked as a mistake instead.
-  cells = rows.map(row => readings.parse(lab.cell(column, row)) catch _ { [] })
-  pools = cells.map(repeats => Pool.of(repeats))
+  rows = repeats.rows_of(lab, column).filter(row => not lab.is_excluded(row))
+  cells = rows.map(row => repeats.in_cell(lab, column, row))
+  pools = cells.map(cell => Pool.of(cell))
+  scale_doubt = instrument.division / lab.scale_rule.divisor
   var found = List<OddCell>()
   for at, row in rows {
-    elsewhere = pools[..at] + pools[at + 1..]
-    odd = suspects.odd_repeat(cells[at], elsewhere, instrument.division / lab.scale_rule.divisor)
-    if odd is some(repeat) { found.push(OddCell { column, row, repeat }) }
+    odd = suspects.odd_repeat(cells[at], pools[..at] + pools[at + 1..], scale_doubt) else continue
+    repeat = Repeat { column, row, position: odd.position, reading: odd.reading }
+    found.push(OddCell { repeat, others_mean: odd.others_mean })
   }
 
   found
-}
-
-fn rows_in_use(lab: Experiment, column: Column) -> List<Int?> {
-  if column.kind is :constant(_, _) { return [none] }
-  var rows = List<Int?>()
-  for at, row in lab.rows {
-    if not row.is_excluded { rows.push(at) }
-  }
-
-  rows
 }
 
 // Parses the formula for the answer, which can't use anything that changes from row to row.

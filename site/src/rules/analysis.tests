@@ -60,10 +60,10 @@ test "a suspect stays in the fit until it's excluded" {
 test "an odd repeat is found in a row or a constant, but not in an excluded row" {
   var lab = trial(["1 | 2 2.1 2", "2 | 4 40 4.1"])
   lab.set_cell(3, none, "4 4.1 4 0.4 4")
-  expect analyze(lab).odd_cells.map(odd => (odd.column.symbol, odd.row))
+  expect analyze(lab).odd_cells.map(odd => (odd.repeat.column.symbol, odd.repeat.row))
     == [("y", some(1)), ("k", none)]
   lab.set_excluded(1, true)
-  expect analyze(lab).odd_cells.map(odd => odd.column.symbol) == ["k"]
+  expect analyze(lab).odd_cells.map(odd => odd.repeat.column.symbol) == ["k"]
 }
 
 test "an answer from constants alone needs no line" {

@@ -59,8 +59,8 @@ pub fn lay_out(lab: Experiment, found: Analysis) -> Chart? {
 }
 
 pub fn standing(lab: Experiment, found: Analysis, row: Int) -> Standing {
-  if lab.rows.get(row)?.is_excluded == true { return :excluded }
-  if found.strays.any(it => it.row == row) or found.odd_cells.any(it => it.row == row) {
+  if lab.is_excluded(row) { return :excluded }
+  if found.strays.any(it => it.row == row) or found.odd_cells.any(it => it.repeat.row == row) {
     return :suspect
   }
 

@@ -115,6 +115,10 @@ pub fn Experiment.set_cell(edit self, id: Int, row: Int?, text: Str) {
   }
 }
 
+pub fn Experiment.is_excluded(self, row: Int?) -> Bool {
+  @rows.get(row else return false)?.is_excluded == true
+}
+
 pub fn Experiment.set_excluded(edit self, row: Int, is_excluded: Bool) {
   if edit @rows.get(row) is some(found) { found.is_excluded = is_excluded }
 }

@@ -17,3 +17,5 @@ small.mistake { color: var(--mistake) }
   font-family: var(--font-mono, ui-monospace, monospace);
   box-shadow: none;
 }
+
+.reading.odd { border-color: var(--suspect); color: var(--suspect) }

@@ -53,6 +53,9 @@ pub view ReadingField(column: Column, row: Int?, ...input) {
   <input
     id="cell-{column.id}-{row else 0}"
     class="reading"
+    class.odd={bench.found.odd_cells.any(
+      odd => odd.repeat.column.id == column.id and odd.repeat.row == row
+    )}
     aria-label={
       if row is some(at) {
         "{column.symbol} in row {at + 1}"

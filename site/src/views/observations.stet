@@ -5,6 +5,7 @@ import ../rules/pasting
 import ./column_dialog { add_column }
 import ./constants { Constants }
 import ./readings_table { ReadingsTable }
+import ./retakes { Exclusions, Retakes }
 
 pub view Observations() {
   <section class="panel" aria-label="Observations">
@@ -35,5 +36,7 @@ pub view Observations() {
         "Put a space between repeats, as in 20.1 20.3. Enter goes to the next reading."
       </p>
     }
+    <Retakes/>
+    <Exclusions/>
   </section>
 }

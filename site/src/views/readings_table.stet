@@ -3,6 +3,7 @@ import fields
 import icons { Icon }
 import extra/data_table { Query }
 import ../bench
+import ../rules/chart
 import ../rules/experiment { Column }
 import ./cells { ColumnHeading }
 import ./entry { Entry }
@@ -34,7 +35,7 @@ pub view ReadingsTable() {
       if column_for(field) is some(column) {
         <Entry column={column} row={line.number - 1}/>
       } else if field == "number" {
-        "{line.number}"
+        <RowNumber row={line.number - 1}/>
       } else {
         <RowControls row={line.number - 1}/>
       }
@@ -42,12 +43,27 @@ pub view ReadingsTable() {
   </data_table.Table>
 }
 
+// The style sheet colors the whole row by its number's class.
+view RowNumber(row: Int) {
+  standing = chart.standing(bench.lab, bench.found, row)
+
+  <span class="row-number {standing.name}">
+    "{row + 1}"
+    if standing == :suspect {
+      <span role="img" aria-label="Worth taking again" data-tip="Worth taking again">
+        <Icon name={icons.triangle_alert}/>
+      </span>
+    }
+  </span>
+}
+
 view RowControls(row: Int) {
   entry = bench.lab.rows.get(row) else return
 
-  <div class="row-controls" class.is-excluded={entry.is_excluded}>
+  <div class="row-controls">
     <input
       type="checkbox"
+      data-tip="Use in the fit"
       aria-label="Use row {row + 1} in the fit"
       checked={not entry.is_excluded}
       on.change={bench.change(lab => lab.set_excluded(row, not checked))}

@@ -1,0 +1,121 @@
+// The readings that are worth taking again, and those that the student has excluded.
+import icons { Icon }
+import ../bench
+import ../rules/analysis { OddCell }
+import ../rules/pasting
+import ../rules/repeats { Repeat }
+import ../rules/rounding { plain }
+import ../rules/suspects { Stray }
+import ../rules/wording
+import ./cells
+
+pub view Retakes() {
+  found = bench.found
+
+  if found.strays.is_empty() and found.odd_cells.is_empty() { return }
+
+  <section class="retakes" aria-label="Worth taking again">
+    <h3>
+      <Icon name={icons.triangle_alert}/>
+      "Worth taking again "
+      <small>"Each stays in the fit until you exclude it."</small>
+    </h3>
+    <ul>
+      for stray in found.strays key stray.row { <StrayRow stray={stray}/> }
+      for odd in found.odd_cells key place_of(odd.repeat) { <OddRepeat odd={odd}/> }
+    </ul>
+  </section>
+}
+
+view StrayRow(stray: Stray) {
+  row = stray.row
+  gap = wording.with_unit(
+    plain(stray.gap.abs(), figures: 2),
+    bench.lab.column(bench.lab.graph.y)?.unit else "",
+  )
+  side = if stray.gap > 0.0 { "above" } else { "below" }
+
+  <li>
+    <p>
+      "Row {row + 1} is {gap} {side} the line through the others"
+      if stray.expected > 0.0 {
+        ", where about {plain(stray.expected, figures: 1)} would be usual"
+      }
+      "."
+    </p>
+    if pasting.reading_ids(bench.lab).first() is some(id) {
+      <button
+        class="small"
+        aria-label="Retake row {row + 1}"
+        on.click={Window.focus(cells.field_id(id, row))}
+      >
+        "Retake"
+      </button>
+    }
+    <button
+      class="small"
+      aria-label="Exclude row {row + 1}"
+      on.click={bench.change(lab => lab.set_excluded(row, true))}
+    >
+      "Exclude"
+    </button>
+  </li>
+}
+
+view OddRepeat(odd: OddCell) {
+  repeat = odd.repeat
+
+  <li>
+    <p>
+      "{name_of(repeat)} is far from its other repeats, which average {plain(odd.others_mean, figures: 5)}."
+    </p>
+    <button
+      class="small"
+      aria-label="Retake {name_of(repeat)}"
+      on.click={Window.focus(cells.field_id(repeat.column.id, repeat.row))}
+    >
+      "Retake"
+    </button>
+    <button
+      class="small"
+      aria-label="Exclude {name_of(repeat)}"
+      on.click={bench.change(lab => repeats.set_excluded(edit lab, repeat, true))}
+    >
+      "Exclude"
+    </button>
+  </li>
+}
+
+pub view Exclusions() {
+  live left_out = repeats.excluded(bench.lab)
+
+  if @left_out.is_empty() and not bench.lab.rows.any(row => row.is_excluded) { return }
+  <ul class="exclusions" aria-label="Excluded">
+    for at, row in bench.lab.rows key at {
+      if not row.is_excluded { continue }
+      <Exclusion name="Row {at + 1}" on.restore={bench.change(lab => lab.set_excluded(at, false))}/>
+    }
+    for at, repeat in @left_out key at {
+      <Exclusion
+        name={name_of(repeat)}
+        on.restore={bench.change(lab => repeats.set_excluded(edit lab, repeat, false))}
+      />
+    }
+  </ul>
+}
+
+view Exclusion(name: Str, on.restore) {
+  <li>
+    <p>"{name} is excluded."</p>
+    <button class="ghost small" aria-label="Put back {name}" on.click={on.restore()}>
+      "Put back"
+    </button>
+  </li>
+}
+
+fn name_of(repeat: Repeat) -> Text {
+  name = "{repeat.column.symbol} = {repeat.reading.text}"
+  if repeat.row is some(row) { "{name} in row {row + 1}" } else { name }
+}
+
+fn place_of(repeat: Repeat) -> Text { cells.field_id(repeat.column.id, repeat.row) }
