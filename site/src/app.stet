@@ -9,6 +9,7 @@ import ./views/graph { Graph }
 import ./views/observations { Observations }
 import ./views/result { Result }
 import ./views/top_bar { TopBar }
+import ./views/worked_row { WorkedRow }
 
 type Shortcut = undo | redo
 
@@ -38,6 +39,7 @@ view Page() {
     <main class="spread">
       <div class="side"><Observations/></div>
       <div class="side"><Result/><Graph/></div>
+      <WorkedRow/>
     </main>
     <ColumnDialog/>
     <dialog.ConfirmDialog/>

@@ -21,12 +21,25 @@ var history = History<Notebook>.new(max_steps: 200)
 // Counts the changes that other tabs have made. A dialog that was opened before one is out of date.
 pub var edition = 0
 
+var chosen_row = 0
+
 pub live book = @store.value
 pub live lab: Experiment = @book.open()
 pub live found = analysis.analyze(@lab)
 pub live can_undo = @history.can_undo()
 pub live can_redo = @history.can_redo()
 pub live is_unreadable = @store.is_unreadable
+
+pub live worked_row: Int? = if @lab.rows.is_empty() {
+  none
+} else {
+  min(@chosen_row, @lab.rows.size - 1)
+}
+
+// The blank row at the end of the table has nothing to work through.
+pub fn choose_row(row: Int) {
+  if row < @lab.rows.size { @chosen_row = row }
+}
 
 // Every change goes through here, and is one step for Undo.
 pub fn change_book<E>(make_change: pure fn(edit Notebook) fails E) fails E {

@@ -68,6 +68,9 @@ pub fn plain(number: F64, figures: Int = 6) -> Text {
   shown.numeral(number < 0.0, power, max(power - shown.place, 0)) + times_ten(power)
 }
 
+// Whether a number that `plain` wrote could be misread in the middle of a formula.
+pub fn needs_brackets(number: Str) -> Bool { number.starts_with("−") or number.contains("×") }
+
 // Numbers from 0.0001 to 99999 are written out, and the rest get a power of ten.
 fn power_for(first_place: Int) -> Int {
   if -4 <= first_place <= 4 { 0 } else { first_place }

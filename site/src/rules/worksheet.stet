@@ -3,7 +3,7 @@ import ./evaluate { evaluate }
 import ./experiment { Column, Experiment }
 import ./formula { Formula }
 import ./quantity { Quantity, Source }
-import ./readings { Measurement, Mistake }
+import ./readings { Mistake }
 
 // A cell is `missing` if it's blank, or if it needs another cell that has no value.
 pub type Cell = missing | wrong(Text) | known(Quantity)
@@ -26,9 +26,13 @@ pub fn work_out(lab: Experiment) -> Worksheet {
   Worksheet { constants: cells_of(lab, plan, none), plan, rows }
 }
 
+// Outside the rows, there are only the constants.
+pub fn Worksheet.cells(self, row: Int?) -> read Cells {
+  if row is some(at) and 0 <= at < @rows.size { @rows[at] } else { @constants }
+}
+
 pub fn Worksheet.cell(self, symbol: Str, row: Int?) -> Cell {
-  cells = if row is some(at) { @rows.get(at) else return :missing } else { @constants }
-  cells.get(symbol) else :missing
+  @cells(row).get(symbol) else :missing
 }
 
 pub fn plan_for(columns: [Column]) -> Plan {
@@ -82,10 +86,6 @@ fn cells_of(lab: Experiment, plan: Plan, row: Int?) -> Cells {
   cells
 }
 
-pub fn measurement(lab: Experiment, column: Column, row: Int?) -> Measurement? fails Mistake {
-  readings.measure(readings.parse(lab.cell(column, row)), try column.instrument(), lab.scale_rule)
-}
-
 pub fn source_of(column: Column, row: Int?) -> Source {
   if column.kind is :reading(_) and row is some(at) { return :reading(column.id, at) }
 
@@ -93,8 +93,9 @@ pub fn source_of(column: Column, row: Int?) -> Source {
 }
 
 fn measured_cell(lab: Experiment, column: Column, row: Int?) -> Cell {
-  found = measurement(lab, column, row) catch mistake { return :wrong(mistake.message) }
-  made = found else return :missing
+  instrument = column.instrument() else return :missing
+  typed = readings.parse(lab.cell(column, row)) catch mistake { return :wrong(mistake.message) }
+  made = readings.measure(typed, instrument, lab.scale_rule) else return :missing
   measured = quantity.measured(made.value, source_of(column, row), made.doubt)
   if measured.is_finite() { :known(measured) } else { :wrong("That's too large to work with.") }
 }

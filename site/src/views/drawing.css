@@ -13,7 +13,8 @@ text { fill: var(--muted-foreground); font-size: 12px; text-anchor: middle }
 .mark { color: var(--foreground) }
 .bars { stroke: currentColor; stroke-width: 1.1 }
 .dot { fill: currentColor; stroke: currentColor }
-.halo { fill: transparent }
+.halo { fill: transparent; cursor: pointer }
+.chosen .halo, .mark:hover .halo { fill: var(--primary-text); fill-opacity: 0.18 }
 
 .suspect { color: var(--suspect) }
 .suspect .halo { stroke: currentColor; stroke-width: 1.5; stroke-dasharray: 3 2.2 }

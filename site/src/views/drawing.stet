@@ -93,6 +93,8 @@ view Marks(plot: Plot, x: Column, y: Column) {
   for mark in plot.marks {
     <g
       class="mark {mark.standing.name}"
+      class.chosen={bench.worked_row == mark.row}
+      on.click={bench.choose_row(mark.row)}
       data-tip="Row {mark.row + 1}: {reading(x, mark.row)}, {reading(y, mark.row)}"
     >
       <circle class="halo" cx={mark.x} cy={mark.y} r="10"/>

@@ -20,6 +20,7 @@ pub view Entry(column: Column, row: Int) {
         column={column}
         row={row}
         style.min-width="{max(@widths.get(column.id) else 0, 8)}ch"
+        on.focus={bench.choose_row(row)}
         on.keydown={press(column, row, value, event)}
         on.paste={paste(column.id, row, event)}
       />

@@ -1,5 +1,6 @@
 // Typesets a formula as it would be written on paper.
 import ../rules/formula { Formula }
+import ../rules/rounding
 
 // What follows an underscore is a subscript.
 pub view Symbol(name: Str) {
@@ -25,8 +26,7 @@ fn binding(formula: Formula, values: Map<Text, Text>) -> Binding {
     :joined(_, :multiply, _) => :product
     :joined(_, :divide, _) => :fraction
     :joined(_, :power, _) => :power
-    :name(name)
-      if values.get(name) is some(value) and (value.starts_with("−") or value.contains("×")) => :sum
+    :name(name) if rounding.needs_brackets(values.get(name) else "") => :sum
     else => :whole
   }
 }

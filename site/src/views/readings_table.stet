@@ -19,16 +19,16 @@ pub view ReadingsTable() {
   live lines = List.filled_by(bench.lab.rows.size + 1, at => Line { number: at + 1 })
   live layout = [data_table.column("number", "Row", sortable: false, width: 48)]
     + @columns.map(it => data_table.column("{it.id}", it.symbol, has_data: false))
-    + [data_table.actions_column("Use or delete", width: 64)]
+    + [data_table.actions_column("In fit", width: 64)]
   live table =
     data_table.table(@lines, line => "{line.number}", @layout, Query { page_size: @lines.size })
 
   <data_table.Table table={@table} label="Readings" cards={false} class="readings">
-    view header(index, heading) {
+    view header(_, heading) {
       if column_for(heading.field) is some(column) {
         <th scope="col"><ColumnHeading column={column}/></th>
       } else {
-        <data_table.Header table={@table} index={index} column={heading}/>
+        <th scope="col" class="plain-heading">{heading.label}</th>
       }
     }
     view cell(line, field) {
@@ -47,7 +47,7 @@ pub view ReadingsTable() {
 view RowNumber(row: Int) {
   standing = chart.standing(bench.lab, bench.found, row)
 
-  <span class="row-number {standing.name}">
+  <span class="row-number {standing.name}" class.chosen={bench.worked_row == row}>
     "{row + 1}"
     if standing == :suspect {
       <span role="img" aria-label="Worth taking again" data-tip="Worth taking again">
