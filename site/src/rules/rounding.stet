@@ -2,10 +2,10 @@
 // rounded can find its way back into a calculation.
 
 // How many figures of an uncertainty to show. Read as a whole number, they're at most `most`.
-pub table Figures | label: Str                             | most: Int {
-  usual           | "One figure, or two if the first is 1" | 19
-  one             | "Always one figure"                    | 9
-  two             | "Always two figures"                   | 99
+pub table Figures | label: Str                     | most: Int {
+  usual           | "One figure, or two after a 1" | 19
+  one             | "Always one figure"            | 9
+  two             | "Always two figures"           | 99
 }
 
 // The number `(value ± uncertainty) × 10^power`, as it's written.

@@ -5,6 +5,7 @@ import widgets/menus
 import ../bench
 import ../rules/examples { Example }
 import ../rules/notebook
+import ./method { MethodButton }
 
 pub view TopBar() {
   <header class="top-bar">
@@ -36,6 +37,7 @@ pub view TopBar() {
       >
         <Icon name={icons.redo_2}/>
       </button>
+      <MethodButton/>
       <ExperimentsMenu/>
       <button class="primary" on.click={bench.change_book(book => book.add(notebook.blank()))}>
         "New experiment"

@@ -1,0 +1,72 @@
+// The dialog that explains the calculation, and sets the conventions that courses differ on.
+import icons { Icon }
+import widgets/dialog
+import ../bench
+import ../rules/readings { ScaleRule }
+import ../rules/rounding { Figures }
+
+pub view MethodButton() {
+  var is_open = false
+
+  <button class="ghost" on.click={@is_open = true}><Icon name={icons.sigma}/>"Method"</button>
+  if @is_open {
+    <dialog.Dialog class="method" aria-label="Method" on.close={@is_open = false}>
+      <h2>"Method"</h2>
+      <Conventions/>
+      <Explanation/>
+      <footer><button class="primary" on.click={@is_open = false}>"Done"</button></footer>
+    </dialog.Dialog>
+  }
+}
+
+view Conventions() {
+  <div class="conventions">
+    <label>
+      "One reading is uncertain by"
+      <select value={bench.lab.scale_rule} on.change={bench.change(lab => lab.scale_rule = value)}>
+        for rule in ScaleRule.all { <option value={rule.name}>{rule.label}</option> }
+      </select>
+    </label>
+    <label>
+      "An uncertainty is shown to"
+      <select
+        value={bench.book.figures}
+        on.change={bench.change_book(book => book.figures = value)}
+      >
+        for figures in Figures.all { <option value={figures.name}>{figures.label}</option> }
+      </select>
+    </label>
+  </div>
+}
+
+view Explanation() {
+  <dl>
+    <dt>"Readings"</dt>
+    <dd>
+      "A cell's repeats are averaged, and the zero error is taken off. The uncertainty from the "
+      "division and the standard error of the repeats are added in quadrature."
+    </dd>
+    <dt>"Formulas"</dt>
+    <dd>
+      "Uncertainty is carried by partial derivatives, back to the measurements themselves. So a "
+      "reading that's used twice counts once, and x − x is exactly 0. This is a first-order "
+      "method, which is poor where an uncertainty is a large part of its value."
+    </dd>
+    <dt>"The line"</dt>
+    <dd>
+      "It's fitted by least squares, with weights from the uncertainty in both x and y. What's "
+      "measured once is in every point, so it doesn't average away. If the points scatter more than "
+      "the instruments explain, the excess is one more source of error. The shaded band is the "
+      "line's uncertainty."
+    </dd>
+    <dt>"Suspects"</dt>
+    <dd>
+      "A row is marked if it's off the line through the others by over three times its uncertainty, "
+      "and by more than their scatter allows at 99%. That takes four rows. One of three or more "
+      "repeats is judged likewise against its column's scatter. Nothing is dropped unless you "
+      "exclude it, and an excluded repeat stays in its cell, in [brackets]."
+    </dd>
+    <dt>"Rounding"</dt>
+    <dd>"Only what's shown is rounded, and a value ends at the same place as its uncertainty."</dd>
+  </dl>
+}

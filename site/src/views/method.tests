@@ -1,0 +1,29 @@
+import test_tabs { css, open_tab }
+import ../page_helpers { headline, row_values }
+
+with test_tabs
+
+test "the number of figures changes what's shown, and nothing that's worked out" {
+  tab = open_tab("/")
+  working = tab.texts(css(".worked dd, .ranking li"))
+  tab.click("Method")
+  tab.type("An uncertainty is shown to", "Always one figure")
+  tab.click("Done")
+  expect headline(tab) == "E = 190 ± 10 GPa"
+  expect row_values(tab, 1) == ["0.50 ± 0.01", "0.40 ± 0.05", "30 ± 1", "0.15 ± 0.02"]
+  expect tab.texts(css(".worked dd, .ranking li")) == working
+}
+
+test "a course's rule for a division reaches the cells and the working" {
+  tab = open_tab("/")
+  for (rule, shown, sum) in [
+    ("One division", "0.50 ± 0.02", "0.02"),
+    ("Division ÷ √12", "0.500 ± 0.006", "0.02 / √12 = 0.00577"),
+  ] {
+    tab.click("Method")
+    tab.type("One reading is uncertain by", rule)
+    tab.click("Done")
+    expect row_values(tab, 1)[0] == shown
+    expect tab.texts(css(".worked li:nth-child(3) dd"))[1] == sum
+  }
+}
