@@ -48,3 +48,23 @@ var sub { font-style: normal }
 .field-row > label { flex: 1; min-width: 0 }
 .field-row > .roomy { flex: 2 }
 dialog footer .leading { margin-inline-end: auto }
+
+@media (max-width: 66rem) {
+  .spread { grid-template-columns: minmax(0, 1fr) }
+}
+
+@media (max-width: 40rem) {
+  .bench { padding: 0.75rem 0.5rem 2rem }
+  .panel { padding: 0.75rem }
+}
+
+/* On paper it's a report: the same panels, one under another, with nothing to press. */
+@media print {
+  body { background: none }
+  .bench { padding: 0 }
+  .spread, .side { display: block }
+  .panel { margin-bottom: 1.25rem; padding: 0; border: 0; background: none }
+  .side .panel:not(:has(table)) { break-inside: avoid }
+  .commands, .screen-only, .panel button:not(.column-heading), .column-heading svg { display: none !important }
+  .panel :is(select, .reading) { border-color: transparent; background: none }
+}

@@ -92,6 +92,7 @@ view FittedLine(frame: Frame, start: F64, end: F64, band: [(F64, F64)]) {
 view Marks(plot: Plot, x: Column, y: Column) {
   for mark in plot.marks {
     <g
+      role="presentation"
       class="mark {mark.standing.name}"
       class.chosen={bench.worked_row == mark.row}
       on.click={bench.choose_row(mark.row)}

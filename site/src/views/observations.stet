@@ -32,7 +32,7 @@ pub view Observations() {
         <button class="primary" on.click={add_column(:reading)}>"Add a column of readings"</button>
       </div>
     } else {
-      <p class="hint">
+      <p class="hint screen-only">
         "Put a space between repeats, as in 20.1 20.3. Enter goes to the next reading."
       </p>
     }

@@ -5,6 +5,7 @@ import widgets/menus
 import ../bench
 import ../rules/examples { Example }
 import ../rules/notebook
+import ./file_commands { FileCommands }
 import ./method { MethodButton }
 
 pub view TopBar() {
@@ -38,6 +39,7 @@ pub view TopBar() {
         <Icon name={icons.redo_2}/>
       </button>
       <MethodButton/>
+      <FileCommands/>
       <ExperimentsMenu/>
       <button class="primary" on.click={bench.change_book(book => book.add(notebook.blank()))}>
         "New experiment"

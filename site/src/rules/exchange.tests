@@ -1,0 +1,30 @@
+import ./examples { Example }
+import ./helpers { lab_with, reading }
+
+test "an experiment reads back as it was written" (example: Example) {
+  var lab = example.experiment()
+  lab.set_excluded(2, true)
+  expect from_json(to_json(lab)) == lab
+}
+
+test "another program's file, or a damaged one, is refused" {
+  written = to_json(Example.wire.experiment())
+  expect from_json(`{"title": "Shopping", "items": []}`) is none
+  expect from_json(written.first_bytes(200)) is none
+  expect from_json(written.replace(`"symbol":"d"`, `"symbol":"L"`)) is none
+  expect from_json(written.replace(`"symbol":"d"`, `"symbol":"slope"`)) is none
+}
+
+test "the CSV has what was typed, and the values unrounded" {
+  var lab =
+    lab_with([("x", reading(1.0, zero_error: 1.0)), ("y", :formula("x / 3"))], ["2 2", "=1", "-2"])
+  lab.set_excluded(2, true)
+  written = to_csv(lab, worksheet.work_out(lab))
+  expect written.starts_with("\u{feff}")
+  expect csv.rows(written, ',').map(cells => cells.join("|")) == [
+    "Row|Excluded|x as read|x|δx|y|δy",
+    "1|no|2 2|1|0.5|0.3333333333333333|0.16666666666666666",
+    "2|no|'=1||||",
+    "3|yes|-2|-3|0.5|-1|0.16666666666666666",
+  ]
+}
