@@ -14,7 +14,7 @@
   --mistake: light-dark(#b3261e, #ff9b93);
 }
 
-body { background: var(--paper) }
+html, body { background: var(--paper) }
 
 var { font: italic 1.15em/1 var(--font-math) }
 var sub { font-style: normal }
@@ -56,15 +56,21 @@ dialog footer .leading { margin-inline-end: auto }
 @media (max-width: 40rem) {
   .bench { padding: 0.75rem 0.5rem 2rem }
   .panel { padding: 0.75rem }
+
+  /* The commands keep their names for a screen reader, and show only their icons. */
+  .command-name { position: absolute; overflow: hidden; width: 1px; height: 1px; clip-path: inset(50%) }
+  .commands { flex: 1; justify-content: space-between }
+  .commands > .ghost { padding-inline: 0.5rem }
+  [aria-label="Observations"] > header h2 { flex-basis: 100% }
 }
 
 /* On paper it's a report: the same panels, one under another, with nothing to press. */
 @media print {
-  body { background: none }
-  .bench { padding: 0 }
+  html, body { background: none }
+  .bench { padding: 0 0.75rem }
   .spread, .side { display: block }
   .panel { margin-bottom: 1.25rem; padding: 0; border: 0; background: none }
   .side .panel:not(:has(table)) { break-inside: avoid }
-  .commands, .screen-only, .panel button:not(.column-heading), .column-heading svg { display: none !important }
+  .readings tbody tr:last-child, .commands, .screen-only, .panel button:not(.column-heading), .column-heading svg { display: none !important }
   .panel :is(select, .reading) { border-color: transparent; background: none }
 }

@@ -42,7 +42,7 @@ fn fill_pendulum(edit lab: Experiment) {
   length = add_readings(edit lab, "L", "Length", "m", Instrument { division: 0.001 }, [
     "0.400", "0.550", "0.700", "0.850", "1.000", "1.150",
   ])
-  add_readings(edit lab, "t", "20 swings", "s", Instrument { division: 0.01 }, [
+  add_readings(edit lab, "t", "Time for 20 swings", "s", Instrument { division: 0.01 }, [
     "25.41 25.28 25.47",
     "29.69 29.84 29.72",
     "33.62 33.49 33.66",

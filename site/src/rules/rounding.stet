@@ -68,6 +68,12 @@ pub fn plain(number: F64, figures: Int = 6) -> Text {
   shown.numeral(number < 0.0, power, max(power - shown.place, 0)) + times_ten(power)
 }
 
+// Writes a size that isn't 0 to two figures, even if the second is a 0.
+pub fn two_figures(size: F64) -> Text {
+  rounded = round(size, size, :two) else return plain(size)
+  rounded.uncertainty + times_ten(rounded.power)
+}
+
 // Whether a number that `plain` wrote could be misread in the middle of a formula.
 pub fn needs_brackets(number: Str) -> Bool { number.starts_with("−") or number.contains("×") }
 

@@ -5,6 +5,7 @@
 .column-heading:hover .column-name { color: var(--primary-text) }
 .column-label { color: var(--foreground); font-size: 0.8125rem }
 small { color: var(--muted-foreground); font-size: 0.75rem }
+.column-label, small { width: max-content; max-width: 14rem; white-space: normal; overflow-wrap: anywhere }
 small.mistake { color: var(--mistake) }
 
 /* A reading is in a typewriter's face, to set what was observed apart from what was calculated. */

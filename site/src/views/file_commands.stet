@@ -15,10 +15,12 @@ pub view FileCommands() {
     on.files={for file in value { open_file(file) }}
   >
     <Icon name={icons.folder_open}/>
-    "Open"
+    <span class="command-name">"Open"</span>
   </uploads.FileButton>
   <menus.Menu class="ghost">
-    view label() { <Icon name={icons.download}/>"Export" }
+    view label() {
+      <Icon name={icons.download}/><span class="command-name">"Export"</span>
+    }
     <menus.MenuItem on.click={print()}>"Print the report"</menus.MenuItem>
     <menus.MenuItem on.click={download(exchange.to_csv(bench.lab, bench.found.sheet), "csv")}>
       "Table for a spreadsheet"

@@ -1,5 +1,5 @@
 .panel { gap: 0.5rem }
-select { width: auto; max-width: 8rem; min-height: 2rem; padding-block: 0 }
+select { width: auto; max-width: min(8rem, 22vw); min-height: 2rem; padding-block: 0 }
 
 .equation { display: flex; flex-wrap: wrap; gap: 0.25rem 1.5rem; margin: 0 }
 .equation div { display: flex; align-items: baseline; gap: 0.5rem }

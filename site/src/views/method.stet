@@ -8,7 +8,9 @@ import ../rules/rounding { Figures }
 pub view MethodButton() {
   var is_open = false
 
-  <button class="ghost" on.click={@is_open = true}><Icon name={icons.sigma}/>"Method"</button>
+  <button class="ghost" on.click={@is_open = true}>
+    <Icon name={icons.sigma}/><span class="command-name">"Method"</span>
+  </button>
   if @is_open {
     <dialog.Dialog class="method" aria-label="Method" on.close={@is_open = false}>
       <h2>"Method"</h2>
@@ -61,10 +63,11 @@ view Explanation() {
     </dd>
     <dt>"Suspects"</dt>
     <dd>
-      "A row is marked if it's off the line through the others by over three times its uncertainty, "
-      "and by more than their scatter allows at 99%. That takes four rows. One of three or more "
-      "repeats is judged likewise against its column's scatter. Nothing is dropped unless you "
-      "exclude it, and an excluded repeat stays in its cell, in [brackets]."
+      "Up to three rows are marked at a time. To be marked, a row has to be off the line through the "
+      "others by over three times its uncertainty, and by more than their scatter allows at 99%, "
+      "which usually takes four rows. One of three or more repeats is judged likewise against its "
+      "column's scatter. Nothing is dropped unless you exclude it, and an excluded repeat stays in "
+      "its cell, in [brackets]."
     </dd>
     <dt>"Rounding"</dt>
     <dd>"Only what's shown is rounded, and a value ends at the same place as its uncertainty."</dd>

@@ -23,7 +23,7 @@ pub view ReadingsTable() {
   live table =
     data_table.table(@lines, line => "{line.number}", @layout, Query { page_size: @lines.size })
 
-  <data_table.Table table={@table} label="Readings" cards={false} class="readings">
+  <data_table.Table table={@table} label="Readings" cards={false} class="readings pin-first">
     view header(_, heading) {
       if column_for(heading.field) is some(column) {
         <th scope="col"><ColumnHeading column={column}/></th>

@@ -2,7 +2,7 @@
 import ../bench
 import ../rules/analysis { Answer }
 import ../rules/budget { Share }
-import ../rules/rounding { plain }
+import ../rules/rounding { two_figures }
 import ../rules/verdict
 import ../rules/wording
 import ./goal_dialog { GoalButton }
@@ -16,7 +16,7 @@ pub view Result() {
         <Headline answer={answer}/>
         if not answer.ranking.is_empty() { <Ranking shares={answer.ranking}/> }
       }
-      :waiting(reason) => <p class="waiting">{reason}</p>
+      :waiting(reason) => <p class="waiting">"There's no result yet. {reason}"</p>
     }
   </section>
 }
@@ -35,7 +35,7 @@ view Headline(answer: Answer) {
   </p>
   <p class="remarks">
     if verdict.relative_uncertainty(answer.quantity) is some(percent) {
-      <span class="badge">"± {plain(percent, figures: 2)}%"</span>
+      <span class="badge">"± {two_figures(percent)}%"</span>
     }
     if goal.accepted is some(accepted)
         and verdict.compare(answer.quantity, accepted) is some((agreement, distance)) {
@@ -80,6 +80,6 @@ view Source(share: Share) {
       <i class="scatter" style.width="{(share.percent() - from_scale).round_to(1)}%"></i>
     </span>
     <span class="amount percent">{verdict.percent(share.percent())}</span>
-    <span class="amount hint">"± {plain(share.doubt.size(), figures: 2)}"</span>
+    <span class="amount hint">"± {two_figures(share.doubt.size())}"</span>
   </li>
 }

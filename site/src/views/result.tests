@@ -15,7 +15,7 @@ test "the sources of error are ranked, and the first is named" {
   expect tab.texts(css(".ranking li")) == [
     "Scatter about the line 62% ± 8.6",
     "Diameter d 24% ± 5.4",
-    "Extension x 13% ± 4",
+    "Extension x 13% ± 4.0",
     "Load m <1% ± 0.61",
     "Length L <1% ± 0.035",
   ]

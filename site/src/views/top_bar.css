@@ -1,5 +1,6 @@
 .top-bar { display: flex; flex-wrap: wrap; align-items: end; gap: 0.5rem 1rem; margin-bottom: 0.75rem }
-.naming { flex: 1 1 22rem; min-width: 0 }
+.naming { display: flex; flex: 1 1 22rem; flex-wrap: wrap; align-items: center; column-gap: 0.75rem; min-width: 0 }
+.hint { font-size: 0.75rem; line-height: 1.2 }
 
 h1 {
   display: flex;

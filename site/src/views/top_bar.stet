@@ -12,6 +12,9 @@ pub view TopBar() {
   <header class="top-bar">
     <div class="naming">
       <h1><Icon name={icons.flask_conical}/>"Lab Observation Table"</h1>
+      if Example.all.any(example => example.title == bench.lab.title) {
+        <span class="hint">"A made-up example"</span>
+      }
       <input
         aria-label="Title"
         placeholder="Untitled experiment"
@@ -41,8 +44,9 @@ pub view TopBar() {
       <MethodButton/>
       <FileCommands/>
       <ExperimentsMenu/>
-      <button class="primary" on.click={bench.change_book(book => book.add(notebook.blank()))}>
-        "New experiment"
+      <button class="primary" on.click={start_experiment()}>
+        <Icon name={icons.plus}/>
+        <span class="command-name">"New experiment"</span>
       </button>
     </div>
   </header>
@@ -50,7 +54,9 @@ pub view TopBar() {
 
 view ExperimentsMenu() {
   <menus.Menu class="ghost">
-    view label() { <Icon name={icons.notebook_text}/>"Notebook" }
+    view label() {
+      <Icon name={icons.notebook_text}/><span class="command-name">"Notebook"</span>
+    }
     for at, lab in bench.book.experiments key at {
       <menus.RadioItem
         checked={at == bench.book.open_at}
@@ -73,6 +79,13 @@ view ExperimentsMenu() {
     </menus.Submenu>
     <menus.MenuItem on.click={delete_experiment()}>"Delete this experiment"</menus.MenuItem>
   </menus.Menu>
+}
+
+// A course's rule for a division carries over from one experiment to the next.
+fn start_experiment() {
+  var fresh = notebook.blank()
+  fresh.scale_rule = bench.lab.scale_rule
+  bench.change_book(book => book.add(fresh))
 }
 
 action delete_experiment() {

@@ -1,0 +1,27 @@
+import test_tabs { css, open_tab }
+import ./page_helpers { add_formula, enter, headline }
+
+with test_tabs
+
+test "the page fits a phone, even with a long formula" {
+  tab = open_tab("/")
+  tab.resize(360, 740)
+  add_formula(tab, "k", "L + ".repeat(40) + "d")
+  expect not tab.overflows_horizontally(css("html"))
+}
+
+test "a saved notebook that can't be read gives way to the example, and says so" {
+  tab = open_tab("/")
+  tab.store(:unsent, "notebook", `{"experiments": [], "open_at": 0}`)
+  tab.reload()
+  expect tab.has_text(css(".alert"), "can't be read") and headline(tab) == "E = 192 ± 11 GPa"
+}
+
+test "extreme readings blank no panel" {
+  x = each("1e300", "-1e300", "1e150", "1e-320", "0", "0.2")
+  tab = open_tab("/")
+  enter(tab, "x in row 1", x)
+  enter(tab, "m in row 1", x)
+  enter(tab, "Readings of L", x)
+  expect tab.texts(css(".panel h2")) == ["Observations", "Result", "Graph", "Worked row"]
+}
