@@ -25,3 +25,8 @@ test "extreme readings blank no panel" {
   enter(tab, "Readings of L", x)
   expect tab.texts(css(".panel h2")) == ["Observations", "Result", "Graph", "Worked row"]
 }
+
+test "nothing that's pressed or typed at random breaks the page" {
+  set_time_limit(120s)
+  open_tab("/").run_random_steps(150)
+}

@@ -4,7 +4,7 @@ import extra/undo { History }
 import widgets/toasts
 import ./rules/analysis
 import ./rules/examples { Example }
-import ./rules/experiment { Experiment }
+import ./rules/experiment { Column, Experiment }
 import ./rules/notebook { Notebook }
 
 // Readings can't be taken again once the apparatus is put away, so they go in the area that
@@ -23,10 +23,16 @@ pub var edition = 0
 
 var chosen_row = 0
 
+// What's being typed in a cell, and hasn't been kept yet. `row` is none in a constant.
+data Draft { column: Int, row: Int?, text: Text }
+var draft: Draft? = none
+
+const typing_pause = 800ms
+
 pub live book = @store.value
 pub live lab: Experiment = @book.open()
 pub live found = analysis.analyze(@lab)
-pub live can_undo = @history.can_undo()
+pub live can_undo = @history.can_undo() or @draft is not none
 pub live can_redo = @history.can_redo()
 pub live is_unreadable = @store.is_unreadable
 
@@ -41,8 +47,47 @@ pub fn choose_row(row: Int) {
   if row < @lab.rows.size { @chosen_row = row }
 }
 
-// Every change goes through here, and is one step for Undo.
+pub fn typed_in(column: Column, row: Int?) -> Text {
+  if @draft is some(draft) and (draft.column, draft.row) == (column.id, row) { return draft.text }
+  @lab.cell(column, row)
+}
+
+// A draft is kept after a pause in the typing, or before any other change. Keeping it at each key
+// would plot half a number. Keeping it as its field loses the focus would move the page in the
+// middle of a click, which would then miss.
+pub action type_in(column: Int, row: Int?, text: Text) {
+  restart if running
+
+  if @draft is some(draft) and (draft.column, draft.row) != (column, row) { keep_draft() }
+  @draft = Draft { column, row, text }
+  await sleep(typing_pause)
+  keep_draft()
+}
+
+// A page that's out of sight may be closed or frozen before the pause is over.
+task keep_draft_on_leaving {
+  loop {
+    await Window.wait_for(["blur", "visibilitychange", "pagehide"])
+    keep_draft()
+  }
+}
+
+pub fn keep_draft() {
+  typed = @draft.take() else return
+  take_step(saved => saved.change_open(open => open.set_cell(typed.column, typed.row, typed.text)))
+}
+
 pub fn change_book<E>(make_change: pure fn(edit Notebook) fails E) fails E {
+  keep_draft()
+  take_step(make_change)
+}
+
+pub fn change<E>(make_change: pure fn(edit Experiment) fails E) fails E {
+  change_book(saved => saved.change_open(make_change))
+}
+
+// Every change goes through here, and is one step for Undo.
+fn take_step<E>(make_change: pure fn(edit Notebook) fails E) fails E {
   before = @store.change(saved => {
     was = copy saved
     make_change(edit saved)
@@ -55,21 +100,15 @@ pub fn change_book<E>(make_change: pure fn(edit Notebook) fails E) fails E {
   offer_undo.stop()
 }
 
-pub fn change<E>(make_change: pure fn(edit Experiment) fails E) fails E {
-  change_book(saved => {
-    var changed = copy saved.open()
-    make_change(edit changed)
-    saved.replace_open(changed)
-  })
-}
-
 pub fn undo() {
+  keep_draft()
   var restored = copy @store.value
   if @history.undo(edit restored) { @store.set(restored) }
   offer_undo.stop()
 }
 
 pub fn redo() {
+  keep_draft()
   var restored = copy @store.value
   if @history.redo(edit restored) { @store.set(restored) }
 }

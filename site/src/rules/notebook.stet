@@ -19,7 +19,9 @@ pub fn blank() -> Experiment { Experiment("") }
 
 pub fn Notebook.open(self) -> read Experiment { @experiments[@open_at] }
 
-pub fn Notebook.replace_open(edit self, lab: Experiment) { @experiments[@open_at] = lab }
+pub fn Notebook.change_open<E>(edit self, make_change: pure fn(edit Experiment) fails E) fails E {
+  make_change(edit @experiments[@open_at])
+}
 
 pub fn Notebook.turn_to(edit self, at: Int) {
   if 0 <= at < @experiments.size { @open_at = at }
@@ -34,8 +36,8 @@ pub fn Notebook.add(edit self, lab: Experiment) {
 }
 
 pub fn Notebook.remove_open(edit self) {
-  if @experiments.size == 1 { return @replace_open(blank()) }
   _ = @experiments.remove(@open_at)
+  if @experiments.is_empty() { @experiments.push(blank()) }
   @open_at = max(@open_at - 1, 0)
 }
 

@@ -12,7 +12,7 @@ pub view ColumnHeading(column: Column) {
   <button
     class="plain column-heading"
     aria-label="Change {column.symbol}"
-    on.click={column_dialog.edit_column(column)}
+    on.click={column_dialog.edit_column(column.id)}
   >
     <span class="column-name">
       <Symbol name={column.symbol}/>
@@ -44,11 +44,6 @@ pub view CellValue(column: Column, row: Int?) {
 
 pub fn field_id(column: Int, row: Int?) -> Text { "cell-{column}-{row else 0}" }
 
-pub fn enter(column: Int, row: Int?, text: Str) {
-  bench.change(lab => lab.set_cell(column, row, text.trim()))
-}
-
-// What's typed is kept at Enter or on leaving the field, so that half a number is never plotted.
 pub view ReadingField(column: Column, row: Int?, ...input) {
   <input
     id="cell-{column.id}-{row else 0}"
@@ -67,8 +62,9 @@ pub view ReadingField(column: Column, row: Int?, ...input) {
     autocomplete="off"
     enterkeyhint="next"
     spellcheck="false"
-    value={bench.lab.cell(column, row)}
-    on.change={enter(column.id, row, value)}
+    value={bench.typed_in(column, row)}
+    on.input={bench.type_in(column.id, row, value)}
+    on.keydown={if event.key is "Enter" | "Tab" { bench.keep_draft() }}
     ...
   />
 }

@@ -2,7 +2,6 @@
 import widgets/dialog
 import ../bench
 import ../rules/column_form { ColumnForm, Sort }
-import ../rules/experiment { Column }
 import ./formula_field { FormulaField }
 import ./hinted_field { HintedField }
 
@@ -13,7 +12,11 @@ pub fn add_column(sort: Sort) {
   @opened = (ColumnForm { id: bench.lab.unused_id(), sort }, bench.edition)
 }
 
-pub fn edit_column(column: Column) { @opened = (ColumnForm.of(column), bench.edition) }
+pub fn edit_column(id: Int) {
+  bench.keep_draft()
+  column = bench.lab.column(id) else return
+  @opened = (ColumnForm.of(column), bench.edition)
+}
 
 pub view ColumnDialog() {
   if @opened is some((start, edition)) and edition == bench.edition {

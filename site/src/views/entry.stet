@@ -21,7 +21,7 @@ pub view Entry(column: Column, row: Int) {
         row={row}
         style.min-width="{max(@widths.get(column.id) else 0, 8)}ch"
         on.focus={bench.choose_row(row)}
-        on.keydown={press(column, row, value, event)}
+        on.keydown={press(column.id, row, event)}
         on.paste={paste(column.id, row, event)}
       />
     }
@@ -29,19 +29,16 @@ pub view Entry(column: Column, row: Int) {
   </div>
 }
 
-// A field leaves Undo to the browser, but only while it has typing of its own to take back.
-fn press(column: Column, row: Int, text: Str, event: KeyEvent) {
-  keys = shortcuts.keys_of(event)
-  if keys is some("mod+z" | "mod+shift+z") and text == bench.lab.cell(column, row) {
-    event.prevent_default()
-    if event.shift { bench.redo() } else { bench.undo() }
-  } else {
-    move(column.id, row, text, event)
-  }
+// The browser's own Undo knows nothing of what has been kept, so a cell uses the page's.
+fn press(id: Int, row: Int, event: KeyEvent) {
+  if shortcuts.keys_of(event) is not some("mod+z" | "mod+shift+z") { return move(id, row, event) }
+
+  event.prevent_default()
+  if event.shift { bench.redo() } else { bench.undo() }
 }
 
 // Enter goes along a row and then on to the next, which is the order that readings are taken in.
-fn move(id: Int, row: Int, text: Str, event: KeyEvent) {
+fn move(id: Int, row: Int, event: KeyEvent) {
   ids = pasting.reading_ids(bench.lab)
   at = ids.find(id) else return
   (next_id, next_row) = match event.key {
@@ -54,7 +51,7 @@ fn move(id: Int, row: Int, text: Str, event: KeyEvent) {
 
   // The row below may only come to be once this entry is kept.
   event.prevent_default()
-  cells.enter(id, row, text)
+  bench.keep_draft()
   if 0 <= next_row <= bench.lab.rows.size { Window.focus(cells.field_id(next_id, next_row)) }
 }
 

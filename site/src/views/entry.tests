@@ -1,4 +1,4 @@
-import test_tabs { open_tab }
+import test_tabs { css, open_tab, role, wait }
 import ../page_helpers { enter, row_values }
 
 with test_tabs
@@ -36,4 +36,57 @@ test "a block that's too wide changes nothing" {
   tab.paste("x in row 1", "5\n6\t7")
   expect tab.value("x in row 1") == "0.6 0.6"
   expect tab.is_visible("Nothing was pasted, since it has more columns than there are to fill.")
+}
+
+test "half a number isn't plotted, but a reading is kept after a pause" {
+  tab = open_tab("/")
+  tab.type("m in row 1", "0.7 ")
+  expect row_values(tab, 1)[0] == "0.500 ± 0.010"
+  wait(1s)
+  expect row_values(tab, 1)[0] == "0.700 ± 0.010" and tab.value("m in row 1") == "0.7 "
+  tab.reload()
+  expect row_values(tab, 1)[0] == "0.700 ± 0.010"
+}
+
+test "leaving the page keeps a reading that was just typed" {
+  tab = open_tab("/")
+  tab.type("m in row 1", "0.7")
+  tab.hide()
+  tab.close()
+  expect open_tab("/").value("m in row 1") == "0.7"
+}
+
+test "a reading that was just typed is kept before whatever comes next" {
+  tab = open_tab("/")
+  tab.type("m in row 2", "1.1")
+  tab.type("m in row 3", "1.6")
+  tab.click("Delete row 1")
+  tab.type("m in row 3", "9")
+  tab.paste("m in row 3", "2.1\n2.6")
+  tab.type("Readings of L", "3")
+  tab.click("Change L")
+  expect tab.value(role(:field, "Readings")) == "3"
+  tab.click("Cancel")
+  tab.type("m in row 5", "3.1")
+  tab.click("Export")
+  tab.click("Table for a spreadsheet")
+  expect tab.downloads()[0].body.contains(",3.1,3.1,")
+  tab.type("m in row 6", "3.6")
+  tab.click("New experiment")
+  wait(1s)
+  tab.click("Undo last change")
+  expect [1, 2, 3, 4, 5, 6].map(row => tab.value("m in row {row}"))
+    == ["1.1", "1.6", "2.1", "2.6", "3.1", "3.6"]
+}
+
+test "a click straight after typing lands where it was aimed" {
+  tab = open_tab("/")
+  tab.resize(1280, 800)
+
+  // Asking for a box moves the test to Chromium, where a new row really does push the button down.
+  _ = tab.bounding_box("Exclude row 6")
+  tab.type("m in row 9", "4.5")
+  tab.click("Exclude row 6")
+  expect tab.texts(css(".row-number.excluded")) == ["6"]
+    and row_values(tab, 9)[0] == "4.500 ± 0.010"
 }

@@ -17,7 +17,7 @@ pub view FileCommands() {
     <Icon name={icons.folder_open}/>
     <span class="command-name">"Open"</span>
   </uploads.FileButton>
-  <menus.Menu class="ghost">
+  <menus.Menu class="ghost" on.click={bench.keep_draft()}>
     view label() {
       <Icon name={icons.download}/><span class="command-name">"Export"</span>
     }
