@@ -105,6 +105,14 @@ pub fn Experiment.cell(self, column: Column, row: Int?) -> Text {
 
 // Typing past the last row adds rows.
 pub fn Experiment.set_cell(edit self, id: Int, row: Int?, text: Str) {
+  // Typing in one cell never harms a reading in another.
+  claim every position, before in old @rows {
+    every other: Int {
+      (row == position and other == id)
+        or @rows[position].cells.get(other) == before.cells.get(other)
+    }
+  }
+
   at = @columns.find_where(column => column.id == id) else return
   if @cell(@columns[at], row) == text { return }
   if edit @columns[at].kind is :constant(_, cell) {

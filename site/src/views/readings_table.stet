@@ -19,7 +19,7 @@ pub view ReadingsTable() {
   live lines = List.filled_by(bench.lab.rows.size + 1, at => Line { number: at + 1 })
   live layout = [data_table.column("number", "Row", sortable: false, width: 48)]
     + @columns.map(it => data_table.column("{it.id}", it.symbol, has_data: false))
-    + [data_table.actions_column("In fit", width: 64)]
+    + [data_table.actions_column("Use", width: 64)]
   live table =
     data_table.table(@lines, line => "{line.number}", @layout, Query { page_size: @lines.size })
 
