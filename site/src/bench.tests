@@ -88,3 +88,13 @@ test "a browser that can't save still works out the answer" {
   enter(tab, "m in row 9", "4.5")
   expect headline(tab) == "E = 200 ± 7 GPa" and tab.value("m in row 9") == "4.5"
 }
+
+test "a yes doesn't delete an experiment that another tab has opened since the question" {
+  (first, second) = (open_tab("/"), open_tab("/"))
+  first.click("Notebook")
+  first.click("Delete this experiment")
+  add_example(second, "Gravity from a pendulum")
+  wait(1s)
+  first.click("Delete")
+  expect first.value("Title") == "Gravity from a pendulum"
+}

@@ -75,3 +75,9 @@ test "it takes three repeats in use to say which is odd" {
   expect odd_text("20.1 [2.01] 20.2 20.3", []) is none
   expect odd_text("[99] 20.1 2.01 20.2", []) == "2.01"
 }
+
+test "where the others scatter more than their instrument, that sets what's expected" {
+  // The others are each 0.1 off y = x, so their variance is 0.02, and the line adds a quarter.
+  [stray] = strays_among([0.1, 0.9, 9.0, 2.9, 4.1], 0.01) else panic("there's one stray")
+  expect stray.expected.is_near(0.1581139, 1e-6)
+}

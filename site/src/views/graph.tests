@@ -1,5 +1,5 @@
 import test_tabs { BrowserTab, css, open_tab }
-import ../page_helpers { enter, headline }
+import ../page_helpers { add_example, add_formula, enter, headline }
 
 with test_tabs
 
@@ -72,4 +72,32 @@ test "the line can be put through the origin, or fitted without weights" {
   expect headline(tab) == "E = 194 ± 7 GPa"
   tab.click("Weight points by their uncertainty")
   expect tab.is_visible("Unweighted fit to 8 of 8 rows, through the origin.")
+}
+
+test "a residual's bar leaves out what every point shares" {
+  // Row 8's own readings could move it by 3.58 MPa, though its stress is uncertain by 6.65.
+  bars = open_tab("/").attribute(css(".residuals .mark:last-child .bars"), "d")
+  expect bars?.ends_with("v8.4") == true
+}
+
+test "a point's tooltip has its row's values" {
+  tip = open_tab("/").attribute(css(".main-plot .suspect"), "data-tip")
+  expect tip == "Row 6: ε = 1.05 ± 0.03 mm/m, σ = 177 ± 5 MPa"
+}
+
+test "an axis of large numbers puts their power of ten in its title" {
+  tab = open_tab("/")
+  add_formula(tab, "k", "1e7 * m")
+  tab.type("Vertical axis", "k")
+  expect tab.texts(css(".axis-title"))[0] == "k (× 10⁷)"
+  expect tab.texts(css(".main-plot .y-tick")) == ["0", "1", "2", "3", "4", "5"]
+}
+
+test "the origin is in view when the line goes through it" {
+  tab = open_tab("/")
+  add_example(tab, "Gravity from a pendulum")
+  expect tab.texts(css(".x-tick"))[0] == "0.3"
+  tab.click("How the line is fitted")
+  tab.click("Pass through the origin")
+  expect tab.texts(css(".x-tick"))[0] == "0.0"
 }

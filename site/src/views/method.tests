@@ -27,3 +27,13 @@ test "a course's rule for a division reaches the cells and the working" {
     expect tab.texts(css(".worked li:nth-child(3) dd"))[1] == sum
   }
 }
+
+test "a new experiment starts with the course's rule" {
+  tab = open_tab("/")
+  tab.click("Method")
+  tab.type("One reading is uncertain by", "One division")
+  tab.click("Done")
+  tab.click("New experiment")
+  tab.click("Method")
+  expect tab.value("One reading is uncertain by") == "whole"
+}

@@ -20,6 +20,7 @@ test "the sources of error are ranked, and the first is named" {
     "Length L <1% ± 0.035",
   ]
   expect tab.has_text(css(".limit"), "Scatter about the line limits the answer.")
+  expect tab.has_text(css(".limit"), "Start with the marked rows.")
 
   tab.click("Use row 6 in the fit")
   expect headline(tab) == "E = 200 ± 7 GPa"
@@ -62,4 +63,18 @@ test "the answer can be any formula of the line and the constants" {
   expect headline(tab) == "k = 11.7 ± 0.6 N/mm"
   expect tab.texts(css(".ranking .source")) == ["Scatter about the line", "Extension x", "Load m"]
   expect tab.has_text(css(".remarks"), "Disagrees with 20")
+}
+
+test "agreement with the accepted value ends at twice the uncertainty" {
+  tab = open_tab("/")
+  for (accepted, remark) in [
+    ("213", "Agrees with 213: off by 1.9 × the uncertainty"),
+    ("215", "Is some way from 215: off by 2.1 × the uncertainty"),
+    ("158", "Disagrees with 158: off by 3.1 × the uncertainty"),
+  ] {
+    tab.click("What to find")
+    tab.type("Accepted value", accepted)
+    tab.click("Save")
+    expect tab.texts(css(".remarks .badge"))[1] == remark
+  }
 }

@@ -31,6 +31,7 @@ test "an odd repeat stays in its mean until it's excluded" {
   add_example(tab, "Gravity from a pendulum")
   expect tab.texts(css(".retakes li p"))
     == ["t = 38.85 in row 4 is far from its other repeats, which average 37."]
+  expect tab.texts(css(".row-number.suspect")) == ["4"]
   expect row_values(tab, 4)[1] == "37.6 ± 0.6"
 
   tab.click("Exclude t = 38.85 in row 4")
@@ -49,4 +50,18 @@ test "a constant's odd repeat is marked too" {
   expect tab.is_focused("Readings of d")
   tab.click("Exclude d = 0.98")
   expect tab.texts(css(".constants .amount"))[1] == "0.460 ± 0.006"
+}
+
+test "Exclude leaves a repeat alone if it has just been typed over" {
+  tab = open_tab("/")
+  add_example(tab, "Gravity from a pendulum")
+  tab.type("t in row 4", "36.94 37.01 37.06")
+  tab.click("Exclude t = 38.85 in row 4")
+  expect tab.value("t in row 4") == "36.94 37.01 37.06"
+}
+
+test "a stray on the other side is said to be above the line" {
+  tab = open_tab("/")
+  enter(tab, "x in row 6", "2.1")
+  expect tab.has_text(css(".retakes"), "Row 6 is 38 MPa above the line")
 }
