@@ -68,13 +68,20 @@ view RowControls(row: Int) {
       checked={not entry.is_excluded}
       on.change={bench.change(lab => lab.set_excluded(row, not checked))}
     />
-    <button class="ghost icon small" aria-label="Delete row {row + 1}" on.click={delete_row(row)}>
+    <button
+      class="ghost icon small"
+      aria-label="Delete row {row + 1}"
+      on.click={delete_row(row, event)}
+    >
       <Icon name={icons.trash_2}/>
     </button>
   </div>
 }
 
-fn delete_row(row: Int) {
+// The next row slides under the pointer, where a double click would delete it too.
+fn delete_row(row: Int, click: PointerEvent) {
+  if click.click_count > 1 { return }
+
   bench.change(lab => lab.remove_row(row))
   bench.offer_undo("Deleted row {row + 1}.")
 }

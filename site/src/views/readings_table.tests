@@ -40,3 +40,9 @@ test "deleting a row moves the later ones up, with their ticks" {
   expect tab.value("m in row 2") == "1.50" and tab.value("m in row 8") == ""
   expect not tab.is_checked("Use row 2 in the fit") and tab.is_checked("Use row 3 in the fit")
 }
+
+test "a double click deletes just one row" {
+  tab = open_tab("/")
+  tab.double_click("Delete row 2")
+  expect tab.value("m in row 2") == "1.50"
+}
