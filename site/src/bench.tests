@@ -98,3 +98,10 @@ test "a yes doesn't delete an experiment that another tab has opened since the q
   first.click("Delete")
   expect first.value("Title") == "Gravity from a pendulum"
 }
+
+test "an example is called made-up only until the student changes it" {
+  tab = open_tab("/")
+  expect tab.is_visible("A made-up example")
+  enter(tab, "m in row 1", "0.52")
+  expect not tab.is_visible("A made-up example")
+}

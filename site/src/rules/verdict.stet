@@ -12,22 +12,21 @@ pub fn source_name(lab: Experiment, share: Share) -> Text {
 // What would do most to shrink this source of error.
 pub fn advice(lab: Experiment, share: Share, has_strays: Bool) -> Text {
   column = lab.column(share.column) else {
-    if has_strays {
-      return "The points stray more than the instruments explain. Start with the marked rows."
+    remedy = if has_strays {
+      "Start with the marked rows."
+    } else {
+      "Look for a curve in the residuals, or repeat each reading."
     }
 
-    return "The points stray more than the instruments explain. Look for a curve in the residuals, or repeat each reading."
+    return "The points stray more than the instruments explain. {remedy}"
   }
 
   if share.doubt.scatter > share.doubt.scale {
-    return "It's mostly scatter between repeats, so take more of them. Four times as many would halve that."
+    return "It's mostly scatter between repeats. Four times as many would halve that."
   }
 
-  if column.kind is :reading(_) {
-    "It's mostly the size of a division, so repeats won't help. Use a finer instrument, or add rows over a wider range."
-  } else {
-    "It's mostly the size of a division, so repeats won't help. Use a finer instrument."
-  }
+  rows = if column.kind is :reading(_) { ", or add rows over a wider range" } else { "" }
+  "It's mostly the size of a division, so repeats won't help. Use a finer instrument{rows}."
 }
 
 pub fn percent(share: F64) -> Text {

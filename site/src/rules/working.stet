@@ -81,9 +81,10 @@ fn calculated_step(lab: Experiment, sheet: Worksheet, step: worksheet.Step, row:
   var lines = List<Line>(), effects = List<F64>()
   for input in lab.columns {
     term = quantity.terms.get(worksheet.source_of(input, row)) else continue
+    rate = plain(term.rate.abs(), figures: 4)
     lines.push(Line {
       label: "|∂{step.symbol}/∂{input.symbol}| δ{input.symbol}",
-      sum: "{plain(term.rate.abs(), figures: 4)} × {brief(term.doubt.size())} = {brief(term.effect())}",
+      sum: "{rate} × {brief(term.doubt.size())} = {brief(term.effect())}",
     })
 
     effects.push(term.effect())

@@ -6,7 +6,7 @@ import ./hinted_field { HintedField }
 import ./math { Math, Symbol }
 
 const hint = "Use + - * / ^, brackets, pi, {Function.all.map(it => it.name).join(", ")}. "
-  + "Angles are in radians, and units aren't converted."
+  + "log is to base 10, angles are in radians, and units aren't converted."
 
 // There's a button for each of `symbols`, since some can't be typed on every keyboard.
 pub view FormulaField(edit text: Text, symbols: [Text]) {

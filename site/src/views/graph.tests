@@ -83,6 +83,8 @@ test "a residual's bar leaves out what every point shares" {
 test "a point's tooltip has its row's values" {
   tip = open_tab("/").attribute(css(".main-plot .suspect"), "data-tip")
   expect tip == "Row 6: ε = 1.05 ± 0.03 mm/m, σ = 177 ± 5 MPa"
+  first_tip = open_tab("/").attribute(css(".main-plot .chosen"), "data-tip")
+  expect first_tip == "Row 1: ε = 0.147 ± 0.018 mm/m, σ = 29.5 ± 1.0 MPa"
 }
 
 test "an axis of large numbers puts their power of ten in its title" {

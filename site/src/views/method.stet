@@ -57,17 +57,17 @@ view Explanation() {
     <dt>"The line"</dt>
     <dd>
       "It's fitted by least squares, with weights from the uncertainty in both x and y. What's "
-      "measured once is in every point, so it doesn't average away. If the points scatter more than "
-      "the instruments explain, the excess is one more source of error. The shaded band is the "
-      "line's uncertainty."
+      "measured once is in every point, so it doesn't average away. If the points scatter more "
+      "than the instruments explain, the excess is one more source of error. The shaded band is "
+      "the line's uncertainty."
     </dd>
     <dt>"Suspects"</dt>
     <dd>
-      "Up to three rows are marked at a time. To be marked, a row has to be off the line through the "
-      "others by over three times its uncertainty, and by more than their scatter allows at 99%, "
-      "which usually takes four rows. One of three or more repeats is judged likewise against its "
-      "column's scatter. Nothing is dropped unless you exclude it, and an excluded repeat stays in "
-      "its cell, in [brackets]."
+      "To be marked, a row has to be off the line through the others by over three times its "
+      "uncertainty, and by more than their scatter allows at 99%. That usually takes four rows, "
+      "and finds up to three at a time. One of three or more repeats is judged likewise against "
+      "its column's scatter. Nothing is dropped unless you exclude it, and an excluded repeat "
+      "stays in its cell, in [brackets]."
     </dd>
     <dt>"Rounding"</dt>
     <dd>"Only what's shown is rounded, and a value ends at the same place as its uncertainty."</dd>

@@ -64,11 +64,10 @@ view StrayRow(stray: Stray) {
 
 view OddRepeat(odd: OddCell) {
   repeat = odd.repeat
+  mean = plain(odd.others_mean, figures: 5)
 
   <li>
-    <p>
-      "{name_of(repeat)} is far from its other repeats, which average {plain(odd.others_mean, figures: 5)}."
-    </p>
+    <p>"{name_of(repeat)} is far from its other repeats, which average {mean}."</p>
     <button
       class="small"
       aria-label="Retake {name_of(repeat)}"

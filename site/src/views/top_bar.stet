@@ -12,7 +12,7 @@ pub view TopBar() {
   <header class="top-bar">
     <div class="naming">
       <h1><Icon name={icons.flask_conical}/>"Lab Observation Table"</h1>
-      if Example.all.any(example => example.title == bench.lab.title) {
+      if Example.all.any(example => example.experiment() == bench.lab) {
         <span class="hint">"A made-up example"</span>
       }
       <input
