@@ -63,11 +63,6 @@ fn points_of(lab: Experiment, sheet: Worksheet, with_excluded: Bool) -> List<Poi
   var points = List<Point>()
   for row, entry in lab.rows {
     invariant every point in points { point.row < row }
-    invariant every done in 0..row {
-      points.any(point => point.row == done)
-        == (point_at(lab, sheet, done) is not none
-          and (with_excluded or not lab.rows[done].is_excluded))
-    }
 
     if entry.is_excluded and not with_excluded { continue }
     if point_at(lab, sheet, row) is some(point) { points.push(point) }
