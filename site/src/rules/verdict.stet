@@ -26,7 +26,7 @@ pub fn advice(lab: Experiment, share: Share, has_strays: Bool) -> Text {
   }
 
   rows = if column.kind is :reading(_) { ", or add rows over a wider range" } else { "" }
-  "It's mostly the size of a division, so repeats won't help. Use a finer instrument{rows}."
+  "It's mostly the size of a division, which repeats can't shrink. Use a finer instrument{rows}."
 }
 
 pub fn percent(share: F64) -> Text {
