@@ -1,5 +1,5 @@
-import test_tabs { css, open_tab }
-import ../page_helpers { add_example, enter, headline, row_values }
+import test_tabs { BrowserTab, css, open_tab }
+import ../page_helpers { add_example, add_readings, enter, headline, row_values }
 
 with test_tabs
 
@@ -64,4 +64,27 @@ test "a stray on the other side is said to be above the line" {
   tab = open_tab("/")
   enter(tab, "x in row 6", "2.1")
   expect tab.has_text(css(".retakes"), "Row 6 is 38 MPa above the line")
+}
+
+// Plots I against V, with every I read twice and this in row 4.
+fn open_circuit(fourth: Str) -> BrowserTab {
+  tab = open_tab("/")
+  tab.click("New experiment")
+  add_readings(tab, "V", "0.1")
+  add_readings(tab, "I", "0.1")
+  tab.paste("V in row 1", "1.0\n2.0\n3.0\n4.0\n5.0\n6.0")
+  tab.paste("I in row 1", "2.0 2.1\n4.0 4.0\n6.0 6.1\n{fourth}\n10.0 9.9\n12.0 12.0")
+  tab.type("Vertical axis", "I")
+  tab.type("Horizontal axis", "V")
+  tab
+}
+
+test "a pair that disagrees is marked, and both of its readings still count" {
+  (first, second) = each(("8.0", "80.1"), ("80.1", "8.0"))
+  tab = open_circuit("{first} {second}")
+  expect row_values(tab, 4)[1] == "40 ± 40" and tab.has_text(css(".fit-note"), "to 6 of 6 rows")
+  expect tab.texts(css(".retakes li p"))
+    == ["The two readings of I in row 4, {first} and {second}, disagree."]
+  expect tab.texts(css(".row-number.suspect")) == ["4"]
+  expect tab.value(css(".reading.odd")) == "{first} {second}"
 }
