@@ -1,0 +1,88 @@
+// Which readings of a whole experiment are marked, whichever check finds them.
+import random
+import ./analysis { analyze }
+import ./chart
+import ./experiment { Experiment, Graph }
+import ./helpers { lab_with, reading }
+import ./readings { ScaleRule }
+
+// Plots these cells of I against a V that counts from 1.
+fn circuit(cells: [Text]) -> Experiment {
+  rows = List.filled_by(cells.size, row => "{row + 1} | {cells[row]}")
+  var lab = lab_with([("V", reading(0.1)), ("I", reading(0.1))], rows.map(row => row[..]))
+  lab.graph = Graph { x: 1, y: 2 }
+  lab
+}
+
+fn marked_rows(lab: Experiment) -> List<Int> {
+  found = analyze(lab)
+  List
+    .filled_by(lab.rows.size, row => row)
+    .filter(row => chart.standing(lab, found, row) == :suspect)
+}
+
+fn typed(tenths: Int) -> Text { (F64(tenths) / 10.0).to_fixed(1) }
+
+test "a slipped decimal point is marked, however many repeats were taken" (seed: u32) {
+  var rng = random.new(seed)
+  for count in 1..=5 {
+    var tenths = List.filled_by(6 + rng.below(7), row => {
+      List.filled_by(count, _ => 20 * (row + 1) + rng.below(2))
+    })
+
+    expect marked_rows(circuit(tenths.map(cell => cell.map(typed).join(" ")))).is_empty()
+    (row, position) = (rng.below(tenths.size), rng.below(count))
+    tenths[row][position] *= 10
+    expect marked_rows(circuit(tenths.map(cell => cell.map(typed).join(" ")))).has(row)
+  }
+}
+
+// The rule for a pair, in whole numbers so that nothing is rounded. Readings are in divisions, and
+// `others` has the repeats in use of the other cells, with at most four in each.
+fn model_marks(gap: Int, others: [List<Int>], rule: ScaleRule) -> Bool {
+  var freedom = 0, twelve_squares = 0
+  for cell in others {
+    if cell.size < 2 { continue }
+    freedom += cell.size - 1
+    twelve_squares += 12 * cell.sum(it => it * it) - 12 / cell.size * cell.sum().pow(2)
+  }
+
+  if freedom == 0 { return false }
+  hundredths = [6366, 992, 584, 460, 403, 371, 350, 336, 325, 317].get(freedom - 1) else 300
+  (gap_squared, allowed) = ((100 * gap).pow(2), 2 * hundredths.pow(2))
+  divisor_squared = match rule {
+    :half => 4
+    :whole => 1
+    :uniform => 12
+  }
+
+  gap_squared * 12 * freedom > allowed * twelve_squares and gap_squared * divisor_squared > allowed
+}
+
+test "the pairs that are marked are those that a plain model marks" (seed: u32, rule: ScaleRule) {
+  var rng = random.new(seed)
+  for _ in 0..10 {
+    var lab = lab_with([("I", reading(0.1, zero_error: 0.3))], []), in_use = List<List<Int>>()
+    lab.scale_rule = rule
+    for row in 0..rng.below(14) {
+      var words = List<Text>(), counted = List<Int>()
+      (center, reach) = (rng.below(2000) - 1000, [1, 2, 2, 2, 3, 3, 8, 200][rng.below(8)])
+      for _ in 0..[0, 1, 2, 2, 2, 2, 3, 4][rng.below(8)] {
+        (tenths, is_out) = (center + rng.below(reach), rng.below(6) == 0)
+        words.push(if is_out { "[{typed(tenths)}]" } else { typed(tenths) })
+        if not is_out { counted.push(tenths) }
+      }
+
+      lab.set_cell(1, row, words.join(" "))
+      lab.set_excluded(row, rng.below(8) == 0)
+      in_use.push(if lab.is_excluded(row) { [] } else { counted })
+    }
+
+    marked = marked_rows(lab)
+    for row, cell in in_use {
+      if cell.size > 2 { continue }
+      others = in_use[..row] + in_use[row + 1..]
+      expect marked.has(row) == (cell.size == 2 and model_marks(cell[0] - cell[1], others, rule))
+    }
+  }
+}
