@@ -17,6 +17,16 @@ It opens on an example with one misread row. For your own, press **New experimen
 
 The page marks the readings that are worth taking again, and gives the rounded result, a ranking of its sources of error and one worked row. **Export** prints a report, or saves a CSV or a file for a lab partner to open. **Method** explains the calculation, and has the settings that courses differ on.
 
+### Two repeats that disagree
+
+A cell with exactly two repeats in use is marked when they differ by more than √2 × the usual scatter × the margin. This needs no graph.
+
+- The usual scatter is the standard deviation pooled over the column's other cells, or one reading's uncertainty from the division if that's larger. Excluded rows and excluded repeats don't count.
+- The margin is the one that three repeats get: Student's t at 99% for the degrees of freedom of those other cells, or 3 if they have more than ten.
+- A pair isn't judged if no other cell of its column has repeats in use, if it's measured once, or if its row is excluded.
+
+The page can't know which of the two is wrong, so it names both, and offers to exclude either.
+
 ## The rules that it keeps
 
 The proofs are about the code in site/src/rules. That the page shows what that code gives is only tested.
@@ -45,6 +55,7 @@ The brief leaves these open.
 ## Limits
 
 - Uncertainty is carried to first order, which is poor where it's a large part of the value, or at a turning point.
+- A misreading widens the scatter that the rest of its column is judged by, so two bad pairs in a short column can hide each other.
 - Units are only labels, and aren't converted. Angles are in radians, and the page warns if you take the sine of a column in degrees.
 - Two numbers that agree to 13 figures are taken to cancel exactly, since what's left is a float's noise.
 - It's meant for a lab's tens of rows. With a thousand, each entry takes about a second.

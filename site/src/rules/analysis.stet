@@ -11,7 +11,10 @@ import ./suspects { Pool, Stray }
 import ./worksheet { Cells, Worksheet }
 
 // A repeat that disagrees with the rest of its cell.
-pub data OddCell { repeat: Repeat, others_mean: F64 }
+pub data OddCell { repeat: Repeat, rest: Rest }
+
+// If the rest is only `one` repeat, there's no telling which of the two is wrong.
+pub type Rest = several(mean: F64) | one(Repeat)
 
 // `inputs` has what the formula's names stand for.
 pub data Answer { quantity: Quantity, formula: Formula, inputs: Cells, ranking: List<Share> }
@@ -85,9 +88,16 @@ fn odd_cells(lab: Experiment, column: Column) -> List<OddCell> {
   scale_doubt = instrument.division / lab.scale_rule.divisor
   var found = List<OddCell>()
   for at, row in rows {
-    odd = suspects.odd_repeat(cells[at], pools[..at] + pools[at + 1..], scale_doubt) else continue
-    repeat = Repeat { column, row, position: odd.position, reading: odd.reading }
-    found.push(OddCell { repeat, others_mean: odd.others_mean })
+    cell = cells[at]
+    elsewhere = pools[..at] + pools[at + 1..]
+    if suspects.odd_repeat(cell, elsewhere, scale_doubt) is some(odd) {
+      repeat = Repeat { column, row, position: odd.position, reading: odd.reading }
+      found.push(OddCell { repeat, rest: :several(odd.others_mean) })
+    } else if suspects.odd_pair(cell, elsewhere, scale_doubt) is some((first, second)) {
+      repeat = Repeat { column, row, position: first, reading: cell[first] }
+      other = Repeat { column, row, position: second, reading: cell[second] }
+      found.push(OddCell { repeat, rest: :one(other) })
+    }
   }
 
   found

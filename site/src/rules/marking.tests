@@ -2,8 +2,8 @@
 import random
 import ./analysis { analyze }
 import ./chart
-import ./experiment { Experiment, Graph }
-import ./helpers { lab_with, reading }
+import ./experiment { Experiment, Graph, Kind }
+import ./helpers { constant, lab_with, reading }
 import ./readings { ScaleRule }
 
 // Plots these cells of I against a V that counts from 1.
@@ -85,4 +85,46 @@ test "the pairs that are marked are those that a plain model marks" (seed: u32, 
       expect marked.has(row) == (cell.size == 2 and model_marks(cell[0] - cell[1], others, rule))
     }
   }
+}
+
+fn circuit_with(fourth: Str, others: [Str]) -> Experiment {
+  circuit((others[..3] + [fourth] + others[3..]).map(cell => "{cell}"))
+}
+
+test "where the other pairs agree, the division sets the limit" {
+  // It's √2 × 0.05 × 4.03 = 0.285.
+  steady = ["2.0 2.0", "4.0 4.0", "6.0 6.0", "10.0 10.0", "12.0 12.0"]
+  expect marked_rows(circuit_with("8.0 8.2", steady)).is_empty()
+  var lab = circuit_with("8.0 8.3", steady)
+  expect marked_rows(lab) == [3]
+  lab.scale_rule = :whole
+  expect marked_rows(lab).is_empty()
+}
+
+fn timings_with(fourth: Str) -> Experiment {
+  cells = ["25.41 25.28", "29.69 29.84", "33.62 33.49", fourth, "40.05 40.21", "43.11 42.95"]
+  lab_with([("t", reading(0.01))], cells)
+}
+
+test "where the other pairs scatter, they set the limit" {
+  expect marked_rows(timings_with("36.94 38.85")) == [3]
+  expect marked_rows(timings_with("36.94 37.40")).is_empty()
+
+  // It's a little over 0.59.
+  expect marked_rows(timings_with("36.94 37.53")).is_empty()
+  expect marked_rows(timings_with("36.94 37.54")) == [3]
+}
+
+test "a pair that's exactly at the limit isn't marked" {
+  // Eleven other pairs that differ by 0.1 make the limit 3 × 0.1.
+  others = List.filled(11, "2.0 2.1"[..])
+  for (pair, is_marked) in [("8.0 8.3", false), ("80.1 80.4", false), ("8.0 8.4", true)] {
+    expect marked_rows(lab_with([("I", reading(0.1))], others + [pair])).has(11) == is_marked
+  }
+}
+
+test "a pair isn't judged without other repeats in its column, or if it's measured once" {
+  expect marked_rows(circuit_with("8.0 80.1", ["2.0", "4.0", "6.0", "10.0", "12.0"])).is_empty()
+  columns: List<(Text, Kind)> = [("I", reading(0.01)), ("d", constant(0.01, "0.48 0.84"))]
+  expect analyze(lab_with(columns, List.filled(6, "0.48 0.48"[..]))).odd_cells.is_empty()
 }

@@ -87,6 +87,16 @@ pub fn Pool.of(repeats: [Reading]) -> Pool {
   Pool { squares: readings.spread_of(values).deviation.powi(2) * F64(freedom), freedom }
 }
 
+fn Pool.joining(pools: [Pool]) -> Pool {
+  Pool { squares: pools.sum(pool => pool.squares), freedom: pools.sum(pool => pool.freedom) }
+}
+
+fn Pool.deviation(self) -> F64 { (@squares / F64(@freedom)).sqrt() }
+
+fn positions_in_use(repeats: [Reading]) -> List<Int> {
+  List.filled_by(repeats.size, at => at).filter(at => not repeats[at].is_excluded)
+}
+
 // Looks for one repeat that disagrees with the rest of its cell. Two or three repeats say little
 // about their own scatter, so that of the column's other cells, `elsewhere`, is taken in too.
 pub fn odd_repeat(repeats: [Reading], elsewhere: [Pool], scale_doubt: F64) -> OddRepeat? {
@@ -94,16 +104,30 @@ pub fn odd_repeat(repeats: [Reading], elsewhere: [Pool], scale_doubt: F64) -> Od
   if values.size < 3 { return none }
 
   mean = readings.spread_of(values).mean
-  candidates = List.filled_by(repeats.size, at => at).filter(at => not repeats[at].is_excluded)
+  candidates = positions_in_use(repeats)
   position = try candidates.max_by(at => (repeats[at].value - mean).abs().ordered_bits())
   rest = repeats[..position] + repeats[position + 1..]
   others = readings.spread_of(readings.in_use(rest))
-  pools = elsewhere + [Pool.of(rest)]
-  freedom = pools.sum(pool => pool.freedom)
-  pooled = (pools.sum(pool => pool.squares) / F64(freedom)).sqrt()
-  deviation = max(max(pooled, others.deviation), scale_doubt)
+  pool = Pool.joining(elsewhere + [Pool.of(rest)])
+  deviation = max(max(pool.deviation(), others.deviation), scale_doubt)
   expected = deviation * (1.0 + 1.0 / F64(values.size - 1)).sqrt()
-  if (repeats[position].value - others.mean).abs() <= margin(freedom) * expected { return none }
+  if (repeats[position].value - others.mean).abs() <= margin(pool.freedom) * expected {
+    return none
+  }
 
   OddRepeat { position, reading: repeats[position], others_mean: others.mean }
+}
+
+// If a cell has just two repeats in use and they disagree, returns their positions. A pair can't
+// show what's usual, so it's only judged if the column's other cells can.
+pub fn odd_pair(repeats: [Reading], elsewhere: [Pool], scale_doubt: F64) -> (Int, Int)? {
+  [first, second] = positions_in_use(repeats) else return none
+  pool = Pool.joining(elsewhere)
+  if pool.freedom == 0 { return none }
+
+  // Readings come in whole divisions, so a gap can be exactly at the limit, and a float's noise
+  // mustn't tip it over.
+  limit = 2.0.sqrt() * max(pool.deviation(), scale_doubt) * margin(pool.freedom)
+  gap = (repeats[first].value - repeats[second].value).abs()
+  if gap > limit * (1.0 + 1e-9) { (first, second) } else { none }
 }

@@ -69,6 +69,16 @@ view Explanation() {
       "its column's scatter. Nothing is dropped unless you exclude it, and an excluded repeat "
       "stays in its cell, in [brackets]."
     </dd>
+    <dt>"Pairs"</dt>
+    <dd>
+      "A cell with just two repeats in use is marked if they differ by more than √2 × the usual "
+      "scatter × the same 99% margin, for the degrees of freedom of the column's other cells. The "
+      "usual scatter is the standard deviation pooled over those cells, or one reading's "
+      "uncertainty from the division if that's larger. Excluded rows and repeats don't count. A "
+      "pair isn't judged if no other cell of its column has repeats in use, if it's measured once, "
+      "or if its row is excluded. Either reading could be the wrong one, so both count until you "
+      "exclude one."
+    </dd>
     <dt>"Rounding"</dt>
     <dd>"Only what's shown is rounded, and a value ends at the same place as its uncertainty."</dd>
   </dl>

@@ -1,7 +1,6 @@
 // The readings that are worth taking again, and those that the student has excluded.
 import icons { Icon }
 import ../bench
-import ../rules/analysis { OddCell }
 import ../rules/pasting
 import ../rules/repeats { Repeat }
 import ../rules/rounding { plain }
@@ -22,7 +21,12 @@ pub view Retakes() {
     </h3>
     <ul>
       for stray in found.strays key stray.row { <StrayRow stray={stray}/> }
-      for odd in found.odd_cells key place_of(odd.repeat) { <OddRepeat odd={odd}/> }
+      for odd in found.odd_cells key place_of(odd.repeat) {
+        match odd.rest {
+          :several(mean) => <OddRepeat repeat={odd.repeat} others_mean={mean}/>
+          :one(other) => <OddPair first={odd.repeat} second={other}/>
+        }
+      }
     </ul>
   </section>
 }
@@ -62,27 +66,41 @@ view StrayRow(stray: Stray) {
   </li>
 }
 
-view OddRepeat(odd: OddCell) {
-  repeat = odd.repeat
-  mean = plain(odd.others_mean, figures: 5)
+view OddRepeat(repeat: Repeat, others_mean: F64) {
+  mean = plain(others_mean, figures: 5)
 
   <li>
     <p>"{name_of(repeat)} is far from its other repeats, which average {mean}."</p>
-    <button
-      class="small"
-      aria-label="Retake {name_of(repeat)}"
-      on.click={Window.focus(cells.field_id(repeat.column.id, repeat.row))}
-    >
-      "Retake"
-    </button>
-    <button
-      class="small"
-      aria-label="Exclude {name_of(repeat)}"
-      on.click={bench.change(lab => repeats.set_excluded(edit lab, repeat, true))}
-    >
-      "Exclude"
-    </button>
+    <RetakeButton repeat={repeat} name={name_of(repeat)}/>
+    <ExcludeButton repeat={repeat} label="Exclude"/>
   </li>
+}
+
+view OddPair(first: Repeat, second: Repeat) {
+  name = in_row(first.column.symbol, first.row)
+
+  <li>
+    <p>"The two readings of {name} disagree: {first.reading.text} and {second.reading.text}."</p>
+    <RetakeButton repeat={first} name={name}/>
+    <ExcludeButton repeat={first} label="Exclude {first.reading.text}"/>
+    <ExcludeButton repeat={second} label="Exclude {second.reading.text}"/>
+  </li>
+}
+
+view RetakeButton(repeat: Repeat, name: Str) {
+  <button class="small" aria-label="Retake {name}" on.click={Window.focus(place_of(repeat))}>
+    "Retake"
+  </button>
+}
+
+view ExcludeButton(repeat: Repeat, label: Str) {
+  <button
+    class="small"
+    aria-label="Exclude {name_of(repeat)}"
+    on.click={bench.change(lab => repeats.set_excluded(edit lab, repeat, true))}
+  >
+    {label}
+  </button>
 }
 
 pub view Exclusions() {
@@ -113,8 +131,11 @@ view Exclusion(name: Str, on.restore) {
 }
 
 fn name_of(repeat: Repeat) -> Text {
-  name = "{repeat.column.symbol} = {repeat.reading.text}"
-  if repeat.row is some(row) { "{name} in row {row + 1}" } else { name }
+  in_row("{repeat.column.symbol} = {repeat.reading.text}", repeat.row)
+}
+
+fn in_row(name: Str, row: Int?) -> Text {
+  if row is some(at) { "{name} in row {at + 1}" } else { name }
 }
 
 fn place_of(repeat: Repeat) -> Text { cells.field_id(repeat.column.id, repeat.row) }

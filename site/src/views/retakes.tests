@@ -84,7 +84,55 @@ test "a pair that disagrees is marked, and both of its readings still count" {
   tab = open_circuit("{first} {second}")
   expect row_values(tab, 4)[1] == "40 ± 40" and tab.has_text(css(".fit-note"), "to 6 of 6 rows")
   expect tab.texts(css(".retakes li p"))
-    == ["The two readings of I in row 4, {first} and {second}, disagree."]
+    == ["The two readings of I in row 4 disagree: {first} and {second}."]
   expect tab.texts(css(".row-number.suspect")) == ["4"]
   expect tab.value(css(".reading.odd")) == "{first} {second}"
+}
+
+test "a pair is marked with nothing plotted, but not in an excluded row" {
+  tab = open_circuit("8.0 80.1")
+  tab.type("Vertical axis", "Choose…")
+  tab.type("Horizontal axis", "Choose…")
+  expect tab.is_visible("Pick two columns to plot.")
+  expect tab.texts(css(".retakes li p"))
+    == ["The two readings of I in row 4 disagree: 8.0 and 80.1."]
+  tab.click("Use row 4 in the fit")
+  expect tab.count(css(".retakes, .suspect, .odd")) == 0
+}
+
+test "either of a pair can be excluded, and put back" {
+  tab = open_circuit("8.0 80.1")
+  expect tab.texts(css(".retakes button")) == ["Retake", "Exclude 8.0", "Exclude 80.1"]
+  tab.click("Exclude I = 80.1 in row 4")
+  expect tab.value("I in row 4") == "8.0 [80.1]" and row_values(tab, 4)[1] == "8.00 ± 0.05"
+  expect tab.count(css(".retakes, .suspect, .odd")) == 0
+
+  tab.click("Put back I = 80.1 in row 4")
+  expect tab.value("I in row 4") == "8.0 80.1" and tab.count(css(".retakes li")) == 1
+  tab.click("Exclude I = 8.0 in row 4")
+  expect tab.value("I in row 4") == "[8.0] 80.1" and row_values(tab, 4)[1] == "80.10 ± 0.05"
+}
+
+test "a good retake of a pair clears its mark" {
+  tab = open_circuit("8.0 80.1")
+  tab.click("Retake I in row 4")
+  expect tab.is_focused("I in row 4")
+  enter(tab, "I in row 4", "8.0 8.1")
+  expect tab.count(css(".retakes, .suspect, .odd")) == 0
+}
+
+test "a pair is the two repeats in use, wherever they are in the cell" {
+  tab = open_circuit("8.0 [9.5] 80.1")
+  expect tab.texts(css(".retakes li p"))
+    == ["The two readings of I in row 4 disagree: 8.0 and 80.1."]
+  tab.click("Exclude I = 80.1 in row 4")
+  expect tab.value("I in row 4") == "8.0 [9.5] [80.1]"
+}
+
+test "a pair's entry fits a phone, even with long readings" {
+  tab = open_circuit(each("8.0 80.1", "8.0 80.{"1".repeat(60)}"))
+  tab.resize(320, 740)
+  expect tab.count(css(".retakes button")) == 3
+  expect not tab.overflows_horizontally(css(".retakes"))
+  expect not tab.overflows_horizontally(css("html"))
 }
