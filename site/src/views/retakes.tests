@@ -136,3 +136,16 @@ test "a pair's entry fits a phone, even with long readings" {
   expect not tab.overflows_horizontally(css(".retakes"))
   expect not tab.overflows_horizontally(css("html"))
 }
+
+test "a double click puts back just one reading" {
+  tab = open_circuit("8.0 [8.1] [80.1]")
+  tab.double_click("Put back I = 8.1 in row 4")
+  expect tab.value("I in row 4") == "8.0 8.1 [80.1]"
+}
+
+test "a double click excludes just one reading" {
+  // Without 8.0, the row is a stray, whose Exclude takes the place of the pair's.
+  tab = open_circuit("80.1 8.0")
+  tab.double_click("Exclude I = 8.0 in row 4")
+  expect tab.value("I in row 4") == "80.1 [8.0]" and tab.is_checked("Use row 4 in the fit")
+}
