@@ -149,3 +149,22 @@ test "a double click excludes just one reading" {
   tab.double_click("Exclude I = 8.0 in row 4")
   expect tab.value("I in row 4") == "80.1 [8.0]" and tab.is_checked("Use row 4 in the fit")
 }
+
+test "a double click on any button of these lists does just what one click does" {
+  fourth = each("8.0 80.1", "8.0 9.5 801", "8.0 8.1 8.0 80.1 8001", "8.0 [8.1] [8.1] [80.1]")
+  tab = open_circuit(fourth)
+  fields = List.filled_by(6, row => "I in row {row + 1}")
+  for entry in 1..=3 {
+    for place in 1..=3 {
+      button = css(":is(.retakes, .exclusions) li:nth-child({entry}) button:nth-of-type({place})")
+      if tab.count(button) == 0 or tab.has_text(button, "Retake") { continue }
+      tab.click(button)
+      after_one = (fields.map(field => tab.value(field)), tab.texts(css(".exclusions p")))
+      tab.click("Undo last change")
+      tab.double_click(button)
+      expect (fields.map(field => tab.value(field)), tab.texts(css(".exclusions p"))) == after_one
+      tab.click("Undo last change")
+      expect tab.value("I in row 4") == fourth
+    }
+  }
+}
