@@ -21,7 +21,7 @@ pub view Retakes() {
     </h3>
     <ul>
       for stray in found.strays key stray.row { <StrayRow stray={stray}/> }
-      for odd in found.odd_cells key place_of(odd.repeat) {
+      for odd in found.odd_cells key key_of(odd.repeat) {
         match odd.rest {
           :several(mean) => <OddRepeat repeat={odd.repeat} others_mean={mean}/>
           :one(other) => <OddPair first={odd.repeat} second={other}/>
@@ -112,7 +112,7 @@ pub view Exclusions() {
       if not row.is_excluded { continue }
       <Exclusion name="Row {at + 1}" on.restore={bench.change(lab => lab.set_excluded(at, false))}/>
     }
-    for at, repeat in @left_out key at {
+    for repeat in @left_out key key_of(repeat) {
       <Exclusion
         name={name_of(repeat)}
         on.restore={bench.change(lab => repeats.set_excluded(edit lab, repeat, false))}
@@ -139,3 +139,7 @@ fn in_row(name: Str, row: Int?) -> Text {
 }
 
 fn place_of(repeat: Repeat) -> Text { cells.field_id(repeat.column.id, repeat.row) }
+
+// Each reading has buttons of its own. One that passed to the next reading would take the second
+// half of a double click, which the page ignores on a new button.
+fn key_of(repeat: Repeat) -> Text { "{place_of(repeat)}-{repeat.position}" }
