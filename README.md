@@ -36,7 +36,8 @@ The proofs are about the code in site/src/rules. That the page shows what that c
 | Rounding affects only what's displayed | The analysis, from readings to ranking, never calls the functions that round for display. | Changing the number of figures changes nothing that's worked out. The CSV is unrounded. |
 | A result ends at the same decimal place as its uncertainty | The two are always written with the same number of decimals. | That they're the nearest numbers at the right place, and that whole numbers such as 340 ± 20 end together too. |
 | A reading used twice is one measurement | The function that carries uncertainty adds each use of a measurement to the one term that it keeps for it. Short of overflow, x − x depends on no measurement. No two columns share an id or a symbol. | The derivatives, against nudged readings. That formulas, chains of columns, the fit and the answer all use that function rightly. |
-| Suspect readings stay in until they're excluded | When there's a line, the rows that it lists as fitted are exactly those that can be plotted and aren't excluded. Likewise, a cell lists as used every repeat that isn't excluded. Undo aside, no edit changes which rows are excluded, other than excluding one, putting one back or deleting one. | That the line and the mean are right for those lists, and that a line is found when there is one. Which readings are marked. Excluding one repeat. |
+| Suspect readings stay in until they're excluded | When there's a line, the rows that it lists as fitted are exactly those that can be plotted and aren't excluded. Likewise, a cell lists as used every repeat that isn't excluded. Undo aside, no edit changes which rows are excluded, other than excluding one, putting one back or deleting one. | That the line and the mean are right for those lists, and that a line is found when there is one. Which readings are marked. That marking a pair changes no number. That excluding one repeat, or putting it back, leaves every other as it was, even at a double click. |
+| Whether a pair is marked doesn't depend on which was typed first | The function that judges a pair gives a cell of just two readings the same verdict in either order. When it marks a cell, the two readings that it names are the only ones in use there. | The same with excluded repeats in the cell. The limit itself, and which other cells set it, against a model in whole numbers. |
 
 It's also proved that typing in a cell changes no other row's or column's readings in the table, that a refused paste or column changes nothing, and that the ranking is in order of its shares. The means, the fit, the shares and the drawing are only tested, against figures that were worked out by hand or by a separate script.
 

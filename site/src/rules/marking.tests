@@ -128,3 +128,17 @@ test "a pair isn't judged without other repeats in its column, or if it's measur
   columns: List<(Text, Kind)> = [("I", reading(0.01)), ("d", constant(0.01, "0.48 0.84"))]
   expect analyze(lab_with(columns, List.filled(6, "0.48 0.48"[..]))).odd_cells.is_empty()
 }
+
+test "a pair's mark doesn't depend on its order, and both readings count" (a: i8, b: i8) {
+  others = ["2.0 2.1", "4.0 4.0", "6.0 6.1", "10.0 9.9", "12.0 12.0"]
+  forward = circuit_with("{typed(a)} [9.5] {typed(b)}", others)
+  backward = circuit_with("{typed(b)} [9.5] {typed(a)}", others)
+
+  // The limit is 4.03 × √0.006 = 0.312.
+  for lab in [forward, backward] {
+    found = analyze(lab)
+    expect found.odd_cells.size == if (Int(a) - b).abs() > 3 { 1 } else { 0 }
+    :known(mean) = found.sheet.cell("I", 3) else panic("the cell has readings")
+    expect mean.value.is_near(F64(Int(a) + b) / 20.0, 1e-9) and found.fit?.rows.size == 6
+  }
+}

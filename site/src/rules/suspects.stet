@@ -121,6 +121,12 @@ pub fn odd_repeat(repeats: [Reading], elsewhere: [Pool], scale_doubt: F64) -> Od
 // If a cell has just two repeats in use and they disagree, returns their positions. A pair can't
 // show what's usual, so it's only judged if the column's other cells can.
 pub fn odd_pair(repeats: [Reading], elsewhere: [Pool], scale_doubt: F64) -> (Int, Int)? {
+  // The two that it names are in use, and no other is.
+  claim if result is some((i, j)) {
+    0 <= i < j < repeats.size
+      and every at, repeat in repeats { repeat.is_excluded == (at != i and at != j) }
+  }
+
   [first, second] = positions_in_use(repeats) else return none
   pool = Pool.joining(elsewhere)
   if pool.freedom == 0 { return none }
@@ -128,6 +134,13 @@ pub fn odd_pair(repeats: [Reading], elsewhere: [Pool], scale_doubt: F64) -> (Int
   // Readings come in whole divisions, so a gap can be exactly at the limit, and a float's noise
   // mustn't tip it over.
   limit = 2.0.sqrt() * max(pool.deviation(), scale_doubt) * margin(pool.freedom)
-  gap = (repeats[first].value - repeats[second].value).abs()
-  if gap > limit * (1.0 + 1e-9) { (first, second) } else { none }
+  allowed = limit * (1.0 + 1e-9)
+  (a, b) = (repeats[first].value, repeats[second].value)
+  if a - b > allowed or b - a > allowed { (first, second) } else { none }
+}
+
+// Whether a pair is marked doesn't depend on which of the two was typed first.
+pub proof fn either_order(a: Reading, b: Reading, elsewhere: [Pool], scale_doubt: F64) {
+  claim (odd_pair([a, b], elsewhere, scale_doubt) is none)
+    == (odd_pair([b, a], elsewhere, scale_doubt) is none)
 }
