@@ -41,9 +41,17 @@ pub fn Quantity.rate(self, source: Source) -> F64 { @terms.get(source)?.rate els
 
 // The sources are independent, so their effects add in quadrature.
 pub fn Quantity.uncertainty(self) -> F64 {
+  claim identical(result, in_quadrature(@terms.values()))
+
   var total = 0.0
   for _, term in @terms { total = total.hypot(term.effect()) }
   total
+}
+
+spec fn in_quadrature(terms: [Term]) -> F64 {
+  last = terms.last() else return 0.0
+  effect = last.rate.abs() * last.doubt.scale.hypot(last.doubt.scatter)
+  in_quadrature(terms[..terms.size - 1]).hypot(effect)
 }
 
 // The square of the uncertainty that one row doesn't share with the others.

@@ -26,6 +26,13 @@ pub data Mistake { message: Text }
 pub fn parse_number(text: Str) -> F64? { text.trim().replace("−", "-").to_float() }
 
 pub fn parse(cell: Str) -> List<Reading> {
+  // A reading has all the figures that were typed.
+  claim if succeeds {
+    every reading in result {
+      identical(reading.text.trim().replace("−", "-").to_float(), some(reading.value))
+    }
+  }
+
   var found = List<Reading>()
   for word in cell.replace(", ", " ").replace(";", " ").replace("\u{a0}", " ").words() {
     bracketed = word.strip_prefix("[")?.strip_suffix("]")
@@ -65,8 +72,23 @@ pub fn in_use(readings: [Reading]) -> List<F64> {
 // `deviation` is the standard deviation of the values, or 0 if there's just one.
 pub data Spread { mean: F64, deviation: F64 }
 
+// Floats that are added in another order can differ in their last bit, so this follows the order
+// of `spread_of`.
+spec fn mean_of(values: [F64]) -> F64 {
+  require values.size > 0
+
+  values[0] + values.sum(value => value - values[0]) / F64(values.size)
+}
+
+spec fn deviation_about(mean: F64, values: [F64]) -> F64 {
+  if values.size == 1 { return 0.0 }
+  (values.sum(value => (value - mean).powi(2)) / (F64(values.size) - 1.0)).sqrt()
+}
+
 pub fn spread_of(values: [F64]) -> Spread {
   require values.size > 0
+  claim identical(result.mean, mean_of(values))
+  claim identical(result.deviation, deviation_about(result.mean, values))
 
   // Working from the first value gives equal repeats a deviation of exactly 0.
   count = F64(values.size)
@@ -83,6 +105,17 @@ pub fn measure(readings: [Reading], instrument: Instrument, rule: ScaleRule) -> 
   claim (result is none) == readings.all(reading => reading.is_excluded)
   claim if result is some(made) {
     identical(made.used, readings.filter(it => not it.is_excluded).map(it => it.value))
+  }
+
+  // Nothing is rounded: these hold to the last bit.
+  claim if result is some(made) {
+    made.used.size > 0
+      and identical(made.value, mean_of(made.used) - instrument.zero_error)
+      and identical(made.doubt.scale, instrument.division / rule.divisor)
+      and identical(
+        made.doubt.scatter,
+        deviation_about(mean_of(made.used), made.used) / F64(made.used.size).sqrt(),
+      )
   }
 
   used = in_use(readings)
