@@ -1,18 +1,26 @@
 // Works out a formula's value, and how it depends on each measurement.
 import math
+import ./calculus
 import ./formula { Formula, Function, Operator }
-import ./quantity { Quantity, exact }
+import ./quantity { Quantity, Source, exact }
 import ./readings { Mistake }
+import ./worksheet { Cells }
 
-// `known` has to have each of the formula's names.
-pub fn evaluate(formula: Formula, known: Map<Text, Quantity>) -> Quantity fails Mistake {
+// Each of the formula's names has to have a value in `cells`.
+pub fn evaluate(formula: Formula, cells: Cells) -> Quantity fails Mistake {
+  // Nothing is rounded, and a reading that's used twice is one measurement.
+  claim if succeeds { calculus.follows(result, formula, cells) }
+
   output = match formula {
     :number(value, _) => exact(value)
     :pi => exact(math.pi)
-    :name(name) => copy (known.get(name) else panic("every name is looked up first"))
-    :negated(inner) => exact(0.0).minus(evaluate(inner, known))
-    :call(function, inner) => apply(function, evaluate(inner, known))
-    :joined(left, operator, right) => join(evaluate(left, known), operator, evaluate(right, known))
+    :name(name) => {
+      some(:known(input)) = cells.get(name) else panic("every name is looked up first")
+      copy input
+    }
+    :negated(inner) => exact(0.0).minus(evaluate(inner, cells))
+    :call(function, inner) => apply(function, evaluate(inner, cells))
+    :joined(left, operator, right) => join(evaluate(left, cells), operator, evaluate(right, cells))
   }
 
   if not output.value.is_finite() {
@@ -77,4 +85,21 @@ fn unmet_need(function: Function, x: F64) -> Str? {
     :asin | :acos if x.abs() > 1.0 => "from −1 to 1"
     else => none
   }
+}
+
+// Counted as two measurements, f − f would be uncertain, and f + f only √2 times as uncertain as f.
+pub proof fn never_counted_as_two(part: Formula, cells: Cells, source: Source) {
+  spec rate = calculus.term_of(part, cells, source)?.rate else 0.0
+
+  require rate.is_finite()
+
+  claim if evaluate(:joined(part, :subtract, part), cells) returns difference {
+    difference.rate(source) == 0.0
+  }
+
+  claim if evaluate(:joined(part, :add, part), cells) returns sum {
+    sum.rate(source) == rate + rate
+  }
+
+  calculus.added_to_itself(rate)
 }

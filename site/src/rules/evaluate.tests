@@ -1,10 +1,10 @@
 import ./quantity { Doubt, measured }
 
 fn at(text: Str, x: F64, y: F64 = 0.0) -> Quantity fails Mistake {
-  var known = Map<Text, Quantity>()
-  known["x"] = measured(x, :reading(1, 0), Doubt { scale: 0.1 })
-  known["y"] = measured(y, :reading(2, 0), Doubt { scale: 0.2 })
-  evaluate(formula.parse(text), known)
+  var cells: Cells = Map()
+  cells["x"] = :known(measured(x, :reading(1, 0), Doubt { scale: 0.1 }))
+  cells["y"] = :known(measured(y, :reading(2, 0), Doubt { scale: 0.2 }))
+  evaluate(formula.parse(text), cells)
 }
 
 test "each function gives its value" {

@@ -3,6 +3,7 @@
 // Its uncertainty is never stored, but is worked out from those measurements when it's asked for.
 // That's what makes a reading that's used twice count once: its two effects are added, with their
 // signs, before anything is squared.
+import ./calculus { chained }
 
 // One independent cause of error. A `reading` belongs to one row, and a `constant` was measured
 // once and is shared by every row. `line` is a point's scatter about the line, beyond what its
@@ -70,12 +71,8 @@ pub fn Quantity.is_finite(self) -> Bool { @value.is_finite() and @uncertainty().
 // rule, and every calculation's uncertainty goes through it.
 pub fn Quantity.depend_on(edit self, input: Quantity, rate: F64) {
   // A source that's reached a second time is added to the term that it already has.
-  claim every source, term in input.terms {
-    identical(@rate(source), net((old self).rate(source), rate * term.rate))
-  }
-
   claim every source: Source {
-    input.terms.has(source) or identical(@terms.get(source), (old @terms).get(source))
+    identical(@terms.get(source), chained((old @terms).get(source), input.terms.get(source), rate))
   }
 
   claim identical(@value, old @value)

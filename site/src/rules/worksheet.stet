@@ -1,4 +1,5 @@
 // Works out every cell of an experiment.
+import ./calculus
 import ./evaluate { evaluate }
 import ./experiment { Column, Experiment }
 import ./formula { Formula }
@@ -101,12 +102,9 @@ fn measured_cell(lab: Experiment, column: Column, row: Int?) -> Cell {
 }
 
 pub fn calculate(parsed: Formula, cells: Cells) -> Cell {
-  var known = Map<Text, Quantity>()
-  for name in parsed.names() {
-    some(:known(input)) = cells.get(name) else return :missing
-    known[name] = input
-  }
+  claim if result is :known(quantity) { calculus.follows(quantity, parsed, cells) }
 
-  output = evaluate(parsed, known) catch mistake { return :wrong(mistake.message) }
+  if parsed.names().any(name => cells.get(name) is not some(:known(_))) { return :missing }
+  output = evaluate(parsed, cells) catch mistake { return :wrong(mistake.message) }
   :known(output)
 }
