@@ -155,3 +155,41 @@ pub proof fn keeps_its_measurements(formula: Formula, cells: Cells, source: Sour
     }
   }
 }
+
+pub proof fn ignores_other_cells(formula: Formula, before: Cells, after: Cells) {
+  require every name: Text {
+    if mentions(formula, name) { identical(before.get(name), after.get(name)) }
+  }
+
+  claim identical(value_of(formula, before), value_of(formula, after))
+  claim every source: Source {
+    identical(term_of(formula, before, source), term_of(formula, after, source))
+  }
+}
+
+// The formula, with `part` written out wherever it has this symbol.
+spec fn written_out(formula: Formula, symbol: Text, part: Formula) -> Formula {
+  match formula {
+    :number(_, _) | :pi => formula
+    :name(name) => if name == symbol { part } else { formula }
+    :negated(inner) => :negated(written_out(inner, symbol, part))
+    :call(function, inner) => :call(function, written_out(inner, symbol, part))
+    :joined(left, operator, right) =>
+      :joined(written_out(left, symbol, part), operator, written_out(right, symbol, part))
+  }
+}
+
+// Giving part of a formula a column of its own changes neither its value nor its uncertainty.
+pub proof fn columns_change_nothing(
+  formula: Formula,
+  symbol: Text,
+  part: Formula,
+  cells: Cells,
+  source: Source,
+) {
+  require cells.get(symbol) is some(:known(column)) and follows(column, part, cells)
+
+  spec whole = written_out(formula, symbol, part)
+  claim identical(value_of(whole, cells), value_of(formula, cells))
+  claim identical(term_of(whole, cells, source), term_of(formula, cells, source))
+}

@@ -1,6 +1,7 @@
 // The short formulas that define calculated columns and the answer.
 import scan { Scanner }
 import unicode
+import ./calculus
 import ./readings { Mistake }
 
 pub type Operator = add | subtract | multiply | divide | power
@@ -143,6 +144,8 @@ pub fn is_name(text: Str) -> Bool {
 
 // Returns the names that it uses, each once.
 pub fn Formula.names(self) -> List<Text> {
+  claim every name: Text { result.has(name) == calculus.mentions(self, name) }
+
   match self {
     :number(_, _) | :pi => []
     :name(name) => [name]

@@ -33,6 +33,10 @@ pub data Quantity { value: F64, terms: Map<Source, Term> }
 pub fn exact(value: F64) -> Quantity { Quantity { value, terms: Map() } }
 
 pub fn measured(value: F64, source: Source, doubt: Doubt) -> Quantity {
+  claim identical(result.value, value)
+  claim identical(result.terms.get(source), some(Term { rate: 1.0, doubt }))
+  claim every other: Source { other == source or not result.terms.has(other) }
+
   var quantity = exact(value)
   quantity.terms[source] = Term { rate: 1.0, doubt }
   quantity

@@ -5,6 +5,9 @@ import ./experiment { Column, Experiment }
 import ./formula { Formula }
 import ./quantity { Quantity, Source }
 import ./readings { Mistake }
+import ./worked_out {
+  are_in_order, are_steps_of, is_calculated, is_done, is_measured, is_worked_out,
+}
 
 // A cell is `missing` if it's blank, or if it needs another cell that has no value.
 pub type Cell = missing | wrong(Text) | known(Quantity)
@@ -22,6 +25,10 @@ pub data Plan { steps: List<Step>, faults: Map<Text, Text>, shared: Set<Text> }
 pub data Worksheet { plan: Plan, constants: Cells, rows: List<Cells> }
 
 pub fn work_out(lab: Experiment) -> Worksheet {
+  claim is_worked_out(result.constants, lab, none)
+  claim result.rows.size == lab.rows.size
+  claim every row, cells in result.rows { is_worked_out(cells, lab, row) }
+
   plan = plan_for(lab.columns)
   rows = List.filled_by(lab.rows.size, row => cells_of(lab, plan, row))
   Worksheet { constants: cells_of(lab, plan, none), plan, rows }
@@ -37,8 +44,13 @@ pub fn Worksheet.cell(self, symbol: Str, row: Int?) -> Cell {
 }
 
 pub fn plan_for(columns: [Column]) -> Plan {
+  claim are_steps_of(result.steps, columns)
+  claim are_in_order(result.steps)
+
   var plan = Plan { steps: [], faults: Map(), shared: Set() }, waiting = List<Step>()
   for column in columns {
+    invariant are_steps_of(waiting, columns)
+
     if column.kind is :constant(_, _) { plan.shared.add(column.symbol) }
     :formula(text) = column.kind else continue
     parsed = parse_among(text, columns.map(other => other.symbol)) catch mistake {
@@ -50,6 +62,12 @@ pub fn plan_for(columns: [Column]) -> Plan {
   }
 
   while waiting.find_where(step => not step.uses_any(waiting)) is some(at) {
+    invariant are_steps_of(waiting, columns) and are_steps_of(plan.steps, columns)
+    invariant are_in_order(plan.steps)
+    invariant every done in plan.steps {
+      every later in waiting { not calculus.mentions(done.formula, later.symbol) }
+    }
+
     step = waiting.remove(at)
     if step.formula.names().all(name => plan.shared.has(name)) { plan.shared.add(step.symbol) }
     plan.steps.push(step)
@@ -78,12 +96,49 @@ pub fn parse_among(text: Str, symbols: [Text]) -> Formula fails Mistake {
 }
 
 fn cells_of(lab: Experiment, plan: Plan, row: Int?) -> Cells {
+  proved require are_steps_of(plan.steps, lab.columns), are_in_order(plan.steps)
+  claim is_worked_out(result, lab, row)
+
   var cells = Map<Text, Cell>()
-  for column in lab.columns {
+  for done, column in lab.columns {
+    invariant every at, other in lab.columns {
+      if at < done and other.kind is not :formula(_) {
+        cells.get(other.symbol) is some(cell) and is_measured(cell, lab, other, row)
+      } else {
+        not cells.has(other.symbol)
+      }
+    }
+
     if column.kind is not :formula(_) { cells[column.symbol] = measured_cell(lab, column, row) }
   }
 
-  for step in plan.steps { cells[step.symbol] = calculate(step.formula, cells) }
+  for done, step in plan.steps {
+    invariant every column in lab.columns {
+      if column.kind is :formula(_) {
+        not cells.has(column.symbol) or any at in 0..done { plan.steps[at].symbol == column.symbol }
+      } else {
+        cells.get(column.symbol) is some(cell) and is_measured(cell, lab, column, row)
+      }
+    }
+
+    invariant every at in 0..done { is_done(plan.steps[at], cells) }
+
+    spec before = cells
+    cells[step.symbol] = calculate(step.formula, cells)
+    prove every at in 0..=done { is_done(plan.steps[at], cells) } by {
+      prove if plan.steps[at].symbol == step.symbol {
+        identical(plan.steps[at].formula, step.formula)
+      }
+
+      worked_out.stays_calculated(
+        cells[plan.steps[at].symbol],
+        plan.steps[at].formula,
+        before,
+        cells,
+      )
+    }
+  }
+
   cells
 }
 
@@ -94,6 +149,8 @@ pub fn source_of(column: Column, row: Int?) -> Source {
 }
 
 fn measured_cell(lab: Experiment, column: Column, row: Int?) -> Cell {
+  claim column.kind is :formula(_) or is_measured(result, lab, column, row)
+
   instrument = column.instrument() else return :missing
   typed = readings.parse(lab.cell(column, row)) catch mistake { return :wrong(mistake.message) }
   made = readings.measure(typed, instrument, lab.scale_rule) else return :missing
@@ -102,7 +159,7 @@ fn measured_cell(lab: Experiment, column: Column, row: Int?) -> Cell {
 }
 
 pub fn calculate(parsed: Formula, cells: Cells) -> Cell {
-  claim if result is :known(quantity) { calculus.follows(quantity, parsed, cells) }
+  claim is_calculated(result, parsed, cells)
 
   if parsed.names().any(name => cells.get(name) is not some(:known(_))) { return :missing }
   output = evaluate(parsed, cells) catch mistake { return :wrong(mistake.message) }

@@ -69,3 +69,17 @@ test "a circle of formulas, or an unknown name, is a fault of its column" {
   expect sheet.plan.faults.get("c") == "Nothing is called z."
   expect ["a", "b", "c", "d"].all(symbol => sheet.cell(symbol, 0) == :missing)
 }
+
+test "a row's reading is its own measurement, and a constant is every row's" {
+  lab = lab_with(
+    [("x", reading(0.6)), ("k", constant(0.8, "2")), ("y", :formula("x + k"))],
+    ["1", "1"],
+  )
+  sheet = work_out(lab)
+  (:known(first), :known(second)) =
+    (sheet.cell("y", 0), sheet.cell("y", 1)) else panic("both rows are full")
+
+  // k cancels in the difference, and counts double in the sum.
+  expect first.minus(second).uncertainty().is_near(F64(0.18).sqrt(), 1e-12)
+  expect first.plus(second).uncertainty().is_near(F64(0.82).sqrt(), 1e-12)
+}

@@ -1,0 +1,95 @@
+// What a worksheet has to hold, for claims to compare the code with. None of this runs.
+import ./calculus
+import ./experiment { Column, Experiment }
+import ./formula { Formula }
+import ./quantity { Source }
+import ./readings { Instrument, ScaleRule }
+import ./worksheet { Cell, Cells, Step }
+
+// Each cell is what its column says: one measurement of its own, or its formula of the row's other
+// cells. So a reading that arrives by several columns is still one measurement.
+pub spec fn is_worked_out(cells: Cells, lab: Experiment, row: Int?) -> Bool {
+  every column in lab.columns {
+    if column.kind is :formula(text) {
+      if cells.get(column.symbol) is some(cell) {
+        formula.parse(text) returns parsed and is_calculated(cell, parsed, cells)
+      }
+    } else {
+      cells.get(column.symbol) is some(cell) and is_measured(cell, lab, column, row)
+    }
+  }
+}
+
+// A formula's cell is only left blank if one that it needs has no value.
+pub spec fn is_calculated(cell: Cell, parsed: Formula, cells: Cells) -> Bool {
+  match cell {
+    :known(value) => calculus.follows(value, parsed, cells)
+    :missing => any name: Text {
+      calculus.mentions(parsed, name) and cells.get(name) is not some(:known(_))
+    }
+    :wrong(_) => true
+  }
+}
+
+// A constant is the same measurement in every row, and a reading is its own row's.
+pub spec fn is_measured(cell: Cell, lab: Experiment, column: Column, row: Int?) -> Bool {
+  match column.kind {
+    :constant(instrument, typed) =>
+      is_read_from(cell, typed, instrument, lab.scale_rule, :constant(column.id))
+    :reading(instrument) => {
+      at = row else return cell is :missing
+      typed = lab.rows.get(at)?.cells.get(column.id) else ""
+      is_read_from(cell, typed, instrument, lab.scale_rule, :reading(column.id, at))
+    }
+    :formula(_) => false
+  }
+}
+
+// However odd its readings are, a cell that has one in use has a value, short of overflow.
+spec fn is_read_from(
+  cell: Cell,
+  typed: Str,
+  instrument: Instrument,
+  rule: ScaleRule,
+  source: Source,
+) -> Bool {
+  repeats = readings.parse(typed) catch _ { return cell is :wrong(_) }
+  made = readings.measure(repeats, instrument, rule) else return cell is :missing
+  value = quantity.measured(made.value, source, made.doubt)
+  if value.is_finite() { identical(cell, :known(value)) } else { cell is :wrong(_) }
+}
+
+spec fn is_step_of(step: Step, column: Column) -> Bool {
+  column.symbol == step.symbol
+    and column.kind is :formula(text)
+    and formula.parse(text) returns parsed
+    and identical(parsed, step.formula)
+}
+
+pub spec fn are_steps_of(steps: [Step], columns: [Column]) -> Bool {
+  every step in steps {
+    any column in columns { is_step_of(step, column) }
+  }
+}
+
+// No step needs its own value, or a later step's.
+pub spec fn are_in_order(steps: [Step]) -> Bool {
+  every i, step in steps {
+    every j in i..steps.size { not calculus.mentions(step.formula, steps[j].symbol) }
+  }
+}
+
+pub spec fn is_done(step: Step, cells: Cells) -> Bool {
+  cells.get(step.symbol) is some(cell) and is_calculated(cell, step.formula, cells)
+}
+
+pub proof fn stays_calculated(cell: Cell, parsed: Formula, before: Cells, after: Cells) {
+  require is_calculated(cell, parsed, before)
+  require every name: Text {
+    if calculus.mentions(parsed, name) { identical(before.get(name), after.get(name)) }
+  }
+
+  claim is_calculated(cell, parsed, after)
+
+  calculus.ignores_other_cells(parsed, before, after)
+}
