@@ -1,5 +1,6 @@
 // Everything that follows from an experiment: its cells, its line, its suspects and its answer.
 import ./budget { Share }
+import ./calculus
 import ./experiment { Column, Experiment }
 import ./fit { Fit, Point }
 import ./formula { Formula }
@@ -8,6 +9,7 @@ import ./readings { Mistake }
 import ./repeats { Repeat }
 import ./rounding
 import ./suspects { Pool, Stray }
+import ./worked_out { is_worked_out }
 import ./worksheet { Cells, Worksheet }
 
 // A repeat that disagrees with the rest of its cell.
@@ -43,6 +45,11 @@ pub fn analyze(lab: Experiment) -> Analysis {
         == (point_at(lab, result.sheet, row) is not none and not entry.is_excluded)
     }
   }
+
+  // A reading is one measurement all the way from its cell to the answer.
+  claim is_worked_out(result.sheet.constants, lab, none) and result.sheet.rows.size == lab.rows.size
+  claim every row, cells in result.sheet.rows { is_worked_out(cells, lab, row) }
+  claim if result.outcome is :found(answer) { is_answer(answer, lab, result.sheet, result.fit) }
 
   sheet = worksheet.work_out(lab)
   included = points_of(lab, sheet, with_excluded: false)
@@ -119,7 +126,24 @@ pub fn parse_goal(text: Str, columns: [Column]) -> Formula fails Mistake {
 
 fn is_from_line(name: Str) -> Bool { name is "slope" | "intercept" }
 
+// The answer is the goal's formula of the line and the constants, each with all its measurements.
+spec fn is_answer(answer: Answer, lab: Experiment, sheet: Worksheet, fitted: Fit?) -> Bool {
+  formula.parse(lab.goal.formula) returns goal
+    and identical(answer.formula, goal)
+    and calculus.follows(answer.quantity, goal, answer.inputs)
+    and identical(answer.ranking, budget.ranking(answer.quantity))
+    and every name: Text {
+      identical(answer.inputs.get(name), match fitted {
+        some(found) if name == "slope" => some(:known(found.slope))
+        some(found) if name == "intercept" => some(:known(found.intercept))
+        else => sheet.constants.get(name)
+      })
+    }
+}
+
 fn outcome(lab: Experiment, sheet: Worksheet, fitted: Fit?) -> Outcome {
+  claim if result is :found(answer) { is_answer(answer, lab, sheet, fitted) }
+
   goal = parse_goal(lab.goal.formula, lab.columns) catch mistake {
     return :waiting(mistake.message)
   }

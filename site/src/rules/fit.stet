@@ -2,9 +2,10 @@
 //
 // Both are quantities like any other, so a constant that's in every point doesn't average away, and
 // a formula that uses both of them, or uses that constant again, counts each measurement once.
+import ./calculus { chained }
 import ./experiment { Graph }
 import ./line { Dot, Line }
-import ./quantity { Doubt, Quantity, exact }
+import ./quantity { Doubt, Quantity, Source, Term, exact }
 
 pub data Point { row: Int, x: Quantity, y: Quantity }
 
@@ -34,7 +35,17 @@ pub fn points_needed(graph: Graph) -> Int {
 pub fn fit(points: [Point], graph: Graph) -> Fit? {
   // The line is fitted to every point that it's given, just as it was measured.
   claim if result is some(found) {
-    found.rows == points.map(point => point.row) and are_at(found.dots, points)
+    found.rows == points.map(point => point.row)
+      and are_at(found.dots, points)
+      and line.is_least_squares(found.line, found.dots, graph.is_through_origin)
+  }
+
+  // No point counts for less because it's off the line.
+  claim if result is some(found) { are_fairly_weighted(found.dots, points, found.is_weighted) }
+
+  // A measurement that's in several points, or in both x and y, is still one measurement.
+  claim if result is some(found) {
+    are_carried(found.slope, found.intercept, points, found.dots, found.line)
   }
 
   freedom = points.size - points_needed(graph)
@@ -64,19 +75,79 @@ spec fn are_at(dots: [Dot], points: [Point]) -> Bool {
   }
 }
 
+// The dots all weigh the same, or else each has the weight that its own uncertainty gives it.
+spec fn are_fairly_weighted(dots: [Dot], points: [Point], is_weighted: Bool) -> Bool {
+  if not is_weighted {
+    return every dot in dots { dot.weight == 1.0 }
+  }
+
+  any slope: F64 { are_weighted_at(slope, dots, points) }
+}
+
+spec fn are_weighted_at(slope: F64, dots: [Dot], points: [Point]) -> Bool {
+  dots.size == points.size
+    and every at, dot in dots { identical(dot.weight, 1.0 / points[at].variance(slope)) }
+}
+
+// The slope and the intercept are the line's own, and depend on each measurement through every
+// point that it's in.
+spec fn are_carried(
+  slope: Quantity,
+  intercept: Quantity,
+  points: [Point],
+  dots: [Dot],
+  best: Line,
+) -> Bool {
+  points.size <= dots.size
+    and identical(slope.value, best.slope)
+    and identical(intercept.value, -best.residual(0.0, 0.0))
+    and every source: Source {
+      source is :line(_)
+        or identical(
+          (slope.terms.get(source), intercept.terms.get(source)),
+          gathered(source, points, dots, best),
+        )
+    }
+}
+
+// Returns how the slope and the intercept depend on one measurement.
+spec fn gathered(source: Source, points: [Point], dots: [Dot], best: Line) -> (Term?, Term?) {
+  require points.size <= dots.size
+
+  last = points.last() else return (none, none)
+  at = points.size - 1
+  (slope, intercept) = gathered(source, points[..at], dots, best)
+  (x, y) = (last.x.terms.get(source), last.y.terms.get(source))
+  (slope_rates, intercept_rates) = (best.slope_rates(dots[at]), best.intercept_rates(dots[at]))
+  (
+    chained(chained(slope, x, slope_rates.0), y, slope_rates.1),
+    chained(chained(intercept, x, intercept_rates.0), y, intercept_rates.1),
+  )
+}
+
 // How far the point's own measurements could move it off a line of this slope, as a variance. Its
 // x counts as well as its y, and a reading that's in both counts once.
 pub fn Point.variance(self, slope: F64) -> F64 { @y.minus(@x.times(exact(slope))).own_variance() }
 
 // Returns the line, the dots that it was fitted to, and whether those are weighted.
 fn settle(points: [Point], graph: Graph) -> (Line, List<Dot>, Bool)? {
+  claim if result is some((best, dots, is_weighted)) {
+    are_at(dots, points)
+      and line.is_least_squares(best, dots, graph.is_through_origin)
+      and are_fairly_weighted(dots, points, is_weighted)
+  }
+
   even_dots = points.map(point => Dot { x: point.x.value, y: point.y.value, weight: 1.0 })
   even_line = try line.through(even_dots, graph.is_through_origin)
   if not graph.is_weighted { return (even_line, even_dots, false) }
 
   var best = even_line, dots = copy even_dots
-  for _ in 0..weighting_rounds {
+  for round in 0..weighting_rounds {
+    invariant are_at(dots, points) and line.is_least_squares(best, dots, graph.is_through_origin)
+    invariant round == 0 or are_fairly_weighted(dots, points, true)
+
     for at, point in points { dots[at].weight = 1.0 / point.variance(best.slope) }
+    prove are_weighted_at(best.slope, dots, points)
     best = line.through(dots, graph.is_through_origin) else return (even_line, even_dots, false)
   }
 
@@ -101,17 +172,24 @@ fn carry_uncertainty(
   best: Line,
   excess: F64,
 ) -> (Quantity, Quantity) {
+  proved require dots.size == points.size
+  claim are_carried(result.0, result.1, points, dots, best)
+
   var slope = exact(best.slope), intercept = exact(-best.residual(0.0, 0.0))
   for at, point in points {
+    invariant are_carried(slope, intercept, points[..at], dots, best)
+
     dot = dots[at]
     doubt = Doubt { scatter: (excess / dot.weight).sqrt() }
-    y = point.y.plus(quantity.measured(0.0, :line(point.row), doubt))
+    scatter = quantity.measured(0.0, :line(point.row), doubt)
     (slope_by_x, slope_by_y) = best.slope_rates(dot)
     slope.depend_on(point.x, slope_by_x)
-    slope.depend_on(y, slope_by_y)
+    slope.depend_on(point.y, slope_by_y)
+    slope.depend_on(scatter, slope_by_y)
     (intercept_by_x, intercept_by_y) = best.intercept_rates(dot)
     intercept.depend_on(point.x, intercept_by_x)
-    intercept.depend_on(y, intercept_by_y)
+    intercept.depend_on(point.y, intercept_by_y)
+    intercept.depend_on(scatter, intercept_by_y)
   }
 
   (slope, intercept)

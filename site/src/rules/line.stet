@@ -10,8 +10,21 @@ pub data Line { slope: F64, centre_x: F64, centre_y: F64, spread: F64, centre_sh
 // Differences smaller than this share of a number are a float's noise.
 const noise = 1e-13
 
+// The line of least squares has every dot in each of its sums, with nothing rounded.
+pub spec fn is_least_squares(best: Line, dots: [Dot], is_through_origin: Bool) -> Bool {
+  share = if is_through_origin { 0.0 } else { 1.0 / dots.sum(dot => dot.weight) }
+  moment = dots.sum(dot => dot.weight * (dot.x - best.centre_x) * (dot.y - best.centre_y))
+  identical(best.centre_share, share)
+    and identical(best.centre_x, share * dots.sum(dot => dot.weight * dot.x))
+    and identical(best.centre_y, share * dots.sum(dot => dot.weight * dot.y))
+    and identical(best.spread, dots.sum(dot => dot.weight * (dot.x - best.centre_x).powi(2)))
+    and identical(best.slope, moment / best.spread)
+}
+
 // Returns none if the dots' x values don't settle a slope.
 pub fn through(dots: [Dot], is_through_origin: Bool) -> Line? {
+  claim if result is some(best) { is_least_squares(best, dots, is_through_origin) }
+
   centre_share = if is_through_origin { 0.0 } else { 1.0 / dots.sum(dot => dot.weight) }
   centre_x = centre_share * dots.sum(dot => dot.weight * dot.x)
   centre_y = centre_share * dots.sum(dot => dot.weight * dot.y)
@@ -27,6 +40,11 @@ pub fn Line.at(self, x: F64) -> F64 { @centre_y + @slope * (x - @centre_x) }
 
 // How far a point is above the line.
 pub fn Line.residual(self, x: F64, y: F64) -> F64 {
+  // It's only ever changed if it's too small to tell from a float's noise.
+  spec height = y - (@centre_y + @slope * (x - @centre_x))
+  claim identical(result, height)
+    or (result == 0.0 and height.abs() <= 1e-13 * (y.abs() + @centre_y.abs() + (@slope * x).abs()))
+
   gap = y - @at(x)
   size = y.abs() + @centre_y.abs() + (@slope * x).abs()
   if gap.abs() <= noise * size { 0.0 } else { gap }
