@@ -39,10 +39,15 @@ pub fn analyze(lab: Experiment) -> Analysis {
   claim rounding.round never called and rounding.plain never called
 
   // A row that can be plotted is in the fit unless the student has excluded it, suspect or not.
+  // Whether there's a line at all depends on those rows alone, as `fit.fit` says.
+  claim are_plotted(result.points, lab, result.sheet)
+  claim identical(
+    result.fit,
+    fit.fit(result.points.filter(point => not lab.rows[point.row].is_excluded), lab.graph),
+  )
   claim if result.fit is some(fitted) {
     every row, entry in lab.rows {
-      fitted.rows.has(row)
-        == (point_at(lab, result.sheet, row) is not none and not entry.is_excluded)
+      fitted.rows.has(row) == (can_plot(lab, result.sheet, row) and not entry.is_excluded)
     }
   }
 
@@ -52,10 +57,11 @@ pub fn analyze(lab: Experiment) -> Analysis {
   claim if result.outcome is :found(answer) { is_answer(answer, lab, result.sheet, result.fit) }
 
   sheet = worksheet.work_out(lab)
-  included = points_of(lab, sheet, with_excluded: false)
+  points = points_of(lab, sheet)
+  included = points.filter(point => not lab.rows[point.row].is_excluded)
   fitted = fit.fit(included, lab.graph)
   Analysis {
-    points: points_of(lab, sheet, with_excluded: true),
+    points,
     strays: if fitted is some(whole) { suspects.strays(included, lab.graph, whole) } else { [] },
     odd_cells: lab.columns.flat_map(column => odd_cells(lab, column)),
     outcome: outcome(lab, sheet, fitted),
@@ -64,17 +70,40 @@ pub fn analyze(lab: Experiment) -> Analysis {
   }
 }
 
-fn points_of(lab: Experiment, sheet: Worksheet, with_excluded: Bool) -> List<Point> {
-  claim every row, entry in lab.rows {
-    result.any(point => point.row == row)
-      == (point_at(lab, sheet, row) is not none and (with_excluded or not entry.is_excluded))
-  }
+// The row's value in the column that has this id.
+spec fn value_in(lab: Experiment, sheet: Worksheet, row: Int, id: Int?) -> Quantity? {
+  column = try lab.columns.first_where(it => some(it.id) == id)
+  if (try sheet.rows.get(row)).get(column.symbol) is some(:known(value)) { value } else { none }
+}
+
+spec fn can_plot(lab: Experiment, sheet: Worksheet, row: Int) -> Bool {
+  value_in(lab, sheet, row, lab.graph.x) is not none
+    and value_in(lab, sheet, row, lab.graph.y) is not none
+}
+
+// Each row that has both values is one point, at just those values, and there are no other points.
+spec fn are_plotted(points: [Point], lab: Experiment, sheet: Worksheet) -> Bool {
+  (every point in points {
+    0 <= point.row < lab.rows.size
+      and identical(value_in(lab, sheet, point.row, lab.graph.x), some(point.x))
+      and identical(value_in(lab, sheet, point.row, lab.graph.y), some(point.y))
+  })
+    and (every at in 1..points.size { points[at - 1].row < points[at].row })
+    and every row in 0..lab.rows.size {
+      if can_plot(lab, sheet, row) {
+        any point in points { point.row == row }
+      }
+    }
+}
+
+fn points_of(lab: Experiment, sheet: Worksheet) -> List<Point> {
+  proved require sheet.rows.size == lab.rows.size
+  claim are_plotted(result, lab, sheet)
 
   var points = List<Point>()
-  for row, entry in lab.rows {
+  for row in 0..lab.rows.size {
     invariant every point in points { point.row < row }
 
-    if entry.is_excluded and not with_excluded { continue }
     if point_at(lab, sheet, row) is some(point) { points.push(point) }
   }
 
@@ -82,6 +111,14 @@ fn points_of(lab: Experiment, sheet: Worksheet, with_excluded: Bool) -> List<Poi
 }
 
 fn point_at(lab: Experiment, sheet: Worksheet, row: Int) -> Point? {
+  proved require 0 <= row < sheet.rows.size
+  claim (result is not none) == can_plot(lab, sheet, row)
+  claim if result is some(point) {
+    point.row == row
+      and identical(value_in(lab, sheet, row, lab.graph.x), some(point.x))
+      and identical(value_in(lab, sheet, row, lab.graph.y), some(point.y))
+  }
+
   :known(x) = sheet.cell((try lab.column(lab.graph.x)).symbol, row) else return none
   :known(y) = sheet.cell((try lab.column(lab.graph.y)).symbol, row) else return none
   Point { row, x, y }
