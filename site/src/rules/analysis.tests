@@ -57,6 +57,31 @@ test "a suspect stays in the fit until it's excluded" {
   expect answer_of(lab).quantity.value.is_near(2.0, 1e-9)
 }
 
+test "however wild a misreading is, the line is fitted to it until it's excluded" (
+  power: i8,
+  is_weighted: Bool,
+  is_through_origin: Bool,
+) {
+  wild = F64.from_decimal(-7, Int(power) / 2)
+  for (x, y) in [(wild, 8.0), (4.0, wild)] {
+    var lab = trial(["1 | 2", "2 | 4", "3 | 6", "{x} | {y}", "5 | 10"])
+    lab.graph = Graph { x: 1, y: 2, is_weighted, is_through_origin }
+
+    // The other rows have Σx = 11, Σy = 22, Σx² = 39 and Σxy = 78, and all weigh the same.
+    slope = if is_through_origin {
+      (78.0 + x * y) / (39.0 + x * x)
+    } else {
+      (5.0 * (78.0 + x * y) - (11.0 + x) * (22.0 + y)) / (5.0 * (39.0 + x * x) - (11.0 + x).powi(2))
+    }
+
+    expect analyze(lab).fit?.rows == [0, 1, 2, 3, 4]
+    expect answer_of(lab).quantity.value.is_near(slope, 1e-9 * slope.abs())
+    lab.set_excluded(3, true)
+    expect analyze(lab).fit?.rows == [0, 1, 2, 4]
+      and answer_of(lab).quantity.value.is_near(2.0, 1e-9)
+  }
+}
+
 test "an odd repeat is found in a row or a constant, but not in an excluded row" {
   var lab = trial(["1 | 2 2.1 2", "2 | 4 40 4.1"])
   lab.set_cell(3, none, "4 4.1 4 0.4 4")

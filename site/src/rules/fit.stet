@@ -48,6 +48,16 @@ pub fn fit(points: [Point], graph: Graph) -> Fit? {
     are_carried(found.slope, found.intercept, points, found.dots, found.line)
   }
 
+  // However far off a point is, there's a line, unless it or its uncertainty overflows.
+  spec even = points.map(point => Dot { x: point.x.value, y: point.y.value, weight: 1.0 })
+  claim if result is none
+      and line.are_ordinary(even)
+      and line.are_spread_out(even, graph.is_through_origin) {
+    any carry_uncertainty(_, _, _, _) returned (slope, intercept) {
+      not (slope.is_finite() and intercept.is_finite())
+    }
+  }
+
   freedom = points.size - points_needed(graph)
   if freedom < 0 { return none }
 

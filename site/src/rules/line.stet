@@ -1,4 +1,5 @@
 // Least squares on plain numbers.
+part proofs/line
 
 pub data Dot { x: F64, y: F64, weight: F64 }
 
@@ -21,13 +22,39 @@ pub spec fn is_least_squares(best: Line, dots: [Dot], is_through_origin: Bool) -
     and identical(best.slope, moment / best.spread)
 }
 
+// These limits are only those of the proof that there's a line.
+pub spec fn are_ordinary(dots: [Dot]) -> Bool {
+  dots.size <= 10_000 and every dot in dots {
+    dot.weight == 1.0 and dot.x.abs() <= 1e12 and dot.y.abs() <= 1e12
+  }
+}
+
+pub spec fn are_spread_out(dots: [Dot], is_through_origin: Bool) -> Bool {
+  if is_through_origin {
+    return any dot in dots { dot.x.abs() >= 1e-12 }
+  }
+
+  any a in dots {
+    any b in dots { are_apart(a.x, b.x) }
+  }
+}
+
+spec fn are_apart(low: F64, high: F64) -> Bool {
+  high - low >= 1e-12 and high - low >= 1e-12 * low.abs()
+}
+
 // Returns none if the dots' x values don't settle a slope.
 pub fn through(dots: [Dot], is_through_origin: Bool) -> Line? {
   claim if result is some(best) { is_least_squares(best, dots, is_through_origin) }
+  claim if are_ordinary(dots) and are_spread_out(dots, is_through_origin) { result is not none }
 
   centre_share = if is_through_origin { 0.0 } else { 1.0 / dots.sum(dot => dot.weight) }
   centre_x = centre_share * dots.sum(dot => dot.weight * dot.x)
   centre_y = centre_share * dots.sum(dot => dot.weight * dot.y)
+  proof if are_ordinary(dots) and are_spread_out(dots, is_through_origin) {
+    has_a_line(dots, is_through_origin, centre_x, centre_y)
+  }
+
   if dots.all(dot => (dot.x - centre_x).abs() <= noise * dot.x.abs()) { return none }
 
   spread = dots.sum(dot => dot.weight * (dot.x - centre_x).powi(2))
