@@ -4,12 +4,26 @@ import widgets/shortcuts { Command }
 import widgets/toasts
 import widgets/tooltips
 import ./bench
+import ./rules/experiment { Experiment }
+import ./rules/readings
 import ./views/column_dialog { ColumnDialog }
 import ./views/graph { Graph }
 import ./views/observations { Observations }
+import ./views/readings_table
 import ./views/result { Result }
+import ./views/retakes
 import ./views/top_bar { TopBar }
 import ./views/worked_row { WorkedRow }
+
+// Only the student's own controls exclude a reading, put one back or delete a row.
+claim never uses Experiment.set_excluded except [
+  retakes.StrayRow,
+  retakes.Exclusions,
+  readings_table.RowControls,
+]
+
+claim never uses Experiment.remove_row except [readings_table.RowControls]
+claim never uses readings.with_exclusion except [retakes.ExcludeButton, retakes.Exclusions]
 
 type Shortcut = undo | redo
 

@@ -113,6 +113,25 @@ pub fn Experiment.set_cell(edit self, id: Int, row: Int?, text: Str) {
     }
   }
 
+  claim @columns.size == old @columns.size and every at, before in old @columns {
+    identical(@columns[at], match before.kind {
+      :constant(instrument, _) if before.id == id => Column {
+        ..before,
+        kind: :constant(instrument, text),
+      }
+      else => before
+    })
+  }
+
+  // What's typed is kept.
+  claim if row is some(position)
+      and position >= 0
+      and @columns.any(it => it.id == id and it.kind is :reading(_)) {
+    (@rows.get(position)?.cells.get(id) else "") == text
+  }
+
+  claim identical(self, Experiment { ..old self, columns: @columns, rows: @rows })
+
   at = @columns.find_where(column => column.id == id) else return
   if @cell(@columns[at], row) == text { return }
   if edit @columns[at].kind is :constant(_, cell) {
@@ -128,10 +147,24 @@ pub fn Experiment.is_excluded(self, row: Int?) -> Bool {
 }
 
 pub fn Experiment.set_excluded(edit self, row: Int, is_excluded: Bool) {
+  // It changes that row's standing and nothing else, so its readings are still there to put back.
+  claim identical(self, Experiment { ..old self, rows: @rows }) and @rows.size == old @rows.size
+  claim every at, before in old @rows {
+    identical(@rows[at], if at == row { Row { ..before, is_excluded } } else { before })
+  }
+
   if edit @rows.get(row) is some(found) { found.is_excluded = is_excluded }
 }
 
 pub fn Experiment.remove_row(edit self, row: Int) {
+  // Every other row keeps its readings, its order and its own exclusion.
+  claim identical(self, Experiment { ..old self, rows: @rows })
+  claim if 0 <= row < old @rows.size {
+    identical(@rows, (old @rows)[..row] + (old @rows)[row + 1..])
+  } else {
+    identical(@rows, old @rows)
+  }
+
   if 0 <= row < @rows.size { _ = @rows.remove(row) }
 }
 
