@@ -103,34 +103,47 @@ pub fn Experiment.cell(self, column: Column, row: Int?) -> Text {
   @rows.get(row else return "")?.cells.get(column.id) else ""
 }
 
+// Nothing differs but what's typed in one cell, and any rows that were added to reach it.
+pub spec fn keeps_other_cells(before: Experiment, after: Experiment, id: Int, row: Int?) -> Bool {
+  (before.title, before.graph, before.scale_rule) == (after.title, after.graph, after.scale_rule)
+    and identical(before.goal, after.goal)
+    and keeps_exclusions(before.rows, after.rows)
+    and after.columns.size == before.columns.size
+    and (every at, column in before.columns {
+      identical(after.columns[at], column)
+        or (column.id == id and only_cell_differs(column, after.columns[at]))
+    })
+    and every at, entry in after.rows {
+      every other: Int {
+        (row == at and other == id)
+          or entry.cells.get(other) == before.rows.get(at)?.cells.get(other)
+      }
+    }
+}
+
+spec fn only_cell_differs(before: Column, after: Column) -> Bool {
+  before.kind is :constant(instrument, _)
+    and after.kind is :constant(_, cell)
+    and identical(after, Column { ..before, kind: :constant(instrument, cell) })
+}
+
 // Typing past the last row adds rows.
 pub fn Experiment.set_cell(edit self, id: Int, row: Int?, text: Str) {
   // Typing in one cell never harms a reading in another.
-  claim every position, before in old @rows {
-    every other: Int {
-      (row == position and other == id)
-        or @rows[position].cells.get(other) == before.cells.get(other)
-    }
-  }
-
-  claim @columns.size == old @columns.size and every at, before in old @columns {
-    identical(@columns[at], match before.kind {
-      :constant(instrument, _) if before.id == id => Column {
-        ..before,
-        kind: :constant(instrument, text),
-      }
-      else => before
-    })
-  }
+  claim keeps_other_cells(old self, self, id, row)
 
   // What's typed is kept.
-  claim if row is some(position)
-      and position >= 0
-      and @columns.any(it => it.id == id and it.kind is :reading(_)) {
-    (@rows.get(position)?.cells.get(id) else "") == text
+  claim every column in @columns {
+    if column.id == id {
+      match column.kind {
+        :constant(_, cell) => cell == text
+        :reading(_) => if row is some(position) {
+          (@rows.get(position)?.cells.get(id) else "") == text
+        }
+        :formula(_) => true
+      }
+    }
   }
-
-  claim identical(self, Experiment { ..old self, columns: @columns, rows: @rows })
 
   at = @columns.find_where(column => column.id == id) else return
   if @cell(@columns[at], row) == text { return }

@@ -5,6 +5,8 @@
 import json { Json }
 import ./quantity { Doubt }
 
+part proofs/readings
+
 // `zero_error` is what the instrument shows when it should show 0. A count has a `division` of 0.
 pub data Instrument { division: F64, zero_error: F64 = 0.0 }
 pub Instrument is Json
@@ -25,19 +27,60 @@ pub data Mistake { message: Text }
 
 pub fn parse_number(text: Str) -> F64? { text.trim().replace("−", "-").to_float() }
 
+spec fn words_of(cell: [u8]) -> [[u8]] {
+  cell.replace(", ", " ").replace(";", " ").replace("\u{a0}", " ").word_list()
+}
+
+spec fn spelling(text: [u8], is_excluded: Bool) -> [u8] {
+  if is_excluded { "[" + text + "]" } else { text }
+}
+
+// The reading has all the figures that were typed, and its text can only be read in one way.
+pub spec fn is_as_typed(reading: Reading) -> Bool {
+  is_numeral(reading.text)
+    and identical(reading.text.trim().replace("−", "-").to_float(), some(reading.value))
+}
+
+spec fn is_numeral(text: [u8]) -> Bool {
+  text.size > 0 and text[0] != '[' and text[text.size - 1] != ',' and is_unbroken(text)
+}
+
+spec fn is_unbroken(word: [u8]) -> Bool {
+  not has_hard_space(word)
+    and every byte in word { byte is not (';' | ' ' | '\t' | '\n' | '\r' | 12) }
+}
+
+spec fn has_hard_space(text: [u8]) -> Bool {
+  any at in 1..text.size { text[at - 1] == 0xc2 and text[at] == 0xa0 }
+}
+
+// Each word of the cell is one reading, which is excluded just if it's in brackets.
+pub spec fn spells(cell: [u8], readings: [Reading]) -> Bool {
+  words = words_of(cell)
+  words.size == readings.size and every at, reading in readings {
+    words[at] == spelling(reading.text, reading.is_excluded) and is_as_typed(reading)
+  }
+}
+
 pub fn parse(cell: Str) -> List<Reading> {
-  // A reading has all the figures that were typed.
-  claim if succeeds {
-    every reading in result {
-      identical(reading.text.trim().replace("−", "-").to_float(), some(reading.value))
-    }
+  claim if succeeds { spells(cell, result) }
+  claim every readings: List<Reading> {
+    if spells(cell, readings) { succeeds and identical(result, readings) }
   }
 
+  proof words_are_clean(cell)
   var found = List<Reading>()
   for word in cell.replace(", ", " ").replace(";", " ").replace("\u{a0}", " ").words() {
+    invariant found.size <= words_of(cell).size
+      and _rest.remaining() == words_of(cell)[found.size..]
+    invariant every at, reading in found {
+      words_of(cell)[at] == spelling(reading.text, reading.is_excluded) and is_as_typed(reading)
+    }
+
     bracketed = word.strip_prefix("[")?.strip_suffix("]")
     text = bracketed else word
     value = parse_number(text) else fail Mistake { message: why_unreadable(text) }
+    proof number_is_numeral(text)
     found.push(Reading { text, value, is_excluded: bracketed is not none })
   }
 
@@ -54,14 +97,30 @@ fn why_unreadable(word: Str) -> Text {
   "“{word}” isn't a number."
 }
 
+pub spec fn with_standing(readings: [Reading], position: Int, is_excluded: Bool) -> [Reading] {
+  reading = readings.get(position) else return readings
+  readings.with_item_at(position, Reading { ..reading, is_excluded })
+}
+
 // Returns the cell's text with one repeat excluded or put back, and the rest as they were typed.
 pub fn with_exclusion(readings: [Reading], position: Int, is_excluded: Bool) -> Text {
+  proved require every reading in readings { is_as_typed(reading) }
+  claim spells(result, with_standing(readings, position, is_excluded))
+
   var words = List<Text>()
   for at, reading in readings {
+    invariant words.size == at and every done in 0..at {
+      words[done] == spelling(
+        readings[done].text,
+        if done == position { is_excluded } else { readings[done].is_excluded },
+      )
+    }
+
     is_out = if at == position { is_excluded } else { reading.is_excluded }
     words.push(if is_out { "[{reading.text}]" } else { reading.text })
   }
 
+  proof reads_back(words)
   words.join(" ")
 }
 

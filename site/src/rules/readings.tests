@@ -37,6 +37,26 @@ test "repeats add the standard error of their mean" {
   expect measurement("0.1 0.1 0.1", Instrument { division: 0.0 }).doubt.size() == 0.0
 }
 
+test "a cell reads the same once it's been rewritten, however it was typed" (
+  typed: List<(u8, Bool, u8)>,
+  is_excluded: Bool,
+) {
+  var cell = ""
+  for (spelling, is_out, gap) in typed {
+    number = ["1", "1.0", "−.5", "+2.", "4E−3", "-0"][spelling % 6]
+    cell.add(if is_out { "[{number}]" } else { number })
+    cell.add([" ", ", ", ";", " ; ", "\u{a0}", "\t"][gap % 6])
+  }
+
+  before = parse(cell)
+  expect before.map(reading => reading.is_excluded) == typed.map(word => word.1)
+  for position in 0..before.size {
+    var wanted = copy before
+    wanted[position].is_excluded = is_excluded
+    expect parse(with_exclusion(before, position, is_excluded)) == wanted
+  }
+}
+
 test "an excluded repeat stays in the cell, and out of the mean" {
   cell = with_exclusion(parse("8.0 99 12.00"), 1, true)
   expect cell == "8.0 [99] 12.00"

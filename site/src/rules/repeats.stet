@@ -34,6 +34,23 @@ pub fn excluded(lab: Experiment) -> List<Repeat> {
 
 // It does nothing if the repeat has been typed over since it was found.
 pub fn set_excluded(edit lab: Experiment, repeat: Repeat, is_excluded: Bool) {
+  // That one repeat is excluded or put back, and the rest of its cell reads just as it did.
+  claim if (old lab).column(repeat.column.id) is some(column)
+      and rows_of(old lab, column).has(repeat.row) {
+    before = in_cell(old lab, column, repeat.row)
+    if before.get(repeat.position) == repeat.reading {
+      lab.column(column.id) is some(changed)
+        and identical(
+          in_cell(lab, changed, repeat.row),
+          readings.with_standing(before, repeat.position, is_excluded),
+        )
+    } else {
+      identical(lab, old lab)
+    }
+  }
+
+  claim experiment.keeps_other_cells(old lab, lab, repeat.column.id, repeat.row)
+
   column = lab.column(repeat.column.id) else return
   current = in_cell(lab, column, repeat.row)
   if current.get(repeat.position) != repeat.reading { return }

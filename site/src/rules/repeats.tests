@@ -1,4 +1,4 @@
-import ./helpers { lab_with, reading }
+import ./helpers { constant, lab_with, reading }
 
 // The readings are all 1 or 2, so that equal ones could be mistaken for each other.
 fn lab_of(cell: [(Bool, Bool)]) -> Experiment {
@@ -20,4 +20,19 @@ test "excluding a repeat, or putting it back, changes nothing else" (cell: List<
     set_excluded(edit lab, Repeat { column, row: 1, position, reading }, not reading.is_excluded)
     expect lab == lab_of(wanted)
   }
+}
+
+test "excluding a repeat of a constant changes no other constant, and no row" {
+  before = lab_with(
+    [("x", reading(0.1)), ("d", constant(0.1, "1; 9 [1]")), ("k", constant(0.1, "1 9"))],
+    ["1 9"],
+  )
+  column = before.columns[1]
+  var lab = copy before
+  set_excluded(
+    edit lab,
+    Repeat { column, row: none, position: 1, reading: in_cell(lab, column, none)[1] },
+    true,
+  )
+  expect lab.columns.map(it => lab.cell(it, 0)) == ["1 9", "1 [9] [1]", "1 9"]
 }

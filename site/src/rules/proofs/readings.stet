@@ -1,0 +1,100 @@
+// Why a cell that's written out again reads back the same: no reading's text has a separator in it,
+// or makes one with the space or the bracket beside it.
+part of readings
+
+spec fn has_comma_and_space(text: [u8]) -> Bool {
+  any at in 1..text.size { text[at - 1] == ',' and text[at] == ' ' }
+}
+
+proof fn words_are_clean(cell: Str) {
+  claim every word in words_of(cell) { is_unbroken(word) }
+
+  without_semicolons = cell.bytes.replace(", ", " ").replace(";", " ")
+  lacks_byte(cell.bytes.replace(", ", " "), ";", ';')
+  lacks_byte(without_semicolons, "\u{a0}", ';')
+  lacks_hard_spaces(without_semicolons)
+  words_are_unbroken(without_semicolons.replace("\u{a0}", " "))
+}
+
+proof fn lacks_byte(text: [u8], part: [u8], byte: u8) {
+  require byte != ' ', part == [byte] or not text.has(byte)
+  decreases text.size
+  claim not text.replace(part, " ").has(byte)
+
+  if part.size > 0 and text.find_bytes(part) is some(at) {
+    lacks_byte(text[at + part.size..], part, byte)
+  }
+}
+
+proof fn lacks_hard_spaces(text: [u8]) {
+  decreases text.size
+  claim not has_hard_space(text.replace("\u{a0}", " "))
+
+  prove every at in 1..text.size {
+    if text[at - 1] == 0xc2 and text[at] == 0xa0 { appears_at(text, "\u{a0}", at - 1) }
+  }
+
+  if text.find_bytes("\u{a0}") is some(at) { lacks_hard_spaces(text[at + 2..]) }
+}
+
+proof fn words_are_unbroken(text: [u8]) {
+  require not text.has(';'), not has_hard_space(text)
+  decreases text.size
+  claim every word in text.word_list() { is_unbroken(word) }
+
+  start = text.word_start(0)
+  if start < text.size { words_are_unbroken(text[text.word_end(start + 1)..]) }
+}
+
+// A number can't begin with a bracket or end with a comma.
+proof fn number_is_numeral(text: Str) {
+  require is_unbroken(text), parse_number(text) is not none
+  claim is_numeral(text)
+
+  prove text.trim() == text
+
+  keeps_ends(text)
+}
+
+proof fn keeps_ends(text: [u8]) {
+  decreases text.size
+
+  spec plain = text.replace("−", "-")
+  claim (plain.size == 0) == (text.size == 0)
+  claim if text.size > 0 and text[0] == '[' { plain[0] == '[' }
+  claim if text.size > 0 and text[text.size - 1] == ',' { plain[plain.size - 1] == ',' }
+
+  if text.find_bytes("−") is some(at) { keeps_ends(text[at + 3..]) }
+}
+
+proof fn reads_back(words: [[u8]]) {
+  require every word in words {
+    word.size > 0 and word[word.size - 1] != ',' and is_unbroken(word)
+  }
+
+  claim words_of(words.join(" ")) == words
+
+  joined = words.join(" ")
+  joins_cleanly(words)
+  splits_again(words)
+  prove joined.find_bytes(", ") is none
+  prove joined.find_bytes(";") is none
+  prove joined.find_bytes("\u{a0}") is none
+}
+
+proof fn joins_cleanly(words: [[u8]]) {
+  require every word in words {
+    word.size > 0 and word[word.size - 1] != ',' and is_unbroken(word)
+  }
+
+  spec joined = words.join(" ")
+  claim not has_comma_and_space(joined) and not joined.has(';') and not has_hard_space(joined)
+  claim joined.size == 0 or joined[joined.size - 1] != ','
+
+  if words.size > 1 { joins_cleanly(words[..words.size - 1]) }
+}
+
+proof fn splits_again(words: [[u8]]) {
+  require every word in words { word.size > 0 and is_unbroken(word) }
+  claim words.join(" ").word_list() == words
+}
