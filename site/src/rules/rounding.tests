@@ -10,6 +10,15 @@ test "the value ends where its uncertainty does" {
   expect shown(0.2, 4.0) == "0 ± 4"
 }
 
+test "a whole number ends in as many zeros as its uncertainty" {
+  expect shown(3437.0, 230.0) == "3400 ± 200"
+  expect shown(34567.0, 2300.0) == "35000 ± 2000"
+  expect shown(34567.0, 1340.0) == "34600 ± 1300"
+  expect shown(-34567.0, 23000.0) == "−30000 ± 20000"
+  expect shown(449.0, 960.0, figures: :one) == "0 ± 1000"
+  expect shown(345678.0, 2300.0) == "(3.46 ± 0.02) × 10⁵"
+}
+
 test "each convention keeps its own number of figures" {
   expect shown(9.81234, 0.0143) == "9.812 ± 0.014"
   expect shown(9.81234, 0.0143, figures: :one) == "9.81 ± 0.01"
@@ -59,7 +68,7 @@ fn read_back(numeral: Str, power: Int) -> F64 {
   "{numeral.replace("−", "-")}e{power}".to_float() else panic("{numeral} isn't a number")
 }
 
-test "what's shown is within half of its last place" (
+test "both numbers are the nearest that end at the uncertainty's last place" (
   digits: i32,
   doubt: u16,
   place: i8,
@@ -78,6 +87,10 @@ test "what's shown is within half of its last place" (
   expect (shown_doubt - uncertainty).abs() <= unit * 0.500001
   expect (shown_value - value).abs() <= unit * 0.500001 + value.abs() * 1e-15
   expect (shown_doubt / unit).is_near((shown_doubt / unit).round(), 1e-9)
+  expect (shown_value / unit).is_near(
+    (shown_value / unit).round(),
+    1e-9 + (value / unit).abs() * 1e-14,
+  )
   expect shown_doubt > 0.0
 }
 

@@ -5,6 +5,10 @@ import ./rounding { Figures, plain }
 
 // A quantity with no uncertainty is written by itself.
 pub fn amount(quantity: Quantity, figures: Figures, unit: Str = "") -> Text {
+  claim if rounding.round(quantity.value, quantity.uncertainty(), figures) is some(shown) {
+    result == shown.text() + unit or result == shown.text() + " " + unit
+  }
+
   rounded = rounding.round(quantity.value, quantity.uncertainty(), figures)
   with_unit(rounded?.text() else plain(quantity.value), unit)
 }

@@ -10,6 +10,19 @@ test "the result is rounded to its uncertainty, and compared with the accepted v
     == ["± 5.7%", "Agrees with 200: off by 0.8 × the uncertainty"]
 }
 
+test "a result that's uncertain in its hundreds or thousands ends there too" {
+  tab = open_tab("/")
+  for (formula, shown) in [
+    ("40 * slope", "E = 7700 ± 400 GPa"),
+    ("400 * slope", "E = 77000 ± 4000 GPa"),
+  ] {
+    tab.click("What to find")
+    tab.type(role(:field, "Formula"), formula)
+    tab.click("Save")
+    expect headline(tab) == shown and tab.texts(css(".answer .conclusion")) == [shown]
+  }
+}
+
 test "the sources of error are ranked, and the first is named" {
   tab = open_tab("/")
   expect tab.texts(css(".ranking li")) == [
