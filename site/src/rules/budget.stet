@@ -12,6 +12,14 @@ pub fn Share.percent(self) -> F64 { F64(@billionths) / 1e7 }
 pub fn ranking(answer: Quantity) -> List<Share> {
   claim every at in 1..result.size { result[at - 1].billionths >= result[at].billionths }
 
+  // A column is listed once, and is only left out if its share rounds to no billionths.
+  claim result.all_distinct(share => share.column)
+  claim every column, doubt in doubts_by_column(answer) {
+    billionths_of(doubt, answer) == 0 or any share in result {
+      identical(share, Share { column, doubt, billionths: billionths_of(doubt, answer) })
+    }
+  }
+
   total = answer.uncertainty()
   var shares = List<Share>()
   for column, doubt in doubts_by_column(answer) {
@@ -23,7 +31,14 @@ pub fn ranking(answer: Quantity) -> List<Share> {
   shares
 }
 
+spec fn billionths_of(doubt: Doubt, answer: Quantity) -> Int {
+  share = doubt.scale.hypot(doubt.scatter) / answer.uncertainty()
+  (share * share * 1e9).round().to_int_clamped(0, 1_000_000_000)
+}
+
 fn doubts_by_column(answer: Quantity) -> Map<Int?, Doubt> {
+  claim every source, _ in answer.terms { result.has(source.column()) }
+
   var doubts = Map<Int?, Doubt>()
   for source, term in answer.terms {
     edit doubt = doubts.get_or_insert(source.column(), Doubt {})

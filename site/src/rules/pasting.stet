@@ -11,6 +11,9 @@ pub fn reading_ids(lab: Experiment) -> List<Int> {
 // as it needs them. One that's too wide is refused whole, since part of it would be lost unseen.
 pub fn paste(edit lab: Experiment, id: Int, row: Int, block: [List<Text>]) fails Mistake {
   claim if fails { identical(lab, old lab) }
+  claim fails
+    == (reading_ids(old lab).find(id) is some(corner)
+      and any line in block { corner + line.size > reading_ids(old lab).size })
 
   ids = reading_ids(lab)
   first = ids.find(id) else return
