@@ -74,6 +74,15 @@ fn ColumnForm.kind(self) -> Kind fails Mistake {
 }
 
 fn ColumnForm.instrument(self) -> Instrument fails Mistake {
+  // Neither number is rounded.
+  claim if succeeds {
+    identical(readings.parse_number(@division), some(result.division))
+      and identical(
+        some(result.zero_error),
+        if @zero_error.is_blank() { some(0.0) } else { readings.parse_number(@zero_error) },
+      )
+  }
+
   division = readings.parse_number(@division) else -1.0
   if division < 0.0 {
     fail Mistake {

@@ -103,6 +103,10 @@ fn parse_bracketed(edit input: Scanner) -> Formula fails Mistake {
 }
 
 fn parse_number(edit input: Scanner) -> Formula fails Mistake {
+  claim if succeeds {
+    result is :number(value, typed) and identical(typed.to_float(), some(value))
+  }
+
   text = eat_numeral(edit input)
   :number(text.to_float() else fail mistake("“{text}” isn't a number."), text)
 }

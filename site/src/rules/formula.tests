@@ -18,6 +18,11 @@ test "signs from a textbook or a spreadsheet are understood" {
   expect parse("1.5e-3") == :number(0.0015, "1.5e-3")
 }
 
+test "a number keeps every figure" (value: F64) {
+  typed = "{value.abs()}"
+  if value.is_finite() { expect parse(typed) == :number(value.abs(), typed) }
+}
+
 test "a mistake says what to do about it" {
   expect problem(" ") == "Write a formula."
   expect problem("2 * ") == "The formula stops too soon."

@@ -11,6 +11,10 @@ test "the number of figures changes what's shown, and nothing that's worked out"
   tab.click("Done")
   expect headline(tab) == "E = 190 ± 10 GPa"
   expect row_values(tab, 1) == ["0.50 ± 0.01", "0.40 ± 0.05", "30 ± 1", "0.15 ± 0.02"]
+  expect tab.texts(css(".equation dd")) == ["190 ± 10 MPa per mm/m", "2 ± 7 MPa"]
+  expect tab.texts(css(".answer .conclusion")) == ["E = 190 ± 10 GPa"]
+  expect tab.attribute(css(".main-plot .chosen"), "data-tip")
+    == "Row 1: ε = 0.15 ± 0.02 mm/m, σ = 30 ± 1 MPa"
   expect tab.texts(css(".worked dd, .ranking li")) == working
 }
 

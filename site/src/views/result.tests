@@ -78,6 +78,19 @@ test "the answer can be any formula of the line and the constants" {
   expect tab.has_text(css(".remarks"), "Disagrees with 20")
 }
 
+test "a tiny answer is compared with the accepted value before it's rounded" {
+  tab = open_tab("/")
+  tab.click("What to find")
+  tab.type(role(:field, "Formula"), "1e-21 * slope")
+  tab.type("Accepted value", "2.138e-19")
+  tab.click("Save")
+
+  // It's off by 22.02 / 10.95, though the figures that are shown would make that 21.8 / 11.
+  expect headline(tab) == "E = (1.92 ± 0.11) × 10⁻¹⁹ GPa"
+  expect tab.texts(css(".remarks .badge"))
+    == ["± 5.7%", "Is some way from 2.138 × 10⁻¹⁹: off by 2.0 × the uncertainty"]
+}
+
 test "agreement with the accepted value ends at twice the uncertainty" {
   tab = open_tab("/")
   for (accepted, remark) in [
