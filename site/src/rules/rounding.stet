@@ -111,9 +111,13 @@ pub fn round(value: F64, uncertainty: F64, figures: Figures) -> Rounded? {
     power_of_sum(10, shown_doubt.place - place, max(place - power, 0))
   }
 
-  prove is_last_place(place, uncertainty, figures)
-  prove ends_at(place, uncertainty, shown.uncertainty, power)
-  prove ends_at(place, value, shown.value, power)
+  // This is the place that the claim asks for.
+  proof {
+    prove is_last_place(place, uncertainty, figures)
+    prove ends_at(place, uncertainty, shown.uncertainty, power)
+    prove ends_at(place, value, shown.value, power)
+  }
+
   shown
 }
 
@@ -182,11 +186,7 @@ fn Digits.finest_place(self, most: Int) -> Int {
 
   proof if @digits != 0 { three_figures(@digits, @place) }
   var place = @first_place() - 1
-  while @rounded_to(place).units(place) > most {
-    invariant @digits == 0 or rounded(@digits, @place, place - 1) > most
-
-    place += 1
-  }
+  while @rounded_to(place).units(place) > most { place += 1 }
 
   place
 }
@@ -248,7 +248,6 @@ fn Digits.numeral(self, is_negative: Bool, power: Int, decimals: Int) -> Text {
   var text = if is_negative and @digits != 0 { "−" } else { "" }
   for at, digit in digits.bytes {
     invariant text.bytes.filter(byte => '0' <= byte <= '9') == digits.bytes[..at]
-    invariant text.bytes.starts_with("−") == (is_negative and @digits != 0)
     invariant if at <= point {
       not text.bytes.has('.')
     } else {

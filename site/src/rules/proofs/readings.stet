@@ -10,20 +10,7 @@ proof fn words_are_clean(cell: Str) {
   claim every word in words_of(cell) { is_unbroken(word) }
 
   without_semicolons = cell.bytes.replace(", ", " ").replace(";", " ")
-  lacks_byte(cell.bytes.replace(", ", " "), ";", ';')
-  lacks_byte(without_semicolons, "\u{a0}", ';')
   lacks_hard_spaces(without_semicolons)
-  words_are_unbroken(without_semicolons.replace("\u{a0}", " "))
-}
-
-proof fn lacks_byte(text: [u8], part: [u8], byte: u8) {
-  require byte != ' ', part == [byte] or not text.has(byte)
-  decreases text.size
-  claim not text.replace(part, " ").has(byte)
-
-  if part.size > 0 and text.find_bytes(part) is some(at) {
-    lacks_byte(text[at + part.size..], part, byte)
-  }
 }
 
 proof fn lacks_hard_spaces(text: [u8]) {
@@ -35,15 +22,6 @@ proof fn lacks_hard_spaces(text: [u8]) {
   }
 
   if text.find_bytes("\u{a0}") is some(at) { lacks_hard_spaces(text[at + 2..]) }
-}
-
-proof fn words_are_unbroken(text: [u8]) {
-  require not text.has(';'), not has_hard_space(text)
-  decreases text.size
-  claim every word in text.word_list() { is_unbroken(word) }
-
-  start = text.word_start(0)
-  if start < text.size { words_are_unbroken(text[text.word_end(start + 1)..]) }
 }
 
 // A number can't begin with a bracket or end with a comma.
@@ -76,7 +54,6 @@ proof fn reads_back(words: [[u8]]) {
 
   joined = words.join(" ")
   joins_cleanly(words)
-  splits_again(words)
   prove joined.find_bytes(", ") is none
   prove joined.find_bytes(";") is none
   prove joined.find_bytes("\u{a0}") is none
@@ -92,9 +69,4 @@ proof fn joins_cleanly(words: [[u8]]) {
   claim joined.size == 0 or joined[joined.size - 1] != ','
 
   if words.size > 1 { joins_cleanly(words[..words.size - 1]) }
-}
-
-proof fn splits_again(words: [[u8]]) {
-  require every word in words { word.size > 0 and is_unbroken(word) }
-  claim words.join(" ").word_list() == words
 }

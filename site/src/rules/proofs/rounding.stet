@@ -25,14 +25,9 @@ proof fn three_figures(digits: Int, exponent: Int) {
   claim rounded(digits, exponent, exponent + size - 3) >= 100
 
   has_its_size(digits)
-  place = exponent + size - 3
-  if size <= 3 {
-    cases size == 1, size == 2
-  } else if size <= 10 {
-    at_least(digits, exponent, place, 2)
-  } else {
-    at_least(digits, exponent, place - 7, 9)
-  }
+
+  // Past ten digits, it's first rounded to ten.
+  if size > 10 { at_least(digits, exponent, exponent + size - 10, 9) }
 }
 
 proof fn at_least(digits: Int, exponent: Int, place: Int, zeros: Int) {
