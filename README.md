@@ -29,17 +29,25 @@ The page can't know which of the two is wrong, so it names both, and offers to e
 
 ## The rules that it keeps
 
-The proofs are about the code in site/src/rules. That the page shows what that code gives is only tested.
+The proofs are about the code in site/src/rules, for calls that return. That the page shows what that code gives is only tested, and so is reading a formula's text.
 
 | Rule | Proved | Only tested |
 |-|-|-|
-| Rounding affects only what's displayed | The analysis, from readings to ranking, never calls the functions that round for display. | Changing the number of figures changes nothing that's worked out. The CSV is unrounded. |
-| A result ends at the same decimal place as its uncertainty | The two are always written with the same number of decimals. | That they're the nearest numbers at the right place, and that whole numbers such as 340 ± 20 end together too. |
-| A reading used twice is one measurement | The function that carries uncertainty adds each use of a measurement to the one term that it keeps for it. Short of overflow, x − x depends on no measurement. No two columns share an id or a symbol. | The derivatives, against nudged readings. That formulas, chains of columns, the fit and the answer all use that function rightly. |
-| Suspect readings stay in until they're excluded | When there's a line, the rows that it lists as fitted are exactly those that can be plotted and aren't excluded. Likewise, a cell lists as used every repeat that isn't excluded. Undo aside, no edit changes which rows are excluded, other than excluding one, putting one back or deleting one. | That the line and the mean are right for those lists, and that a line is found when there is one. Which readings are marked. That marking a pair changes no number. That excluding one repeat, or putting it back, leaves every other as it was, even at a double click. |
+| Rounding affects only what's displayed | A reading, a division, a zero error and a number in a formula are read with all their figures. A cell's mean and uncertainty, a formula's value, the slope and the answer are what plain float arithmetic gives, to the last bit, apart from the 13-figure cancelling under Limits. The analysis never calls the functions that round for display. | That nothing is rounded in the line's weights, derivatives and scatter, the marks, the sizes in the ranking, the comparison with an accepted value or the CSV. Changing the number of figures changes nothing that's worked out. |
+| A result ends at the same decimal place as its uncertainty | Both are rounded to the nearest at one place, on either side of the point, so 3437 ± 230 is written 3400 ± 200. It's the finest place at which the uncertainty has no more figures than you chose. Any finite value with a finite uncertainty above 0 is written that way. | The digits of the power of ten that the two may share. Numbers that are shown without an uncertainty. |
+| A reading used twice is one measurement | Each cell of readings is one measurement, and a constant is the same one in every row. A formula, a chain of columns, the slope, the intercept and the answer each keep one term for it, in which its uses are added with their signs, and the uncertainty counts each term once. Short of overflow, f − f depends on no measurement and f + f twice as strongly as f, for any formula f. Giving part of a formula its own column changes nothing. No two columns share an id or a symbol. | That the derivatives are the right ones, against nudged readings. That a sound formula gets a value and not an error. The scatter about the line. |
+| Suspect readings stay in until they're excluded | A cell's mean has every repeat that isn't excluded. The line is the least squares of exactly the rows that have both values and aren't excluded, weighted equally or by each point's variance. Short of overflow, there is a line whenever two of them differ in x (see below). Excluding a row or a repeat, or putting it back, changes that one and no other. Deleting a row leaves the rest in order, each with its own exclusion. Undo aside, no other edit changes which rows are excluded. | That a point's variance comes from its own readings alone. That the line's uncertainty doesn't overflow. Which readings are marked. That a double click does what one click does. |
 | Whether a pair is marked doesn't depend on which was typed first | The function that judges a pair gives a cell of just two readings the same verdict in either order. When it marks a cell, the two readings that it names are the only ones in use there. | The same with excluded repeats in the cell. The limit itself, and which other cells set it, against a model in whole numbers. |
 
-It's also proved that typing in a cell changes no other row's or column's readings in the table, that a refused paste or column changes nothing, and that the ranking is in order of its shares. The means, the fit, the shares and the drawing are only tested, against figures that were worked out by hand or by a separate script.
+The proof that there's a line covers up to 10,000 rows of values no larger than 10¹², where two x values differ by at least 10⁻¹², and by at least a part in 10¹². Through the origin, one x has to be at least 10⁻¹² from 0. Beyond that it's only tested, with misreadings from 10⁻⁶⁴ to 10⁶³.
+
+It's also proved that:
+
+- What's typed in a cell is kept, and changes no other cell.
+- A refused paste or column changes nothing, and a paste is only refused if it's too wide.
+- The ranking is in order of its shares and lists a source once. It only leaves out one whose share rounds to no billionths. The shares themselves are only tested.
+
+The compiler checks that the functions that exclude, put back or delete a row or a repeat are only reached from the views that have those controls. The drawing and the worked row are only tested, against figures that were worked out by hand or by a separate script.
 
 ## What it decides for you
 
@@ -47,7 +55,7 @@ The brief leaves these open.
 
 - One reading is uncertain by half a division, unless you choose otherwise. That's added in quadrature to the standard error of a cell's repeats. The zero error is subtracted, and is taken as exact.
 - Each row's readings are independent of the other rows'. What's measured once is shared, so it doesn't average away.
-- An uncertainty has one figure, or two if the first is 1, unless you choose otherwise. A half rounds away from zero.
+- An uncertainty has one figure, or two if the first is 1, unless you choose otherwise. A half rounds away from zero. So does a number that's a half to seven more places, since it only differs by a float's noise.
 - The line is weighted by the uncertainty in both x and y, unless you turn that off. Scatter beyond what the instruments explain is added as a source of error, but points that line up too well never shrink the uncertainty.
 - A row that's blank or unreadable in a plotted column isn't in the fit. The note under the graph counts the rows that are.
 - A result agrees with an accepted value if it's within twice its uncertainty, and disagrees beyond three times.
@@ -59,12 +67,14 @@ The brief leaves these open.
 - A misreading widens the scatter that the rest of its column is judged by, so two bad pairs in a short column can hide each other.
 - Units are only labels, and aren't converted. Angles are in radians, and the page warns if you take the sine of a column in degrees.
 - Two numbers that agree to 13 figures are taken to cancel exactly, since what's left is a float's noise.
+- There may be no line if a plotted value is so large or small that its square overflows or vanishes, beyond about 10¹⁵⁰ or 10⁻¹⁵⁰. The page then asks for two rows with different values, as if they were missing.
 - It's meant for a lab's tens of rows. With a thousand, each entry takes about a second.
 - Undo lasts until the page is reloaded, or another tab changes the notebook.
 
 ## The code
 
 - site/src/rules has the calculation, with no vars or views. Start at analysis.stet and quantity.stet.
+- There, calculus.stet and worked_out.stet say what a formula and a worksheet mean, for the claims, and proofs/ has lemmas. None of those runs. model.tests compares whole experiments with a plain model.
 - site/src/bench.stet has the page's state, and site/src/views has its views.
 
 It uses Stet's look, data table, undo, dialogs, menus, toasts, tooltips, shortcuts, icons and file button. These parts might have fitted, and were left:
