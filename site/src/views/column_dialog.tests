@@ -79,3 +79,17 @@ test "the sine of an angle in degrees gets a warning" {
   add_formula(tab, "b", "2 * sin(i / 2)")
   expect tab.is_visible("i is in degrees, so write rad(i).")
 }
+
+test "a column that's brought back while another is being added keeps its readings" {
+  tab = open_tab("/")
+  add_readings(tab, "w", "1")
+  enter(tab, "w in row 1", "5")
+  tab.click("Change w")
+  tab.click("Delete")
+  tab.click(role(:button, "Formula"))
+  tab.click(role(:button, "Undo"))
+  tab.type("Symbol", "q")
+  tab.type(role(:field, "Formula"), "2 * m")
+  tab.click("Add")
+  expect row_values(tab, 1)[4..] == ["5.0 ± 0.5", "1.00 ± 0.02"]
+}
