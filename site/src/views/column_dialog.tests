@@ -93,3 +93,19 @@ test "a column that's brought back while another is being added keeps its readin
   tab.click("Add")
   expect row_values(tab, 1)[4..] == ["5.0 ± 0.5", "1.00 ± 0.02"]
 }
+
+test "adding a column leaves every other as it was, whatever is undone meanwhile" {
+  deleted = each("L", "x", "ε")
+  (button, field) = each(("Readings", "Smallest division"), ("Formula", "Formula"))
+  tab = open_tab("/")
+  (headings, values) = (tab.texts(css(".column-heading")), row_values(tab, 1))
+  tab.click("Change {deleted}")
+  tab.click("Delete")
+  tab.click(role(:button, button))
+  tab.type("Symbol", "q")
+  tab.type(role(:field, field), "2")
+  tab.click(role(:button, "Undo"))
+  tab.click("Add")
+  expect tab.texts(css(".column-heading")).filter(it => not it.starts_with("q")) == headings
+  expect tab.is_visible("Change q") and row_values(tab, 1) == values
+}
