@@ -10,8 +10,9 @@ pub table Sort | noun: Str {
   formula      | "formula"
 }
 
+// A new column has no `id` until it's saved, since Undo may bring back another meanwhile.
 pub data ColumnForm {
-  id: Int,
+  id: Int? = none,
   sort: Sort,
   symbol: Text = "",
   label: Text = "",
@@ -47,16 +48,18 @@ pub fn ColumnForm.of(column: Column) -> ColumnForm {
 pub fn ColumnForm.save(self, edit lab: Experiment) fails Mistake {
   claim if fails { identical(lab, old lab) }
 
+  // Adding a column changes no other, and no reading.
+  claim if succeeds and @id is none {
+    lab.columns.size == old lab.columns.size + 1
+      and identical(lab.columns[..lab.columns.size - 1], old lab.columns)
+      and identical(lab.rows, old lab.rows)
+  }
+
+  id = @id else lab.unused_id()
   symbol: Text = @symbol.trim()
   var changed = copy lab
-  changed.check_symbol(symbol, @id)
-  changed.put_column(Column {
-    id: @id,
-    symbol,
-    label: @label.trim(),
-    unit: @unit.trim(),
-    kind: @kind(),
-  })
+  changed.check_symbol(symbol, id)
+  changed.put_column(Column { id, symbol, label: @label.trim(), unit: @unit.trim(), kind: @kind() })
 
   if worksheet.plan_for(changed.columns).faults.get(symbol) is some(message) {
     fail Mistake { message }

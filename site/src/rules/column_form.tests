@@ -6,7 +6,6 @@ test "a division and a zero error keep every figure, however often the form is s
 
   var lab = Experiment("Test")
   ColumnForm {
-    id: 1,
     sort: :reading,
     symbol: "x",
     division: "{division.abs()}",

@@ -8,9 +8,7 @@ import ./hinted_field { HintedField }
 // The form that's open, and the edition of the notebook that it was filled from.
 var opened: (ColumnForm, Int)? = none
 
-pub fn add_column(sort: Sort) {
-  @opened = (ColumnForm { id: bench.lab.unused_id(), sort }, bench.edition)
-}
+pub fn add_column(sort: Sort) { @opened = (ColumnForm { sort }, bench.edition) }
 
 pub fn edit_column(id: Int) {
   bench.keep_draft()
@@ -27,7 +25,7 @@ pub view ColumnDialog() {
 view Editor(start: ColumnForm, on.close) {
   var form = start
   var problem: Text? = none
-  live is_new = start.symbol.is_empty()
+  live is_new = start.id is none
   live title = if @is_new { "Add a {start.sort.noun}" } else { "Change {start.symbol}" }
   live others = bench.lab.columns.filter(column => column.id != start.id)
 
@@ -41,8 +39,7 @@ view Editor(start: ColumnForm, on.close) {
     on.close()
   }
 
-  fn delete() {
-    id = start.id
+  fn delete(id: Int) {
     bench.change(lab => lab.remove_column(id))
     bench.offer_undo("Deleted {start.symbol}.")
     on.close()
@@ -63,8 +60,8 @@ view Editor(start: ColumnForm, on.close) {
       }
       if @problem is some(message) { <p class="alert danger" role="alert">{message}</p> }
       <footer>
-        if not @is_new {
-          <button type="button" class="ghost danger leading" on.click={delete()}>"Delete"</button>
+        if start.id is some(id) {
+          <button type="button" class="ghost danger leading" on.click={delete(id)}>"Delete"</button>
         }
         <button type="button" on.click={on.close()}>"Cancel"</button>
         <button class="primary">
