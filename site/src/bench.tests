@@ -105,3 +105,20 @@ test "an example is called made-up only until the student changes it" {
   enter(tab, "m in row 1", "0.52")
   expect not tab.is_visible("A made-up example")
 }
+
+test "a deletion's Undo doesn't take back a reading that was just typed" {
+  tab = open_tab("/")
+  tab.click("Delete row 2")
+  tab.type("m in row 1", "0.7")
+  if tab.is_visible("Deleted row 2.") { tab.click(role(:button, "Undo")) }
+  expect tab.value("m in row 1") == "0.7"
+}
+
+test "a title is kept without Enter" {
+  tab = open_tab("/")
+  tab.type("Title", "My ")
+  wait(1s)
+  expect tab.value("Title") == "My "
+  tab.reload()
+  expect tab.value("Title") == "My "
+}
