@@ -1,4 +1,4 @@
-import test_tabs { css, open_tab, role, wait }
+import test_tabs { BrowserTab, css, open_tab, role, wait }
 import ./page_helpers { add_example, add_formula, add_readings, enter, headline }
 
 with test_tabs
@@ -121,4 +121,27 @@ test "a title is kept without Enter" {
   expect tab.value("Title") == "My "
   tab.reload()
   expect tab.value("Title") == "My "
+}
+
+// The screen shows a field as <its name: "its value">.
+fn text_fields(tab: BrowserTab) -> List<Text> {
+  names = tab.screen().split('<').list()[1..].map(field => "{field.cut(':').0}")
+  names.filter(name => tab.count(css(`input[aria-label="` + name + `"]`)) == 1)
+}
+
+test "what's typed in any field outlasts the page, and no notice offers to undo it" {
+  tab = open_tab("/")
+  for _ in 0..6 { tab.press_in("Delete row 1", "enter") }
+  fields = text_fields(tab)
+  expect fields.size == 9
+  for field in fields {
+    fresh = open_tab("/", browser: field)
+    fresh.click("Delete row 8")
+    expect fresh.is_visible("Deleted row 8.")
+    fresh.type(field, "7")
+    is_offered = fresh.is_visible("Deleted row 8.")
+    fresh.hide()
+    fresh.close()
+    expect (field, is_offered, open_tab("/", browser: field).value(field)) == (field, false, "7")
+  }
 }
