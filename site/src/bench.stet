@@ -4,7 +4,7 @@ import extra/undo { History }
 import widgets/toasts
 import ./rules/analysis
 import ./rules/examples { Example }
-import ./rules/experiment { Column, Experiment }
+import ./rules/experiment { Experiment }
 import ./rules/notebook { Notebook }
 
 // Readings can't be taken again once the apparatus is put away, so they go in the area that
@@ -23,8 +23,11 @@ pub var edition = 0
 
 var chosen_row = 0
 
-// What's being typed in a cell, and hasn't been kept yet. `row` is none in a constant.
-data Draft { column: Int, row: Int?, text: Text }
+// `row` is none in a constant.
+pub type Field = title | cell(column: Int, row: Int?)
+
+// What's being typed, and hasn't been kept yet.
+data Draft { field: Field, text: Text }
 var draft: Draft? = none
 
 const typing_pause = 800ms
@@ -47,19 +50,19 @@ pub fn choose_row(row: Int) {
   if row < @lab.rows.size { @chosen_row = row }
 }
 
-pub fn typed_in(column: Column, row: Int?) -> Text {
-  if @draft is some(draft) and (draft.column, draft.row) == (column.id, row) { return draft.text }
-  @lab.cell(column, row)
+pub fn draft_in(field: Field) -> Text? {
+  if @draft is some(draft) and draft.field == field { draft.text } else { none }
 }
 
 // A draft is kept after a pause in the typing, or before any other change. Keeping it at each key
 // would plot half a number. Keeping it as its field loses the focus would move the page in the
 // middle of a click, which would then miss.
-pub action type_in(column: Int, row: Int?, text: Text) {
+pub action type_in(field: Field, text: Text) {
   restart if running
 
-  if @draft is some(draft) and (draft.column, draft.row) != (column, row) { keep_draft() }
-  @draft = Draft { column, row, text }
+  if @draft is some(draft) and draft.field != field { keep_draft() }
+  @draft = Draft { field, text }
+  offer_undo.stop()
   await sleep(typing_pause)
   keep_draft()
 }
@@ -74,7 +77,10 @@ task keep_draft_on_leaving {
 
 pub fn keep_draft() {
   typed = @draft.take() else return
-  take_step(saved => saved.change_open(open => open.set_cell(typed.column, typed.row, typed.text)))
+  take_step(saved => saved.change_open(open => match typed.field {
+    :title => open.title = copy typed.text
+    :cell(column, row) => open.set_cell(column, row, typed.text)
+  }))
 }
 
 pub fn change_book<E>(make_change: pure fn(edit Notebook) fails E) fails E {
@@ -113,7 +119,7 @@ pub fn redo() {
   if @history.redo(edit restored) { @store.set(restored) }
 }
 
-// The toast goes at the next change, since its Undo would then take back the wrong thing.
+// The toast goes at the next change or typing, since its Undo would then take back the wrong thing.
 pub action offer_undo(news: Text) {
   restart if running
 

@@ -50,7 +50,7 @@ spec fn keeps_exclusions(before: [Row], after: [Row]) -> Bool {
 pub fn Experiment.new(title: Str) -> Experiment { Experiment { title } }
 
 pub fn Experiment.name(self) -> Text {
-  if @title.is_blank() { "Untitled experiment" } else { @title }
+  if @title.is_blank() { "Untitled experiment" } else { @title.trim() }
 }
 
 pub fn Experiment.column(self, id: Int?) -> read Column? {

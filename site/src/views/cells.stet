@@ -62,8 +62,8 @@ pub view ReadingField(column: Column, row: Int?, ...input) {
     autocomplete="off"
     enterkeyhint="next"
     spellcheck="false"
-    value={bench.typed_in(column, row)}
-    on.input={bench.type_in(column.id, row, value)}
+    value={bench.draft_in(:cell(column.id, row)) else bench.lab.cell(column, row)}
+    on.input={bench.type_in(:cell(column.id, row), value)}
     on.keydown={if event.key is "Enter" | "Tab" { bench.keep_draft() }}
     ...
   />

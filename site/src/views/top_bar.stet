@@ -18,8 +18,9 @@ pub view TopBar() {
       <input
         aria-label="Title"
         placeholder="Untitled experiment"
-        value={bench.lab.title}
-        on.change={bench.change(lab => lab.title = value.trim())}
+        value={bench.draft_in(:title) else bench.lab.title}
+        on.input={bench.type_in(:title, value)}
+        on.keydown.enter={bench.keep_draft()}
       />
     </div>
     <div class="commands">
