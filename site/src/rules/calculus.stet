@@ -13,6 +13,15 @@ pub spec fn added(a: F64, b: F64) -> F64 {
   if (a + b).abs() < 1e-13 * a.abs() { 0.0 } else { a + b }
 }
 
+// So is anything else that's beyond the 13th figure of the number that it came from.
+pub spec fn beside(size: F64, value: F64) -> F64 {
+  if value.abs() < 1e-13 * size.abs() { 0.0 } else { value }
+}
+
+spec fn sine(x: F64) -> F64 { beside(min(x.abs(), 1.0), x.sin()) }
+
+spec fn cosine(x: F64) -> F64 { beside(1.0, x.cos()) }
+
 pub proof fn added_to_itself(rate: F64) {
   require rate.is_finite()
   claim added(added(0.0, 1.0 * rate), -1.0 * rate) == 0.0
@@ -90,12 +99,12 @@ pub spec fn partials(a: F64, operator: Operator, b: F64) -> (F64, F64) {
 pub spec fn function_value(function: Function, x: F64) -> F64 {
   match function {
     :sqrt => x.sqrt()
-    :ln => x.ln()
-    :log => x.log10()
+    :ln => beside(1.0, x.ln())
+    :log => beside(1.0, x.log10())
     :exp => x.exp()
-    :sin => x.sin()
-    :cos => x.cos()
-    :tan => x.tan()
+    :sin => sine(x)
+    :cos => cosine(x)
+    :tan => beside(min(x.abs(), 1.0), x.tan())
     :asin => x.asin()
     :acos => x.acos()
     :atan => x.atan()
@@ -111,8 +120,8 @@ pub spec fn derivative(function: Function, x: F64) -> F64 {
     :ln => 1.0 / x
     :log => 1.0 / (x * F64(10.0).ln())
     :exp => x.exp()
-    :sin => x.cos()
-    :cos => -x.sin()
+    :sin => cosine(x)
+    :cos => -sine(x)
     :tan => 1.0 / (x.cos() * x.cos())
     :asin => 1.0 / (1.0 - x * x).sqrt()
     :acos => -1.0 / (1.0 - x * x).sqrt()

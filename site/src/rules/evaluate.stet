@@ -2,6 +2,7 @@
 import math
 import ./calculus
 import ./formula { Formula, Function, Operator }
+import ./noise { unless_noise }
 import ./quantity { Quantity, Source, exact }
 import ./readings { Mistake }
 import ./worksheet { Cells }
@@ -61,12 +62,12 @@ fn apply(function: Function, input: Quantity) -> Quantity fails Mistake {
 
   (value, rate) = match function {
     :sqrt => (x.sqrt(), 0.5 / x.sqrt())
-    :ln => (x.ln(), 1.0 / x)
-    :log => (x.log10(), 1.0 / (x * F64(10.0).ln()))
+    :ln => (unless_noise(x.ln(), 1.0), 1.0 / x)
+    :log => (unless_noise(x.log10(), 1.0), 1.0 / (x * F64(10.0).ln()))
     :exp => (x.exp(), x.exp())
-    :sin => (x.sin(), x.cos())
-    :cos => (x.cos(), -x.sin())
-    :tan => (x.tan(), 1.0 / x.cos().powi(2))
+    :sin => (sine(x), cosine(x))
+    :cos => (cosine(x), -sine(x))
+    :tan => (unless_noise(x.tan(), min(x.abs(), 1.0)), 1.0 / x.cos().powi(2))
     :asin => (x.asin(), 1.0 / (1.0 - x * x).sqrt())
     :acos => (x.acos(), -1.0 / (1.0 - x * x).sqrt())
     :atan => (x.atan(), 1.0 / (1.0 + x * x))
@@ -78,10 +79,16 @@ fn apply(function: Function, input: Quantity) -> Quantity fails Mistake {
   input.through(value, rate)
 }
 
+// No float is exactly a right angle, but a tiny angle does have a tiny sine.
+fn sine(x: F64) -> F64 { unless_noise(x.sin(), min(x.abs(), 1.0)) }
+
+fn cosine(x: F64) -> F64 { unless_noise(x.cos(), 1.0) }
+
 fn unmet_need(function: Function, x: F64) -> Str? {
   match function {
     :sqrt if x < 0.0 => "that isn't negative"
     :ln | :log if x <= 0.0 => "above zero"
+    :tan if cosine(x) == 0.0 => "that isn't a right angle"
     :asin | :acos if x.abs() > 1.0 => "from −1 to 1"
     else => none
   }

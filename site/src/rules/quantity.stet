@@ -4,6 +4,7 @@
 // That's what makes a reading that's used twice count once: its two effects are added, with their
 // signs, before anything is squared.
 import ./calculus { chained }
+import ./noise { unless_noise }
 
 // One independent cause of error. A `reading` belongs to one row, and a `constant` was measured
 // once and is shared by every row. `line` is a point's scatter about the line, beyond what its
@@ -86,11 +87,8 @@ pub fn Quantity.depend_on(edit self, input: Quantity, rate: F64) {
   }
 }
 
-// Adds two numbers. Those that should cancel, such as the rates in x / x, can miss by a float's
-// last digit, which would then be shown as an absurdly small value or uncertainty.
-fn net(a: F64, b: F64) -> F64 {
-  if (a + b).abs() < 1e-13 * a.abs() { 0.0 } else { a + b }
-}
+// Adds two numbers. Those that should cancel, such as the rates in x / x, do so exactly.
+fn net(a: F64, b: F64) -> F64 { unless_noise(a + b, a) }
 
 // Returns f(self), given f's value and its derivative there.
 pub fn Quantity.through(self, value: F64, rate: F64) -> Quantity {

@@ -3,6 +3,8 @@
 // A cell holds one reading, or several repeats with spaces between them. One that the student has
 // excluded stays in the cell, in brackets, as it would stay in a notebook with a line through it.
 import json { Json }
+import ./calculus { beside }
+import ./noise { unless_noise }
 import ./quantity { Doubt }
 
 part proofs/readings
@@ -136,7 +138,17 @@ pub data Spread { mean: F64, deviation: F64 }
 spec fn mean_of(values: [F64]) -> F64 {
   require values.size > 0
 
-  values[0] + values.sum(value => value - values[0]) / F64(values.size)
+  beside_largest(values, values[0] + values.sum(value => value - values[0]) / F64(values.size))
+}
+
+spec fn beside_largest(values: [F64], worked_out: F64) -> F64 {
+  beside(values.map(value => value.abs()).max() else 0.0, worked_out)
+}
+
+fn largest(values: [F64]) -> F64 {
+  require values.size > 0
+
+  values.map(value => value.abs()).max() else panic("there's a value")
 }
 
 spec fn deviation_about(mean: F64, values: [F64]) -> F64 {
@@ -151,7 +163,7 @@ pub fn spread_of(values: [F64]) -> Spread {
 
   // Working from the first value gives equal repeats a deviation of exactly 0.
   count = F64(values.size)
-  mean = values[0] + values.sum(value => value - values[0]) / count
+  mean = unless_noise(values[0] + values.sum(value => value - values[0]) / count, largest(values))
   squares = values.sum(value => (value - mean).powi(2))
   Spread { mean, deviation: if values.size == 1 { 0.0 } else { (squares / (count - 1.0)).sqrt() } }
 }
@@ -166,10 +178,13 @@ pub fn measure(readings: [Reading], instrument: Instrument, rule: ScaleRule) -> 
     identical(made.used, readings.filter(it => not it.is_excluded).map(it => it.value))
   }
 
-  // Nothing is rounded: these hold to the last bit.
+  // Nothing is rounded: these hold to the last bit, unless the readings cancel to 13 figures.
   claim if result is some(made) {
     made.used.size > 0
-      and identical(made.value, mean_of(made.used) - instrument.zero_error)
+      and identical(
+        made.value,
+        beside_largest(made.used, mean_of(made.used) - instrument.zero_error),
+      )
       and identical(made.doubt.scale, instrument.division / rule.divisor)
       and identical(
         made.doubt.scatter,
@@ -187,5 +202,6 @@ pub fn measure(readings: [Reading], instrument: Instrument, rule: ScaleRule) -> 
     scatter: spread.deviation / F64(used.size).sqrt(),
   }
 
-  Measurement { used, spread, value: spread.mean - instrument.zero_error, doubt }
+  value = unless_noise(spread.mean - instrument.zero_error, largest(used))
+  Measurement { used, spread, value, doubt }
 }

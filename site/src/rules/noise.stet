@@ -1,0 +1,7 @@
+// A float can't hold most decimals, so what's 0 on paper often comes out in its last digits. Left
+// there, that would be shown, divided by, or used as a point's weight.
+
+// Returns 0 if the value is lost in the last digits of a number of this size.
+pub fn unless_noise(value: F64, size: F64) -> F64 {
+  if value.abs() < 1e-13 * size.abs() { 0.0 } else { value }
+}
