@@ -83,3 +83,8 @@ test "a row's reading is its own measurement, and a constant is every row's" {
   expect first.minus(second).uncertainty().is_near(F64(0.18).sqrt(), 1e-12)
   expect first.plus(second).uncertainty().is_near(F64(0.82).sqrt(), 1e-12)
 }
+
+test "a count of 0 has a square root" {
+  lab = lab_with([("n", reading(0.0)), ("r", :formula("sqrt(n)"))], ["0"])
+  expect is_about(work_out(lab).cell("r", 0), 0.0, 0.0)
+}
