@@ -88,3 +88,25 @@ test "a count of 0 has a square root" {
   lab = lab_with([("n", reading(0.0)), ("r", :formula("sqrt(n)"))], ["0"])
   expect is_about(work_out(lab).cell("r", 0), 0.0, 0.0)
 }
+
+test "a count behaves as the number itself would in any formula" (n: i8) {
+  calls = formula.Function.all.map(function => "{function.name}(n)")
+  for text in calls + ["x^n", "n^x", "n^0.5 * x", "(-1)^n", "(-x)^n", "x / n"] {
+    for count in [-1, 0, 1, Int(n)] {
+      lab = lab_with(
+        [
+          ("n", reading(0.0)),
+          ("x", reading(0.1)),
+          ("counted", :formula(text)),
+          ("written", :formula(formula.renamed(text, "n", "({count})"))),
+        ],
+        ["{count} | 1.5"],
+      )
+      sheet = work_out(lab)
+      expect match sheet.cell("written", 0) {
+        :known(wanted) => is_about(sheet.cell("counted", 0), wanted.value, wanted.uncertainty())
+        else => sheet.cell("counted", 0) is :wrong(_)
+      }
+    }
+  }
+}
