@@ -33,13 +33,19 @@ pub data Quantity { value: F64, terms: Map<Source, Term> }
 
 pub fn exact(value: F64) -> Quantity { Quantity { value, terms: Map() } }
 
+// An exact count gets no term, so that it can be used where a formula has no slope, as in sqrt(0).
 pub fn measured(value: F64, source: Source, doubt: Doubt) -> Quantity {
   claim identical(result.value, value)
-  claim identical(result.terms.get(source), some(Term { rate: 1.0, doubt }))
+  claim if doubt.scale == 0.0 and doubt.scatter == 0.0 {
+    not result.terms.has(source)
+  } else {
+    identical(result.terms.get(source), some(Term { rate: 1.0, doubt }))
+  }
+
   claim every other: Source { other == source or not result.terms.has(other) }
 
   var quantity = exact(value)
-  quantity.terms[source] = Term { rate: 1.0, doubt }
+  if doubt != Doubt {} { quantity.terms[source] = Term { rate: 1.0, doubt } }
   quantity
 }
 
