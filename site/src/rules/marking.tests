@@ -142,3 +142,15 @@ test "a pair's mark doesn't depend on its order, and both readings count" (a: i8
     expect mean.value.is_near(F64(Int(a) + b) / 20.0, 1e-9) and found.fit?.rows.size == 6
   }
 }
+
+test "a wild misreading on the horizontal axis is marked" {
+  var lab = lab_with(
+    [("L", reading(0.001)), ("t", reading(0.01)), ("Q", :formula("(t / 20)^2"))],
+    [
+      "0.40 | 25410", "0.55 | 29.75", "0.70 | 33.58", "0.85 | 37.00", "1.00 | 40.12",
+      "1.15 | 43.03",
+    ],
+  )
+  lab.graph = Graph { x: 3, y: 1 }
+  expect marked_rows(lab) == [0]
+}
