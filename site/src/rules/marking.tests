@@ -154,3 +154,32 @@ test "a wild misreading on the horizontal axis is marked" {
   lab.graph = Graph { x: 3, y: 1 }
   expect marked_rows(lab) == [0]
 }
+
+test "a misreading is marked and no other row is, however large and on either axis" (
+  seed: u32,
+  is_weighted: Bool,
+  is_through_origin: Bool,
+) {
+  var rng = random.new(seed)
+  tenths = List.filled_by(6 + rng.below(7), row => 20 * (row + 1) + rng.below(2))
+  for power in [1, 2, 3, 4, 5, 6, 9, 12, 20, 40] {
+    for (x, y) in [(1, 2), (2, 1)] {
+      var lab = circuit(tenths.map(typed))
+      lab.graph = Graph { x, y, is_weighted, is_through_origin }
+      row = rng.below(tenths.size)
+      lab.set_cell(2, row, "{typed(tenths[row])}e{power}")
+      expect (power, x, marked_rows(lab)) == (power, x, [row])
+    }
+  }
+}
+
+test "a far point that's on the line isn't marked, and hides no misreading" {
+  for far in ["1000 | 2000", "1e6 | 2e6", "1e9 | 2e9"] {
+    var lab = lab_with(
+      [("V", reading(0.1)), ("I", reading(0.1))],
+      ["1 | 2", "2 | 4", "3 | 9", "4 | 8", "5 | 10", far],
+    )
+    lab.graph = Graph { x: 1, y: 2 }
+    expect marked_rows(lab) == [2]
+  }
+}
