@@ -4,6 +4,7 @@
 // toward it and so hides its own error.
 import ./experiment { Graph }
 import ./fit { Fit, Point }
+import ./line
 import ./readings { Reading }
 
 // `gap` is how far the point is above the line through the others, and `expected` is how far its
@@ -39,7 +40,7 @@ pub fn strays(points: [Point], graph: Graph, whole: Fit) -> List<Stray> {
   var rest: List<Point> = points, current = copy whole
   var aside = List<Point>(), found = List<Stray>()
   for _ in 0..((points.size - 2) / 3).clamp(1, 3) {
-    worst = rest.remove(worst_position(current))
+    worst = rest.remove(worst_position(current, graph))
     current = fit.fit(rest, same_weighting) else break
     if current.freedom == 0 { break }
     aside.push(worst)
@@ -49,17 +50,28 @@ pub fn strays(points: [Point], graph: Graph, whole: Fit) -> List<Stray> {
   found.sorted_by(stray => stray.row)
 }
 
-fn worst_position(fitted: Fit) -> Int {
+fn worst_position(fitted: Fit, graph: Graph) -> Int {
   var worst = 0, most = 0.0
-  for at, dot in fitted.dots {
-    // A dot with no slack holds up the line by itself, so there's nothing to compare it with.
-    slack = fitted.line.slack(dot)
-    if slack < 1e-9 { continue }
-    misfit = dot.weight * fitted.line.residual(dot.x, dot.y).powi(2) / slack
+  for at in 0..fitted.dots.size {
+    misfit = misfit_of(fitted, at, graph) else continue
     if misfit > most { (worst, most) = (at, misfit) }
   }
 
   worst
+}
+
+// The square of a dot's gap from the line through the others, over that gap's variance. It's none
+// if the others don't settle a line.
+fn misfit_of(fitted: Fit, at: Int, graph: Graph) -> F64? {
+  dot = fitted.dots[at]
+  slack = fitted.line.slack(dot)
+  if slack >= 1e-9 {
+    return dot.weight * fitted.line.residual(dot.x, dot.y).powi(2) / slack
+  }
+
+  // The line has bent all the way to this dot, so that shortcut would divide noise by noise.
+  others = try line.through(fitted.dots[..at] + fitted.dots[at + 1..], graph.is_through_origin)
+  others.residual(dot.x, dot.y).powi(2) / (1.0 / dot.weight + others.looseness(dot.x))
 }
 
 // A point is a stray if neither its instruments nor the others' scatter can explain its distance
