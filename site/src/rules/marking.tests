@@ -183,3 +183,27 @@ test "a far point that's on the line isn't marked, and hides no misreading" {
     expect marked_rows(lab) == [2]
   }
 }
+
+test "a repeat that's exactly at the limit isn't marked" (tenths: u16) {
+  // These have a variance of 0.08 / 12, with the cell's own pair, which makes the limit 0.3.
+  others = List.filled(4, "2.0 2.2"[..]) + List.filled(7, "2.0 2.0"[..])
+  for gap in [3, 4] {
+    cell = [Int(tenths), Int(tenths), Int(tenths) + gap].map(typed).join(" ")
+    expect marked_rows(lab_with([("I", reading(0.1))], others + [cell[..]])).has(11) == (gap > 3)
+  }
+}
+
+test "a row that's exactly at the limit isn't marked" (tenths: u16) {
+  // At 0, the line through the others has 1.25 times a reading's variance, so the limit is
+  // 3 × 0.1 × √2.25 = 0.45.
+  for gap in [45, 46] {
+    level = typed(tenths)
+    odd = (F64(10 * Int(tenths) + gap) / 100.0).to_fixed(2)
+    var lab = lab_with(
+      [("n", reading(0.0)), ("I", reading(0.2))],
+      ["0 | {odd}", "1 | {level}", "1 | {level}", "3 | {level}", "3 | {level}"],
+    )
+    lab.graph = Graph { x: 1, y: 2 }
+    expect marked_rows(lab).has(0) == (gap > 45)
+  }
+}
