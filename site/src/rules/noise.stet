@@ -5,3 +5,7 @@
 pub fn unless_noise(value: F64, size: F64) -> F64 {
   if value.abs() < 1e-13 * size.abs() { 0.0 } else { value }
 }
+
+// Readings come in whole divisions, so a gap can be exactly at a limit, and noise mustn't tip it
+// over.
+pub fn lenient(limit: F64) -> F64 { limit * (1.0 + 1e-9) }

@@ -5,6 +5,7 @@
 import ./experiment { Graph }
 import ./fit { Fit, Point }
 import ./line
+import ./noise { lenient }
 import ./readings { Reading }
 
 // `gap` is how far the point is above the line through the others, and `expected` is how far its
@@ -82,9 +83,8 @@ fn judge(point: Point, others: Fit) -> Stray? {
   by_instruments = point.y.minus(predicted).own_variance().sqrt()
   own_share = if others.is_weighted { point.variance(others.slope.value) } else { 1.0 }
   by_scatter = (others.scatter * (own_share + others.line.looseness(point.x.value))).sqrt()
-  if gap.abs() <= max(least_margin * by_instruments, margin(others.freedom) * by_scatter) {
-    return none
-  }
+  limit = max(least_margin * by_instruments, margin(others.freedom) * by_scatter)
+  if gap.abs() <= lenient(limit) { return none }
 
   Stray { row: point.row, gap, expected: max(by_instruments, by_scatter) }
 }
@@ -123,7 +123,7 @@ pub fn odd_repeat(repeats: [Reading], elsewhere: [Pool], scale_doubt: F64) -> Od
   pool = Pool.joining(elsewhere + [Pool.of(rest)])
   deviation = max(max(pool.deviation(), others.deviation), scale_doubt)
   expected = deviation * (1.0 + 1.0 / F64(values.size - 1)).sqrt()
-  if (repeats[position].value - others.mean).abs() <= margin(pool.freedom) * expected {
+  if (repeats[position].value - others.mean).abs() <= lenient(margin(pool.freedom) * expected) {
     return none
   }
 
@@ -143,10 +143,7 @@ pub fn odd_pair(repeats: [Reading], elsewhere: [Pool], scale_doubt: F64) -> (Int
   pool = Pool.joining(elsewhere)
   if pool.freedom == 0 { return none }
 
-  // Readings come in whole divisions, so a gap can be exactly at the limit, and a float's noise
-  // mustn't tip it over.
-  limit = 2.0.sqrt() * max(pool.deviation(), scale_doubt) * margin(pool.freedom)
-  allowed = limit * (1.0 + 1e-9)
+  allowed = lenient(2.0.sqrt() * max(pool.deviation(), scale_doubt) * margin(pool.freedom))
   (a, b) = (repeats[first].value, repeats[second].value)
   if a - b > allowed or b - a > allowed { (first, second) } else { none }
 }

@@ -1,6 +1,7 @@
 // Says in words what the answer's uncertainty means for the student.
 import ./budget { Share }
 import ./experiment { Experiment }
+import ./noise { lenient }
 import ./quantity { Quantity }
 
 // What a source of error is called in a sentence.
@@ -21,7 +22,7 @@ pub fn advice(lab: Experiment, share: Share, has_strays: Bool) -> Text {
     return "The points stray more than the instruments explain. {remedy}"
   }
 
-  if share.doubt.scatter > share.doubt.scale {
+  if share.doubt.scatter > lenient(share.doubt.scale) {
     return "It's mostly scatter between repeats. Four times as many would halve that."
   }
 
@@ -51,10 +52,8 @@ pub table Agreement | words: Str         | tone: Literal {
 pub fn compare(answer: Quantity, accepted: F64) -> (Agreement, F64)? {
   if answer.uncertainty() == 0.0 { return none }
   distance = (answer.value - accepted).abs() / answer.uncertainty()
-  (
-    if distance <= 2.0 { :agrees } else if distance <= 3.0 { :doubtful } else { :disagrees },
-    distance,
-  )
+  if distance <= lenient(2.0) { return (:agrees, distance) }
+  (if distance <= lenient(3.0) { :doubtful } else { :disagrees }, distance)
 }
 
 expect [0.4, 1.0, 61.5, 99.7, 100.0].map(percent) == ["<1%", "1%", "62%", ">99%", "100%"]
