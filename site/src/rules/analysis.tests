@@ -128,3 +128,25 @@ test "any readings give finite results, whose shares add up" (
   expect answer.quantity.is_finite()
   expect answer.ranking.sum(share => share.percent()).is_near(100.0, 1e-5)
 }
+
+test "a missing answer isn't blamed on rows that are there" {
+  expect analyze(trial(["1 | 2", "2 | 4", "1e200 | 6"])).outcome
+    == :waiting("The plotted values are too large or too small to fit a line to.")
+
+  var lab = trial(["1 | 2", "2 | 4"])
+  lab.set_excluded(1, true)
+  expect analyze(lab).outcome == :waiting("Too many rows are excluded to leave a line.")
+
+  lab = trial(straight)
+  lab.graph.y = 4
+  lab.remove_column(3)
+  expect analyze(lab).outcome == :waiting("z can't be worked out. Nothing is called k.")
+}
+
+test "a broken formula of constants isn't said to change from row to row" {
+  var lab =
+    lab_with([("d", constant(0.1, "2")), ("A", :formula("d^2")), ("V", :formula("3 * A"))], [])
+  lab.goal.formula = "V"
+  lab.remove_column(1)
+  expect analyze(lab).outcome == :waiting("A can't be worked out. Nothing is called d.")
+}
