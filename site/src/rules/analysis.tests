@@ -150,3 +150,24 @@ test "a broken formula of constants isn't said to change from row to row" {
   lab.remove_column(1)
   expect analyze(lab).outcome == :waiting("A can't be worked out. Nothing is called d.")
 }
+
+test "more rows are asked for just when they'd help" (
+  rows: List<(u8, Bool)>,
+  is_through_origin: Bool,
+  is_broken: Bool,
+) {
+  var lab = trial([])
+  lab.graph = Graph { x: 1, y: 4, is_through_origin }
+  if is_broken { lab.remove_column(3) }
+  xs = rows.map(row => ["", "0", "1", "1", "2", "1e200", "1e-200"][row.0 % 7])
+  for at, x in xs {
+    lab.set_cell(1, at, x)
+    lab.set_cell(2, at, "{at}")
+    lab.set_excluded(at, rows[at].1)
+  }
+
+  :waiting(reason) = analyze(lab).outcome else return
+  typed = Set.of(xs.filter(x => x != "" and not (is_through_origin and x == "0")))
+  expect reason.starts_with("The line needs")
+    == (not is_broken and typed.size < if is_through_origin { 1 } else { 2 })
+}
