@@ -67,7 +67,7 @@ The brief leaves these open.
 - A misreading widens the scatter that the rest of its column is judged by, so two bad pairs in a short column can hide each other.
 - Units are only labels, and aren't converted. Angles are in radians, and the page warns if you take the sine of a column in degrees.
 - Two numbers that agree to 13 figures are taken to cancel exactly, since what's left is a float's noise.
-- There may be no line if a plotted value is so large or small that its square overflows or vanishes, beyond about 10¹⁵⁰ or 10⁻¹⁵⁰. The page then asks for two rows with different values, as if they were missing.
+- There may be no line if a plotted value is so large or small that its square overflows or vanishes, beyond about 10¹⁵⁰ or 10⁻¹⁵⁰. The page says so.
 - It's meant for a lab's tens of rows. With a thousand, each entry takes about a second.
 - Undo lasts until the page is reloaded, or another tab changes the notebook.
 

@@ -1,16 +1,17 @@
 // Everything that follows from an experiment: its cells, its line, its suspects and its answer.
 import ./budget { Share }
 import ./calculus
-import ./experiment { Column, Experiment }
+import ./experiment { Column, Experiment, Graph }
 import ./fit { Fit, Point }
 import ./formula { Formula }
+import ./noise { unless_noise }
 import ./quantity { Quantity }
 import ./readings { Mistake }
 import ./repeats { Repeat }
 import ./rounding
 import ./suspects { Pool, Stray }
 import ./worked_out { is_worked_out }
-import ./worksheet { Cells, Worksheet }
+import ./worksheet { Cells, Plan, Worksheet }
 
 // A repeat that disagrees with the rest of its cell.
 pub data OddCell { repeat: Repeat, rest: Rest }
@@ -64,7 +65,7 @@ pub fn analyze(lab: Experiment) -> Analysis {
     points,
     strays: if fitted is some(whole) { suspects.strays(included, lab.graph, whole) } else { [] },
     odd_cells: lab.columns.flat_map(column => odd_cells(lab, column)),
-    outcome: outcome(lab, sheet, fitted),
+    outcome: outcome(lab, sheet, points, fitted),
     fit: fitted,
     sheet,
   }
@@ -151,9 +152,10 @@ fn odd_cells(lab: Experiment, column: Column) -> List<OddCell> {
 pub fn parse_goal(text: Str, columns: [Column]) -> Formula fails Mistake {
   symbols = columns.map(column => column.symbol) + ["slope", "intercept"]
   parsed = worksheet.parse_among(text, symbols)
-  shared = worksheet.plan_for(columns).shared
+  plan = worksheet.plan_for(columns)
   for name in parsed.names() {
-    if not (is_from_line(name) or shared.has(name)) {
+    if plan.why_broken(name) is some(message) { fail Mistake { message } }
+    if not (is_from_line(name) or plan.shared.has(name)) {
       fail Mistake { message: "{name} isn't the same in every row. Plot it, and use the slope." }
     }
   }
@@ -178,7 +180,7 @@ spec fn is_answer(answer: Answer, lab: Experiment, sheet: Worksheet, fitted: Fit
     }
 }
 
-fn outcome(lab: Experiment, sheet: Worksheet, fitted: Fit?) -> Outcome {
+fn outcome(lab: Experiment, sheet: Worksheet, points: [Point], fitted: Fit?) -> Outcome {
   claim if result is :found(answer) { is_answer(answer, lab, sheet, fitted) }
 
   goal = parse_goal(lab.goal.formula, lab.columns) catch mistake {
@@ -198,16 +200,31 @@ fn outcome(lab: Experiment, sheet: Worksheet, fitted: Fit?) -> Outcome {
     :missing => {
       name = goal.names().first_where(it => inputs.get(it) is not some(:known(_)))
         else panic("only a missing input leaves a formula without a value")
-      :waiting(if is_from_line(name) { why_no_line(lab) } else { "{name} has no value yet." })
+      if not is_from_line(name) { return :waiting("{name} has no value yet.") }
+      :waiting(why_no_line(lab, sheet.plan, points))
     }
   }
 }
 
-pub fn why_no_line(lab: Experiment) -> Text {
-  if lab.column(lab.graph.x) is some(x) and lab.column(lab.graph.y) is not none {
-    if lab.graph.is_through_origin { return "The line needs a row where {x.symbol} isn't 0." }
-    return "The line needs two full rows with different values of {x.symbol}."
+pub fn why_no_line(lab: Experiment, plan: Plan, points: [Point]) -> Text {
+  (some(x), some(y)) =
+    (lab.column(lab.graph.x), lab.column(lab.graph.y)) else return "Pick two columns to plot."
+  for column in [x, y] {
+    if plan.why_broken(column.symbol) is some(reason) { return reason }
   }
 
-  "Pick two columns to plot."
+  if are_enough(points.filter(point => not lab.is_excluded(point.row)), lab.graph) {
+    return "The plotted values are too large or too small to fit a line to."
+  }
+
+  if are_enough(points, lab.graph) { return "Too many rows are excluded to leave a line." }
+  if lab.graph.is_through_origin { return "The line needs a row where {x.symbol} isn't 0." }
+  "The line needs two full rows with different values of {x.symbol}."
+}
+
+// Whether these would settle a line on paper.
+fn are_enough(points: [Point], graph: Graph) -> Bool {
+  first = points.first() else return false
+  pivot = if graph.is_through_origin { 0.0 } else { first.x.value }
+  points.any(point => unless_noise(point.x.value - pivot, pivot) != 0.0)
 }

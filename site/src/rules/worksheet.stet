@@ -80,6 +80,18 @@ pub fn plan_for(columns: [Column]) -> Plan {
   plan
 }
 
+// If this column's formula has a fault, or needs one that has, says which and what it is.
+pub fn Plan.why_broken(self, symbol: Str) -> Text? {
+  var causes = Map<Text, Text>()
+  for broken, fault in @faults { causes[broken] = "{broken} can't be worked out. {fault}" }
+  for step in @steps {
+    needed = step.formula.names().first_where(name => causes.has(name)) else continue
+    causes[step.symbol] = causes[needed]
+  }
+
+  causes.get(symbol)
+}
+
 fn Step.uses_any(self, others: [Step]) -> Bool {
   names = @formula.names()
   others.any(other => names.has(other.symbol))

@@ -37,7 +37,8 @@ pub view Graph() {
       <Equation fitted={fitted}/>
     } else {
       <div class="empty">
-        <Icon name={icons.chart_scatter}/><p>{analysis.why_no_line(bench.lab)}</p>
+        <Icon name={icons.chart_scatter}/>
+        <p>{analysis.why_no_line(bench.lab, bench.found.sheet.plan, bench.found.points)}</p>
       </div>
     }
   </section>
