@@ -17,3 +17,21 @@ test "a division and a zero error keep every figure, however often the form is s
   ColumnForm.of(lab.columns[0]).save(edit lab)
   expect lab.columns[0].instrument() == wanted
 }
+
+fn warned_of(text: Str, unit: Str = "°") -> Text? {
+  kind: Kind = :reading(Instrument { division: 1.0 })
+  columns = [Column { id: 1, symbol: "A", unit, kind }, Column { id: 2, symbol: "D", unit, kind }]
+  degrees_warning(text, columns)?.first_bytes(1)
+}
+
+test "converting one angle doesn't excuse another" {
+  expect warned_of("sin(rad(A) + D)") == "D"
+  expect warned_of("cos(pi / 2 - A)") == "A"
+}
+
+test "degrees are known however they're spelled" {
+  expect ["°", "º", "˚", "deg", "Deg", "DEGREES"].all(
+    unit => warned_of("sin(A)", unit: unit) == "A"
+  )
+  expect ["", "rad", "°C"].all(unit => warned_of("sin(A)", unit: unit) is none)
+}
