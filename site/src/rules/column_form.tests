@@ -35,3 +35,16 @@ test "degrees are known however they're spelled" {
   )
   expect ["", "rad", "°C"].all(unit => warned_of("sin(A)", unit: unit) is none)
 }
+
+test "there's a warning just if some part of an angle is left in degrees" (
+  terms: List<(u8, Bool)>,
+  function: u8,
+) {
+  converted = ["pi / 2", "rad(A)", "A * pi / 180", "pi * (A + D) / 360", "rad(A - D) / 2", "0.1"]
+  left_alone = ["A", "2 * D", "(A + D) / 2", "(rad(A) - D) / 2", "-(pi - A)", "abs(D)"]
+  chosen = terms[..min(terms.size, 4)]
+  parts =
+    chosen.map(((at, is_left)) => if is_left { left_alone[at % 6] } else { converted[at % 6] })
+  text = "A / {["sin", "cos", "tan"][function % 3]}({(["0"] + parts).join(" + ")})"
+  expect (warned_of(text) is not none) == chosen.any(term => term.1)
+}
