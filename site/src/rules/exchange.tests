@@ -1,5 +1,5 @@
 import ./examples { Example }
-import ./helpers { lab_with, reading }
+import ./helpers { constant, lab_with, reading }
 
 test "an experiment reads back as it was written" (example: Example) {
   var lab = example.experiment()
@@ -27,4 +27,10 @@ test "the CSV has what was typed, and the values unrounded" {
     "2|no|'=1||||",
     "3|yes|-2|-3|0.5|-1|0.16666666666666666",
   ]
+}
+
+test "the CSV has what's measured once, even with no rows" {
+  lab = lab_with([("d", constant(1.0, "3 3")), ("A", :formula("d^2"))], [])
+  expect csv.rows(to_csv(lab, worksheet.work_out(lab)), ',').map(cells => cells.join("|"))
+    == ["Row|Excluded|d as read|d|δd|A|δA", "||3 3|3|0.5|9|3"]
 }
