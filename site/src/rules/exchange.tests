@@ -34,3 +34,18 @@ test "the CSV has what's measured once, even with no rows" {
   expect csv.rows(to_csv(lab, worksheet.work_out(lab)), ',').map(cells => cells.join("|"))
     == ["Row|Excluded|d as read|d|δd|A|δA", "||3 3|3|0.5|9|3"]
 }
+
+test "everything that's typed in a cell is in the CSV" (columns: List<Bool>, rows: u8) {
+  var lab = Experiment("Test"), typed = List<Text>()
+  for id, is_constant in columns {
+    kind = if is_constant { constant(1.0, "") } else { reading(1.0) }
+    lab.put_column(Column { id, symbol: "x{id}", kind })
+    for row in 0..if is_constant { 1 } else { Int(rows % 3) } {
+      lab.set_cell(id, row, "{id} [{row}]")
+      typed.push("{id} [{row}]")
+    }
+  }
+
+  written = csv.rows(to_csv(lab, worksheet.work_out(lab)), ',')
+  expect typed.all(text => written.any(cells => cells.has(text)))
+}
