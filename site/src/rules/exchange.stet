@@ -36,6 +36,13 @@ pub fn to_csv(lab: Experiment, sheet: Worksheet) -> Text {
     out.write_row(start + lab.columns.flat_map(column => fields(lab, sheet, column, row)))
   }
 
+  // What's measured once is beside each row, so with no rows it needs a line of its own.
+  if lab.rows.is_empty() {
+    out.write_row(
+      List.filled(2, "") + lab.columns.flat_map(column => fields(lab, sheet, column, none))
+    )
+  }
+
   // Without this mark, Excel garbles any Greek letters.
   "\u{feff}{out.take_text()}"
 }
@@ -51,7 +58,7 @@ fn headings(column: Column) -> List<Text> {
   typed + [name, "δ{name}"]
 }
 
-fn fields(lab: Experiment, sheet: Worksheet, column: Column, row: Int) -> List<Text> {
+fn fields(lab: Experiment, sheet: Worksheet, column: Column, row: Int?) -> List<Text> {
   typed: List<Text> = if column.kind is :formula(_) { [] } else { [lab.cell(column, row)] }
   :known(quantity) = sheet.cell(column.symbol, row) else return typed + ["", ""]
   typed + ["{quantity.value}", "{quantity.uncertainty()}"]
