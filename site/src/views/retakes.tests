@@ -168,3 +168,9 @@ test "a double click on any button of these lists does just what one click does"
     }
   }
 }
+
+test "the other repeats' average has enough figures to show the gap" {
+  tab = open_tab("/")
+  enter(tab, "Readings of L", "2715.46 2715.46 2715.50 2715.46 2715.46")
+  expect tab.is_visible("L = 2715.50 is far from its other repeats, which average 2715.46.")
+}
