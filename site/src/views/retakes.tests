@@ -174,3 +174,13 @@ test "the other repeats' average has enough figures to show the gap" {
   enter(tab, "Readings of L", "2715.46 2715.46 2715.50 2715.46 2715.46")
   expect tab.is_visible("L = 2715.50 is far from its other repeats, which average 2715.46.")
 }
+
+test "the average that a mark gives is right, however many figures the readings have" {
+  tab = open_tab("/")
+  for whole in ["", "7", "27", "727", "2727", "72727", "2727272"] {
+    usual = "{whole}1.462"
+    enter(tab, "Readings of L", "{usual} {usual} {whole}1.496 {usual} {usual}")
+    figures = tab.texts(css(".retakes li p")).map(sentence => sentence.replace(".", ""))
+    expect figures.any(sentence => sentence.contains("average {usual.replace(".", "")}"))
+  }
+}
