@@ -20,6 +20,12 @@ pub fn with_unit(number: Str, unit: Str) -> Text {
 // Enough figures to show any number as a person would have typed it.
 pub fn as_typed(number: F64) -> Text { plain(number, figures: 12) }
 
+// Enough figures that a difference of this size shows, with two or three to spare.
+pub fn with_spare_figures(value: F64, difference: F64) -> Text {
+  if difference == 0.0 { return as_typed(value) }
+  plain(value, figures: ((value.abs() / difference).log10() + 4.0).to_int_clamped(5, 15))
+}
+
 // Says what a column's instrument is like.
 pub fn instrument_note(column: Column) -> Text {
   instrument = column.instrument() else return ""

@@ -6,7 +6,7 @@ import ./quantity { Quantity }
 import ./readings { Instrument, Measurement, ScaleRule }
 import ./repeats
 import ./rounding { plain }
-import ./wording { as_typed }
+import ./wording { as_typed, with_spare_figures }
 import ./worksheet { Cells, Worksheet }
 
 pub data Line { label: Text, sum: Text }
@@ -139,11 +139,6 @@ fn values_in(cells: Cells) -> Map<Text, Text> {
 // A value in the middle of the working has enough figures for someone to repeat the next step.
 pub fn in_full(quantity: Quantity) -> Text {
   with_spare_figures(quantity.value, quantity.uncertainty())
-}
-
-fn with_spare_figures(value: F64, uncertainty: F64) -> Text {
-  if uncertainty == 0.0 { return as_typed(value) }
-  plain(value, figures: ((value.abs() / uncertainty).log10() + 4.0).to_int_clamped(5, 15))
 }
 
 fn brief(doubt: F64) -> Text { plain(doubt, figures: 3) }

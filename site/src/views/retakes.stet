@@ -67,7 +67,7 @@ view StrayRow(stray: Stray) {
 }
 
 view OddRepeat(repeat: Repeat, others_mean: F64) {
-  mean = plain(others_mean, figures: 5)
+  mean = wording.with_spare_figures(others_mean, (repeat.reading.value - others_mean).abs())
 
   <li>
     <p>"{name_of(repeat)} is far from its other repeats, which average {mean}."</p>
