@@ -30,3 +30,13 @@ test "nothing that's pressed or typed at random breaks the page" {
   set_time_limit(120s)
   open_tab("/").run_random_steps(150)
 }
+
+test "a table of nine columns fits on the printed page" {
+  tab = open_tab("/")
+  for symbol in ["a", "b", "c", "e", "f"] { add_formula(tab, symbol, "σ * ε * 1e7") }
+
+  // This is the width of A4 between its margins.
+  tab.resize(720, 1000)
+  tab.set_printing(true)
+  expect not tab.overflows_horizontally(css("html"))
+}
