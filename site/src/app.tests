@@ -1,5 +1,5 @@
 import test_tabs { css, open_tab }
-import ./page_helpers { add_formula, enter, headline }
+import ./page_helpers { add_formula, add_readings, enter, headline }
 
 with test_tabs
 
@@ -36,6 +36,27 @@ test "a table of nine columns fits on the printed page" {
   for symbol in ["a", "b", "c", "e", "f"] { add_formula(tab, symbol, "σ * ε * 1e7") }
 
   // This is the width of A4 between its margins.
+  tab.resize(720, 1000)
+  tab.set_printing(true)
+  expect not tab.overflows_horizontally(css("html"))
+}
+
+test "nothing runs off the printed page, whatever the columns hold" {
+  (count, formula, cell) = each(
+    (6, "-σ * ε * 1e-7", ""),
+    (3, "σ * ε + σ * ε + σ * ε + σ * ε + σ * ε + σ * ε", ""),
+    (2, "", "25.41 25.28 25.47"),
+  )
+  tab = open_tab("/")
+  for symbol in List.filled_by(count, at => "k{at}") {
+    if cell.is_empty() {
+      add_formula(tab, symbol, formula)
+    } else {
+      add_readings(tab, symbol, "0.01")
+      enter(tab, "{symbol} in row 1", cell)
+    }
+  }
+
   tab.resize(720, 1000)
   tab.set_printing(true)
   expect not tab.overflows_horizontally(css("html"))
