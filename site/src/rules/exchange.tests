@@ -49,3 +49,9 @@ test "everything that's typed in a cell is in the CSV" (columns: List<Bool>, row
   written = csv.rows(to_csv(lab, worksheet.work_out(lab)), ',')
   expect typed.all(text => written.any(cells => cells.has(text)))
 }
+
+test "a file with a column that no form could have made is refused" {
+  written = to_json(Example.wire.experiment())
+  expect from_json(written.replace(`"division":0.1,`, `"division":-0.1,`)) is none
+  expect from_json(written.replace(`"id":7,`, `"id":9223372036854775807,`)) is none
+}
