@@ -1,3 +1,4 @@
+import ./column_form { ColumnForm }
 import ./examples { Example }
 import ./helpers { constant, lab_with, reading }
 
@@ -54,4 +55,18 @@ test "a file with a column that no form could have made is refused" {
   written = to_json(Example.wire.experiment())
   expect from_json(written.replace(`"division":0.1,`, `"division":-0.1,`)) is none
   expect from_json(written.replace(`"id":7,`, `"id":9223372036854775807,`)) is none
+}
+
+test "a file that's opened can have each column saved, and another added" (id: Int, division: F64) {
+  written = to_json(Example.wire.experiment())
+  for damaged in [
+    written.replace(`"id":7,`, `"id":` + "{id},"),
+    written.replace(`"division":0.1,`, `"division":` + "{division},"),
+  ] {
+    opened = from_json(damaged) else continue
+    var lab = copy opened
+    for column in opened.columns { ColumnForm.of(column).save(edit lab) }
+    expect lab == opened
+    ColumnForm { sort: :formula, symbol: "q", formula: "1" }.save(edit lab)
+  }
 }
