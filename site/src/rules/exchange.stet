@@ -7,11 +7,16 @@ import ./worksheet { Worksheet }
 
 pub fn to_json(lab: Experiment) -> Text { json.encode(lab) }
 
-// Returns none for anything that this page couldn't have written.
+// Ids count up from 1, as columns are added by hand.
+const max_id = 1_000_000_000
+
+// Returns none for another program's file, or one with a column that no form could have made.
 pub fn from_json(text: Str) -> Experiment? {
   lab = json.decode_strict<Experiment>(text, accepts_non_finite: false) catch _ { return none }
   for column in lab.columns {
     lab.check_symbol(column.symbol, column.id) catch _ { return none }
+    if not (1 <= column.id <= max_id) { return none }
+    if column.instrument() is some(instrument) and instrument.division < 0.0 { return none }
   }
 
   lab
