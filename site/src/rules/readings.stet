@@ -133,22 +133,23 @@ pub fn in_use(readings: [Reading]) -> List<F64> {
 // `deviation` is the standard deviation of the values, or 0 if there's just one.
 pub data Spread { mean: F64, deviation: F64 }
 
-// Floats that are added in another order can differ in their last bit, so this follows the order
-// of `spread_of`.
 spec fn mean_of(values: [F64]) -> F64 {
   require values.size > 0
 
-  beside_largest(values, values[0] + values.sum(value => value - values[0]) / F64(values.size))
+  beside(size_of(values), plain_mean(values))
 }
 
-spec fn beside_largest(values: [F64], worked_out: F64) -> F64 {
-  beside(values.map(value => value.abs()).max() else 0.0, worked_out)
-}
-
-fn largest(values: [F64]) -> F64 {
+// Floats that are added in another order can differ in their last bit, so this follows the order
+// of `average`.
+spec fn plain_mean(values: [F64]) -> F64 {
   require values.size > 0
 
-  values.map(value => value.abs()).max() else panic("there's a value")
+  values[0] + values.sum(value => value - values[0]) / F64(values.size)
+}
+
+spec fn size_of(values: [F64]) -> F64 {
+  last = values.last() else return 0.0
+  max(size_of(values[..values.size - 1]), last.abs())
 }
 
 spec fn deviation_about(mean: F64, values: [F64]) -> F64 {
@@ -156,14 +157,30 @@ spec fn deviation_about(mean: F64, values: [F64]) -> F64 {
   (values.sum(value => (value - mean).powi(2)) / (F64(values.size) - 1.0)).sqrt()
 }
 
+// Working from the first value gives equal repeats a deviation of exactly 0.
+fn average(values: [F64]) -> F64 {
+  require values.size > 0
+  claim identical(result, plain_mean(values))
+
+  values[0] + values.sum(value => value - values[0]) / F64(values.size)
+}
+
+// A float's noise in the values' mean goes by the largest of them, whichever its sign.
+fn largest(values: [F64]) -> F64 {
+  claim identical(result, size_of(values))
+
+  var most = 0.0
+  for value in values { most = max(most, value.abs()) }
+  most
+}
+
 pub fn spread_of(values: [F64]) -> Spread {
   require values.size > 0
   claim identical(result.mean, mean_of(values))
   claim identical(result.deviation, deviation_about(result.mean, values))
 
-  // Working from the first value gives equal repeats a deviation of exactly 0.
   count = F64(values.size)
-  mean = unless_noise(values[0] + values.sum(value => value - values[0]) / count, largest(values))
+  mean = unless_noise(average(values), largest(values))
   squares = values.sum(value => (value - mean).powi(2))
   Spread { mean, deviation: if values.size == 1 { 0.0 } else { (squares / (count - 1.0)).sqrt() } }
 }
@@ -183,7 +200,7 @@ pub fn measure(readings: [Reading], instrument: Instrument, rule: ScaleRule) -> 
     made.used.size > 0
       and identical(
         made.value,
-        beside_largest(made.used, mean_of(made.used) - instrument.zero_error),
+        beside(size_of(made.used), mean_of(made.used) - instrument.zero_error),
       )
       and identical(made.doubt.scale, instrument.division / rule.divisor)
       and identical(
