@@ -4,7 +4,7 @@ fn at(text: Str, x: F64, y: F64 = 0.0) -> Quantity fails Mistake {
   var cells: Cells = Map()
   cells["x"] = :known(measured(x, :reading(1, 0), Doubt { scale: 0.1 }))
   cells["y"] = :known(measured(y, :reading(2, 0), Doubt { scale: 0.2 }))
-  evaluate(formula.parse(text), cells)
+  evaluate(worksheet.parse_among(text, ["x", "y"]), cells)
 }
 
 test "each function gives its value" {
