@@ -6,6 +6,16 @@ A student's table of readings that carries instrument uncertainty through calcul
     stet test
     stet prove
 
+## Open questions
+
+The brief doesn't settle these. Each says what the page does today, and what it could do.
+
+1. **Should two bad pairs in one column be marked?** In `2.0 2.1`, `4.0 4.0`, `6.0 6.1`, `8.0 80.1`, `10.0 99`, `12.0 12.0`, neither is, since each widens the scatter that the other is judged by. That's the rule for pairs as it was given. Leaving the worst other cell out of the scatter would mark both, and more honest pairs too.
+2. **What should a value at a turning point show?** The cosine of 0° ± 0.5° is shown as an exact 1, and such a point can turn the line's weighting off. The square root of a measured 0 is refused, which leaves its row out of the fit. Working the formula out at each end of the uncertainty would give both a value, but isn't the method of partial derivatives that courses teach.
+3. **Should the page say when the line's weights haven't settled?** They're worked out six times over. With a gross misreading in the fit, more rounds could give another slope, sometimes by more than its uncertainty. The page could say so, or fit without weights.
+4. **Should each tab have its own open experiment?** Turning to another in one tab turns every tab, and any change in one closes a half-filled form in the others.
+5. **Should `1 250` be refused?** It's read as two repeats, even with the hard space that some spreadsheets put between thousands.
+
 ## Using it
 
 It opens on an example with one misread row. For your own, press **New experiment**.
@@ -35,7 +45,7 @@ The proofs are about the code in site/src/rules, for calls that return. That the
 |-|-|-|
 | Rounding affects only what's displayed | A reading, a division, a zero error and a number in a formula are read with all their figures. A cell's mean and uncertainty, a formula's value, the slope and the answer are what plain float arithmetic gives, to the last bit, apart from the 13-figure cancelling under Limits. The analysis never calls the functions that round for display. | That nothing is rounded in the line's weights, derivatives and scatter, the marks, the sizes in the ranking, the comparison with an accepted value or the CSV. Changing the number of figures changes nothing that's worked out. |
 | A result ends at the same decimal place as its uncertainty | Both are rounded to the nearest at one place, on either side of the point, so 3437 ± 230 is written 3400 ± 200. It's the finest place at which the uncertainty has no more figures than you chose. Any finite value with a finite uncertainty above 0 is written that way. | The digits of the power of ten that the two may share. Numbers that are shown without an uncertainty. |
-| A reading used twice is one measurement | Each cell of readings is one measurement, and a constant is the same one in every row. A formula, a chain of columns, the slope, the intercept and the answer each keep one term for it, in which its uses are added with their signs, and the uncertainty counts each term once. Short of overflow, f − f depends on no measurement and f + f twice as strongly as f, for any formula f. Giving part of a formula its own column changes nothing. No two columns share an id or a symbol. | That the derivatives are the right ones, against nudged readings. That a sound formula gets a value and not an error. The scatter about the line. |
+| A reading used twice is one measurement | Each cell of readings is one measurement, and a constant is the same one in every row, unless it's a count with no uncertainty, which is an exact number. A formula, a chain of columns, the slope, the intercept and the answer each keep one term for it, in which its uses are added with their signs, and the uncertainty counts each term once. Short of overflow, f − f depends on no measurement and f + f twice as strongly as f, for any formula f. Giving part of a formula its own column changes nothing. No two columns share an id or a symbol. | That the derivatives are the right ones, against nudged readings. That a sound formula gets a value and not an error. The scatter about the line. |
 | Suspect readings stay in until they're excluded | A cell's mean has every repeat that isn't excluded. The line is the least squares of exactly the rows that have both values and aren't excluded, weighted equally or by each point's variance. Short of overflow, there is a line whenever two of them differ in x (see below). Excluding a row or a repeat, or putting it back, changes that one and no other. Deleting a row leaves the rest in order, each with its own exclusion. Undo aside, no other edit changes which rows are excluded. | That a point's variance comes from its own readings alone. That the line's uncertainty doesn't overflow. Which readings are marked. That a double click does what one click does. |
 | Whether a pair is marked doesn't depend on which was typed first | The function that judges a pair gives a cell of just two readings the same verdict in either order. When it marks a cell, the two readings that it names are the only ones in use there. | The same with excluded repeats in the cell. The limit itself, and which other cells set it, against a model in whole numbers. |
 
@@ -44,6 +54,7 @@ The proof that there's a line covers up to 10,000 rows of values no larger than 
 It's also proved that:
 
 - What's typed in a cell is kept, and changes no other cell.
+- Adding a column changes no other column, and no reading.
 - A refused paste or column changes nothing, and a paste is only refused if it's too wide.
 - The ranking is in order of its shares and lists a source once. It only leaves out one whose share rounds to no billionths. The shares themselves are only tested.
 
@@ -59,16 +70,18 @@ The brief leaves these open.
 - The line is weighted by the uncertainty in both x and y, unless you turn that off. Scatter beyond what the instruments explain is added as a source of error, but points that line up too well never shrink the uncertainty.
 - A row that's blank or unreadable in a plotted column isn't in the fit. The note under the graph counts the rows that are.
 - A result agrees with an accepted value if it's within twice its uncertainty, and disagrees beyond three times.
+- A gap that's exactly at a limit is within it, for an accepted value and for a mark.
 - A decimal comma is refused, since `20,21` could be one reading or two.
 
 ## Limits
 
 - Uncertainty is carried to first order, which is poor where it's a large part of the value, or at a turning point.
-- A misreading widens the scatter that the rest of its column is judged by, so two bad pairs in a short column can hide each other.
-- Units are only labels, and aren't converted. Angles are in radians, and the page warns if you take the sine of a column in degrees.
-- Two numbers that agree to 13 figures are taken to cancel exactly, since what's left is a float's noise.
+- A misreading widens the scatter that the rest of its column is judged by, so two bad cells in a short column can hide each other.
+- Units are only labels, and aren't converted. Angles are in radians, and the page warns if you take the sine of a column in degrees. It doesn't follow an angle through a column that has no unit.
+- Two numbers that agree to 13 figures are taken to cancel exactly, since what's left is a float's noise. Likewise a mean, a sine, a cosine, a tangent or a logarithm is 0 if it's that close to it, so the sine of 180° is 0, and 90° has no tangent.
 - There may be no line if a plotted value is so large or small that its square overflows or vanishes, beyond about 10¹⁵⁰ or 10⁻¹⁵⁰. The page says so.
 - It's meant for a lab's tens of rows. With a thousand, each entry takes about a second.
+- About ten columns fit across a printed A4 page, or fewer if they have many repeats. The browser has to shrink a wider table, or cuts it off.
 - Undo lasts until the page is reloaded, or another tab changes the notebook.
 
 ## The code

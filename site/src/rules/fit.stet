@@ -24,7 +24,8 @@ pub data Fit {
   is_weighted: Bool,
 }
 
-// The weights depend on the slope, and it on them. They settle within a few rounds.
+// The weights depend on the slope, and it on them. They settle within a few rounds if the points
+// are near a line, but may never do so while a gross misreading is among them.
 const weighting_rounds = 6
 
 pub fn points_needed(graph: Graph) -> Int {
