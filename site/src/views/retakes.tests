@@ -184,3 +184,40 @@ test "the average that a mark gives is right, however many figures the readings 
     expect figures.any(sentence => sentence.contains("average {usual.replace(".", "")}"))
   }
 }
+
+test "two slips in one column are both marked, until one is excluded" {
+  tab = open_tab("/")
+  tab.click("New experiment")
+  add_readings(tab, "I", "0.1")
+  tab.paste("I in row 1", "2.0 2.1\n4.0 4.0\n6.0 6.1\n8.0 80.1\n10.0 99\n12.0 12.0")
+  expect tab.texts(css(".retakes li p")) == [
+    "The two readings of I in row 4 disagree: 8.0 and 80.1.",
+    "The two readings of I in row 5 disagree: 10.0 and 99.",
+  ]
+  expect tab.texts(css(".row-number.suspect")) == ["4", "5"]
+
+  tab.click("Exclude I = 80.1 in row 4")
+  expect tab.texts(css(".row-number.suspect")) == ["5"]
+}
+
+test "two miscounts of a pendulum's swings are both marked, and stay in the result" {
+  tab = open_tab("/")
+  add_example(tab, "Gravity from a pendulum")
+  pairs = ["25.34 25.42", "28.41 28.33", "31.05 32.65", "33.61 33.52", "35.85 37.70", "38.10 38.02"]
+  tab.paste("L in row 1", "0.400\n0.500\n0.600\n0.700\n0.800\n0.900")
+  tab.paste("t in row 1", pairs.join("\n"))
+  expect headline(tab) == "g = 9.81 ± 0.04 m/s²" and tab.has_text(css(".fit-note"), "6 of 6 rows")
+  expect tab.texts(css(".retakes li p")) == [
+    "The two readings of t in row 3 disagree: 31.05 and 32.65.",
+    "The two readings of t in row 5 disagree: 35.85 and 37.70.",
+  ]
+
+  for at, third in ["25.38", "28.36", "31.11", "33.55", "35.92", "38.05"] {
+    enter(tab, "t in row {at + 1}", "{pairs[at]} {third}")
+  }
+
+  expect tab.texts(css(".retakes li p")) == [
+    "t = 32.65 in row 3 is far from its other repeats, which average 31.08.",
+    "t = 37.70 in row 5 is far from its other repeats, which average 35.885.",
+  ]
+}
