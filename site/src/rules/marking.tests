@@ -37,38 +37,93 @@ test "a slipped decimal point is marked, however many repeats were taken" (seed:
   }
 }
 
-// The rule for a pair, in whole numbers so that nothing is rounded. Readings are in divisions, and
-// `others` has the repeats in use of the other cells, with at most four in each.
-fn model_marks(gap: Int, others: [List<Int>], rule: ScaleRule) -> Bool {
-  var freedom = 0, twelve_squares = 0
-  for cell in others {
-    if cell.size < 2 { continue }
-    freedom += cell.size - 1
-    twelve_squares += 12 * cell.sum(it => it * it) - 12 / cell.size * cell.sum().pow(2)
-  }
-
-  if freedom == 0 { return false }
-  hundredths = [6366, 992, 584, 460, 403, 371, 350, 336, 325, 317].get(freedom - 1) else 300
-  (gap_squared, allowed) = ((100 * gap).pow(2), 2 * hundredths.pow(2))
-  divisor_squared = match rule {
-    :half => 4
-    :whole => 1
-    :uniform => 12
-  }
-
-  gap_squared * 12 * freedom > allowed * twelve_squares and gap_squared * divisor_squared > allowed
+fn column_of(cells: [Str], division: F64 = 0.1) -> Experiment {
+  lab_with([("I", reading(division))], cells)
 }
 
-test "the pairs that are marked are those that a plain model marks" (seed: u32, rule: ScaleRule) {
+test "slips in fewer than half of a column's cells are all marked, and nothing else is" (
+  seed: u32,
+  rule: ScaleRule,
+) {
   var rng = random.new(seed)
-  for _ in 0..10 {
-    var lab = lab_with([("I", reading(0.1, zero_error: 0.3))], []), in_use = List<List<Int>>()
+  size = 3 + rng.below(20)
+  for slips in 1..=(size - 1) / 2 {
+    var has_slip = List.filled_by(size, row => row < slips), lab = column_of([])
+    rng.shuffle(edit has_slip)
+    lab.scale_rule = rule
+    for row in 0..size {
+      var tenths = List.filled_by(2 + rng.below(3), _ => 20 * (row + 1) + rng.below(2))
+      if has_slip[row] {
+        tenths[rng.below(tenths.size)] *= [10, 100, 1000][rng.below(3)]
+      }
+
+      lab.set_cell(1, row, tenths.map(typed).join(" "))
+    }
+
+    expect marked_rows(lab) == List.filled_by(size, row => row).filter(row => has_slip[row])
+  }
+}
+
+// The rules for repeats, in whole numbers so that nothing is rounded. Readings are in tenths, and
+// a cell has its repeats in use, of which there are at most eight. Squares are counted in 840ths,
+// which every division here leaves whole.
+fn model_squares(cell: [Int]) -> Int {
+  840 * cell.sum(it => it * it) - 840 / cell.size * cell.sum().pow(2)
+}
+
+fn model_variance(cell: [Int]) -> Int { model_squares(cell) / (cell.size - 1) }
+
+table model_division_variance(rule: ScaleRule) -> Int {
+  :half    => 210
+  :whole   => 840
+  :uniform => 70
+}
+
+// `column` has the cells with two or more repeats, and `least` is one reading's variance.
+fn model_is_wild(cell: [Int], column: [List<Int>], least: Int) -> Bool {
+  variances = column.map(it => model_variance(it)).sorted()
+  (low, high) = (variances[(column.size - 1) / 2], variances[column.size / 2])
+  if high == 0 and least == 0 { return false }
+
+  // This is √own > 5 × (√low + √high) / 2, squared twice.
+  own = model_variance(cell)
+  excess = 4 * own - 25 * (low + high)
+  own > 25 * least and excess > 0 and excess.pow(2) > 2500 * low * high
+}
+
+fn model_marks(cell: [Int], others: [List<Int>], least: Int) -> Bool {
+  count = cell.size
+  if count < 2 { return false }
+  repeated = others.filter(other => other.size >= 2)
+  var pooled = repeated.filter(other => not model_is_wild(other, repeated + [cell.list()], least))
+
+  // A repeat's gap from the mean of the rest is this over count − 1.
+  gaps = cell.map(it => (count * it - cell.sum()).abs())
+  worst = gaps.find_max_by(gap => gap) else panic("the cell has repeats")
+  rest = cell[..worst] + cell[worst + 1..]
+  if count > 2 { pooled.push(rest) }
+  freedom = pooled.sum(it => it.size - 1)
+  if freedom == 0 { return false }
+
+  hundredths = [6366, 992, 584, 460, 403, 371, 350, 336, 325, 317].get(freedom - 1) else 300
+  (gap_squared, allowed) =
+    (840 * (100 * gaps[worst]).pow(2), count * (count - 1) * hundredths.pow(2))
+  gap_squared * freedom > allowed * pooled.sum(it => model_squares(it))
+    and gap_squared > allowed * least
+    and (count == 2 or gap_squared > allowed * model_variance(rest))
+}
+
+test "the cells that are marked are those that a plain model marks" (seed: u32, rule: ScaleRule) {
+  var rng = random.new(seed)
+  for division in [0.1, 0.1, 0.0].repeat(6) {
+    var lab = lab_with([("I", reading(division, zero_error: 0.3))], []), in_use = List<List<Int>>()
     lab.scale_rule = rule
     for row in 0..rng.below(14) {
       var words = List<Text>(), counted = List<Int>()
-      (center, reach) = (rng.below(2000) - 1000, [1, 2, 2, 2, 3, 3, 8, 200][rng.below(8)])
-      for _ in 0..[0, 1, 2, 2, 2, 2, 3, 4][rng.below(8)] {
-        (tenths, is_out) = (center + rng.below(reach), rng.below(6) == 0)
+      (center, reach) = (rng.below(2000) - 1000, [1, 2, 2, 2, 3, 3, 8, 20, 200][rng.below(9)])
+      for _ in 0..[0, 1, 2, 2, 2, 2, 2, 3, 3, 4, 6, 8][rng.below(12)] {
+        slip = if rng.below(12) == 0 { rng.below(30) } else { 0 }
+        (tenths, is_out) = (center + rng.below(reach) + slip, rng.below(6) == 0)
         words.push(if is_out { "[{typed(tenths)}]" } else { typed(tenths) })
         if not is_out { counted.push(tenths) }
       }
@@ -79,11 +134,36 @@ test "the pairs that are marked are those that a plain model marks" (seed: u32, 
     }
 
     marked = marked_rows(lab)
+    least = if division == 0.0 { 0 } else { model_division_variance(rule) }
     for row, cell in in_use {
-      if cell.size > 2 { continue }
-      others = in_use[..row] + in_use[row + 1..]
-      expect marked.has(row) == (cell.size == 2 and model_marks(cell[0] - cell[1], others, rule))
+      expect marked.has(row) == model_marks(cell, in_use[..row] + in_use[row + 1..], least)
     }
+  }
+}
+
+test "a cell that scatters exactly five times the typical isn't wild" {
+  steady = ["2.0 2.0", "4.0 4.0", "6.0 6.0"]
+  expect marked_rows(column_of(steady + ["7.00 7.25 7.50", "8.0 8.6"])).is_empty()
+  expect marked_rows(column_of(steady + ["7.0 7.3 7.6", "8.0 8.6"])) == [4]
+}
+
+test "a float's noise doesn't make a cell wild" (tenths: u16) {
+  // The median is √0.02 / 2, which is the mean of a pair that agrees and one that's 0.2 apart.
+  others = ["2.0 2.0", "4.0 4.0", "6.0 6.0", "8.0 8.2", "9.0 9.9"]
+  for gap in [5, 6] {
+    pair = "{typed(tenths)} {typed(Int(tenths) + gap)}"
+    expect marked_rows(column_of(others + [pair[..]])).has(4) == (gap > 5)
+  }
+}
+
+test "no cell is wild if the typical scatter is 0" {
+  expect marked_rows(column_of(["5 5", "6 6", "7 7", "8 9", "9 10"], division: 0.0)).is_empty()
+}
+
+test "a cell whose scatter overflows hides no slip" {
+  for huge in ["1 1e200", "1e308 -1e308", "1e308 1.7e308 1.7e308 1.7e308 -1e308"] {
+    cells = ["2.0 2.1", "4.0 4.0 4.1", "6.0 6.1", "8.0 80.1", "10.0 10.0", huge]
+    expect marked_rows(column_of(cells)) == [3, 5]
   }
 }
 
