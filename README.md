@@ -10,11 +10,10 @@ A student's table of readings that carries instrument uncertainty through calcul
 
 The brief doesn't settle these. Each says what the page does today, and what it could do.
 
-1. **Should two bad pairs in one column be marked?** In `2.0 2.1`, `4.0 4.0`, `6.0 6.1`, `8.0 80.1`, `10.0 99`, `12.0 12.0`, neither is, since each widens the scatter that the other is judged by. That's the rule for pairs as it was given. Leaving the worst other cell out of the scatter would mark both, and more honest pairs too.
-2. **What should a value at a turning point show?** The cosine of 0° ± 0.5° is shown as an exact 1, and such a point can turn the line's weighting off. The square root of a measured 0 is refused, which leaves its row out of the fit. Working the formula out at each end of the uncertainty would give both a value, but isn't the method of partial derivatives that courses teach.
-3. **Should the page say when the line's weights haven't settled?** They're worked out six times over. With a gross misreading in the fit, more rounds could give another slope, sometimes by more than its uncertainty. The page could say so, or fit without weights.
-4. **Should each tab have its own open experiment?** Turning to another in one tab turns every tab, and any change in one closes a half-filled form in the others.
-5. **Should `1 250` be refused?** It's read as two repeats, even with the hard space that some spreadsheets put between thousands.
+1. **What should a value at a turning point show?** The cosine of 0° ± 0.5° is shown as an exact 1, and such a point can turn the line's weighting off. The square root of a measured 0 is refused, which leaves its row out of the fit. Working the formula out at each end of the uncertainty would give both a value, but isn't the method of partial derivatives that courses teach.
+2. **Should the page say when the line's weights haven't settled?** They're worked out six times over. With a gross misreading in the fit, more rounds could give another slope, sometimes by more than its uncertainty. The page could say so, or fit without weights.
+3. **Should each tab have its own open experiment?** Turning to another in one tab turns every tab, and any change in one closes a half-filled form in the others.
+4. **Should `1 250` be refused?** It's read as two repeats, even with the hard space that some spreadsheets put between thousands.
 
 ## Using it
 
@@ -31,11 +30,19 @@ The page marks the readings that are worth taking again, and gives the rounded r
 
 A cell with exactly two repeats in use is marked when they differ by more than √2 × the usual scatter × the margin. This needs no graph.
 
-- The usual scatter is the standard deviation pooled over the column's other cells, or one reading's uncertainty from the division if that's larger. Excluded rows and excluded repeats don't count.
+- The usual scatter is the standard deviation pooled over the column's other cells, or one reading's uncertainty from the division if that's larger. Excluded rows, excluded repeats and wild cells don't count.
 - The margin is the one that three repeats get: Student's t at 99% for the degrees of freedom of those other cells, or 3 if they have more than ten.
 - A pair isn't judged if no other cell of its column has repeats in use, if it's measured once, or if its row is excluded.
 
 The page can't know which of the two is wrong, so it names both, and offers to exclude either.
+
+### Wild cells
+
+Two slips in one column could each widen the scatter that the other is judged by. So a wild cell adds neither scatter nor degrees of freedom when another cell is judged, whether that's a pair or has more repeats.
+
+- Take the column's cells that have two or more repeats in use, in rows that aren't excluded. Their typical scatter is the median of their standard deviations, or one reading's uncertainty from the division if that's larger. With an even count, the median is the mean of the middle two.
+- A cell is wild if its standard deviation is more than five times that. If the typical scatter is 0, none is.
+- A wild cell is judged like any other, so it isn't always marked. Its readings count in its value and in the fit until you exclude them.
 
 ## The rules that it keeps
 
@@ -47,7 +54,7 @@ The proofs are about the code in site/src/rules, for calls that return. That the
 | A result ends at the same decimal place as its uncertainty | Both are rounded to the nearest at one place, on either side of the point, so 3437 ± 230 is written 3400 ± 200. It's the finest place at which the uncertainty has no more figures than you chose. Any finite value with a finite uncertainty above 0 is written that way. | The digits of the power of ten that the two may share. Numbers that are shown without an uncertainty. |
 | A reading used twice is one measurement | Each cell of readings is one measurement, and a constant is the same one in every row, unless it's a count with no uncertainty, which is an exact number. A formula, a chain of columns, the slope, the intercept and the answer each keep one term for it, in which its uses are added with their signs, and the uncertainty counts each term once. Short of overflow, f − f depends on no measurement and f + f twice as strongly as f, for any formula f. Giving part of a formula its own column changes nothing. No two columns share an id or a symbol. | That the derivatives are the right ones, against nudged readings. That a sound formula gets a value and not an error. The scatter about the line. |
 | Suspect readings stay in until they're excluded | A cell's mean has every repeat that isn't excluded. The line is the least squares of exactly the rows that have both values and aren't excluded, weighted equally or by each point's variance. Short of overflow, there is a line whenever two of them differ in x (see below). Excluding a row or a repeat, or putting it back, changes that one and no other. Deleting a row leaves the rest in order, each with its own exclusion. Undo aside, no other edit changes which rows are excluded. | That a point's variance comes from its own readings alone. That the line's uncertainty doesn't overflow. Which readings are marked. That a double click does what one click does. |
-| Whether a pair is marked doesn't depend on which was typed first | The function that judges a pair gives a cell of just two readings the same verdict in either order. When it marks a cell, the two readings that it names are the only ones in use there. | The same with excluded repeats in the cell. The limit itself, and which other cells set it, against a model in whole numbers. |
+| Whether a pair is marked doesn't depend on which was typed first | The function that judges a pair gives a cell of just two readings the same verdict in either order. When it marks a cell, the two readings that it names are the only ones in use there. | The same with excluded repeats in the cell. The limit itself, which other cells set it and which are wild, against a model in whole numbers. |
 
 The proof that there's a line covers up to 10,000 rows of values no larger than 10¹², where two x values differ by at least 10⁻¹², and by at least a part in 10¹². Through the origin, one x has to be at least 10⁻¹² from 0. Beyond that it's only tested, with misreadings from 10⁻⁶⁴ to 10⁶³.
 
@@ -76,7 +83,7 @@ The brief leaves these open.
 ## Limits
 
 - Uncertainty is carried to first order, which is poor where it's a large part of the value, or at a turning point.
-- A misreading widens the scatter that the rest of its column is judged by, so two bad cells in a short column can hide each other.
+- Slips in one column may still hide each other when half of its cells with repeats, or more, have one. So may slips that are too small to make their cells wild, and those among counts whose typical scatter is 0.
 - Units are only labels, and aren't converted. Angles are in radians, and the page warns if you take the sine of a column in degrees. It doesn't follow an angle through a column that has no unit.
 - Two numbers that agree to 13 figures are taken to cancel exactly, since what's left is a float's noise. Likewise a mean, a sine, a cosine, a tangent or a logarithm is 0 if it's that close to it, so the sine of 180° is 0, and 90° has no tangent.
 - There may be no line if a plotted value is so large or small that its square overflows or vanishes, beyond about 10¹⁵⁰ or 10⁻¹⁵⁰. The page says so.

@@ -9,7 +9,7 @@ import ./quantity { Quantity }
 import ./readings { Mistake }
 import ./repeats { Repeat }
 import ./rounding
-import ./suspects { Pool, Stray }
+import ./suspects { Stray }
 import ./worked_out { is_worked_out }
 import ./worksheet { Cells, Plan, Worksheet }
 
@@ -129,12 +129,12 @@ fn odd_cells(lab: Experiment, column: Column) -> List<OddCell> {
   instrument = column.instrument() else return []
   rows = repeats.rows_of(lab, column).filter(row => not lab.is_excluded(row))
   cells = rows.map(row => repeats.in_cell(lab, column, row))
-  pools = cells.map(cell => Pool.of(cell))
   scale_doubt = instrument.division / lab.scale_rule.divisor
+  pools = suspects.tame_pools(cells, scale_doubt)
   var found = List<OddCell>()
   for at, row in rows {
     cell = cells[at]
-    elsewhere = pools[..at] + pools[at + 1..]
+    elsewhere = suspects.pools_besides(cell, pools)
     if suspects.odd_repeat(cell, elsewhere, scale_doubt) is some(odd) {
       repeat = Repeat { column, row, position: odd.position, reading: odd.reading }
       found.push(OddCell { repeat, rest: :several(odd.others_mean) })

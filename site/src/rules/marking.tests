@@ -161,10 +161,13 @@ test "no cell is wild if the typical scatter is 0" {
 }
 
 test "a cell whose scatter overflows hides no slip" {
-  for huge in ["1 1e200", "1e308 -1e308", "1e308 1.7e308 1.7e308 1.7e308 -1e308"] {
-    cells = ["2.0 2.1", "4.0 4.0 4.1", "6.0 6.1", "8.0 80.1", "10.0 10.0", huge]
-    expect marked_rows(column_of(cells)) == [3, 5]
+  cells = ["2.0 2.1", "4.0 4.0 4.1", "6.0 6.1", "8.0 80.1", "10.0 10.0"]
+  for huge in ["1 1e200", "1e308 -1e308"] {
+    expect marked_rows(column_of(cells + [huge])) == [3, 5]
   }
+
+  // This one's scatter isn't a number. It has no value, and no one repeat of it is to blame.
+  expect marked_rows(column_of(cells + ["1e308 1.7e308 1.7e308 1.7e308 -1e308"])) == [3]
 }
 
 fn circuit_with(fourth: Str, others: [Str]) -> Experiment {

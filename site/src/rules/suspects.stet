@@ -105,6 +105,27 @@ fn Pool.joining(pools: [Pool]) -> Pool {
 
 fn Pool.deviation(self) -> F64 { (@squares / F64(@freedom)).sqrt() }
 
+// A cell is wild if it scatters more than this many times what's typical of its column.
+const wild_ratio = 5.0
+
+// Returns the pools that a column's cells are judged by. A wild cell's is left out, or else two
+// slips would each widen the scatter that the other is judged by.
+pub fn tame_pools(cells: [List<Reading>], scale_doubt: F64) -> List<Pool> {
+  pools = cells.map(cell => Pool.of(cell)).filter(pool => pool.freedom > 0)
+  if pools.is_empty() { return [] }
+
+  deviations = pools.map(pool => pool.deviation()).sorted_by(it => it.ordered_bits())
+  median = (deviations[(pools.size - 1) / 2] + deviations[pools.size / 2]) / 2.0
+  typical = max(median, scale_doubt)
+  pools.filter(pool => typical == 0.0 or pool.deviation() <= lenient(wild_ratio * typical))
+}
+
+// A cell isn't judged by its own pool. Any other that's equal to it can be left out in its place.
+pub fn pools_besides(cell: [Reading], pools: [Pool]) -> List<Pool> {
+  own = pools.find(Pool.of(cell)) else return pools
+  pools[..own] + pools[own + 1..]
+}
+
 fn positions_in_use(repeats: [Reading]) -> List<Int> {
   List.filled_by(repeats.size, at => at).filter(at => not repeats[at].is_excluded)
 }

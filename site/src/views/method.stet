@@ -79,6 +79,16 @@ view Explanation() {
       "or if its row is excluded. Either reading could be the wrong one, so both count until you "
       "exclude one."
     </dd>
+    <dt>"Wild cells"</dt>
+    <dd>
+      "Two slips in one column could each widen the scatter that the other is judged by. So take "
+      "the cells with two or more repeats in use, in rows that aren't excluded. Their typical "
+      "scatter is the median of their standard deviations, or one reading's uncertainty from the "
+      "division if that's larger. A cell is wild if its standard deviation is more than five times "
+      "that, and none is if it's 0. A wild cell adds neither scatter nor degrees of freedom when "
+      "another cell is judged. It's still judged like any other, and its readings count until you "
+      "exclude them."
+    </dd>
     <dt>"Rounding"</dt>
     <dd>"Only what's shown is rounded, and a value ends at the same place as its uncertainty."</dd>
   </dl>

@@ -41,3 +41,11 @@ test "a new experiment starts with the course's rule" {
   tab.click("Method")
   expect tab.value("One reading is uncertain by") == "whole"
 }
+
+test "the method says which cells are wild, and what that changes" {
+  tab = open_tab("/")
+  tab.click("Method")
+  expect tab.texts(css(".method dt")).has("Wild cells")
+  expect tab.has_text(css(".method"), "wild if its standard deviation is more than five times")
+  expect tab.has_text(css(".method"), "adds neither scatter nor degrees of freedom")
+}
