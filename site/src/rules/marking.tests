@@ -290,3 +290,30 @@ test "a row that's exactly at the limit isn't marked" (tenths: u16) {
     expect marked_rows(lab).has(0) == (gap > 45)
   }
 }
+
+// Returns a pair that's only just too far apart to go unmarked beside these cells, and one that
+// isn't quite.
+fn pairs_at_limit(others: [Str]) -> List<Text> {
+  var within = 0.0, beyond = 1e6
+  for _ in 0..80 {
+    gap = (within + beyond) / 2.0
+    pair = "0 {gap}"
+    if marked_rows(column_of([pair[..]] + others)).has(0) { beyond = gap } else { within = gap }
+  }
+
+  ["0 {beyond}", "0 {within}"]
+}
+
+test "the order of the rows changes no mark, even at the last bit of a limit" {
+  others = ["2.0 2.1", "4.0 4.3", "6.0 6.2 6.7", "8.0 8.4", "10.0 99", "12.1 12.3", "14.2 14.9"]
+  var rng = random.new(1)
+  for pair in pairs_at_limit(others) {
+    cells = others[..] + [pair[..]]
+    marked = marked_rows(column_of(cells)).map(row => cells[row]).sorted()
+    for _ in 0..50 {
+      var shuffled = copy cells
+      rng.shuffle(edit shuffled)
+      expect marked_rows(column_of(shuffled)).map(row => shuffled[row]).sorted() == marked
+    }
+  }
+}
