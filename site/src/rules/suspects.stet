@@ -174,3 +174,9 @@ pub proof fn either_order(a: Reading, b: Reading, elsewhere: [Pool], scale_doubt
   claim (odd_pair([a, b], elsewhere, scale_doubt) is none)
     == (odd_pair([b, a], elsewhere, scale_doubt) is none)
 }
+
+// What a column's cells are judged by doesn't depend on the order of its rows, to the last bit.
+pub proof fn any_row_order(cells: [List<Reading>], reordered: [List<Reading>], scale_doubt: F64) {
+  require is_permutation(cells, reordered)
+  claim identical(tame_pools(cells, scale_doubt), tame_pools(reordered, scale_doubt))
+}
