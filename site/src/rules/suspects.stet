@@ -111,7 +111,7 @@ const wild_ratio = 5.0
 // Returns the pools that a column's cells are judged by. A wild cell's is left out, or else two
 // slips would each widen the scatter that the other is judged by.
 pub fn tame_pools(cells: [List<Reading>], scale_doubt: F64) -> List<Pool> {
-  pools = cells.map(cell => Pool.of(cell)).filter(pool => pool.freedom > 0)
+  pools = in_order(pools_of(cells))
   if pools.is_empty() { return [] }
 
   deviations = pools.map(pool => pool.deviation()).sorted_by(it => it.ordered_bits())
@@ -119,6 +119,15 @@ pub fn tame_pools(cells: [List<Reading>], scale_doubt: F64) -> List<Pool> {
   typical = max(median, scale_doubt)
   pools.filter(pool => typical == 0.0 or pool.deviation() <= lenient(wild_ratio * typical))
 }
+
+fn pools_of(cells: [List<Reading>]) -> List<Pool> {
+  cells.map(cell => Pool.of(cell)).filter(pool => pool.freedom > 0)
+}
+
+// A sum of floats depends on their order, which mustn't be that of the rows.
+fn in_order(pools: [Pool]) -> List<Pool> { pools.sorted_by(pool => pool.rank()) }
+
+fn Pool.rank(self) -> (u64, Int) { (@squares.ordered_bits(), @freedom) }
 
 // A cell isn't judged by its own pool. Any other that's equal to it can be left out in its place.
 pub fn pools_besides(cell: [Reading], pools: [Pool]) -> List<Pool> {
@@ -179,4 +188,17 @@ pub proof fn either_order(a: Reading, b: Reading, elsewhere: [Pool], scale_doubt
 pub proof fn any_row_order(cells: [List<Reading>], reordered: [List<Reading>], scale_doubt: F64) {
   require is_permutation(cells, reordered)
   claim identical(tame_pools(cells, scale_doubt), tame_pools(reordered, scale_doubt))
+
+  permutation_map(cells, reordered, cell => Pool.of(cell))
+  (a, b) = (cells.map(cell => Pool.of(cell)), reordered.map(cell => Pool.of(cell)))
+  permutation_filter(a, b, pool => pool.freedom > 0)
+  prove is_permutation(pools_of(cells), pools_of(reordered))
+  sorts_alike(pools_of(cells), pools_of(reordered))
+}
+
+proof fn sorts_alike(a: [Pool], b: [Pool]) {
+  require is_permutation(a, b)
+  claim identical(in_order(a), in_order(b))
+
+  permutation_sorted(in_order(a), in_order(b), (p, q) => p.rank() < q.rank())
 }
