@@ -1,5 +1,5 @@
 import test_tabs { css, open_tab, role, wait }
-import ../page_helpers { enter, row_values }
+import ../page_helpers { add_readings, enter, row_values }
 
 with test_tabs
 
@@ -89,4 +89,28 @@ test "a click straight after typing lands where it was aimed" {
   tab.click("Exclude row 6")
   expect tab.texts(css(".row-number.excluded")) == ["6"]
     and row_values(tab, 9)[0] == "4.500 ± 0.010"
+}
+
+const thousands_advice =
+  "Leave out the space between thousands, and put an ordinary space between repeats."
+
+test "a spreadsheet's space between thousands is refused, and stays in its cell" {
+  split = "1{each("\u{a0}", "\u{202f}", "\u{2009}")}250"
+  tab = open_tab("/")
+  tab.click("New experiment")
+  add_readings(tab, "n", "1")
+  tab.paste("n in row 1", "751\n{split}\n1 250")
+  expect [1, 2, 3].map(row => row_values(tab, row)) == [["751.0 ± 0.5"], [], ["130 ± 120"]]
+  expect tab.texts(css(".readings tbody tr:nth-child(2) .mistake")) == [thousands_advice]
+  tab.reload()
+  expect tab.value("n in row 2") == split and tab.attribute("n in row 2", "aria-invalid") == "true"
+}
+
+test "a space between thousands is refused in what's measured once" {
+  split = "2{each("\u{a0}", "\u{202f}", "\u{2009}")}715"
+  tab = open_tab("/")
+  enter(tab, "Readings of L", split)
+  expect tab.value("Readings of L") == split
+  expect tab.texts(css(".constants .amount")) == ["0.460 ± 0.006", "0.166 ± 0.005"]
+  expect tab.texts(css(".constants .mistake")) == [thousands_advice]
 }
