@@ -56,10 +56,27 @@ spec fn has_hard_space(text: [u8]) -> Bool {
   any at in 1..text.size { text[at - 1] == 0xc2 and text[at] == 0xa0 }
 }
 
-// Each word of the cell is one reading, which is excluded just if it's in brackets.
+// A no-break, narrow no-break or thin space stands directly between two digits.
+spec fn has_thousands_space(cell: [u8]) -> Bool {
+  any at in 1..cell.size {
+    is_between_digits(cell, "\u{a0}", at)
+      or is_between_digits(cell, "\u{202f}", at)
+      or is_between_digits(cell, "\u{2009}", at)
+  }
+}
+
+spec fn is_between_digits(cell: [u8], space: [u8], at: Int) -> Bool {
+  0 < at < cell.size - space.size
+    and appears_at(cell, space, at)
+    and cell[at - 1].is_digit()
+    and cell[at + space.size].is_digit()
+}
+
+// Each word of the cell is one reading, which is excluded just if it's in brackets. No number is
+// split into two.
 pub spec fn spells(cell: [u8], readings: [Reading]) -> Bool {
   words = words_of(cell)
-  words.size == readings.size and every at, reading in readings {
+  not has_thousands_space(cell) and words.size == readings.size and every at, reading in readings {
     words[at] == spelling(reading.text, reading.is_excluded) and is_as_typed(reading)
   }
 }

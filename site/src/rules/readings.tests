@@ -17,6 +17,34 @@ test "anything else is refused, and never guessed at" {
   expect parse("[1") fails Mistake { .. }
 }
 
+const thousands_advice =
+  "Leave out the space between thousands, and put an ordinary space between repeats."
+
+test "a space between thousands is refused, whatever else is in the cell" (
+  before: Text,
+  after: Text,
+  left: u8,
+  right: u8,
+) {
+  for space in ["\u{a0}", "\u{202f}", "\u{2009}"] {
+    for (start, end) in [
+      ("", ""),
+      ("7 −", ".5 8"),
+      ("[", "]"),
+      ("", ",5"),
+      (before[..], after[..]),
+    ] {
+      expect parse("{start}{left}{space}{right}{end}") fails Mistake { message: thousands_advice }
+    }
+  }
+}
+
+test "a no-break space that isn't between two digits still separates repeats" {
+  for cell in ["1 _2", "1_ 2", "1__2", "_1 2_", "1;_2", "1_+2", "1._2", "[1]_2", "1_[2]"] {
+    expect parse(cell.replace("_", "\u{a0}")).map(reading => reading.value) == [1.0, 2.0]
+  }
+}
+
 test "the zero error is taken off, whichever its sign" {
   expect measurement("5.25", Instrument { division: 0.01, zero_error: 0.25 }).value == 5.0
   expect measurement("5.25", Instrument { division: 0.01, zero_error: -0.25 }).value == 5.5
