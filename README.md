@@ -13,7 +13,6 @@ The brief doesn't settle these. Each says what the page does today, and what it 
 1. **What should a value at a turning point show?** The cosine of 0° ± 0.5° is shown as an exact 1, and such a point can turn the line's weighting off. The square root of a measured 0 is refused, which leaves its row out of the fit. Working the formula out at each end of the uncertainty would give both a value, but isn't the method of partial derivatives that courses teach.
 2. **Should the page say when the line's weights haven't settled?** They're worked out six times over. With a gross misreading in the fit, more rounds could give another slope, sometimes by more than its uncertainty. The page could say so, or fit without weights.
 3. **Should each tab have its own open experiment?** Turning to another in one tab turns every tab, and any change in one closes a half-filled form in the others.
-4. **Should `1 250` be refused?** It's read as two repeats, even with the hard space that some spreadsheets put between thousands.
 
 ## Using it
 
@@ -62,6 +61,7 @@ The proof that there's a line covers up to 10,000 rows of values no larger than 
 It's also proved that:
 
 - What's typed in a cell is kept, and changes no other cell.
+- A cell with a no-break, narrow no-break or thin space between two digits has no value. Its message is only tested.
 - Adding a column changes no other column, and no reading.
 - A refused paste or column changes nothing, and a paste is only refused if it's too wide.
 - The ranking is in order of its shares and lists a source once. It only leaves out one whose share rounds to no billionths. The shares themselves are only tested.
@@ -80,11 +80,13 @@ The brief leaves these open.
 - A result agrees with an accepted value if it's within twice its uncertainty, and disagrees beyond three times.
 - A gap that's exactly at a limit is within it, for an accepted value and for a mark.
 - A decimal comma is refused, since `20,21` could be one reading or two.
+- So is a no-break, narrow no-break or thin space directly between two digits, which is how spreadsheets set off thousands. A cell that's refused keeps its text and has no value.
 
 ## Limits
 
 - Uncertainty is carried to first order, which is poor where it's a large part of the value, or at a turning point.
 - Slips in one column may still hide each other when half of its cells with repeats, or more, have one. So may slips that are too small to make their cells wild, and those among counts whose typical scatter is 0.
+- With an ordinary space, `1 250` is two repeats.
 - Units are only labels, and aren't converted. Angles are in radians, and the page warns if you take the sine of a column in degrees. It doesn't follow an angle through a column that has no unit.
 - Two numbers that agree to 13 figures are taken to cancel exactly, since what's left is a float's noise. Likewise a mean, a sine, a cosine, a tangent or a logarithm is 0 if it's that close to it, so the sine of 180° is 0, and 90° has no tangent.
 - There may be no line if a plotted value is so large or small that its square overflows or vanishes, beyond about 10¹⁵⁰ or 10⁻¹⁵⁰. The page says so.

@@ -44,8 +44,15 @@ pub spec fn is_as_typed(reading: Reading) -> Bool {
 }
 
 spec fn is_numeral(text: [u8]) -> Bool {
-  text.size > 0 and text[0] != '[' and text[text.size - 1] != ',' and is_unbroken(text)
+  text.size > 0
+    and text[0] != '['
+    and text[text.size - 1] != ','
+    and is_unbroken(text)
+    and lacks_thin_spaces(text)
 }
+
+// The thin and the narrow no-break space both have this byte, and the minus sign doesn't.
+spec fn lacks_thin_spaces(text: [u8]) -> Bool { not text.has(0x80) }
 
 spec fn is_unbroken(word: [u8]) -> Bool {
   not has_hard_space(word)
@@ -87,6 +94,12 @@ pub fn parse(cell: Str) -> List<Reading> {
     if spells(cell, readings) { succeeds and identical(result, readings) }
   }
 
+  if splits_a_number(cell) {
+    fail Mistake {
+      message: "Leave out the space between thousands, and put an ordinary space between repeats.",
+    }
+  }
+
   proof words_are_clean(cell)
   var found = List<Reading>()
   for word in cell.replace(", ", " ").replace(";", " ").replace("\u{a0}", " ").words() {
@@ -104,6 +117,23 @@ pub fn parse(cell: Str) -> List<Reading> {
   }
 
   found
+}
+
+// Spreadsheets put these spaces between thousands, so one between digits may not start a repeat.
+fn splits_a_number(cell: [u8]) -> Bool {
+  claim result == has_thousands_space(cell)
+
+  for at in 1..cell.size {
+    if not cell[at - 1].is_digit() { continue }
+    rest = cell[at..]
+    after = rest.strip_prefix("\u{a0}")
+      else rest.strip_prefix("\u{202f}")
+      else rest.strip_prefix("\u{2009}")
+      else continue
+    if after.first()?.is_digit() == true { return true }
+  }
+
+  false
 }
 
 // "20,21" could be one reading or two, and "1,250" could be 1.25 or 1250, so a comma isn't guessed

@@ -72,7 +72,14 @@ test "a cell reads the same once it's been rewritten, however it was typed" (
   var cell = ""
   for (spelling, is_out, gap) in typed {
     number = ["1", "1.0", "−.5", "+2.", "4E−3", "-0"][spelling % 6]
-    cell.add(if is_out { "[{number}]" } else { number })
+    word = if is_out { "[{number}]" } else { "{number}" }
+
+    // Between two digits, a no-break space alone would be refused.
+    if cell.strip_suffix("\u{a0}")?.bytes.last()?.is_digit() == true and word[0].is_digit() {
+      cell.add(" ")
+    }
+
+    cell.add(word)
     cell.add([" ", ", ", ";", " ; ", "\u{a0}", "\t"][gap % 6])
   }
 

@@ -24,7 +24,7 @@ proof fn lacks_hard_spaces(text: [u8]) {
   if text.find_bytes("\u{a0}") is some(at) { lacks_hard_spaces(text[at + 2..]) }
 }
 
-// A number can't begin with a bracket or end with a comma.
+// A number can't begin with a bracket, end with a comma or have a thin space in it.
 proof fn number_is_numeral(text: Str) {
   require is_unbroken(text), parse_number(text) is not none
   claim is_numeral(text)
@@ -32,6 +32,20 @@ proof fn number_is_numeral(text: Str) {
   prove text.trim() == text
 
   keeps_ends(text)
+  keeps_thin_spaces(text)
+  float_lacks_thin_spaces(text.replace("−", "-"))
+}
+
+proof fn float_lacks_thin_spaces(text: Str) {
+  require text.to_float() is not none
+  claim lacks_thin_spaces(text)
+}
+
+proof fn keeps_thin_spaces(text: [u8]) {
+  decreases text.size
+  claim if lacks_thin_spaces(text.replace("−", "-")) { lacks_thin_spaces(text) }
+
+  if text.find_bytes("−") is some(at) { keeps_thin_spaces(text[at + 3..]) }
 }
 
 proof fn keeps_ends(text: [u8]) {
@@ -47,10 +61,11 @@ proof fn keeps_ends(text: [u8]) {
 
 proof fn reads_back(words: [[u8]]) {
   require every word in words {
-    word.size > 0 and word[word.size - 1] != ',' and is_unbroken(word)
+    word.size > 0 and word[word.size - 1] != ',' and is_unbroken(word) and lacks_thin_spaces(word)
   }
 
   claim words_of(words.join(" ")) == words
+  claim not has_thousands_space(words.join(" "))
 
   joined = words.join(" ")
   joins_cleanly(words)
@@ -61,11 +76,12 @@ proof fn reads_back(words: [[u8]]) {
 
 proof fn joins_cleanly(words: [[u8]]) {
   require every word in words {
-    word.size > 0 and word[word.size - 1] != ',' and is_unbroken(word)
+    word.size > 0 and word[word.size - 1] != ',' and is_unbroken(word) and lacks_thin_spaces(word)
   }
 
   spec joined = words.join(" ")
   claim not has_comma_and_space(joined) and not joined.has(';') and not has_hard_space(joined)
+  claim lacks_thin_spaces(joined)
   claim joined.size == 0 or joined[joined.size - 1] != ','
 
   if words.size > 1 { joins_cleanly(words[..words.size - 1]) }
