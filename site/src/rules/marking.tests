@@ -37,6 +37,19 @@ test "a slipped decimal point is marked, however many repeats were taken" (seed:
   }
 }
 
+test "a misreading is the repeat that's marked, however many it's among" (seed: u32) {
+  var rng = random.new(seed)
+  for count in List.filled_by(20, it => it + 3) + [23 + rng.below(100), 300] {
+    var tenths = List.filled_by(count, _ => 480 + rng.below(2))
+    position = rng.below(count)
+    tenths[position] = [840, 48][rng.below(2)]
+    cell = tenths.map(typed).join(" ")
+    found = analyze(lab_with([("I", reading(0.1)), ("d", constant(0.1, cell))], [cell[..]]))
+    expect found.odd_cells.map(odd => (odd.repeat.column.id, odd.repeat.position))
+      == [(1, position), (2, position)]
+  }
+}
+
 fn column_of(cells: [Str], division: F64 = 0.1) -> Experiment {
   lab_with([("I", reading(division))], cells)
 }

@@ -221,3 +221,16 @@ test "two miscounts of a pendulum's swings are both marked, and stay in the resu
     "t = 37.70 in row 5 is far from its other repeats, which average 35.885.",
   ]
 }
+
+test "a misreading among eight repeats is marked, and counts in their mean" {
+  tab = open_tab("/")
+  tab.click("New experiment")
+  tab.click("Measured once")
+  tab.type("Symbol", "d")
+  tab.type("Smallest division", "0.01")
+  tab.click("Add")
+  enter(tab, "Readings of d", "0.48 0.47 0.48 0.49 0.84 0.47 0.48 0.48")
+  expect tab.texts(css(".constants .amount")) == ["0.52 ± 0.05"]
+  expect tab.texts(css(".retakes li p"))
+    == ["d = 0.84 is far from its other repeats, which average 0.47857."]
+}
