@@ -44,6 +44,14 @@ pub fn fit(points: [Point], graph: Graph) -> Fit? {
   // No point counts for less because it's off the line.
   claim if result is some(found) { are_fairly_weighted(found.dots, points, found.is_weighted) }
 
+  // It's weighted just if that's asked for, however many points there are, unless a try at a
+  // weighted line gives none.
+  claim if result is some(found) and found.is_weighted != graph.is_weighted {
+    graph.is_weighted and any line.through(tried, _) returned none {
+      are_at(tried, points) and are_fairly_weighted(tried, points, true)
+    }
+  }
+
   // A measurement that's in several points, or in both x and y, is still one measurement.
   claim if result is some(found) {
     are_carried(found.slope, found.intercept, points, found.dots, found.line)

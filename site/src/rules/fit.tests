@@ -42,6 +42,23 @@ test "a less certain point pulls less, unless weighting is off" {
   expect fitted(points, graph: Graph { is_weighted: false }).slope.value.is_near(2.5, 1e-9)
 }
 
+test "each point is weighted by its uncertainty in x and y, however many there are" (seed: u32) {
+  var rng = random.new(seed)
+  for count in [3 + rng.below(10), 13 + rng.below(20), 33 + rng.below(200)] {
+    doubts = List.filled_by(count, _ => (0.01 + rng.float(), 0.01 + rng.float()))
+    found = fitted(List.filled_by(count, row => Point {
+      row,
+      x: measured(F64(row), :reading(1, row), Doubt { scale: doubts[row].0 }),
+      y: measured(3.0 * F64(row), :reading(2, row), Doubt { scale: doubts[row].1 }),
+    }))
+
+    expect found.is_weighted
+    for row, (in_x, in_y) in doubts {
+      expect (found.dots[row].weight * (9.0 * in_x * in_x + in_y * in_y)).is_near(1.0, 1e-9)
+    }
+  }
+}
+
 test "uncertainty in x counts as much as the slope makes it" {
   points = List.filled_by(3, row => Point {
     row,

@@ -1,5 +1,5 @@
 import test_tabs { BrowserTab, css, open_tab }
-import ../page_helpers { add_example, add_formula, enter, headline }
+import ../page_helpers { add_example, add_formula, add_readings, enter, headline }
 
 with test_tabs
 
@@ -102,4 +102,24 @@ test "the origin is in view when the line goes through it" {
   tab.click("How the line is fitted")
   tab.click("Pass through the origin")
   expect tab.texts(css(".x-tick"))[0] == "0.0"
+}
+
+test "a line through fourteen rows is weighted, until that's turned off" {
+  tab = open_tab("/")
+  tab.click("New experiment")
+  add_readings(tab, "x", "0")
+  add_readings(tab, "y", "1")
+  tab.paste(
+    "x in row 1",
+    List.filled_by(13, at => "{at + 1}\t{2 * at + 2}\n").join("") + "14\t28 36",
+  )
+  tab.type("Vertical axis", "y")
+  tab.type("Horizontal axis", "x")
+  expect tab.texts(css(".equation dd"))[0] == "2.00 ± 0.04"
+  expect tab.has_text(css(".fit-note"), "Weighted fit to 14 of 14 rows")
+
+  tab.click("How the line is fitted")
+  tab.click("Weight points by their uncertainty")
+  expect tab.texts(css(".equation dd"))[0] == "2.11 ± 0.12"
+  expect tab.is_visible("Unweighted fit to 14 of 14 rows.")
 }
