@@ -64,6 +64,7 @@ It's also proved that:
 - A cell with a no-break, narrow no-break or thin space between two digits has no value. Its message is only tested.
 - A line is never weighted unless you ask. If you do, it's weighted however many rows it has, unless weighting them gave no line, as when a point has no uncertainty of its own. The slope that the weights are worked out at is only tested.
 - Adding a column changes no other column, and no reading.
+- A pasted block replaces every cell that it covers, even with a blank or with text that can't be read, and changes no other reading. Only ordinary spaces at a cell's ends are dropped. Splitting the clipboard's text into cells is only tested.
 - A refused paste or column changes nothing, and a paste is only refused if it's too wide.
 - The ranking is in order of its shares and lists a source once. It only leaves out one whose share rounds to no billionths. The shares themselves are only tested.
 

@@ -7,6 +7,20 @@ pub fn reading_ids(lab: Experiment) -> List<Int> {
   lab.columns.filter(column => column.kind is :reading(_)).map(column => column.id)
 }
 
+spec fn typed_in(lab: Experiment, id: Int, row: Int) -> [u8] {
+  lab.rows.get(row)?.cells.get(id) else ""
+}
+
+// Each cell that the block covers has the block's text, even if that's blank or can't be read, and
+// every other has what it had. The block's corner is in row `top` and column `ids[first]`.
+spec fn is_pasted(before: Experiment, after: Experiment, ids: [Int], first: Int, top: Int, block: [[Text]]) -> Bool {
+  identical(after.columns, before.columns) and every at, id in ids {
+    every row: Int {
+      typed_in(after, id, row) == (block.get(row - top)?.get(at - first)?.trim() else typed_in(before, id, row))
+    }
+  }
+}
+
 // The block's corner goes in this column and row. It passes over calculated columns, and adds rows
 // as it needs them. One that's too wide is refused whole, since part of it would be lost unseen.
 pub fn paste(edit lab: Experiment, id: Int, row: Int, block: [List<Text>]) fails Mistake {
@@ -14,6 +28,9 @@ pub fn paste(edit lab: Experiment, id: Int, row: Int, block: [List<Text>]) fails
   claim fails
     == (reading_ids(old lab).find(id) is some(corner)
       and any line in block { corner + line.size > reading_ids(old lab).size })
+  claim if succeeds and reading_ids(old lab).find(id) is some(corner) {
+    is_pasted(old lab, lab, reading_ids(old lab), corner, row, block)
+  }
 
   ids = reading_ids(lab)
   first = ids.find(id) else return
@@ -24,6 +41,12 @@ pub fn paste(edit lab: Experiment, id: Int, row: Int, block: [List<Text>]) fails
   }
 
   for down, line in block {
-    for across, text in line { lab.set_cell(ids[first + across], row + down, text.trim()) }
+    invariant is_pasted(old lab, lab, ids, first, row, block[..down])
+
+    for across, text in line {
+      invariant is_pasted(old lab, lab, ids, first, row, block[..down] + [line[..across]])
+
+      lab.set_cell(ids[first + across], row + down, text.trim())
+    }
   }
 }

@@ -114,3 +114,11 @@ test "a space between thousands is refused in what's measured once" {
   expect tab.texts(css(".constants .amount")) == ["0.460 ± 0.006", "0.166 ± 0.005"]
   expect tab.texts(css(".constants .mistake")) == [thousands_advice]
 }
+
+test "a block's blank cell empties the one that it covers" {
+  tab = open_tab("/")
+  tab.paste("m in row 1", "0.7\t\n1.2\t1.1")
+  expect [1, 2, 3].map(row => (tab.value("m in row {row}"), tab.value("x in row {row}")))
+    == [("0.7", ""), ("1.2", "1.1"), ("1.50", "1.4 1.4")]
+  expect tab.has_text(css(".fit-note"), "fit to 7 of 8 rows")
+}
