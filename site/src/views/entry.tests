@@ -122,3 +122,9 @@ test "a block's blank cell empties the one that it covers" {
     == [("0.7", ""), ("1.2", "1.1"), ("1.50", "1.4 1.4")]
   expect tab.has_text(css(".fit-note"), "fit to 7 of 8 rows")
 }
+
+test "a blank cell and a reading, copied from one column, each land in their own row" {
+  tab = open_tab("/")
+  tab.paste("x in row 1", "\r\n1.1\r\n")
+  expect [1, 2, 3].map(row => tab.value("x in row {row}")) == ["", "1.1", "1.4 1.4"]
+}
