@@ -128,3 +128,30 @@ test "a blank cell and a reading, copied from one column, each land in their own
   tab.paste("x in row 1", "\r\n1.1\r\n")
   expect [1, 2, 3].map(row => tab.value("x in row {row}")) == ["", "1.1", "1.4 1.4"]
 }
+
+test "a block replaces just the cells that it covers, whichever of its own are blank" {
+  set_time_limit(120s)
+  (height, width) = each((2, 1), (3, 1), (1, 2), (2, 2))
+  tab = open_tab("/")
+  fields = [1, 2, 3, 4].flat_map(row => ["m in row {row}", "x in row {row}"])
+  before = fields.map(field => tab.value(field))
+  for filled in 0..1 << (height * width) {
+    cells =
+      List.filled_by(height * width, at => if (filled >> at) & 1 == 1 { "9.{at}" } else { "" })
+    var wanted = copy before
+    for at, cell in cells { wanted[2 * (at / width) + at % width] = cell }
+    tab.paste(
+      "m in row 1",
+      cells.chunks(width).list().map(line => "{line.join("\t")}\r\n").join(""),
+    )
+    expect fields.map(field => tab.value(field)) == wanted
+    tab.click("Undo last change")
+  }
+}
+
+test "one cell from a spreadsheet is pasted as if it were typed" {
+  tab = open_tab("/")
+  tab.type("x in row 1", "0.6 ")
+  tab.paste("x in row 1", each("0.7", "0.7\n", "0.7\r\n"))
+  expect tab.value("x in row 1").trim() == "0.6 0.7" and tab.value("x in row 2") == "1.0 1.1"
+}
