@@ -55,8 +55,10 @@ fn move(id: Int, row: Int, event: KeyEvent) {
   if 0 <= next_row <= bench.lab.rows.size { Window.focus(cells.field_id(next_id, next_row)) }
 }
 
+// A spreadsheet ends even a single cell with a line break. Any other break starts a row, though
+// that may be blank.
 fn paste(id: Int, row: Int, event: TextEvent) {
-  if not (event.text.has('\t') or event.text.trim().has('\n')) { return }
+  if not (event.text.has('\t') or event.text.trim_suffix("\n").has('\n')) { return }
 
   event.prevent_default()
   block = clipboard_text.read(event.text)
