@@ -6,14 +6,6 @@ A student's table of readings that carries instrument uncertainty through calcul
     stet test
     stet prove
 
-## Open questions
-
-The brief doesn't settle these. Each says what the page does today, and what it could do.
-
-1. **What should a value at a turning point show?** The cosine of 0° ± 0.5° is shown as an exact 1, and such a point can turn the line's weighting off. The square root of a measured 0 is refused, which leaves its row out of the fit. Working the formula out at each end of the uncertainty would give both a value, but isn't the method of partial derivatives that courses teach.
-2. **Should the page say when the line's weights haven't settled?** They're worked out six times over. With a gross misreading in the fit, more rounds could give another slope, sometimes by more than its uncertainty. The page could say so, or fit without weights.
-3. **Should each tab have its own open experiment?** Turning to another in one tab turns every tab, and any change in one closes a half-filled form in the others.
-
 ## Using it
 
 It opens on an example with one misread row. For your own, press **New experiment**.
@@ -86,7 +78,9 @@ The brief leaves these open.
 
 ## Limits
 
-- Uncertainty is carried to first order, which is poor where it's a large part of the value, or at a turning point.
+- Uncertainty is carried to first order, which is poor where it's a large part of the value.
+- A value at a turning point is worked out to first order too, as courses teach. So the cosine of 0° ± 0.5° is shown as an exact 1, and such a point can turn the line's weighting off. The square root of a measured 0 is refused, which leaves its row out of the fit.
+- The line's weights are worked out six times, and may not settle when the points are far from a line. The page doesn't say when they haven't.
 - Slips in one column may still hide each other when half of its cells with repeats, or more, have one. So may slips that are too small to make their cells wild, and those among counts whose typical scatter is 0.
 - With an ordinary space, `1 250` is two repeats.
 - Units are only labels, and aren't converted. Angles are in radians, and the page warns if you take the sine of a column in degrees. It doesn't follow an angle through a column that has no unit.
@@ -94,6 +88,7 @@ The brief leaves these open.
 - There may be no line if a plotted value is so large or small that its square overflows or vanishes, beyond about 10¹⁵⁰ or 10⁻¹⁵⁰. The page says so.
 - It's meant for a lab's tens of rows. With a thousand, each entry takes about a second.
 - About ten columns fit across a printed A4 page, or fewer if they have many repeats. The browser has to shrink a wider table, or cuts it off.
+- Tabs share the open experiment. Turning to another in one tab turns every tab, and any change in one closes a half-filled form in the others.
 - Undo lasts until the page is reloaded, or another tab changes the notebook.
 
 ## The code
