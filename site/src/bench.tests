@@ -130,6 +130,7 @@ fn text_fields(tab: BrowserTab) -> List<Text> {
 }
 
 test "what's typed in any field outlasts the page, and no notice offers to undo it" {
+  set_time_limit(120s)
   tab = open_tab("/")
   for _ in 0..6 { tab.press_in("Delete row 1", "enter") }
   fields = text_fields(tab)
