@@ -162,11 +162,11 @@ fn settle(points: [Point], graph: Graph) -> (Line, List<Dot>, Bool)? {
 
   var best = even_line, dots = copy even_dots
   for round in 0..weighting_rounds {
+    // Only the weights change, and the line is fitted afresh to each set of them.
     invariant are_at(dots, points) and line.is_least_squares(best, dots, graph.is_through_origin)
     invariant round == 0 or are_fairly_weighted(dots, points, true)
 
     for at, point in points { dots[at].weight = 1.0 / point.variance(best.slope) }
-    prove are_weighted_at(best.slope, dots, points)
     best = line.through(dots, graph.is_through_origin) else return (even_line, even_dots, false)
   }
 

@@ -13,10 +13,18 @@ spec fn typed_in(lab: Experiment, id: Int, row: Int) -> [u8] {
 
 // Each cell that the block covers has the block's text, even if that's blank or can't be read, and
 // every other has what it had. The block's corner is in row `top` and column `ids[first]`.
-spec fn is_pasted(before: Experiment, after: Experiment, ids: [Int], first: Int, top: Int, block: [[Text]]) -> Bool {
+spec fn is_pasted(
+  before: Experiment,
+  after: Experiment,
+  ids: [Int],
+  first: Int,
+  top: Int,
+  block: [[Text]],
+) -> Bool {
   identical(after.columns, before.columns) and every at, id in ids {
     every row: Int {
-      typed_in(after, id, row) == (block.get(row - top)?.get(at - first)?.trim() else typed_in(before, id, row))
+      typed_in(after, id, row)
+        == (block.get(row - top)?.get(at - first)?.trim() else typed_in(before, id, row))
     }
   }
 }

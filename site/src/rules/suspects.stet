@@ -189,10 +189,6 @@ pub proof fn any_row_order(cells: [List<Reading>], reordered: [List<Reading>], s
   require is_permutation(cells, reordered)
   claim identical(tame_pools(cells, scale_doubt), tame_pools(reordered, scale_doubt))
 
-  permutation_map(cells, reordered, cell => Pool.of(cell))
-  (a, b) = (cells.map(cell => Pool.of(cell)), reordered.map(cell => Pool.of(cell)))
-  permutation_filter(a, b, pool => pool.freedom > 0)
-  prove is_permutation(pools_of(cells), pools_of(reordered))
   sorts_alike(pools_of(cells), pools_of(reordered))
 }
 

@@ -29,8 +29,6 @@ proof fn number_is_numeral(text: Str) {
   require is_unbroken(text), parse_number(text) is not none
   claim is_numeral(text)
 
-  prove text.trim() == text
-
   keeps_ends(text)
   keeps_thin_spaces(text)
   float_lacks_thin_spaces(text.replace("−", "-"))
@@ -70,7 +68,6 @@ proof fn reads_back(words: [[u8]]) {
   joined = words.join(" ")
   joins_cleanly(words)
   prove joined.find_bytes(", ") is none
-  prove joined.find_bytes(";") is none
   prove joined.find_bytes("\u{a0}") is none
 }
 
