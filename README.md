@@ -56,7 +56,7 @@ It's also proved that:
 - A cell with a no-break, narrow no-break or thin space between two digits has no value. Its message is only tested.
 - A line is never weighted unless you ask. If you do, it's weighted however many rows it has, unless weighting them gave no line, as when a point has no uncertainty of its own. The slope that the weights are worked out at is only tested.
 - Adding a column changes no other column, and no reading.
-- A pasted block replaces every cell that it covers, even with a blank or with text that can't be read, and changes no other reading. Only ordinary spaces at a cell's ends are dropped. Splitting the clipboard's text into cells is only tested.
+- A pasted block replaces every cell that it covers, even with a blank or with text that can't be read, and changes no other reading. Only ordinary white space at a cell's ends is dropped. Telling a block from one cell, and splitting it into cells, are only tested.
 - A refused paste or column changes nothing, and a paste is only refused if it's too wide.
 - The ranking is in order of its shares and lists a source once. It only leaves out one whose share rounds to no billionths. The shares themselves are only tested.
 
@@ -73,6 +73,7 @@ The brief leaves these open.
 - A row that's blank or unreadable in a plotted column isn't in the fit. The note under the graph counts the rows that are.
 - A result agrees with an accepted value if it's within twice its uncertainty, and disagrees beyond three times.
 - A gap that's exactly at a limit is within it, for an accepted value and for a mark.
+- One cell is pasted as if it were typed. Two or more are a block, whose blank cells empty those that they cover.
 - A decimal comma is refused, since `20,21` could be one reading or two.
 - So is a no-break, narrow no-break or thin space directly between two digits, which is how spreadsheets set off thousands. A cell that's refused keeps its text and has no value.
 
