@@ -17,6 +17,25 @@ It opens on an example with one misread row. For your own, press **New experimen
 
 The page marks the readings that are worth taking again, and gives the rounded result, a ranking of its sources of error and one worked row. **Export** prints a report, or saves a CSV or a file for a lab partner to open. **Method** explains the calculation, and has the settings that courses differ on.
 
+### An instrument's accuracy
+
+The forms for Readings and Measured once take the accuracy on an instrument's label, as a percent of the reading, a fixed ± in the column's unit, or both. Blank means 0, and anything else but a number of 0 or more is refused. A given value, such as a 5% resistor, is measured once with a division of 0.
+
+- The percent is one error, which scales all of the instrument's values by the same factor, after the zero error is taken off. The fixed ± is a second, which shifts them all by the same amount. They're independent, and add in quadrature with the rest.
+- Each is an uncertainty as typed. Under "Division ÷ √12", each is first divided by √3.
+- Each counts once, in however many rows and columns. So neither averages away, and each cancels where the algebra says so, as a shift does in a slope.
+- They play no part in the weights, χ², the scatter about the line or the marks. Stating one moves no value, line or mark, though a 0 that it makes uncertain has no square root.
+- The ranking has one source for both, such as "Accuracy of V", unless they cancel. The worked row has a line for each that counts, and the CSV's uncertainties include them.
+
+### One instrument, several columns
+
+**Same instrument as** joins a column to another of either kind, and to all that share with that one. They then have the same two errors of accuracy, so a thermometer's fixed ± drops out of a difference of temperatures.
+
+- Columns that share always have one unit, division, zero error and accuracy. One that joins takes the other's, and changing them in any changes them in all.
+- Only the column that's being changed joins or leaves. One that leaves keeps a copy of the settings.
+- Deleting or renaming a column leaves the rest sharing. Equal settings alone never make two columns share.
+- A cell's uncertainty from its division and repeats stays its own, and each column's repeats are judged apart.
+
 ### Two repeats that disagree
 
 A cell with exactly two repeats in use is marked when they differ by more than √2 × the usual scatter × the margin. This needs no graph.
