@@ -29,7 +29,7 @@ test "the sources of error are ranked by their share of the variance" {
   answer = answer_of(trial(straight, goal: "k * slope"))
   expect answer.quantity.value.is_near(8.0, 1e-9)
   expect answer.quantity.uncertainty().is_near(0.2366432, 1e-7)
-  expect answer.ranking.map(share => (share.column, share.percent().to_fixed(1)))
+  expect answer.ranking.map(share => (share.column(), share.percent().to_fixed(1)))
     == [(some(3), "71.4"), (some(2), "28.6")]
 }
 
@@ -38,7 +38,7 @@ test "a constant that's in the graph and divided out again doesn't count at all"
   lab.graph.y = 4
   answer = answer_of(lab)
   expect answer.quantity.uncertainty().is_near(0.0316228, 1e-7)
-  expect answer.ranking.map(share => share.column) == [some(2)]
+  expect answer.ranking.map(share => share.column()) == [some(2)]
 }
 
 test "the line is surest at its middle, where the slope's error and the intercept's cancel" {
@@ -50,7 +50,7 @@ test "a suspect stays in the fit until it's excluded" {
   var lab = trial(["1 | 2", "2 | 4", "3 | 6", "4 | 8", "5 | 15"])
   expect analyze(lab).strays.map(stray => stray.row) == [4]
   expect answer_of(lab).quantity.value.is_near(3.0, 1e-9)
-  expect answer_of(lab).ranking[0].column is none
+  expect answer_of(lab).ranking[0].cause == :line
 
   lab.set_excluded(4, true)
   expect analyze(lab).strays.is_empty() and analyze(lab).points.size == 5

@@ -1,10 +1,25 @@
 // Splits a result's uncertainty among the measurements that cause it.
-import ./quantity { Doubt, Quantity }
+import ./quantity { Doubt, Quantity, Source }
 
-// One column's part in a result's uncertainty, over all of its rows. `column` is none for the
-// points' scatter about the line. `doubt` is in the result's unit, and `billionths` is its share of
-// the result's variance.
-pub data Share { column: Int?, doubt: Doubt, billionths: Int }
+// A `column` is its divisions and scatter, over all of its rows. `accuracy` is both parts of an
+// instrument's, and `line` is the points' scatter about the line.
+pub type Cause = column(Int) | accuracy(instrument: Int) | line
+
+// One cause's part in a result's uncertainty. `doubt` is in the result's unit, and `billionths` is
+// its share of the result's variance.
+pub data Share { cause: Cause, doubt: Doubt, billionths: Int }
+
+fn cause_of(source: Source) -> Cause {
+  match source {
+    :reading(column, _) | :constant(column) => :column(column)
+    :accuracy(instrument, _) => :accuracy(instrument)
+    :line(_) => :line
+  }
+}
+
+pub fn Share.column(self) -> Int? {
+  if @cause is :column(id) { id } else { none }
+}
 
 pub fn Share.percent(self) -> F64 { F64(@billionths) / 1e7 }
 
@@ -12,19 +27,19 @@ pub fn Share.percent(self) -> F64 { F64(@billionths) / 1e7 }
 pub fn ranking(answer: Quantity) -> List<Share> {
   claim every at in 1..result.size { result[at - 1].billionths >= result[at].billionths }
 
-  // A column is listed once, and is only left out if its share rounds to no billionths.
-  claim result.all_distinct(share => share.column)
-  claim every column, doubt in doubts_by_column(answer) {
+  // A cause is listed once, and is only left out if its share rounds to no billionths.
+  claim result.all_distinct(share => share.cause)
+  claim every cause, doubt in doubts_by_cause(answer) {
     billionths_of(doubt, answer) == 0 or any share in result {
-      identical(share, Share { column, doubt, billionths: billionths_of(doubt, answer) })
+      identical(share, Share { cause, doubt, billionths: billionths_of(doubt, answer) })
     }
   }
 
   total = answer.uncertainty()
   var shares = List<Share>()
-  for column, doubt in doubts_by_column(answer) {
+  for cause, doubt in doubts_by_cause(answer) {
     billionths = ((doubt.size() / total).powi(2) * 1e9).round().to_int_clamped(0, 1_000_000_000)
-    if billionths > 0 { shares.push(Share { column, doubt, billionths }) }
+    if billionths > 0 { shares.push(Share { cause, doubt, billionths }) }
   }
 
   shares.sort_by(share => -share.billionths)
@@ -36,12 +51,12 @@ spec fn billionths_of(doubt: Doubt, answer: Quantity) -> Int {
   (share * share * 1e9).round().to_int_clamped(0, 1_000_000_000)
 }
 
-fn doubts_by_column(answer: Quantity) -> Map<Int?, Doubt> {
-  claim every source, _ in answer.terms { result.has(source.column()) }
+fn doubts_by_cause(answer: Quantity) -> Map<Cause, Doubt> {
+  claim every source, _ in answer.terms { result.has(cause_of(source)) }
 
-  var doubts = Map<Int?, Doubt>()
+  var doubts = Map<Cause, Doubt>()
   for source, term in answer.terms {
-    edit doubt = doubts.get_or_insert(source.column(), Doubt {})
+    edit doubt = doubts.get_or_insert(cause_of(source), Doubt {})
     doubt.scale = doubt.scale.hypot(term.rate * term.doubt.scale)
     doubt.scatter = doubt.scatter.hypot(term.rate * term.doubt.scatter)
   }

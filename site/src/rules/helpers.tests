@@ -4,11 +4,13 @@ import ./fit { Point }
 import ./quantity
 import ./readings { Instrument }
 
-pub fn reading(division: F64, zero_error: F64 = 0.0) -> Kind {
-  :reading(Instrument { division, zero_error })
+pub fn reading(division: F64, zero_error: F64 = 0.0, percent: F64 = 0.0, fixed: F64 = 0.0) -> Kind {
+  :reading(Instrument { division, zero_error, percent, fixed })
 }
 
-pub fn constant(division: F64, cell: Str) -> Kind { :constant(Instrument { division }, cell) }
+pub fn constant(division: F64, cell: Str, percent: F64 = 0.0, fixed: F64 = 0.0) -> Kind {
+  :constant(Instrument { division, percent, fixed }, cell)
+}
 
 // The columns' ids count from 1. Each row has its cells with "|" between them, for the first
 // columns.

@@ -64,8 +64,8 @@ test "a unit that's a power of two times larger changes no bit of any result" (
   for power in [-100, -30, 1, 70] {
     scaled = drawn(seed, graph, F64(1.0).ldexp(power))
     expect lengths(scaled) == lengths(plain).map(length => length.ldexp(power))
-    expect answer_of(scaled).ranking.map(share => (share.column, share.billionths))
-      == answer_of(plain).ranking.map(share => (share.column, share.billionths))
+    expect answer_of(scaled).ranking.map(share => (share.cause, share.billionths))
+      == answer_of(plain).ranking.map(share => (share.cause, share.billionths))
   }
 }
 

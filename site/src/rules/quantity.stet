@@ -8,15 +8,15 @@ import ./noise { unless_noise }
 
 // One independent cause of error. A `reading` belongs to one row, and a `constant` was measured
 // once and is shared by every row. `line` is a point's scatter about the line, beyond what its
-// instruments explain.
-pub type Source = reading(column: Int, row: Int) | constant(column: Int) | line(row: Int)
+// instruments explain. An instrument's `accuracy` is in every value that it reads.
+pub type Source =
+  | reading(column: Int, row: Int)
+  | constant(column: Int)
+  | line(row: Int)
+  | accuracy(instrument: Int, part: AccuracyPart)
 
-pub fn Source.column(self) -> Int? {
-  match self {
-    :reading(column, _) | :constant(column) => column
-    :line(_) => none
-  }
-}
+// One error scales all of an instrument's values, and the other shifts them all.
+pub type AccuracyPart = percent | fixed
 
 // How uncertain one measurement is, from its instrument's scale and from its repeats.
 pub data Doubt { scale: F64 = 0.0, scatter: F64 = 0.0 }
@@ -49,6 +49,28 @@ pub fn measured(value: F64, source: Source, doubt: Doubt) -> Quantity {
   quantity
 }
 
+// Has a measured value depend on one of its instrument's errors, unless that's 0.
+pub fn Quantity.add_accuracy(edit self, instrument: Int, part: AccuracyPart, doubt: F64) {
+  claim identical(@value, old @value)
+  claim every source: Source {
+    identical(
+      @terms.get(source),
+      if source == :accuracy(instrument, part) and doubt != 0.0 {
+        some(Term {
+          rate: if part == :percent { @value } else { 1.0 },
+          doubt: Doubt { scale: doubt },
+        })
+      } else {
+        (old @terms).get(source)
+      },
+    )
+  }
+
+  if doubt == 0.0 { return }
+  rate = if part == :percent { @value } else { 1.0 }
+  @terms[:accuracy(instrument, part)] = Term { rate, doubt: Doubt { scale: doubt } }
+}
+
 pub fn Quantity.rate(self, source: Source) -> F64 { @terms.get(source)?.rate else 0.0 }
 
 // The sources are independent, so their effects add in quadrature.
@@ -70,7 +92,7 @@ spec fn in_quadrature(terms: [Term]) -> F64 {
 pub fn Quantity.own_variance(self) -> F64 {
   var total = 0.0
   for source, term in @terms {
-    if source is not :constant(_) { total += term.effect().powi(2) }
+    if source is :reading(_, _) | :line(_) { total += term.effect().powi(2) }
   }
 
   total

@@ -5,12 +5,13 @@
 import json { Json }
 import ./calculus { beside }
 import ./noise { unless_noise }
-import ./quantity { Doubt }
+import ./quantity { AccuracyPart, Doubt }
 
 part proofs/readings
 
 // `zero_error` is what the instrument shows when it should show 0. A count has a `division` of 0.
-pub data Instrument { division: F64, zero_error: F64 = 0.0 }
+// Its accuracy is a `percent` of the reading, and a `fixed` amount in the reading's unit.
+pub data Instrument { division: F64, zero_error: F64 = 0.0, percent: F64 = 0.0, fixed: F64 = 0.0 }
 pub Instrument is Json
 
 // Courses disagree on how much of a division one reading is uncertain by.
@@ -21,6 +22,12 @@ pub table ScaleRule | label: Str        | divisor: F64 {
 }
 
 pub ScaleRule is Json
+
+// How uncertain one part of the accuracy is. For the percent, that's a fraction of the value.
+pub fn Instrument.accuracy(self, part: AccuracyPart, rule: ScaleRule) -> F64 {
+  stated = if part == :percent { @percent / 100.0 } else { @fixed }
+  if rule == :uniform { stated / F64(3.0).sqrt() } else { stated }
+}
 
 pub data Reading { text: Text, value: F64, is_excluded: Bool }
 

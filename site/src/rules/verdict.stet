@@ -3,16 +3,23 @@ import ./budget { Share }
 import ./experiment { Experiment }
 import ./noise { lenient }
 import ./quantity { Quantity }
+import ./wording
 
 // What a source of error is called in a sentence.
 pub fn source_name(lab: Experiment, share: Share) -> Text {
-  column = lab.column(share.column) else return "Scatter about the line"
+  if share.cause is :accuracy(instrument) { return wording.accuracy_name(lab, instrument) }
+  column = lab.column(share.column()) else return "Scatter about the line"
   if column.label.is_empty() { column.symbol } else { "{column.label} {column.symbol}" }
 }
 
 // What would do most to shrink this source of error.
 pub fn advice(lab: Experiment, share: Share, has_strays: Bool) -> Text {
-  column = lab.column(share.column) else {
+  if share.cause is :accuracy(_) {
+    return "Repeats and more rows can't shrink this. "
+      + "Use a more accurate instrument, or calibrate this one."
+  }
+
+  column = lab.column(share.column()) else {
     remedy = if has_strays {
       "Start with the marked rows."
     } else {

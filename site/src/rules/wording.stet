@@ -1,5 +1,5 @@
 // Writes quantities and columns for the page.
-import ./experiment { Column }
+import ./experiment { Column, Experiment }
 import ./quantity { Quantity }
 import ./rounding { Figures, plain }
 
@@ -38,6 +38,10 @@ pub fn instrument_note(column: Column) -> Text {
   if instrument.zero_error == 0.0 { return scale }
   sign = if instrument.zero_error > 0.0 { "+" } else { "" }
   "{scale}, zero {sign}{as_typed(instrument.zero_error)}"
+}
+
+pub fn accuracy_name(lab: Experiment, instrument: Int) -> Text {
+  "Accuracy of {lab.column(instrument)?.symbol else ""}"
 }
 
 // The unit of a slope. Nothing is canceled, unless the two are the same.

@@ -106,7 +106,7 @@ fn calculated_step(lab: Experiment, sheet: Worksheet, step: worksheet.Step, row:
 pub fn answer_step(lab: Experiment, answer: Answer) -> Step {
   effects = answer.ranking.map(share => share.doubt.size())
   var lines = answer.ranking.map(share => Line {
-    label: "From {lab.column(share.column)?.symbol else "line scatter"}",
+    label: "From {lab.column(share.column())?.symbol else "line scatter"}",
     sum: brief(share.doubt.size()),
   })
 

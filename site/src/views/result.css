@@ -26,6 +26,7 @@
 i { display: block; print-color-adjust: exact; transition: width 0.35s }
 .scale { background: var(--primary-text) }
 .scatter { background: light-dark(#86bfb1, #3c7468) }
+.accuracy { background: light-dark(#7a5bb5, #b9a2ec) }
 
 .legend, .legend span { display: flex; flex-wrap: wrap; align-items: center; gap: 0.25rem }
 .legend { column-gap: 0.625rem; font-size: 0.75rem }

@@ -54,12 +54,15 @@ view Ranking(shares: [Share]) {
     {verdict.advice(bench.lab, first, not bench.found.strays.is_empty())}
   </p>
   <ol class="ranking" aria-label="Sources of error, by their share of the variance">
-    for share in shares key share.column else 0 { <Source share={share}/> }
+    for share in shares key "{share.cause}" { <Source share={share}/> }
   </ol>
   <p class="hint legend">
     <span>"Shares of the uncertainty², from"</span>
     <span><i class="scale"></i>"divisions"</span>
     <span><i class="scatter"></i>"scatter"</span>
+    if shares.any(share => share.cause is :accuracy(_)) {
+      <span><i class="accuracy"></i>"accuracy"</span>
+    }
   </p>
 }
 
@@ -68,7 +71,7 @@ view Source(share: Share) {
 
   <li>
     <span class="source">
-      if bench.lab.column(share.column) is some(column) {
+      if bench.lab.column(share.column()) is some(column) {
         "{column.label} "
         <Symbol name={column.symbol}/>
       } else {
@@ -76,8 +79,12 @@ view Source(share: Share) {
       }
     </span>
     <span class="bar">
-      <i class="scale" style.width="{from_scale.round_to(1)}%"></i>
-      <i class="scatter" style.width="{(share.percent() - from_scale).round_to(1)}%"></i>
+      if share.cause is :accuracy(_) {
+        <i class="accuracy" style.width="{share.percent().round_to(1)}%"></i>
+      } else {
+        <i class="scale" style.width="{from_scale.round_to(1)}%"></i>
+        <i class="scatter" style.width="{(share.percent() - from_scale).round_to(1)}%"></i>
+      }
     </span>
     <span class="amount percent">{verdict.percent(share.percent())}</span>
     <span class="amount hint">"± {two_figures(share.doubt.size())}"</span>

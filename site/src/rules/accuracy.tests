@@ -1,0 +1,117 @@
+// An instrument's stated accuracy, from its cells to the ranking.
+import ./analysis { Answer, analyze }
+import ./examples { Example }
+import ./experiment { Column, Experiment, Graph, Kind }
+import ./helpers { constant, lab_with, reading }
+import ./readings { Instrument }
+import ./rounding { plain, two_figures }
+import ./verdict
+import ./wording
+
+fn shown(lab: Experiment, symbol: Str, row: Int?) -> Text {
+  :known(found) = analyze(lab).sheet.cell(symbol, row) else return "no value"
+  wording.amount(found, :usual)
+}
+
+fn answer_of(lab: Experiment) -> Answer {
+  :found(answer) = analyze(lab).outcome else panic("there's an answer")
+  answer
+}
+
+fn result_of(lab: Experiment) -> Text { wording.amount(answer_of(lab).quantity, :usual) }
+
+fn ranked(lab: Experiment) -> List<Text> {
+  answer_of(lab).ranking.map(it => "{verdict.source_name(lab, it)} {verdict.percent(it.percent())}")
+}
+
+fn chi_squared(lab: Experiment) -> Text { plain(analyze(lab).fit?.scatter else 0.0, figures: 2) }
+
+fn with_accuracy(lab: Experiment, symbol: Str, percent: F64, fixed: F64) -> Experiment {
+  column = lab.columns.first_where(it => it.symbol == symbol) else panic("there's such a column")
+  kind: Kind = match column.kind {
+    :reading(instrument) => :reading(Instrument { ..instrument, percent, fixed })
+    :constant(instrument, cell) => :constant(Instrument { ..instrument, percent, fixed }, cell)
+    :formula(_) => panic("a formula has no instrument")
+  }
+
+  var changed = copy lab
+  changed.put_column(Column { ..column, kind }) catch _ { panic("its symbol is its own") }
+  changed
+}
+
+test "accuracy comes after the zero error, and repeats don't shrink it" {
+  var lab = lab_with(
+    [
+      ("V", reading(0.01, zero_error: 2.0, percent: 1.0, fixed: 0.02)),
+      ("R", constant(0.0, "470", percent: 5.0)),
+    ],
+    ["10.00", "10.00 10.00 10.00 10.00"],
+  )
+  expect [0, 1].map(row => shown(lab, "V", row)) == ["8.00 ± 0.08", "8.00 ± 0.08"]
+  expect shown(lab, "R", none) == "470 ± 20"
+  lab.scale_rule = :whole
+  expect shown(lab, "V", 0) == "8.00 ± 0.08"
+  lab.scale_rule = :uniform
+  expect shown(lab, "V", 0) == "8.00 ± 0.05"
+}
+
+const ohms_law: List<Str> = [
+  "1.00 | 10.1", "2.00 | 20.2", "3.00 | 30.4", "4.00 | 40.4",
+  "5.00 | 50.5", "6.00 | 60.7", "7.00 | 70.7", "8.00 | 80.8",
+]
+
+fn resistor(rows: [Str]) -> Experiment {
+  var lab = lab_with([("V", reading(0.01)), ("I", reading(0.1))], rows)
+  lab.graph = Graph { x: 2, y: 1 }
+  lab.goal.formula = "1000 * slope"
+  lab
+}
+
+fn on_real_meters(lab: Experiment) -> Experiment {
+  with_accuracy(with_accuracy(lab, "V", 0.5, 0.0), "I", 1.2, 0.0)
+}
+
+test "the ammeter's accuracy limits a resistance, however many rows there are" {
+  before = resistor(ohms_law)
+  expect result_of(before) == "99.01 ± 0.11" and chi_squared(before) == "0.5"
+  expect verdict.compare(answer_of(before).quantity, 100.0)?.0 == :disagrees
+
+  lab = on_real_meters(before)
+  expect result_of(lab) == "99.0 ± 1.3" and chi_squared(lab) == "0.5"
+  expect verdict.compare(answer_of(lab).quantity, 100.0)?.0 == :agrees
+  expect ranked(lab) == ["Accuracy of I 85%", "Accuracy of V 15%", "V <1%", "I <1%"]
+  expect two_figures(answer_of(lab).ranking[0].doubt.size()) == "1.2"
+  expect result_of(on_real_meters(resistor(ohms_law + ohms_law))) == "99.0 ± 1.3"
+}
+
+test "a fixed ± is in the intercept, and not in the slope" {
+  before = resistor(ohms_law)
+  lab = with_accuracy(before, "V", 0.0, 0.05)
+  expect result_of(lab) == "99.01 ± 0.11" and ranked(lab) == ranked(before)
+  doubts =
+    [before, lab].map(it => plain(analyze(it).fit?.intercept.uncertainty() else 0.0, figures: 1))
+  expect doubts == ["0.005", "0.05"]
+}
+
+test "accuracy doesn't explain the wire's scatter, or its misread row" {
+  before = Example.wire.experiment()
+  lab = with_accuracy(before, "x", 5.0, 0.5)
+  expect result_of(before) == "192 ± 11" and result_of(lab) == "192 ± 15"
+  expect ranked(lab)[..2] == ["Accuracy of x 43%", "Scatter about the line 35%"]
+  expect analyze(lab).strays == analyze(before).strays and chi_squared(lab) == "5.7"
+}
+
+test "a percent only shifts a logarithm's line, where a fixed ± bends it" {
+  before = Example.capacitor.experiment()
+  scaled = with_accuracy(before, "V", 2.0, 0.0)
+  expect result_of(scaled) == "467 ± 6" and ranked(scaled) == ranked(before)
+  shifted = with_accuracy(before, "V", 2.0, 0.1)
+  expect result_of(shifted) == "467 ± 18" and ranked(shifted)[0] == "Accuracy of V 88%"
+}
+
+test "an instrument's two errors are one source in the ranking, apart from its division" {
+  // They come to 0.3 and 0.4, and the division to 1.2.
+  var lab = lab_with([("k", constant(2.4, "10", percent: 3.0, fixed: 0.4))], [])
+  lab.goal.formula = "k"
+  expect result_of(lab) == "10.0 ± 1.3" and ranked(lab) == ["k 85%", "Accuracy of k 15%"]
+}
