@@ -26,6 +26,18 @@ pub fn add_readings(
   tab.click("Add")
 }
 
+pub fn set_accuracy(tab: BrowserTab, symbol: Str, percent: Str = "", fixed: Str = "") {
+  tab.click("Change {symbol}")
+  tab.type("Percent accuracy", percent)
+  tab.type("Fixed accuracy", fixed)
+  tab.click("Save")
+}
+
+// Returns what a column's heading says under its name.
+pub fn notes_on(tab: BrowserTab, symbol: Str) -> List<Text> {
+  tab.texts(css(`[aria-label="Change ` + symbol + `"] small`))
+}
+
 pub fn add_formula(tab: BrowserTab, symbol: Str, formula: Str) {
   tab.click(role(:button, "Formula"))
   tab.type("Symbol", symbol)

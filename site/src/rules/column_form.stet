@@ -19,6 +19,8 @@ pub data ColumnForm {
   unit: Text = "",
   division: Text = "",
   zero_error: Text = "",
+  percent: Text = "",
+  fixed: Text = "",
   cell: Text = "",
   formula: Text = "",
 }
@@ -35,6 +37,8 @@ pub fn ColumnForm.of(column: Column) -> ColumnForm {
   if column.instrument() is some(instrument) {
     form.division = instrument.division.without_exponent()
     form.zero_error = instrument.zero_error.without_exponent()
+    form.percent = instrument.percent.without_exponent()
+    form.fixed = instrument.fixed.without_exponent()
   }
 
   match column.kind {
@@ -77,13 +81,14 @@ fn ColumnForm.kind(self) -> Kind fails Mistake {
 }
 
 fn ColumnForm.instrument(self) -> Instrument fails Mistake {
-  // Neither number is rounded.
+  // No number is rounded, and no accuracy is negative.
   claim if succeeds {
     identical(readings.parse_number(@division), some(result.division))
-      and identical(
-        some(result.zero_error),
-        if @zero_error.is_blank() { some(0.0) } else { readings.parse_number(@zero_error) },
-      )
+      and is_given(result.zero_error, @zero_error)
+      and is_given(result.percent, @percent)
+      and is_given(result.fixed, @fixed)
+      and result.percent >= 0.0
+      and result.fixed >= 0.0
   }
 
   division = readings.parse_number(@division) else -1.0
@@ -93,12 +98,31 @@ fn ColumnForm.instrument(self) -> Instrument fails Mistake {
     }
   }
 
-  if @zero_error.is_blank() { return Instrument { division } }
-  zero_error = readings.parse_number(@zero_error) else fail Mistake {
+  zero_error = number_or_zero(@zero_error) else fail Mistake {
     message: "Give the zero error as a number such as −0.02, or leave it blank.",
   }
 
-  Instrument { division, zero_error }
+  Instrument {
+    division,
+    zero_error,
+    percent: parse_accuracy(@percent, "percent accuracy"),
+    fixed: parse_accuracy(@fixed, "fixed accuracy"),
+  }
+}
+
+spec fn is_given(number: F64, typed: Str) -> Bool {
+  identical(some(number), if typed.is_blank() { some(0.0) } else { readings.parse_number(typed) })
+}
+
+fn number_or_zero(typed: Str) -> F64? {
+  if typed.is_blank() { 0.0 } else { readings.parse_number(typed) }
+}
+
+fn parse_accuracy(typed: Str, field: Str) -> F64 fails Mistake {
+  if number_or_zero(typed) is some(number) and number >= 0.0 { return number }
+  fail Mistake {
+    message: "Give the {field} as a number of 0 or more, such as 0.5, or leave it blank.",
+  }
 }
 
 // The second and third are what some keyboards offer in place of a degree sign.

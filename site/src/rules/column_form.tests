@@ -18,6 +18,26 @@ test "a division and a zero error keep every figure, however often the form is s
   expect lab.columns[0].instrument() == wanted
 }
 
+test "an accuracy keeps every figure, or is refused if it's negative" (percent: F64, fixed: F64) {
+  var lab = Experiment("Test")
+  form = ColumnForm {
+    sort: :constant,
+    symbol: "x",
+    division: "1",
+    percent: "{percent}",
+    fixed: "{fixed}",
+  }
+
+  if not [percent, fixed].all(it => it.is_finite() and it >= 0.0) {
+    expect form.save(edit lab) fails Mistake { .. }
+    return
+  }
+
+  form.save(edit lab)
+  ColumnForm.of(lab.columns[0]).save(edit lab)
+  expect lab.columns[0].instrument() == Instrument { division: 1.0, percent, fixed }
+}
+
 fn warned_of(text: Str, unit: Str = "°") -> Text? {
   kind: Kind = :reading(Instrument { division: 1.0 })
   columns = [Column { id: 1, symbol: "A", unit, kind }, Column { id: 2, symbol: "D", unit, kind }]

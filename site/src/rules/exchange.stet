@@ -16,7 +16,10 @@ pub fn from_json(text: Str) -> Experiment? {
   for column in lab.columns {
     lab.check_symbol(column.symbol, column.id) catch _ { return none }
     if not (1 <= column.id <= max_id) { return none }
-    if column.instrument() is some(instrument) and instrument.division < 0.0 { return none }
+    instrument = column.instrument() else continue
+    if instrument.division < 0.0 or instrument.percent < 0.0 or instrument.fixed < 0.0 {
+      return none
+    }
   }
 
   lab

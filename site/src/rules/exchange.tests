@@ -70,3 +70,16 @@ test "a file that's opened can have each column saved, and another added" (id: I
     ColumnForm { sort: :formula, symbol: "q", formula: "1" }.save(edit lab)
   }
 }
+
+test "a file keeps an accuracy, and is refused if that's negative" {
+  lab = lab_with([("x", reading(1.0, percent: 2.5)), ("k", constant(0.0, "1", fixed: 0.5))], [])
+  written = to_json(lab)
+  expect from_json(written) == lab
+  expect from_json(written.replace(`"percent":2.5`, `"percent":-2.5`)) is none
+  expect from_json(written.replace(`"fixed":0.5`, `"fixed":-0.5`)) is none
+}
+
+test "the CSV's uncertainties include accuracy" {
+  lab = lab_with([("x", reading(6.0, percent: 50.0)), ("y", :formula("2 * x"))], ["8"])
+  expect csv.rows(to_csv(lab, worksheet.work_out(lab)), ',')[1].join("|") == "1|no|8|8|5|16|10"
+}

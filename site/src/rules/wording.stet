@@ -29,15 +29,24 @@ pub fn with_spare_figures(value: F64, difference: F64) -> Text {
 // Says what a column's instrument is like.
 pub fn instrument_note(column: Column) -> Text {
   instrument = column.instrument() else return ""
-  scale = if instrument.division == 0.0 {
-    "counted"
-  } else {
-    "division {as_typed(instrument.division)}"
+  var accuracy = List<Text>(), notes = List<Text>()
+  if instrument.percent != 0.0 { accuracy.push("{as_typed(instrument.percent)}%") }
+  if instrument.fixed != 0.0 { accuracy.push("± {as_typed(instrument.fixed)}") }
+
+  // A given value has no division either, but it isn't a count.
+  if instrument.division != 0.0 {
+    notes.push("division {as_typed(instrument.division)}")
+  } else if accuracy.is_empty() {
+    notes.push("counted")
   }
 
-  if instrument.zero_error == 0.0 { return scale }
-  sign = if instrument.zero_error > 0.0 { "+" } else { "" }
-  "{scale}, zero {sign}{as_typed(instrument.zero_error)}"
+  if instrument.zero_error != 0.0 {
+    sign = if instrument.zero_error > 0.0 { "+" } else { "" }
+    notes.push("zero {sign}{as_typed(instrument.zero_error)}")
+  }
+
+  if not accuracy.is_empty() { notes.push("accuracy {accuracy.join(" and ")}") }
+  notes.join(", ")
 }
 
 pub fn accuracy_name(lab: Experiment, instrument: Int) -> Text {

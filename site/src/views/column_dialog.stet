@@ -86,6 +86,21 @@ view InstrumentFields(edit form: ColumnForm) {
       text={edit @form.zero_error}
     />
   </div>
+  <div class="field-row">
+    <HintedField
+      label="Percent accuracy"
+      hint="The ± on its label, as a percent of the reading."
+      placeholder="0"
+      text={edit @form.percent}
+    />
+    <HintedField
+      label="Fixed accuracy"
+      hint="A ± that's the same at any reading, in the same unit."
+      placeholder="0"
+      text={edit @form.fixed}
+    />
+  </div>
+  <p class="hint">"A given value, such as a 5% resistor, is measured once with a division of 0."</p>
   if @form.sort == :constant {
     <HintedField
       label="Readings"

@@ -1,5 +1,7 @@
 import test_tabs { css, open_tab, role }
-import ../page_helpers { add_formula, add_readings, enter, math_texts, row_values }
+import ../page_helpers {
+  add_formula, add_readings, enter, math_texts, notes_on, row_values, set_accuracy,
+}
 
 with test_tabs
 
@@ -108,4 +110,50 @@ test "adding a column leaves every other as it was, whatever is undone meanwhile
   tab.click("Add")
   expect tab.texts(css(".column-heading")).filter(it => not it.starts_with("q")) == headings
   expect tab.is_visible("Change q") and row_values(tab, 1) == values
+}
+
+test "an accuracy is in a column's cells and its heading, until Undo" {
+  tab = open_tab("/")
+  tab.click("New experiment")
+  add_readings(tab, "V", "0.01", zero_error: "2")
+  enter(tab, "V in row 1", "10.00")
+  set_accuracy(tab, "V", percent: "1", fixed: "0.02")
+  expect row_values(tab, 1) == ["8.00 ± 0.08"]
+  expect notes_on(tab, "V") == ["division 0.01, zero +2, accuracy 1% and ± 0.02"]
+  tab.click("Undo last change")
+  expect row_values(tab, 1) == ["8.000 ± 0.005"]
+    and notes_on(tab, "V") == ["division 0.01, zero +2"]
+}
+
+test "a given value is measured once, and isn't called a count" {
+  tab = open_tab("/")
+  tab.click("Measured once")
+  expect tab.is_visible(
+    "A given value, such as a 5% resistor, is measured once with a division of 0."
+  )
+  tab.type("Symbol", "R")
+  tab.type("Smallest division", "0")
+  tab.type("Percent accuracy", "5")
+  tab.type(role(:field, "Readings"), "470")
+  tab.click("Add")
+  expect tab.texts(css(".constants .amount")).last() == "470 ± 20"
+  expect notes_on(tab, "R") == ["accuracy 5%"]
+  set_accuracy(tab, "R")
+  expect tab.texts(css(".constants .amount")).last() == "470" and notes_on(tab, "R") == ["counted"]
+}
+
+test "an accuracy that isn't a number of 0 or more is refused, by its field's name" {
+  tab = open_tab("/")
+  for field in ["Percent accuracy", "Fixed accuracy"] {
+    tab.click("Change x")
+    for typed in ["-1", "abc", "0,5"] {
+      tab.type(field, typed)
+      tab.click("Save")
+      expect tab.has_text(role(:alert), "Give the {field.lower_ascii()} as a number of 0 or more")
+    }
+
+    tab.click("Cancel")
+  }
+
+  expect tab.is_disabled("Undo last change") and tab.is_visible("A made-up example")
 }

@@ -1,5 +1,5 @@
 import test_tabs { css, open_tab, role }
-import ../page_helpers { enter, headline }
+import ../page_helpers { enter, headline, set_accuracy }
 
 with test_tabs
 
@@ -103,4 +103,22 @@ test "agreement with the accepted value ends at twice the uncertainty" {
     tab.click("Save")
     expect tab.texts(css(".remarks .badge"))[1] == remark
   }
+}
+
+test "an accuracy has its own place in the ranking, its own color and its own advice" {
+  tab = open_tab("/")
+  marked = tab.texts(css(".retakes p"))
+  expect tab.texts(css(".legend span"))[1..] == ["divisions", "scatter"]
+  set_accuracy(tab, "x", percent: "5", fixed: "0.5")
+  expect headline(tab) == "E = 192 ± 15 GPa"
+  expect tab.texts(css(".ranking li"))[..2]
+    == ["Accuracy of x 43% ± 9.6", "Scatter about the line 35% ± 8.6"]
+  expect tab.texts(css(".limit")) == [
+    "Accuracy of x limits the answer. Repeats and more rows can't shrink this. "
+      + "Use a more accurate instrument, or calibrate this one.",
+  ]
+  expect tab.texts(css(".legend span"))[1..] == ["divisions", "scatter", "accuracy"]
+  expect tab.attribute(css(".ranking .accuracy"), "style")?.contains("43.4%") == true
+  expect marked[0].starts_with("Row 6 is") and tab.texts(css(".retakes p")) == marked
+  expect tab.has_text(css(".fit-note"), "reduced χ² = 5.7.")
 }
