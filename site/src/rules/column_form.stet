@@ -1,6 +1,7 @@
 // A column as it's typed into its form, where any part may still be wrong.
 import ./experiment { Column, Experiment, Kind }
 import ./formula { Formula }
+import ./quantity { AccuracyPart }
 import ./readings { Instrument, Mistake }
 import ./worksheet
 
@@ -105,8 +106,8 @@ fn ColumnForm.instrument(self) -> Instrument fails Mistake {
   Instrument {
     division,
     zero_error,
-    percent: parse_accuracy(@percent, "percent accuracy"),
-    fixed: parse_accuracy(@fixed, "fixed accuracy"),
+    percent: parse_accuracy(@percent, :percent),
+    fixed: parse_accuracy(@fixed, :fixed),
   }
 }
 
@@ -118,8 +119,9 @@ fn number_or_zero(typed: Str) -> F64? {
   if typed.is_blank() { 0.0 } else { readings.parse_number(typed) }
 }
 
-fn parse_accuracy(typed: Str, field: Str) -> F64 fails Mistake {
+fn parse_accuracy(typed: Str, part: AccuracyPart) -> F64 fails Mistake {
   if number_or_zero(typed) is some(number) and number >= 0.0 { return number }
+  field = part.label.lower_ascii()
   fail Mistake {
     message: "Give the {field} as a number of 0 or more, such as 0.5, or leave it blank.",
   }

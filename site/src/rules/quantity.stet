@@ -16,7 +16,10 @@ pub type Source =
   | accuracy(instrument: Int, part: AccuracyPart)
 
 // One error scales all of an instrument's values, and the other shifts them all.
-pub type AccuracyPart = percent | fixed
+pub table AccuracyPart | label: Str {
+  percent              | "Percent accuracy"
+  fixed                | "Fixed accuracy"
+}
 
 // How uncertain one measurement is, from its instrument's scale and from its repeats.
 pub data Doubt { scale: F64 = 0.0, scatter: F64 = 0.0 }
@@ -96,6 +99,14 @@ pub fn Quantity.own_variance(self) -> F64 {
   }
 
   total
+}
+
+// The parts of an instrument's accuracy that count here, which are those that don't cancel.
+pub fn Quantity.accuracy_terms(self, instrument: Int) -> List<(AccuracyPart, Term)> {
+  AccuracyPart.all.filter_map(part => {
+    term = try @terms.get(:accuracy(instrument, part))
+    if term.effect() == 0.0 { none } else { (part, term) }
+  })
 }
 
 pub fn Quantity.is_finite(self) -> Bool { @value.is_finite() and @uncertainty().is_finite() }

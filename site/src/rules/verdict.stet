@@ -7,7 +7,10 @@ import ./wording
 
 // What a source of error is called in a sentence.
 pub fn source_name(lab: Experiment, share: Share) -> Text {
-  if share.cause is :accuracy(instrument) { return wording.accuracy_name(lab, instrument) }
+  if share.cause is :accuracy(instrument) {
+    return "Accuracy of {wording.instrument_name(lab, instrument)}"
+  }
+
   column = lab.column(share.column()) else return "Scatter about the line"
   if column.label.is_empty() { column.symbol } else { "{column.label} {column.symbol}" }
 }

@@ -49,8 +49,9 @@ pub fn instrument_note(column: Column) -> Text {
   notes.join(", ")
 }
 
-pub fn accuracy_name(lab: Experiment, instrument: Int) -> Text {
-  "Accuracy of {lab.column(instrument)?.symbol else ""}"
+// An instrument goes by the symbols of the columns that it reads.
+pub fn instrument_name(lab: Experiment, instrument: Int) -> Text {
+  lab.column(instrument)?.symbol else ""
 }
 
 // The unit of a slope. Nothing is canceled, unless the two are the same.

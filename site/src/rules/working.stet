@@ -2,14 +2,17 @@
 import ./analysis { Answer }
 import ./experiment { Column, Experiment }
 import ./formula { Formula }
-import ./quantity { Quantity }
+import ./quantity { AccuracyPart, Quantity, Term }
 import ./readings { Instrument, Measurement, ScaleRule }
 import ./repeats
 import ./rounding { plain }
-import ./wording { as_typed, with_spare_figures }
+import ./wording { as_typed, instrument_name, with_spare_figures }
 import ./worksheet { Cells, Worksheet }
 
 pub data Line { label: Text, sum: Text }
+
+// A line that gives one part of an uncertainty.
+data Effect { label: Text, sum: Text, size: F64 }
 
 // `values` has what to put in for each of the formula's names. A measurement has no formula.
 pub data Step {
@@ -33,8 +36,13 @@ fn measured_step(lab: Experiment, sheet: Worksheet, column: Column, row: Int?) -
   :known(quantity) = sheet.cell(column.symbol, row) else return none
   instrument = try column.instrument()
   made = try readings.measure(repeats.in_cell(lab, column, row), instrument, lab.scale_rule)
-  lines =
-    value_lines(made, instrument, in_full(quantity)) + doubt_lines(made, instrument, lab.scale_rule)
+  var doubts = own_doubts(made, instrument, lab.scale_rule)
+  for (part, term) in quantity.accuracy_terms(column.id) {
+    sum = accuracy_sum(part, instrument, lab.scale_rule, quantity, term.effect())
+    doubts.push(Effect { label: part.label, sum, size: term.effect() })
+  }
+
+  lines = value_lines(made, instrument, in_full(quantity)) + added_up(doubts, quantity)
   Step { symbol: column.symbol, label: column.label, unit: column.unit, quantity, lines }
 }
 
@@ -55,7 +63,7 @@ fn value_lines(made: Measurement, instrument: Instrument, corrected: Str) -> Lis
   lines
 }
 
-fn doubt_lines(made: Measurement, instrument: Instrument, rule: ScaleRule) -> List<Line> {
+fn own_doubts(made: Measurement, instrument: Instrument, rule: ScaleRule) -> List<Effect> {
   division = as_typed(instrument.division)
   scale = match rule {
     :half => "{division} / 2 = {brief(made.doubt.scale)}"
@@ -63,34 +71,49 @@ fn doubt_lines(made: Measurement, instrument: Instrument, rule: ScaleRule) -> Li
     :uniform => "{division} / √12 = {brief(made.doubt.scale)}"
   }
 
-  if made.used.size == 1 { return [Line { label: "Division", sum: scale }] }
+  from_scale = Effect { label: "Division", sum: scale, size: made.doubt.scale }
+  if made.used.size == 1 { return [from_scale] }
 
   scatter = "{brief(made.spread.deviation)} / √{made.used.size} = {brief(made.doubt.scatter)}"
-  [
-    Line { label: "Division", sum: scale },
-    Line { label: "Scatter, s/√n", sum: scatter },
-    together([made.doubt.scale, made.doubt.scatter], made.doubt.size()),
-  ]
+  [from_scale, Effect { label: "Scatter, s/√n", sum: scatter, size: made.doubt.scatter }]
+}
+
+fn accuracy_sum(
+  part: AccuracyPart,
+  instrument: Instrument,
+  rule: ScaleRule,
+  measured: Quantity,
+  size: F64,
+) -> Text {
+  stated = match part {
+    :percent => "{as_typed(instrument.percent)}% × {in_full(Quantity { ..measured, value: measured.value.abs() })}"
+    :fixed => as_typed(instrument.fixed)
+  }
+
+  if rule == :uniform { return "{stated} / √3 = {brief(size)}" }
+  if part == :percent { "{stated} = {brief(size)}" } else { stated }
 }
 
 // Its uncertainty is traced back to the measurements themselves, with one line for each, however
-// many times and by whichever columns the formula reaches it.
+// many times and by whichever columns the formula reaches it. So is each part of an accuracy.
 fn calculated_step(lab: Experiment, sheet: Worksheet, step: worksheet.Step, row: Int?) -> Step? {
   :known(quantity) = sheet.cell(step.symbol, row) else return none
   column = try lab.columns.first_where(it => it.symbol == step.symbol)
-  var lines = List<Line>(), effects = List<F64>()
+  var effects = List<Effect>()
   for input in lab.columns {
     term = quantity.terms.get(worksheet.source_of(input, row)) else continue
-    rate = plain(term.rate.abs(), figures: 4)
-    lines.push(Line {
-      label: "|∂{step.symbol}/∂{input.symbol}| δ{input.symbol}",
-      sum: "{rate} × {brief(term.doubt.size())} = {brief(term.effect())}",
-    })
-
-    effects.push(term.effect())
+    label = "|∂{step.symbol}/∂{input.symbol}| δ{input.symbol}"
+    effects.push(carried(label, term, brief(term.doubt.size())))
   }
 
-  if effects.size > 1 { lines.push(together(effects, quantity.uncertainty())) }
+  for instrument in lab.columns.map(input => input.id) {
+    for (part, term) in quantity.accuracy_terms(instrument) {
+      size = term.doubt.size()
+      doubt = if part == :percent { "{brief(100.0 * size)}%" } else { brief(size) }
+      effects.push(carried("{part.label} of {instrument_name(lab, instrument)}", term, doubt))
+    }
+  }
+
   values = values_in(sheet.cells(row))
   Step {
     symbol: step.symbol,
@@ -99,18 +122,29 @@ fn calculated_step(lab: Experiment, sheet: Worksheet, step: worksheet.Step, row:
     quantity,
     formula: step.formula,
     values,
-    lines,
+    lines: added_up(effects, quantity),
   }
 }
 
-pub fn answer_step(lab: Experiment, answer: Answer) -> Step {
-  effects = answer.ranking.map(share => share.doubt.size())
-  var lines = answer.ranking.map(share => Line {
-    label: "From {lab.column(share.column())?.symbol else "line scatter"}",
-    sum: brief(share.doubt.size()),
-  })
+fn carried(label: Str, term: Term, doubt: Str) -> Effect {
+  sum = "{plain(term.rate.abs(), figures: 4)} × {doubt} = {brief(term.effect())}"
+  Effect { label, sum, size: term.effect() }
+}
 
-  if effects.size > 1 { lines.push(together(effects, answer.quantity.uncertainty())) }
+pub fn answer_step(lab: Experiment, answer: Answer) -> Step {
+  var effects = List<Effect>()
+  for share in answer.ranking {
+    if share.cause is :accuracy(instrument) {
+      for (part, term) in answer.quantity.accuracy_terms(instrument) {
+        name = "{part.label.lower_ascii()} of {instrument_name(lab, instrument)}"
+        effects.push(coming_from(name, term.effect()))
+      }
+    } else {
+      name = lab.column(share.column())?.symbol else "line scatter"
+      effects.push(coming_from(name, share.doubt.size()))
+    }
+  }
+
   Step {
     symbol: if lab.goal.symbol.is_empty() { "result" } else { lab.goal.symbol },
     label: if lab.goal.symbol.is_empty() { "" } else { "The result" },
@@ -118,13 +152,20 @@ pub fn answer_step(lab: Experiment, answer: Answer) -> Step {
     quantity: answer.quantity,
     formula: answer.formula,
     values: values_in(answer.inputs),
-    lines,
+    lines: added_up(effects, answer.quantity),
   }
 }
 
-fn together(effects: [F64], total: F64) -> Line {
-  squares = effects.map(effect => "{bracketed(brief(effect))}²").join(" + ")
-  Line { label: "Together", sum: "√({squares}) = {brief(total)}" }
+fn coming_from(name: Str, size: F64) -> Effect {
+  Effect { label: "From {name}", sum: brief(size), size }
+}
+
+// Returns a line for each effect, and one that puts them together if there are several.
+fn added_up(effects: [Effect], total: Quantity) -> List<Line> {
+  lines = effects.map(effect => Line { label: effect.label, sum: effect.sum })
+  if effects.size < 2 { return lines }
+  squares = effects.map(effect => "{bracketed(brief(effect.size))}²").join(" + ")
+  lines + [Line { label: "Together", sum: "√({squares}) = {brief(total.uncertainty())}" }]
 }
 
 fn values_in(cells: Cells) -> Map<Text, Text> {
@@ -137,8 +178,11 @@ fn values_in(cells: Cells) -> Map<Text, Text> {
 }
 
 // A value in the middle of the working has enough figures for someone to repeat the next step.
+// Accuracy may cancel in that step, so it takes no figures away.
 pub fn in_full(quantity: Quantity) -> Text {
-  with_spare_figures(quantity.value, quantity.uncertainty())
+  var precise = copy quantity
+  precise.terms.retain((source, _) => source is not :accuracy(_, _))
+  with_spare_figures(precise.value, precise.uncertainty())
 }
 
 fn brief(doubt: F64) -> Text { plain(doubt, figures: 3) }

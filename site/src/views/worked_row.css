@@ -32,9 +32,9 @@ h3 :global(var) { font-weight: 700 }
 .substitution { overflow-x: auto; font: 1rem/1.9 var(--font-math) }
 .substitution :global(.math) { font-size: 1em }
 
-dl { display: grid; flex: 1; grid-template-columns: auto 1fr; align-content: start; gap: 0.125rem 0.75rem; margin: 0 }
+dl { display: grid; flex: 1; grid-template-columns: fit-content(45%) 1fr; align-content: start; gap: 0.125rem 0.75rem; margin: 0 }
 dl div { display: contents }
-dt { color: var(--muted-foreground); font-size: 0.8125rem; line-height: 1.3125rem; white-space: nowrap }
+dt { color: var(--muted-foreground); font-size: 0.8125rem; line-height: 1.3125rem }
 dd { margin: 0; font: 0.9375rem/1.3125rem var(--font-math) }
 
 .conclusion { padding-top: 0.375rem; border-top: 1px solid var(--border); font: 700 1.0625rem var(--font-math) }

@@ -22,7 +22,8 @@ pub view WorkedRow() {
       </p>
     } else {
       <p class="hint">
-        "Each step uses the unrounded values of those before it. δ is a measurement's uncertainty."
+        "Each step uses the unrounded values of those before it. δ is a measurement's uncertainty "
+        "from its division and repeats."
       </p>
       <ol>
         for step in @steps key step.symbol { <Working step={step}/> }

@@ -1,5 +1,5 @@
 import test_tabs { BrowserTab, css, open_tab }
-import ../page_helpers { add_example, add_formula, enter, math_texts }
+import ../page_helpers { add_example, add_formula, add_readings, enter, math_texts, set_accuracy }
 
 with test_tabs
 
@@ -66,4 +66,59 @@ test "a row that's half filled is worked as far as it goes, and a deleted one is
   expect tab.texts(css(".worked h3 var")) == ["L", "d", "m", "A", "σ", "E"]
   tab.click("Delete row 9")
   expect tab.texts(css(".row-number.chosen")) == ["8"]
+}
+
+fn lines(tab: BrowserTab, step: Int) -> List<Text> {
+  labels = tab.texts(css(".worked li:nth-child({step}) dt"))
+  List.filled_by(labels.size, at => "{labels[at]}: {sums(tab, step)[at]}")
+}
+
+test "each part of an accuracy has a line in a measurement, a formula and the result" {
+  tab = open_tab("/")
+  add_example(tab, "Discharge of a capacitor")
+  set_accuracy(tab, "V", percent: "2", fixed: "0.1")
+  set_accuracy(tab, "R", percent: "3", fixed: "2")
+  expect lines(tab, 4) == [
+    "|∂y/∂V| δV: 0.1111 × 0.05 = 0.00556",
+    "Percent accuracy of V: 1 × 2% = 0.02",
+    "Fixed accuracy of V: 0.1111 × 0.1 = 0.0111",
+    "Together: √(0.00556² + 0.02² + 0.0111²) = 0.0235",
+  ]
+
+  // C is 467.29, and goes as 1 / R. The percent on V cancels.
+  expect lines(tab, 5)[..3] == [
+    "From percent accuracy of R: 14",
+    "From fixed accuracy of R: 9.44",
+    "From fixed accuracy of V: 16.6",
+  ]
+  expect not tab.has_text(css(".answer"), "percent accuracy of V")
+}
+
+test "a measurement's accuracy is worked by the course's rule, and is never negative" {
+  tab = open_tab("/")
+  tab.click("New experiment")
+  add_readings(tab, "V", "0.01", zero_error: "2")
+  set_accuracy(tab, "V", percent: "1", fixed: "0.02")
+  enter(tab, "V in row 1", "10.00")
+  expect lines(tab, 1)[2..] == [
+    "Division: 0.01 / 2 = 0.005",
+    "Percent accuracy: 1% × 8 = 0.08",
+    "Fixed accuracy: 0.02",
+    "Together: √(0.005² + 0.08² + 0.02²) = 0.0826",
+  ]
+
+  enter(tab, "V in row 1", "-6.00")
+  tab.click("Method")
+  tab.type("One reading is uncertain by", "Division ÷ √12")
+  tab.click("Done")
+  expect sums(tab, 1)[3..]
+    == ["1% × 8 / √3 = 0.0462", "0.02 / √3 = 0.0115", "√(0.00289² + 0.0462² + 0.0115²) = 0.0477"]
+}
+
+test "an accuracy takes no figures from the values that are put in" {
+  tab = open_tab("/")
+  enter(tab, "Readings of L", "1234.567")
+  substituted = math_texts(tab, ".substitution")
+  set_accuracy(tab, "L", percent: "5")
+  expect substituted[2].contains("1234.567") and math_texts(tab, ".substitution") == substituted
 }
