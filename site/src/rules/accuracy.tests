@@ -115,3 +115,21 @@ test "an instrument's two errors are one source in the ranking, apart from its d
   lab.goal.formula = "k"
   expect result_of(lab) == "10.0 ± 1.3" and ranked(lab) == ["k 85%", "Accuracy of k 15%"]
 }
+
+test "a 0 only loses its square root to an accuracy that makes it uncertain" {
+  lab = lab_with(
+    [
+      ("n", reading(0.0)),
+      ("k", constant(0.0, "3")),
+      ("a", :formula("sqrt(n)")),
+      ("b", :formula("(n * k)^0.5")),
+      ("c", :formula("acos(k / k)")),
+    ],
+    ["0"],
+  )
+  for harmless in [with_accuracy(lab, "n", 2.0, 0.0), with_accuracy(lab, "k", 2.0, 1.0)] {
+    expect ["a", "b", "c"].map(symbol => shown(harmless, symbol, 0)) == ["0", "0", "0"]
+  }
+
+  expect shown(with_accuracy(lab, "n", 0.0, 1.0), "a", 0) == "no value"
+}

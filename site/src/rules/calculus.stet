@@ -33,10 +33,12 @@ pub proof fn added_to_itself(rate: F64) {
 }
 
 // The chain rule. A measurement that's reached again, through an input, is still one term, and its
-// two rates are added with their signs.
-pub spec fn chained(so_far: Term?, input: Term?, rate: F64) -> Term? {
+// two rates are added with their signs. An accuracy that doesn't move the input moves nothing else,
+// however steep the way from there.
+pub spec fn chained(source: Source, so_far: Term?, input: Term?, rate: F64) -> Term? {
   term = input else return so_far
-  Term { rate: added(so_far?.rate else 0.0, rate * term.rate), doubt: term.doubt }
+  change = if source is :accuracy(_, _) and term.rate == 0.0 { 0.0 } else { rate * term.rate }
+  Term { rate: added(so_far?.rate else 0.0, change), doubt: term.doubt }
 }
 
 // The formula's value, by plain arithmetic with nothing rounded.
@@ -61,13 +63,17 @@ pub spec fn term_of(formula: Formula, cells: Cells, source: Source) -> Term? {
     } else {
       none
     }
-    :negated(inner) => chained(none, term_of(inner, cells, source), -1.0)
-    :call(function, inner) =>
-      chained(none, term_of(inner, cells, source), derivative(function, value_of(inner, cells)))
+    :negated(inner) => chained(source, none, term_of(inner, cells, source), -1.0)
+    :call(function, inner) => chained(
+      source,
+      none,
+      term_of(inner, cells, source),
+      derivative(function, value_of(inner, cells)),
+    )
     :joined(left, operator, right) => {
       (by_left, by_right) = partials(value_of(left, cells), operator, value_of(right, cells))
-      from_left = chained(none, term_of(left, cells, source), by_left)
-      chained(from_left, term_of(right, cells, source), by_right)
+      from_left = chained(source, none, term_of(left, cells, source), by_left)
+      chained(source, from_left, term_of(right, cells, source), by_right)
     }
   }
 }

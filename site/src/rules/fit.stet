@@ -139,8 +139,8 @@ spec fn gathered(source: Source, points: [Point], dots: [Dot], best: Line) -> (T
   (x, y) = (last.x.terms.get(source), last.y.terms.get(source))
   (slope_rates, intercept_rates) = (best.slope_rates(dots[at]), best.intercept_rates(dots[at]))
   (
-    chained(chained(slope, x, slope_rates.0), y, slope_rates.1),
-    chained(chained(intercept, x, intercept_rates.0), y, intercept_rates.1),
+    chained(source, chained(source, slope, x, slope_rates.0), y, slope_rates.1),
+    chained(source, chained(source, intercept, x, intercept_rates.0), y, intercept_rates.1),
   )
 }
 

@@ -116,13 +116,18 @@ pub fn Quantity.is_finite(self) -> Bool { @value.is_finite() and @uncertainty().
 pub fn Quantity.depend_on(edit self, input: Quantity, rate: F64) {
   // A source that's reached a second time is added to the term that it already has.
   claim every source: Source {
-    identical(@terms.get(source), chained((old @terms).get(source), input.terms.get(source), rate))
+    identical(
+      @terms.get(source),
+      chained(source, (old @terms).get(source), input.terms.get(source), rate),
+    )
   }
 
   claim identical(@value, old @value)
 
   for source, term in input.terms {
-    @terms[source] = Term { rate: net(@rate(source), rate * term.rate), doubt: term.doubt }
+    // An accuracy that has no effect mustn't cost a value where `rate` is infinite, as in sqrt(0).
+    change = if term.rate == 0.0 and source is :accuracy(_, _) { 0.0 } else { rate * term.rate }
+    @terms[source] = Term { rate: net(@rate(source), change), doubt: term.doubt }
   }
 }
 
