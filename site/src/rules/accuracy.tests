@@ -2,6 +2,7 @@
 import ./analysis { Answer, analyze }
 import ./examples { Example }
 import ./experiment { Column, Experiment, Graph, Kind }
+import ./fit { Fit }
 import ./helpers { constant, lab_with, reading }
 import ./readings { Instrument }
 import ./rounding { plain, two_figures }
@@ -24,7 +25,9 @@ fn ranked(lab: Experiment) -> List<Text> {
   answer_of(lab).ranking.map(it => "{verdict.source_name(lab, it)} {verdict.percent(it.percent())}")
 }
 
-fn chi_squared(lab: Experiment) -> Text { plain(analyze(lab).fit?.scatter else 0.0, figures: 2) }
+fn line_of(lab: Experiment) -> Fit { analyze(lab).fit else panic("there's a line") }
+
+fn chi_squared(lab: Experiment) -> Text { plain(line_of(lab).scatter, figures: 2) }
 
 fn with_accuracy(lab: Experiment, symbol: Str, percent: F64, fixed: F64) -> Experiment {
   column = lab.columns.first_where(it => it.symbol == symbol) else panic("there's such a column")
@@ -88,8 +91,7 @@ test "a fixed ± is in the intercept, and not in the slope" {
   before = resistor(ohms_law)
   lab = with_accuracy(before, "V", 0.0, 0.05)
   expect result_of(lab) == "99.01 ± 0.11" and ranked(lab) == ranked(before)
-  doubts =
-    [before, lab].map(it => plain(analyze(it).fit?.intercept.uncertainty() else 0.0, figures: 1))
+  doubts = [before, lab].map(it => plain(line_of(it).intercept.uncertainty(), figures: 1))
   expect doubts == ["0.005", "0.05"]
 }
 
@@ -132,4 +134,28 @@ test "a 0 only loses its square root to an accuracy that makes it uncertain" {
   }
 
   expect shown(with_accuracy(lab, "n", 0.0, 1.0), "a", 0) == "no value"
+}
+
+// With no division and no scatter, any noise that's left would be the whole uncertainty.
+test "an accuracy that cancels in the line leaves nothing behind" (
+  steps: List<u8>,
+  start: u16,
+  gradient: u8,
+) {
+  xs = ([0, 7] + steps.map(step => Int(step)) + [3]).map(step => Int(start) + step)
+  rows = xs.map(x => "{x}e-1 | {x * (Int(gradient) + 1)}e-2")
+  var lab = lab_with([("x", reading(0.0)), ("y", reading(0.0))], rows)
+  lab.graph = Graph { x: 1, y: 2 }
+  before = line_of(lab)
+  for (symbol, shift) in [("x", 0.1 * before.slope.value), ("y", 0.1)] {
+    shifted = line_of(with_accuracy(lab, symbol, 0.0, 0.1))
+    scaled = line_of(with_accuracy(lab, symbol, 2.0, 0.0))
+    expect shifted.slope.uncertainty() == before.slope.uncertainty()
+    expect scaled.intercept.uncertainty() == before.intercept.uncertainty()
+
+    // What doesn't cancel is all there, to the three figures that the working shows. Thousands of
+    // rows that are close together and far from the origin don't leave a float many more.
+    expect (scaled.slope.uncertainty() / before.slope.value).is_near(0.02, 1e-5)
+    expect (shifted.intercept.uncertainty() / shift).is_near(1.0, 5e-4)
+  }
 }

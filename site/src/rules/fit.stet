@@ -54,7 +54,7 @@ pub fn fit(points: [Point], graph: Graph) -> Fit? {
 
   // A measurement that's in several points, or in both x and y, is still one measurement.
   claim if result is some(found) {
-    are_carried(found.slope, found.intercept, points, found.dots, found.line)
+    are_carried_cleanly(found.slope, found.intercept, points, found.dots, found.line)
   }
 
   // However far off a point is, there's a line, unless it or its uncertainty overflows.
@@ -77,8 +77,8 @@ pub fn fit(points: [Point], graph: Graph) -> Fit? {
   if not (slope.is_finite() and intercept.is_finite()) { return none }
 
   Fit {
-    slope,
-    intercept,
+    slope: without_noise(slope, points, dots, best, 1.0 / best.spread),
+    intercept: without_noise(intercept, points, dots, best, best.looseness(0.0)),
     line: best,
     dots,
     rows: points.map(point => point.row),
@@ -127,6 +127,40 @@ spec fn are_carried(
           gathered(source, points, dots, best),
         )
     }
+}
+
+// The same, except that an accuracy which cancels does so exactly.
+spec fn are_carried_cleanly(
+  slope: Quantity,
+  intercept: Quantity,
+  points: [Point],
+  dots: [Dot],
+  best: Line,
+) -> Bool {
+  points.size <= dots.size
+    and identical(slope.value, best.slope)
+    and identical(intercept.value, -best.residual(0.0, 0.0))
+    and every source: Source {
+      (by_slope, by_intercept) = gathered(source, points, dots, best)
+      most = reach(source, points, dots, best)
+      source is :line(_)
+        or identical(
+          (slope.terms.get(source), intercept.terms.get(source)),
+          (
+            cleaned(source, by_slope, most * (1.0 / best.spread).sqrt()),
+            cleaned(source, by_intercept, most * best.looseness(0.0).sqrt()),
+          ),
+        )
+    }
+}
+
+spec fn cleaned(source: Source, found: Term?, most: F64) -> Term? {
+  term = try found
+  if source is :accuracy(_, _) and term.rate.abs() < 1e-9 * most {
+    Term { ..term, rate: 0.0 }
+  } else {
+    term
+  }
 }
 
 // Returns how the slope and the intercept depend on one measurement.
@@ -212,4 +246,44 @@ fn carry_uncertainty(
   }
 
   (slope, intercept)
+}
+
+// An accuracy cancels in a sum over all the points, which leaves more noise than one subtraction
+// does. So it's taken to cancel if it has under a billionth of the effect that it could have had.
+// `looseness` is the variance of what was `found`, if each dot's is 1 / weight.
+fn without_noise(
+  take found: Quantity,
+  points: [Point],
+  dots: [Dot],
+  best: Line,
+  looseness: F64,
+) -> Quantity {
+  proved require dots.size == points.size
+  claim identical(result.value, old found.value)
+  claim every source: Source {
+    most = reach(source, points, dots, best) * looseness.sqrt()
+    identical(result.terms.get(source), cleaned(source, (old found).terms.get(source), most))
+  }
+
+  for source, edit term in found.terms {
+    if source is :accuracy(_, _)
+        and term.rate.abs() < 1e-9 * (reach(source, points, dots, best) * looseness.sqrt()) {
+      term.rate = 0.0
+    }
+  }
+
+  found
+}
+
+// How far a source could move the points off the line if nothing canceled, by their weights.
+fn reach(source: Source, points: [Point], dots: [Dot], best: Line) -> F64 {
+  proved require points.size <= dots.size
+
+  var total = 0.0
+  for at, point in points {
+    moved = point.y.rate(source).abs() + (best.slope * point.x.rate(source)).abs()
+    total = total.hypot(dots[at].weight.sqrt() * moved)
+  }
+
+  total
 }
