@@ -3,7 +3,7 @@ import ./analysis { Answer, analyze }
 import ./examples { Example }
 import ./experiment { Column, Experiment, Graph, Kind }
 import ./fit { Fit }
-import ./helpers { constant, lab_with, reading }
+import ./helpers { constant, lab_with, reading, share }
 import ./readings { Instrument }
 import ./rounding { plain, two_figures }
 import ./verdict
@@ -158,4 +158,60 @@ test "an accuracy that cancels in the line leaves nothing behind" (
     expect (scaled.slope.uncertainty() / before.slope.value).is_near(0.02, 1e-5)
     expect (shifted.intercept.uncertainty() / shift).is_near(1.0, 5e-4)
   }
+}
+
+fn thermometers() -> Experiment {
+  lab_with(
+    [
+      ("B", reading(0.1, fixed: 1.0)),
+      ("A", constant(0.1, "20.0", fixed: 1.0)),
+      ("gap", :formula("B - A")),
+      ("sum", :formula("A + B")),
+      ("ratio", :formula("B / A")),
+    ],
+    ["25.0", "-20.0"],
+  )
+}
+
+test "a shared error drops out of a difference, and counts double in a sum" {
+  var lab = thermometers()
+  expect ["gap", "sum"].map(symbol => shown(lab, symbol, 0)) == ["5.0 ± 1.4", "45.0 ± 1.4"]
+  share(edit lab, 1, 2)
+  expect ["gap", "sum"].map(symbol => shown(lab, symbol, 0)) == ["5.00 ± 0.07", "45 ± 2"]
+
+  // A percent moves a negative value the other way.
+  lab = with_accuracy(lab, "A", 2.0, 0.0)
+  expect ["gap", "ratio"].map(symbol => shown(lab, symbol, 0)) == ["5.00 ± 0.12", "1.250 ± 0.004"]
+  expect shown(lab, "sum", 1) == "0.00 ± 0.07"
+}
+
+test "a percent that's shared by both axes cancels in the slope" {
+  var lab = lab_with(
+    [("A", reading(0.01, percent: 2.0)), ("B", reading(0.01, percent: 2.0))],
+    ["1.00 | 0.50", "2.00 | 1.00", "3.00 | 1.50", "4.00 | 2.00", "5.00 | 2.50"],
+  )
+  lab.graph = Graph { x: 1, y: 2 }
+  expect result_of(lab) == "0.500 ± 0.014"
+  share(edit lab, 2, 1)
+  expect result_of(lab) == "0.5000 ± 0.0018" and ranked(lab) == ["B 80%", "A 20%"]
+}
+
+test "a shared accuracy is listed once, with each of its columns" {
+  meter = constant(0.0, "1", fixed: 0.1)
+  var lab = lab_with([("A", meter), ("B", meter), ("C", meter), ("D", meter)], [])
+  lab.goal.formula = "A + B + D"
+  share(edit lab, 2, 1)
+  expect ranked(lab) == ["Accuracy of A and B 80%", "Accuracy of D 20%"]
+  share(edit lab, 3, 2)
+  expect ranked(lab) == ["Accuracy of A, B and C 80%", "Accuracy of D 20%"]
+}
+
+test "columns that share an instrument have their repeats judged apart" {
+  var lab = lab_with(
+    [("A", reading(0.1)), ("B", reading(0.1))],
+    ["1 1 | 1 3", "2 2 | 2 4", "3 3 | 3 5", "4 6 | 4 6"],
+  )
+  share(edit lab, 2, 1)
+  expect analyze(lab).odd_cells.map(odd => (odd.repeat.column.symbol, odd.repeat.row))
+    == [("A", some(3))]
 }

@@ -15,7 +15,7 @@ pub fn from_json(text: Str) -> Experiment? {
   lab = json.decode_strict<Experiment>(text, accepts_non_finite: false) catch _ { return none }
   for column in lab.columns {
     lab.check_symbol(column.symbol, column.id) catch _ { return none }
-    if not (1 <= column.id <= max_id) { return none }
+    if not [column.id, column.read_on else column.id].all(id => 1 <= id <= max_id) { return none }
     instrument = column.instrument() else continue
     if instrument.division < 0.0 or instrument.percent < 0.0 or instrument.fixed < 0.0 {
       return none

@@ -1,6 +1,6 @@
 import ./column_form { ColumnForm }
 import ./examples { Example }
-import ./helpers { constant, lab_with, reading }
+import ./helpers { constant, lab_with, reading, share }
 
 test "an experiment reads back as it was written" (example: Example) {
   var lab = example.experiment()
@@ -82,4 +82,26 @@ test "a file keeps an accuracy, and is refused if that's negative" {
 test "the CSV's uncertainties include accuracy" {
   lab = lab_with([("x", reading(6.0, percent: 50.0)), ("y", :formula("2 * x"))], ["8"])
   expect csv.rows(to_csv(lab, worksheet.work_out(lab)), ',')[1].join("|") == "1|no|8|8|5|16|10"
+}
+
+test "a file keeps which columns share, and is refused if their settings differ" {
+  kind = reading(0.1, zero_error: 0.2, percent: 0.3, fixed: 0.4)
+  var lab = lab_with([("x", kind), ("y", kind)], [])
+  share(edit lab, 2, 1)
+  written = to_json(lab)
+  expect from_json(written) == lab
+  expect from_json(written.replace(`"read_on":1`, `"read_on":9223372036854775807`)) is none
+
+  (first, some(second)) = written.cut_text(`"symbol":"y"`) else panic("y is written")
+  for (was, now) in [
+    ("0.1", "1"),
+    ("0.2", "1"),
+    ("0.3", "1"),
+    ("0.4", "1"),
+    (`"unit":""`, `"unit":"V"`),
+  ] {
+    damaged = first + `"symbol":"y"` + second.replace(was, now)
+    expect from_json(damaged) is none
+    expect from_json(damaged.replace(`"read_on":1`, `"read_on":2`)) is not none
+  }
 }

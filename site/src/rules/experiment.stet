@@ -6,7 +6,16 @@ import ./readings { Instrument, Mistake, ScaleRule }
 // A `reading` is taken in every row, and a `constant` is measured once for the whole experiment.
 pub type Kind = reading(Instrument) | constant(Instrument, cell: Text) | formula(Text)
 
-pub data Column { key id: Int, symbol: Text, label: Text = "", unit: Text = "", kind: Kind }
+// A column's instrument has the column's own id, unless `read_on` gives another. That id only tells
+// instruments apart, so it outlasts the column that it came from.
+pub data Column {
+  key id: Int,
+  symbol: Text,
+  label: Text = "",
+  unit: Text = "",
+  kind: Kind,
+  read_on: Int? = none,
+}
 
 // `cells` has the text that was typed, by its column's id.
 pub data Row { cells: Map<Int, Text> = Map(), is_excluded: Bool = false }
@@ -36,10 +45,27 @@ pub type Experiment {
   claim every i, a in @columns {
     every j, b in @columns { i == j or (a.id != b.id and a.symbol != b.symbol) }
   }
+  // Columns that share an instrument never have different settings.
+  // allow(slow-guard): Columns are added by hand, so there are few.
+  claim every a in @columns {
+    every b in @columns {
+      if a.shares_with(b) { have_same_settings(a, b) }
+    }
+  }
   // No edit excludes a row or puts one back, other than the student's choice to do so.
   claim every method except [set_excluded, remove_row] { keeps_exclusions(old @rows, @rows) }
 
 pub Experiment is Json
+
+// Comparing bits makes any number equal to itself.
+fn have_same_settings(a: Column, b: Column) -> Bool {
+  (some(one), some(other)) = (a.instrument(), b.instrument()) else return false
+  a.unit == b.unit
+    and one.division.bits() == other.division.bits()
+    and one.zero_error.bits() == other.zero_error.bits()
+    and one.percent.bits() == other.percent.bits()
+    and one.fixed.bits() == other.fixed.bits()
+}
 
 spec fn keeps_exclusions(before: [Row], after: [Row]) -> Bool {
   after.size >= before.size and every at, row in after {
@@ -57,7 +83,22 @@ pub fn Experiment.column(self, id: Int?) -> read Column? {
   @columns.first_where(column => column.id == id)
 }
 
-pub fn Experiment.unused_id(self) -> Int { (@columns.map(column => column.id).max() else 0) + 1 }
+// The columns that this instrument reads.
+pub fn Experiment.columns_on(self, instrument: Int) -> List<Column> {
+  @columns.filter(column => column.instrument_id() == instrument)
+}
+
+// The other columns that are read on this one's instrument.
+pub fn Experiment.sharing_with(self, column: Column) -> List<Column> {
+  @columns.filter(other => other.id != column.id and other.shares_with(column))
+}
+
+// No column or instrument has this id, so a new column shares with none by accident.
+pub fn Experiment.unused_id(self) -> Int {
+  claim every column in @columns { column.id != result and column.instrument_id() != result }
+
+  (@columns.map(column => max(column.id, column.read_on else column.id)).max() else 0) + 1
+}
 
 pub fn Experiment.check_symbol(self, symbol: Str, id: Int) fails Mistake {
   if symbol.is_empty() {
@@ -75,9 +116,14 @@ pub fn Experiment.check_symbol(self, symbol: Str, id: Int) fails Mistake {
   }
 }
 
-// Adds the column, or replaces the one that has its id. Formulas follow a change of symbol.
+// Adds the column, or replaces the one that has its id. Formulas follow a change of symbol, and the
+// columns that share its instrument take its settings.
 pub fn Experiment.put_column(edit self, column: Column) fails Mistake {
   @check_symbol(column.symbol, column.id)
+  for edit other in @columns {
+    if other.shares_with(column) { other.take_settings(column) }
+  }
+
   at = @columns.find_where(other => other.id == column.id) else return @columns.push(column)
   former = replace(edit @columns[at], column)
   @goal.formula = formula.renamed(@goal.formula, former.symbol, column.symbol)
@@ -185,5 +231,22 @@ pub fn Column.instrument(self) -> Instrument? {
   match @kind {
     :reading(instrument) | :constant(instrument, _) => instrument
     :formula(_) => none
+  }
+}
+
+pub fn Column.instrument_id(self) -> Int? {
+  if @kind is :formula(_) { none } else { @read_on else @id }
+}
+
+pub fn Column.shares_with(self, other: Column) -> Bool {
+  @instrument_id() is not none and @instrument_id() == other.instrument_id()
+}
+
+fn Column.take_settings(edit self, other: Column) {
+  settings = other.instrument() else return
+  @unit = other.unit
+  match edit @kind {
+    :reading(instrument) | :constant(instrument, _) => instrument = settings
+    :formula(_) => {}
   }
 }

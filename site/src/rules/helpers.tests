@@ -27,6 +27,14 @@ pub fn lab_with(columns: List<(Text, Kind)>, rows: [Str]) -> Experiment {
   lab
 }
 
+// Has one column read on another's instrument, which takes the first one's settings.
+pub fn share(edit lab: Experiment, id: Int, other_id: Int) {
+  (some(column), some(other)) = (lab.column(id), lab.column(other_id)) else panic("no such column")
+  lab.put_column(Column { ..column, read_on: other.instrument_id() }) catch _ {
+    panic("bad symbol")
+  }
+}
+
 // Each y has this uncertainty, and each x has none.
 pub fn points_at(pairs: [(F64, F64)], scale: F64) -> List<Point> {
   List.filled_by(pairs.size, row => Point {

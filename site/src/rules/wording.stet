@@ -51,7 +51,14 @@ pub fn instrument_note(column: Column) -> Text {
 
 // An instrument goes by the symbols of the columns that it reads.
 pub fn instrument_name(lab: Experiment, instrument: Int) -> Text {
-  lab.column(instrument)?.symbol else ""
+  listed(lab.columns_on(instrument))
+}
+
+// Writes their symbols as in "A, B and C".
+pub fn listed(columns: [Column]) -> Text {
+  symbols = columns.map(column => column.symbol)
+  if symbols.size < 2 { return symbols.join("") }
+  "{symbols[..symbols.size - 1].join(", ")} and {symbols[symbols.size - 1]}"
 }
 
 // The unit of a slope. Nothing is canceled, unless the two are the same.

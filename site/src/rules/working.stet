@@ -37,7 +37,7 @@ fn measured_step(lab: Experiment, sheet: Worksheet, column: Column, row: Int?) -
   instrument = try column.instrument()
   made = try readings.measure(repeats.in_cell(lab, column, row), instrument, lab.scale_rule)
   var doubts = own_doubts(made, instrument, lab.scale_rule)
-  for (part, term) in quantity.accuracy_terms(column.id) {
+  for (part, term) in quantity.accuracy_terms(try column.instrument_id()) {
     sum = accuracy_sum(part, instrument, lab.scale_rule, quantity, term.effect())
     doubts.push(Effect { label: part.label, sum, size: term.effect() })
   }
@@ -106,7 +106,7 @@ fn calculated_step(lab: Experiment, sheet: Worksheet, step: worksheet.Step, row:
     effects.push(carried(label, term, brief(term.doubt.size())))
   }
 
-  for instrument in lab.columns.map(input => input.id) {
+  for instrument in Set.of(lab.columns.filter_map(input => input.instrument_id())) {
     for (part, term) in quantity.accuracy_terms(instrument) {
       size = term.doubt.size()
       doubt = if part == :percent { "{brief(100.0 * size)}%" } else { brief(size) }
