@@ -12,6 +12,7 @@ pub table Sort | noun: Str {
 }
 
 // A new column has no `id` until it's saved, since Undo may bring back another meanwhile.
+// `same_as` is the id of a column whose instrument it shares, or is to share.
 pub data ColumnForm {
   id: Int? = none,
   sort: Sort,
@@ -22,17 +23,19 @@ pub data ColumnForm {
   zero_error: Text = "",
   percent: Text = "",
   fixed: Text = "",
+  same_as: Int? = none,
   cell: Text = "",
   formula: Text = "",
 }
 
-pub fn ColumnForm.of(column: Column) -> ColumnForm {
+pub fn ColumnForm.of(lab: Experiment, column: Column) -> ColumnForm {
   var form = ColumnForm {
     id: column.id,
     sort: :reading,
     symbol: column.symbol,
     label: column.label,
     unit: column.unit,
+    same_as: lab.sharing_with(column).first()?.id,
   }
 
   if column.instrument() is some(instrument) {
@@ -47,6 +50,12 @@ pub fn ColumnForm.of(column: Column) -> ColumnForm {
     :constant(_, cell) => ColumnForm { ..form, sort: :constant, cell }
     :formula(text) => ColumnForm { ..form, sort: :formula, formula: text }
   }
+}
+
+// The column whose instrument this one is to join, unless they share it already.
+pub fn ColumnForm.joining(self, lab: Experiment) -> Column? {
+  other = try lab.column(@same_as)
+  if lab.column(@id)?.shares_with(other) == true { none } else { other }
 }
 
 // Adds the column or changes it. After a mistake, the experiment is as it was.
@@ -64,7 +73,7 @@ pub fn ColumnForm.save(self, edit lab: Experiment) fails Mistake {
   symbol: Text = @symbol.trim()
   var changed = copy lab
   changed.check_symbol(symbol, id)
-  changed.put_column(Column { id, symbol, label: @label.trim(), unit: @unit.trim(), kind: @kind() })
+  changed.put_column(@column(lab, id, symbol))
 
   if worksheet.plan_for(changed.columns).faults.get(symbol) is some(message) {
     fail Mistake { message }
@@ -73,12 +82,31 @@ pub fn ColumnForm.save(self, edit lab: Experiment) fails Mistake {
   lab = changed
 }
 
-fn ColumnForm.kind(self) -> Kind fails Mistake {
-  match @sort {
-    :reading => :reading(@instrument())
-    :constant => :constant(@instrument(), @cell.trim())
-    :formula => :formula(@formula.trim().strip_prefix("=")?.trim() else @formula.trim())
+fn ColumnForm.column(self, lab: Experiment, id: Int, symbol: Text) -> Column fails Mistake {
+  label: Text = @label.trim()
+  if @sort == :formula {
+    text = @formula.trim().strip_prefix("=")?.trim() else @formula.trim()
+    return Column { id, symbol, label, unit: @unit.trim(), kind: :formula(text) }
   }
+
+  // Undo may have taken the other column away while the form was open.
+  if @same_as is not none and lab.column(@same_as)?.instrument() is none {
+    fail Mistake { message: "Choose its instrument again, since that column is gone." }
+  }
+
+  if @joining(lab) is some(other) and other.instrument() is some(instrument) {
+    kind = @kind(instrument)
+    return Column { id, symbol, label, unit: other.unit, kind, read_on: other.instrument_id() }
+  }
+
+  kind = @kind(@instrument())
+  column = Column { id, symbol, label, unit: @unit.trim(), kind, read_on: lab.column(id)?.read_on }
+  is_leaving = @same_as is none and not lab.sharing_with(column).is_empty()
+  if is_leaving { Column { ..column, read_on: lab.unused_id() } } else { column }
+}
+
+fn ColumnForm.kind(self, instrument: Instrument) -> Kind {
+  if @sort == :constant { :constant(instrument, @cell.trim()) } else { :reading(instrument) }
 }
 
 fn ColumnForm.instrument(self) -> Instrument fails Mistake {

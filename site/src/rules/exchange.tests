@@ -65,7 +65,7 @@ test "a file that's opened can have each column saved, and another added" (id: I
   ] {
     opened = from_json(damaged) else continue
     var lab = copy opened
-    for column in opened.columns { ColumnForm.of(column).save(edit lab) }
+    for column in opened.columns { ColumnForm.of(lab, column).save(edit lab) }
     expect lab == opened
     ColumnForm { sort: :formula, symbol: "q", formula: "1" }.save(edit lab)
   }

@@ -13,7 +13,7 @@ pub fn add_column(sort: Sort) { @opened = (ColumnForm { sort }, bench.edition) }
 pub fn edit_column(id: Int) {
   bench.keep_draft()
   column = bench.lab.column(id) else return
-  @opened = (ColumnForm.of(column), bench.edition)
+  @opened = (ColumnForm.of(bench.lab, column), bench.edition)
 }
 
 pub view ColumnDialog() {
