@@ -33,6 +33,12 @@ pub fn set_accuracy(tab: BrowserTab, symbol: Str, percent: Str = "", fixed: Str 
   tab.click("Save")
 }
 
+pub fn set_instrument(tab: BrowserTab, symbol: Str, same_as: Str) {
+  tab.click("Change {symbol}")
+  tab.type("Same instrument as", same_as)
+  tab.click("Save")
+}
+
 // Returns what a column's heading says under its name.
 pub fn notes_on(tab: BrowserTab, symbol: Str) -> List<Text> {
   tab.texts(css(`[aria-label="Change ` + symbol + `"] small`))

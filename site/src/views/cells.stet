@@ -9,6 +9,8 @@ import ./math { Symbol }
 
 // Pressing it opens the column's dialog.
 pub view ColumnHeading(column: Column) {
+  sharing = bench.lab.sharing_with(column)
+
   <button
     class="plain column-heading"
     aria-label="Change {column.symbol}"
@@ -23,6 +25,9 @@ pub view ColumnHeading(column: Column) {
     <small>
       if column.kind is :formula(text) { "= {text}" } else { {wording.instrument_note(column)} }
     </small>
+    if not sharing.is_empty() {
+      <small>"same instrument as {wording.listed(sharing)}"</small>
+    }
     if caution(column) is some(message) { <small class="mistake">{message}</small> }
   </button>
 }

@@ -2,6 +2,8 @@
 import widgets/dialog
 import ../bench
 import ../rules/column_form { ColumnForm, Sort }
+import ../rules/experiment { Column }
+import ../rules/wording
 import ./formula_field { FormulaField }
 import ./hinted_field { HintedField }
 
@@ -50,7 +52,14 @@ view Editor(start: ColumnForm, on.close) {
       <h2>{@title}</h2>
       <div class="field-row">
         <label>"Symbol" <input autofocus autocapitalize="off" value={edit @form.symbol}/></label>
-        <label>"Unit" <input autocapitalize="off" value={edit @form.unit}/></label>
+        <label>
+          "Unit"
+          if @form.joining(bench.lab) is some(other) {
+            <input disabled value={other.unit}/>
+          } else {
+            <input autocapitalize="off" value={edit @form.unit}/>
+          }
+        </label>
         <label class="roomy">"Name" <input placeholder="Optional" value={edit @form.label}/></label>
       </div>
       if start.sort == :formula {
@@ -73,33 +82,12 @@ view Editor(start: ColumnForm, on.close) {
 }
 
 view InstrumentFields(edit form: ColumnForm) {
-  <div class="field-row">
-    <HintedField
-      label="Smallest division"
-      hint="The finest step on the scale or display, in the same unit."
-      text={edit @form.division}
-    />
-    <HintedField
-      label="Zero error"
-      hint="What it shows when it should show 0. This is taken off each reading."
-      placeholder="0"
-      text={edit @form.zero_error}
-    />
-  </div>
-  <div class="field-row">
-    <HintedField
-      label="Percent accuracy"
-      hint="The ± on its label, as a percent of the reading."
-      placeholder="0"
-      text={edit @form.percent}
-    />
-    <HintedField
-      label="Fixed accuracy"
-      hint="A ± that's the same at any reading, in the same unit."
-      placeholder="0"
-      text={edit @form.fixed}
-    />
-  </div>
+  <InstrumentChoice form={edit @form}/>
+  if @form.joining(bench.lab) is some(other) {
+    <TakenSettings key="{other}" other={other}/>
+  } else {
+    <Settings form={edit @form}/>
+  }
   <p class="hint">"A given value, such as a 5% resistor, is measured once with a division of 0."</p>
   if @form.sort == :constant {
     <HintedField
@@ -108,4 +96,70 @@ view InstrumentFields(edit form: ColumnForm) {
       text={edit @form.cell}
     />
   }
+}
+
+view InstrumentChoice(edit form: ColumnForm) {
+  live others = bench.lab.columns.filter(it => it.id != @form.id and it.instrument() is not none)
+  live chosen = bench.lab.column(@form.same_as)
+  live sharing = wording.listed(@others.filter(it => @chosen?.shares_with(it) == true))
+
+  <label>
+    "Same instrument as"
+    <select aria-label="Same instrument as" aria-describedby="sharing" value={edit @form.same_as}>
+      <option value="">"An instrument of its own"</option>
+      for other in @others { <option value={other.id}>{other.symbol}</option> }
+    </select>
+    <small id="sharing">
+      if @chosen is none {
+        "Columns that are read on one instrument share its errors."
+      } else if @form.joining(bench.lab) is none {
+        "Changing the unit, division, zero error or accuracy changes it in {@sharing} too."
+      } else {
+        "It takes the unit, division, zero error and accuracy of {@sharing}. "
+        "Once it has joined, you can change them here."
+      }
+    </small>
+  </label>
+}
+
+// Joining changes no other column. What was typed is still in the form, if the choice is taken
+// back.
+view TakenSettings(other: Column) {
+  var taken = ColumnForm.of(bench.lab, other)
+
+  <Settings form={edit @taken} disabled={true}/>
+}
+
+view Settings(edit form: ColumnForm, disabled: Bool = false) {
+  <div class="field-row">
+    <HintedField
+      label="Smallest division"
+      hint="The finest step on the scale or display, in the same unit."
+      disabled={disabled}
+      text={edit @form.division}
+    />
+    <HintedField
+      label="Zero error"
+      hint="What it shows when it should show 0. This is taken off each reading."
+      placeholder="0"
+      disabled={disabled}
+      text={edit @form.zero_error}
+    />
+  </div>
+  <div class="field-row">
+    <HintedField
+      label="Percent accuracy"
+      hint="The ± on its label, as a percent of the reading."
+      placeholder="0"
+      disabled={disabled}
+      text={edit @form.percent}
+    />
+    <HintedField
+      label="Fixed accuracy"
+      hint="A ± that's the same at any reading, in the same unit."
+      placeholder="0"
+      disabled={disabled}
+      text={edit @form.fixed}
+    />
+  </div>
 }

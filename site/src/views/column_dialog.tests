@@ -1,6 +1,6 @@
-import test_tabs { css, open_tab, role }
+import test_tabs { BrowserTab, css, open_tab, role }
 import ../page_helpers {
-  add_formula, add_readings, enter, math_texts, notes_on, row_values, set_accuracy,
+  add_formula, add_readings, enter, math_texts, notes_on, row_values, set_accuracy, set_instrument,
 }
 
 with test_tabs
@@ -156,4 +156,87 @@ test "an accuracy that isn't a number of 0 or more is refused, by its field's na
   }
 
   expect tab.is_disabled("Undo last change") and tab.is_visible("A made-up example")
+}
+
+// A is measured once and B is read in rows, on one thermometer that's good to ± 1.
+fn two_temperatures() -> BrowserTab {
+  tab = open_tab("/")
+  tab.click("New experiment")
+  tab.click("Measured once")
+  tab.type("Symbol", "A")
+  tab.type("Unit", "°C")
+  tab.type("Smallest division", "0.1")
+  tab.type("Fixed accuracy", "1")
+  tab.type(role(:field, "Readings"), "20.0")
+  tab.click("Add")
+  add_readings(tab, "B", "5", unit: "K")
+  enter(tab, "B in row 1", "25.0")
+  set_instrument(tab, "B", "A")
+  tab
+}
+
+test "columns share an instrument until one leaves, through a deletion, Undo, a reload and a file" {
+  tab = two_temperatures()
+  tab.click("Change B")
+  expect tab.has_text(role(:dialog), "changes it in A too.")
+  tab.type("Zero error", "0.5")
+  tab.click("Save")
+  expect tab.texts(css(".constants .amount")) == ["19.5 ± 1.0"]
+
+  tab.click(role(:button, "Readings"))
+  tab.type("Symbol", "C")
+  tab.type("Same instrument as", "A")
+  expect tab.has_text(role(:dialog), "zero error and accuracy of A and B.")
+  tab.click("Add")
+  enter(tab, "C in row 1", "30.0")
+  add_formula(tab, "D", "C - B")
+  shared: List<Text> = ["24.5 ± 1.0", "29.5 ± 1.0", "5.00 ± 0.07"]
+  expect row_values(tab, 1) == shared
+  expect notes_on(tab, "C")
+    == ["division 0.1, zero +0.5, accuracy ± 1", "same instrument as A and B"]
+
+  tab.click("Change A")
+  tab.click("Delete")
+  expect row_values(tab, 1) == shared and notes_on(tab, "B")[1..] == ["same instrument as C"]
+  set_instrument(tab, "C", "An instrument of its own")
+  expect row_values(tab, 1) == ["24.5 ± 1.0", "29.5 ± 1.0", "5.0 ± 1.4"]
+  expect notes_on(tab, "C") == ["division 0.1, zero +0.5, accuracy ± 1"]
+
+  tab.click("Undo last change")
+  expect row_values(tab, 1) == shared
+  tab.reload()
+  expect row_values(tab, 1) == shared
+  tab.click("Export")
+  tab.click("File to open here later")
+  partner = open_tab("/", browser: "phone")
+  partner.add_file("heat.json", "application/json", tab.downloads()[0].body)
+  partner.type(css("input[type=file]"), "heat.json")
+  expect row_values(partner, 1) == shared
+}
+
+test "a form shows the settings that it would take, and its own if the choice is taken back" {
+  tab = open_tab("/")
+  tab.click("Change m")
+  expect tab.texts(css("dialog option")) == ["An instrument of its own", "L", "d", "x"]
+  fields = ["Unit", "Smallest division", "Zero error", "Percent accuracy"]
+  tab.type("Percent accuracy", "3")
+  for (same_as, shown) in [("d", "mm 0.01 0.02 0"), ("x", "mm 0.1 0.2 0")] {
+    tab.type("Same instrument as", same_as)
+    expect fields.map(field => tab.value(field)).join(" ") == shown
+    expect fields.all(field => tab.is_disabled(field))
+  }
+
+  tab.type("Same instrument as", "An instrument of its own")
+  expect fields.map(field => tab.value(field)).join(" ") == "kg 0.02 0 3"
+}
+
+test "a shared accuracy has one line in the working, unless it cancels" {
+  tab = two_temperatures()
+  add_formula(tab, "S", "A + B")
+  add_formula(tab, "D", "B - A")
+  expect tab.texts(css(".worked li:nth-child(3) dt"))[2..]
+    == ["Fixed accuracy of A and B", "Together"]
+  expect tab.texts(css(".worked li:nth-child(3) dd"))[2..]
+    == ["2 × 1 = 2", "√(0.05² + 0.05² + 2²) = 2"]
+  expect tab.texts(css(".worked li:nth-child(4) dt")) == ["|∂D/∂A| δA", "|∂D/∂B| δB", "Together"]
 }
