@@ -6,6 +6,7 @@ pub table Example | title: Str {
   wire            | "Young’s modulus of a steel wire"
   pendulum        | "Gravity from a pendulum"
   capacitor       | "Discharge of a capacitor"
+  resistor        | "Resistance by Ohm’s law"
 }
 
 pub fn Example.experiment(self) -> Experiment {
@@ -14,6 +15,7 @@ pub fn Example.experiment(self) -> Experiment {
     :wire => fill_wire(edit lab)
     :pendulum => fill_pendulum(edit lab)
     :capacitor => fill_capacitor(edit lab)
+    :resistor => fill_resistor(edit lab)
   }
 
   lab
@@ -66,6 +68,20 @@ fn fill_capacitor(edit lab: Experiment) {
   logarithm = add(edit lab, "y", "Log of voltage", "", :formula("ln(V)"))
   lab.graph = Graph { x: time, y: logarithm }
   lab.goal = Goal { symbol: "C", unit: "µF", formula: "-1000 / (slope * R)", accepted: 470.0 }
+}
+
+// The points line up well, but both meters are only as good as their labels say.
+fn fill_resistor(edit lab: Experiment) {
+  voltmeter = Instrument { division: 0.01, percent: 0.5 }
+  voltage = add_readings(edit lab, "V", "Voltage", "V", voltmeter, [
+    "1.00", "2.00", "3.00", "4.00", "5.00", "6.00", "7.00", "8.00",
+  ])
+  ammeter = Instrument { division: 0.1, percent: 1.2 }
+  current = add_readings(edit lab, "I", "Current", "mA", ammeter, [
+    "10.1", "20.2", "30.4", "40.4", "50.5", "60.7", "70.7", "80.8",
+  ])
+  lab.graph = Graph { x: current, y: voltage }
+  lab.goal = Goal { symbol: "R", unit: "Ω", formula: "1000 * slope", accepted: 100.0 }
 }
 
 // Returns the new column's id.

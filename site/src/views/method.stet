@@ -48,6 +48,24 @@ view Explanation() {
       "A cell's repeats are averaged, and the zero error is taken off. The uncertainty from the "
       "division and the standard error of the repeats are added in quadrature."
     </dd>
+    <dt>"Accuracy"</dt>
+    <dd>
+      "An instrument is wrong in the same way in every row. Its percent accuracy is one error, "
+      "which scales all its values after the zero error is taken off, and its fixed ± is a second, "
+      "which shifts them all. Each is an uncertainty as typed, or is divided by √3 under “Division "
+      "÷ √12”, and they add in quadrature with the rest. Neither averages away with repeats or "
+      "rows, and each cancels where the algebra says so, as a shift does in a slope. They play no "
+      "part in the weights, χ², the scatter about the line or the marks. The ranking has one "
+      "source for both. A given value, such as a 5% resistor, is measured once with a division of 0."
+    </dd>
+    <dt>"Shared instruments"</dt>
+    <dd>
+      "Columns on the same instrument have one unit, division, zero error and accuracy, and the "
+      "same two errors of accuracy. So a thermometer's fixed ± drops out of a difference of "
+      "temperatures. A cell's uncertainty from its division and repeats stays its own, and each "
+      "column's repeats are judged apart. A column that joins takes the other's settings, and one "
+      "that leaves keeps a copy. Equal settings alone never make two columns share."
+    </dd>
     <dt>"Formulas"</dt>
     <dd>
       "Uncertainty is carried by partial derivatives, back to the measurements themselves. So a "

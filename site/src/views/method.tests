@@ -49,3 +49,10 @@ test "the method says which cells are wild, and what that changes" {
   expect tab.has_text(css(".method"), "wild if its standard deviation is more than five times")
   expect tab.has_text(css(".method"), "adds neither scatter nor degrees of freedom")
 }
+
+test "the method explains accuracy, and columns that share an instrument" {
+  tab = open_tab("/")
+  tab.click("Method")
+  expect tab.texts(css(".method dt"))[1..3] == ["Accuracy", "Shared instruments"]
+  expect tab.has_text(css(".method"), "is divided by √3 under “Division ÷ √12”")
+}

@@ -1,5 +1,5 @@
 import test_tabs { css, open_tab, role }
-import ../page_helpers { enter, headline, set_accuracy }
+import ../page_helpers { add_example, enter, headline, set_accuracy }
 
 with test_tabs
 
@@ -121,4 +121,18 @@ test "an accuracy has its own place in the ranking, its own color and its own ad
   expect tab.attribute(css(".ranking .accuracy"), "style")?.contains("43.4%") == true
   expect marked[0].starts_with("Row 6 is") and tab.texts(css(".retakes p")) == marked
   expect tab.has_text(css(".fit-note"), "reduced χ² = 5.7.")
+}
+
+test "the resistor agrees with its value once its meters' accuracy is counted" {
+  tab = open_tab("/")
+  add_example(tab, "Resistance by Ohm’s law")
+  expect headline(tab) == "R = 99.0 ± 1.3 Ω"
+  expect tab.texts(css(".remarks .badge"))[1] == "Agrees with 100: off by 0.8 × the uncertainty"
+  expect tab.texts(css(".ranking .source"))
+    == ["Accuracy of I", "Accuracy of V", "Voltage V", "Current I"]
+  expect tab.texts(css(".ranking .percent")) == ["85%", "15%", "<1%", "<1%"]
+  expect tab.has_text(css(".fit-note"), "reduced χ² = 0.5.")
+
+  for symbol in ["V", "I"] { set_accuracy(tab, symbol) }
+  expect headline(tab) == "R = 99.01 ± 0.11 Ω" and tab.has_text(css(".remarks"), "Disagrees")
 }
