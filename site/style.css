@@ -47,6 +47,7 @@ var sub { font-style: normal }
 .field-row { display: flex; align-items: start; gap: 0.75rem }
 .field-row > label { flex: 1; min-width: 0 }
 .field-row > .roomy { flex: 2 }
+dialog form > .hint { margin: 0 }
 dialog footer .leading { margin-inline-end: auto }
 
 @media (max-width: 66rem) {

@@ -1,5 +1,7 @@
 import test_tabs { css, open_tab }
-import ./page_helpers { add_formula, add_readings, enter, headline }
+import ./page_helpers {
+  add_formula, add_readings, enter, headline, notes_on, set_accuracy, set_instrument,
+}
 
 with test_tabs
 
@@ -60,4 +62,18 @@ test "nothing runs off the printed page, whatever the columns hold" {
   tab.resize(720, 1000)
   tab.set_printing(true)
   expect not tab.overflows_horizontally(css("html"))
+}
+
+test "accuracy and sharing are shown on a phone and on paper, and fit both" {
+  tab = open_tab("/")
+  set_accuracy(tab, "x", percent: "0.25", fixed: "0.0125")
+  for symbol in ["L", "d", "m"] { set_instrument(tab, symbol, "x") }
+  for (width, is_printing) in [(360, false), (720, true)] {
+    tab.resize(width, 1000)
+    tab.set_printing(is_printing)
+    expect notes_on(tab, "m")[1..]
+      == ["accuracy 0.25% and ± 0.0125", "same instrument as L, d and x"]
+    expect tab.is_visible("same instrument as d, m and x")
+    expect not tab.overflows_horizontally(css("html"))
+  }
 }

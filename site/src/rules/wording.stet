@@ -26,27 +26,31 @@ pub fn with_spare_figures(value: F64, difference: F64) -> Text {
   plain(value, figures: ((value.abs() / difference).log10() + 4.0).to_int_clamped(5, 15))
 }
 
-// Says what a column's instrument is like.
-pub fn instrument_note(column: Column) -> Text {
-  instrument = column.instrument() else return ""
-  var accuracy = List<Text>(), notes = List<Text>()
+// Says what a column's instrument is like, in short lines, since the longest sets the column's
+// width.
+pub fn instrument_notes(lab: Experiment, column: Column) -> List<Text> {
+  instrument = column.instrument() else return []
+  var accuracy = List<Text>(), scale = List<Text>()
   if instrument.percent != 0.0 { accuracy.push("{as_typed(instrument.percent)}%") }
   if instrument.fixed != 0.0 { accuracy.push("± {as_typed(instrument.fixed)}") }
 
   // A given value has no division either, but it isn't a count.
   if instrument.division != 0.0 {
-    notes.push("division {as_typed(instrument.division)}")
+    scale.push("division {as_typed(instrument.division)}")
   } else if accuracy.is_empty() {
-    notes.push("counted")
+    scale.push("counted")
   }
 
   if instrument.zero_error != 0.0 {
     sign = if instrument.zero_error > 0.0 { "+" } else { "" }
-    notes.push("zero {sign}{as_typed(instrument.zero_error)}")
+    scale.push("zero {sign}{as_typed(instrument.zero_error)}")
   }
 
-  if not accuracy.is_empty() { notes.push("accuracy {accuracy.join(" and ")}") }
-  notes.join(", ")
+  var lines: List<Text> = if scale.is_empty() { [] } else { [scale.join(", ")] }
+  if not accuracy.is_empty() { lines.push("accuracy {accuracy.join(" and ")}") }
+  sharing = lab.sharing_with(column)
+  if not sharing.is_empty() { lines.push("same instrument as {listed(sharing)}") }
+  lines
 }
 
 // An instrument goes by the symbols of the columns that it reads.

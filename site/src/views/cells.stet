@@ -9,8 +9,6 @@ import ./math { Symbol }
 
 // Pressing it opens the column's dialog.
 pub view ColumnHeading(column: Column) {
-  sharing = bench.lab.sharing_with(column)
-
   <button
     class="plain column-heading"
     aria-label="Change {column.symbol}"
@@ -22,12 +20,8 @@ pub view ColumnHeading(column: Column) {
       <Icon name={icons.pencil}/>
     </span>
     if not column.label.is_empty() { <span class="column-label">{column.label}</span> }
-    <small>
-      if column.kind is :formula(text) { "= {text}" } else { {wording.instrument_note(column)} }
-    </small>
-    if not sharing.is_empty() {
-      <small>"same instrument as {wording.listed(sharing)}"</small>
-    }
+    if column.kind is :formula(text) { <small>"= {text}"</small> }
+    for note in wording.instrument_notes(bench.lab, column) { <small>{note}</small> }
     if caution(column) is some(message) { <small class="mistake">{message}</small> }
   </button>
 }

@@ -35,6 +35,9 @@ view Editor(start: ColumnForm, on.close) {
     filled = copy @form
     bench.change(lab => filled.save(edit lab)) catch mistake {
       @problem = mistake.message
+
+      // The form may be taller than the screen, and the message is just above its buttons.
+      Window.scroll_into_view("column-buttons")
       return
     }
 
@@ -67,8 +70,10 @@ view Editor(start: ColumnForm, on.close) {
       } else {
         <InstrumentFields form={edit @form}/>
       }
-      if @problem is some(message) { <p class="alert danger" role="alert">{message}</p> }
-      <footer>
+      if @problem is some(message) {
+        <p class="alert danger" role="alert">{message}</p>
+      }
+      <footer id="column-buttons">
         if start.id is some(id) {
           <button type="button" class="ghost danger leading" on.click={delete(id)}>"Delete"</button>
         }

@@ -119,7 +119,7 @@ test "an accuracy is in a column's cells and its heading, until Undo" {
   enter(tab, "V in row 1", "10.00")
   set_accuracy(tab, "V", percent: "1", fixed: "0.02")
   expect row_values(tab, 1) == ["8.00 ± 0.08"]
-  expect notes_on(tab, "V") == ["division 0.01, zero +2, accuracy 1% and ± 0.02"]
+  expect notes_on(tab, "V") == ["division 0.01, zero +2", "accuracy 1% and ± 0.02"]
   tab.click("Undo last change")
   expect row_values(tab, 1) == ["8.000 ± 0.005"]
     and notes_on(tab, "V") == ["division 0.01, zero +2"]
@@ -193,14 +193,14 @@ test "columns share an instrument until one leaves, through a deletion, Undo, a 
   shared: List<Text> = ["24.5 ± 1.0", "29.5 ± 1.0", "5.00 ± 0.07"]
   expect row_values(tab, 1) == shared
   expect notes_on(tab, "C")
-    == ["division 0.1, zero +0.5, accuracy ± 1", "same instrument as A and B"]
+    == ["division 0.1, zero +0.5", "accuracy ± 1", "same instrument as A and B"]
 
   tab.click("Change A")
   tab.click("Delete")
-  expect row_values(tab, 1) == shared and notes_on(tab, "B")[1..] == ["same instrument as C"]
+  expect row_values(tab, 1) == shared and notes_on(tab, "B")[2..] == ["same instrument as C"]
   set_instrument(tab, "C", "An instrument of its own")
   expect row_values(tab, 1) == ["24.5 ± 1.0", "29.5 ± 1.0", "5.0 ± 1.4"]
-  expect notes_on(tab, "C") == ["division 0.1, zero +0.5, accuracy ± 1"]
+  expect notes_on(tab, "C") == ["division 0.1, zero +0.5", "accuracy ± 1"]
 
   tab.click("Undo last change")
   expect row_values(tab, 1) == shared
@@ -239,4 +239,14 @@ test "a shared accuracy has one line in the working, unless it cancels" {
   expect tab.texts(css(".worked li:nth-child(3) dd"))[2..]
     == ["2 × 1 = 2", "√(0.05² + 0.05² + 2²) = 2"]
   expect tab.texts(css(".worked li:nth-child(4) dt")) == ["|∂D/∂A| δA", "|∂D/∂B| δB", "Together"]
+}
+
+test "a mistake is in sight, even if the form is taller than the screen" {
+  tab = open_tab("/")
+  tab.resize(360, 560)
+  tab.click("Change L")
+  tab.type("Percent accuracy", "-1")
+  tab.press("enter")
+  box = tab.bounding_box(role(:alert))
+  expect box.y >= 0.0 and box.y + box.height <= 560.0
 }

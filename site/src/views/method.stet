@@ -58,7 +58,7 @@ view Explanation() {
       "part in the weights, χ², the scatter about the line or the marks. The ranking has one "
       "source for both. A given value, such as a 5% resistor, is measured once with a division of 0."
     </dd>
-    <dt>"Shared instruments"</dt>
+    <dt>"Sharing"</dt>
     <dd>
       "Columns on the same instrument have one unit, division, zero error and accuracy, and the "
       "same two errors of accuracy. So a thermometer's fixed ± drops out of a difference of "

@@ -53,6 +53,6 @@ test "the method says which cells are wild, and what that changes" {
 test "the method explains accuracy, and columns that share an instrument" {
   tab = open_tab("/")
   tab.click("Method")
-  expect tab.texts(css(".method dt"))[1..3] == ["Accuracy", "Shared instruments"]
+  expect tab.texts(css(".method dt"))[1..3] == ["Accuracy", "Sharing"]
   expect tab.has_text(css(".method"), "is divided by √3 under “Division ÷ √12”")
 }
