@@ -77,3 +77,24 @@ test "accuracy and sharing are shown on a phone and on paper, and fit both" {
     expect not tab.overflows_horizontally(css("html"))
   }
 }
+
+// The page wrote this before it had accuracy. The two columns have equal settings.
+const older_experiment = `{"title":"Old","graph":{"x":1,"y":2,"is_weighted":true,`
+  + `"is_through_origin":false},"goal":{"symbol":"","unit":"","formula":"slope"},"scale_rule":"half",`
+  + `"columns":[{"id":1,"symbol":"A","label":"","unit":"","kind":{"reading":{"division":0.2,`
+  + `"zero_error":0}}},{"id":2,"symbol":"B","label":"","unit":"","kind":{"reading":{"division":0.2,`
+  + `"zero_error":0}}}],"rows":[{"cells":[[1,"1"],[2,"1"]],"is_excluded":false},`
+  + `{"cells":[[1,"2"],[2,"2"]],"is_excluded":false}]}`
+
+test "an older notebook or file opens with the same answer, and nothing shared" {
+  tab = open_tab("/")
+  if each(false, true) {
+    tab.add_file("old.json", "application/json", older_experiment.bytes)
+    tab.type(css("input[type=file]"), "old.json")
+  } else {
+    tab.store(:unsent, "notebook", `{"experiments":[` + older_experiment + `],"open_at":0}`)
+    tab.reload()
+  }
+
+  expect headline(tab) == "slope = 1.0 ± 0.2" and notes_on(tab, "B") == ["division 0.2"]
+}

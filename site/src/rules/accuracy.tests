@@ -1,10 +1,9 @@
 // An instrument's stated accuracy, from its cells to the ranking.
 import ./analysis { Answer, analyze }
 import ./examples { Example }
-import ./experiment { Column, Experiment, Graph, Kind }
+import ./experiment { Experiment, Graph }
 import ./fit { Fit }
-import ./helpers { constant, lab_with, reading, share }
-import ./readings { Instrument }
+import ./helpers { constant, lab_with, reading, share, with_accuracy }
 import ./rounding { plain, two_figures }
 import ./verdict
 import ./wording
@@ -28,19 +27,6 @@ fn ranked(lab: Experiment) -> List<Text> {
 fn line_of(lab: Experiment) -> Fit { analyze(lab).fit else panic("there's a line") }
 
 fn chi_squared(lab: Experiment) -> Text { plain(line_of(lab).scatter, figures: 2) }
-
-fn with_accuracy(lab: Experiment, symbol: Str, percent: F64, fixed: F64) -> Experiment {
-  column = lab.columns.first_where(it => it.symbol == symbol) else panic("there's such a column")
-  kind: Kind = match column.kind {
-    :reading(instrument) => :reading(Instrument { ..instrument, percent, fixed })
-    :constant(instrument, cell) => :constant(Instrument { ..instrument, percent, fixed }, cell)
-    :formula(_) => panic("a formula has no instrument")
-  }
-
-  var changed = copy lab
-  changed.put_column(Column { ..column, kind }) catch _ { panic("its symbol is its own") }
-  changed
-}
 
 test "accuracy comes after the zero error, and repeats don't shrink it" {
   var lab = lab_with(

@@ -27,6 +27,19 @@ pub fn lab_with(columns: List<(Text, Kind)>, rows: [Str]) -> Experiment {
   lab
 }
 
+pub fn with_accuracy(lab: Experiment, symbol: Str, percent: F64, fixed: F64) -> Experiment {
+  column = lab.columns.first_where(it => it.symbol == symbol) else panic("there's such a column")
+  kind: Kind = match column.kind {
+    :reading(instrument) => :reading(Instrument { ..instrument, percent, fixed })
+    :constant(instrument, cell) => :constant(Instrument { ..instrument, percent, fixed }, cell)
+    :formula(_) => panic("a formula has no instrument")
+  }
+
+  var changed = copy lab
+  changed.put_column(Column { ..column, kind }) catch _ { panic("its symbol is its own") }
+  changed
+}
+
 // Has one column read on another's instrument, which takes the first one's settings.
 pub fn share(edit lab: Experiment, id: Int, other_id: Int) {
   (some(column), some(other)) = (lab.column(id), lab.column(other_id)) else panic("no such column")

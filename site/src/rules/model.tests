@@ -2,8 +2,9 @@
 // measurement does to the answer by nudging it and starting again.
 import random
 import ./analysis { analyze }
-import ./experiment { Experiment, Graph }
-import ./helpers { constant, lab_with, reading }
+import ./experiment { Column, Experiment, Graph }
+import ./helpers { constant, lab_with, reading, share, with_accuracy }
+import ./working
 
 // Each reading reaches the later columns by several routes, and k is in the goal as well. The
 // formulas are listed out of order.
@@ -150,5 +151,145 @@ test "the answer and its sources of error are those of a plain model" (
       expect shares.size == 1 or doubt < 3e-5 * given.quantity.uncertainty()
       expect shares.all(share => share.doubt.size().is_near(doubt, 1e-7))
     }
+  }
+}
+
+// Which of x, y and k are read on one instrument.
+type Sharing = apart | y_and_k | all
+
+// Those that share take y's division and zero error. Returns the rows as they then are.
+fn fill_shared(edit lab: Experiment, seed: u32, sharing: Sharing) -> List<Taken> {
+  rows = fill(edit lab, seed)
+  if sharing != :apart { share(edit lab, 2, 6) }
+  if sharing != :all { return rows }
+  lab.put_column(Column { ..lab.columns[0], kind: reading(0.06), read_on: 6 })
+  rows.map(row => Taken { ..row, x: row.x + 0.5, x_doubt: 0.03 })
+}
+
+// One instrument, by its id and the columns that it reads.
+data Meter { id: Int, reads: List<Text>, percent: F64, fixed: F64 }
+
+fn meters_for(sharing: Sharing) -> List<Meter> {
+  last = Meter { id: 6, reads: ["k"], percent: 3.0, fixed: 0.1 }
+  first = Meter { id: 1, reads: ["x"], percent: 1.0, fixed: 0.2 }
+  match sharing {
+    :apart => [first, Meter { id: 2, reads: ["y"], percent: 2.0, fixed: 0.3 }, last]
+    :y_and_k => [first, Meter { ..last, reads: ["y", "k"] }]
+    :all => [Meter { ..last, reads: ["x", "y", "k"] }]
+  }
+}
+
+fn on_meters(lab: Experiment, meters: [Meter]) -> Experiment {
+  var stated = copy lab
+  for meter in meters {
+    stated = with_accuracy(stated, meter.reads[0], meter.percent, meter.fixed)
+  }
+
+  stated
+}
+
+// The answer if one meter scaled and shifted everything that it read.
+fn misread(
+  rows: [Taken],
+  weights: [F64],
+  graph: Graph,
+  meter: Meter,
+  scale: F64,
+  shift: F64,
+) -> F64 {
+  moved = rows.map(row => Taken {
+    ..row,
+    x: if meter.reads.has("x") { row.x * scale + shift } else { row.x },
+    y: if meter.reads.has("y") { row.y * scale + shift } else { row.y },
+  })
+
+  answer(moved, weights, if meter.reads.has("k") { 2.5 * scale + shift } else { 2.5 }, graph)
+}
+
+test "an instrument's accuracy does what scaling and shifting all of its values would" (
+  seed: u32,
+  sharing: Sharing,
+  is_weighted: Bool,
+  is_through_origin: Bool,
+) {
+  var lab = empty_lab()
+  rows = fill_shared(edit lab, seed, sharing)
+  for (x, y) in [(1, 2), (1, 3), (5, 4), (4, 3)] {
+    lab.graph = Graph { x, y, is_weighted, is_through_origin }
+    (:found(before), :found(given)) = (
+      analyze(lab).outcome,
+      analyze(on_meters(lab, meters_for(sharing))).outcome,
+    ) else panic("there's an answer")
+    weights = weights_of(rows, lab.graph)
+    var total = before.quantity.uncertainty()
+    for meter in meters_for(sharing) {
+      by_scale = rate_of(step => misread(rows, weights, lab.graph, meter, 1.0 + step, 0.0))
+      by_shift = rate_of(step => misread(rows, weights, lab.graph, meter, 1.0, step))
+      doubt = (by_scale * meter.percent / 100.0).hypot(by_shift * meter.fixed)
+      shares = given.ranking.filter(it => it.cause == :accuracy(meter.id))
+      expect shares.size == 1 and shares[0].doubt.size().is_near(doubt, 1e-7)
+      total = total.hypot(doubt)
+    }
+
+    expect given.quantity.uncertainty().is_near(total, 1e-7)
+  }
+}
+
+// All that an accuracy has no part in.
+fn figures_of(lab: Experiment) -> List<F64> {
+  found = analyze(lab)
+  (some(fitted), :found(given)) = (found.fit, found.outcome) else panic("there's an answer")
+  cells = found.sheet.rows.flat_map(row => row.values())
+  cells.map(cell => if cell is :known(it) { it.value } else { -1.0 })
+    + [fitted.slope.value, fitted.intercept.value, fitted.scatter, given.quantity.value]
+    + fitted.dots.map(dot => dot.weight)
+    + fitted.rows.map(row => given.quantity.terms.get(:line(row))?.effect() else 0.0)
+    + found.strays.flat_map(stray => [F64(stray.row), stray.gap, stray.expected])
+    + found.odd_cells.flat_map(odd => [F64(odd.repeat.row else -1), odd.repeat.reading.value])
+}
+
+test "stating an accuracy moves no value, line or mark by a single bit" (
+  seed: u32,
+  sharing: Sharing,
+  is_weighted: Bool,
+  is_through_origin: Bool,
+) {
+  var lab = empty_lab()
+  _ = fill_shared(edit lab, seed, sharing)
+  for (x, y) in [(1, 2), (1, 3), (5, 4), (4, 3)] {
+    lab.graph = Graph { x, y, is_weighted, is_through_origin }
+    expect figures_of(on_meters(lab, meters_for(sharing))) == figures_of(lab)
+  }
+}
+
+// The number that a line of the working ends with.
+fn outcome_of(line: working.Line) -> F64 {
+  last = line.sum.split_text("= ").list().last() else panic("there's a part")
+  (figures, power) = last.cut_text(" × 10⁻")
+  places = ["⁰", "¹", "²", "³", "⁴", "⁵", "⁶", "⁷", "⁸", "⁹"].find(power else "⁰")
+  "{figures}e-{places else panic("it's not that small")}".to_float() else panic("it's a number")
+}
+
+test "every Together follows from the lines above it" (
+  seed: u32,
+  sharing: Sharing,
+  is_uniform: Bool,
+) {
+  var lab = empty_lab()
+  _ = fill_shared(edit lab, seed, sharing)
+  lab = on_meters(lab, meters_for(sharing))
+  lab.graph = Graph { x: 5, y: 4 }
+  if is_uniform { lab.scale_rule = :uniform }
+  found = analyze(lab)
+  :found(given) = found.outcome else panic("there's an answer")
+  for step in working.steps(lab, found.sheet, 1) + [working.answer_step(lab, given)] {
+    sizes =
+      step.lines.filter(it => it.label is not ("Reading" | "Mean" | "Zero error")).map(outcome_of)
+    (parts, together) = (sizes[..sizes.size - 1], sizes[sizes.size - 1])
+    expect step.lines.last()?.label == "Together"
+
+    // Each is shown to three figures.
+    expect (parts.sum(size => size * size).sqrt() / together).is_near(1.0, 0.01)
+    expect (step.quantity.uncertainty() / together).is_near(1.0, 0.005)
   }
 }
