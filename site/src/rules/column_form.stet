@@ -69,6 +69,35 @@ pub fn ColumnForm.save(self, edit lab: Experiment) fails Mistake {
       and identical(lab.rows, old lab.rows)
   }
 
+  // Only the column that's being changed moves to another instrument.
+  spec saved_id = @id else (old lab).unused_id()
+  claim every at, before in old lab.columns {
+    before.id == saved_id
+      or (at < lab.columns.size and lab.columns[at].instrument_id() == before.instrument_id())
+  }
+
+  // It then shares with the column that was chosen, or else with none, whatever their settings.
+  claim if succeeds and @sort != :formula {
+    any saved in lab.columns {
+      saved.id == saved_id
+        and if @same_as is none {
+          every other in lab.columns { other.id == saved_id or not other.shares_with(saved) }
+        } else {
+          any other in lab.columns { other.id == @same_as and other.shares_with(saved) }
+        }
+    }
+  }
+
+  // Another column's settings only change if it shared with this one before, and still does.
+  claim every at, before in old lab.columns {
+    before.id == saved_id
+      or (at < lab.columns.size
+        and lab.columns[at].unit == before.unit
+        and identical(lab.columns[at].instrument(), before.instrument()))
+      or ((old lab).column(@id)?.shares_with(before) == true
+        and lab.column(@id)?.shares_with(before) == true)
+  }
+
   id = @id else lab.unused_id()
   symbol: Text = @symbol.trim()
   var changed = copy lab

@@ -119,6 +119,34 @@ pub fn Experiment.check_symbol(self, symbol: Str, id: Int) fails Mistake {
 // Adds the column, or replaces the one that has its id. Formulas follow a change of symbol, and the
 // columns that share its instrument take its settings.
 pub fn Experiment.put_column(edit self, column: Column) fails Mistake {
+  claim identical(@rows, old @rows)
+  claim if succeeds and column.kind is not :formula(_) {
+    identical(@column(column.id), some(column))
+  }
+
+  // Every other column stays on its instrument, and keeps its settings unless it shares this one's.
+  claim if succeeds {
+    @columns.size >= old @columns.size and every at, after in @columns {
+      if at < old @columns.size and (old @columns)[at].id != column.id {
+        before = (old @columns)[at]
+        from = if before.shares_with(column) { column } else { before }
+        after.id == before.id
+          and after.instrument_id() == before.instrument_id()
+          and after.unit == from.unit
+          and identical(after.instrument(), from.instrument())
+      } else {
+        after.id == column.id
+      }
+    }
+  }
+
+  // A new column that brings no new settings changes no other.
+  claim if succeeds and every before in old @columns {
+    before.id != column.id and if before.shares_with(column) { have_same_settings(before, column) }
+  } {
+    identical(@columns, old @columns + [column])
+  }
+
   @check_symbol(column.symbol, column.id)
   for edit other in @columns {
     if other.shares_with(column) { other.take_settings(column) }
@@ -136,6 +164,9 @@ pub fn Experiment.put_column(edit self, column: Column) fails Mistake {
 
 // Its readings go too, so that a later column with the same id starts out empty.
 pub fn Experiment.remove_column(edit self, id: Int) {
+  // The rest are as they were, so those that shared its instrument still share it.
+  claim identical(@columns, (old @columns).filter(column => column.id != id))
+
   at = @columns.find_where(column => column.id == id) else return
   _ = @columns.remove(at)
   for edit row in @rows { _ = row.cells.swap_remove(id) }

@@ -53,14 +53,19 @@ pub fn measured(value: F64, source: Source, doubt: Doubt) -> Quantity {
 }
 
 // Has a measured value depend on one of its instrument's errors, unless that's 0.
-pub fn Quantity.add_accuracy(edit self, instrument: Int, part: AccuracyPart, doubt: F64) {
-  claim identical(@value, old @value)
+pub fn Quantity.with_accuracy(
+  take self,
+  instrument: Int,
+  part: AccuracyPart,
+  doubt: F64,
+) -> Quantity {
+  claim identical(result.value, old @value)
   claim every source: Source {
     identical(
-      @terms.get(source),
+      result.terms.get(source),
       if source == :accuracy(instrument, part) and doubt != 0.0 {
         some(Term {
-          rate: if part == :percent { @value } else { 1.0 },
+          rate: if part == :percent { old @value } else { 1.0 },
           doubt: Doubt { scale: doubt },
         })
       } else {
@@ -69,9 +74,10 @@ pub fn Quantity.add_accuracy(edit self, instrument: Int, part: AccuracyPart, dou
     )
   }
 
-  if doubt == 0.0 { return }
+  if doubt == 0.0 { return self }
   rate = if part == :percent { @value } else { 1.0 }
   @terms[:accuracy(instrument, part)] = Term { rate, doubt: Doubt { scale: doubt } }
+  self
 }
 
 pub fn Quantity.rate(self, source: Source) -> F64 { @terms.get(source)?.rate else 0.0 }
@@ -93,12 +99,22 @@ spec fn in_quadrature(terms: [Term]) -> F64 {
 
 // The square of the uncertainty that one row doesn't share with the others.
 pub fn Quantity.own_variance(self) -> F64 {
+  // The weights, the scatter about the line and the marks all go by this, so accuracy isn't in it.
+  claim identical(result, own_squares(@terms.keys(), @terms))
+
   var total = 0.0
   for source, term in @terms {
     if source is :reading(_, _) | :line(_) { total += term.effect().powi(2) }
   }
 
   total
+}
+
+spec fn own_squares(sources: [Source], terms: Map<Source, Term>) -> F64 {
+  last = sources.last() else return 0.0
+  rest = own_squares(sources[..sources.size - 1], terms)
+  if last is :constant(_) | :accuracy(_, _) { return rest }
+  rest + (terms.get(last)?.effect() else 0.0).powi(2)
 }
 
 // The parts of an instrument's accuracy that count here, which are those that don't cancel.

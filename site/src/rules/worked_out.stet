@@ -31,15 +31,17 @@ pub spec fn is_calculated(cell: Cell, parsed: Formula, cells: Cells) -> Bool {
   }
 }
 
-// A constant is the same measurement in every row, and a reading is its own row's.
+// A constant is the same measurement in every row, and a reading is its own row's. An instrument's
+// errors are the same two in every row and column that it reads.
 pub spec fn is_measured(cell: Cell, lab: Experiment, column: Column, row: Int?) -> Bool {
+  read_on = column.read_on else column.id
   match column.kind {
     :constant(instrument, typed) =>
-      is_read_from(cell, typed, instrument, lab.scale_rule, :constant(column.id))
+      is_read_from(cell, typed, instrument, read_on, lab.scale_rule, :constant(column.id))
     :reading(instrument) => {
       at = row else return cell is :missing
       typed = lab.rows.get(at)?.cells.get(column.id) else ""
-      is_read_from(cell, typed, instrument, lab.scale_rule, :reading(column.id, at))
+      is_read_from(cell, typed, instrument, read_on, lab.scale_rule, :reading(column.id, at))
     }
     :formula(_) => false
   }
@@ -50,13 +52,23 @@ spec fn is_read_from(
   cell: Cell,
   typed: Str,
   instrument: Instrument,
+  read_on: Int,
   rule: ScaleRule,
   source: Source,
 ) -> Bool {
   repeats = readings.parse(typed) catch _ { return cell is :wrong(_) }
   made = readings.measure(repeats, instrument, rule) else return cell is :missing
   value = quantity.measured(made.value, source, made.doubt)
+    .with_accuracy(read_on, :percent, as_stated(instrument.percent / 100.0, rule))
+    .with_accuracy(read_on, :fixed, as_stated(instrument.fixed, rule))
   if value.is_finite() { identical(cell, :known(value)) } else { cell is :wrong(_) }
+}
+
+spec fn as_stated(accuracy: F64, rule: ScaleRule) -> F64 {
+  match rule {
+    :half | :whole => accuracy
+    :uniform => accuracy / F64(3.0).sqrt()
+  }
 }
 
 spec fn is_step_of(step: Step, column: Column) -> Bool {

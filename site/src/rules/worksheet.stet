@@ -166,9 +166,9 @@ fn measured_cell(lab: Experiment, column: Column, row: Int?) -> Cell {
   (some(instrument), some(id)) = (column.instrument(), column.instrument_id()) else return :missing
   typed = readings.parse(lab.cell(column, row)) catch mistake { return :wrong(mistake.message) }
   made = readings.measure(typed, instrument, lab.scale_rule) else return :missing
-  var measured = quantity.measured(made.value, source_of(column, row), made.doubt)
-  measured.add_accuracy(id, :percent, instrument.accuracy(:percent, lab.scale_rule))
-  measured.add_accuracy(id, :fixed, instrument.accuracy(:fixed, lab.scale_rule))
+  measured = quantity.measured(made.value, source_of(column, row), made.doubt)
+    .with_accuracy(id, :percent, instrument.accuracy(:percent, lab.scale_rule))
+    .with_accuracy(id, :fixed, instrument.accuracy(:fixed, lab.scale_rule))
   if measured.is_finite() { :known(measured) } else { :wrong("That's too large to work with.") }
 }
 
