@@ -66,7 +66,7 @@ The proofs are about the code in site/src/rules, for calls that return. That the
 | A result ends at the same decimal place as its uncertainty | Both are rounded to the nearest at one place, on either side of the point, so 3437 ± 230 is written 3400 ± 200. It's the finest place at which the uncertainty has no more figures than you chose. Any finite value with a finite uncertainty above 0 is written that way. | The digits of the power of ten that the two may share. Numbers that are shown without an uncertainty. |
 | A reading used twice is one measurement | Each cell of readings is one measurement, and a constant is the same one in every row, unless it's a count with no uncertainty, which is an exact number. A formula, a chain of columns, the slope, the intercept and the answer each keep one term for it, in which its uses are added with their signs, and the uncertainty counts each term once. Short of overflow, f − f depends on no measurement and f + f twice as strongly as f, for any formula f. Giving part of a formula its own column changes nothing. No two columns share an id or a symbol. | That the derivatives are the right ones, against nudged readings. That a sound formula gets a value and not an error. The scatter about the line. |
 | Each of an instrument's two errors counts once | Every cell that an instrument reads, in any row or column, depends on the same two errors: the percent in proportion to its value after the zero error, and the fixed ± one for one. Each is as typed, or divided by √3 under that rule. A formula, the slope, the intercept and the answer keep one term for each, as they do for a reading. | That the sizes are right, against a model that scales and shifts all of an instrument's values. What's small enough to count as canceled in the line. That the ranking puts the two together. |
-| Stating an accuracy moves no value, line or mark | A cell's value is what its readings and zero error give, whatever the accuracy. The variance that a point is weighted by has no term for accuracy. | That the formulas' values, the line, χ², the scatter about the line and the marks are then the same to the last bit. That a 0 keeps its square root while it's still exact. |
+| Stating an accuracy moves no value, line or mark | A cell's value is what its readings and zero error give, whatever the accuracy. What counts as a value's own variance leaves accuracy out. | That the weights, the formulas' values, the line, χ², the scatter about the line and the marks are then the same to the last bit. That a 0 keeps its square root while it's still exact. |
 | Columns that share an instrument never have different settings | They have the same unit, division, zero error and accuracy after any edit, and that's checked whenever a file or the notebook is read. A column that's saved shares with the one that was chosen, or else with none, and no other column changes instrument. Another column's settings only change if it shared with that one before, and still does. Deleting a column changes no other. | That the settings which they end up with are those that were typed, and that one which leaves keeps them, against a plain model. |
 | Suspect readings stay in until they're excluded | A cell's mean has every repeat that isn't excluded. The line is the least squares of exactly the rows that have both values and aren't excluded, weighted equally or by each point's variance. Short of overflow, there is a line whenever two of them differ in x (see below). Excluding a row or a repeat, or putting it back, changes that one and no other. Deleting a row leaves the rest in order, each with its own exclusion. Undo aside, no other edit changes which rows are excluded. | That a point's variance comes from its own readings alone. That the line's uncertainty doesn't overflow. Which readings are marked. That a double click does what one click does. |
 | Whether a pair is marked doesn't depend on which was typed first | The function that judges a pair gives a cell of just two readings the same verdict in either order. When it marks a cell, the two readings that it names are the only ones in use there. | The same with excluded repeats in the cell. The limit itself, which other cells set it and which are wild, against a model in whole numbers. |
