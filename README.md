@@ -12,10 +12,22 @@ It opens on an example with one misread row. **Notebook** has three more, and th
 
 1. Add a column of **Readings** for each thing that you read, with its instrument's smallest division, zero error and any accuracy. Add what every row shares, such as a wire's diameter, as **Measured once**.
 2. Type the readings, with a space between repeats, or paste them from a spreadsheet.
-3. Add a **Formula** such as `(t / 20)^2`, and pick two columns to plot.
-4. Under **What to find**, write the answer in terms of `slope`, `intercept` and what was measured once.
+3. Add a **Formula** such as `(t / 20)^2`, and pick two columns to plot if the lab has a graph.
+4. Under **What to find**, write the answer in terms of `slope`, `intercept`, what was measured once, and means such as `mean(f)`.
 
 The page marks the readings that are worth taking again, and gives the rounded result, a ranking of its sources of error and one worked row. **Export** prints a report, or saves a CSV or a file for a lab partner to open. **Method** explains the calculation, and has the settings that courses differ on.
+
+### The mean of a column
+
+Under **What to find**, `mean(f)` is the average of any column f that changes from row to row. It needs no graph, and can be part of a longer formula, as in `56 / mean(t)^2`.
+
+- It's the plain average of exactly the rows that have a value in f and aren't excluded. It's never weighted.
+- Its uncertainty is carried from those values, so four readings of ± 0.2 give ± 0.1. What's measured once and an instrument's accuracy are in every row, so they don't average away.
+- If the values scatter more than their own readings explain, the excess is added, so that those readings and the excess together come to s/√n. Values that agree too well never shrink the uncertainty, and one row has no scatter.
+- The ranking calls the excess "Scatter between rows". A note under the result counts the rows, and the worked row shows the sum.
+- With nothing to average, the result waits.
+- `mean` of anything but one such symbol is refused, and so is a mean in a column's formula. So is a bare `f` under What to find.
+- A column may still be called `mean`, so older experiments give the same answers. The word only averages when a bracket follows it.
 
 ### An instrument's accuracy
 
@@ -24,7 +36,7 @@ The forms for Readings and Measured once take the accuracy on an instrument's la
 - The percent is one error, which scales all of the instrument's values by the same factor, after the zero error is taken off. The fixed ± is a second, which shifts them all by the same amount. They're independent, and add in quadrature with the rest.
 - Each is an uncertainty as typed. Under "Division ÷ √12", each is first divided by √3.
 - Each counts once, in however many rows and columns. So neither averages away, and each cancels where the algebra says so, as a shift does in a slope.
-- They play no part in the weights, χ², the scatter about the line or the marks. Stating one moves no value, line or mark, though a 0 that it makes uncertain has no square root.
+- They play no part in the weights, χ², the scatter about the line or between rows, or the marks. Stating one moves no value, line or mark, though a 0 that it makes uncertain has no square root.
 - The ranking has one source for both, such as "Accuracy of V", unless they cancel. The worked row has a line for each that counts, and the CSV's uncertainties include them.
 
 The notebook and saved files keep these settings, and older ones open with the same answers. A file is refused if it has a negative accuracy, or columns that share an instrument and differ in its settings.
