@@ -11,6 +11,7 @@ pub fn source_name(lab: Experiment, share: Share) -> Text {
     return "Accuracy of {wording.instrument_name(lab, instrument)}"
   }
 
+  if share.cause == :between_rows { return "Scatter between rows" }
   column = lab.column(share.column()) else return "Scatter about the line"
   if column.label.is_empty() { column.symbol } else { "{column.label} {column.symbol}" }
 }
@@ -20,6 +21,10 @@ pub fn advice(lab: Experiment, share: Share, has_strays: Bool) -> Text {
   if share.cause is :accuracy(_) {
     return "Repeats and more rows can't shrink this. "
       + "Use a more accurate instrument, or calibrate this one."
+  }
+
+  if share.cause == :between_rows {
+    return "The rows differ more than the instruments explain. Look for a misread row, or add more."
   }
 
   column = lab.column(share.column()) else {
