@@ -1,4 +1,5 @@
 // Everything that follows from an experiment: its cells, its line, its suspects and its answer.
+import ./average { Mean }
 import ./budget { Share }
 import ./calculus
 import ./experiment { Column, Experiment, Graph }
@@ -19,8 +20,14 @@ pub data OddCell { repeat: Repeat, rest: Rest }
 // If the rest is only `one` repeat, there's no telling which of the two is wrong.
 pub type Rest = several(mean: F64) | one(Repeat)
 
-// `inputs` has what the formula's names stand for.
-pub data Answer { quantity: Quantity, formula: Formula, inputs: Cells, ranking: List<Share> }
+// `inputs` has what the formula's names stand for, which for a column that's averaged is its mean.
+pub data Answer {
+  quantity: Quantity,
+  formula: Formula,
+  inputs: Cells,
+  means: List<Mean>,
+  ranking: List<Share>,
+}
 
 // While there's no answer, this says what it's waiting for.
 pub type Outcome = found(Answer) | waiting(Text)
@@ -148,15 +155,24 @@ fn odd_cells(lab: Experiment, column: Column) -> List<OddCell> {
   found
 }
 
-// Parses the formula for the answer, which can't use anything that changes from row to row.
+// Parses the formula for the answer, which can only use the mean of what changes from row to row.
 pub fn parse_goal(text: Str, columns: [Column]) -> Formula fails Mistake {
   symbols = columns.map(column => column.symbol) + ["slope", "intercept"]
   parsed = worksheet.parse_among(text, symbols)
   plan = worksheet.plan_for(columns)
   for name in parsed.names() {
     if plan.why_broken(name) is some(message) { fail Mistake { message } }
-    if not (is_from_line(name) or plan.shared.has(name)) {
-      fail Mistake { message: "{name} isn't the same in every row. Plot it, and use the slope." }
+    varies = not (is_from_line(name) or plan.shared.has(name))
+    if varies and parsed.has(:name(name)) {
+      fail Mistake {
+        message: "{name} isn't the same in every row. Plot it and use the slope, or write mean({name}).",
+      }
+    }
+
+    if not varies and parsed.has(:mean(name)) {
+      fail Mistake {
+        message: "{name} doesn't change from row to row, so it has no mean. Write just {name}.",
+      }
     }
   }
 
@@ -187,7 +203,9 @@ fn outcome(lab: Experiment, sheet: Worksheet, points: [Point], fitted: Fit?) -> 
     return :waiting(mistake.message)
   }
 
+  means = means_in(goal, lab, sheet) catch mistake { return :waiting(mistake.message) }
   var inputs = copy sheet.constants
+  for mean in means { inputs[mean.column.symbol] = :known(mean.quantity) }
   if fitted is some(found) {
     inputs["slope"] = :known(found.slope)
     inputs["intercept"] = :known(found.intercept)
@@ -195,7 +213,7 @@ fn outcome(lab: Experiment, sheet: Worksheet, points: [Point], fitted: Fit?) -> 
 
   match worksheet.calculate(goal, inputs) {
     :known(quantity) =>
-      :found(Answer { ranking: budget.ranking(quantity), quantity, formula: goal, inputs })
+      :found(Answer { ranking: budget.ranking(quantity), quantity, formula: goal, inputs, means })
     :wrong(message) => :waiting(message)
     :missing => {
       name = goal.names().first_where(it => inputs.get(it) is not some(:known(_)))
@@ -204,6 +222,23 @@ fn outcome(lab: Experiment, sheet: Worksheet, points: [Point], fitted: Fit?) -> 
       :waiting(why_no_line(lab, sheet.plan, points))
     }
   }
+}
+
+fn means_in(goal: Formula, lab: Experiment, sheet: Worksheet) -> List<Mean> fails Mistake {
+  var means = List<Mean>()
+  for symbol in goal.averaged() {
+    column = lab.columns.first_where(it => it.symbol == symbol)
+      else panic("only a column's mean gets past parse_goal")
+    mean = average.mean_of(column, lab, sheet)
+      else fail Mistake { message: "{symbol} has no value in any row that's in use." }
+    if not mean.quantity.is_finite() {
+      fail Mistake { message: "The values of {symbol} are too large to average." }
+    }
+
+    means.push(mean)
+  }
+
+  means
 }
 
 pub fn why_no_line(lab: Experiment, plan: Plan, points: [Point]) -> Text {

@@ -100,7 +100,7 @@ test "a missing answer says what it's waiting for" {
   expect analyze(trial(["1 | 2", "3"])).outcome
     == :waiting("The line needs two full rows with different values of x.")
   expect analyze(trial(straight, goal: "y / 2")).outcome
-    == :waiting("y isn't the same in every row. Plot it, and use the slope.")
+    == :waiting("y isn't the same in every row. Plot it and use the slope, or write mean(y).")
   expect analyze(trial(straight, goal: "1 / intercept")).outcome
     == :waiting("This divides by zero.")
 
@@ -170,4 +170,62 @@ test "more rows are asked for just when they'd help" (
   typed = Set.of(xs.filter(x => x != "" and not (is_through_origin and x == "0")))
   expect reason.starts_with("The line needs")
     == (not is_broken and typed.size < if is_through_origin { 1 } else { 2 })
+}
+
+test "a mean needs no line, and is one measurement however often it's used" {
+  var lab = trial(straight, goal: "mean(y) + mean(y)")
+  lab.graph = Graph {}
+
+  // The y values have a standard deviation of √10.
+  expect answer_of(lab).quantity.value == 12.0 and answer_of(lab).means.size == 1
+  expect answer_of(lab).quantity.uncertainty().is_near(2.0 * F64(2.0).sqrt(), 1e-12)
+  expect answer_of(trial(straight, goal: "mean(y) - mean(y)")).quantity.uncertainty() == 0.0
+}
+
+test "a mean shares its readings with the line, and its constants with the formula" {
+  // The line passes through the means of x and y, so only y's excess scatter is left.
+  answer = answer_of(trial(straight, goal: "mean(y) - 3 * slope - intercept"))
+  expect answer.ranking.map(share => share.cause) == [:between_rows]
+
+  divided = answer_of(trial(straight, goal: "mean(z) / k"))
+  expect divided.ranking.map(share => share.cause) == [:between_rows, :column(2)]
+}
+
+test "two columns' excesses are independent, and are ranked as one source" {
+  // The squares of their s/√n are 0.5 and 2, of which y's readings explain 0.002.
+  answer = answer_of(trial(straight, goal: "mean(y) - mean(x)"))
+  expect answer.quantity.uncertainty().is_near(F64(2.5).sqrt(), 1e-12)
+  expect answer.ranking.map(share => (share.cause, share.billionths))
+    == [(:between_rows, 999_200_000), (:column(2), 800_000)]
+}
+
+test "only a column that changes from row to row has a mean, and only its mean can be used" {
+  (goal, reason) = each(
+    ("mean(k)", "k doesn't change from row to row, so it has no mean. Write just k."),
+    ("k - mean(k)", "k doesn't change from row to row, so it has no mean. Write just k."),
+    ("mean(slope)", "slope doesn't change from row to row, so it has no mean. Write just slope."),
+    ("mean(q)", "Nothing is called q."),
+    ("mean(y) - y", "y isn't the same in every row. Plot it and use the slope, or write mean(y)."),
+  )
+  expect analyze(trial(straight, goal: goal)).outcome == :waiting(reason)
+}
+
+test "a missing mean says what it's waiting for" {
+  expect analyze(trial(["1", "2"], goal: "mean(x) + mean(y)")).outcome
+    == :waiting("y has no value in any row that's in use.")
+  expect analyze(trial(["1e200", "3e200"], goal: "mean(x)")).outcome
+    == :waiting("The values of x are too large to average.")
+
+  var lab = trial(straight, goal: "mean(z)")
+  lab.remove_column(3)
+  expect analyze(lab).outcome == :waiting("z can't be worked out. Nothing is called k.")
+}
+
+test "a column with a mean in its formula has no value, even if it came in a file" {
+  var lab = lab_with([("x", reading(0.1)), ("d", :formula("x - mean(x)"))], ["1", "2"])
+  lab.goal.formula = "mean(d)"
+  expect analyze(lab).sheet.cell("d", 0) == :missing
+  expect analyze(lab).outcome == :waiting(
+    "d can't be worked out. A column is worked out one row at a time, so use mean only under What to find."
+  )
 }

@@ -46,7 +46,7 @@ pub spec fn value_of(formula: Formula, cells: Cells) -> F64 {
   match formula {
     :number(value, _) => value
     :pi => math.pi
-    :name(name) => if cells.get(name) is some(:known(input)) { input.value } else { 0.0 }
+    :name(name) | :mean(name) => if cells.get(name) is some(:known(input)) { input.value } else { 0.0 }
     :negated(inner) => added(0.0, -value_of(inner, cells))
     :call(function, inner) => function_value(function, value_of(inner, cells))
     :joined(left, operator, right) =>
@@ -58,7 +58,7 @@ pub spec fn value_of(formula: Formula, cells: Cells) -> F64 {
 pub spec fn term_of(formula: Formula, cells: Cells, source: Source) -> Term? {
   match formula {
     :number(_, _) | :pi => none
-    :name(name) => if cells.get(name) is some(:known(input)) {
+    :name(name) | :mean(name) => if cells.get(name) is some(:known(input)) {
       input.terms.get(source)
     } else {
       none
@@ -148,7 +148,7 @@ pub spec fn follows(quantity: Quantity, formula: Formula, cells: Cells) -> Bool 
 pub spec fn mentions(formula: Formula, symbol: Text) -> Bool {
   match formula {
     :number(_, _) | :pi => false
-    :name(name) => name == symbol
+    :name(name) | :mean(name) => name == symbol
     :negated(inner) | :call(_, inner) => mentions(inner, symbol)
     :joined(left, _, right) => mentions(left, symbol) or mentions(right, symbol)
   }
@@ -185,7 +185,7 @@ pub proof fn ignores_other_cells(formula: Formula, before: Cells, after: Cells) 
 // The formula, with `part` written out wherever it has this symbol.
 spec fn written_out(formula: Formula, symbol: Text, part: Formula) -> Formula {
   match formula {
-    :number(_, _) | :pi => formula
+    :number(_, _) | :pi | :mean(_) => formula
     :name(name) => if name == symbol { part } else { formula }
     :negated(inner) => :negated(written_out(inner, symbol, part))
     :call(function, inner) => :call(function, written_out(inner, symbol, part))

@@ -192,7 +192,8 @@ pub fn degrees_warning(text: Str, columns: [Column]) -> Text? {
   parsed = formula.parse(text) catch _ { return none }
   in_degrees = columns.filter(it => degree_units.has(it.unit.lower_ascii()))
   angle = try in_degrees.first_where(column => takes_as_radians(parsed, column.symbol))
-  "{angle.symbol} is in degrees, so write rad({angle.symbol})."
+  written = if parsed.has(:mean(angle.symbol)) { "mean({angle.symbol})" } else { angle.symbol }
+  "{angle.symbol} is in degrees, so write rad({written})."
 }
 
 fn takes_as_radians(part: Formula, symbol: Text) -> Bool {
@@ -207,7 +208,7 @@ fn takes_as_radians(part: Formula, symbol: Text) -> Bool {
 // A factor such as pi / 180 converts what it multiplies, but not what it's added to.
 fn leaves_in_degrees(angle: Formula, symbol: Text) -> Bool {
   match angle {
-    :name(name) => name == symbol
+    :name(name) | :mean(name) => name == symbol
     :number(_, _) | :pi | :call(:rad, _) => false
     :call(_, inner) | :negated(inner) => leaves_in_degrees(inner, symbol)
     :joined(left, :add | :subtract, right) =>

@@ -49,6 +49,12 @@ test "converting one angle doesn't excuse another" {
   expect warned_of("cos(pi / 2 - A)") == "A"
 }
 
+test "the mean of an angle is still in degrees" {
+  columns = [Column { id: 1, symbol: "A", unit: "°", kind: :reading(Instrument { division: 1.0 }) }]
+  expect degrees_warning("sin(mean(A))", columns) == "A is in degrees, so write rad(mean(A))."
+  expect degrees_warning("sin(rad(mean(A)))", columns) is none
+}
+
 test "degrees are known however they're spelled" {
   expect ["°", "º", "˚", "deg", "Deg", "DEGREES"].all(
     unit => warned_of("sin(A)", unit: unit) == "A"

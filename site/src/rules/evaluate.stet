@@ -15,7 +15,7 @@ pub fn evaluate(formula: Formula, cells: Cells) -> Quantity fails Mistake {
   output = match formula {
     :number(value, _) => exact(value)
     :pi => exact(math.pi)
-    :name(name) => {
+    :name(name) | :mean(name) => {
       some(:known(input)) = cells.get(name) else panic("every name is looked up first")
       copy input
     }

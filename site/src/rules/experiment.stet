@@ -28,7 +28,7 @@ pub data Graph {
   is_through_origin: Bool = false,
 }
 
-// What the experiment sets out to find. Its formula may use the line's slope and intercept.
+// What the experiment sets out to find. Its formula may use the line, and columns' means.
 pub data Goal { symbol: Text = "", unit: Text = "", formula: Text = "slope", accepted: F64? = none }
 
 pub type Experiment {

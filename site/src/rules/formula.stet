@@ -7,11 +7,13 @@ import ./readings { Mistake }
 pub type Operator = add | subtract | multiply | divide | power
 pub type Function = sqrt | ln | log | exp | sin | cos | tan | asin | acos | atan | abs | rad | deg
 
-// A number keeps its spelling, so that the worked row can show it as it was typed.
+// A number keeps its spelling, so that the worked row can show it as it was typed. A `mean` is
+// looked up by its column's symbol, as a name is, so no formula may use one symbol in both ways.
 pub type Formula =
   | number(value: F64, text: Text)
   | pi
   | name(Text)
+  | mean(Text)
   | negated(Formula)
   | call(Function, Formula)
   | joined(Formula, Operator, Formula)
@@ -86,6 +88,7 @@ fn parse_operand(edit input: Scanner) -> Formula fails Mistake {
   }
 
   if word is "pi" | "π" { return :pi }
+  if opens_mean(word, input) { return parse_mean(edit input) }
   function = Function.from_name(word) else {
     if not input.eat_token("(") { return :name(word) }
     fail mistake("There's no function called {word}. To multiply, write {word} * (…).")
@@ -93,6 +96,23 @@ fn parse_operand(edit input: Scanner) -> Formula fails Mistake {
 
   if not input.eat_token("(") { fail mistake("Write {word} with brackets, as in {word}(x).") }
   :call(function, parse_bracketed(edit input))
+}
+
+// Without a bracket after it, mean is a symbol like any other, since a column may be called that.
+fn opens_mean(word: Str, rest: Scanner) -> Bool {
+  var ahead = copy rest
+  word == "mean" and ahead.eat_token("(")
+}
+
+fn parse_mean(edit input: Scanner) -> Formula fails Mistake {
+  _ = input.eat_token("(")
+  _ = input.skip_to_token()
+  symbol = input.eat_chars_while(is_name_char)
+  if input.skip_to_token() is none { fail mistake("A closing bracket is missing.") }
+  if is_name(symbol) and input.eat(")") { return :mean(symbol) }
+  fail mistake(
+    "mean takes just one column's symbol, as in mean(x). To average a formula, give it a column."
+  )
 }
 
 fn parse_bracketed(edit input: Scanner) -> Formula fails Mistake {
@@ -146,13 +166,13 @@ pub fn is_name(text: Str) -> Bool {
   parsed == :name(text)
 }
 
-// Returns the names that it uses, each once.
+// Returns the names that it uses, each once, whether bare or in a mean.
 pub fn Formula.names(self) -> List<Text> {
   claim every name: Text { result.has(name) == calculus.mentions(self, name) }
 
   match self {
     :number(_, _) | :pi => []
-    :name(name) => [name]
+    :name(name) | :mean(name) => [name]
     :negated(inner) | :call(_, inner) => inner.names()
     :joined(left, _, right) => {
       first = left.names()
@@ -160,6 +180,18 @@ pub fn Formula.names(self) -> List<Text> {
     }
   }
 }
+
+// Whether this name or mean is in it.
+pub fn Formula.has(self, leaf: Formula) -> Bool {
+  match self {
+    :negated(inner) | :call(_, inner) => inner.has(leaf)
+    :joined(left, _, right) => left.has(leaf) or right.has(leaf)
+    else => self == leaf
+  }
+}
+
+// Returns the names that it takes the mean of, each once.
+pub fn Formula.averaged(self) -> List<Text> { @names().filter(name => @has(:mean(name))) }
 
 // Changes a name wherever a formula's text uses it, and leaves the rest as it was typed.
 pub fn renamed(text: Str, from: Str, to: Str) -> Text {
@@ -169,7 +201,7 @@ pub fn renamed(text: Str, from: Str, to: Str) -> Text {
       output.add(eat_numeral(edit input))
     } else if is_name_char(c) {
       word = input.eat_chars_while(is_name_char)
-      output.add(if word == from { to } else { word })
+      output.add(if word == from and not opens_mean(word, input) { to } else { word })
     } else {
       output.push_char(c)
       _ = input.eat("{c}")

@@ -57,3 +57,18 @@ test "any text is parsed or refused, and survives a rename" (text: Text) {
   _ = problem(text)
   expect renamed(text, "x", "x") == text
 }
+
+test "a mean is of one symbol, and nothing else" {
+  expect parse("mean ( θ_1 )^2") == :joined(:mean("θ_1"), :power, :number(2.0, "2"))
+  expect parse("mean(b) / a + mean(c) * mean(b)").averaged() == ["b", "c"]
+  expect problem("mean(a") == "A closing bracket is missing."
+  inside = each("", "2", "1e3", "pi", "-a", "a + b", "a, b", "a b", "(a)", "sin(a)", "mean(a)")
+  expect problem("mean({inside})")
+    == "mean takes just one column's symbol, as in mean(x). To average a formula, give it a column."
+}
+
+test "mean is still a name where no bracket follows it" {
+  expect is_name("mean") and parse("mean(mean)") == :mean("mean")
+  expect renamed("mean (mean) + mean * (2)", "mean", "m") == "mean (m) + m * (2)"
+  expect renamed("mean(f)", "f", "mean") == "mean(mean)"
+}

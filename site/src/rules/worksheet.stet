@@ -53,7 +53,7 @@ pub fn plan_for(columns: [Column]) -> Plan {
 
     if column.kind is :constant(_, _) { plan.shared.add(column.symbol) }
     :formula(text) = column.kind else continue
-    parsed = parse_among(text, columns.map(other => other.symbol)) catch mistake {
+    parsed = parse_column(text, columns) catch mistake {
       plan.faults[column.symbol] = mistake.message
       continue
     }
@@ -95,6 +95,17 @@ pub fn Plan.why_broken(self, symbol: Str) -> Text? {
 fn Step.uses_any(self, others: [Step]) -> Bool {
   names = @formula.names()
   others.any(other => names.has(other.symbol))
+}
+
+fn parse_column(text: Str, columns: [Column]) -> Formula fails Mistake {
+  parsed = parse_among(text, columns.map(column => column.symbol))
+  if not parsed.averaged().is_empty() {
+    fail Mistake {
+      message: "A column is worked out one row at a time, so use mean only under What to find.",
+    }
+  }
+
+  parsed
 }
 
 // Parses a formula that may use only these symbols.

@@ -12,7 +12,13 @@ pub view Symbol(name: Str) {
   </var>
 }
 
-// A name that's in `values` is replaced by its value.
+pub view MeanOf(name: Str) {
+  "mean("
+  <Symbol name={name}/>
+  ")"
+}
+
+// A name that's in `values`, or its mean, is replaced by its value.
 pub view Math(formula: Formula, values: Map<Text, Text> = Map()) {
   <span class="math"><Part formula={formula} values={values} least={:sum}/></span>
 }
@@ -26,7 +32,7 @@ fn binding(formula: Formula, values: Map<Text, Text>) -> Binding {
     :joined(_, :multiply, _) => :product
     :joined(_, :divide, _) => :fraction
     :joined(_, :power, _) => :power
-    :name(name) if rounding.needs_brackets(values.get(name) else "") => :sum
+    :name(name) | :mean(name) if rounding.needs_brackets(values.get(name) else "") => :sum
     else => :whole
   }
 }
@@ -40,6 +46,7 @@ view Part(formula: Formula, values: Map<Text, Text>, least: Binding) {
     :number(_, text) => "{text}"
     :pi => "π"
     :name(name) => if values.get(name) is some(value) { {value} } else { <Symbol name={name}/> }
+    :mean(name) => if values.get(name) is some(value) { {value} } else { <MeanOf name={name}/> }
     :negated(inner) => {
       "−"
       <Part formula={inner} values={values} least={:product}/>

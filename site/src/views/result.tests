@@ -64,7 +64,8 @@ test "the answer can be any formula of the line and the constants" {
   tab.type("Unit", "N/mm")
   tab.type(role(:field, "Formula"), "slope * m")
   tab.click("Save")
-  expect tab.texts(role(:alert)) == ["m isn't the same in every row. Plot it, and use the slope."]
+  expect tab.texts(role(:alert))
+    == ["m isn't the same in every row. Plot it and use the slope, or write mean(m)."]
   tab.type(role(:field, "Formula"), "slope * A / L")
   tab.type("Accepted value", "2O")
   tab.click("Save")
