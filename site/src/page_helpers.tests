@@ -51,6 +51,18 @@ pub fn add_formula(tab: BrowserTab, symbol: Str, formula: Str) {
   tab.click("Add")
 }
 
+pub fn set_goal(tab: BrowserTab, formula: Str) {
+  tab.click("What to find")
+  tab.type(role(:field, "Formula"), formula)
+  tab.click("Save")
+}
+
+// Adds a column of readings, and fills it from the first row.
+pub fn fill_readings(tab: BrowserTab, symbol: Str, division: Str, cells: [Str]) {
+  add_readings(tab, symbol, division)
+  for row, cell in cells { enter(tab, "{symbol} in row {row + 1}", cell) }
+}
+
 // A fraction's layout puts spaces in its text, so typeset formulas are compared without any.
 pub fn math_texts(tab: BrowserTab, selector: Str) -> List<Text> {
   tab.texts(css(selector)).map(text => text.replace(" ", ""))

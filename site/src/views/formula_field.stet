@@ -3,13 +3,17 @@ import ../bench
 import ../rules/column_form
 import ../rules/formula { Function }
 import ./hinted_field { HintedField }
-import ./math { Math, Symbol }
+import ./math { Math, MeanOf, Symbol }
 
 const hint = "Use + - * / ^, brackets, pi, {Function.all.map(it => it.name).join(", ")}. "
   + "log is to base 10, angles are in radians, and units aren't converted."
 
-// There's a button for each of `symbols`, since some can't be typed on every keyboard.
-pub view FormulaField(edit text: Text, symbols: [Text]) {
+const mean_hint = "For a column that changes from row to row, mean(x) is its average, and needs no graph."
+
+// There's a button for each of `symbols`, since some can't be typed on every keyboard. `varying`
+// has the columns whose mean may be used, or is none if the formula can't have a mean.
+pub view FormulaField(edit text: Text, symbols: [Text], varying: List<Text>? = none) {
+  live full_hint = if varying is none { hint } else { "{hint} {mean_hint}" }
   live parsed: formula.Formula? = formula.parse(@text) catch _ { none }
 
   fn append(symbol: Str) {
@@ -18,7 +22,7 @@ pub view FormulaField(edit text: Text, symbols: [Text]) {
     Window.place_caret("formula", @text)
   }
 
-  <HintedField id="formula" class="code" label="Formula" hint={hint} text={edit @text}/>
+  <HintedField id="formula" class="code" label="Formula" hint={@full_hint} text={edit @text}/>
   <div class="symbols">
     for symbol in symbols {
       <button
@@ -28,6 +32,16 @@ pub view FormulaField(edit text: Text, symbols: [Text]) {
         on.click={append(symbol)}
       >
         <Symbol name={symbol}/>
+      </button>
+    }
+    for symbol in varying else [] {
+      <button
+        type="button"
+        class="small"
+        aria-label="Add mean({symbol}) to the formula"
+        on.click={append("mean({symbol})")}
+      >
+        <span><MeanOf name={symbol}/></span>
       </button>
     }
   </div>

@@ -23,8 +23,9 @@ view GoalDialog(start: Goal, on.close) {
   var draft = start
   var accepted = start.accepted?.without_exponent() else ""
   var problem: Text? = none
-  live symbols = ["slope", "intercept"]
-    + bench.lab.columns.map(it => it.symbol).filter(it => bench.found.sheet.plan.shared.has(it))
+  live columns = bench.lab.columns.map(it => it.symbol)
+  live symbols = ["slope", "intercept"] + @columns.filter(it => bench.found.sheet.plan.shared.has(it))
+  live varying = @columns.filter(it => not bench.found.sheet.plan.shared.has(it))
 
   fn save() {
     _ = analysis.parse_goal(@draft.formula, bench.lab.columns) catch mistake {
@@ -56,7 +57,7 @@ view GoalDialog(start: Goal, on.close) {
         <label>"Symbol" <input autofocus autocapitalize="off" value={edit @draft.symbol}/></label>
         <label>"Unit" <input autocapitalize="off" value={edit @draft.unit}/></label>
       </div>
-      <FormulaField text={edit @draft.formula} symbols={@symbols}/>
+      <FormulaField text={edit @draft.formula} symbols={@symbols} varying={@varying}/>
       <HintedField
         label="Accepted value"
         hint="A value from a handbook to compare with, if you have one."

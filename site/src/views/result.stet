@@ -44,6 +44,13 @@ view Headline(answer: Answer) {
       </span>
     }
   </p>
+  for mean in answer.means key mean.column.id {
+    <p class="hint mean-note">
+      "Mean of "
+      <Symbol name={mean.column.symbol}/>
+      " over {mean.values.size.with_noun("row", "rows")}."
+    </p>
+  }
 }
 
 view Ranking(shares: [Share]) {
