@@ -1,5 +1,7 @@
 // Writes out one row's calculation, step by step, as a lab report would show it.
 import ./analysis { Answer }
+import ./average { Mean }
+import ./budget
 import ./experiment { Column, Experiment }
 import ./formula { Formula }
 import ./quantity { AccuracyPart, Quantity, Term }
@@ -14,9 +16,11 @@ pub data Line { label: Text, sum: Text }
 // A line that gives one part of an uncertainty.
 data Effect { label: Text, sum: Text, size: F64 }
 
-// `values` has what to put in for each of the formula's names. A measurement has no formula.
+// `values` has what to put in for each of the formula's names. A measurement has no formula,
+// and neither has the mean of a column.
 pub data Step {
   symbol: Text,
+  is_mean: Bool = false,
   label: Text,
   unit: Text,
   quantity: Quantity,
@@ -131,20 +135,32 @@ fn carried(label: Str, term: Term, doubt: Str) -> Effect {
   Effect { label, sum, size: term.effect() }
 }
 
-pub fn answer_step(lab: Experiment, answer: Answer) -> Step {
-  var effects = List<Effect>()
-  for share in answer.ranking {
-    if share.cause is :accuracy(instrument) {
-      for (part, term) in answer.quantity.accuracy_terms(instrument) {
-        name = "{part.label.lower_ascii()} of {instrument_name(lab, instrument)}"
-        effects.push(coming_from(name, term.effect()))
-      }
-    } else {
-      name = lab.column(share.column())?.symbol else "line scatter"
-      effects.push(coming_from(name, share.doubt.size()))
+pub fn mean_step(lab: Experiment, mean: Mean) -> Step {
+  count = mean.values.size
+  added = mean.values.map(value => bracketed(in_full(value))).join(" + ")
+  sum: Text = if count == 1 { in_full(mean.quantity) } else { "({added}) / {count} = {in_full(mean.quantity)}" }
+  var lines: List<Line> = [Line { label: "Mean", sum }]
+  if count > 1 {
+    seen = brief(mean.deviation / F64(count).sqrt())
+    lines.push(Line { label: "Scatter, s/√n", sum: "{brief(mean.deviation)} / √{count} = {seen}" })
+    if mean.quantity.terms.get(:between_rows(mean.column.id)) is some(excess) {
+      explained = brief(mean.quantity.own_variance().sqrt())
+      squares = "{bracketed(seen)}² − {bracketed(explained)}²"
+      lines.push(Line { label: "Beyond the readings", sum: "√({squares}) = {brief(excess.effect())}" })
     }
   }
 
+  Step {
+    symbol: mean.column.symbol,
+    is_mean: true,
+    label: mean.column.label,
+    unit: mean.column.unit,
+    quantity: mean.quantity,
+    lines: lines + by_cause(lab, mean.quantity),
+  }
+}
+
+pub fn answer_step(lab: Experiment, answer: Answer) -> Step {
   Step {
     symbol: if lab.goal.symbol.is_empty() { "result" } else { lab.goal.symbol },
     label: if lab.goal.symbol.is_empty() { "" } else { "The result" },
@@ -152,8 +168,28 @@ pub fn answer_step(lab: Experiment, answer: Answer) -> Step {
     quantity: answer.quantity,
     formula: answer.formula,
     values: values_in(answer.inputs),
-    lines: added_up(effects, answer.quantity),
+    lines: by_cause(lab, answer.quantity),
   }
+}
+
+// Returns a line for each source of error, in the ranking's order.
+fn by_cause(lab: Experiment, total: Quantity) -> List<Line> {
+  var effects = List<Effect>()
+  for share in budget.ranking(total) {
+    if share.cause is :accuracy(instrument) {
+      for (part, term) in total.accuracy_terms(instrument) {
+        name = "{part.label.lower_ascii()} of {instrument_name(lab, instrument)}"
+        effects.push(coming_from(name, term.effect()))
+      }
+    } else if share.cause == :between_rows {
+      effects.push(coming_from("scatter between rows", share.doubt.size()))
+    } else {
+      name = lab.column(share.column())?.symbol else "line scatter"
+      effects.push(coming_from(name, share.doubt.size()))
+    }
+  }
+
+  added_up(effects, total)
 }
 
 fn coming_from(name: Str, size: F64) -> Effect {

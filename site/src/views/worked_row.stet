@@ -2,10 +2,15 @@
 import ../bench
 import ../rules/wording
 import ../rules/working { Step }
-import ./math { Math, Symbol }
+import ./math { Math, MeanOf, Symbol }
 
 pub view WorkedRow() {
   live steps = working.steps(bench.lab, bench.found.sheet, bench.worked_row)
+  live means: List<Step> = if bench.found.outcome is :found(answer) {
+    answer.means.map(mean => working.mean_step(bench.lab, mean))
+  } else {
+    []
+  }
 
   <section class="panel worked" aria-label="Worked row">
     <header>
@@ -16,7 +21,7 @@ pub view WorkedRow() {
         </select>
       }
     </header>
-    if @steps.is_empty() {
+    if @steps.is_empty() and @means.is_empty() {
       <p class="hint">
         "Once a row has readings, each step of its calculation is written out here."
       </p>
@@ -27,6 +32,7 @@ pub view WorkedRow() {
       </p>
       <ol>
         for step in @steps key step.symbol { <Working step={step}/> }
+        for step in @means key step.symbol { <Working step={step} class="mean"/> }
         if bench.found.outcome is :found(answer) {
           <Working step={working.answer_step(bench.lab, answer)} class="answer"/>
         }
@@ -37,11 +43,11 @@ pub view WorkedRow() {
 
 view Working(step: Step, ...li) {
   <li ...>
-    <h3><Symbol name={step.symbol}/>" {step.label}"</h3>
+    <h3><Subject step={step}/>" {step.label}"</h3>
     if step.formula is some(formula) {
       <p class="substitution">
         <Math formula={formula}/>
-        if formula is not :name(_) and not formula.names().is_empty() {
+        if formula is not (:name(_) | :mean(_)) and not formula.names().is_empty() {
           " = "
           <Math formula={formula} values={step.values}/>
         }
@@ -54,10 +60,14 @@ view Working(step: Step, ...li) {
       }
     </dl>
     <p class="conclusion">
-      <Symbol name={step.symbol}/>
+      <Subject step={step}/>
       " = {wording.amount(step.quantity, bench.book.figures, unit: step.unit)}"
     </p>
   </li>
+}
+
+view Subject(step: Step) {
+  if step.is_mean { <MeanOf name={step.symbol}/> } else { <Symbol name={step.symbol}/> }
 }
 
 // A long sum may break before an equals sign, but not inside a number or a division.

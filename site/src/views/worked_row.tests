@@ -1,5 +1,7 @@
 import test_tabs { BrowserTab, css, open_tab }
-import ../page_helpers { add_example, add_formula, add_readings, enter, math_texts, set_accuracy }
+import ../page_helpers {
+  add_example, add_formula, add_readings, enter, fill_readings, math_texts, set_accuracy, set_goal,
+}
 
 with test_tabs
 
@@ -121,4 +123,40 @@ test "an accuracy takes no figures from the values that are put in" {
   substituted = math_texts(tab, ".substitution")
   set_accuracy(tab, "L", percent: "5")
   expect substituted[2].contains("1234.567") and math_texts(tab, ".substitution") == substituted
+}
+
+test "a mean is worked from its rows, and then put into the result" {
+  tab = open_tab("/")
+  tab.click("New experiment")
+  fill_readings(tab, "t", "0.01", ["2.31", "2.45", "2.38", "2.52", "2.29"])
+  set_goal(tab, "56 / mean(t)^2")
+
+  // The squares of the gaps add up to 0.037, and the readings give 0.005 / √5.
+  expect lines(tab, 2) == [
+    "Mean: (2.31 + 2.45 + 2.38 + 2.52 + 2.29) / 5 = 2.39",
+    "Scatter, s/√n: 0.0962 / √5 = 0.043",
+    "Beyond the readings: √(0.043² − 0.00224²) = 0.043",
+    "From scatter between rows: 0.043",
+    "From t: 0.00224",
+    "Together: √(0.043² + 0.00224²) = 0.043",
+  ]
+  expect tab.texts(css(".mean .conclusion")) == ["mean(t) = 2.39 ± 0.04"]
+  expect math_texts(tab, ".substitution") == ["(56)/(mean(t)^2)=(56)/(2.39^2)=9.8037"]
+  expect lines(tab, 3)[..2] == ["From scatter between rows: 0.352", "From t: 0.0183"]
+}
+
+test "a mean's sum has just the rows in use, even if the row that's worked is blank" {
+  tab = open_tab("/")
+  tab.click("New experiment")
+  fill_readings(tab, "x", "2", ["7", "-1", "9", "-2"])
+  set_goal(tab, "mean(x)^2")
+  tab.click("Use row 3 in the fit")
+  enter(tab, "x in row 1", "")
+  tab.type("Row to work through", "Row 1")
+  expect lines(tab, 1)
+    == ["Mean: ((−1) + (−2)) / 2 = −1.5", "Scatter, s/√n: 0.707 / √2 = 0.5", "From x: 0.707"]
+  expect math_texts(tab, ".substitution") == ["mean(x)^2=(−1.5)^2=2.25"]
+
+  tab.click("Use row 4 in the fit")
+  expect lines(tab, 1) == ["Mean: −1", "From x: 1"]
 }
