@@ -1,6 +1,6 @@
 import test_tabs { css, open_tab }
 import ./page_helpers {
-  add_formula, add_readings, enter, headline, notes_on, set_accuracy, set_instrument,
+  add_formula, add_readings, enter, headline, notes_on, set_accuracy, set_goal, set_instrument,
 }
 
 with test_tabs
@@ -97,4 +97,21 @@ test "an older notebook or file opens with the same answer, and nothing shared" 
   }
 
   expect headline(tab) == "slope = 1.0 ± 0.2" and notes_on(tab, "B") == ["division 0.2"]
+}
+
+test "an older experiment with a column that's called mean gives the same answer" {
+  tab = open_tab("/")
+  called_mean = older_experiment.replace(`"symbol":"B"`, `"symbol":"mean"`)
+  tab.add_file("old.json", "application/json", called_mean.bytes)
+  tab.type(css("input[type=file]"), "old.json")
+  expect headline(tab) == "slope = 1.0 ± 0.2"
+
+  add_formula(tab, "twice", "2 * mean")
+  set_goal(tab, "mean(twice) - mean(mean)")
+  expect tab.texts(css(".mean .conclusion"))
+    == ["mean(twice) = 3.0 ± 1.0", "mean(mean) = 1.5 ± 0.5"]
+  tab.click("Change mean")
+  tab.type("Symbol", "B")
+  tab.click("Save")
+  expect tab.texts(css(".mean .conclusion")) == ["mean(twice) = 3.0 ± 1.0", "mean(B) = 1.5 ± 0.5"]
 }

@@ -68,3 +68,15 @@ test "a float's noise isn't taken for scatter" {
   )
   expect average(counts, id: 3).uncertainty() == 0.0
 }
+
+test "an excluded row might as well be deleted, whatever it holds" (rows: List<(i16, Bool)>) {
+  var lab = trial([]), rest = trial([])
+  for row, (value, is_excluded) in rows {
+    lab.set_cell(1, row, "{value}")
+    lab.set_excluded(row, is_excluded)
+    if not is_excluded { rest.set_cell(1, rest.rows.size, "{value}") }
+  }
+
+  expect mean_in(lab)?.quantity.value == mean_in(rest)?.quantity.value
+  expect mean_in(lab)?.quantity.uncertainty() == mean_in(rest)?.quantity.uncertainty()
+}

@@ -188,6 +188,14 @@ fn on_meters(lab: Experiment, meters: [Meter]) -> Experiment {
   stated
 }
 
+fn as_misread(rows: [Taken], meter: Meter, scale: F64, shift: F64) -> List<Taken> {
+  rows.map(row => Taken {
+    ..row,
+    x: if meter.reads.has("x") { row.x * scale + shift } else { row.x },
+    y: if meter.reads.has("y") { row.y * scale + shift } else { row.y },
+  })
+}
+
 // The answer if one meter scaled and shifted everything that it read.
 fn misread(
   rows: [Taken],
@@ -197,12 +205,7 @@ fn misread(
   scale: F64,
   shift: F64,
 ) -> F64 {
-  moved = rows.map(row => Taken {
-    ..row,
-    x: if meter.reads.has("x") { row.x * scale + shift } else { row.x },
-    y: if meter.reads.has("y") { row.y * scale + shift } else { row.y },
-  })
-
+  moved = as_misread(rows, meter, scale, shift)
   answer(moved, weights, if meter.reads.has("k") { 2.5 * scale + shift } else { 2.5 }, graph)
 }
 
@@ -259,6 +262,71 @@ test "stating an accuracy moves no value, line or mark by a single bit" (
   for (x, y) in [(1, 2), (1, 3), (5, 4), (4, 3)] {
     lab.graph = Graph { x, y, is_weighted, is_through_origin }
     expect figures_of(on_meters(lab, meters_for(sharing))) == figures_of(lab)
+  }
+}
+
+fn mean_of(rows: [Taken], k: F64, column: Int) -> F64 {
+  rows.sum(row => plotted(row, k, column)) / F64(rows.size)
+}
+
+// The mean if one meter scaled and shifted everything that it read.
+fn misread_mean(rows: [Taken], column: Int, meter: Meter, scale: F64, shift: F64) -> F64 {
+  k = if meter.reads.has("k") { 2.5 * scale + shift } else { 2.5 }
+  mean_of(as_misread(rows, meter, scale, shift), k, column)
+}
+
+// Returns the mean's variance from the rows' own readings, and s² / n.
+fn variances_of(rows: [Taken], column: Int) -> (F64, F64) {
+  n = F64(rows.size)
+  own = rows.sum(row => {
+    by_x = rate_of(step => plotted(Taken { ..row, x: row.x + step }, 2.5, column))
+    by_y = rate_of(step => plotted(Taken { ..row, y: row.y + step }, 2.5, column))
+    (by_x * row.x_doubt / n).powi(2) + (by_y * row.y_doubt / n).powi(2)
+  })
+
+  squares = rows.sum(row => (plotted(row, 2.5, column) - mean_of(rows, 2.5, column)).powi(2))
+  (own, squares / (n - 1.0) / n)
+}
+
+test "a mean and its uncertainty are those of a plain model" (
+  seed: u32,
+  sharing: Sharing,
+  are_rows_alike: Bool,
+) {
+  var lab = empty_lab()
+  var rows = fill_shared(edit lab, seed, sharing)
+
+  // Two rows whose repeats are far apart agree better than their readings explain.
+  if are_rows_alike {
+    for row in 2..lab.rows.size { lab.set_excluded(row, true) }
+    for row in 0..2 { lab.set_cell(2, row, "{row - 10} {row + 14}") }
+    rows = List.filled_by(2, row => Taken {
+      ..rows[row],
+      y: 2.0 + F64(row),
+      y_doubt: F64(0.03).hypot(12.0),
+    })
+  }
+
+  for (symbol, column) in [("y", 2), ("c", 3), ("b", 4), ("a", 5)] {
+    lab.goal.formula = "mean({symbol})"
+    :found(given) =
+      analyze(on_meters(lab, meters_for(sharing))).outcome else panic("there's an answer")
+    expect given.means[0].values.size == rows.size
+    expect given.quantity.value.is_near(mean_of(rows, 2.5, column), 1e-11)
+
+    (own, seen) = variances_of(rows, column)
+    expect (seen < own) == are_rows_alike
+    expect given.ranking.any(share => share.cause == :between_rows) != are_rows_alike
+
+    by_k = rate_of(step => mean_of(rows, 2.5 + step, column))
+    var total = max(own, seen).sqrt().hypot(by_k * if sharing == :apart { 0.05 } else { 0.03 })
+    for meter in meters_for(sharing) {
+      by_scale = rate_of(step => misread_mean(rows, column, meter, 1.0 + step, 0.0))
+      by_shift = rate_of(step => misread_mean(rows, column, meter, 1.0, step))
+      total = total.hypot(by_scale * meter.percent / 100.0).hypot(by_shift * meter.fixed)
+    }
+
+    expect given.quantity.uncertainty().is_near(total, 1e-7)
   }
 }
 

@@ -55,8 +55,9 @@ view Explanation() {
       "which shifts them all. Each is an uncertainty as typed, or is divided by √3 under “Division "
       "÷ √12”, and they add in quadrature with the rest. Neither averages away with repeats or "
       "rows, and each cancels where the algebra says so, as a shift does in a slope. They play no "
-      "part in the weights, χ², the scatter about the line or the marks. The ranking has one "
-      "source for both. A given value, such as a 5% resistor, is measured once with a division of 0."
+      "part in the weights, χ², the scatter about the line or between rows, or the marks. The "
+      "ranking has one source for both. A given value, such as a 5% resistor, is measured once "
+      "with a division of 0."
     </dd>
     <dt>"Sharing"</dt>
     <dd>
@@ -78,6 +79,17 @@ view Explanation() {
       "measured once is in every point, so it doesn't average away. If the points scatter more "
       "than the instruments explain, the excess is one more source of error. The shaded band is "
       "the line's uncertainty."
+    </dd>
+    <dt>"Means"</dt>
+    <dd>
+      "Under What to find, mean(f) is the plain average of a column f, in the rows that have a "
+      "value and aren't excluded. It's never weighted, and needs no graph. Its uncertainty is "
+      "carried from those values, so four readings of ± 0.2 give ± 0.1, but what's measured once "
+      "and accuracy don't average away. If the values scatter more than their own readings "
+      "explain, the excess is added as “Scatter between rows”, so that the two together come to "
+      "s/√n. Values that agree too well never shrink the uncertainty, and one row has no scatter. "
+      "Each column's excess is taken as independent, so if two columns rise and fall together, "
+      "combine them in a column of their own and average that."
     </dd>
     <dt>"Suspects"</dt>
     <dd>

@@ -56,3 +56,10 @@ test "the method explains accuracy, and columns that share an instrument" {
   expect tab.texts(css(".method dt"))[1..3] == ["Accuracy", "Sharing"]
   expect tab.has_text(css(".method"), "is divided by √3 under “Division ÷ √12”")
 }
+
+test "the method explains the mean of a column" {
+  tab = open_tab("/")
+  tab.click("Method")
+  expect tab.texts(css(".method dt")).has("Means")
+  expect tab.has_text(css(".method"), "so that the two together come to s/√n")
+}
