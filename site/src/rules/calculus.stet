@@ -46,7 +46,11 @@ pub spec fn value_of(formula: Formula, cells: Cells) -> F64 {
   match formula {
     :number(value, _) => value
     :pi => math.pi
-    :name(name) | :mean(name) => if cells.get(name) is some(:known(input)) { input.value } else { 0.0 }
+    :name(name) | :mean(name) => if cells.get(name) is some(:known(input)) {
+      input.value
+    } else {
+      0.0
+    }
     :negated(inner) => added(0.0, -value_of(inner, cells))
     :call(function, inner) => function_value(function, value_of(inner, cells))
     :joined(left, operator, right) =>

@@ -136,28 +136,33 @@ fn carried(label: Str, term: Term, doubt: Str) -> Effect {
 }
 
 pub fn mean_step(lab: Experiment, mean: Mean) -> Step {
-  count = mean.values.size
-  added = mean.values.map(value => bracketed(in_full(value))).join(" + ")
-  sum: Text = if count == 1 { in_full(mean.quantity) } else { "({added}) / {count} = {in_full(mean.quantity)}" }
-  var lines: List<Line> = [Line { label: "Mean", sum }]
-  if count > 1 {
-    seen = brief(mean.deviation / F64(count).sqrt())
-    lines.push(Line { label: "Scatter, s/√n", sum: "{brief(mean.deviation)} / √{count} = {seen}" })
-    if mean.quantity.terms.get(:between_rows(mean.column.id)) is some(excess) {
-      explained = brief(mean.quantity.own_variance().sqrt())
-      squares = "{bracketed(seen)}² − {bracketed(explained)}²"
-      lines.push(Line { label: "Beyond the readings", sum: "√({squares}) = {brief(excess.effect())}" })
-    }
-  }
-
   Step {
     symbol: mean.column.symbol,
     is_mean: true,
     label: mean.column.label,
     unit: mean.column.unit,
     quantity: mean.quantity,
-    lines: lines + by_cause(lab, mean.quantity),
+    lines: mean_lines(mean) + by_cause(lab, mean.quantity),
   }
+}
+
+fn mean_lines(mean: Mean) -> List<Line> {
+  count = mean.values.size
+  if count == 1 { return [Line { label: "Mean", sum: in_full(mean.quantity) }] }
+
+  added = mean.values.map(value => bracketed(in_full(value))).join(" + ")
+  seen = mean.deviation / F64(count).sqrt()
+  lines: List<Line> = [
+    Line { label: "Mean", sum: "({added}) / {count} = {in_full(mean.quantity)}" },
+    Line { label: "Scatter, s/√n", sum: "{brief(mean.deviation)} / √{count} = {brief(seen)}" },
+  ]
+
+  // The two may be close, so they need more figures for the subtraction to be repeated.
+  excess = mean.quantity.terms.get(:between_rows(mean.column.id)) else return lines
+  explained = mean.quantity.own_variance().sqrt()
+  squares = [seen, explained].map(it => "{bracketed(with_spare_figures(it, seen - explained))}²")
+  sum = "√({squares.join(" − ")}) = {brief(excess.effect())}"
+  lines + [Line { label: "Beyond the readings", sum }]
 }
 
 pub fn answer_step(lab: Experiment, answer: Answer) -> Step {

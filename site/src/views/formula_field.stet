@@ -8,7 +8,8 @@ import ./math { Math, MeanOf, Symbol }
 const hint = "Use + - * / ^, brackets, pi, {Function.all.map(it => it.name).join(", ")}. "
   + "log is to base 10, angles are in radians, and units aren't converted."
 
-const mean_hint = "For a column that changes from row to row, mean(x) is its average, and needs no graph."
+const mean_hint =
+  "For a column that changes from row to row, mean(x) is its average, and needs no graph."
 
 // There's a button for each of `symbols`, since some can't be typed on every keyboard. `varying`
 // has the columns whose mean may be used, or is none if the formula can't have a mean.

@@ -24,18 +24,25 @@ view GoalDialog(start: Goal, on.close) {
   var accepted = start.accepted?.without_exponent() else ""
   var problem: Text? = none
   live columns = bench.lab.columns.map(it => it.symbol)
-  live symbols = ["slope", "intercept"] + @columns.filter(it => bench.found.sheet.plan.shared.has(it))
+  live symbols =
+    ["slope", "intercept"] + @columns.filter(it => bench.found.sheet.plan.shared.has(it))
   live varying = @columns.filter(it => not bench.found.sheet.plan.shared.has(it))
+
+  // The form may be taller than the screen, and the message is just above its buttons.
+  fn refuse(message: Str) {
+    @problem = message
+    Window.scroll_into_view("goal-buttons")
+  }
 
   fn save() {
     _ = analysis.parse_goal(@draft.formula, bench.lab.columns) catch mistake {
-      @problem = mistake.message
+      refuse(mistake.message)
       return
     }
 
     number = readings.parse_number(@accepted)
     if number is none and not @accepted.is_blank() {
-      @problem = "Give the accepted value as a number such as 9.81 or 2e11, or leave it blank."
+      refuse("Give the accepted value as a number such as 9.81 or 2e11, or leave it blank.")
       return
     }
 
@@ -64,7 +71,7 @@ view GoalDialog(start: Goal, on.close) {
         text={edit @accepted}
       />
       if @problem is some(message) { <p class="alert danger" role="alert">{message}</p> }
-      <footer>
+      <footer id="goal-buttons">
         <button type="button" on.click={on.close()}>"Cancel"</button>
         <button class="primary">"Save"</button>
       </footer>

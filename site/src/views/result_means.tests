@@ -153,3 +153,13 @@ test "What to find mentions mean and has a button for each, and a column's form 
   tab.click(role(:button, "Formula"))
   expect not tab.has_text(css("dialog"), "mean")
 }
+
+test "a refusal is in sight, though the buttons for means make the form taller than the screen" {
+  tab = open_tab("/")
+  tab.resize(360, 560)
+  tab.click("What to find")
+  tab.type(role(:field, "Formula"), "mean(d)")
+  tab.press("enter")
+  box = tab.bounding_box(role(:alert))
+  expect box.y >= 0.0 and box.y + box.height <= 560.0
+}

@@ -135,7 +135,7 @@ test "a mean is worked from its rows, and then put into the result" {
   expect lines(tab, 2) == [
     "Mean: (2.31 + 2.45 + 2.38 + 2.52 + 2.29) / 5 = 2.39",
     "Scatter, s/√n: 0.0962 / √5 = 0.043",
-    "Beyond the readings: √(0.043² − 0.00224²) = 0.043",
+    "Beyond the readings: √(0.043012² − 0.0022361²) = 0.043",
     "From scatter between rows: 0.043",
     "From t: 0.00224",
     "Together: √(0.043² + 0.00224²) = 0.043",
