@@ -157,6 +157,19 @@ fn odd_cells(lab: Experiment, column: Column) -> List<OddCell> {
 
 // Parses the formula for the answer, which can only use the mean of what changes from row to row.
 pub fn parse_goal(text: Str, columns: [Column]) -> Formula fails Mistake {
+  claim if succeeds {
+    formula.parse(text) returns parsed and identical(result, parsed)
+  }
+
+  // A symbol stands for its mean throughout the formula, or nowhere in it.
+  claim if succeeds {
+    every name: Text {
+      if calculus.averages(result, name) {
+        not (is_from_line(name) or calculus.uses(result, name, false))
+      }
+    }
+  }
+
   symbols = columns.map(column => column.symbol) + ["slope", "intercept"]
   parsed = worksheet.parse_among(text, symbols)
   plan = worksheet.plan_for(columns)
@@ -181,22 +194,39 @@ pub fn parse_goal(text: Str, columns: [Column]) -> Formula fails Mistake {
 
 fn is_from_line(name: Str) -> Bool { name is "slope" | "intercept" }
 
-// The answer is the goal's formula of the line and the constants, each with all its measurements.
+// The answer is the goal's formula of the line, the means and the constants, each with all its
+// measurements.
 spec fn is_answer(answer: Answer, lab: Experiment, sheet: Worksheet, fitted: Fit?) -> Bool {
   formula.parse(lab.goal.formula) returns goal
     and identical(answer.formula, goal)
     and calculus.follows(answer.quantity, goal, answer.inputs)
     and identical(answer.ranking, budget.ranking(answer.quantity))
+    and are_means(answer.means, goal, lab, sheet)
     and every name: Text {
-      identical(answer.inputs.get(name), match fitted {
-        some(found) if name == "slope" => some(:known(found.slope))
-        some(found) if name == "intercept" => some(:known(found.intercept))
-        else => sheet.constants.get(name)
-      })
+      if calculus.averages(goal, name) {
+        not calculus.uses(goal, name, false) and any mean in answer.means {
+          mean.column.symbol == name
+            and identical(answer.inputs.get(name), some(:known(mean.quantity)))
+        }
+      } else {
+        identical(answer.inputs.get(name), match fitted {
+          some(found) if name == "slope" => some(:known(found.slope))
+          some(found) if name == "intercept" => some(:known(found.intercept))
+          else => sheet.constants.get(name)
+        })
+      }
     }
 }
 
+// There's a mean for each column that the goal averages, and for no other.
+spec fn are_means(means: [Mean], goal: Formula, lab: Experiment, sheet: Worksheet) -> Bool {
+  (every mean in means { average.is_mean(mean, lab, sheet) }) and every name: Text {
+    calculus.averages(goal, name) == any mean in means { mean.column.symbol == name }
+  }
+}
+
 fn outcome(lab: Experiment, sheet: Worksheet, points: [Point], fitted: Fit?) -> Outcome {
+  proved require sheet.rows.size == lab.rows.size
   claim if result is :found(answer) { is_answer(answer, lab, sheet, fitted) }
 
   goal = parse_goal(lab.goal.formula, lab.columns) catch mistake {
@@ -205,7 +235,21 @@ fn outcome(lab: Experiment, sheet: Worksheet, points: [Point], fitted: Fit?) -> 
 
   means = means_in(goal, lab, sheet) catch mistake { return :waiting(mistake.message) }
   var inputs = copy sheet.constants
-  for mean in means { inputs[mean.column.symbol] = :known(mean.quantity) }
+  for done, mean in means {
+    invariant every name: Text {
+      if any at in 0..done { means[at].column.symbol == name } {
+        any at in 0..done {
+          means[at].column.symbol == name
+            and identical(inputs.get(name), some(:known(means[at].quantity)))
+        }
+      } else {
+        identical(inputs.get(name), sheet.constants.get(name))
+      }
+    }
+
+    inputs[mean.column.symbol] = :known(mean.quantity)
+  }
+
   if fitted is some(found) {
     inputs["slope"] = :known(found.slope)
     inputs["intercept"] = :known(found.intercept)
@@ -225,6 +269,9 @@ fn outcome(lab: Experiment, sheet: Worksheet, points: [Point], fitted: Fit?) -> 
 }
 
 fn means_in(goal: Formula, lab: Experiment, sheet: Worksheet) -> List<Mean> fails Mistake {
+  proved require sheet.rows.size == lab.rows.size
+  claim if succeeds { are_means(result, goal, lab, sheet) }
+
   var means = List<Mean>()
   for symbol in goal.averaged() {
     column = lab.columns.first_where(it => it.symbol == symbol)

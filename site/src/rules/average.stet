@@ -2,9 +2,10 @@
 //
 // The mean is a quantity like any other, so what every row shares doesn't average away, and a
 // formula that uses a reading again, by way of the line or another mean, counts it once.
+import ./calculus { chained }
 import ./experiment { Column, Experiment }
 import ./noise { lenient, unless_noise }
-import ./quantity { Doubt, Quantity, exact }
+import ./quantity { Doubt, Quantity, Source, Term, exact }
 import ./readings
 import ./worksheet { Worksheet }
 
@@ -13,6 +14,21 @@ pub data Mean { column: Column, values: List<Quantity>, deviation: F64, quantity
 
 // Returns none if there's nothing to average.
 pub fn mean_of(column: Column, lab: Experiment, sheet: Worksheet) -> Mean? {
+  proved require sheet.rows.size == lab.rows.size
+  claim (result is none) == counted(column.symbol, lab, sheet).is_empty()
+  claim if result is some(mean) { identical(mean.column, column) and is_mean(mean, lab, sheet) }
+
+  // Nothing that was read in an excluded row, or in one with no value, reaches it.
+  claim if result is some(mean) {
+    every source, _ in mean.quantity.terms {
+      source is :between_rows(_) or any row, entry in lab.rows {
+        not entry.is_excluded
+          and sheet.rows[row].get(column.symbol) is some(:known(value))
+          and value.terms.has(source)
+      }
+    }
+  }
+
   values = values_in_use(column.symbol, lab, sheet)
   if values.is_empty() { return none }
 
@@ -27,7 +43,46 @@ pub fn mean_of(column: Column, lab: Experiment, sheet: Worksheet) -> Mean? {
   Mean { column, values, deviation, quantity: mean }
 }
 
+// It's the plain average of exactly the rows that have a value and aren't excluded. It depends on
+// each measurement through every such row that it's in, however well the rows agree.
+pub spec fn is_mean(mean: Mean, lab: Experiment, sheet: Worksheet) -> Bool {
+  values = counted(mean.column.symbol, lab, sheet)
+  values.size > 0
+    and identical(mean.values, values)
+    and identical(mean.quantity.value, readings.mean_of(mean.values.map(it => it.value)))
+    and every source: Source {
+      source == :between_rows(mean.column.id)
+        or identical(
+          mean.quantity.terms.get(source),
+          gathered(source, mean.values, 1.0 / F64(mean.values.size)),
+        )
+    }
+}
+
+spec fn counted(symbol: Str, lab: Experiment, sheet: Worksheet) -> [Quantity] {
+  range_list(0, lab.rows.size).filter_map(row => value_in_use(symbol, lab, sheet, row))
+}
+
+spec fn value_in_use(symbol: Str, lab: Experiment, sheet: Worksheet, row: Int) -> Quantity? {
+  if (try lab.rows.get(row)).is_excluded { return none }
+  if (try sheet.rows.get(row)).get(symbol) is some(:known(value)) { value } else { none }
+}
+
+// Returns how a sum depends on one measurement, if each value has this weight in it.
+spec fn gathered(source: Source, values: [Quantity], weight: F64) -> Term? {
+  last = try values.last()
+  chained(
+    source,
+    gathered(source, values[..values.size - 1], weight),
+    last.terms.get(source),
+    weight,
+  )
+}
+
 fn values_in_use(symbol: Str, lab: Experiment, sheet: Worksheet) -> List<Quantity> {
+  proved require sheet.rows.size == lab.rows.size
+  claim identical(result, counted(symbol, lab, sheet))
+
   var values = List<Quantity>()
   for row, entry in lab.rows {
     if not entry.is_excluded and sheet.cell(symbol, row) is :known(value) { values.push(value) }

@@ -158,6 +158,21 @@ pub spec fn mentions(formula: Formula, symbol: Text) -> Bool {
   }
 }
 
+// Whether the formula takes the mean of this symbol, or else whether it uses it bare.
+pub spec fn uses(formula: Formula, symbol: Text, is_mean: Bool) -> Bool {
+  claim if result { mentions(formula, symbol) }
+
+  match formula {
+    :number(_, _) | :pi => false
+    :name(name) => name == symbol and not is_mean
+    :mean(name) => name == symbol and is_mean
+    :negated(inner) | :call(_, inner) => uses(inner, symbol, is_mean)
+    :joined(left, _, right) => uses(left, symbol, is_mean) or uses(right, symbol, is_mean)
+  }
+}
+
+pub spec fn averages(formula: Formula, symbol: Text) -> Bool { uses(formula, symbol, true) }
+
 // No formula loses a measurement, makes one up, or changes how uncertain it was.
 pub proof fn keeps_its_measurements(formula: Formula, cells: Cells, source: Source) {
   claim every name, cell in cells {

@@ -183,15 +183,24 @@ pub fn Formula.names(self) -> List<Text> {
 
 // Whether this name or mean is in it.
 pub fn Formula.has(self, leaf: Formula) -> Bool {
+  claim if leaf is :name(name) { result == calculus.uses(self, name, false) }
+  claim if leaf is :mean(name) { result == calculus.averages(self, name) }
+
   match self {
+    :number(_, _) | :pi => false
+    :name(name) => leaf is :name(wanted) and name == wanted
+    :mean(name) => leaf is :mean(wanted) and name == wanted
     :negated(inner) | :call(_, inner) => inner.has(leaf)
     :joined(left, _, right) => left.has(leaf) or right.has(leaf)
-    else => self == leaf
   }
 }
 
 // Returns the names that it takes the mean of, each once.
-pub fn Formula.averaged(self) -> List<Text> { @names().filter(name => @has(:mean(name))) }
+pub fn Formula.averaged(self) -> List<Text> {
+  claim every name: Text { result.has(name) == calculus.averages(self, name) }
+
+  @names().filter(name => @has(:mean(name)))
+}
 
 // Changes a name wherever a formula's text uses it, and leaves the rest as it was typed.
 pub fn renamed(text: Str, from: Str, to: Str) -> Text {

@@ -187,7 +187,7 @@ pub fn in_use(readings: [Reading]) -> List<F64> {
 // `deviation` is the standard deviation of the values, or 0 if there's just one.
 pub data Spread { mean: F64, deviation: F64 }
 
-spec fn mean_of(values: [F64]) -> F64 {
+pub spec fn mean_of(values: [F64]) -> F64 {
   require values.size > 0
 
   beside(size_of(values), plain_mean(values))

@@ -12,12 +12,18 @@ pub spec fn is_worked_out(cells: Cells, lab: Experiment, row: Int?) -> Bool {
   every column in lab.columns {
     if column.kind is :formula(text) {
       if cells.get(column.symbol) is some(cell) {
-        formula.parse(text) returns parsed and is_calculated(cell, parsed, cells)
+        formula.parse(text) returns parsed
+          and has_no_mean(parsed)
+          and is_calculated(cell, parsed, cells)
       }
     } else {
       cells.get(column.symbol) is some(cell) and is_measured(cell, lab, column, row)
     }
   }
+}
+
+spec fn has_no_mean(parsed: Formula) -> Bool {
+  every name: Text { not calculus.averages(parsed, name) }
 }
 
 // A formula's cell is only left blank if one that it needs has no value.
@@ -76,6 +82,7 @@ spec fn is_step_of(step: Step, column: Column) -> Bool {
     and column.kind is :formula(text)
     and formula.parse(text) returns parsed
     and identical(parsed, step.formula)
+    and has_no_mean(parsed)
 }
 
 pub spec fn are_steps_of(steps: [Step], columns: [Column]) -> Bool {
