@@ -74,13 +74,15 @@ The proofs are about the code in site/src/rules, for calls that return. That the
 
 | Rule | Proved | Only tested |
 |-|-|-|
-| Rounding affects only what's displayed | A reading, a division, a zero error, an accuracy and a number in a formula are read with all their figures. A cell's mean and uncertainty, a formula's value, the slope and the answer are what plain float arithmetic gives, to the last bit, apart from the cancelling under Limits. The analysis never calls the functions that round for display. | That nothing is rounded in the line's weights, derivatives and scatter, the marks, the sizes in the ranking, the comparison with an accepted value or the CSV. Changing the number of figures changes nothing that's worked out. |
+| Rounding affects only what's displayed | A reading, a division, a zero error, an accuracy and a number in a formula are read with all their figures. A cell's mean and uncertainty, a formula's value, the slope, a column's mean and the answer are what plain float arithmetic gives, to the last bit, apart from the cancelling under Limits. The analysis never calls the functions that round for display. | That nothing is rounded in the line's weights, derivatives and scatter, the scatter between rows, the marks, the sizes in the ranking, the comparison with an accepted value or the CSV. Changing the number of figures changes nothing that's worked out. |
 | A result ends at the same decimal place as its uncertainty | Both are rounded to the nearest at one place, on either side of the point, so 3437 ± 230 is written 3400 ± 200. It's the finest place at which the uncertainty has no more figures than you chose. Any finite value with a finite uncertainty above 0 is written that way. | The digits of the power of ten that the two may share. Numbers that are shown without an uncertainty. |
-| A reading used twice is one measurement | Each cell of readings is one measurement, and a constant is the same one in every row, unless it's a count with no uncertainty, which is an exact number. A formula, a chain of columns, the slope, the intercept and the answer each keep one term for it, in which its uses are added with their signs, and the uncertainty counts each term once. Short of overflow, f − f depends on no measurement and f + f twice as strongly as f, for any formula f. Giving part of a formula its own column changes nothing. No two columns share an id or a symbol. | That the derivatives are the right ones, against nudged readings. That a sound formula gets a value and not an error. The scatter about the line. |
-| Each of an instrument's two errors counts once | Every cell that an instrument reads, in any row or column, depends on the same two errors: the percent in proportion to its value after the zero error, and the fixed ± one for one. Each is as typed, or divided by √3 under that rule. A formula, the slope, the intercept and the answer keep one term for each, as they do for a reading. | That the sizes are right, against a model that scales and shifts all of an instrument's values. What's small enough to count as canceled in the line. That the ranking puts the two together. |
+| A reading used twice is one measurement | Each cell of readings is one measurement, and a constant is the same one in every row, unless it's a count with no uncertainty, which is an exact number. A formula, a chain of columns, the slope, the intercept, a column's mean and the answer each keep one term for it, in which its uses are added with their signs, and the uncertainty counts each term once. Short of overflow, f − f depends on no measurement and f + f twice as strongly as f, for any formula f. Giving part of a formula its own column changes nothing. No two columns share an id or a symbol. | That the derivatives are the right ones, against nudged readings. That a sound formula gets a value and not an error. The scatter about the line, and between rows. |
+| Each of an instrument's two errors counts once | Every cell that an instrument reads, in any row or column, depends on the same two errors: the percent in proportion to its value after the zero error, and the fixed ± one for one. Each is as typed, or divided by √3 under that rule. A formula, the slope, the intercept, a column's mean and the answer keep one term for each, as they do for a reading. | That the sizes are right, against a model that scales and shifts all of an instrument's values. What's small enough to count as canceled in the line. That the ranking puts the two together. |
 | Stating an accuracy moves no value, line or mark | A cell's value is what its readings and zero error give, whatever the accuracy. What counts as a value's own variance leaves accuracy out. | That the weights, the formulas' values, the line, χ², the scatter about the line and the marks are then the same to the last bit. That a 0 keeps its square root while it's still exact. |
 | Columns that share an instrument never have different settings | They have the same unit, division, zero error and accuracy after any edit, and that's checked whenever a file or the notebook is read. A column that's saved shares with the one that was chosen, or else with none, and no other column changes instrument. Another column's settings only change if it shared with that one before, and still does. Deleting a column changes no other. | That the settings which they end up with are those that were typed, and that one which leaves keeps them, against a plain model. |
 | Suspect readings stay in until they're excluded | A cell's mean has every repeat that isn't excluded. The line is the least squares of exactly the rows that have both values and aren't excluded, weighted equally or by each point's variance. Short of overflow, there is a line whenever two of them differ in x (see below). Excluding a row or a repeat, or putting it back, changes that one and no other. Deleting a row leaves the rest in order, each with its own exclusion. Undo aside, no other edit changes which rows are excluded. | That a point's variance comes from its own readings alone. That the line's uncertainty doesn't overflow. Which readings are marked. That a double click does what one click does. |
+| A mean is of exactly the rows that have a value and aren't excluded | Each mean in the answer is the plain average of just those rows, and depends on each one's measurements by 1/n, however well they agree. It depends on no other measurement, apart from the excess scatter. The function that averages gives none just if there's no such row. In the answer, a symbol stands for its mean throughout or not at all. A column with a mean in its formula has no value. | The size of the excess, against a plain model. Which formulas are refused, and the messages. That the result waits only if there's nothing to average, or it overflows. The note and the sum that are shown. |
+| Older experiments give the same answers | An answer with no mean in its formula is worked out from the line and what's measured once, and nothing else. | That older formulas are read as they were, even with a column that's called `mean`. The examples' figures. |
 | Whether a pair is marked doesn't depend on which was typed first | The function that judges a pair gives a cell of just two readings the same verdict in either order. When it marks a cell, the two readings that it names are the only ones in use there. | The same with excluded repeats in the cell. The limit itself, which other cells set it and which are wild, against a model in whole numbers. |
 | Which cells' repeats are marked doesn't depend on the order of the rows | The scatter that a column's cells are judged by, with the wild ones left out, is the same to the last bit in any order of those cells. | That each cell is then judged by that and its own repeats alone. |
 
@@ -109,6 +111,7 @@ The brief leaves these open.
 - Each row's readings are independent of the other rows', apart from their instrument's accuracy. What's measured once is shared, so it doesn't average away.
 - An uncertainty has one figure, or two if the first is 1, unless you choose otherwise. A half rounds away from zero. So does a number that's a half to seven more places, since it only differs by a float's noise.
 - The line is weighted by the uncertainty in both x and y, unless you turn that off. Scatter beyond what the instruments explain is added as a source of error, but points that line up too well never shrink the uncertainty.
+- Each column's excess scatter is independent of another's and of the line's, and the ranking adds those of all the means together. Each mean goes by its own column's rows, so two in one formula may be over different rows.
 - A row that's blank or unreadable in a plotted column isn't in the fit. The note under the graph counts the rows that are.
 - A result agrees with an accepted value if it's within twice its uncertainty, and disagrees beyond three times.
 - A gap that's exactly at a limit is within it, for an accepted value and for a mark.
@@ -123,10 +126,12 @@ The brief leaves these open.
 - An accuracy also costs a cell its value wherever any other uncertainty would: if it makes the 1 in `asin` or `acos` uncertain, or the power of a negative number, or is so large that it overflows. Overflow can cost the line too.
 - The line's weights are worked out six times, and may not settle when the points are far from a line. The page doesn't say when they haven't.
 - Slips in one column may still hide each other when half of its cells with repeats, or more, have one. So may slips that are too small to make their cells wild, and those among counts whose typical scatter is 0.
+- Columns that rise and fall together have their scatter counted separately, so `mean(V) / mean(I)` is far less sure than the mean of a column `V / I`. Combine them in a column first.
+- No row is marked for being far from a mean. Marks come only from the line and from repeats.
 - With an ordinary space, `1 250` is two repeats.
 - Units are only labels, and aren't converted. Angles are in radians, and the page warns if you take the sine of a column in degrees. It doesn't follow an angle through a column that has no unit.
 - Two numbers that agree to 13 figures are taken to cancel exactly, since what's left is a float's noise. Likewise a mean, a sine, a cosine, a tangent or a logarithm is 0 if it's that close to it, so the sine of 180° is 0, and 90° has no tangent. An accuracy is taken to cancel in the slope or the intercept if it has under a billionth of the effect that it could have had there.
-- There may be no line if a plotted value is so large or small that its square overflows or vanishes, beyond about 10¹⁵⁰ or 10⁻¹⁵⁰. The page says so.
+- There may be no line if a plotted value is so large or small that its square overflows or vanishes, beyond about 10¹⁵⁰ or 10⁻¹⁵⁰. The page says so. There may be no mean of values that large either, and values that small show no scatter.
 - It's meant for a lab's tens of rows. With a thousand, each entry takes about a second.
 - About ten columns fit across a printed A4 page, or fewer if they have many repeats. The browser has to shrink a wider table, or cuts it off.
 - Tabs share the open experiment. Turning to another in one tab turns every tab, and any change in one closes a half-filled form in the others.
