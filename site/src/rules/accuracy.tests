@@ -146,6 +146,14 @@ test "an accuracy that cancels in the line leaves nothing behind" (
   }
 }
 
+test "thousands of rows that are bunched far from the origin leave no noise in the line" {
+  xs = ([0, 7] + List.filled(2622, 97) + [3]).map(step => 65535 + step)
+  rows = xs.map(x => "{x}e-1 | {x * 114}e-2")
+  var lab = lab_with([("x", reading(0.0, fixed: 0.1)), ("y", reading(0.0))], rows)
+  lab.graph = Graph { x: 1, y: 2 }
+  expect line_of(lab).slope.uncertainty() == 0.0
+}
+
 fn thermometers() -> Experiment {
   lab_with(
     [

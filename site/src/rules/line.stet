@@ -16,10 +16,20 @@ pub spec fn is_least_squares(best: Line, dots: [Dot], is_through_origin: Bool) -
   share = if is_through_origin { 0.0 } else { 1.0 / dots.sum(dot => dot.weight) }
   moment = dots.sum(dot => dot.weight * (dot.x - best.centre_x) * (dot.y - best.centre_y))
   identical(best.centre_share, share)
-    and identical(best.centre_x, share * dots.sum(dot => dot.weight * dot.x))
-    and identical(best.centre_y, share * dots.sum(dot => dot.weight * dot.y))
+    and identical((best.centre_x, best.centre_y), centre_of(dots, share))
     and identical(best.spread, dots.sum(dot => dot.weight * (dot.x - best.centre_x).powi(2)))
     and identical(best.slope, moment / best.spread)
+}
+
+// The dots' weighted mean. On paper the second sum is 0, and in floats it's what the first one
+// lost.
+spec fn centre_of(dots: [Dot], share: F64) -> (F64, F64) {
+  x = share * dots.sum(dot => dot.weight * dot.x)
+  y = share * dots.sum(dot => dot.weight * dot.y)
+  (
+    x + share * dots.sum(dot => dot.weight * (dot.x - x)),
+    y + share * dots.sum(dot => dot.weight * (dot.y - y)),
+  )
 }
 
 // These limits are only those of the proof that there's a line.
@@ -49,8 +59,12 @@ pub fn through(dots: [Dot], is_through_origin: Bool) -> Line? {
   claim if are_ordinary(dots) and are_spread_out(dots, is_through_origin) { result is not none }
 
   centre_share = if is_through_origin { 0.0 } else { 1.0 / dots.sum(dot => dot.weight) }
-  centre_x = centre_share * dots.sum(dot => dot.weight * dot.x)
-  centre_y = centre_share * dots.sum(dot => dot.weight * dot.y)
+  rough_x = centre_share * dots.sum(dot => dot.weight * dot.x)
+  rough_y = centre_share * dots.sum(dot => dot.weight * dot.y)
+
+  // A long sum loses its last figures, and dots that are bunched far from the origin need them.
+  centre_x = rough_x + centre_share * dots.sum(dot => dot.weight * (dot.x - rough_x))
+  centre_y = rough_y + centre_share * dots.sum(dot => dot.weight * (dot.y - rough_y))
   proof if are_ordinary(dots) and are_spread_out(dots, is_through_origin) {
     has_a_line(dots, is_through_origin, centre_x, centre_y)
   }

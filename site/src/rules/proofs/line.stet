@@ -6,8 +6,7 @@ proof fn has_a_line(dots: [Dot], is_through_origin: Bool, centre_x: F64, centre_
   spec share = if is_through_origin { 0.0 } else { 1.0 / dots.sum(dot => dot.weight) }
 
   require are_ordinary(dots), are_spread_out(dots, is_through_origin)
-  require identical(centre_x, share * dots.sum(dot => dot.weight * dot.x))
-  require identical(centre_y, share * dots.sum(dot => dot.weight * dot.y))
+  require identical((centre_x, centre_y), centre_of(dots, share))
 
   spec spread = dots.sum(dot => dot.weight * (dot.x - centre_x).powi(2))
   spec moment = dots.sum(dot => dot.weight * (dot.x - centre_x) * (dot.y - centre_y))
@@ -18,7 +17,23 @@ proof fn has_a_line(dots: [Dot], is_through_origin: Bool, centre_x: F64, centre_
   count = F64(dots.size)
   mean_is_bounded(count, dots.sum(dot => dot.weight), dots.sum(dot => dot.weight * dot.x))
   mean_is_bounded(count, dots.sum(dot => dot.weight), dots.sum(dot => dot.weight * dot.y))
-  prove centre_x.abs() <= 1e13 and centre_y.abs() <= 1e13
+  x = share * dots.sum(dot => dot.weight * dot.x)
+  y = share * dots.sum(dot => dot.weight * dot.y)
+  prove x.abs() <= 1e13 and y.abs() <= 1e13
+  gaps_are_bounded(dots, x, y)
+  centre_is_bounded(
+    count,
+    dots.sum(dot => dot.weight),
+    x,
+    dots.sum(dot => dot.weight * (dot.x - x)),
+  )
+  centre_is_bounded(
+    count,
+    dots.sum(dot => dot.weight),
+    y,
+    dots.sum(dot => dot.weight * (dot.y - y)),
+  )
+  prove centre_x.abs() <= 1e14 and centre_y.abs() <= 1e14
   if is_through_origin {
     prove centre_x == 0.0
     prove every dot in dots {
@@ -37,7 +52,7 @@ proof fn has_a_line(dots: [Dot], is_through_origin: Bool, centre_x: F64, centre_
   prove any dot in dots { is_off(dot.x, centre_x) }
   spread_is_bounded(dots, centre_x)
   moment_is_bounded(dots, centre_x, centre_y)
-  prove moment.abs() <= 2e31 and 1e-25 <= spread <= 2e31
+  prove moment.abs() <= 2e33 and 1e-25 <= spread <= 2e33
 }
 
 spec fn is_off(x: F64, centre: F64) -> Bool {
@@ -45,7 +60,7 @@ spec fn is_off(x: F64, centre: F64) -> Bool {
 }
 
 proof fn one_is_off(a: F64, b: F64, centre: F64) {
-  require a.abs() <= 1e12, b.abs() <= 1e12, centre.abs() <= 1e13, are_apart(a, b)
+  require a.abs() <= 1e12, b.abs() <= 1e12, centre.abs() <= 1e14, are_apart(a, b)
   claim is_off(a, centre) or is_off(b, centre) by {
     cases a >= 0.0, b >= 0.0, a - centre >= 0.0, b - centre >= 0.0
   }
@@ -72,26 +87,45 @@ proof fn mean_is_bounded(count: F64, weight: F64, total: F64) {
   claim (1.0 / weight * total).abs() <= 1e13 and 0.0 * total == 0.0
 }
 
+proof fn gaps_are_bounded(dots: [Dot], x: F64, y: F64) {
+  require are_ordinary(dots), x.abs() <= 1e13, y.abs() <= 1e13
+  claim dots.sum(dot => dot.weight * (dot.x - x)).abs() <= 4e13 * F64(dots.size)
+  claim dots.sum(dot => dot.weight * (dot.y - y)).abs() <= 4e13 * F64(dots.size)
+
+  if dots.last() is some(last) {
+    rest = dots[..dots.size - 1]
+    gaps_are_bounded(rest, x, y)
+    adds_a_gap(rest.sum(dot => dot.weight * (dot.x - x)), last.weight * (last.x - x), dots.size)
+    adds_a_gap(rest.sum(dot => dot.weight * (dot.y - y)), last.weight * (last.y - y), dots.size)
+  }
+}
+
+proof fn centre_is_bounded(count: F64, weight: F64, rough: F64, gaps: F64) {
+  require 1.0 <= count <= 1e4, 0.5 * count <= weight <= 2.0 * count
+  require rough.abs() <= 1e13, gaps.abs() <= 4e13 * count
+  claim (rough + 1.0 / weight * gaps).abs() <= 1e14 and 0.0 * gaps == 0.0
+}
+
 proof fn spread_is_bounded(dots: [Dot], centre: F64) {
-  require are_ordinary(dots), centre.abs() <= 1e13
+  require are_ordinary(dots), centre.abs() <= 1e14
 
   spec spread = dots.sum(dot => dot.weight * (dot.x - centre).powi(2))
-  claim spread >= 0.0 and spread.abs() <= 1e27 * F64(dots.size)
+  claim spread >= 0.0 and spread.abs() <= 1e29 * F64(dots.size)
   claim if (any dot in dots { (dot.x - centre).abs() >= 4e-13 }) { spread >= 1e-25 }
 
   if dots.last() is some(last) {
     rest = dots[..dots.size - 1]
     spread_is_bounded(rest, centre)
     square = last.weight * (last.x - centre).powi(2)
-    prove 0.0 <= square <= 5e26
+    prove 0.0 <= square <= 5e28
     prove if (last.x - centre).abs() >= 4e-13 { square >= 1e-25 }
     adds_a_product(rest.sum(dot => dot.weight * (dot.x - centre).powi(2)), square, dots.size)
   }
 }
 
 proof fn moment_is_bounded(dots: [Dot], x: F64, y: F64) {
-  require are_ordinary(dots), x.abs() <= 1e13, y.abs() <= 1e13
-  claim dots.sum(dot => dot.weight * (dot.x - x) * (dot.y - y)).abs() <= 1e27 * F64(dots.size)
+  require are_ordinary(dots), x.abs() <= 1e14, y.abs() <= 1e14
+  claim dots.sum(dot => dot.weight * (dot.x - x) * (dot.y - y)).abs() <= 1e29 * F64(dots.size)
 
   if dots.last() is some(last) {
     rest = dots[..dots.size - 1]
@@ -101,14 +135,19 @@ proof fn moment_is_bounded(dots: [Dot], x: F64, y: F64) {
   }
 }
 
-// In these two, each term is allowed twice its size, which leaves room for the sum's rounding.
+// In these three, each term is allowed twice its size, which leaves room for the sum's rounding.
 proof fn adds_a_value(total: F64, term: F64, count: Int) {
   require 1 <= count <= 10_000, total.abs() <= 2e12 * F64(count - 1), term.abs() <= 1e12
   claim (total + term).abs() <= 2e12 * F64(count)
 }
 
+proof fn adds_a_gap(total: F64, term: F64, count: Int) {
+  require 1 <= count <= 10_000, total.abs() <= 4e13 * F64(count - 1), term.abs() <= 2e13
+  claim (total + term).abs() <= 4e13 * F64(count)
+}
+
 proof fn adds_a_product(total: F64, term: F64, count: Int) {
-  require 1 <= count <= 10_000, total.abs() <= 1e27 * F64(count - 1), term.abs() <= 5e26
-  claim (total + term).abs() <= 1e27 * F64(count)
+  require 1 <= count <= 10_000, total.abs() <= 1e29 * F64(count - 1), term.abs() <= 5e28
+  claim (total + term).abs() <= 1e29 * F64(count)
   claim if total >= 0.0 and term >= 0.0 { total + term >= total and total + term >= term }
 }
