@@ -70,35 +70,80 @@ Two slips in one column could each widen the scatter that the other is judged by
 
 ## The rules that it keeps
 
-The proofs are about the code in site/src/rules, for calls that return. That the page shows what that code gives is only tested, and so is reading a formula's text.
+The proofs are about the calculation, in site/src/rules, whenever it finishes. For every rule, these parts are only tested:
 
-| Rule | Proved | Only tested |
-|-|-|-|
-| Rounding affects only what's displayed | A reading, a division, a zero error, an accuracy and a number in a formula are read with all their figures. A cell's mean and uncertainty, a formula's value, the slope, a column's mean and the answer are what plain float arithmetic gives, to the last bit, apart from the cancelling under Limits. The analysis never calls the functions that round for display. | That nothing is rounded in the line's weights, derivatives and scatter, the scatter between rows, the marks, the sizes in the ranking, the comparison with an accepted value or the CSV. Changing the number of figures changes nothing that's worked out. |
-| A result ends at the same decimal place as its uncertainty | Both are rounded to the nearest at one place, on either side of the point, so 3437 ± 230 is written 3400 ± 200. It's the finest place at which the uncertainty has no more figures than you chose. Any finite value with a finite uncertainty above 0 is written that way. | The digits of the power of ten that the two may share. Numbers that are shown without an uncertainty. |
-| A reading used twice is one measurement | Each cell of readings is one measurement, and a constant is the same one in every row, unless it's a count with no uncertainty, which is an exact number. A formula, a chain of columns, the slope, the intercept, a column's mean and the answer each keep one term for it, in which its uses are added with their signs, and the uncertainty counts each term once. Short of overflow, f − f depends on no measurement and f + f twice as strongly as f, for any formula f. Giving part of a formula its own column changes nothing. No two columns share an id or a symbol. | That the derivatives are the right ones, against nudged readings. That a sound formula gets a value and not an error. The scatter about the line, and between rows. |
-| Each of an instrument's two errors counts once | Every cell that an instrument reads, in any row or column, depends on the same two errors: the percent in proportion to its value after the zero error, and the fixed ± one for one. Each is as typed, or divided by √3 under that rule. A formula, the slope, the intercept, a column's mean and the answer keep one term for each, as they do for a reading. | That the sizes are right, against a model that scales and shifts all of an instrument's values. What's small enough to count as canceled in the line. That the ranking puts the two together. |
-| Stating an accuracy moves no value, line or mark | A cell's value is what its readings and zero error give, whatever the accuracy. What counts as a value's own variance leaves accuracy out. | That the weights, the formulas' values, the line, χ², the scatter about the line and the marks are then the same to the last bit. That a 0 keeps its square root while it's still exact. |
-| Columns that share an instrument never have different settings | They have the same unit, division, zero error and accuracy after any edit, and that's checked whenever a file or the notebook is read. A column that's saved shares with the one that was chosen, or else with none, and no other column changes instrument. Another column's settings only change if it shared with that one before, and still does. Deleting a column changes no other. | That the settings which they end up with are those that were typed, and that one which leaves keeps them, against a plain model. |
-| Suspect readings stay in until they're excluded | A cell's mean has every repeat that isn't excluded. The line is the least squares of exactly the rows that have both values and aren't excluded, weighted equally or by each point's variance. Short of overflow, there is a line whenever two of them differ in x (see below). Excluding a row or a repeat, or putting it back, changes that one and no other. Deleting a row leaves the rest in order, each with its own exclusion. Undo aside, no other edit changes which rows are excluded. | That a point's variance comes from its own readings alone. That the line's uncertainty doesn't overflow. Which readings are marked. That a double click does what one click does. |
-| A mean is of exactly the rows that have a value and aren't excluded | Each mean in the answer is the plain average of just those rows, and depends on each one's measurements by 1/n, however well they agree. It depends on no other measurement, apart from the excess scatter. The function that averages gives none just if there's no such row. In the answer, a symbol stands for its mean throughout or not at all. A column with a mean in its formula has no value. | The size of the excess, against a plain model. Which formulas are refused, and the messages. That the result waits only if there's nothing to average, or it overflows. The note and the sum that are shown. |
-| Older experiments give the same answers | An answer with no mean in its formula is worked out from the line and what's measured once, and nothing else. | That older formulas are read as they were, even with a column that's called `mean`. The examples' figures. |
-| Whether a pair is marked doesn't depend on which was typed first | The function that judges a pair gives a cell of just two readings the same verdict in either order. When it marks a cell, the two readings that it names are the only ones in use there. | The same with excluded repeats in the cell. The limit itself, which other cells set it and which are wild, against a model in whole numbers. |
-| Which cells' repeats are marked doesn't depend on the order of the rows | The scatter that a column's cells are judged by, with the wild ones left out, is the same to the last bit in any order of those cells. | That each cell is then judged by that and its own repeats alone. |
+- That the page passes on what you type, shows what was worked out, saves it and can undo it.
+- That a formula's text is read correctly, and which formulas are refused.
+- That a sound formula gets a value and not an error, in a cell or as the result. The proofs say what the value is when there is one.
 
-The proof that there's a line covers up to 10,000 rows of values no larger than 10¹², where two x values differ by at least 10⁻¹², and by at least a part in 10¹². Through the origin, one x has to be at least 10⁻¹² from 0. Beyond that it's only tested, with misreadings from 10⁻⁶⁴ to 10⁶³.
+**Rounding affects only what's displayed.**
 
-It's also proved that:
+- Proved: Readings, an instrument's settings and the numbers in a formula are read with all their figures. Nothing is rounded in a cell's value and uncertainty, a formula's value, the slope, a mean or the result, apart from the cancelling under Limits. The calculation never calls the functions that round for display.
+- Only tested: That nothing is rounded in the line's weights and derivatives, the scatter about the line or between rows, the marks, the ranking, the comparison with an accepted value or the CSV. That choosing more or fewer figures changes nothing that's worked out.
 
-- What's typed in a cell is kept, and changes no other cell.
-- A cell with a no-break, narrow no-break or thin space between two digits has no value. Its message is only tested.
-- A line is never weighted unless you ask. If you do, it's weighted however many rows it has, unless weighting them gave no line, as when a point has no uncertainty of its own. The slope that the weights are worked out at is only tested.
-- Adding a column changes no other column, and no reading.
-- A pasted block replaces every cell that it covers, even with a blank or with text that can't be read, and changes no other reading. Only ordinary white space at a cell's ends is dropped. Telling a block from one cell, and splitting it into cells, are only tested.
-- A refused paste or column changes nothing, and a paste is only refused if it's too wide.
-- The ranking is in order of its shares and lists a source once. It only leaves out one whose share rounds to no billionths. The shares themselves are only tested.
+**A result ends at the same decimal place as its uncertainty.**
 
-The compiler checks that the functions that exclude, put back or delete a row or a repeat are only reached from the views that have those controls. The drawing and the worked row are only tested, against figures that were worked out by hand or by a separate script.
+- Proved: Any finite value with a finite uncertainty above 0 is written that way. Both are rounded to the nearest, at the finest place where the uncertainty has no more figures than you chose. So 3437 ± 230 is written 3400 ± 200.
+- Only tested: How a power of ten is written, and numbers that have no uncertainty.
+
+**A reading used twice is one measurement.**
+
+- Proved: A cell's uncertainty from its division and repeats counts once, by however many formulas, points and means it reaches the result. Its effects are added with their signs, so short of overflow, f − f has no uncertainty and f + f has twice f's. What's measured once is the same measurement in every row. Giving part of a column's formula a column of its own changes nothing. No two columns have the same symbol.
+- Only tested: That the derivatives are the right ones, and the size of the scatter about the line.
+- Not kept: "Scatter between rows" counts separately for each column that's averaged, even if they come from the same readings. See Limits.
+
+**Each of an instrument's two errors of accuracy counts once.**
+
+- Proved: Every cell that an instrument reads, in any row or column, has the same percent error and the same fixed ±. Each is as typed, or divided by √3 under that rule, and counts once in a formula, the line, a mean and the result.
+- Only tested: That the effect on the result is the right size, against a model that scales and shifts all of an instrument's values. How small an effect has to be to count as canceled in the line. That the ranking puts the two errors together.
+
+**Stating an accuracy moves no value, line or mark.**
+
+- Proved: A cell of readings has the same value whatever the accuracy. The function that gives a value's own uncertainty, for the weights and the marks, leaves accuracy out.
+- Only tested: That the formulas' values, the weights, the line, χ², the scatter and the marks then stay the same. Limits gives the cells that an accuracy leaves without a value.
+
+**Columns that share an instrument never have different settings.**
+
+- Proved: They have the same unit, division, zero error and accuracy after any edit, and that's checked whenever a file or the notebook is read. Saving a column makes it share with the one that you chose, or with none, and moves no other column. It only changes the settings of columns that shared with it before, and still do. Deleting a column changes no other's settings.
+- Only tested: That the settings are those that you typed, and that a column which leaves keeps them.
+
+**Suspect readings stay in until they're excluded.**
+
+- Proved: A cell's mean has every repeat that isn't excluded. The line is the least squares fit to exactly the rows that have both values and aren't excluded. Excluding a row or a repeat, or putting it back, changes that one alone. Deleting a row leaves the rest as they were. Apart from Undo, no other edit changes which rows are excluded. The compiler also checks that only the views with those controls can call the functions that exclude, put back or delete.
+- Proved, for ordinary numbers: There's a line whenever two of those rows differ in x, unless its uncertainty overflows. That covers up to 10,000 rows of values up to 10¹², where the two x values differ by at least 10⁻¹², and by at least a part in 10¹². Through the origin, one x has to be at least 10⁻¹² from 0.
+- Only tested: That there's a line beyond those limits, with misreadings from 10⁻⁶⁴ to 10⁶³, and that its uncertainty doesn't overflow. Which readings are marked. That a double click on Exclude, Put back or a row's Delete acts once.
+
+**The line is weighted unless you turn that off.**
+
+- Proved: With weighting off, every point counts the same. With it on, each counts by its uncertainty, however many rows there are. The exception is when those weights give no line, as when a point has no uncertainty of its own, and then every point counts the same.
+- Only tested: That a point's weight comes from its own readings alone, and that the uncertainty in x is scaled by the right slope.
+
+**A mean is of exactly the rows that have a value and aren't excluded.**
+
+- Proved: Each mean in the result is the plain average of just those rows. Their uncertainties are carried into it however well they agree, and nothing else is, apart from the excess scatter. A result never uses both `f` and `mean(f)`, and a column with a mean in its formula has no value.
+- Only tested: The size of the excess, and that it comes from just those rows. That the result waits only if there's nothing to average, or the values are too large.
+
+**Older experiments give the same answers.**
+
+- Proved: A result with no mean in its formula comes from the line and what's measured once, and nothing else.
+- Only tested: That the answers are the same as before, for the examples and an older file, even with a column that's called `mean`.
+
+**Which repeats are marked doesn't depend on the order of a pair, or of the rows.**
+
+- Proved: Judged by the same scatter, a cell of just two readings is marked in both orders or in neither. A marked pair names the only two readings in use in its cell. The scatter that a column's cells are judged by is exactly the same in any order of the rows.
+- Only tested: A pair's order when its cell also has excluded repeats. The limit for a mark, which cells set it and which are wild. That nothing else affects whether a cell is marked.
+
+**What you type or paste goes in its own cell, and harms no other.**
+
+- Proved: What's typed in a cell stays there as typed, and changes no other cell. A pasted block replaces every cell that it covers, even with a blank or with text that can't be read, and changes no other reading. Only ordinary white space at a cell's ends is dropped. A block is only refused if it's too wide, and a refused block or column changes nothing. Adding a column changes no other column, and no reading. A cell with a no-break, narrow no-break or thin space between two digits has no value.
+- Only tested: Telling a block from one cell, and splitting it into cells. That deleting a column leaves the other columns' readings.
+
+**The ranking has the largest source of error first.**
+
+- Proved: It's in order of the shares, lists each source once, and only leaves out one with under a billionth of the total.
+- Only tested: The shares themselves.
+
+The drawing and the worked row are only tested, against figures that were worked out by hand or by a separate script.
 
 ## What it decides for you
 
@@ -126,7 +171,7 @@ The brief leaves these open.
 - An accuracy also costs a cell its value wherever any other uncertainty would: if it makes the 1 in `asin` or `acos` uncertain, or the power of a negative number, or is so large that it overflows. Overflow can cost the line too.
 - The line's weights are worked out six times, and may not settle when the points are far from a line. The page doesn't say when they haven't.
 - Slips in one column may still hide each other when half of its cells with repeats, or more, have one. So may slips that are too small to make their cells wild, and those among counts whose typical scatter is 0.
-- Columns that rise and fall together have their scatter counted separately, so `mean(V) / mean(I)` is far less sure than the mean of a column `V / I`. Combine them in a column first.
+- Columns that rise and fall together have their scatter counted separately, so `mean(V) / mean(I)` is far less sure than the mean of a column `V / I`. A sum or product of such means is too sure instead, as `mean(d) * mean(r)` is when r is `d / 2`. Combine them in a column first.
 - No row is marked for being far from a mean. Marks come only from the line and from repeats.
 - With an ordinary space, `1 250` is two repeats.
 - Units are only labels, and aren't converted. Angles are in radians, and the page warns if you take the sine of a column in degrees. It doesn't follow an angle through a column that has no unit.
