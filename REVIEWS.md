@@ -33,3 +33,29 @@ These may be as intended, but could hurt a student. I left out the limits that e
 5. **With few repeats, the weighted line is too sure of itself.** I simulated 500 honest pendulum labs of six lengths, with two timings each that scatter by 0.1 s. With the default weighting, 44 said "Disagrees" with the true g, and without it 6 did. With three timings it was 24 and 4.
 6. **Degrees aren't followed through a column that has no unit,** as Limits says. With θ = 29 in °, h = `θ / 2` and s = `sin(h)`, s is 0.93 ± 0.09 where the student meant 0.25, and there's no warning.
 7. **A pasted column whose lines end in a bare carriage return lands in one cell.** In the wire example, `0.50\r1.00\r1.50` in row 1 of m becomes three repeats, 1.0 ± 0.3. I don't know that any current spreadsheet copies that way.
+
+## 2027-01-09, a second review, of commit 089b0b2
+
+I read the code and drove the built page in Chromium, looking where the review above didn't. I found two small bugs, and changed no code. The two above are still open.
+
+These held up: 900 random edits, after every fifth of which the page matched a fresh tab's; Back after another tab's change; full storage, which is reported; Ctrl+Z in the title, a constant and the question before deleting an experiment; pastes with quotes, headings and blank lines; and formulas nested 100 deep. Of 434 random formulas, 430 matched numerical derivatives in the CSV, and the other four got no value at an edge such as `acos(b / b)`. Of 500 single misreadings in labs with one to three repeats a row, 473 marked the right row and none a wrong one.
+
+### Bugs
+
+**1. The result can take the sine of degrees with no warning.** In a new experiment, measure A = 60.0 and D = 38.9 once each, with a division of 0.1 and no unit yet. Find `sin((A + D) / 2) / sin(A / 2)`. Then give A and D the unit °.
+
+- Right: a warning, since README.md says that "the page warns if you take the sine of a column in degrees". A column with such a formula keeps one in its heading. The prism's index is 1.5197 ± 0.0008.
+- The page: 0.74 ± 0.02, with no warning at any step. The warning is only inside the form for What to find, while that's open. So a lab partner who opens such a file sees none either.
+
+**2. A printed table loses its headings after the first page, and splits a row between pages.** In the wire example, make d `0.48 0.47 0.49 0.48 0.47 0.49 0.48 0.48 0.47 0.49`. Add rows 9 to 32, with m = 4.50 to 16.00 in steps of 0.5, and x = 3.8 to 13.0 in steps of 0.4. Print it to a PDF on A4.
+
+- Right: each page says what its columns are, and each row is whole. README.md says that the page is meant for tens of rows.
+- The page: from row 14 on, the heading has only "Row" and "Use", and is blank over m, x, σ and ε. Row 31 ends page 2 with σ and ε but no readings, and those start page 3 with no row number. Also, d's repeats are cut off after the seventh, though the worked row has all ten.
+
+### For the owner to decide
+
+1. **Deleting honest repeats makes the result surer, and wrong.** A cell with one reading has no scatter, so it takes most of the weight. In the pendulum example, exclude 38.85, and g is 9.81 ± 0.03. Keep only 43.11 in row 6, and it's 9.743 ± 0.019, "Disagrees". Also keep only 25.28 in row 1, and it's 9.715 ± 0.010, with χ² = 0.64, nothing marked, and the advice to measure L with a finer instrument. I simulated 200 honest labs with three timings a row, scattering by 0.1 s. Of those, 9 said "Disagrees". With one timing in the last row 66 did, against 6 without weighting. The page leads there itself: excluding one of a pair took labs of pairs from 19 in 200 to 41. This is case 5 above, but worse, and Limits doesn't give it.
+2. **The same weights mark good rows.** With one timing in rows 2 and 4 and three in the rest, 46 of 200 honest labs had a row marked as off the line, against 6 without weighting.
+3. **A gross slip among three repeats that are measured once isn't marked.** In the wire example, exclude row 6, and make d `0.48 0.47 0.98`, a micrometer misread by one turn. E is 110 ± 60 GPa, "Agrees with 200", and the advice is to take four times as many repeats. With a fourth repeat it's marked.
+4. **An angle that's worked out is in radians, even under a ° sign.** With h = 15.2 and x = 10.0, a column `atan(h / x)` with the unit ° is 0.989 ± 0.003°, where the student meant 56.7°. Limits says that angles are in radians, but the page gives no warning. Nor does it for `sin(θ * 180 / pi)`, which is the conversion upside down, while it does for the sound `sin(θ * 3.1416 / 180)`.
+5. **A mean gets advice that's meant for a line.** With x = 10.0 in four rows and a division of 0.4, `mean(x)` says to "add rows over a wider range". Other values of x would spoil that mean.
