@@ -1,0 +1,40 @@
+// Results from a table in which some rows have just one reading.
+import test_tabs { BrowserTab, css, open_tab }
+import ../page_helpers { add_example, enter, headline, row_values }
+
+with test_tabs
+
+fn pendulum() -> BrowserTab {
+  tab = open_tab("/")
+  add_example(tab, "Gravity from a pendulum")
+  tab
+}
+
+fn timing(tab: BrowserTab, row: Int) -> Text { row_values(tab, row)[1] }
+
+test "a lone timing is as uncertain as its column's timings scatter" {
+  tab = pendulum()
+  tab.click("Exclude t = 38.85 in row 4")
+  enter(tab, "t in row 6", each("43.11", "43.11 [42.95] [43.04]"))
+  expect timing(tab, 6) == "43.11 ± 0.09" and timing(tab, 5) == "40.12 ± 0.05"
+  expect headline(tab) == "g = 9.80 ± 0.04 m/s²"
+  expect tab.has_text(css(".remarks"), "Agrees with 9.81")
+  expect tab.texts(css(".ranking .source, .ranking .percent"))
+    == ["Time for 20 swings t", "95%", "Length L", "5%"]
+
+  enter(tab, "t in row 1", "25.28")
+  expect headline(tab) == "g = 9.76 ± 0.04 m/s²"
+}
+
+test "a wild cell lends no scatter, and it takes three cells with repeats to lend any" {
+  tab = pendulum()
+  enter(tab, "t in row 6", "43.11")
+  expect timing(tab, 6) == "43.11 ± 0.09" and headline(tab) == "g = 9.79 ± 0.04 m/s²"
+
+  tab.click("Exclude t = 38.85 in row 4")
+  for row in [1, 2] { tab.click("Use row {row} in the fit") }
+  expect headline(tab) == "g = 9.79 ± 0.09 m/s²"
+
+  tab.click("Use row 3 in the fit")
+  expect timing(tab, 6) == "43.110 ± 0.005" and headline(tab) == "g = 9.64 ± 0.08 m/s²"
+}
