@@ -21,7 +21,7 @@ fn marked_rows(lab: Experiment) -> List<Int> {
     .filter(row => chart.standing(lab, found, row) == :suspect)
 }
 
-fn typed(tenths: Int) -> Text { (F64(tenths) / 10.0).to_fixed(1) }
+pub fn typed(tenths: Int) -> Text { (F64(tenths) / 10.0).to_fixed(1) }
 
 test "a slipped decimal point is marked, however many repeats were taken" (seed: u32) {
   var rng = random.new(seed)
@@ -80,20 +80,20 @@ test "slips in fewer than half of a column's cells are all marked, and nothing e
 // The rules for repeats, in whole numbers so that nothing is rounded. Readings are in tenths, and
 // a cell has its repeats in use, of which there are at most eight. Squares are counted in 840ths,
 // which every division here leaves whole.
-fn model_squares(cell: [Int]) -> Int {
+pub fn model_squares(cell: [Int]) -> Int {
   840 * cell.sum(it => it * it) - 840 / cell.size * cell.sum().pow(2)
 }
 
 fn model_variance(cell: [Int]) -> Int { model_squares(cell) / (cell.size - 1) }
 
-table model_division_variance(rule: ScaleRule) -> Int {
+pub table model_division_variance(rule: ScaleRule) -> Int {
   :half    => 210
   :whole   => 840
   :uniform => 70
 }
 
 // `column` has the cells with two or more repeats, and `least` is one reading's variance.
-fn model_is_wild(cell: [Int], column: [List<Int>], least: Int) -> Bool {
+pub fn model_is_wild(cell: [Int], column: [List<Int>], least: Int) -> Bool {
   variances = column.map(it => model_variance(it)).sorted()
   (low, high) = (variances[(column.size - 1) / 2], variances[column.size / 2])
   if high == 0 and least == 0 { return false }

@@ -1,0 +1,73 @@
+// How uncertain a cell is, however many repeats it and the rest of its column have.
+import math
+import random
+import ./analysis { analyze }
+import ./examples { Example }
+import ./helpers { lab_with, reading }
+import ./marking { model_division_variance, model_is_wild, model_squares, typed }
+import ./readings { ScaleRule }
+import ./verdict
+import ./worksheet
+
+// A cell's variance, in the units of the model for marks. `column` has the repeats in use of each
+// row that isn't excluded, and `least` is the variance from the division.
+fn model_variance(cell: [Int], column: [List<Int>], least: Int) -> F64 {
+  if cell.size > 1 {
+    return F64(least) + F64(model_squares(cell)) / F64(cell.size * (cell.size - 1))
+  }
+
+  repeated = column.filter(it => it.size > 1)
+  if repeated.size < 3 { return F64(least) }
+  tame = repeated.filter(it => not model_is_wild(it, repeated, least))
+  F64(least) + F64(tame.sum(it => model_squares(it))) / F64(tame.sum(it => it.size - 1))
+}
+
+test "each cell's value and uncertainty are those of a plain model" (seed: u32, rule: ScaleRule) {
+  var rng = random.new(seed)
+  for division in [0.1, 0.1, 0.0].repeat(4) {
+    var lab = lab_with([("I", reading(division, zero_error: 0.3))], []), cells = List<List<Int>>()
+    lab.scale_rule = rule
+    var column = List<List<Int>>()
+    for row in 0..rng.below(12) {
+      reach = [1, 2, 3, 3, 8, 200][rng.below(6)]
+      cell = List.filled_by([0, 1, 1, 2, 2, 3, 8][rng.below(7)], _ => 50 * row + rng.below(reach))
+      lab.set_cell(1, row, cell.map(typed).join(" ") + [" ", " [99]"][rng.below(2)])
+      lab.set_excluded(row, rng.below(6) == 0)
+      if not lab.is_excluded(row) { column.push(cell) }
+      cells.push(cell)
+    }
+
+    sheet = worksheet.work_out(lab)
+    least = if division == 0.0 { 0 } else { model_division_variance(rule) }
+    for row, cell in cells {
+      if cell.is_empty() { continue }
+      :known(found) = sheet.cell("I", row) else panic("the cell has a reading")
+      expect found.value.is_near(F64(cell.sum()) / F64(10 * cell.size) - 0.3, 1e-9)
+      expect (84_000.0 * found.uncertainty().powi(2)).is_near(
+        model_variance(cell, column, least),
+        1e-6,
+      )
+    }
+  }
+}
+
+test "honest labs seldom disagree or have a row marked, whichever rows have just one timing" {
+  lone_rows: List<Int> = each([0], [5], [0, 5], [1, 3], [0, 2, 5])
+  var rng = random.new(1), lab = Example.pendulum.experiment(), disagreeing = 0, marked = 0
+  for _ in 0..200 {
+    for row in 0..6 {
+      time = 40.0 * math.pi * ((0.4 + 0.15 * F64(row)) / 9.81).sqrt()
+      count = if lone_rows.has(row) { 1 } else { 3 }
+      timings = List.filled_by(count, _ => (time + 0.1 * rng.normal()).to_fixed(2))
+      lab.set_cell(2, row, timings.join(" "))
+    }
+
+    found = analyze(lab)
+    :found(answer) = found.outcome else panic("there's an answer")
+    if verdict.compare(answer.quantity, 9.81) is some((:disagrees, _)) { disagreeing += 1 }
+    if not found.strays.is_empty() { marked += 1 }
+  }
+
+  // That's one in ten. With three timings in every row, it's about one in twenty.
+  expect disagreeing <= 20 and marked <= 20
+}
