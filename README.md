@@ -68,6 +68,15 @@ Two slips in one column could each widen the scatter that the other is judged by
 - A cell is wild if its standard deviation is more than five times that. If the typical scatter is 0, none is.
 - A wild cell is judged like any other, so it isn't always marked. Its readings count in its value and in the fit until you exclude them.
 
+### A lone reading
+
+One reading can't show its own scatter. So a row's cell with exactly one reading in use borrows its column's, which adds in quadrature to the uncertainty from the division.
+
+- That's the standard deviation pooled over the column's cells that have two or more repeats in use, leaving out wild cells and excluded rows.
+- It only borrows if three or more such cells exist, counting wild ones. A cell in an excluded row lends nothing, but still borrows.
+- The borrowed scatter is that cell's own, independent of other cells'. It counts wherever the scatter of repeats does, including the weights, the marks on rows, the ranking and the CSV. The worked row says where it came from.
+- What's measured once never borrows, and borrowing plays no part in which repeats are marked.
+
 ## The rules that it keeps
 
 The proofs are about the calculation, in site/src/rules, whenever it finishes. For every rule, these parts are only tested:

@@ -3,8 +3,9 @@ import math
 import random
 import ./analysis { analyze }
 import ./examples { Example }
-import ./helpers { lab_with, reading }
+import ./helpers { constant, lab_with, reading, share }
 import ./marking { model_division_variance, model_is_wild, model_squares, typed }
+import ./quantity { Quantity }
 import ./readings { ScaleRule }
 import ./verdict
 import ./worksheet
@@ -70,4 +71,34 @@ test "honest labs seldom disagree or have a row marked, whichever rows have just
 
   // That's one in ten. With three timings in every row, it's about one in twenty.
   expect disagreeing <= 20 and marked <= 20
+}
+
+fn cell_in(lab: Experiment, symbol: Str, row: Int) -> Quantity {
+  :known(found) = worksheet.work_out(lab).cell(symbol, row) else panic("the cell has a value")
+  found
+}
+
+// Each has a standard deviation of 2.
+const lenders = ["8 10 12", "18 20 22", "28 30 32"]
+
+test "each lone cell's borrowed scatter is its own" {
+  lab = lab_with([("x", reading(0.0))], lenders + ["40", "50"])
+  gap = cell_in(lab, "x", 4).minus(cell_in(lab, "x", 3))
+  expect gap.uncertainty().is_near(F64(8.0).sqrt(), 1e-12)
+}
+
+test "a column lends nothing to another on its instrument, or to what's measured once" {
+  var lab = lab_with(
+    [("x", reading(1.0)), ("y", reading(1.0)), ("k", constant(1.0, "7"))],
+    lenders + ["40 | 5"],
+  )
+  for id in [2, 3] { share(edit lab, id, 1) }
+  expect ["x", "y", "k"].map(it => cell_in(lab, it, 3).uncertainty())
+    == [F64(0.5).hypot(2.0), 0.5, 0.5]
+}
+
+test "scatter that overflows isn't lent" {
+  huge = each("1 1e200", "1e308 1.7e308 1.7e308 1.7e308 -1e308")
+  lab = lab_with([("x", reading(1.0))], [huge, huge, huge, "5"])
+  expect cell_in(lab, "x", 3).uncertainty() == 0.5
 }

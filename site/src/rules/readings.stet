@@ -242,7 +242,13 @@ pub fn spread_of(values: [F64]) -> Spread {
 // `used` has the repeats that went into it, and `value` is their mean less the zero error.
 pub data Measurement { used: List<F64>, spread: Spread, value: F64, doubt: Doubt }
 
-pub fn measure(readings: [Reading], instrument: Instrument, rule: ScaleRule) -> Measurement? {
+// `borrowed` is the scatter that it's given if just one reading is in use.
+pub fn measure(
+  readings: [Reading],
+  instrument: Instrument,
+  rule: ScaleRule,
+  borrowed: F64?,
+) -> Measurement? {
   // Every repeat counts, however odd it is, until it's excluded.
   claim (result is none) == readings.all(reading => reading.is_excluded)
   claim if result is some(made) {
@@ -259,7 +265,11 @@ pub fn measure(readings: [Reading], instrument: Instrument, rule: ScaleRule) -> 
       and identical(made.doubt.scale, instrument.division / rule.divisor)
       and identical(
         made.doubt.scatter,
-        deviation_about(mean_of(made.used), made.used) / F64(made.used.size).sqrt(),
+        if made.used.size == 1 {
+          borrowed else 0.0
+        } else {
+          deviation_about(mean_of(made.used), made.used) / F64(made.used.size).sqrt()
+        },
       )
   }
 
@@ -270,9 +280,26 @@ pub fn measure(readings: [Reading], instrument: Instrument, rule: ScaleRule) -> 
   spread = spread_of(used)
   doubt = Doubt {
     scale: instrument.division / rule.divisor,
-    scatter: spread.deviation / F64(used.size).sqrt(),
+    scatter: if used.size == 1 {
+      borrowed else 0.0
+    } else {
+      spread.deviation / F64(used.size).sqrt()
+    },
   }
 
   value = unless_noise(spread.mean - instrument.zero_error, largest(used))
   Measurement { used, spread, value, doubt }
+}
+
+// Borrowing changes no cell's value, and nothing at all in a cell that has repeats in use.
+pub proof fn borrowing_changes_no_more(
+  readings: [Reading],
+  instrument: Instrument,
+  rule: ScaleRule,
+  borrowed: F64,
+) {
+  spec alone = measure(readings, instrument, rule, none)
+  spec lent = measure(readings, instrument, rule, borrowed)
+  claim identical(lent?.value, alone?.value)
+  claim if readings.count(reading => not reading.is_excluded) > 1 { identical(lent, alone) }
 }

@@ -1,5 +1,5 @@
 fn measurement(cell: Str, instrument: Instrument, rule: ScaleRule = :half) -> Measurement {
-  measure(parse(cell), instrument, rule) else panic("the cell has a reading")
+  measure(parse(cell), instrument, rule, none) else panic("the cell has a reading")
 }
 
 test "repeats are read with spaces, semicolons, or a comma and a space" {
@@ -97,5 +97,5 @@ test "an excluded repeat stays in the cell, and out of the mean" {
   expect cell == "8.0 [99] 12.00"
   expect measurement(cell, Instrument { division: 1.0 }).value == 10.0
   expect with_exclusion(parse(cell), 1, false) == "8.0 99 12.00"
-  expect measure(parse("[99]"), Instrument { division: 1.0 }, :half) is none
+  expect measure(parse("[99]"), Instrument { division: 1.0 }, :half, none) is none
 }

@@ -99,11 +99,11 @@ pub fn Pool.of(repeats: [Reading]) -> Pool {
   Pool { squares: readings.spread_of(values).deviation.powi(2) * F64(freedom), freedom }
 }
 
-fn Pool.joining(pools: [Pool]) -> Pool {
+pub fn Pool.joining(pools: [Pool]) -> Pool {
   Pool { squares: pools.sum(pool => pool.squares), freedom: pools.sum(pool => pool.freedom) }
 }
 
-fn Pool.deviation(self) -> F64 { (@squares / F64(@freedom)).sqrt() }
+pub fn Pool.deviation(self) -> F64 { (@squares / F64(@freedom)).sqrt() }
 
 // A cell is wild if it scatters more than this many times what's typical of its column.
 const wild_ratio = 5.0

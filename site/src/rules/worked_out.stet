@@ -1,4 +1,5 @@
 // What a worksheet has to hold, for claims to compare the code with. None of this runs.
+import ./borrowing
 import ./calculus
 import ./experiment { Column, Experiment }
 import ./formula { Formula }
@@ -38,16 +39,17 @@ pub spec fn is_calculated(cell: Cell, parsed: Formula, cells: Cells) -> Bool {
 }
 
 // A constant is the same measurement in every row, and a reading is its own row's. An instrument's
-// errors are the same two in every row and column that it reads.
+// errors are the same two in every row and column that it reads. Only a row's cell can borrow.
 pub spec fn is_measured(cell: Cell, lab: Experiment, column: Column, row: Int?) -> Bool {
   read_on = column.read_on else column.id
   match column.kind {
     :constant(instrument, typed) =>
-      is_read_from(cell, typed, instrument, read_on, lab.scale_rule, :constant(column.id))
+      is_read_from(cell, typed, instrument, read_on, lab.scale_rule, none, :constant(column.id))
     :reading(instrument) => {
       at = row else return cell is :missing
       typed = lab.rows.get(at)?.cells.get(column.id) else ""
-      is_read_from(cell, typed, instrument, read_on, lab.scale_rule, :reading(column.id, at))
+      loan = borrowing.loan_for(lab, column)?.deviation
+      is_read_from(cell, typed, instrument, read_on, lab.scale_rule, loan, :reading(column.id, at))
     }
     :formula(_) => false
   }
@@ -60,10 +62,11 @@ spec fn is_read_from(
   instrument: Instrument,
   read_on: Int,
   rule: ScaleRule,
+  loan: F64?,
   source: Source,
 ) -> Bool {
   repeats = readings.parse(typed) catch _ { return cell is :wrong(_) }
-  made = readings.measure(repeats, instrument, rule) else return cell is :missing
+  made = readings.measure(repeats, instrument, rule, loan) else return cell is :missing
   value = quantity.measured(made.value, source, made.doubt)
     .with_accuracy(read_on, :percent, as_stated(instrument.percent / 100.0, rule))
     .with_accuracy(read_on, :fixed, as_stated(instrument.fixed, rule))

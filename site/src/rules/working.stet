@@ -1,6 +1,7 @@
 // Writes out one row's calculation, step by step, as a lab report would show it.
 import ./analysis { Answer }
 import ./average { Mean }
+import ./borrowing { Loan }
 import ./budget
 import ./experiment { Column, Experiment }
 import ./formula { Formula }
@@ -39,8 +40,11 @@ pub fn steps(lab: Experiment, sheet: Worksheet, row: Int?) -> List<Step> {
 fn measured_step(lab: Experiment, sheet: Worksheet, column: Column, row: Int?) -> Step? {
   :known(quantity) = sheet.cell(column.symbol, row) else return none
   instrument = try column.instrument()
-  made = try readings.measure(repeats.in_cell(lab, column, row), instrument, lab.scale_rule)
+  loan = borrowing.loan_for(lab, column)
+  typed = repeats.in_cell(lab, column, row)
+  made = try readings.measure(typed, instrument, lab.scale_rule, loan?.deviation)
   var doubts = own_doubts(made, instrument, lab.scale_rule)
+  if made.used.size == 1 and loan is some(lent) { doubts.push(borrowed(lent, column)) }
   for (part, term) in quantity.accuracy_terms(try column.instrument_id()) {
     sum = accuracy_sum(part, instrument, lab.scale_rule, quantity, term.effect())
     doubts.push(Effect { label: part.label, sum, size: term.effect() })
@@ -80,6 +84,11 @@ fn own_doubts(made: Measurement, instrument: Instrument, rule: ScaleRule) -> Lis
 
   scatter = "{brief(made.spread.deviation)} / √{made.used.size} = {brief(made.doubt.scatter)}"
   [from_scale, Effect { label: "Scatter, s/√n", sum: scatter, size: made.doubt.scatter }]
+}
+
+fn borrowed(loan: Loan, column: Column) -> Effect {
+  sum = "s pooled over {loan.cells} cells of {column.symbol} = {brief(loan.deviation)}"
+  Effect { label: "Borrowed scatter", sum, size: loan.deviation }
 }
 
 fn accuracy_sum(

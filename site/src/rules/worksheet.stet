@@ -1,4 +1,5 @@
 // Works out every cell of an experiment.
+import ./borrowing
 import ./calculus
 import ./evaluate { evaluate }
 import ./experiment { Column, Experiment }
@@ -30,8 +31,9 @@ pub fn work_out(lab: Experiment) -> Worksheet {
   claim every row, cells in result.rows { is_worked_out(cells, lab, row) }
 
   plan = plan_for(lab.columns)
-  rows = List.filled_by(lab.rows.size, row => cells_of(lab, plan, row))
-  Worksheet { constants: cells_of(lab, plan, none), plan, rows }
+  loans = lab.columns.map(column => borrowing.loan_for(lab, column)?.deviation)
+  rows = List.filled_by(lab.rows.size, row => cells_of(lab, plan, loans, row))
+  Worksheet { constants: cells_of(lab, plan, loans, none), plan, rows }
 }
 
 // Outside the rows, there are only the constants.
@@ -118,8 +120,13 @@ pub fn parse_among(text: Str, symbols: [Text]) -> Formula fails Mistake {
   parsed
 }
 
-fn cells_of(lab: Experiment, plan: Plan, row: Int?) -> Cells {
+// `loans` has the scatter that each column lends, so that it isn't pooled again for every row.
+fn cells_of(lab: Experiment, plan: Plan, loans: [F64?], row: Int?) -> Cells {
   proved require are_steps_of(plan.steps, lab.columns), are_in_order(plan.steps)
+  proved require loans.size == lab.columns.size and every at, column in lab.columns {
+    identical(loans[at], borrowing.loan_for(lab, column)?.deviation)
+  }
+
   claim is_worked_out(result, lab, row)
 
   var cells = Map<Text, Cell>()
@@ -132,7 +139,9 @@ fn cells_of(lab: Experiment, plan: Plan, row: Int?) -> Cells {
       }
     }
 
-    if column.kind is not :formula(_) { cells[column.symbol] = measured_cell(lab, column, row) }
+    if column.kind is not :formula(_) {
+      cells[column.symbol] = measured_cell(lab, column, loans[done], row)
+    }
   }
 
   for done, step in plan.steps {
@@ -171,12 +180,13 @@ pub fn source_of(column: Column, row: Int?) -> Source {
   :constant(column.id)
 }
 
-fn measured_cell(lab: Experiment, column: Column, row: Int?) -> Cell {
+fn measured_cell(lab: Experiment, column: Column, loan: F64?, row: Int?) -> Cell {
+  proved require identical(loan, borrowing.loan_for(lab, column)?.deviation)
   claim column.kind is :formula(_) or is_measured(result, lab, column, row)
 
   (some(instrument), some(id)) = (column.instrument(), column.instrument_id()) else return :missing
   typed = readings.parse(lab.cell(column, row)) catch mistake { return :wrong(mistake.message) }
-  made = readings.measure(typed, instrument, lab.scale_rule) else return :missing
+  made = readings.measure(typed, instrument, lab.scale_rule, loan) else return :missing
   measured = quantity.measured(made.value, source_of(column, row), made.doubt)
     .with_accuracy(id, :percent, instrument.accuracy(:percent, lab.scale_rule))
     .with_accuracy(id, :fixed, instrument.accuracy(:fixed, lab.scale_rule))

@@ -119,6 +119,15 @@ view Explanation() {
       "another cell is judged. It's still judged like any other, and its readings count until you "
       "exclude them."
     </dd>
+    <dt>"Lone readings"</dt>
+    <dd>
+      "One reading can't show its own scatter. So a row's cell with just one in use borrows its "
+      "column's, which adds in quadrature to the uncertainty from the division. That's the standard "
+      "deviation pooled over the cells with two or more repeats in use, leaving out wild cells and "
+      "excluded rows. It only borrows if there are three or more such cells, counting wild ones. "
+      "What it borrows is its own, independent of other cells', and counts wherever the scatter "
+      "of repeats does. What's measured once never borrows."
+    </dd>
     <dt>"Rounding"</dt>
     <dd>"Only what's shown is rounded, and a value ends at the same place as its uncertainty."</dd>
   </dl>

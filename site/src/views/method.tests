@@ -63,3 +63,10 @@ test "the method explains the mean of a column" {
   expect tab.texts(css(".method dt")).has("Means")
   expect tab.has_text(css(".method"), "so that the two together come to s/√n")
 }
+
+test "the method says when a lone reading borrows its column's scatter" {
+  tab = open_tab("/")
+  tab.click("Method")
+  expect tab.texts(css(".method dt")).has("Lone readings")
+  expect tab.has_text(css(".method"), "only borrows if there are three or more such cells")
+}
