@@ -178,6 +178,7 @@ The brief leaves these open.
 - Uncertainty is carried to first order, which is poor where it's a large part of the value.
 - A value at a turning point is worked out to first order too, as courses teach. So the cosine of 0° ± 0.5° is shown as an exact 1, and such a point can turn the line's weighting off. The square root of a measured 0 is refused, which leaves its row out of the fit.
 - An accuracy also costs a cell its value wherever any other uncertainty would: if it makes the 1 in `asin` or `acos` uncertain, or the power of a negative number, or is so large that it overflows. Overflow can cost the line too.
+- Borrowing never costs a cell its value, short of overflow. So where a formula has no slope, as in the square root of a lone count of 0, the borrowed scatter isn't carried through that step, and the cell is as sure as it was without it.
 - The line's weights are worked out six times, and may not settle when the points are far from a line. The page doesn't say when they haven't.
 - Slips in one column may still hide each other when half of its cells with repeats, or more, have one. So may slips that are too small to make their cells wild, and those among counts whose typical scatter is 0.
 - Columns that rise and fall together have their scatter counted separately, so `mean(V) / mean(I)` is far less sure than the mean of a column `V / I`. A sum or product of such means is too sure instead, as `mean(d) * mean(r)` is when r is `d / 2`. Combine them in a column first.

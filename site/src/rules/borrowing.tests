@@ -3,6 +3,7 @@ import math
 import random
 import ./analysis { analyze }
 import ./examples { Example }
+import ./experiment { Experiment, Kind }
 import ./helpers { constant, lab_with, reading, share }
 import ./marking { model_division_variance, model_is_wild, model_squares, typed }
 import ./quantity { Quantity }
@@ -101,4 +102,28 @@ test "scatter that overflows isn't lent" {
   huge = each("1 1e200", "1e308 1.7e308 1.7e308 1.7e308 -1e308")
   lab = lab_with([("x", reading(1.0))], [huge, huge, huge, "5"])
   expect cell_in(lab, "x", 3).uncertainty() == 0.5
+}
+
+// A cell's value, or why it has none.
+fn values_in(lab: Experiment, row: Int) -> List<Text> {
+  worksheet.work_out(lab).rows[row].values().map(cell => {
+    if cell is :known(found) { "{found.value}" } else { "{cell}" }
+  })
+}
+
+test "borrowing gives and takes no value, even where a formula has no slope" {
+  columns: List<(Text, Kind)> = [
+    ("n", reading(each(0.0, 1.0))),
+    (
+      "f",
+      :formula(
+        each("sqrt(n)", "asin(n)", "acos(n / 2)", "(-1)^n", "n^0.5", "sqrt(n - n)", "1 / n")
+      ),
+    ),
+    ("g", :formula("3 * f + n")),
+  ]
+  for cell in ["0", "1", "2", "-1"] {
+    expect values_in(lab_with(columns, lenders + [cell]), 3)
+      == values_in(lab_with(columns, [cell]), 0)
+  }
 }

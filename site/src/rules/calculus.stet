@@ -34,10 +34,16 @@ pub proof fn added_to_itself(rate: F64) {
 
 // The chain rule. A measurement that's reached again, through an input, is still one term, and its
 // two rates are added with their signs. An accuracy that doesn't move the input moves nothing else,
-// however steep the way from there.
+// however steep the way from there. A doubt that's all borrowed stops where there's no slope.
 pub spec fn chained(source: Source, so_far: Term?, input: Term?, rate: F64) -> Term? {
   term = input else return so_far
-  change = if source is :accuracy(_, _) and term.rate == 0.0 { 0.0 } else { rate * term.rate }
+  stops = term.doubt.is_all_borrowed and not rate.is_finite()
+  change = if stops or (source is :accuracy(_, _) and term.rate == 0.0) {
+    0.0
+  } else {
+    rate * term.rate
+  }
+
   Term { rate: added(so_far?.rate else 0.0, change), doubt: term.doubt }
 }
 

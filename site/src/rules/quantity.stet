@@ -23,8 +23,9 @@ pub table AccuracyPart | label: Str {
   fixed                | "Fixed accuracy"
 }
 
-// How uncertain one measurement is, from its instrument's scale and from its repeats.
-pub data Doubt { scale: F64 = 0.0, scatter: F64 = 0.0 }
+// How uncertain one measurement is, from its instrument's scale and from its repeats. A count that
+// was taken once would be exact, but for its column's scatter, so its doubt `is_all_borrowed`.
+pub data Doubt { scale: F64 = 0.0, scatter: F64 = 0.0, is_all_borrowed: Bool = false }
 
 pub fn Doubt.size(self) -> F64 { @scale.hypot(@scatter) }
 
@@ -50,7 +51,10 @@ pub fn measured(value: F64, source: Source, doubt: Doubt) -> Quantity {
   claim every other: Source { other == source or not result.terms.has(other) }
 
   var quantity = exact(value)
-  if doubt != Doubt {} { quantity.terms[source] = Term { rate: 1.0, doubt } }
+  if doubt.scale != 0.0 or doubt.scatter != 0.0 {
+    quantity.terms[source] = Term { rate: 1.0, doubt }
+  }
+
   quantity
 }
 
@@ -144,7 +148,10 @@ pub fn Quantity.depend_on(edit self, input: Quantity, rate: F64) {
 
   for source, term in input.terms {
     // An accuracy that has no effect mustn't cost a value where `rate` is infinite, as in sqrt(0).
-    change = if term.rate == 0.0 and source is :accuracy(_, _) { 0.0 } else { rate * term.rate }
+    // Nor must borrowing, which can't be carried through such a step.
+    is_left_out = (term.rate == 0.0 and source is :accuracy(_, _))
+      or (term.doubt.is_all_borrowed and not rate.is_finite())
+    change = if is_left_out { 0.0 } else { rate * term.rate }
     @terms[source] = Term { rate: net(@rate(source), change), doubt: term.doubt }
   }
 }

@@ -263,6 +263,7 @@ pub fn measure(
         beside(size_of(made.used), mean_of(made.used) - instrument.zero_error),
       )
       and identical(made.doubt.scale, instrument.division / rule.divisor)
+      and (not made.doubt.is_all_borrowed or (made.used.size == 1 and instrument.division == 0.0))
       and identical(
         made.doubt.scatter,
         if made.used.size == 1 {
@@ -285,6 +286,7 @@ pub fn measure(
     } else {
       spread.deviation / F64(used.size).sqrt()
     },
+    is_all_borrowed: used.size == 1 and instrument.division == 0.0 and borrowed is not none,
   }
 
   value = unless_noise(spread.mean - instrument.zero_error, largest(used))
