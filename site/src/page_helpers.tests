@@ -26,6 +26,14 @@ pub fn add_readings(
   tab.click("Add")
 }
 
+pub fn add_constant(tab: BrowserTab, symbol: Str, division: Str, cell: Str) {
+  tab.click("Measured once")
+  tab.type("Symbol", symbol)
+  tab.type("Smallest division", division)
+  tab.type(role(:field, "Readings"), cell)
+  tab.click("Add")
+}
+
 pub fn set_accuracy(tab: BrowserTab, symbol: Str, percent: Str = "", fixed: Str = "") {
   tab.click("Change {symbol}")
   tab.type("Percent accuracy", percent)

@@ -1,6 +1,8 @@
 // Results that are the mean of a column, from the form to the ranking.
 import test_tabs { BrowserTab, css, open_tab, role }
-import ../page_helpers { add_example, add_formula, enter, fill_readings, headline, set_goal }
+import ../page_helpers {
+  add_constant, add_example, add_formula, enter, fill_readings, headline, set_goal,
+}
 
 with test_tabs
 
@@ -52,6 +54,51 @@ test "a mean can be part of a longer formula, and each has a note" {
   fill_readings(tab, "h", "0.1", ["28.0"])
   set_goal(tab, "2 * mean(h) / (mean(t) * mean(t))")
   expect result_of(tab)[1..] == ["Mean of h over 1 row.", "Mean of t over 5 rows."]
+}
+
+fn amount_for(tab: BrowserTab, formula: Str) -> Text {
+  set_goal(tab, formula)
+  tab.texts(css(".headline strong")).join("")
+}
+
+test "two means of the same readings are one measurement" {
+  tab = new_experiment()
+  fill_readings(tab, "d", "0.01", ["2.31", "2.45", "2.38", "2.52", "2.29"])
+  add_formula(tab, "r", "d / 2")
+  expect amount_for(tab, "mean(d) / mean(r)") == "2"
+  expect amount_for(tab, "mean(d) - 2 * mean(r)") == "0"
+  expect amount_for(tab, "mean(d) * mean(r)^2") == "3.41 ± 0.18"
+
+  add_constant(tab, "k", "0.2", "2.0")
+  add_formula(tab, "a", "k * d")
+  expect amount_for(tab, "mean(a) / mean(d)") == "2.00 ± 0.10" and ranking(tab) == "k 100%"
+  expect amount_for(tab, "mean(a)") == "4.8 ± 0.3"
+  expect amount_for(tab, "mean(a) / k") == "2.39 ± 0.04"
+}
+
+test "the difference of two means is as sure as the mean of the differences" {
+  tab = new_experiment()
+  fill_readings(tab, "T1", "0.1", ["20.1", "22.4", "24.9", "27.2", "29.8"])
+  fill_readings(tab, "T2", "0.1", ["25.2", "27.4", "30.1", "32.2", "34.9"])
+  add_formula(tab, "D", "T2 - T1")
+  for formula in ["mean(D)", "mean(T2) - mean(T1)"] {
+    expect amount_for(tab, formula) == "5.08 ± 0.04"
+    expect ranking(tab) == "T2 36% T1 36% Scatter between rows 29%"
+  }
+
+  enter(tab, "T2 in row 5", "")
+  expect tab.texts(css(".headline strong")) == ["3.8 ± 1.3"]
+}
+
+test "the scatter between rows counts once in a formula that uses the line too" {
+  tab = new_experiment()
+  fill_readings(tab, "x", "0.01", ["1", "2", "3", "4", "5", "6"])
+  fill_readings(tab, "y", "0.01", ["3.1", "4.7", "7.3", "8.8", "11.4", "12.9"])
+  tab.type("Vertical axis", "y")
+  tab.type("Horizontal axis", "x")
+  tab.click("How the line is fitted")
+  tab.click("Weight points by their uncertainty")
+  expect amount_for(tab, "mean(y) - slope * mean(x)") == "1.0 ± 0.3"
 }
 
 test "a mean is the same after a rename, a reload, and a trip through a file" {
