@@ -29,6 +29,14 @@ Under **What to find**, `mean(f)` is the average of any column f that changes fr
 - `mean` of anything but one such symbol is refused, and so is a mean in a column's formula. So is a bare `f` under What to find.
 - A column may still be called `mean`, so older experiments give the same answers. The word only averages when a bracket follows it.
 
+### Several means
+
+The scatter between rows counts once, for the whole formula. So with r = `d / 2`, `mean(d) / mean(r)` is exactly 2.
+
+- In each row, each averaged value's departure from its mean is multiplied by the result's derivative by that mean, and divided by √(n(n − 1)) for that mean's n rows. These are added with their signs.
+- The squares of those sums add up to the variance that's seen. Only what the averaged readings don't explain is added, and it's never negative. For one mean, that's the excess above.
+- A mean of one row has no scatter, so its reading explains none of another mean's.
+
 ### An instrument's accuracy
 
 The forms for Readings and Measured once take the accuracy on an instrument's label, as a percent of the reading, a fixed ± in the column's unit, or both. Blank means 0, and anything else but a number of 0 or more is refused. A given value, such as a 5% resistor, is measured once with a division of 0.
@@ -99,7 +107,6 @@ The proofs are about the calculation, in site/src/rules, whenever it finishes. F
 
 - Proved: A cell's uncertainty from its division and repeats counts once, by however many formulas, points and means it reaches the result. Its effects are added with their signs, so short of overflow, f − f has no uncertainty and f + f has twice f's. What's measured once is the same measurement in every row. Giving part of a column's formula a column of its own changes nothing. No two columns have the same symbol.
 - Only tested: That the derivatives are the right ones, and the size of the scatter about the line.
-- Not kept: "Scatter between rows" counts separately for each column that's averaged, even if they come from the same readings. See Limits.
 
 **Each of an instrument's two errors of accuracy counts once.**
 
@@ -165,7 +172,7 @@ The brief leaves these open.
 - Each row's readings are independent of the other rows', apart from their instrument's accuracy. What's measured once is shared, so it doesn't average away.
 - An uncertainty has one figure, or two if the first is 1, unless you choose otherwise. A half rounds away from zero. So does a number that's a half to seven more places, since it only differs by a float's noise.
 - The line is weighted by the uncertainty in both x and y, unless you turn that off. Scatter beyond what the instruments explain is added as a source of error, but points that line up too well never shrink the uncertainty.
-- Each column's excess scatter is independent of another's and of the line's, and the ranking adds those of all the means together. Each mean goes by its own column's rows, so two in one formula may be over different rows.
+- Each mean goes by its own column's rows, so two in one formula may be over different rows.
 - A row that's blank or unreadable in a plotted column isn't in the fit. The note under the graph counts the rows that are.
 - A result agrees with an accepted value if it's within twice its uncertainty, and disagrees beyond three times.
 - A gap that's exactly at a limit is within it, for an accepted value and for a mark.
@@ -181,7 +188,7 @@ The brief leaves these open.
 - Borrowing never costs a cell its value, short of overflow. So where a formula has no slope, as in the square root of a lone count of 0, the borrowed scatter isn't carried through that step, and the cell is as sure as it was without it.
 - The line's weights are worked out six times, and may not settle when the points are far from a line. The page doesn't say when they haven't.
 - Slips in one column may still hide each other when half of its cells with repeats, or more, have one. So may slips that are too small to make their cells wild, and those among counts whose typical scatter is 0.
-- Columns that rise and fall together have their scatter counted separately, so `mean(V) / mean(I)` is far less sure than the mean of a column `V / I`. A sum or product of such means is too sure instead, as `mean(d) * mean(r)` is when r is `d / 2`. Combine them in a column first.
+- The scatter about the line and the scatter between rows are separate sources, even where they come from the same readings. So a formula with both a mean and `slope` or `intercept` can be less sure than it should be, or too sure.
 - No row is marked for being far from a mean. Marks come only from the line and from repeats.
 - With an ordinary space, `1 250` is two repeats.
 - Units are only labels, and aren't converted. Angles are in radians, and the page warns if you take the sine of a column in degrees. It doesn't follow an angle through a column that has no unit.

@@ -2,14 +2,16 @@
 import ./average { Mean }
 import ./budget { Share }
 import ./calculus
+import ./evaluate { evaluate }
 import ./experiment { Column, Experiment, Graph }
 import ./fit { Fit, Point }
 import ./formula { Formula }
 import ./noise { unless_noise }
-import ./quantity { Quantity }
+import ./quantity { Doubt, Quantity, Source }
 import ./readings { Mistake }
 import ./repeats { Repeat }
 import ./rounding
+import ./scatter { Part, Scatter }
 import ./suspects { Stray }
 import ./worked_out { is_worked_out }
 import ./worksheet { Cells, Plan, Worksheet }
@@ -26,6 +28,7 @@ pub data Answer {
   formula: Formula,
   inputs: Cells,
   means: List<Mean>,
+  scatter: Scatter,
   ranking: List<Share>,
 }
 
@@ -195,11 +198,18 @@ pub fn parse_goal(text: Str, columns: [Column]) -> Formula fails Mistake {
 fn is_from_line(name: Str) -> Bool { name is "slope" | "intercept" }
 
 // The answer is the goal's formula of the line, the means and the constants, each with all its
-// measurements.
+// measurements. All that it has besides is one source for the scatter between rows.
 spec fn is_answer(answer: Answer, lab: Experiment, sheet: Worksheet, fitted: Fit?) -> Bool {
   formula.parse(lab.goal.formula) returns goal
     and identical(answer.formula, goal)
-    and calculus.follows(answer.quantity, goal, answer.inputs)
+    and identical(answer.quantity.value, calculus.value_of(goal, answer.inputs))
+    and (every source: Source {
+      source == :between_rows
+        or identical(
+          answer.quantity.terms.get(source),
+          calculus.term_of(goal, answer.inputs, source),
+        )
+    })
     and identical(answer.ranking, budget.ranking(answer.quantity))
     and are_means(answer.means, goal, lab, sheet)
     and every name: Text {
@@ -256,8 +266,13 @@ fn outcome(lab: Experiment, sheet: Worksheet, points: [Point], fitted: Fit?) -> 
   }
 
   match worksheet.calculate(goal, inputs) {
-    :known(quantity) =>
-      :found(Answer { ranking: budget.ranking(quantity), quantity, formula: goal, inputs, means })
+    :known(carried) => {
+      spread = scatter_in(goal, inputs, means) catch mistake { return :waiting(mistake.message) }
+      total = spread.added_to(carried)
+      if not total.is_finite() { return :waiting("The uncertainty is too large to work out.") }
+      ranking = budget.ranking(total)
+      :found(Answer { quantity: total, formula: goal, inputs, means, scatter: spread, ranking })
+    }
     :wrong(message) => :waiting(message)
     :missing => {
       name = goal.names().first_where(it => inputs.get(it) is not some(:known(_)))
@@ -278,7 +293,7 @@ fn means_in(goal: Formula, lab: Experiment, sheet: Worksheet) -> List<Mean> fail
       else panic("only a column's mean gets past parse_goal")
     mean = average.mean_of(column, lab, sheet)
       else fail Mistake { message: "{symbol} has no value in any row that's in use." }
-    if not mean.quantity.is_finite() {
+    if not (mean.quantity.is_finite() and mean.deviation.is_finite()) {
       fail Mistake { message: "The values of {symbol} are too large to average." }
     }
 
@@ -286,6 +301,19 @@ fn means_in(goal: Formula, lab: Experiment, sheet: Worksheet) -> List<Mean> fail
   }
 
   means
+}
+
+// The goal's derivative by a mean is its rate by a source that only that mean has.
+fn scatter_in(goal: Formula, inputs: Cells, means: [Mean]) -> Scatter fails Mistake {
+  var parts = List<Part>()
+  for mean in means.filter(scatter.has_a_part) {
+    var probed = copy inputs
+    probe = quantity.measured(mean.quantity.value, :between_rows, Doubt { scatter: 1.0 })
+    probed[mean.column.symbol] = :known(probe)
+    parts.push(Part { mean, rate: evaluate(goal, probed).rate(:between_rows) })
+  }
+
+  Scatter.of(parts)
 }
 
 pub fn why_no_line(lab: Experiment, plan: Plan, points: [Point]) -> Text {

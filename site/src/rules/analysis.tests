@@ -191,12 +191,12 @@ test "a mean shares its readings with the line, and its constants with the formu
   expect divided.ranking.map(share => share.cause) == [:between_rows, :column(2)]
 }
 
-test "two columns' excesses are independent, and are ranked as one source" {
-  // The squares of their s/√n are 0.5 and 2, of which y's readings explain 0.002.
+test "two columns' scatter between rows is one source" {
+  // The square of s/√n for y − x is 0.5, of which y's readings explain 0.002.
   answer = answer_of(trial(straight, goal: "mean(y) - mean(x)"))
-  expect answer.quantity.uncertainty().is_near(F64(2.5).sqrt(), 1e-12)
+  expect answer.quantity.uncertainty().is_near(F64(0.5).sqrt(), 1e-12)
   expect answer.ranking.map(share => (share.cause, share.billionths))
-    == [(:between_rows, 999_200_000), (:column(2), 800_000)]
+    == [(:between_rows, 996_000_000), (:column(2), 4_000_000)]
 }
 
 test "only a column that changes from row to row has a mean, and only its mean can be used" {

@@ -4,13 +4,20 @@
 // formula that uses a reading again, by way of the line or another mean, counts it once.
 import ./calculus { chained }
 import ./experiment { Column, Experiment }
-import ./noise { lenient, unless_noise }
-import ./quantity { Doubt, Quantity, Source, Term, exact }
+import ./noise { unless_noise }
+import ./quantity { Quantity, Source, Term, exact }
 import ./readings
 import ./worksheet { Worksheet }
 
-// `values` has what was averaged, and `deviation` is their standard deviation.
-pub data Mean { column: Column, values: List<Quantity>, deviation: F64, quantity: Quantity }
+// `values` has what was averaged, one from each of `rows`, and `deviation` is their standard
+// deviation. That isn't in `quantity`, since the scatter between rows belongs to a whole formula.
+pub data Mean {
+  column: Column,
+  rows: List<Int>,
+  values: List<Quantity>,
+  deviation: F64,
+  quantity: Quantity,
+}
 
 // Returns none if there's nothing to average.
 pub fn mean_of(column: Column, lab: Experiment, sheet: Worksheet) -> Mean? {
@@ -21,7 +28,7 @@ pub fn mean_of(column: Column, lab: Experiment, sheet: Worksheet) -> Mean? {
   // Nothing that was read in an excluded row, or in one with no value, reaches it.
   claim if result is some(mean) {
     every source, _ in mean.quantity.terms {
-      source is :between_rows(_) or any row, entry in lab.rows {
+      any row, entry in lab.rows {
         not entry.is_excluded
           and sheet.rows[row].get(column.symbol) is some(:known(value))
           and value.terms.has(source)
@@ -29,7 +36,7 @@ pub fn mean_of(column: Column, lab: Experiment, sheet: Worksheet) -> Mean? {
     }
   }
 
-  values = values_in_use(column.symbol, lab, sheet)
+  (rows, values) = values_in_use(column.symbol, lab, sheet)
   if values.is_empty() { return none }
 
   count = F64(values.size)
@@ -38,9 +45,7 @@ pub fn mean_of(column: Column, lab: Experiment, sheet: Worksheet) -> Mean? {
   for value in values { mean.depend_on(value, 1.0 / count) }
 
   deviation = unless_noise(spread.deviation, spread.mean)
-  excess = Doubt { scatter: unexplained(deviation.powi(2) / count, mean.own_variance()) }
-  mean.depend_on(quantity.measured(0.0, :between_rows(column.id), excess), 1.0)
-  Mean { column, values, deviation, quantity: mean }
+  Mean { column, rows, values, deviation, quantity: mean }
 }
 
 // It's the plain average of exactly the rows that have a value and aren't excluded. It depends on
@@ -49,13 +54,13 @@ pub spec fn is_mean(mean: Mean, lab: Experiment, sheet: Worksheet) -> Bool {
   values = counted(mean.column.symbol, lab, sheet)
   values.size > 0
     and identical(mean.values, values)
+    and are_from(mean.rows, mean.values, mean.column.symbol, lab, sheet)
     and identical(mean.quantity.value, readings.mean_of(mean.values.map(it => it.value)))
     and every source: Source {
-      source == :between_rows(mean.column.id)
-        or identical(
-          mean.quantity.terms.get(source),
-          gathered(source, mean.values, 1.0 / F64(mean.values.size)),
-        )
+      identical(
+        mean.quantity.terms.get(source),
+        gathered(source, mean.values, 1.0 / F64(mean.values.size)),
+      )
     }
 }
 
@@ -66,6 +71,18 @@ spec fn counted(symbol: Str, lab: Experiment, sheet: Worksheet) -> [Quantity] {
 spec fn value_in_use(symbol: Str, lab: Experiment, sheet: Worksheet, row: Int) -> Quantity? {
   if (try lab.rows.get(row)).is_excluded { return none }
   if (try sheet.rows.get(row)).get(symbol) is some(:known(value)) { value } else { none }
+}
+
+spec fn are_from(
+  rows: [Int],
+  values: [Quantity],
+  symbol: Str,
+  lab: Experiment,
+  sheet: Worksheet,
+) -> Bool {
+  rows.size == values.size and every at, row in rows {
+    identical(value_in_use(symbol, lab, sheet, row), some(values[at]))
+  }
 }
 
 // Returns how a sum depends on one measurement, if each value has this weight in it.
@@ -79,20 +96,19 @@ spec fn gathered(source: Source, values: [Quantity], weight: F64) -> Term? {
   )
 }
 
-fn values_in_use(symbol: Str, lab: Experiment, sheet: Worksheet) -> List<Quantity> {
+// Returns the rows that count, and their values.
+fn values_in_use(symbol: Str, lab: Experiment, sheet: Worksheet) -> (List<Int>, List<Quantity>) {
   proved require sheet.rows.size == lab.rows.size
-  claim identical(result, counted(symbol, lab, sheet))
+  claim identical(result.1, counted(symbol, lab, sheet))
+  claim are_from(result.0, result.1, symbol, lab, sheet)
 
-  var values = List<Quantity>()
+  var rows = List<Int>(), values = List<Quantity>()
   for row, entry in lab.rows {
-    if not entry.is_excluded and sheet.cell(symbol, row) is :known(value) { values.push(value) }
+    if not entry.is_excluded and sheet.cell(symbol, row) is :known(value) {
+      rows.push(row)
+      values.push(value)
+    }
   }
 
-  values
-}
-
-// Returns the uncertainty that makes up the variance that's `seen`, beyond what the readings
-// explain. Values that happen to agree too well don't make the instruments any better.
-fn unexplained(seen: F64, explained: F64) -> F64 {
-  if seen < lenient(explained) { 0.0 } else { (seen - explained).sqrt() }
+  (rows, values)
 }

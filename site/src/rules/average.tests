@@ -1,5 +1,6 @@
 import ./budget
 import ./helpers { constant, lab_with, reading }
+import ./scatter { Scatter }
 
 // Each x is uncertain by 0.2, and so is k.
 fn trial(rows: [Str]) -> Experiment {
@@ -11,7 +12,8 @@ fn mean_in(lab: Experiment, id: Int = 1) -> Mean? {
 }
 
 fn average(lab: Experiment, id: Int = 1) -> Quantity {
-  mean_in(lab, id: id)?.quantity else panic("there's something to average")
+  mean = mean_in(lab, id: id) else panic("there's something to average")
+  Scatter.about(mean).added_to(mean.quantity)
 }
 
 fn causes(mean: Quantity) -> List<budget.Cause> { budget.ranking(mean).map(share => share.cause) }
@@ -60,7 +62,7 @@ test "a float's noise isn't taken for scatter" {
   // Here s is just what the readings explain.
   start = each(0..50)
   mean = average(trial(["{start}.1", "{start}.3", "{start}.5"]))
-  expect not mean.terms.has(:between_rows(1))
+  expect not mean.terms.has(:between_rows)
 
   counts = lab_with(
     [("a", reading(0.0)), ("b", reading(0.0)), ("c", :formula("a / 10 + b / 10"))],
@@ -78,5 +80,5 @@ test "an excluded row might as well be deleted, whatever it holds" (rows: List<(
   }
 
   expect mean_in(lab)?.quantity.value == mean_in(rest)?.quantity.value
-  expect mean_in(lab)?.quantity.uncertainty() == mean_in(rest)?.quantity.uncertainty()
+  expect rest.rows.is_empty() or average(lab).uncertainty() == average(rest).uncertainty()
 }

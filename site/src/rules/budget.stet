@@ -2,8 +2,8 @@
 import ./quantity { Doubt, Quantity, Source }
 
 // A `column` is its divisions and scatter, over all of its rows. `accuracy` is both parts of an
-// instrument's, `line` is the points' scatter about the line, and `between_rows` is the scatter of
-// every column that's averaged.
+// instrument's, `line` is the points' scatter about the line, and `between_rows` is the rows'
+// scatter about the means.
 pub type Cause = column(Int) | accuracy(instrument: Int) | line | between_rows
 
 // One cause's part in a result's uncertainty. `doubt` is in the result's unit, and `billionths` is
@@ -15,7 +15,7 @@ fn cause_of(source: Source) -> Cause {
     :reading(column, _) | :constant(column) => :column(column)
     :accuracy(instrument, _) => :accuracy(instrument)
     :line(_) => :line
-    :between_rows(_) => :between_rows
+    :between_rows => :between_rows
   }
 }
 

@@ -220,7 +220,7 @@ fn average(values: [F64]) -> F64 {
 }
 
 // A float's noise in the values' mean goes by the largest of them, whichever its sign.
-fn largest(values: [F64]) -> F64 {
+pub fn largest(values: [F64]) -> F64 {
   claim identical(result, size_of(values))
 
   var most = 0.0

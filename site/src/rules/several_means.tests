@@ -126,3 +126,35 @@ test "means over different rows are as uncertain as a plain model says" (seed: u
   found = result_of(lab, "mean(p) / mean(y) - mean(x)^2 / 9")
   expect found.uncertainty().is_near(model_uncertainty(counted), 1e-6)
 }
+
+test "the reading in a mean of one row explains none of another mean's scatter" {
+  // s/√n is 0.2 for x, of which its readings explain 0.1 / √2.
+  var lab = trial("1")
+  fill(edit lab, [(10.0, 20.0), (10.4, 20.0)])
+  lab.set_cell(2, 1, "")
+  expect result_of(lab, "mean(x) + mean(y)").uncertainty().is_near(F64(0.2).hypot(0.2), 1e-12)
+}
+
+test "the readings of a column that doesn't vary still explain scatter" {
+  var lab = trial("1")
+  fill(edit lab, [(10.0, 20.0), (11.0, 20.0)])
+  expect result_of(lab, "mean(x) + mean(y)").uncertainty().is_near(0.5, 1e-12)
+}
+
+test "a mean keeps its scatter, however large or small the formula's derivative" {
+  var lab = trial("1")
+  fill(edit lab, [(10.0, 20.0), (11.0, 20.0)])
+  for factor in [1e-200, 1e200] {
+    expect (result_of(lab, "{factor} * mean(x)").uncertainty() / factor).is_near(0.5, 1e-12)
+  }
+}
+
+test "the mean of counts has a square root at 0, unless they scatter" {
+  expect result_of(lab_with([("n", reading(0.0))], ["0", "0"]), "sqrt(mean(n))").uncertainty()
+    == 0.0
+
+  var lab = lab_with([("n", reading(0.0))], ["-1", "1"])
+  lab.goal.formula = "sqrt(mean(n))"
+  expect analyze(lab).outcome
+    == :waiting("The formula has no slope here, so its uncertainty can't be found.")
+}

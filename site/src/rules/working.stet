@@ -9,6 +9,7 @@ import ./quantity { AccuracyPart, Quantity, Term }
 import ./readings { Instrument, Measurement, ScaleRule }
 import ./repeats
 import ./rounding { plain }
+import ./scatter { Scatter }
 import ./wording { as_typed, instrument_name, with_spare_figures }
 import ./worksheet { Cells, Worksheet }
 
@@ -144,44 +145,53 @@ fn carried(label: Str, term: Term, doubt: Str) -> Effect {
   Effect { label, sum, size: term.effect() }
 }
 
+// A mean is shown as it would be by itself, with its own scatter between rows.
+fn by_itself(mean: Mean) -> Quantity { Scatter.about(mean).added_to(mean.quantity) }
+
 pub fn mean_step(lab: Experiment, mean: Mean) -> Step {
+  quantity = by_itself(mean)
   Step {
     symbol: mean.column.symbol,
     is_mean: true,
     label: mean.column.label,
     unit: mean.column.unit,
-    quantity: mean.quantity,
-    lines: mean_lines(mean) + by_cause(lab, mean.quantity),
+    quantity,
+    lines: mean_lines(mean, in_full(quantity)) + by_cause(lab, quantity),
   }
 }
 
-fn mean_lines(mean: Mean) -> List<Line> {
+fn mean_lines(mean: Mean, average: Str) -> List<Line> {
   count = mean.values.size
-  if count == 1 { return [Line { label: "Mean", sum: in_full(mean.quantity) }] }
+  if count == 1 { return [Line { label: "Mean", sum: average }] }
 
   added = mean.values.map(value => bracketed(in_full(value))).join(" + ")
-  seen = mean.deviation / F64(count).sqrt()
+  own = Scatter.about(mean)
   lines: List<Line> = [
-    Line { label: "Mean", sum: "({added}) / {count} = {in_full(mean.quantity)}" },
-    Line { label: "Scatter, s/√n", sum: "{brief(mean.deviation)} / √{count} = {brief(seen)}" },
+    Line { label: "Mean", sum: "({added}) / {count} = {average}" },
+    Line { label: "Scatter, s/√n", sum: "{brief(mean.deviation)} / √{count} = {brief(own.seen)}" },
   ]
 
-  // The two may be close, so they need more figures for the subtraction to be repeated.
-  excess = mean.quantity.terms.get(:between_rows(mean.column.id)) else return lines
-  explained = mean.quantity.own_variance().sqrt()
-  squares = [seen, explained].map(it => "{bracketed(with_spare_figures(it, seen - explained))}²")
-  sum = "√({squares.join(" − ")}) = {brief(excess.effect())}"
-  lines + [Line { label: "Beyond the readings", sum }]
+  lines + excess_lines(own)
+}
+
+// The two may be close, so they need more figures for the subtraction to be repeated.
+fn excess_lines(found: Scatter) -> List<Line> {
+  if found.excess() == 0.0 { return [] }
+  gap = found.seen - found.explained
+  squares = [found.seen, found.explained].map(it => "{bracketed(with_spare_figures(it, gap))}²")
+  [Line { label: "Beyond the readings", sum: "√({squares.join(" − ")}) = {brief(found.excess())}" }]
 }
 
 pub fn answer_step(lab: Experiment, answer: Answer) -> Step {
+  var values = values_in(answer.inputs)
+  for mean in answer.means { values[mean.column.symbol] = in_full(by_itself(mean)) }
   Step {
     symbol: if lab.goal.symbol.is_empty() { "result" } else { lab.goal.symbol },
     label: if lab.goal.symbol.is_empty() { "" } else { "The result" },
     unit: lab.goal.unit,
     quantity: answer.quantity,
     formula: answer.formula,
-    values: values_in(answer.inputs),
+    values,
     lines: by_cause(lab, answer.quantity),
   }
 }

@@ -88,8 +88,14 @@ view Explanation() {
       "and accuracy don't average away. If the values scatter more than their own readings "
       "explain, the excess is added as “Scatter between rows”, so that the two together come to "
       "s/√n. Values that agree too well never shrink the uncertainty, and one row has no scatter. "
-      "Each column's excess is taken as independent, so if two columns rise and fall together, "
-      "combine them in a column of their own and average that."
+    </dd>
+    <dt>"Several means"</dt>
+    <dd>
+      "The scatter between rows counts once, for the whole formula. In each row, each averaged "
+      "value's departure from its mean is multiplied by the result's derivative by that mean, and "
+      "divided by √(n(n − 1)) for that mean's n rows. These are added with their signs, and the "
+      "squares of the rows' sums add up to the variance that's seen. Only what the averaged "
+      "readings don't explain is added. The scatter about the line stays a separate source."
     </dd>
     <dt>"Suspects"</dt>
     <dd>

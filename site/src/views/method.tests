@@ -62,6 +62,7 @@ test "the method explains the mean of a column" {
   tab.click("Method")
   expect tab.texts(css(".method dt")).has("Means")
   expect tab.has_text(css(".method"), "so that the two together come to s/√n")
+  expect tab.has_text(css(".method"), "The scatter between rows counts once, for the whole formula")
 }
 
 test "the method says when a lone reading borrows its column's scatter" {
