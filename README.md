@@ -36,6 +36,7 @@ The scatter between rows counts once, for the whole formula. So with r = `d / 2`
 - In each row, each averaged value's departure from its mean is multiplied by the result's derivative by that mean, and divided by √(n(n − 1)) for that mean's n rows. These are added with their signs.
 - The squares of those sums add up to the variance that's seen. Only what the averaged readings don't explain is added, and it's never negative. For one mean, that's the excess above.
 - A mean of one row has no scatter, so its reading explains none of another mean's.
+- The worked row shows each mean as it would be by itself. The result's step then has the derivatives, the chosen row's sum, and what all the rows come to.
 
 ### An instrument's accuracy
 

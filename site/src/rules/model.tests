@@ -350,7 +350,7 @@ test "every Together follows from the lines above it" (
   if is_uniform { lab.scale_rule = :uniform }
   found = analyze(lab)
   :found(given) = found.outcome else panic("there's an answer")
-  for step in working.steps(lab, found.sheet, 1) + [working.answer_step(lab, given)] {
+  for step in working.steps(lab, found.sheet, 1) + [working.answer_step(lab, given, 1)] {
     sizes =
       step.lines.filter(it => it.label is not ("Reading" | "Mean" | "Zero error")).map(outcome_of)
     (parts, together) = (sizes[..sizes.size - 1], sizes[sizes.size - 1])

@@ -9,7 +9,7 @@ import ./quantity { AccuracyPart, Quantity, Term }
 import ./readings { Instrument, Measurement, ScaleRule }
 import ./repeats
 import ./rounding { plain }
-import ./scatter { Scatter }
+import ./scatter { Part, Scatter }
 import ./wording { as_typed, instrument_name, with_spare_figures }
 import ./worksheet { Cells, Worksheet }
 
@@ -182,7 +182,7 @@ fn excess_lines(found: Scatter) -> List<Line> {
   [Line { label: "Beyond the readings", sum: "√({squares.join(" − ")}) = {brief(found.excess())}" }]
 }
 
-pub fn answer_step(lab: Experiment, answer: Answer) -> Step {
+pub fn answer_step(lab: Experiment, answer: Answer, row: Int?) -> Step {
   var values = values_in(answer.inputs)
   for mean in answer.means { values[mean.column.symbol] = in_full(by_itself(mean)) }
   Step {
@@ -192,8 +192,37 @@ pub fn answer_step(lab: Experiment, answer: Answer) -> Step {
     quantity: answer.quantity,
     formula: answer.formula,
     values,
-    lines: by_cause(lab, answer.quantity),
+    lines: scatter_lines(answer, row) + by_cause(lab, answer.quantity),
   }
+}
+
+// Works out the scatter between rows for a formula of several means, with this row's sum in full.
+// The scatter of a lone mean is already in its own step.
+fn scatter_lines(answer: Answer, row: Int?) -> List<Line> {
+  found = answer.scatter
+  if answer.means.size < 2 or found.parts.is_empty() { return [] }
+
+  var lines = found.parts.map(part => Line {
+    label: "∂/∂mean({part.mean.column.symbol})",
+    sum: plain(part.rate),
+  })
+
+  if row is some(at) and found.sums.get(at) is some(sum) {
+    added = found.parts.filter_map(part => departure(part, at)).join(" + ")
+    lines.push(Line { label: "Departures in row {at + 1}", sum: "{added} = {brief(sum)}" })
+  }
+
+  squares = found.sums.keys().sorted().map(at => "{bracketed(brief(found.sums[at]))}²").join(" + ")
+  lines.push(Line { label: "Scatter of all rows", sum: "√({squares}) = {brief(found.seen)}" })
+  lines.push(Line { label: "The readings explain", sum: brief(found.explained) })
+  lines + excess_lines(found)
+}
+
+fn departure(part: Part, row: Int) -> Text? {
+  (mean, count) = (part.mean, part.mean.values.size)
+  value = mean.values[try mean.rows.find(row)]
+  gap = "{in_full(value)} − {bracketed(in_full(mean.quantity))}"
+  "({gap}) × {bracketed(plain(part.rate))} / √({count} × {count - 1})"
 }
 
 // Returns a line for each source of error, in the ranking's order.

@@ -34,7 +34,7 @@ pub view WorkedRow() {
         for step in @steps key step.symbol { <Working step={step}/> }
         for step in @means key step.symbol { <Working step={step} class="mean"/> }
         if bench.found.outcome is :found(answer) {
-          <Working step={working.answer_step(bench.lab, answer)} class="answer"/>
+          <Working step={working.answer_step(bench.lab, answer, bench.worked_row)} class="answer"/>
         }
       </ol>
     }

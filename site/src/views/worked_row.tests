@@ -160,3 +160,32 @@ test "a mean's sum has just the rows in use, even if the row that's worked is bl
   tab.click("Use row 4 in the fit")
   expect lines(tab, 1) == ["Mean: −1", "From x: 1"]
 }
+
+test "the scatter between rows is worked once for a formula of several means" {
+  tab = open_tab("/")
+  tab.click("New experiment")
+  fill_readings(tab, "T1", "0.1", ["20.1", "22.4", "24.9", "27.2", "29.8"])
+  fill_readings(tab, "T2", "0.1", ["25.2", "27.4", "30.1", "32.2", "34.9"])
+  set_goal(tab, "mean(T2) - mean(T1)")
+  tab.type("Row to work through", "Row 2")
+
+  // The differences depart from 5.08 by 0.02, −0.08, 0.12, −0.08 and 0.02.
+  expect lines(tab, 5) == [
+    "∂/∂mean(T2): 1",
+    "∂/∂mean(T1): −1",
+    "Departures in row 2: (27.4 − 29.96) × 1 / √(5 × 4) + (22.4 − 24.88) × (−1) / √(5 × 4) = −0.0179",
+    "Scatter of all rows: √(0.00447² + (−0.0179)² + 0.0268² + (−0.0179)² + 0.00447²) = 0.0374",
+    "The readings explain: 0.0316",
+    "Beyond the readings: √(0.037417² − 0.031623²) = 0.02",
+    "From T2: 0.0224",
+    "From T1: 0.0224",
+    "From scatter between rows: 0.02",
+    "Together: √(0.0224² + 0.0224² + 0.02²) = 0.0374",
+  ]
+
+  enter(tab, "T2 in row 2", "")
+  tab.type("Row to work through", "Row 2")
+  expect lines(tab, 4)[2] == "Departures in row 2: (22.4 − 24.88) × (−1) / √(5 × 4) = 0.555"
+  tab.click("Use row 2 in the fit")
+  expect lines(tab, 4)[2].starts_with("Scatter of all rows: ")
+}
