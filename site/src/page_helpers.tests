@@ -41,6 +41,12 @@ pub fn set_accuracy(tab: BrowserTab, symbol: Str, percent: Str = "", fixed: Str 
   tab.click("Save")
 }
 
+pub fn set_unit(tab: BrowserTab, symbol: Str, unit: Str) {
+  tab.click("Change {symbol}")
+  tab.type("Unit", unit)
+  tab.click("Save")
+}
+
 pub fn set_instrument(tab: BrowserTab, symbol: Str, same_as: Str) {
   tab.click("Change {symbol}")
   tab.type("Same instrument as", same_as)
