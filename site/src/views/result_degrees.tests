@@ -1,6 +1,7 @@
 // The warning under a result that takes the sine of degrees.
+import random
 import test_tabs { BrowserTab, css, open_tab }
-import ../page_helpers { add_constant, set_goal, set_unit }
+import ../page_helpers { add_constant, enter, set_goal, set_instrument, set_unit }
 
 with test_tabs
 
@@ -40,4 +41,31 @@ test "a result that takes the sine of degrees has a warning, until the formula c
 
   set_goal(tab, "sin(rad(A + D) / 2) / sin(rad(A) / 2)")
   expect result_of(tab) == ["1.5197 ± 0.0008"]
+}
+
+test "whatever is edited, the result has just the warning that its form would show" {
+  set_time_limit(120s)
+  var rng = random.new(each(1, 2)), warned = 0
+  tab = prism()
+  for _ in 0..20 {
+    (symbol, other) = if rng.chance(0.5) { ("A", "D") } else { ("D", "A") }
+    match rng.below(6) {
+      0 | 1 => {
+        set_instrument(tab, symbol, "An instrument of its own")
+        set_unit(tab, symbol, ["°", "deg", "rad"][rng.below(3)])
+      }
+      2 => set_instrument(tab, symbol, other)
+      3 => set_goal(tab, "{other} * {["cos({symbol})", "tan(rad({symbol}))"][rng.below(2)]}")
+      4 => enter(tab, "Readings of {symbol}", ["", "30"][rng.below(2)])
+      else => set_goal(tab, "sin(A - D)")
+    }
+
+    shown = tab.texts(css(`[aria-label="Result"] > .alert`))
+    tab.click("What to find")
+    expect shown == tab.texts(css("dialog .alert"))
+    tab.click("Cancel")
+    warned += shown.size
+  }
+
+  expect 0 < warned < 20
 }
