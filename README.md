@@ -192,7 +192,7 @@ The brief leaves these open.
 - The scatter about the line and the scatter between rows are separate sources, even where they come from the same readings. So a formula with both a mean and `slope` or `intercept` can be less sure than it should be, or too sure.
 - No row is marked for being far from a mean. Marks come only from the line and from repeats.
 - With an ordinary space, `1 250` is two repeats.
-- Units are only labels, and aren't converted. Angles are in radians, and the page warns if you take the sine of a column in degrees. It doesn't follow an angle through a column that has no unit.
+- Units are only labels, and aren't converted. Angles are in radians, and the page warns if you take the sine of a column in degrees, but works it out as written. The warning stays in the column's heading or under the result, on screen and on paper, for as long as it applies. It doesn't follow an angle through a column that has no unit.
 - Two numbers that agree to 13 figures are taken to cancel exactly, since what's left is a float's noise. Likewise a mean, a sine, a cosine, a tangent or a logarithm is 0 if it's that close to it, so the sine of 180° is 0, and 90° has no tangent. An accuracy is taken to cancel in the slope or the intercept if it has under a billionth of the effect that it could have had there.
 - There may be no line if a plotted value is so large or small that its square overflows or vanishes, beyond about 10¹⁵⁰ or 10⁻¹⁵⁰. The page says so. There may be no mean of values that large either, and values that small show no scatter.
 - It's meant for a lab's tens of rows. With a thousand, each entry takes about a second.

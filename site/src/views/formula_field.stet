@@ -53,7 +53,11 @@ pub view FormulaField(edit text: Text, symbols: [Text], varying: List<Text>? = n
       <small>"Once it's complete, it's set out here."</small>
     }
   </p>
-  if column_form.degrees_warning(@text, bench.lab.columns) is some(warning) {
+  <DegreesWarning text={@text}/>
+}
+
+pub view DegreesWarning(text: Str) {
+  if column_form.degrees_warning(text, bench.lab.columns) is some(warning) {
     <p class="alert warning">{warning}</p>
   }
 }

@@ -5,6 +5,7 @@ import ../rules/budget { Share }
 import ../rules/rounding { two_figures }
 import ../rules/verdict
 import ../rules/wording
+import ./formula_field { DegreesWarning }
 import ./goal_dialog { GoalButton }
 import ./math { Math, Symbol }
 
@@ -12,12 +13,11 @@ pub view Result() {
   <section class="panel" aria-label="Result">
     <header><h2>"Result"</h2><GoalButton key={bench.edition}/></header>
     match bench.found.outcome {
-      :found(answer) => {
-        <Headline answer={answer}/>
-        if not answer.ranking.is_empty() { <Ranking shares={answer.ranking}/> }
-      }
+      :found(answer) => <Headline answer={answer}/>
       :waiting(reason) => <p class="waiting">"There's no result yet. {reason}"</p>
     }
+    <DegreesWarning text={bench.lab.goal.formula}/>
+    if bench.found.outcome is :found(answer) { <Ranking shares={answer.ranking}/> }
   </section>
 }
 
