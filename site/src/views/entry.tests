@@ -1,5 +1,5 @@
-import test_tabs { css, open_tab, role, wait }
-import ../page_helpers { add_readings, enter, row_values }
+import test_tabs { BrowserTab, css, open_tab, role, wait }
+import ../page_helpers { add_readings, enter, headline, row_values, set_goal }
 
 with test_tabs
 
@@ -154,4 +154,25 @@ test "one cell from a spreadsheet is pasted as if it were typed" {
   tab.type("x in row 1", "0.6 ")
   tab.paste("x in row 1", each("0.7", "0.7\n", "0.7\r\n"))
   expect tab.value("x in row 1").trim() == "0.6 0.7" and tab.value("x in row 2") == "1.0 1.1"
+}
+
+fn counts() -> BrowserTab {
+  tab = open_tab("/")
+  tab.click("New experiment")
+  add_readings(tab, "n", "1")
+  set_goal(tab, "mean(n)")
+  tab
+}
+
+test "a pasted cell with its repeats on two lines shows both, and keeps them when it's edited" {
+  tab = counts()
+  tab.paste("n in row 1", "\"751\n748\"\r\n750\r\n752\r\n")
+  expect tab.value("n in row 1") == "751 748" and headline(tab) == "mean(n) = 750.5 ± 0.8"
+
+  for key in ["end", "space", "7", "5", "0"] { tab.press_in("n in row 1", key) }
+  tab.press("enter")
+  expect tab.value("n in row 1") == "751 748 750" and headline(tab) == "mean(n) = 750.6 ± 0.7"
+
+  tab.paste("n in row 4", "\"751\n748\"\r\n")
+  expect tab.value("n in row 4") == "751 748"
 }
