@@ -1,5 +1,7 @@
 import test_tabs { BrowserTab, css, open_tab, role, wait }
 import ../page_helpers { add_readings, enter, headline, row_values, set_goal }
+import ../rules/exchange
+import ../rules/helpers { constant, lab_with, reading }
 
 with test_tabs
 
@@ -175,4 +177,27 @@ test "a pasted cell with its repeats on two lines shows both, and keeps them whe
 
   tab.paste("n in row 4", "\"751\n748\"\r\n")
   expect tab.value("n in row 4") == "751 748"
+}
+
+test "a saved cell shows the readings that it counts, whatever is between them" {
+  set_time_limit(120s)
+  first = each("", ",", ";", "\n", "\u{a0}")
+  tab = open_tab("/")
+  for second in [" ", "\t", "\n", "\r", "\r\n", "\u{b}", "\u{c}", "\u{85}", "\u{2028}"] {
+    cell = "751{first}{second}748{second}[9]"
+    var lab = lab_with([("n", reading(1.0)), ("k", constant(1.0, cell))], [])
+    lab.set_cell(1, 0, cell)
+    tab.add_file("saved.json", "application/json", exchange.to_json(lab).bytes)
+    tab.type(css("input[type=file]"), "saved.json")
+    counted = tab.texts(css(`[aria-label="Observations"] :is(.amount, .mistake, .exclusions p)`))
+
+    // Each field shows the same, and typing what it shows changes nothing.
+    shown = tab.value("n in row 1")
+    tab.click("Change k")
+    expect tab.value(role(:field, "Readings")) == shown and tab.value("Readings of k") == shown
+    tab.click("Cancel")
+    for field in ["n in row 1", "Readings of k"] { enter(tab, field, " {shown}") }
+    expect tab.texts(css(`[aria-label="Observations"] :is(.amount, .mistake, .exclusions p)`))
+      == counted
+  }
 }
