@@ -177,7 +177,8 @@ The brief leaves these open.
 - A row that's blank or unreadable in a plotted column isn't in the fit. The note under the graph counts the rows that are.
 - A result agrees with an accepted value if it's within twice its uncertainty, and disagrees beyond three times.
 - A gap that's exactly at a limit is within it, for an accepted value and for a mark.
-- One cell is pasted as if it were typed. Two or more are a block, whose blank cells empty those that they cover.
+- One cell is pasted as if it were typed. Two or more are a block, whose blank cells empty those that they cover. So is one that has a line break inside it.
+- A line break inside a cell is shown and read as a space, even in a cell that's already saved. So `751,` and `748` on two lines are two repeats, as `751, 748` is.
 - A decimal comma is refused, since `20,21` could be one reading or two.
 - So is a no-break, narrow no-break or thin space directly between two digits, which is how spreadsheets set off thousands. A cell that's refused keeps its text and has no value.
 

@@ -47,7 +47,7 @@ pub fn ColumnForm.of(lab: Experiment, column: Column) -> ColumnForm {
 
   match column.kind {
     :reading(_) => form
-    :constant(_, cell) => ColumnForm { ..form, sort: :constant, cell }
+    :constant(_, _) => ColumnForm { ..form, sort: :constant, cell: lab.cell(column, none) }
     :formula(text) => ColumnForm { ..form, sort: :formula, formula: text }
   }
 }

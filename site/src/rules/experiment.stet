@@ -174,8 +174,15 @@ pub fn Experiment.remove_column(edit self, id: Int) {
   if @graph.y == id { @graph.y = none }
 }
 
-// What's typed for a column in a row. A constant has the same in every row, or in none.
+// The text that a cell shows, and that its readings are taken from.
 pub fn Experiment.cell(self, column: Column, row: Int?) -> Text {
+  claim readings.is_one_line(result)
+
+  readings.on_one_line(@entered(column, row))
+}
+
+// What's typed or pasted for a column in a row. A constant has the same in every row, or in none.
+fn Experiment.entered(self, column: Column, row: Int?) -> Text {
   if column.kind is :constant(_, cell) { return cell }
   @rows.get(row else return "")?.cells.get(column.id) else ""
 }
@@ -223,7 +230,7 @@ pub fn Experiment.set_cell(edit self, id: Int, row: Int?, text: Str) {
   }
 
   at = @columns.find_where(column => column.id == id) else return
-  if @cell(@columns[at], row) == text { return }
+  if @entered(@columns[at], row) == text { return }
   if edit @columns[at].kind is :constant(_, cell) {
     cell = text
   } else if row is some(position) {

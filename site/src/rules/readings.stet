@@ -34,6 +34,18 @@ pub data Reading { text: Text, value: F64, is_excluded: Bool }
 // Something that the student has to mend, said in a whole sentence.
 pub data Mistake { message: Text }
 
+// A text field would drop a line break, and run the readings on either side of it together.
+pub fn on_one_line(cell: Str) -> Text {
+  claim is_one_line(result)
+  claim if is_one_line(cell) { result == cell }
+
+  cell.replace("\r\n", " ").replace("\n", " ").replace("\r", " ").replace("\u{c}", " ")
+}
+
+pub spec fn is_one_line(text: [u8]) -> Bool {
+  not text.has('\n') and not text.has('\r') and not text.has(12)
+}
+
 pub fn parse_number(text: Str) -> F64? { text.trim().replace("−", "-").to_float() }
 
 spec fn words_of(cell: [u8]) -> [[u8]] {
@@ -161,7 +173,7 @@ pub spec fn with_standing(readings: [Reading], position: Int, is_excluded: Bool)
 // Returns the cell's text with one repeat excluded or put back, and the rest as they were typed.
 pub fn with_exclusion(readings: [Reading], position: Int, is_excluded: Bool) -> Text {
   proved require every reading in readings { is_as_typed(reading) }
-  claim spells(result, with_standing(readings, position, is_excluded))
+  claim spells(result, with_standing(readings, position, is_excluded)) and is_one_line(result)
 
   var words = List<Text>()
   for at, reading in readings {

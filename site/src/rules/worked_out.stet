@@ -65,7 +65,7 @@ spec fn is_read_from(
   loan: F64?,
   source: Source,
 ) -> Bool {
-  repeats = readings.parse(typed) catch _ { return cell is :wrong(_) }
+  repeats = readings.parse(readings.on_one_line(typed)) catch _ { return cell is :wrong(_) }
   made = readings.measure(repeats, instrument, rule, loan) else return cell is :missing
   value = quantity.measured(made.value, source, made.doubt)
     .with_accuracy(read_on, :percent, as_stated(instrument.percent / 100.0, rule))

@@ -201,3 +201,13 @@ test "a saved cell shows the readings that it counts, whatever is between them" 
       == counted
   }
 }
+
+test "a line break in a cell that was already saved is a space, even after a comma" {
+  (saved, shown) =
+    each(("751\n748", "751 748"), ("751\r\n748", "751 748"), ("751,\n748", "751, 748"))
+  lab = exchange.to_json(lab_with([("n", reading(1.0))], [saved]))
+  tab = open_tab("/")
+  tab.store(:unsent, "notebook", `{"experiments":[` + lab + `],"open_at":0}`)
+  tab.reload()
+  expect tab.value("n in row 1") == shown and row_values(tab, 1) == ["749.5 ± 1.6"]
+}
