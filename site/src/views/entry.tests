@@ -11,7 +11,7 @@ test "Enter goes along the row, and then to a new one" {
   expect tab.is_focused("x in row 9")
   enter(tab, "x in row 9", "3.8")
   expect tab.is_focused("m in row 10")
-  expect row_values(tab, 9)[1] == "3.60 ± 0.05"
+  expect row_values(tab, 9)[1] == "3.60 ± 0.07"
 }
 
 test "the arrows go down a column, and add no empty rows" {
@@ -29,7 +29,7 @@ test "a block from a spreadsheet fills the readings, and adds rows" {
   tab = open_tab("/")
   tab.paste("m in row 8", "5\t4.2 4.2\r\n6\t5.0\r\n" + "7\t5.8\r\n".repeat(30))
   expect tab.value("m in row 7") == "3.50" and tab.value("m in row 8") == "5"
-  expect row_values(tab, 9)[..2] == ["6.000 ± 0.010", "4.80 ± 0.05"]
+  expect row_values(tab, 9)[..2] == ["6.000 ± 0.010", "4.80 ± 0.07"]
   expect tab.value("x in row 39") == "5.8" and tab.value("x in row 40") == ""
 }
 

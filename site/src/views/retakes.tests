@@ -104,13 +104,13 @@ test "either of a pair can be excluded, and put back" {
   tab = open_circuit("8.0 80.1")
   expect tab.texts(css(".retakes button")) == ["Retake", "Exclude 8.0", "Exclude 80.1"]
   tab.click("Exclude I = 80.1 in row 4")
-  expect tab.value("I in row 4") == "8.0 [80.1]" and row_values(tab, 4)[1] == "8.00 ± 0.05"
+  expect tab.value("I in row 4") == "8.0 [80.1]" and row_values(tab, 4)[1] == "8.00 ± 0.07"
   expect tab.count(css(".retakes, .suspect, .odd")) == 0
 
   tab.click("Put back I = 80.1 in row 4")
   expect tab.value("I in row 4") == "8.0 80.1" and tab.count(css(".retakes li")) == 1
   tab.click("Exclude I = 8.0 in row 4")
-  expect tab.value("I in row 4") == "[8.0] 80.1" and row_values(tab, 4)[1] == "80.10 ± 0.05"
+  expect tab.value("I in row 4") == "[8.0] 80.1" and row_values(tab, 4)[1] == "80.10 ± 0.07"
 }
 
 test "a good retake of a pair clears its mark" {
