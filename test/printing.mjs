@@ -1,10 +1,9 @@
 #!/usr/bin/env node
 // Prints long tables to PDF and reads each page back, since a page test can't see where pages break.
-import assert from "node:assert/strict";
 import { pagesOf } from "./support/pdf.mjs";
 import { withPrinter } from "./support/printer.mjs";
 
-const a4 = [8.27, 11.69];
+const a4 = [8.27, 11.69], letter = [8.5, 11], a4_sideways = [11.69, 8.27];
 
 const listOf = (size, item) => Array.from({ length: size }, (_, at) => item(at));
 const squeezed = (parts) => parts.join("").replace(/\s/g, "");
@@ -32,6 +31,39 @@ function wire() {
   };
 }
 
+// Returns a table of this many columns, with any number of rows, repeats and exclusions.
+function drawn(seed, width) {
+  let state = seed;
+  const below = (limit) => (state = (state * 48271) % 2147483647) % limit;
+  const repeats = (most) => {
+    const readings = listOf(1 + below(most), () => (20 + below(1000) / 100).toFixed(2));
+    return readings.map((it, at) => (at > 0 && below(8) == 0 ? `[${it}]` : it)).join(" ");
+  };
+
+  const instrument = { division: 0.01, percent: below(2) };
+  const kinds = [
+    ...listOf(1 + below(3), () => ({ constant: [instrument, repeats(40)] })),
+    ...listOf(width, (at) => (at % 3 == 2 ? { formula: "a^2 / b" } : { reading: instrument })),
+  ];
+  const columns = kinds.map((kind, at) => ({
+    id: at + 1,
+    symbol: kind.constant ? `k${at}` : "abcdefgh"[at + width - kinds.length],
+    label: ["", "Time", "Time for twenty swings of the bob"][below(3)],
+    unit: "s",
+    kind,
+  }));
+
+  const most = [1, 3, 10, 25][below(4)];
+  return {
+    title: `Table ${seed}`,
+    columns,
+    rows: listOf(20 + below(40), () => ({
+      cells: columns.filter((it) => it.kind.reading).map((it) => [it.id, repeats(most)]),
+      is_excluded: below(10) == 0,
+    })),
+  };
+}
+
 // The last `width` columns are those in the table.
 async function check(print, lab, width, paper) {
   const { values, pdf } = await print(lab, paper);
@@ -52,9 +84,15 @@ async function check(print, lab, width, paper) {
     }
   });
 
-  assert.ok(faults.size == 0, `${lab.title}: ${[...faults].join(", ")}`);
+  if (faults.size == 0) return;
+  console.error(`${lab.title}: ${[...faults].join(", ")}`);
+  process.exitCode = 1;
 }
 
 await withPrinter(async (print) => {
   await check(print, wire(), 4, a4);
+  for (let seed = 1; seed <= 12; seed++) {
+    const width = 1 + (seed % 8);
+    await check(print, drawn(seed, width), width, [a4, letter, a4_sideways][seed % 3]);
+  }
 });

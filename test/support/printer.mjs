@@ -1,7 +1,8 @@
 // Prints the built page in Chromium, with an experiment open.
 import { spawn } from "node:child_process";
 import { once } from "node:events";
-import { mkdtempSync, readFileSync, rmSync } from "node:fs";
+import { mkdtempSync, readFileSync } from "node:fs";
+import { rm } from "node:fs/promises";
 import { createServer } from "node:http";
 import { tmpdir } from "node:os";
 import { extname, join } from "node:path";
@@ -82,9 +83,10 @@ export async function withPrinter(use) {
   try {
     await Promise.race([work(), closed.then(() => Promise.reject(new Error("Chromium stopped")))]);
   } finally {
-    browser.kill();
+    // Closing its pipe lets Chromium finish with its profile, as a signal doesn't.
+    browser.stdio[3].end();
     await closed;
     server.close();
-    rmSync(profile, { recursive: true, maxRetries: 10 });
+    await rm(profile, { recursive: true, maxRetries: 10 });
   }
 }
