@@ -3,7 +3,7 @@
 A student's table of readings that carries instrument uncertainty through calculated columns, fits a line and shows which measurement limits the answer. It's one web page with no server, and keeps its notebook in the browser. It's written in Stet, whose pages are experimental, and has only been tried in Chromium.
 
     stet run --watch    # serves it at http://127.0.0.1:8080, with Node 22.15 or later
-    stet test
+    stet test --scripts # the script prints tables to PDF in Chromium
     stet prove
 
 ## Using it
@@ -16,6 +16,8 @@ It opens on an example with one misread row. **Notebook** has three more, and th
 4. Under **What to find**, write the answer in terms of `slope`, `intercept`, what was measured once, and means such as `mean(f)`.
 
 The page marks the readings that are worth taking again, and gives the rounded result, a ranking of its sources of error and one worked row. **Export** prints a report, or saves a CSV or a file for a lab partner to open. **Method** explains the calculation, and has the settings that courses differ on.
+
+On paper, every page of the table has its headings, every row is whole, and every repeat is printed.
 
 ### The mean of a column
 
@@ -197,7 +199,7 @@ The brief leaves these open.
 - Two numbers that agree to 13 figures are taken to cancel exactly, since what's left is a float's noise. Likewise a mean, a sine, a cosine, a tangent or a logarithm is 0 if it's that close to it, so the sine of 180° is 0, and 90° has no tangent. An accuracy is taken to cancel in the slope or the intercept if it has under a billionth of the effect that it could have had there.
 - There may be no line if a plotted value is so large or small that its square overflows or vanishes, beyond about 10¹⁵⁰ or 10⁻¹⁵⁰. The page says so. There may be no mean of values that large either, and values that small show no scatter.
 - It's meant for a lab's tens of rows. With a thousand, each entry takes about a second.
-- About ten columns fit across a printed A4 page, or fewer if they have many repeats. The browser has to shrink a wider table, or cuts it off.
+- About ten columns fit across a printed A4 page. The browser has to shrink a wider table, or cuts it off. It doesn't repeat headings that take over a quarter of the page, as an 80-character formula can in a narrow column, and it has to split a row that's taller than a page.
 - Tabs share the open experiment. Turning to another in one tab turns every tab, and any change in one closes a half-filled form in the others.
 - Undo lasts until the page is reloaded, or another tab changes the notebook.
 

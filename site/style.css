@@ -73,5 +73,5 @@ dialog footer .leading { margin-inline-end: auto }
   .panel { margin-bottom: 1.25rem; padding: 0; border: 0; background: none }
   .side .panel:not(:has(table)) { break-inside: avoid }
   .readings tbody tr:last-child, .commands, .screen-only, .panel button:not(.column-heading), .column-heading svg { display: none !important }
-  .panel :is(select, .reading) { border-color: transparent; background: none }
+  .panel select { border-color: transparent; background: none }
 }

@@ -35,9 +35,10 @@ function wire() {
 function drawn(seed, width) {
   let state = seed;
   const below = (limit) => (state = (state * 48271) % 2147483647) % limit;
+  const gap = [" ", " ", ", ", ";"][below(4)];
   const repeats = (most) => {
     const readings = listOf(1 + below(most), () => (20 + below(1000) / 100).toFixed(2));
-    return readings.map((it, at) => (at > 0 && below(8) == 0 ? `[${it}]` : it)).join(" ");
+    return readings.map((it, at) => (at > 0 && below(8) == 0 ? `[${it}]` : it)).join(gap);
   };
 
   const instrument = { division: 0.01, percent: below(2) };

@@ -20,3 +20,8 @@ small.mistake { color: var(--mistake) }
 }
 
 .reading.odd { border-color: var(--suspect); color: var(--suspect) }
+
+.printed-reading { display: none; font-family: var(--font-mono, ui-monospace, monospace); white-space: normal }
+.printed-reading.marked { color: var(--suspect) }
+
+@media print { .printed-reading { display: block } }

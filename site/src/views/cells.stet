@@ -44,12 +44,16 @@ pub view CellValue(column: Column, row: Int?) {
 pub fn field_id(column: Int, row: Int?) -> Text { "cell-{column}-{row else 0}" }
 
 pub view ReadingField(column: Column, row: Int?, ...input) {
+  text = bench.draft_in(:cell(column.id, row)) else bench.lab.cell(column, row)
+  is_odd =
+    bench.found.odd_cells.any(odd => odd.repeat.column.id == column.id and odd.repeat.row == row)
+
+  // A field cuts off what it has no room for, so paper gets text that can break between repeats.
+  <span class="printed-reading" class.marked={is_odd}>{text.replace(";", "; ")}</span>
   <input
     id="cell-{column.id}-{row else 0}"
-    class="reading"
-    class.odd={bench.found.odd_cells.any(
-      odd => odd.repeat.column.id == column.id and odd.repeat.row == row
-    )}
+    class="reading screen-only"
+    class.odd={is_odd}
     aria-label={
       if row is some(at) {
         "{column.symbol} in row {at + 1}"
@@ -61,7 +65,7 @@ pub view ReadingField(column: Column, row: Int?, ...input) {
     autocomplete="off"
     enterkeyhint="next"
     spellcheck="false"
-    value={bench.draft_in(:cell(column.id, row)) else bench.lab.cell(column, row)}
+    value={text}
     on.input={bench.type_in(:cell(column.id, row), value)}
     on.keydown={if event.key is "Enter" | "Tab" { bench.keep_draft() }}
     ...

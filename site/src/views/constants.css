@@ -9,4 +9,5 @@ li {
   padding: 0.625rem 0.75rem;
   border: 1px solid var(--border);
   border-radius: var(--radius);
+  break-inside: avoid;
 }
