@@ -6,6 +6,10 @@ A student's table of readings that carries instrument uncertainty through calcul
     stet test --scripts # the script prints tables to PDF in Chromium
     stet prove
 
+## An open question
+
+Should a formula that has no slope keep its value when a reading borrows? A lone count of 0 borrows its column's scatter, which can't be carried through a square root. Borrowing must change no cell's value, so for now that root stays an exact 0, which is too sure. The other choice is to refuse it, as for a measured 0, which would take its row out of the fit.
+
 ## Using it
 
 It opens on an example with one misread row. **Notebook** has three more, and the one on Ohm's law shows what accuracy does. For your own, press **New experiment**.
@@ -99,7 +103,7 @@ The proofs are about the calculation, in site/src/rules, whenever it finishes. F
 **Rounding affects only what's displayed.**
 
 - Proved: Readings, an instrument's settings and the numbers in a formula are read with all their figures. Nothing is rounded in a cell's value and uncertainty, a formula's value, the slope, a mean or the result, apart from the cancelling under Limits. The calculation never calls the functions that round for display.
-- Only tested: That nothing is rounded in the line's weights and derivatives, the scatter about the line or between rows, the marks, the ranking, the comparison with an accepted value or the CSV. That choosing more or fewer figures changes nothing that's worked out.
+- Only tested: That nothing is rounded in the scatter that's borrowed, the line's weights and derivatives, the scatter about the line or between rows, the marks, the ranking, the comparison with an accepted value or the CSV. That choosing more or fewer figures changes nothing that's worked out.
 
 **A result ends at the same decimal place as its uncertainty.**
 
@@ -108,8 +112,18 @@ The proofs are about the calculation, in site/src/rules, whenever it finishes. F
 
 **A reading used twice is one measurement.**
 
-- Proved: A cell's uncertainty from its division and repeats counts once, by however many formulas, points and means it reaches the result. Its effects are added with their signs, so short of overflow, f − f has no uncertainty and f + f has twice f's. What's measured once is the same measurement in every row. Giving part of a column's formula a column of its own changes nothing. No two columns have the same symbol.
-- Only tested: That the derivatives are the right ones, and the size of the scatter about the line.
+- Proved: A cell's uncertainty from its division and repeats counts once, by however many formulas, points and means it reaches the result. Its effects are added with their signs, so short of overflow, f − f has no uncertainty and f + f has twice f's. What's measured once is the same measurement in every row. Giving part of a column's formula a column of its own changes nothing. No two columns have the same symbol. No mean has a scatter of its own in the result, which has at most one source for the scatter between rows.
+- Only tested: That the derivatives are the right ones, and the size of the scatter about the line and between rows. So it's only tested that a sum of means is as sure as the mean of the sums, and that means of the same readings cancel.
+
+**Borrowing changes no cell's value, and no uncertainty of a cell that has two or more repeats in use.**
+
+- Proved: A cell of readings has the same mean whatever its column lends, and with two or more repeats in use, the same uncertainty. With one, its scatter is just what the column lends, and is its own. What's measured once never borrows.
+- Only tested: When a column lends and how much, against a plain model. That a formula's cell keeps its value. That honest labs with lone readings seldom disagree with the truth.
+
+**A cell shows the same readings that it counts.**
+
+- Proved: The text that a cell's readings are taken from has no line break, and is just what was entered if that had none.
+- Only tested: That its field and its form show that text, that a line break becomes a space, and that typing what's shown changes nothing.
 
 **Each of an instrument's two errors of accuracy counts once.**
 
@@ -135,14 +149,14 @@ The proofs are about the calculation, in site/src/rules, whenever it finishes. F
 **The line is weighted unless you turn that off.**
 
 - Proved: With weighting off, every point counts the same. With it on, each counts by its uncertainty, however many rows there are. The exception is when those weights give no line, as when a point has no uncertainty of its own, and then every point counts the same.
-- Only tested: That a point's weight comes from its own readings alone, and that the uncertainty in x is scaled by the right slope.
+- Only tested: That a point's weight comes from its own readings alone, with any scatter that they borrow, and that the uncertainty in x is scaled by the right slope.
 
 **A mean is of exactly the rows that have a value and aren't excluded.**
 
 - Proved: Each mean in the result is the plain average of just those rows. Their uncertainties are carried into it however well they agree, and nothing else is, apart from the excess scatter. A result never uses both `f` and `mean(f)`, and a column with a mean in its formula has no value.
 - Only tested: The size of the excess, and that it comes from just those rows. That the result waits only if there's nothing to average, or the values are too large.
 
-**Older experiments give the same answers.**
+**Older experiments give the same answers, apart from borrowing and formulas of several means.**
 
 - Proved: A result with no mean in its formula comes from the line and what's measured once, and nothing else.
 - Only tested: That the answers are the same as before, for the examples and an older file, even with a column that's called `mean`.
@@ -162,7 +176,7 @@ The proofs are about the calculation, in site/src/rules, whenever it finishes. F
 - Proved: It's in order of the shares, lists each source once, and only leaves out one with under a billionth of the total.
 - Only tested: The shares themselves.
 
-The drawing and the worked row are only tested, against figures that were worked out by hand or by a separate script.
+The drawing and the worked row are only tested, against figures that were worked out by hand or by a separate script. So is the warning about degrees, and so is printing, by test/printing.mjs, which reads PDFs back.
 
 ## What it decides for you
 
@@ -191,11 +205,19 @@ The brief leaves these open.
 - An accuracy also costs a cell its value wherever any other uncertainty would: if it makes the 1 in `asin` or `acos` uncertain, or the power of a negative number, or is so large that it overflows. Overflow can cost the line too.
 - Borrowing never costs a cell its value, short of overflow. So where a formula has no slope, as in the square root of a lone count of 0, the borrowed scatter isn't carried through that step, and the cell is as sure as it was without it.
 - The line's weights are worked out six times, and may not settle when the points are far from a line. The page doesn't say when they haven't.
+- Weighting is too sure of itself with two or three repeats, since a cell whose repeats happen to agree takes too much of the weight. Of 500 honest simulated pendulum labs with two timings a row, 44 said "Disagrees", against 6 without weighting. With three timings it was 24 and 4.
+- With fewer than three cells that have repeats, a lone reading borrows nothing. It can then take most of the line's weight, make the result too sure and get good rows marked.
+- Two misread rows can hide each other in a short table. Of six rows, neither may be marked, and it can take eight to mark both.
+- Two slips in one cell can hide each other too, as in `36.94 370.6 37.06 369.9 37.01`.
+- A gross slip among three repeats that are measured once may not be marked, as in `0.48 0.47 0.98`. It takes a fourth repeat.
 - Slips in one column may still hide each other when half of its cells with repeats, or more, have one. So may slips that are too small to make their cells wild, and those among counts whose typical scatter is 0.
 - The scatter about the line and the scatter between rows are separate sources, even where they come from the same readings. So a formula with both a mean and `slope` or `intercept` can be less sure than it should be, or too sure.
 - No row is marked for being far from a mean. Marks come only from the line and from repeats.
+- The advice for a mean can be meant for a line. It may say to add rows over a wider range, which would spoil the mean.
 - With an ordinary space, `1 250` is two repeats.
+- A pasted column whose lines end in a bare carriage return lands in one cell, as repeats.
 - Units are only labels, and aren't converted. Angles are in radians, and the page warns if you take the sine of a column in degrees, but works it out as written. The warning stays in the column's heading or under the result, on screen and on paper, for as long as it applies. It doesn't follow an angle through a column that has no unit.
+- An angle that's worked out, as by `atan`, is in radians even if its column's unit is °, and there's no warning. Nor is there one for `sin(θ * 180 / pi)`, which is the conversion upside down, while the sound `sin(θ * 3.1416 / 180)` gets one.
 - Two numbers that agree to 13 figures are taken to cancel exactly, since what's left is a float's noise. Likewise a mean, a sine, a cosine, a tangent or a logarithm is 0 if it's that close to it, so the sine of 180° is 0, and 90° has no tangent. An accuracy is taken to cancel in the slope or the intercept if it has under a billionth of the effect that it could have had there.
 - There may be no line if a plotted value is so large or small that its square overflows or vanishes, beyond about 10¹⁵⁰ or 10⁻¹⁵⁰. The page says so. There may be no mean of values that large either, and values that small show no scatter.
 - It's meant for a lab's tens of rows. With a thousand, each entry takes about a second.
@@ -206,8 +228,9 @@ The brief leaves these open.
 ## The code
 
 - site/src/rules has the calculation, with no vars or views. Start at analysis.stet and quantity.stet.
-- There, calculus.stet and worked_out.stet say what a formula and a worksheet mean, for the claims, and proofs/ has lemmas. None of those runs. model.tests compares whole experiments with a plain model.
+- There, calculus.stet and worked_out.stet say what a formula and a worksheet mean, for the claims, and proofs/ has lemmas. None of those runs. model.tests, borrowing.tests and several_means.tests compare whole experiments with plain models.
 - site/src/bench.stet has the page's state, and site/src/views has its views.
+- test/printing.mjs prints the built page in Chromium, since a page test can't see where pages break.
 
 It uses Stet's look, data table, undo, dialogs, menus, toasts, tooltips, shortcuts, icons and file button. These parts might have fitted, and were left:
 
