@@ -198,13 +198,13 @@ pub fn parse_goal(text: Str, columns: [Column]) -> Formula fails Mistake {
 fn is_from_line(name: Str) -> Bool { name is "slope" | "intercept" }
 
 // The answer is the goal's formula of the line, the means and the constants, each with all its
-// measurements. All that it has besides is one source for the scatter between rows.
+// measurements. With means, all that it has besides is one source for the scatter between rows.
 spec fn is_answer(answer: Answer, lab: Experiment, sheet: Worksheet, fitted: Fit?) -> Bool {
   formula.parse(lab.goal.formula) returns goal
     and identical(answer.formula, goal)
     and identical(answer.quantity.value, calculus.value_of(goal, answer.inputs))
     and (every source: Source {
-      source == :between_rows
+      (source == :between_rows and not answer.means.is_empty())
         or identical(
           answer.quantity.terms.get(source),
           calculus.term_of(goal, answer.inputs, source),
@@ -305,6 +305,8 @@ fn means_in(goal: Formula, lab: Experiment, sheet: Worksheet) -> List<Mean> fail
 
 // The goal's derivative by a mean is its rate by a source that only that mean has.
 fn scatter_in(goal: Formula, inputs: Cells, means: [Mean]) -> Scatter fails Mistake {
+  claim if succeeds and means.is_empty() { result.excess() == 0.0 }
+
   var parts = List<Part>()
   for mean in means.filter(scatter.has_a_part) {
     var probed = copy inputs

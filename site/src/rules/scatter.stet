@@ -21,6 +21,8 @@ pub fn has_a_part(mean: Mean) -> Bool {
 }
 
 pub fn Scatter.of(take parts: List<Part>) -> Scatter {
+  claim if (old parts).is_empty() { result.excess() == 0.0 }
+
   var sums = Map<Int, F64>(), size = 0.0, carried = exact(0.0)
   for part in parts {
     mean = part.mean
