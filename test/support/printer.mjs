@@ -10,7 +10,7 @@ import { extname, join } from "node:path";
 const types = { ".html": "text/html", ".js": "text/javascript", ".css": "text/css" };
 
 function serve(request, response) {
-  const path = new URL(request.url, process.env.URL).pathname.replace(/\/$/, "/index.html");
+  const path = new URL(request.url, "http://127.0.0.1").pathname.replace(/\/$/, "/index.html");
   try {
     const body = readFileSync(join(process.env.SITE, path));
     response.writeHead(200, { "content-type": types[extname(path)] ?? "text/plain" }).end(body);
@@ -57,7 +57,9 @@ async function open(lab) {
 
 // Calls `use` with a function that prints an experiment on paper of a size in inches.
 export async function withPrinter(use) {
-  const server = createServer(serve).listen(process.env.PORT, "127.0.0.1");
+  const server = createServer(serve).listen(0, "127.0.0.1");
+  await once(server, "listening");
+  const url = `http://127.0.0.1:${server.address().port}/`;
   const profile = mkdtempSync(join(tmpdir(), "print-"));
 
   // It only loads this project's own page, and its sandbox can't start in some containers.
@@ -70,7 +72,7 @@ export async function withPrinter(use) {
   const work = async () => {
     const { targetId } = await send("Target.createTarget", { url: "about:blank" });
     const { sessionId } = await send("Target.attachToTarget", { targetId, flatten: true });
-    await send("Page.navigate", { url: process.env.URL }, sessionId);
+    await send("Page.navigate", { url }, sessionId);
     await use(async (lab, [paperWidth, paperHeight]) => {
       const expression = `(${open})(${JSON.stringify(lab)})`;
       const options = { expression, awaitPromise: true, returnByValue: true };
