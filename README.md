@@ -6,10 +6,6 @@ A student's table of readings that carries instrument uncertainty through calcul
     stet test --scripts # the script prints tables to PDF in Chromium
     stet prove
 
-## An open question
-
-Should a formula that has no slope keep its value when a reading borrows? A lone count of 0 borrows its column's scatter, which can't be carried through a square root. Borrowing must change no cell's value, so for now that root stays an exact 0, which is too sure. The other choice is to refuse it, as for a measured 0, which would take its row out of the fit.
-
 ## Using it
 
 It opens on an example with one misread row. **Notebook** has three more, and the one on Ohm's law shows what accuracy does. For your own, press **New experiment**.
@@ -203,7 +199,7 @@ The brief leaves these open.
 - Uncertainty is carried to first order, which is poor where it's a large part of the value.
 - A value at a turning point is worked out to first order too, as courses teach. So the cosine of 0° ± 0.5° is shown as an exact 1, and such a point can turn the line's weighting off. The square root of a measured 0 is refused, which leaves its row out of the fit.
 - An accuracy also costs a cell its value wherever any other uncertainty would: if it makes the 1 in `asin` or `acos` uncertain, or the power of a negative number, or is so large that it overflows. Overflow can cost the line too.
-- Borrowing never costs a cell its value, short of overflow. So where a formula has no slope, as in the square root of a lone count of 0, the borrowed scatter isn't carried through that step, and the cell is as sure as it was without it.
+- Borrowing never costs a cell its value, short of overflow. So where a formula has no slope, as in the square root of a lone count of 0, the borrowed scatter isn't carried through that step, and the cell is as sure as it was without it. That root stays an exact 0, which is too sure.
 - The line's weights are worked out six times, and may not settle when the points are far from a line. The page doesn't say when they haven't.
 - Weighting is too sure of itself with two or three repeats, since a cell whose repeats happen to agree takes too much of the weight. Of 500 honest simulated pendulum labs with two timings a row, 44 said "Disagrees", against 6 without weighting. With three timings it was 24 and 4.
 - With fewer than three cells that have repeats, a lone reading borrows nothing. It can then take most of the line's weight, make the result too sure and get good rows marked.
