@@ -1,6 +1,7 @@
 import test_tabs { css, open_tab }
 import ./page_helpers {
-  add_formula, add_readings, enter, headline, notes_on, set_accuracy, set_goal, set_instrument,
+  add_formula, add_readings, enter, headline, notes_on, open_file, reload_with, set_accuracy,
+  set_goal, set_instrument,
 }
 
 with test_tabs
@@ -89,11 +90,9 @@ const older_experiment = `{"title":"Old","graph":{"x":1,"y":2,"is_weighted":true
 test "an older notebook or file opens with the same answer, and nothing shared" {
   tab = open_tab("/")
   if each(false, true) {
-    tab.add_file("old.json", "application/json", older_experiment.bytes)
-    tab.type(css("input[type=file]"), "old.json")
+    open_file(tab, older_experiment.bytes)
   } else {
-    tab.store(:unsent, "notebook", `{"experiments":[` + older_experiment + `],"open_at":0}`)
-    tab.reload()
+    reload_with(tab, older_experiment)
   }
 
   expect headline(tab) == "slope = 1.0 ± 0.2" and notes_on(tab, "B") == ["division 0.2"]
@@ -102,8 +101,7 @@ test "an older notebook or file opens with the same answer, and nothing shared" 
 test "an older experiment with a column that's called mean gives the same answer" {
   tab = open_tab("/")
   called_mean = older_experiment.replace(`"symbol":"B"`, `"symbol":"mean"`)
-  tab.add_file("old.json", "application/json", called_mean.bytes)
-  tab.type(css("input[type=file]"), "old.json")
+  open_file(tab, called_mean.bytes)
   expect headline(tab) == "slope = 1.0 ± 0.2"
 
   add_formula(tab, "twice", "2 * mean")

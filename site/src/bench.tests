@@ -1,11 +1,10 @@
 import test_tabs { BrowserTab, css, open_tab, role, wait }
-import ./page_helpers { add_example, add_formula, add_readings, enter, headline }
+import ./page_helpers { add_example, add_formula, add_readings, enter, headline, new_experiment }
 
 with test_tabs
 
 test "an experiment is built from nothing" {
-  tab = open_tab("/")
-  tab.click("New experiment")
+  tab = new_experiment()
   expect tab.is_visible("Add a column of readings") and tab.count(css(".headline")) == 0
   add_readings(tab, "n", "0")
   add_readings(tab, "w", "0.2", zero_error: "1")

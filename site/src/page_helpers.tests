@@ -1,5 +1,31 @@
 // Steps and questions that several of the page's tests share.
-import test_tabs { BrowserTab, css, role }
+import test_tabs { BrowserTab, css, open_tab, role }
+
+pub fn new_experiment() -> BrowserTab {
+  tab = open_tab("/")
+  tab.click("New experiment")
+  tab
+}
+
+pub fn open_file(tab: BrowserTab, body: [u8]) {
+  tab.add_file("saved.json", "application/json", body)
+  tab.type(css("input[type=file]"), "saved.json")
+}
+
+// Saves the experiment to a file, and returns a lab partner's tab in which that has been opened.
+pub fn send_to_partner(tab: BrowserTab) -> BrowserTab {
+  tab.click("Export")
+  tab.click("File to open here later")
+  partner = open_tab("/", browser: "phone")
+  open_file(partner, tab.downloads()[0].body)
+  partner
+}
+
+// Reloads the page, as if the browser had kept a notebook of just this experiment.
+pub fn reload_with(tab: BrowserTab, experiment: Str) {
+  tab.store(:unsent, "notebook", `{"experiments":[` + experiment + `],"open_at":0}`)
+  tab.reload()
+}
 
 pub fn enter(tab: BrowserTab, field: Str, text: Str) {
   tab.type(field, text)
@@ -63,6 +89,11 @@ pub fn add_formula(tab: BrowserTab, symbol: Str, formula: Str) {
   tab.type("Symbol", symbol)
   tab.type(role(:field, "Formula"), formula)
   tab.click("Add")
+}
+
+pub fn plot(tab: BrowserTab, y: Str, x: Str) {
+  tab.type("Vertical axis", y)
+  tab.type("Horizontal axis", x)
 }
 
 pub fn set_goal(tab: BrowserTab, formula: Str) {

@@ -1,6 +1,7 @@
 import test_tabs { BrowserTab, css, open_tab, role }
 import ../page_helpers {
-  add_formula, add_readings, enter, math_texts, notes_on, row_values, set_accuracy, set_instrument,
+  add_constant, add_formula, add_readings, enter, math_texts, new_experiment, notes_on, row_values,
+  send_to_partner, set_accuracy, set_instrument,
 }
 
 with test_tabs
@@ -14,11 +15,7 @@ test "a new column of readings uses its division and zero error" {
 
 test "a single measurement joins the constants" {
   tab = open_tab("/")
-  tab.click("Measured once")
-  tab.type("Symbol", "h")
-  tab.type("Smallest division", "1")
-  tab.type(role(:field, "Readings"), "12")
-  tab.click("Add")
+  add_constant(tab, "h", "1", "12")
   expect tab.texts(css(".constants .amount")).last() == "12.0 ± 0.5"
 }
 
@@ -113,8 +110,7 @@ test "adding a column leaves every other as it was, whatever is undone meanwhile
 }
 
 test "an accuracy is in a column's cells and its heading, until Undo" {
-  tab = open_tab("/")
-  tab.click("New experiment")
+  tab = new_experiment()
   add_readings(tab, "V", "0.01", zero_error: "2")
   enter(tab, "V in row 1", "10.00")
   set_accuracy(tab, "V", percent: "1", fixed: "0.02")
@@ -160,8 +156,7 @@ test "an accuracy that isn't a number of 0 or more is refused, by its field's na
 
 // A is measured once and B is read in rows, on one thermometer that's good to ± 1.
 fn two_temperatures() -> BrowserTab {
-  tab = open_tab("/")
-  tab.click("New experiment")
+  tab = new_experiment()
   tab.click("Measured once")
   tab.type("Symbol", "A")
   tab.type("Unit", "°C")
@@ -206,11 +201,7 @@ test "columns share an instrument until one leaves, through a deletion, Undo, a 
   expect row_values(tab, 1) == shared
   tab.reload()
   expect row_values(tab, 1) == shared
-  tab.click("Export")
-  tab.click("File to open here later")
-  partner = open_tab("/", browser: "phone")
-  partner.add_file("heat.json", "application/json", tab.downloads()[0].body)
-  partner.type(css("input[type=file]"), "heat.json")
+  partner = send_to_partner(tab)
   expect row_values(partner, 1) == shared
 }
 

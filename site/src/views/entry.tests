@@ -1,5 +1,7 @@
 import test_tabs { BrowserTab, css, open_tab, role, wait }
-import ../page_helpers { add_readings, enter, headline, row_values, set_goal }
+import ../page_helpers {
+  add_readings, enter, headline, new_experiment, open_file, reload_with, row_values, set_goal,
+}
 import ../rules/exchange
 import ../rules/helpers { constant, lab_with, reading }
 
@@ -98,8 +100,7 @@ const thousands_advice =
 
 test "a spreadsheet's space between thousands is refused, and stays in its cell" {
   split = "1{each("\u{a0}", "\u{202f}", "\u{2009}")}250"
-  tab = open_tab("/")
-  tab.click("New experiment")
+  tab = new_experiment()
   add_readings(tab, "n", "1")
   tab.paste("n in row 1", "751\n{split}\n1 250")
   expect [1, 2, 3].map(row => row_values(tab, row)) == [["751.0 ± 0.5"], [], ["130 ± 120"]]
@@ -159,8 +160,7 @@ test "one cell from a spreadsheet is pasted as if it were typed" {
 }
 
 fn counts() -> BrowserTab {
-  tab = open_tab("/")
-  tab.click("New experiment")
+  tab = new_experiment()
   add_readings(tab, "n", "1")
   set_goal(tab, "mean(n)")
   tab
@@ -187,8 +187,7 @@ test "a saved cell shows the readings that it counts, whatever is between them" 
     cell = "751{first}{second}748{second}[9]"
     var lab = lab_with([("n", reading(1.0)), ("k", constant(1.0, cell))], [])
     lab.set_cell(1, 0, cell)
-    tab.add_file("saved.json", "application/json", exchange.to_json(lab).bytes)
-    tab.type(css("input[type=file]"), "saved.json")
+    open_file(tab, exchange.to_json(lab).bytes)
     counted = tab.texts(css(`[aria-label="Observations"] :is(.amount, .mistake, .exclusions p)`))
 
     // Each field shows the same, and typing what it shows changes nothing.
@@ -207,7 +206,6 @@ test "a line break in a cell that was already saved is a space, even after a com
     each(("751\n748", "751 748"), ("751\r\n748", "751 748"), ("751,\n748", "751, 748"))
   lab = exchange.to_json(lab_with([("n", reading(1.0))], [saved]))
   tab = open_tab("/")
-  tab.store(:unsent, "notebook", `{"experiments":[` + lab + `],"open_at":0}`)
-  tab.reload()
+  reload_with(tab, lab)
   expect tab.value("n in row 1") == shown and row_values(tab, 1) == ["749.5 ± 1.6"]
 }

@@ -1,19 +1,13 @@
 import test_tabs { css, open_tab }
-import ../page_helpers { headline }
+import ../page_helpers { headline, open_file, send_to_partner }
 
 with test_tabs
 
 test "a lab partner opens an exported experiment, and keeps her own" {
   tab = open_tab("/")
   tab.click("Exclude row 6")
-  tab.click("Export")
-  tab.click("File to open here later")
-  [file] = tab.downloads() else panic("one file was downloaded")
-  expect file.name == "Young-s-modulus-of-a-steel-wire.json"
-
-  partner = open_tab("/", browser: "phone")
-  partner.add_file("wire.json", "application/json", file.body)
-  partner.type(css("input[type=file]"), "wire.json")
+  partner = send_to_partner(tab)
+  expect tab.downloads().map(file => file.name) == ["Young-s-modulus-of-a-steel-wire.json"]
   expect headline(partner) == "E = 200 ± 7 GPa"
   partner.click("Notebook")
   expect partner.count(css("[role=menuitemradio]")) == 2
@@ -21,8 +15,7 @@ test "a lab partner opens an exported experiment, and keeps her own" {
 
 test "any other file is turned away" {
   tab = open_tab("/")
-  tab.add_file("notes.json", "application/json", "[1, 2]".bytes)
-  tab.type(css("input[type=file]"), "notes.json")
+  open_file(tab, "[1, 2]".bytes)
   expect tab.is_visible("That file isn't an experiment from this page.")
   expect tab.is_disabled("Undo last change")
 }

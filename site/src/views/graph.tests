@@ -1,5 +1,7 @@
 import test_tabs { BrowserTab, css, open_tab }
-import ../page_helpers { add_example, add_formula, add_readings, enter, headline }
+import ../page_helpers {
+  add_example, add_formula, add_readings, enter, headline, new_experiment, plot,
+}
 
 with test_tabs
 
@@ -58,8 +60,7 @@ test "a row with a slip in it is counted as left out" {
 test "any two columns can be plotted" {
   tab = open_tab("/")
   tab.click("Use row 6 in the fit")
-  tab.type("Vertical axis", "x")
-  tab.type("Horizontal axis", "m")
+  plot(tab, "x", "m")
   expect tab.texts(css(".equation dd"))[0] == "0.802 ± 0.018 mm per kg"
   tab.type("Horizontal axis", "Choose…")
   expect tab.count(css(".mark")) == 0 and tab.is_visible("Pick two columns to plot.")
@@ -105,16 +106,14 @@ test "the origin is in view when the line goes through it" {
 }
 
 test "a line through fourteen rows is weighted, until that's turned off" {
-  tab = open_tab("/")
-  tab.click("New experiment")
+  tab = new_experiment()
   add_readings(tab, "x", "0")
   add_readings(tab, "y", "1")
   tab.paste(
     "x in row 1",
     List.filled_by(13, at => "{at + 1}\t{2 * at + 2}\n").join("") + "14\t28 36",
   )
-  tab.type("Vertical axis", "y")
-  tab.type("Horizontal axis", "x")
+  plot(tab, "y", "x")
   expect tab.texts(css(".equation dd"))[0] == "2.00 ± 0.04"
   expect tab.has_text(css(".fit-note"), "Weighted fit to 14 of 14 rows")
 

@@ -1,5 +1,5 @@
 import test_tabs { css, open_tab, role }
-import ../page_helpers { add_example, enter, headline, set_accuracy }
+import ../page_helpers { add_example, enter, headline, set_accuracy, set_goal }
 
 with test_tabs
 
@@ -16,9 +16,7 @@ test "a result that's uncertain in its hundreds or thousands ends there too" {
     ("40 * slope", "E = 7700 ± 400 GPa"),
     ("400 * slope", "E = 77000 ± 4000 GPa"),
   ] {
-    tab.click("What to find")
-    tab.type(role(:field, "Formula"), formula)
-    tab.click("Save")
+    set_goal(tab, formula)
     expect headline(tab) == shown and tab.texts(css(".answer .conclusion")) == [shown]
   }
 }

@@ -1,14 +1,15 @@
 // The warning under a result that takes the sine of degrees.
 import random
 import test_tabs { BrowserTab, css, open_tab }
-import ../page_helpers { add_constant, enter, set_goal, set_instrument, set_unit }
+import ../page_helpers {
+  add_constant, enter, new_experiment, send_to_partner, set_goal, set_instrument, set_unit,
+}
 
 with test_tabs
 
 // The two angles have no unit yet.
 fn prism() -> BrowserTab {
-  tab = open_tab("/")
-  tab.click("New experiment")
+  tab = new_experiment()
   add_constant(tab, "A", "0.1", "60.0")
   add_constant(tab, "D", "0.1", "38.9")
   set_goal(tab, "sin((A + D) / 2) / sin(A / 2)")
@@ -30,11 +31,7 @@ test "a result that takes the sine of degrees has a warning, until the formula c
   tab.reload()
   expect result_of(tab) == ["0.74 ± 0.02", warning]
 
-  tab.click("Export")
-  tab.click("File to open here later")
-  partner = open_tab("/", browser: "phone")
-  partner.add_file("prism.json", "application/json", tab.downloads()[0].body)
-  partner.type(css("input[type=file]"), "prism.json")
+  partner = send_to_partner(tab)
   expect result_of(partner) == ["0.74 ± 0.02", warning]
   partner.set_printing(true)
   expect partner.is_visible(warning)

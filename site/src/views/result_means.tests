@@ -1,16 +1,11 @@
 // Results that are the mean of a column, from the form to the ranking.
 import test_tabs { BrowserTab, css, open_tab, role }
 import ../page_helpers {
-  add_constant, add_example, add_formula, enter, fill_readings, headline, set_goal,
+  add_constant, add_example, add_formula, enter, fill_readings, headline, new_experiment, plot,
+  send_to_partner, set_goal,
 }
 
 with test_tabs
-
-fn new_experiment() -> BrowserTab {
-  tab = open_tab("/")
-  tab.click("New experiment")
-  tab
-}
 
 fn lens() -> BrowserTab {
   tab = new_experiment()
@@ -94,8 +89,7 @@ test "the scatter between rows counts once in a formula that uses the line too" 
   tab = new_experiment()
   fill_readings(tab, "x", "0.01", ["1", "2", "3", "4", "5", "6"])
   fill_readings(tab, "y", "0.01", ["3.1", "4.7", "7.3", "8.8", "11.4", "12.9"])
-  tab.type("Vertical axis", "y")
-  tab.type("Horizontal axis", "x")
+  plot(tab, "y", "x")
   tab.click("How the line is fitted")
   tab.click("Weight points by their uncertainty")
   expect amount_for(tab, "mean(y) - slope * mean(x)") == "1.0 ± 0.3"
@@ -114,11 +108,7 @@ test "a mean is the same after a rename, a reload, and a trip through a file" {
   tab.reload()
   expect result_of(tab) == renamed and ranking(tab) == "Scatter between rows 89% v 8% u 3%"
 
-  tab.click("Export")
-  tab.click("File to open here later")
-  partner = open_tab("/", browser: "phone")
-  partner.add_file("lens.json", "application/json", tab.downloads()[0].body)
-  partner.type(css("input[type=file]"), "lens.json")
+  partner = send_to_partner(tab)
   expect result_of(partner) == renamed and ranking(partner) == ranking(tab)
 }
 

@@ -1,5 +1,7 @@
 import test_tabs { BrowserTab, css, open_tab }
-import ../page_helpers { add_example, add_readings, enter, headline, row_values }
+import ../page_helpers {
+  add_constant, add_example, add_readings, enter, headline, new_experiment, plot, row_values,
+}
 
 with test_tabs
 
@@ -68,14 +70,12 @@ test "a stray on the other side is said to be above the line" {
 
 // Plots I against V, with every I read twice and this in row 4.
 fn open_circuit(fourth: Str) -> BrowserTab {
-  tab = open_tab("/")
-  tab.click("New experiment")
+  tab = new_experiment()
   add_readings(tab, "V", "0.1")
   add_readings(tab, "I", "0.1")
   tab.paste("V in row 1", "1.0\n2.0\n3.0\n4.0\n5.0\n6.0")
   tab.paste("I in row 1", "2.0 2.1\n4.0 4.0\n6.0 6.1\n{fourth}\n10.0 9.9\n12.0 12.0")
-  tab.type("Vertical axis", "I")
-  tab.type("Horizontal axis", "V")
+  plot(tab, "I", "V")
   tab
 }
 
@@ -186,8 +186,7 @@ test "the average that a mark gives is right, however many figures the readings 
 }
 
 test "two slips in one column are both marked, until one is excluded" {
-  tab = open_tab("/")
-  tab.click("New experiment")
+  tab = new_experiment()
   add_readings(tab, "I", "0.1")
   tab.paste("I in row 1", "2.0 2.1\n4.0 4.0\n6.0 6.1\n8.0 80.1\n10.0 99\n12.0 12.0")
   expect tab.texts(css(".retakes li p")) == [
@@ -223,12 +222,8 @@ test "two miscounts of a pendulum's swings are both marked, and stay in the resu
 }
 
 test "a misreading among eight repeats is marked, and counts in their mean" {
-  tab = open_tab("/")
-  tab.click("New experiment")
-  tab.click("Measured once")
-  tab.type("Symbol", "d")
-  tab.type("Smallest division", "0.01")
-  tab.click("Add")
+  tab = new_experiment()
+  add_constant(tab, "d", "0.01", "")
   enter(tab, "Readings of d", "0.48 0.47 0.48 0.49 0.84 0.47 0.48 0.48")
   expect tab.texts(css(".constants .amount")) == ["0.52 ± 0.05"]
   expect tab.texts(css(".retakes li p"))

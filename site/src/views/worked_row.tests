@@ -1,6 +1,7 @@
 import test_tabs { BrowserTab, css, open_tab }
 import ../page_helpers {
-  add_example, add_formula, add_readings, enter, fill_readings, math_texts, set_accuracy, set_goal,
+  add_example, add_formula, add_readings, enter, fill_readings, math_texts, new_experiment,
+  set_accuracy, set_goal,
 }
 
 with test_tabs
@@ -97,8 +98,7 @@ test "each part of an accuracy has a line in a measurement, a formula and the re
 }
 
 test "a measurement's accuracy is worked by the course's rule, and is never negative" {
-  tab = open_tab("/")
-  tab.click("New experiment")
+  tab = new_experiment()
   add_readings(tab, "V", "0.01", zero_error: "2")
   set_accuracy(tab, "V", percent: "1", fixed: "0.02")
   enter(tab, "V in row 1", "10.00")
@@ -126,8 +126,7 @@ test "an accuracy takes no figures from the values that are put in" {
 }
 
 test "a mean is worked from its rows, and then put into the result" {
-  tab = open_tab("/")
-  tab.click("New experiment")
+  tab = new_experiment()
   fill_readings(tab, "t", "0.01", ["2.31", "2.45", "2.38", "2.52", "2.29"])
   set_goal(tab, "56 / mean(t)^2")
 
@@ -146,8 +145,7 @@ test "a mean is worked from its rows, and then put into the result" {
 }
 
 test "a mean's sum has just the rows in use, even if the row that's worked is blank" {
-  tab = open_tab("/")
-  tab.click("New experiment")
+  tab = new_experiment()
   fill_readings(tab, "x", "2", ["7", "-1", "9", "-2"])
   set_goal(tab, "mean(x)^2")
   tab.click("Use row 3 in the fit")
@@ -162,8 +160,7 @@ test "a mean's sum has just the rows in use, even if the row that's worked is bl
 }
 
 test "the scatter between rows is worked once for a formula of several means" {
-  tab = open_tab("/")
-  tab.click("New experiment")
+  tab = new_experiment()
   fill_readings(tab, "T1", "0.1", ["20.1", "22.4", "24.9", "27.2", "29.8"])
   fill_readings(tab, "T2", "0.1", ["25.2", "27.4", "30.1", "32.2", "34.9"])
   set_goal(tab, "mean(T2) - mean(T1)")
