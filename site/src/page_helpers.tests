@@ -108,6 +108,12 @@ pub fn fill_readings(tab: BrowserTab, symbol: Str, division: Str, cells: [Str]) 
   for row, cell in cells { enter(tab, "{symbol} in row {row + 1}", cell) }
 }
 
+// Returns the lines of one of the worked row's steps, which count from 1, each as "label: sum".
+pub fn worked_lines(tab: BrowserTab, step: Int) -> List<Text> {
+  texts = tab.texts(css(".worked li:nth-child({step}) :is(dt, dd)"))
+  texts.chunks(2).list().map(line => line.join(": "))
+}
+
 // A fraction's layout puts spaces in its text, so typeset formulas are compared without any.
 pub fn math_texts(tab: BrowserTab, selector: Str) -> List<Text> {
   tab.texts(css(selector)).map(text => text.replace(" ", ""))

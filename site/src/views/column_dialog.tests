@@ -1,7 +1,7 @@
 import test_tabs { BrowserTab, css, open_tab, role }
 import ../page_helpers {
   add_constant, add_formula, add_readings, enter, math_texts, new_experiment, notes_on, row_values,
-  send_to_partner, set_accuracy, set_instrument,
+  send_to_partner, set_accuracy, set_instrument, worked_lines,
 }
 
 with test_tabs
@@ -225,11 +225,13 @@ test "a shared accuracy has one line in the working, unless it cancels" {
   tab = two_temperatures()
   add_formula(tab, "S", "A + B")
   add_formula(tab, "D", "B - A")
-  expect tab.texts(css(".worked li:nth-child(3) dt"))[2..]
-    == ["Fixed accuracy of A and B", "Together"]
-  expect tab.texts(css(".worked li:nth-child(3) dd"))[2..]
-    == ["2 × 1 = 2", "√(0.05² + 0.05² + 2²) = 2"]
-  expect tab.texts(css(".worked li:nth-child(4) dt")) == ["|∂D/∂A| δA", "|∂D/∂B| δB", "Together"]
+  expect worked_lines(tab, 3)[2..]
+    == ["Fixed accuracy of A and B: 2 × 1 = 2", "Together: √(0.05² + 0.05² + 2²) = 2"]
+  expect worked_lines(tab, 4) == [
+    "|∂D/∂A| δA: 1 × 0.05 = 0.05",
+    "|∂D/∂B| δB: 1 × 0.05 = 0.05",
+    "Together: √(0.05² + 0.05²) = 0.0707",
+  ]
 }
 
 test "a mistake is in sight, even if the form is taller than the screen" {

@@ -1,5 +1,5 @@
 import test_tabs { css, open_tab }
-import ../page_helpers { headline, row_values }
+import ../page_helpers { headline, row_values, worked_lines }
 
 with test_tabs
 
@@ -28,7 +28,7 @@ test "a course's rule for a division reaches the cells and the working" {
     tab.type("One reading is uncertain by", rule)
     tab.click("Done")
     expect row_values(tab, 1)[0] == shown
-    expect tab.texts(css(".worked li:nth-child(3) dd"))[1] == sum
+    expect worked_lines(tab, 3)[1] == "Division: {sum}"
   }
 }
 

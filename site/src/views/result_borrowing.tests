@@ -1,6 +1,6 @@
 // Results from a table in which some rows have just one reading.
 import test_tabs { BrowserTab, css, open_tab }
-import ../page_helpers { add_example, enter, headline, row_values }
+import ../page_helpers { add_example, enter, headline, row_values, worked_lines }
 
 with test_tabs
 
@@ -39,24 +39,22 @@ test "a wild cell lends no scatter, and it takes three cells with repeats to len
   expect timing(tab, 6) == "43.110 ± 0.005" and headline(tab) == "g = 9.64 ± 0.08 m/s²"
 }
 
-fn timing_lines(tab: BrowserTab) -> List<Text> {
-  tab.texts(css(".worked li:nth-child(2) :is(dt, dd)"))
-}
-
 test "the worked row says where a borrowed scatter came from, and the CSV has it" {
   tab = pendulum()
   enter(tab, "t in row 6", "43.11")
   tab.type("Row to work through", "Row 6")
-  expect timing_lines(tab)[4..6] == ["Borrowed scatter", "s pooled over 4 cells of t = 0.0874"]
+  expect worked_lines(tab, 2)[2] == "Borrowed scatter: s pooled over 4 cells of t = 0.0874"
   expect tab.is_visible("Exclude t = 38.85 in row 4")
 
   tab.click("Exclude t = 38.85 in row 4")
-  expect timing_lines(tab)[5..]
-    == ["s pooled over 5 cells of t = 0.0871", "Together", "√(0.005² + 0.0871²) = 0.0873"]
+  expect worked_lines(tab, 2)[2..] == [
+    "Borrowed scatter: s pooled over 5 cells of t = 0.0871",
+    "Together: √(0.005² + 0.0871²) = 0.0873",
+  ]
   tab.click("Export")
   tab.click("Table for a spreadsheet")
   expect tab.downloads()[0].body.contains(",43.11,43.11,0.0872")
 
   tab.type("Row to work through", "Row 5")
-  expect not timing_lines(tab).has("Borrowed scatter")
+  expect not worked_lines(tab, 2).any(line => line.starts_with("Borrowed scatter"))
 }

@@ -16,28 +16,27 @@ fn prism() -> BrowserTab {
   tab
 }
 
-// The result, and any warning under it.
-fn result_of(tab: BrowserTab) -> List<Text> {
+fn amount_and_warning(tab: BrowserTab) -> List<Text> {
   tab.texts(css(`.headline strong, [aria-label="Result"] > .alert`))
 }
 
 test "a result that takes the sine of degrees has a warning, until the formula converts them" {
   tab = prism()
-  expect result_of(tab) == ["0.74 ± 0.02"]
+  expect amount_and_warning(tab) == ["0.74 ± 0.02"]
 
   for symbol in ["A", "D"] { set_unit(tab, symbol, "°") }
   warning = "A is in degrees, so write rad(A)."
-  expect result_of(tab) == ["0.74 ± 0.02", warning]
+  expect amount_and_warning(tab) == ["0.74 ± 0.02", warning]
   tab.reload()
-  expect result_of(tab) == ["0.74 ± 0.02", warning]
+  expect amount_and_warning(tab) == ["0.74 ± 0.02", warning]
 
   partner = send_to_partner(tab)
-  expect result_of(partner) == ["0.74 ± 0.02", warning]
+  expect amount_and_warning(partner) == ["0.74 ± 0.02", warning]
   partner.set_printing(true)
   expect partner.is_visible(warning)
 
   set_goal(tab, "sin(rad(A + D) / 2) / sin(rad(A) / 2)")
-  expect result_of(tab) == ["1.5197 ± 0.0008"]
+  expect amount_and_warning(tab) == ["1.5197 ± 0.0008"]
 }
 
 test "whatever is edited, the result has just the warning that its form would show" {

@@ -16,8 +16,7 @@ fn lens() -> BrowserTab {
   tab
 }
 
-// The result, and the notes under it.
-fn result_of(tab: BrowserTab) -> List<Text> { tab.texts(css(".headline, .mean-note")) }
+fn headline_and_notes(tab: BrowserTab) -> List<Text> { tab.texts(css(".headline, .mean-note")) }
 
 fn ranking(tab: BrowserTab) -> Text {
   tab.texts(css(".ranking .source, .ranking .percent")).join(" ")
@@ -48,7 +47,7 @@ test "a mean can be part of a longer formula, and each has a note" {
 
   fill_readings(tab, "h", "0.1", ["28.0"])
   set_goal(tab, "2 * mean(h) / (mean(t) * mean(t))")
-  expect result_of(tab)[1..] == ["Mean of h over 1 row.", "Mean of t over 5 rows."]
+  expect headline_and_notes(tab)[1..] == ["Mean of h over 1 row.", "Mean of t over 5 rows."]
 }
 
 fn amount_for(tab: BrowserTab, formula: Str) -> Text {
@@ -97,39 +96,39 @@ test "the scatter between rows counts once in a formula that uses the line too" 
 
 test "a mean is the same after a rename, a reload, and a trip through a file" {
   tab = lens()
-  expect result_of(tab) == ["mean(f) = 10.01 ± 0.03", "Mean of f over 5 rows."]
+  expect headline_and_notes(tab) == ["mean(f) = 10.01 ± 0.03", "Mean of f over 5 rows."]
   expect ranking(tab) == "Scatter between rows 89% v 8% u 3%"
 
   tab.click("Change f")
   tab.type("Symbol", "F")
   tab.click("Save")
   renamed: List<Text> = ["mean(F) = 10.01 ± 0.03", "Mean of F over 5 rows."]
-  expect result_of(tab) == renamed and ranking(tab) == "Scatter between rows 89% v 8% u 3%"
+  expect headline_and_notes(tab) == renamed and ranking(tab) == "Scatter between rows 89% v 8% u 3%"
   tab.reload()
-  expect result_of(tab) == renamed and ranking(tab) == "Scatter between rows 89% v 8% u 3%"
+  expect headline_and_notes(tab) == renamed and ranking(tab) == "Scatter between rows 89% v 8% u 3%"
 
   partner = send_to_partner(tab)
-  expect result_of(partner) == renamed and ranking(partner) == ranking(tab)
+  expect headline_and_notes(partner) == renamed and ranking(partner) == ranking(tab)
 }
 
 test "a mean leaves out the rows that are excluded, and those where its own column is blank" {
   tab = lens()
   tab.click("Use row 3 in the fit")
-  expect result_of(tab) == ["mean(f) = 9.99 ± 0.03", "Mean of f over 4 rows."]
+  expect headline_and_notes(tab) == ["mean(f) = 9.99 ± 0.03", "Mean of f over 4 rows."]
   enter(tab, "v in row 5", "")
-  expect result_of(tab) == ["mean(f) = 10.01 ± 0.03", "Mean of f over 3 rows."]
+  expect headline_and_notes(tab) == ["mean(f) = 10.01 ± 0.03", "Mean of f over 3 rows."]
   set_goal(tab, "mean(u)")
-  expect result_of(tab) == ["mean(u) = 26 ± 6", "Mean of u over 4 rows."]
+  expect headline_and_notes(tab) == ["mean(u) = 26 ± 6", "Mean of u over 4 rows."]
 }
 
 test "one row has no scatter, and with none the result waits" {
   tab = lens()
   for row in 2..=5 { tab.click("Use row {row} in the fit") }
-  expect result_of(tab) == ["mean(f) = 10.04 ± 0.02", "Mean of f over 1 row."]
+  expect headline_and_notes(tab) == ["mean(f) = 10.04 ± 0.02", "Mean of f over 1 row."]
   expect ranking(tab) == "u 94% v 6%"
 
   tab.click("Use row 1 in the fit")
-  expect result_of(tab).is_empty()
+  expect headline_and_notes(tab).is_empty()
   expect tab.texts(css(".waiting"))
     == ["There's no result yet. f has no value in any row that's in use."]
 }

@@ -1,23 +1,19 @@
-import test_tabs { BrowserTab, css, open_tab }
+import test_tabs { css, open_tab }
 import ../page_helpers {
   add_example, add_formula, add_readings, enter, fill_readings, math_texts, new_experiment,
-  set_accuracy, set_goal,
+  set_accuracy, set_goal, worked_lines,
 }
 
 with test_tabs
 
-fn sums(tab: BrowserTab, step: Int) -> List<Text> {
-  tab.texts(css(".worked li:nth-child({step}) dd"))
-}
-
 test "a measurement is worked from its repeats to its uncertainty" {
   tab = open_tab("/")
-  expect sums(tab, 2) == [
-    "(0.48 + 0.47 + 0.49 + 0.48) / 4 = 0.48",
-    "0.48 − 0.02 = 0.46",
-    "0.01 / 2 = 0.005",
-    "0.00816 / √4 = 0.00408",
-    "√(0.005² + 0.00408²) = 0.00645",
+  expect worked_lines(tab, 2) == [
+    "Mean: (0.48 + 0.47 + 0.49 + 0.48) / 4 = 0.48",
+    "Zero error: 0.48 − 0.02 = 0.46",
+    "Division: 0.01 / 2 = 0.005",
+    "Scatter, s/√n: 0.00816 / √4 = 0.00408",
+    "Together: √(0.005² + 0.00408²) = 0.00645",
   ]
 }
 
@@ -32,10 +28,13 @@ test "a formula is worked with the chosen row's values, back to the measurements
   ]
 
   // σ goes as m / d², so its rates are 2σ / d and σ / m.
-  expect tab.texts(css(".worked li:nth-child(6) dt")) == ["|∂σ/∂d| δd", "|∂σ/∂m| δm", "Together"]
-  expect sums(tab, 6)
-    == ["256.6 × 0.00645 = 1.66", "59.03 × 0.01 = 0.59", "√(1.66² + 0.59²) = 1.76"]
-  expect sums(tab, 8).last() == "√(8.64² + 5.38² + 3.98² + 0.612² + 0.0353²) = 10.9"
+  expect worked_lines(tab, 6) == [
+    "|∂σ/∂d| δd: 256.6 × 0.00645 = 1.66",
+    "|∂σ/∂m| δm: 59.03 × 0.01 = 0.59",
+    "Together: √(1.66² + 0.59²) = 1.76",
+  ]
+  expect worked_lines(tab, 8).last()
+    == "Together: √(8.64² + 5.38² + 3.98² + 0.612² + 0.0353²) = 10.9"
   expect tab.texts(css(".conclusion"))[5..]
     == ["σ = 59.0 ± 1.8 MPa", "ε = 0.31 ± 0.03 mm/m", "E = 192 ± 11 GPa"]
 }
@@ -43,24 +42,24 @@ test "a formula is worked with the chosen row's values, back to the measurements
 test "a reading that's used twice has one line" {
   tab = open_tab("/")
   add_formula(tab, "q", "m * m + m")
-  expect sums(tab, 8) == ["2 × 0.01 = 0.02"]
+  expect worked_lines(tab, 8) == ["|∂q/∂m| δm: 2 × 0.01 = 0.02"]
 }
 
 test "a negative number is put in with brackets" {
   tab = open_tab("/")
   add_example(tab, "Discharge of a capacitor")
-  expect sums(tab, 3)[1] == "8.9 − (−0.1) = 9"
+  expect worked_lines(tab, 3)[1] == "Zero error: 8.9 − (−0.1) = 9"
   expect math_texts(tab, ".answer .substitution")[0].contains("((−0.021616)×99)")
 }
 
 test "the worked row follows the cell or the point that was last picked" {
   tab = open_tab("/")
   tab.focus("x in row 4")
-  expect sums(tab, 3)[0] == "2" and tab.texts(css(".row-number.chosen")) == ["4"]
+  expect worked_lines(tab, 3)[0] == "Reading: 2" and tab.texts(css(".row-number.chosen")) == ["4"]
   tab.click(css(".main-plot .suspect .dot"))
-  expect sums(tab, 3)[0] == "3"
+  expect worked_lines(tab, 3)[0] == "Reading: 3"
   tab.focus("m in row 9")
-  expect sums(tab, 3)[0] == "3"
+  expect worked_lines(tab, 3)[0] == "Reading: 3"
 }
 
 test "a row that's half filled is worked as far as it goes, and a deleted one isn't shown" {
@@ -71,17 +70,12 @@ test "a row that's half filled is worked as far as it goes, and a deleted one is
   expect tab.texts(css(".row-number.chosen")) == ["8"]
 }
 
-fn lines(tab: BrowserTab, step: Int) -> List<Text> {
-  labels = tab.texts(css(".worked li:nth-child({step}) dt"))
-  List.filled_by(labels.size, at => "{labels[at]}: {sums(tab, step)[at]}")
-}
-
 test "each part of an accuracy has a line in a measurement, a formula and the result" {
   tab = open_tab("/")
   add_example(tab, "Discharge of a capacitor")
   set_accuracy(tab, "V", percent: "2", fixed: "0.1")
   set_accuracy(tab, "R", percent: "3", fixed: "2")
-  expect lines(tab, 4) == [
+  expect worked_lines(tab, 4) == [
     "|∂y/∂V| δV: 0.1111 × 0.05 = 0.00556",
     "Percent accuracy of V: 1 × 2% = 0.02",
     "Fixed accuracy of V: 0.1111 × 0.1 = 0.0111",
@@ -89,7 +83,7 @@ test "each part of an accuracy has a line in a measurement, a formula and the re
   ]
 
   // C is 467.29, and goes as 1 / R. The percent on V cancels.
-  expect lines(tab, 5)[..3] == [
+  expect worked_lines(tab, 5)[..3] == [
     "From percent accuracy of R: 14",
     "From fixed accuracy of R: 9.44",
     "From fixed accuracy of V: 16.6",
@@ -102,7 +96,7 @@ test "a measurement's accuracy is worked by the course's rule, and is never nega
   add_readings(tab, "V", "0.01", zero_error: "2")
   set_accuracy(tab, "V", percent: "1", fixed: "0.02")
   enter(tab, "V in row 1", "10.00")
-  expect lines(tab, 1)[2..] == [
+  expect worked_lines(tab, 1)[2..] == [
     "Division: 0.01 / 2 = 0.005",
     "Percent accuracy: 1% × 8 = 0.08",
     "Fixed accuracy: 0.02",
@@ -113,8 +107,11 @@ test "a measurement's accuracy is worked by the course's rule, and is never nega
   tab.click("Method")
   tab.type("One reading is uncertain by", "Division ÷ √12")
   tab.click("Done")
-  expect sums(tab, 1)[3..]
-    == ["1% × 8 / √3 = 0.0462", "0.02 / √3 = 0.0115", "√(0.00289² + 0.0462² + 0.0115²) = 0.0477"]
+  expect worked_lines(tab, 1)[3..] == [
+    "Percent accuracy: 1% × 8 / √3 = 0.0462",
+    "Fixed accuracy: 0.02 / √3 = 0.0115",
+    "Together: √(0.00289² + 0.0462² + 0.0115²) = 0.0477",
+  ]
 }
 
 test "an accuracy takes no figures from the values that are put in" {
@@ -131,7 +128,7 @@ test "a mean is worked from its rows, and then put into the result" {
   set_goal(tab, "56 / mean(t)^2")
 
   // The squares of the gaps add up to 0.037, and the readings give 0.005 / √5.
-  expect lines(tab, 2) == [
+  expect worked_lines(tab, 2) == [
     "Mean: (2.31 + 2.45 + 2.38 + 2.52 + 2.29) / 5 = 2.39",
     "Scatter, s/√n: 0.0962 / √5 = 0.043",
     "Beyond the readings: √(0.043012² − 0.0022361²) = 0.043",
@@ -141,7 +138,7 @@ test "a mean is worked from its rows, and then put into the result" {
   ]
   expect tab.texts(css(".mean .conclusion")) == ["mean(t) = 2.39 ± 0.04"]
   expect math_texts(tab, ".substitution") == ["(56)/(mean(t)^2)=(56)/(2.39^2)=9.8037"]
-  expect lines(tab, 3)[..2] == ["From scatter between rows: 0.352", "From t: 0.0183"]
+  expect worked_lines(tab, 3)[..2] == ["From scatter between rows: 0.352", "From t: 0.0183"]
 }
 
 test "a mean's sum has just the rows in use, even if the row that's worked is blank" {
@@ -151,12 +148,12 @@ test "a mean's sum has just the rows in use, even if the row that's worked is bl
   tab.click("Use row 3 in the fit")
   enter(tab, "x in row 1", "")
   tab.type("Row to work through", "Row 1")
-  expect lines(tab, 1)
+  expect worked_lines(tab, 1)
     == ["Mean: ((−1) + (−2)) / 2 = −1.5", "Scatter, s/√n: 0.707 / √2 = 0.5", "From x: 0.707"]
   expect math_texts(tab, ".substitution") == ["mean(x)^2=(−1.5)^2=2.25"]
 
   tab.click("Use row 4 in the fit")
-  expect lines(tab, 1) == ["Mean: −1", "From x: 1"]
+  expect worked_lines(tab, 1) == ["Mean: −1", "From x: 1"]
 }
 
 test "the scatter between rows is worked once for a formula of several means" {
@@ -167,7 +164,7 @@ test "the scatter between rows is worked once for a formula of several means" {
   tab.type("Row to work through", "Row 2")
 
   // The differences depart from 5.08 by 0.02, −0.08, 0.12, −0.08 and 0.02.
-  expect lines(tab, 5) == [
+  expect worked_lines(tab, 5) == [
     "∂/∂mean(T2): 1",
     "∂/∂mean(T1): −1",
     "Departures in row 2: (27.4 − 29.96) × 1 / √(5 × 4) + (22.4 − 24.88) × (−1) / √(5 × 4) = −0.0179",
@@ -182,7 +179,7 @@ test "the scatter between rows is worked once for a formula of several means" {
 
   enter(tab, "T2 in row 2", "")
   tab.type("Row to work through", "Row 2")
-  expect lines(tab, 4)[2] == "Departures in row 2: (22.4 − 24.88) × (−1) / √(5 × 4) = 0.555"
+  expect worked_lines(tab, 4)[2] == "Departures in row 2: (22.4 − 24.88) × (−1) / √(5 × 4) = 0.555"
   tab.click("Use row 2 in the fit")
-  expect lines(tab, 4)[2].starts_with("Scatter of all rows: ")
+  expect worked_lines(tab, 4)[2].starts_with("Scatter of all rows: ")
 }
