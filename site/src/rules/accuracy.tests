@@ -1,9 +1,9 @@
 // An instrument's stated accuracy, from its cells to the ranking.
-import ./analysis { Answer, analyze }
+import ./analysis { analyze }
 import ./examples { Example }
 import ./experiment { Experiment, Graph }
 import ./fit { Fit }
-import ./helpers { constant, lab_with, reading, share, with_accuracy }
+import ./helpers { answer_of, constant, lab_with, reading, share, with_accuracy }
 import ./rounding { plain, two_figures }
 import ./verdict
 import ./wording
@@ -13,12 +13,7 @@ fn shown(lab: Experiment, symbol: Str, row: Int?) -> Text {
   wording.amount(found, :usual)
 }
 
-fn answer_of(lab: Experiment) -> Answer {
-  :found(answer) = analyze(lab).outcome else panic("there's an answer")
-  answer
-}
-
-fn result_of(lab: Experiment) -> Text { wording.amount(answer_of(lab).quantity, :usual) }
+fn shown_answer(lab: Experiment) -> Text { wording.amount(answer_of(lab).quantity, :usual) }
 
 fn ranked(lab: Experiment) -> List<Text> {
   answer_of(lab).ranking.map(it => "{verdict.source_name(lab, it)} {verdict.percent(it.percent())}")
@@ -62,21 +57,21 @@ fn on_real_meters(lab: Experiment) -> Experiment {
 
 test "the ammeter's accuracy limits a resistance, however many rows there are" {
   before = resistor(ohms_law)
-  expect result_of(before) == "99.01 ± 0.11" and chi_squared(before) == "0.5"
+  expect shown_answer(before) == "99.01 ± 0.11" and chi_squared(before) == "0.5"
   expect verdict.compare(answer_of(before).quantity, 100.0)?.0 == :disagrees
 
   lab = on_real_meters(before)
-  expect result_of(lab) == "99.0 ± 1.3" and chi_squared(lab) == "0.5"
+  expect shown_answer(lab) == "99.0 ± 1.3" and chi_squared(lab) == "0.5"
   expect verdict.compare(answer_of(lab).quantity, 100.0)?.0 == :agrees
   expect ranked(lab) == ["Accuracy of I 85%", "Accuracy of V 15%", "V <1%", "I <1%"]
   expect two_figures(answer_of(lab).ranking[0].doubt.size()) == "1.2"
-  expect result_of(on_real_meters(resistor(ohms_law + ohms_law))) == "99.0 ± 1.3"
+  expect shown_answer(on_real_meters(resistor(ohms_law + ohms_law))) == "99.0 ± 1.3"
 }
 
 test "a fixed ± is in the intercept, and not in the slope" {
   before = resistor(ohms_law)
   lab = with_accuracy(before, "V", 0.0, 0.05)
-  expect result_of(lab) == "99.01 ± 0.11" and ranked(lab) == ranked(before)
+  expect shown_answer(lab) == "99.01 ± 0.11" and ranked(lab) == ranked(before)
   doubts = [before, lab].map(it => plain(line_of(it).intercept.uncertainty(), figures: 1))
   expect doubts == ["0.005", "0.05"]
 }
@@ -84,7 +79,7 @@ test "a fixed ± is in the intercept, and not in the slope" {
 test "accuracy doesn't explain the wire's scatter, or its misread row" {
   before = Example.wire.experiment()
   lab = with_accuracy(before, "x", 5.0, 0.5)
-  expect result_of(before) == "192 ± 11" and result_of(lab) == "192 ± 15"
+  expect shown_answer(before) == "192 ± 11" and shown_answer(lab) == "192 ± 15"
   expect ranked(lab)[..2] == ["Accuracy of x 43%", "Scatter about the line 35%"]
   expect analyze(lab).strays == analyze(before).strays and chi_squared(lab) == "5.7"
 }
@@ -92,16 +87,16 @@ test "accuracy doesn't explain the wire's scatter, or its misread row" {
 test "a percent only shifts a logarithm's line, where a fixed ± bends it" {
   before = Example.capacitor.experiment()
   scaled = with_accuracy(before, "V", 2.0, 0.0)
-  expect result_of(scaled) == "467 ± 6" and ranked(scaled) == ranked(before)
+  expect shown_answer(scaled) == "467 ± 6" and ranked(scaled) == ranked(before)
   shifted = with_accuracy(before, "V", 2.0, 0.1)
-  expect result_of(shifted) == "467 ± 18" and ranked(shifted)[0] == "Accuracy of V 88%"
+  expect shown_answer(shifted) == "467 ± 18" and ranked(shifted)[0] == "Accuracy of V 88%"
 }
 
 test "an instrument's two errors are one source in the ranking, apart from its division" {
   // They come to 0.3 and 0.4, and the division to 1.2.
   var lab = lab_with([("k", constant(2.4, "10", percent: 3.0, fixed: 0.4))], [])
   lab.goal.formula = "k"
-  expect result_of(lab) == "10.0 ± 1.3" and ranked(lab) == ["k 85%", "Accuracy of k 15%"]
+  expect shown_answer(lab) == "10.0 ± 1.3" and ranked(lab) == ["k 85%", "Accuracy of k 15%"]
 }
 
 test "a 0 only loses its square root to an accuracy that makes it uncertain" {
@@ -185,9 +180,9 @@ test "a percent that's shared by both axes cancels in the slope" {
     ["1.00 | 0.50", "2.00 | 1.00", "3.00 | 1.50", "4.00 | 2.00", "5.00 | 2.50"],
   )
   lab.graph = Graph { x: 1, y: 2 }
-  expect result_of(lab) == "0.500 ± 0.014"
+  expect shown_answer(lab) == "0.500 ± 0.014"
   share(edit lab, 2, 1)
-  expect result_of(lab) == "0.5000 ± 0.0018" and ranked(lab) == ["B 80%", "A 20%"]
+  expect shown_answer(lab) == "0.5000 ± 0.0018" and ranked(lab) == ["B 80%", "A 20%"]
 }
 
 test "a shared accuracy is listed once, with each of its columns" {

@@ -1,5 +1,5 @@
 import ./experiment { Graph }
-import ./helpers { constant, lab_with, reading }
+import ./helpers { answer_of, constant, lab_with, reading }
 
 // Each y is uncertain by 0.1, and k by 0.1. The x values are counts, and Sxx is 10.
 fn trial(rows: [Str], goal: Str = "slope") -> Experiment {
@@ -18,11 +18,6 @@ fn trial(rows: [Str], goal: Str = "slope") -> Experiment {
 }
 
 const straight: List<Str> = ["1 | 2", "2 | 4", "3 | 6", "4 | 8", "5 | 10"]
-
-fn answer_of(lab: Experiment) -> Answer {
-  :found(answer) = analyze(lab).outcome else panic("there's an answer")
-  answer
-}
 
 test "the sources of error are ranked by their share of the variance" {
   // The slope is 2 ± 0.1/√10, which adds 0.016 to the variance, and k adds 0.04.

@@ -4,7 +4,7 @@ import random
 import ./analysis { analyze }
 import ./examples { Example }
 import ./experiment { Experiment, Kind }
-import ./helpers { constant, lab_with, reading, share }
+import ./helpers { answer_of, constant, known, lab_with, reading, share }
 import ./marking { model_division_variance, model_is_wild, model_squares, typed }
 import ./quantity { Quantity }
 import ./readings { ScaleRule }
@@ -43,7 +43,7 @@ test "each cell's value and uncertainty are those of a plain model" (seed: u32, 
     least = if division == 0.0 { 0 } else { model_division_variance(rule) }
     for row, cell in cells {
       if cell.is_empty() { continue }
-      :known(found) = sheet.cell("I", row) else panic("the cell has a reading")
+      found = known(sheet.cell("I", row))
       expect found.value.is_near(F64(cell.sum()) / F64(10 * cell.size) - 0.3, 1e-9)
       expect (84_000.0 * found.uncertainty().powi(2)).is_near(
         model_variance(cell, column, least),
@@ -64,10 +64,8 @@ test "honest labs seldom disagree or have a row marked, whichever rows have just
       lab.set_cell(2, row, timings.join(" "))
     }
 
-    found = analyze(lab)
-    :found(answer) = found.outcome else panic("there's an answer")
-    if verdict.compare(answer.quantity, 9.81) is some((:disagrees, _)) { disagreeing += 1 }
-    if not found.strays.is_empty() { marked += 1 }
+    if verdict.compare(answer_of(lab).quantity, 9.81) is some((:disagrees, _)) { disagreeing += 1 }
+    if not analyze(lab).strays.is_empty() { marked += 1 }
   }
 
   // That's one in ten. With three timings in every row, it's about one in twenty.
@@ -75,8 +73,7 @@ test "honest labs seldom disagree or have a row marked, whichever rows have just
 }
 
 fn cell_in(lab: Experiment, symbol: Str, row: Int) -> Quantity {
-  :known(found) = worksheet.work_out(lab).cell(symbol, row) else panic("the cell has a value")
-  found
+  known(worksheet.work_out(lab).cell(symbol, row))
 }
 
 // Each has a standard deviation of 2.

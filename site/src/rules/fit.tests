@@ -1,6 +1,8 @@
 import random
-import ./helpers { points_at }
+import ./helpers { is_about, points_at }
 import ./quantity { measured }
+
+const tolerance = 1e-6
 
 // By hand: Sxx = 10, Sxy = 6, so y = 0.6x + 2.2, and the squared residuals add up to 2.4.
 const scattered: List<(F64, F64)> = [(1.0, 2.0), (2.0, 4.0), (3.0, 5.0), (4.0, 4.0), (5.0, 5.0)]
@@ -9,30 +11,26 @@ fn fitted(points: [Point], graph: Graph = Graph {}) -> Fit {
   fit(points, graph) else panic("these points settle a line")
 }
 
-fn is_about(found: Quantity, value: F64, uncertainty: F64) -> Bool {
-  found.value.is_near(value, 1e-6) and found.uncertainty().is_near(uncertainty, 1e-6)
-}
-
 test "when scatter outweighs the instruments, the errors are the textbook's" {
   for is_weighted in [true, false] {
     found = fitted(points_at(scattered, 0.1), graph: Graph { is_weighted })
-    expect is_about(found.slope, 0.6, 0.2828427)
-    expect is_about(found.intercept, 2.2, 0.9380832)
+    expect is_about(found.slope, 0.6, 0.2828427, tolerance)
+    expect is_about(found.intercept, 2.2, 0.9380832, tolerance)
   }
 
   expect fitted(points_at(scattered, 0.1)).scatter.is_near(80.0, 1e-9)
 }
 
 test "points that line up well are still as uncertain as their instrument" {
-  expect is_about(fitted(points_at(scattered, 2.0)).slope, 0.6, 0.6324555)
-  expect is_about(fitted(points_at([(1.0, 1.0), (2.0, 3.0)], 0.1)).slope, 2.0, 0.1414214)
+  expect is_about(fitted(points_at(scattered, 2.0)).slope, 0.6, 0.6324555, tolerance)
+  expect is_about(fitted(points_at([(1.0, 1.0), (2.0, 3.0)], 0.1)).slope, 2.0, 0.1414214, tolerance)
 }
 
 test "a line through the origin has an exact intercept" {
   // Σxy = 66 and Σx² = 55.
   found = fitted(points_at(scattered, 2.0), graph: Graph { is_through_origin: true })
-  expect is_about(found.slope, 1.2, 0.2696799)
-  expect is_about(found.intercept, 0.0, 0.0) and found.freedom == 4
+  expect is_about(found.slope, 1.2, 0.2696799, tolerance)
+  expect is_about(found.intercept, 0.0, 0.0, tolerance) and found.freedom == 4
 }
 
 test "a less certain point pulls less, unless weighting is off" {
@@ -67,7 +65,7 @@ test "uncertainty in x counts as much as the slope makes it" {
   })
 
   // Each point is uncertain by 0.5, and Sxx = 2.
-  expect is_about(fitted(points).slope, 3.0, 0.3535534)
+  expect is_about(fitted(points).slope, 3.0, 0.3535534, tolerance)
 }
 
 test "a constant that's in every point doesn't average away" {
@@ -75,7 +73,7 @@ test "a constant that's in every point doesn't average away" {
   exact_points = points_at(List.filled_by(50, i => (F64(i), 3.0 * F64(i) + 1.0)), 0.0)
   found = fitted(exact_points.map(point => Point { ..point, y: point.y.times(shared) }))
   expect not found.is_weighted
-  expect is_about(found.slope, 6.0, 0.6)
+  expect is_about(found.slope, 6.0, 0.6, tolerance)
   expect found.slope.over(shared).uncertainty() < 1e-12
 }
 

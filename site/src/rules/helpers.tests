@@ -1,8 +1,10 @@
-// Builds experiments for the tests.
+// Builds experiments for the tests, and reads what they come to.
+import ./analysis { Answer, analyze }
 import ./experiment { Column, Experiment, Kind }
 import ./fit { Point }
-import ./quantity
+import ./quantity { Quantity }
 import ./readings { Instrument }
+import ./worksheet { Cell }
 
 pub fn reading(division: F64, zero_error: F64 = 0.0, percent: F64 = 0.0, fixed: F64 = 0.0) -> Kind {
   :reading(Instrument { division, zero_error, percent, fixed })
@@ -56,3 +58,20 @@ pub fn points_at(pairs: [(F64, F64)], scale: F64) -> List<Point> {
     y: quantity.measured(pairs[row].1, :reading(2, row), quantity.Doubt { scale }),
   })
 }
+
+pub fn answer_of(lab: Experiment) -> Answer {
+  :found(answer) = analyze(lab).outcome else panic("there's an answer")
+  answer
+}
+
+pub fn known(cell: Cell) -> Quantity {
+  :known(found) = cell else panic("the cell has a value")
+  found
+}
+
+pub fn is_about(found: Quantity, value: F64, uncertainty: F64, tolerance: F64) -> Bool {
+  found.value.is_near(value, tolerance) and found.uncertainty().is_near(uncertainty, tolerance)
+}
+
+// The derivative of f at 0, by a nudge to each side. The plain models have no calculus.
+pub fn rate_of(f: fn(F64) -> F64) -> F64 { (f(1e-5) - f(-1e-5)) / 2e-5 }

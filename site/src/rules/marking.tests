@@ -3,7 +3,7 @@ import random
 import ./analysis { analyze }
 import ./chart
 import ./experiment { Experiment, Graph, Kind }
-import ./helpers { constant, lab_with, reading }
+import ./helpers { constant, known, lab_with, reading }
 import ./readings { ScaleRule }
 
 // Plots these cells of I against a V that counts from 1.
@@ -234,7 +234,7 @@ test "a pair's mark doesn't depend on its order, and both readings count" (a: i8
   for lab in [forward, backward] {
     found = analyze(lab)
     expect found.odd_cells.size == if (Int(a) - b).abs() > 3 { 1 } else { 0 }
-    :known(mean) = found.sheet.cell("I", 3) else panic("the cell has readings")
+    mean = known(found.sheet.cell("I", 3))
     expect mean.value.is_near(F64(Int(a) + b) / 20.0, 1e-9) and found.fit?.rows.size == 6
   }
 }

@@ -3,7 +3,7 @@
 import random
 import ./analysis { analyze }
 import ./experiment { Column, Experiment, Graph }
-import ./helpers { constant, lab_with, reading, share, with_accuracy }
+import ./helpers { answer_of, constant, lab_with, rate_of, reading, share, with_accuracy }
 import ./working
 
 // Each reading reaches the later columns by several routes, and k is in the goal as well. The
@@ -53,8 +53,6 @@ fn answer(rows: [Taken], weights: [F64], k: F64, graph: Graph) -> F64 {
   (slope, intercept) = solve(rows, weights, k, graph)
   slope * k + intercept / (slope + k)
 }
-
-fn rate_of(f: fn(F64) -> F64) -> F64 { (f(1e-5) - f(-1e-5)) / 2e-5 }
 
 fn height(row: Taken, slope: F64, graph: Graph) -> F64 {
   plotted(row, 2.5, graph.y) - slope * plotted(row, 2.5, graph.x)
@@ -140,7 +138,7 @@ test "the answer and its sources of error are those of a plain model" (
     expect found.odd_cells.any(odd => odd.repeat.row == 3)
     expect found.fit?.rows.size == rows.size and found.fit?.is_weighted == is_weighted
 
-    :found(given) = found.outcome else panic("there's an answer")
+    given = answer_of(lab)
     weights = weights_of(rows, lab.graph)
     wanted = answer(rows, weights, 2.5, lab.graph)
     expect given.quantity.value.is_near(wanted, if is_weighted { 1e-7 } else { 1e-12 })
@@ -219,10 +217,7 @@ test "an instrument's accuracy does what scaling and shifting all of its values 
   rows = fill_shared(edit lab, seed, sharing)
   for (x, y) in [(1, 2), (1, 3), (5, 4), (4, 3)] {
     lab.graph = Graph { x, y, is_weighted, is_through_origin }
-    (:found(before), :found(given)) = (
-      analyze(lab).outcome,
-      analyze(on_meters(lab, meters_for(sharing))).outcome,
-    ) else panic("there's an answer")
+    (before, given) = (answer_of(lab), answer_of(on_meters(lab, meters_for(sharing))))
     weights = weights_of(rows, lab.graph)
     var total = before.quantity.uncertainty()
     for meter in meters_for(sharing) {
@@ -240,8 +235,8 @@ test "an instrument's accuracy does what scaling and shifting all of its values 
 
 // All that an accuracy has no part in.
 fn figures_of(lab: Experiment) -> List<F64> {
-  found = analyze(lab)
-  (some(fitted), :found(given)) = (found.fit, found.outcome) else panic("there's an answer")
+  (found, given) = (analyze(lab), answer_of(lab))
+  fitted = found.fit else panic("there's a line")
   cells = found.sheet.rows.flat_map(row => row.values())
   cells.map(cell => if cell is :known(it) { it.value } else { -1.0 })
     + [fitted.slope.value, fitted.intercept.value, fitted.scatter, given.quantity.value]
@@ -309,8 +304,7 @@ test "a mean and its uncertainty are those of a plain model" (
 
   for (symbol, column) in [("y", 2), ("c", 3), ("b", 4), ("a", 5)] {
     lab.goal.formula = "mean({symbol})"
-    :found(given) =
-      analyze(on_meters(lab, meters_for(sharing))).outcome else panic("there's an answer")
+    given = answer_of(on_meters(lab, meters_for(sharing)))
     expect given.means[0].values.size == rows.size
     expect given.quantity.value.is_near(mean_of(rows, 2.5, column), 1e-11)
 
@@ -348,9 +342,8 @@ test "every Together follows from the lines above it" (
   lab = on_meters(lab, meters_for(sharing))
   lab.graph = Graph { x: 5, y: 4 }
   if is_uniform { lab.scale_rule = :uniform }
-  found = analyze(lab)
-  :found(given) = found.outcome else panic("there's an answer")
-  for step in working.steps(lab, found.sheet, 1) + [working.answer_step(lab, given, 1)] {
+  steps = working.steps(lab, analyze(lab).sheet, 1)
+  for step in steps + [working.answer_step(lab, answer_of(lab), 1)] {
     sizes =
       step.lines.filter(it => it.label is not ("Reading" | "Mean" | "Zero error")).map(outcome_of)
     (parts, together) = (sizes[..sizes.size - 1], sizes[sizes.size - 1])

@@ -2,7 +2,7 @@
 import random
 import ./analysis { analyze }
 import ./experiment { Graph }
-import ./helpers { lab_with, reading }
+import ./helpers { known, lab_with, reading }
 import ./quantity { Quantity }
 import ./wording
 import ./working
@@ -44,9 +44,8 @@ fn worked(text: Str, hundredths: Int, seed: u32) -> (Cell, Text) {
   (sheet.cell("f", 0), sums.join("\n"))
 }
 
-fn known(text: Str, hundredths: Int, seed: u32) -> Quantity {
-  :known(found) = worked(text, hundredths, seed).0 else panic("{text} has a value")
-  found
+fn quantity_of(text: Str, hundredths: Int, seed: u32) -> Quantity {
+  known(worked(text, hundredths, seed).0)
 }
 
 test "a value or a slope is 0 just where it is on paper" (seed: u32, quarter_turns: i8) {
@@ -54,17 +53,19 @@ test "a value or a slope is 0 just where it is on paper" (seed: u32, quarter_tur
   (angle, is_upright) = (9000 * turns, turns % 2 != 0)
   for nudge in [0, 1] {
     is_exact = nudge == 0
-    (sine, cosine) =
-      (known("sin(rad(x))", angle + nudge, seed), known("cos(rad(x))", angle + nudge, seed))
+    (sine, cosine) = (
+      quantity_of("sin(rad(x))", angle + nudge, seed),
+      quantity_of("cos(rad(x))", angle + nudge, seed),
+    )
     (crossing, turning) = if is_upright { (cosine, sine) } else { (sine, cosine) }
     expect (crossing.value == 0.0) == is_exact and crossing.uncertainty() > 0.0
     expect (turning.uncertainty() == 0.0) == is_exact
     tangent = worked("tan(rad(x))", angle + nudge, seed).0
     expect (tangent is :wrong(_)) == (is_exact and is_upright)
     expect (tangent is :known(found) and found.value == 0.0) == (is_exact and not is_upright)
-    expect (known("x", nudge, seed).value == 0.0) == is_exact
-    expect (known("ln(x)", 100 + nudge, seed).value == 0.0) == is_exact
-    expect (known("log(x / 2.3)", 230 + nudge, seed).value == 0.0) == is_exact
+    expect (quantity_of("x", nudge, seed).value == 0.0) == is_exact
+    expect (quantity_of("ln(x)", 100 + nudge, seed).value == 0.0) == is_exact
+    expect (quantity_of("log(x / 2.3)", 230 + nudge, seed).value == 0.0) == is_exact
   }
 
   expect not worked("x", 0, seed).1.contains("10⁻¹")
@@ -72,6 +73,6 @@ test "a value or a slope is 0 just where it is on paper" (seed: u32, quarter_tur
 
 test "a small angle isn't noise" {
   for function in ["sin", "tan"] {
-    expect known("{function}(x * 1e-20)", 100, 0).value.is_near(1e-20, 1e-30)
+    expect quantity_of("{function}(x * 1e-20)", 100, 0).value.is_near(1e-20, 1e-30)
   }
 }

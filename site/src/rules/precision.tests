@@ -1,10 +1,10 @@
 // Rounding affects only what's displayed, anywhere between the readings and the answer.
 import csv
 import random
-import ./analysis { Answer, analyze }
+import ./analysis { analyze }
 import ./exchange
 import ./experiment { Experiment, Graph }
-import ./helpers { constant, lab_with, reading }
+import ./helpers { answer_of, constant, lab_with, reading }
 import ./quantity { Quantity }
 
 // Returns the same drawn experiment, whatever `unit` its lengths y and k are multiplied by. Its
@@ -35,11 +35,6 @@ fn drawn(seed: u32, graph: Graph, unit: F64) -> Experiment {
 }
 
 fn figures_of(quantity: Quantity) -> List<F64> { [quantity.value, quantity.uncertainty()] }
-
-fn answer_of(lab: Experiment) -> Answer {
-  :found(answer) = analyze(lab).outcome else panic("there's an answer")
-  answer
-}
 
 // Every length that's worked out, down to those in the marks and the ranking.
 fn lengths(lab: Experiment) -> List<F64> {

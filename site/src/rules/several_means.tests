@@ -2,7 +2,7 @@
 import random
 import ./analysis { analyze }
 import ./experiment { Experiment }
-import ./helpers { constant, lab_with, reading }
+import ./helpers { answer_of, constant, lab_with, rate_of, reading }
 import ./quantity { Quantity }
 
 // Each x is uncertain by 0.1, each y by 0.2, and k by 0.05.
@@ -19,11 +19,10 @@ fn trial(column: Str) -> Experiment {
   )
 }
 
-fn result_of(lab: Experiment, goal: Str) -> Quantity {
+fn quantity_for(lab: Experiment, goal: Str) -> Quantity {
   var asked = copy lab
   asked.goal.formula = goal
-  :found(answer) = analyze(asked).outcome else panic("there's an answer")
-  answer.quantity
+  answer_of(asked).quantity
 }
 
 // The two columns rise together, fall together or are unrelated. Their scatter may be less than
@@ -46,8 +45,8 @@ fn fill(edit lab: Experiment, rows: [(F64, F64)]) {
 test "a sum of means is the mean of the sums" (seed: u32, a: i8, b: i8, c: i8) {
   var rng = random.new(seed), lab = trial("({a}) * x + ({b}) * y + ({c}) * p")
   fill(edit lab, drawn_rows(edit rng))
-  apart = result_of(lab, "({a}) * mean(x) + ({b}) * mean(y) + ({c}) * mean(p)")
-  together = result_of(lab, "mean(f)")
+  apart = quantity_for(lab, "({a}) * mean(x) + ({b}) * mean(y) + ({c}) * mean(p)")
+  together = quantity_for(lab, "mean(f)")
   expect apart.value.is_near(together.value, 1e-8)
   expect apart.uncertainty().is_near(together.uncertainty(), 1e-8)
 }
@@ -56,8 +55,8 @@ test "a mean that's reached by way of another column is the same mean" (seed: u3
   var rng = random.new(seed), lab = trial("k * x / 3 + 7")
   fill(edit lab, drawn_rows(edit rng))
   for goal in ["mean(x) * F^2", "F / mean(x)", "ln(F) - sqrt(mean(x))", "mean(y) * mean(x) / F"] {
-    by_column = result_of(lab, goal.replace("F", "mean(f)"))
-    direct = result_of(lab, goal.replace("F", "(k * mean(x) / 3 + 7)"))
+    by_column = quantity_for(lab, goal.replace("F", "mean(f)"))
+    direct = quantity_for(lab, goal.replace("F", "(k * mean(x) / 3 + 7)"))
     expect by_column.uncertainty().is_near(direct.uncertainty(), 1e-9)
   }
 }
@@ -66,7 +65,7 @@ test "means that cancel leave no uncertainty at all" (seed: u32, divisor: u8) {
   var rng = random.new(seed), lab = trial("x / {Int(divisor) + 1}")
   offset = [-10.0, 0.0, 1e6][rng.below(3)]
   fill(edit lab, drawn_rows(edit rng).map(((x, y)) => (x + offset, y)))
-  expect result_of(lab, "mean(x) - {Int(divisor) + 1} * mean(f)").uncertainty() == 0.0
+  expect quantity_for(lab, "mean(x) - {Int(divisor) + 1} * mean(f)").uncertainty() == 0.0
 }
 
 // A row's x, y and p, of which a row with no y has only the first.
@@ -82,8 +81,6 @@ fn model_means(rows: [(F64, F64?)], k: F64) -> List<F64> {
 }
 
 fn model_goal(means: [F64]) -> F64 { means[2] / means[1] - means[0].powi(2) / 9.0 }
-
-fn rate_of(f: fn(F64) -> F64) -> F64 { (f(1e-5) - f(-1e-5)) / 2e-5 }
 
 fn model_uncertainty(rows: [(F64, F64?)]) -> F64 {
   means = model_means(rows, 2.5)
@@ -123,7 +120,7 @@ test "means over different rows are as uncertain as a plain model says" (seed: u
     }
   }
 
-  found = result_of(lab, "mean(p) / mean(y) - mean(x)^2 / 9")
+  found = quantity_for(lab, "mean(p) / mean(y) - mean(x)^2 / 9")
   expect found.uncertainty().is_near(model_uncertainty(counted), 1e-6)
 }
 
@@ -132,25 +129,25 @@ test "the reading in a mean of one row explains none of another mean's scatter" 
   var lab = trial("1")
   fill(edit lab, [(10.0, 20.0), (10.4, 20.0)])
   lab.set_cell(2, 1, "")
-  expect result_of(lab, "mean(x) + mean(y)").uncertainty().is_near(F64(0.2).hypot(0.2), 1e-12)
+  expect quantity_for(lab, "mean(x) + mean(y)").uncertainty().is_near(F64(0.2).hypot(0.2), 1e-12)
 }
 
 test "the readings of a column that doesn't vary still explain scatter" {
   var lab = trial("1")
   fill(edit lab, [(10.0, 20.0), (11.0, 20.0)])
-  expect result_of(lab, "mean(x) + mean(y)").uncertainty().is_near(0.5, 1e-12)
+  expect quantity_for(lab, "mean(x) + mean(y)").uncertainty().is_near(0.5, 1e-12)
 }
 
 test "a mean keeps its scatter, however large or small the formula's derivative" {
   var lab = trial("1")
   fill(edit lab, [(10.0, 20.0), (11.0, 20.0)])
   for factor in [1e-200, 1e200] {
-    expect (result_of(lab, "{factor} * mean(x)").uncertainty() / factor).is_near(0.5, 1e-12)
+    expect (quantity_for(lab, "{factor} * mean(x)").uncertainty() / factor).is_near(0.5, 1e-12)
   }
 }
 
 test "the mean of counts has a square root at 0, unless they scatter" {
-  expect result_of(lab_with([("n", reading(0.0))], ["0", "0"]), "sqrt(mean(n))").uncertainty()
+  expect quantity_for(lab_with([("n", reading(0.0))], ["0", "0"]), "sqrt(mean(n))").uncertainty()
     == 0.0
 
   var lab = lab_with([("n", reading(0.0))], ["-1", "1"])

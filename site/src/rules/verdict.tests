@@ -1,10 +1,9 @@
 import ./analysis { analyze }
-import ./helpers { constant, lab_with }
+import ./helpers { constant, known, lab_with }
 
 // Compares one reading, which is uncertain by half a division.
 fn agreement(typed: Str, division: F64, accepted: F64) -> Agreement? {
-  :known(answer) = analyze(lab_with([("k", constant(division, typed))], [])).sheet.cell("k", none)
-    else panic("it has a reading")
+  answer = known(analyze(lab_with([("k", constant(division, typed))], [])).sheet.cell("k", none))
   compare(answer, accepted)?.0
 }
 

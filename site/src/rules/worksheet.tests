@@ -1,16 +1,13 @@
-import ./helpers { constant, lab_with, reading }
+import ./helpers { constant, is_about, known, lab_with, reading }
 
-fn is_about(cell: Cell, value: F64, uncertainty: F64) -> Bool {
-  :known(found) = cell else return false
-  found.value.is_near(value, 1e-9) and found.uncertainty().is_near(uncertainty, 1e-9)
-}
+const tolerance = 1e-9
 
 test "a formula may use a column that comes after it" {
   lab = lab_with(
     [("t", reading(0.2, zero_error: 0.5)), ("Q", :formula("T^2")), ("T", :formula("t / 10"))],
     ["20.5"],
   )
-  expect is_about(work_out(lab).cell("Q", 0), 4.0, 0.04)
+  expect is_about(known(work_out(lab).cell("Q", 0)), 4.0, 0.04, tolerance)
 }
 
 test "a reading that arrives by two columns is still one measurement" {
@@ -21,7 +18,7 @@ test "a reading that arrives by two columns is still one measurement" {
     ],
     ["7"],
   )
-  expect is_about(work_out(lab).cell("c", 0), 7.0, 0.1)
+  expect is_about(known(work_out(lab).cell("c", 0)), 7.0, 0.1, tolerance)
 }
 
 test "a formula of constants is a constant" {
@@ -36,7 +33,7 @@ test "a formula of constants is a constant" {
   )
   sheet = work_out(lab)
   expect sheet.plan.shared == Set.of(["d", "A"])
-  expect is_about(sheet.cell("A", none), 9.0, 0.6)
+  expect is_about(known(sheet.cell("A", none)), 9.0, 0.6, tolerance)
   expect sheet.cell("p", none) == :missing
 }
 
@@ -46,7 +43,7 @@ test "a blank or a mistake affects only the cells that need it" {
     ["2 | oops", " | 1", "0 | 1", "1e308 -1e308 | 1"],
   )
   sheet = work_out(lab)
-  expect is_about(sheet.cell("r", 0), 0.5, 0.125)
+  expect is_about(known(sheet.cell("r", 0)), 0.5, 0.125, tolerance)
   expect sheet.cell("y", 0) == :wrong("“oops” isn't a number.")
   expect sheet.cell("r", 1) == :missing
   expect sheet.cell("r", 2) == :wrong("This divides by zero.")
@@ -76,8 +73,7 @@ test "a row's reading is its own measurement, and a constant is every row's" {
     ["1", "1"],
   )
   sheet = work_out(lab)
-  (:known(first), :known(second)) =
-    (sheet.cell("y", 0), sheet.cell("y", 1)) else panic("both rows are full")
+  (first, second) = (known(sheet.cell("y", 0)), known(sheet.cell("y", 1)))
 
   // k cancels in the difference, and counts double in the sum.
   expect first.minus(second).uncertainty().is_near(F64(0.18).sqrt(), 1e-12)
@@ -86,7 +82,7 @@ test "a row's reading is its own measurement, and a constant is every row's" {
 
 test "a count of 0 has a square root" {
   lab = lab_with([("n", reading(0.0)), ("r", :formula("sqrt(n)"))], ["0"])
-  expect is_about(work_out(lab).cell("r", 0), 0.0, 0.0)
+  expect is_about(known(work_out(lab).cell("r", 0)), 0.0, 0.0, tolerance)
 }
 
 test "a count behaves as the number itself would in any formula" (n: i8) {
@@ -104,7 +100,8 @@ test "a count behaves as the number itself would in any formula" (n: i8) {
       )
       sheet = work_out(lab)
       expect match sheet.cell("written", 0) {
-        :known(wanted) => is_about(sheet.cell("counted", 0), wanted.value, wanted.uncertainty())
+        :known(wanted) =>
+          is_about(known(sheet.cell("counted", 0)), wanted.value, wanted.uncertainty(), tolerance)
         else => sheet.cell("counted", 0) is :wrong(_)
       }
     }
