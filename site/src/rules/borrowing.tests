@@ -5,24 +5,11 @@ import ./analysis { analyze }
 import ./examples { Example }
 import ./experiment { Experiment, Kind }
 import ./helpers { answer_of, constant, known, lab_with, reading, share }
-import ./marking { model_division_variance, model_is_wild, model_squares, typed }
 import ./quantity { Quantity }
 import ./readings { ScaleRule }
+import ./repeats_model { model_division_variance, model_doubt_squared, typed }
 import ./verdict
 import ./worksheet
-
-// A cell's variance, in the units of the model for marks. `column` has the repeats in use of each
-// row that isn't excluded, and `least` is the variance from the division.
-fn model_variance(cell: [Int], column: [List<Int>], least: Int) -> F64 {
-  if cell.size > 1 {
-    return F64(least) + F64(model_squares(cell)) / F64(cell.size * (cell.size - 1))
-  }
-
-  repeated = column.filter(it => it.size > 1)
-  if repeated.size < 3 { return F64(least) }
-  tame = repeated.filter(it => not model_is_wild(it, repeated, least))
-  F64(least) + F64(tame.sum(it => model_squares(it))) / F64(tame.sum(it => it.size - 1))
-}
 
 test "each cell's value and uncertainty are those of a plain model" (seed: u32, rule: ScaleRule) {
   var rng = random.new(seed)
@@ -46,7 +33,7 @@ test "each cell's value and uncertainty are those of a plain model" (seed: u32, 
       found = known(sheet.cell("I", row))
       expect found.value.is_near(F64(cell.sum()) / F64(10 * cell.size) - 0.3, 1e-9)
       expect (84_000.0 * found.uncertainty().powi(2)).is_near(
-        model_variance(cell, column, least),
+        model_doubt_squared(cell, column, least),
         1e-6,
       )
     }

@@ -5,6 +5,7 @@ import ./chart
 import ./experiment { Experiment, Graph, Kind }
 import ./helpers { constant, known, lab_with, reading }
 import ./readings { ScaleRule }
+import ./repeats_model { model_division_variance, model_marks, typed }
 
 // Plots these cells of I against a V that counts from 1.
 fn circuit(cells: [Text]) -> Experiment {
@@ -20,8 +21,6 @@ fn marked_rows(lab: Experiment) -> List<Int> {
     .filled_by(lab.rows.size, row => row)
     .filter(row => chart.standing(lab, found, row) == :suspect)
 }
-
-pub fn typed(tenths: Int) -> Text { (F64(tenths) / 10.0).to_fixed(1) }
 
 test "a slipped decimal point is marked, however many repeats were taken" (seed: u32) {
   var rng = random.new(seed)
@@ -75,55 +74,6 @@ test "slips in fewer than half of a column's cells are all marked, and nothing e
 
     expect marked_rows(lab) == List.filled_by(size, row => row).filter(row => has_slip[row])
   }
-}
-
-// The rules for repeats, in whole numbers so that nothing is rounded. Readings are in tenths, and
-// a cell has its repeats in use, of which there are at most eight. Squares are counted in 840ths,
-// which every division here leaves whole.
-pub fn model_squares(cell: [Int]) -> Int {
-  840 * cell.sum(it => it * it) - 840 / cell.size * cell.sum().pow(2)
-}
-
-fn model_variance(cell: [Int]) -> Int { model_squares(cell) / (cell.size - 1) }
-
-pub table model_division_variance(rule: ScaleRule) -> Int {
-  :half    => 210
-  :whole   => 840
-  :uniform => 70
-}
-
-// `column` has the cells with two or more repeats, and `least` is one reading's variance.
-pub fn model_is_wild(cell: [Int], column: [List<Int>], least: Int) -> Bool {
-  variances = column.map(it => model_variance(it)).sorted()
-  (low, high) = (variances[(column.size - 1) / 2], variances[column.size / 2])
-  if high == 0 and least == 0 { return false }
-
-  // This is √own > 5 × (√low + √high) / 2, squared twice.
-  own = model_variance(cell)
-  excess = 4 * own - 25 * (low + high)
-  own > 25 * least and excess > 0 and excess.pow(2) > 2500 * low * high
-}
-
-fn model_marks(cell: [Int], others: [List<Int>], least: Int) -> Bool {
-  count = cell.size
-  if count < 2 { return false }
-  repeated = others.filter(other => other.size >= 2)
-  var pooled = repeated.filter(other => not model_is_wild(other, repeated + [cell.list()], least))
-
-  // A repeat's gap from the mean of the rest is this over count − 1.
-  gaps = cell.map(it => (count * it - cell.sum()).abs())
-  worst = gaps.find_max_by(gap => gap) else panic("the cell has repeats")
-  rest = cell[..worst] + cell[worst + 1..]
-  if count > 2 { pooled.push(rest) }
-  freedom = pooled.sum(it => it.size - 1)
-  if freedom == 0 { return false }
-
-  hundredths = [6366, 992, 584, 460, 403, 371, 350, 336, 325, 317].get(freedom - 1) else 300
-  (gap_squared, allowed) =
-    (840 * (100 * gaps[worst]).pow(2), count * (count - 1) * hundredths.pow(2))
-  gap_squared * freedom > allowed * pooled.sum(it => model_squares(it))
-    and gap_squared > allowed * least
-    and (count == 2 or gap_squared > allowed * model_variance(rest))
 }
 
 test "the cells that are marked are those that a plain model marks" (seed: u32, rule: ScaleRule) {
