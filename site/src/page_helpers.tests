@@ -108,6 +108,16 @@ pub fn fill_readings(tab: BrowserTab, symbol: Str, division: Str, cells: [Str]) 
   for row, cell in cells { enter(tab, "{symbol} in row {row + 1}", cell) }
 }
 
+// A new experiment that plots these readings of y, each ± 0.1, against an x that counts from 1.
+pub fn line_through(cells: [Str]) -> BrowserTab {
+  tab = new_experiment()
+  counts = List.filled_by(cells.size, row => "{row + 1}")
+  fill_readings(tab, "x", "0", counts.map(count => count[..]))
+  fill_readings(tab, "y", "0.2", cells)
+  plot(tab, "y", "x")
+  tab
+}
+
 // Returns the lines of one of the worked row's steps, which count from 1, each as "label: sum".
 pub fn worked_lines(tab: BrowserTab, step: Int) -> List<Text> {
   texts = tab.texts(css(".worked li:nth-child({step}) :is(dt, dd)"))

@@ -1,5 +1,7 @@
 import test_tabs { css, open_tab, role }
-import ../page_helpers { add_example, enter, headline, set_accuracy, set_goal }
+import ../page_helpers {
+  add_example, enter, headline, line_through, set_accuracy, set_goal, worked_lines,
+}
 
 with test_tabs
 
@@ -53,6 +55,30 @@ test "the advice changes when repeats scatter more than the scale" {
     css(".limit"),
     "Diameter d limits the answer. It's mostly scatter between repeats",
   )
+}
+
+test "a curve has no row marked, and the advice is to look at the residuals" {
+  tab = line_through(["1", "4", "9", "16", "25", "36"])
+  expect tab.count(css(".retakes, .suspect")) == 0 and headline(tab) == "slope = 7.0 ± 0.7"
+  expect tab.texts(css(".limit")) == [
+    "Scatter about the line limits the answer. The points stray more than the instruments explain. "
+      + "Look for a curve in the residuals, or repeat each reading.",
+  ]
+  expect worked_lines(tab, 3)[..2] == ["From line scatter: 0.73", "From y: 0.0239"]
+}
+
+test "a straight line is limited by its division, and two rows can't show that it's straight" {
+  tab = line_through(["2", "4", "6", "8", "10"])
+  expect headline(tab) == "slope = 2.00 ± 0.03"
+  expect tab.texts(css(".limit")) == [
+    "y limits the answer. It's mostly the size of a division, which repeats can't shrink. "
+      + "Use a finer instrument, or add rows over a wider range.",
+  ]
+
+  for row in [5, 4, 3] { tab.click("Delete row {row}") }
+  expect headline(tab) == "slope = 2.00 ± 0.14"
+  expect tab.texts(css(".fit-note"))
+    == ["Weighted fit to 2 of 2 rows. Add rows to check that the line is straight."]
 }
 
 test "the answer can be any formula of the line and the constants" {

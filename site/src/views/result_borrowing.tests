@@ -1,6 +1,9 @@
 // Results from a table in which some rows have just one reading.
 import test_tabs { BrowserTab, css, open_tab }
-import ../page_helpers { add_example, enter, headline, row_values, worked_lines }
+import ../page_helpers {
+  add_example, add_formula, add_readings, enter, fill_readings, headline, new_experiment, plot,
+  row_values, set_accuracy, worked_lines,
+}
 
 with test_tabs
 
@@ -57,4 +60,35 @@ test "the worked row says where a borrowed scatter came from, and the CSV has it
 
   tab.type("Row to work through", "Row 5")
   expect not worked_lines(tab, 2).any(line => line.starts_with("Borrowed scatter"))
+}
+
+test "a lone count of 0 borrows, but its square root is exact and turns the weighting off" {
+  tab = new_experiment()
+  fill_readings(tab, "x", "0", ["1", "2", "3", "4"])
+  fill_readings(tab, "n", "0", ["8 10 12", "18 20 22", "28 30 32", "49"])
+  add_formula(tab, "s", "sqrt(n)")
+  plot(tab, "s", "x")
+  expect row_values(tab, 4) == ["4", "49 ± 2", "7.00 ± 0.14"]
+
+  enter(tab, "n in row 4", "0")
+  expect row_values(tab, 4) == ["4", "0 ± 2", "0"]
+  expect tab.texts(css(".fit-note"))
+    == ["Unweighted fit to 4 of 4 rows. A point has no uncertainty of its own to weight it by."]
+}
+
+test "a borrowed scatter is worked after the division, and before the accuracy" {
+  tab = new_experiment()
+  add_readings(tab, "V", "1", zero_error: "2")
+  set_accuracy(tab, "V", percent: "5")
+  tab.paste("V in row 1", "8 10 12\n18 20 22\n28 30 32\n42")
+  tab.type("Row to work through", "Row 4")
+  expect row_values(tab, 4) == ["40 ± 3"]
+  expect worked_lines(tab, 1) == [
+    "Reading: 42",
+    "Zero error: 42 − 2 = 40",
+    "Division: 1 / 2 = 0.5",
+    "Borrowed scatter: s pooled over 3 cells of V = 2",
+    "Percent accuracy: 5% × 40 = 2",
+    "Together: √(0.5² + 2² + 2²) = 2.87",
+  ]
 }

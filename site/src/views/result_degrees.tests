@@ -2,7 +2,8 @@
 import random
 import test_tabs { BrowserTab, css, open_tab }
 import ../page_helpers {
-  add_constant, enter, new_experiment, send_to_partner, set_goal, set_instrument, set_unit,
+  add_constant, enter, fill_readings, new_experiment, send_to_partner, set_goal, set_instrument,
+  set_unit,
 }
 
 with test_tabs
@@ -37,6 +38,16 @@ test "a result that takes the sine of degrees has a warning, until the formula c
 
   set_goal(tab, "sin(rad(A + D) / 2) / sin(rad(A) / 2)")
   expect amount_and_warning(tab) == ["1.5197 ± 0.0008"]
+}
+
+test "the sine of a mean of degrees has a warning too" {
+  tab = new_experiment()
+  fill_readings(tab, "θ", "1", ["29", "30", "31"])
+  set_unit(tab, "θ", "°")
+  set_goal(tab, "sin(mean(θ))")
+  expect amount_and_warning(tab) == ["−0.99 ± 0.09", "θ is in degrees, so write rad(mean(θ))."]
+  set_goal(tab, "sin(rad(mean(θ)))")
+  expect amount_and_warning(tab) == ["0.500 ± 0.009"]
 }
 
 test "whatever is edited, the result has just the warning that its form would show" {

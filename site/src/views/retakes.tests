@@ -1,6 +1,7 @@
 import test_tabs { BrowserTab, css, open_tab }
 import ../page_helpers {
-  add_constant, add_example, add_readings, enter, headline, new_experiment, plot, row_values,
+  add_constant, add_example, add_readings, enter, headline, line_through, new_experiment, plot,
+  row_values,
 }
 
 with test_tabs
@@ -66,6 +67,18 @@ test "a stray on the other side is said to be above the line" {
   tab = open_tab("/")
   enter(tab, "x in row 6", "2.1")
   expect tab.has_text(css(".retakes"), "Row 6 is 38 MPa above the line")
+}
+
+test "three strays are marked at once, and all stay in the fit" {
+  tab = line_through(["2", "9", "6", "8", "10", "7", "14", "16", "18", "26", "22"])
+  expect tab.texts(css(".retakes li p")) == [
+    "Row 2 is 5 above the line through the others, where about 0.1 would be usual.",
+    "Row 6 is 5 below the line through the others, where about 0.1 would be usual.",
+    "Row 10 is 6 above the line through the others, where about 0.1 would be usual.",
+  ]
+  expect tab.texts(css(".row-number.suspect")) == ["2", "6", "10"]
+  expect tab.has_text(css(".fit-note"), "fit to 11 of 11 rows")
+  expect headline(tab) == "slope = 2.0 ± 0.3"
 }
 
 // Plots I against V, with every I read twice and this in row 4.
