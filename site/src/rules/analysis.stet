@@ -3,24 +3,17 @@ import ./average { Mean }
 import ./budget { Share }
 import ./calculus
 import ./evaluate { evaluate }
-import ./experiment { Column, Experiment, Graph }
+import ./experiment { Column, Experiment }
 import ./fit { Fit, Point }
 import ./formula { Formula }
-import ./noise { unless_noise }
+import ./plotting { are_plotted, can_plot }
 import ./quantity { Doubt, Quantity, Source }
 import ./readings { Mistake }
-import ./repeats { Repeat }
 import ./rounding
 import ./scatter { Part, Scatter }
-import ./suspects { Stray }
+import ./suspects { OddCell, Stray }
 import ./worked_out { is_worked_out }
 import ./worksheet { Cells, Plan, Worksheet }
-
-// A repeat that disagrees with the rest of its cell.
-pub data OddCell { repeat: Repeat, rest: Rest }
-
-// If the rest is only `one` repeat, there's no telling which of the two is wrong.
-pub type Rest = several(mean: F64) | one(Repeat)
 
 // `inputs` has what the formula's names stand for, which for a column that's averaged is its mean.
 pub data Answer {
@@ -68,94 +61,17 @@ pub fn analyze(lab: Experiment) -> Analysis {
   claim if result.outcome is :found(answer) { is_answer(answer, lab, result.sheet, result.fit) }
 
   sheet = worksheet.work_out(lab)
-  points = points_of(lab, sheet)
+  points = plotting.points_of(lab, sheet)
   included = points.filter(point => not lab.rows[point.row].is_excluded)
   fitted = fit.fit(included, lab.graph)
   Analysis {
     points,
     strays: if fitted is some(whole) { suspects.strays(included, lab.graph, whole) } else { [] },
-    odd_cells: lab.columns.flat_map(column => odd_cells(lab, column)),
+    odd_cells: lab.columns.flat_map(column => suspects.odd_cells(lab, column)),
     outcome: outcome(lab, sheet, points, fitted),
     fit: fitted,
     sheet,
   }
-}
-
-// The row's value in the column that has this id.
-spec fn value_in(lab: Experiment, sheet: Worksheet, row: Int, id: Int?) -> Quantity? {
-  column = try lab.columns.first_where(it => some(it.id) == id)
-  if (try sheet.rows.get(row)).get(column.symbol) is some(:known(value)) { value } else { none }
-}
-
-spec fn can_plot(lab: Experiment, sheet: Worksheet, row: Int) -> Bool {
-  value_in(lab, sheet, row, lab.graph.x) is not none
-    and value_in(lab, sheet, row, lab.graph.y) is not none
-}
-
-// Each row that has both values is one point, at just those values, and there are no other points.
-spec fn are_plotted(points: [Point], lab: Experiment, sheet: Worksheet) -> Bool {
-  (every point in points {
-    0 <= point.row < lab.rows.size
-      and identical(value_in(lab, sheet, point.row, lab.graph.x), some(point.x))
-      and identical(value_in(lab, sheet, point.row, lab.graph.y), some(point.y))
-  })
-    and (every at in 1..points.size { points[at - 1].row < points[at].row })
-    and every row in 0..lab.rows.size {
-      if can_plot(lab, sheet, row) {
-        any point in points { point.row == row }
-      }
-    }
-}
-
-fn points_of(lab: Experiment, sheet: Worksheet) -> List<Point> {
-  proved require sheet.rows.size == lab.rows.size
-  claim are_plotted(result, lab, sheet)
-
-  var points = List<Point>()
-  for row in 0..lab.rows.size {
-    invariant every point in points { point.row < row }
-
-    if point_at(lab, sheet, row) is some(point) { points.push(point) }
-  }
-
-  points
-}
-
-fn point_at(lab: Experiment, sheet: Worksheet, row: Int) -> Point? {
-  proved require 0 <= row < sheet.rows.size
-  claim (result is not none) == can_plot(lab, sheet, row)
-  claim if result is some(point) {
-    point.row == row
-      and identical(value_in(lab, sheet, row, lab.graph.x), some(point.x))
-      and identical(value_in(lab, sheet, row, lab.graph.y), some(point.y))
-  }
-
-  :known(x) = sheet.cell((try lab.column(lab.graph.x)).symbol, row) else return none
-  :known(y) = sheet.cell((try lab.column(lab.graph.y)).symbol, row) else return none
-  Point { row, x, y }
-}
-
-fn odd_cells(lab: Experiment, column: Column) -> List<OddCell> {
-  instrument = column.instrument() else return []
-  rows = repeats.rows_of(lab, column).filter(row => not lab.is_excluded(row))
-  cells = rows.map(row => repeats.in_cell(lab, column, row))
-  scale_doubt = instrument.division / lab.scale_rule.divisor
-  pools = suspects.tame_pools(cells, scale_doubt)
-  var found = List<OddCell>()
-  for at, row in rows {
-    cell = cells[at]
-    elsewhere = suspects.pools_besides(cell, pools)
-    if suspects.odd_repeat(cell, elsewhere, scale_doubt) is some(odd) {
-      repeat = Repeat { column, row, position: odd.position, reading: odd.reading }
-      found.push(OddCell { repeat, rest: :several(odd.others_mean) })
-    } else if suspects.odd_pair(cell, elsewhere, scale_doubt) is some((first, second)) {
-      repeat = Repeat { column, row, position: first, reading: cell[first] }
-      other = Repeat { column, row, position: second, reading: cell[second] }
-      found.push(OddCell { repeat, rest: :one(other) })
-    }
-  }
-
-  found
 }
 
 // Parses the formula for the answer, which can only use the mean of what changes from row to row.
@@ -278,7 +194,7 @@ fn outcome(lab: Experiment, sheet: Worksheet, points: [Point], fitted: Fit?) -> 
       name = goal.names().first_where(it => inputs.get(it) is not some(:known(_)))
         else panic("only a missing input leaves a formula without a value")
       if not is_from_line(name) { return :waiting("{name} has no value yet.") }
-      :waiting(why_no_line(lab, sheet.plan, points))
+      :waiting(plotting.why_no_line(lab, sheet.plan, points))
     }
   }
 }
@@ -316,27 +232,4 @@ fn scatter_in(goal: Formula, inputs: Cells, means: [Mean]) -> Scatter fails Mist
   }
 
   Scatter.of(parts)
-}
-
-pub fn why_no_line(lab: Experiment, plan: Plan, points: [Point]) -> Text {
-  (some(x), some(y)) =
-    (lab.column(lab.graph.x), lab.column(lab.graph.y)) else return "Pick two columns to plot."
-  for column in [x, y] {
-    if plan.why_broken(column.symbol) is some(reason) { return reason }
-  }
-
-  if are_enough(points.filter(point => not lab.is_excluded(point.row)), lab.graph) {
-    return "The plotted values are too large or too small to fit a line to."
-  }
-
-  if are_enough(points, lab.graph) { return "Too many rows are excluded to leave a line." }
-  if lab.graph.is_through_origin { return "The line needs a row where {x.symbol} isn't 0." }
-  "The line needs two full rows with different values of {x.symbol}."
-}
-
-// Whether these would settle a line on paper.
-fn are_enough(points: [Point], graph: Graph) -> Bool {
-  first = points.first() else return false
-  pivot = if graph.is_through_origin { 0.0 } else { first.x.value }
-  points.any(point => unless_noise(point.x.value - pivot, pivot) != 0.0)
 }

@@ -2,18 +2,25 @@
 //
 // A reading is judged against the others, without itself, since a bad one drags a line or a mean
 // toward it and so hides its own error.
-import ./experiment { Graph }
+import ./experiment { Column, Experiment, Graph }
 import ./fit { Fit, Point }
 import ./line
 import ./noise { lenient }
 import ./readings { Reading }
+import ./repeats { Repeat }
 
 // `gap` is how far the point is above the line through the others, and `expected` is how far its
 // instruments and the others' scatter would usually put it.
 pub data Stray { row: Int, gap: F64, expected: F64 }
 
+// A repeat that disagrees with the rest of its cell.
+pub data OddCell { repeat: Repeat, rest: Rest }
+
+// If the rest is only `one` repeat, there's no telling which of the two is wrong.
+pub type Rest = several(mean: F64) | one(Repeat)
+
 // One of a cell's repeats, by its position there, and the mean of the rest.
-pub data OddRepeat { position: Int, reading: Reading, others_mean: F64 }
+data OddRepeat { position: Int, reading: Reading, others_mean: F64 }
 
 // A reading has to be off by more than this many of its standard uncertainties.
 const least_margin = 3.0
@@ -135,13 +142,37 @@ pub fn pools_besides(cell: [Reading], pools: [Pool]) -> List<Pool> {
   pools[..own] + pools[own + 1..]
 }
 
+// Returns the column's cells whose repeats disagree. A row that's excluded isn't judged.
+pub fn odd_cells(lab: Experiment, column: Column) -> List<OddCell> {
+  instrument = column.instrument() else return []
+  rows = repeats.rows_of(lab, column).filter(row => not lab.is_excluded(row))
+  cells = rows.map(row => repeats.in_cell(lab, column, row))
+  scale_doubt = instrument.division / lab.scale_rule.divisor
+  pools = tame_pools(cells, scale_doubt)
+  var found = List<OddCell>()
+  for at, row in rows {
+    cell = cells[at]
+    elsewhere = pools_besides(cell, pools)
+    if odd_repeat(cell, elsewhere, scale_doubt) is some(odd) {
+      repeat = Repeat { column, row, position: odd.position, reading: odd.reading }
+      found.push(OddCell { repeat, rest: :several(odd.others_mean) })
+    } else if odd_pair(cell, elsewhere, scale_doubt) is some((first, second)) {
+      repeat = Repeat { column, row, position: first, reading: cell[first] }
+      other = Repeat { column, row, position: second, reading: cell[second] }
+      found.push(OddCell { repeat, rest: :one(other) })
+    }
+  }
+
+  found
+}
+
 fn positions_in_use(repeats: [Reading]) -> List<Int> {
   List.filled_by(repeats.size, at => at).filter(at => not repeats[at].is_excluded)
 }
 
 // Looks for one repeat that disagrees with the rest of its cell. Two or three repeats say little
 // about their own scatter, so that of the column's other cells, `elsewhere`, is taken in too.
-pub fn odd_repeat(repeats: [Reading], elsewhere: [Pool], scale_doubt: F64) -> OddRepeat? {
+fn odd_repeat(repeats: [Reading], elsewhere: [Pool], scale_doubt: F64) -> OddRepeat? {
   values = readings.in_use(repeats)
   if values.size < 3 { return none }
 
@@ -162,7 +193,7 @@ pub fn odd_repeat(repeats: [Reading], elsewhere: [Pool], scale_doubt: F64) -> Od
 
 // If a cell has just two repeats in use and they disagree, returns their positions. A pair can't
 // show what's usual, so it's only judged if the column's other cells can.
-pub fn odd_pair(repeats: [Reading], elsewhere: [Pool], scale_doubt: F64) -> (Int, Int)? {
+fn odd_pair(repeats: [Reading], elsewhere: [Pool], scale_doubt: F64) -> (Int, Int)? {
   // The two that it names are in use, and no other is.
   claim if result is some((i, j)) {
     0 <= i < j < repeats.size

@@ -2,9 +2,9 @@
 import icons { Icon }
 import widgets/menus
 import ../bench
-import ../rules/analysis
 import ../rules/chart
 import ../rules/fit { Fit }
+import ../rules/plotting
 import ../rules/rounding { plain }
 import ../rules/wording
 import ./drawing { Drawing }
@@ -38,7 +38,7 @@ pub view Graph() {
     } else {
       <div class="empty">
         <Icon name={icons.chart_scatter}/>
-        <p>{analysis.why_no_line(bench.lab, bench.found.sheet.plan, bench.found.points)}</p>
+        <p>{plotting.why_no_line(bench.lab, bench.found.sheet.plan, bench.found.points)}</p>
       </div>
     }
   </section>
