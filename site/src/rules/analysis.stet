@@ -6,6 +6,7 @@ import ./evaluate { evaluate }
 import ./experiment { Column, Experiment }
 import ./fit { Fit, Point }
 import ./formula { Formula }
+import ./goal { LinePart, is_from_line }
 import ./plotting { are_plotted, can_plot }
 import ./quantity { Doubt, Quantity, Source }
 import ./readings { Mistake }
@@ -74,45 +75,6 @@ pub fn analyze(lab: Experiment) -> Analysis {
   }
 }
 
-// Parses the formula for the answer, which can only use the mean of what changes from row to row.
-pub fn parse_goal(text: Str, columns: [Column]) -> Formula fails Mistake {
-  claim if succeeds {
-    formula.parse(text) returns parsed and identical(result, parsed)
-  }
-
-  // A symbol stands for its mean throughout the formula, or nowhere in it.
-  claim if succeeds {
-    every name: Text {
-      if calculus.averages(result, name) {
-        not (is_from_line(name) or calculus.uses(result, name, false))
-      }
-    }
-  }
-
-  symbols = columns.map(column => column.symbol) + ["slope", "intercept"]
-  parsed = worksheet.parse_among(text, symbols)
-  plan = worksheet.plan_for(columns)
-  for name in parsed.names() {
-    if plan.why_broken(name) is some(message) { fail Mistake { message } }
-    varies = not (is_from_line(name) or plan.shared.has(name))
-    if varies and parsed.has(:name(name)) {
-      fail Mistake {
-        message: "{name} isn't the same in every row. Plot it and use the slope, or write mean({name}).",
-      }
-    }
-
-    if not varies and parsed.has(:mean(name)) {
-      fail Mistake {
-        message: "{name} doesn't change from row to row, so it has no mean. Write just {name}.",
-      }
-    }
-  }
-
-  parsed
-}
-
-fn is_from_line(name: Str) -> Bool { name is "slope" | "intercept" }
-
 // The answer is the goal's formula of the line, the means and the constants, each with all its
 // measurements. With means, all that it has besides is one source for the scatter between rows.
 spec fn is_answer(answer: Answer, lab: Experiment, sheet: Worksheet, fitted: Fit?) -> Bool {
@@ -155,11 +117,11 @@ fn outcome(lab: Experiment, sheet: Worksheet, points: [Point], fitted: Fit?) -> 
   proved require sheet.rows.size == lab.rows.size
   claim if result is :found(answer) { is_answer(answer, lab, sheet, fitted) }
 
-  goal = parse_goal(lab.goal.formula, lab.columns) catch mistake {
+  parsed = goal.parse(lab.goal.formula, lab.columns) catch mistake {
     return :waiting(mistake.message)
   }
 
-  means = means_in(goal, lab, sheet) catch mistake { return :waiting(mistake.message) }
+  means = means_in(parsed, lab, sheet) catch mistake { return :waiting(mistake.message) }
   var inputs = copy sheet.constants
   for done, mean in means {
     invariant every name: Text {
@@ -177,21 +139,20 @@ fn outcome(lab: Experiment, sheet: Worksheet, points: [Point], fitted: Fit?) -> 
   }
 
   if fitted is some(found) {
-    inputs["slope"] = :known(found.slope)
-    inputs["intercept"] = :known(found.intercept)
+    for part in LinePart.all { inputs[part.name] = :known(found.part(part)) }
   }
 
-  match worksheet.calculate(goal, inputs) {
+  match worksheet.calculate(parsed, inputs) {
     :known(carried) => {
-      spread = scatter_in(goal, inputs, means) catch mistake { return :waiting(mistake.message) }
+      spread = scatter_in(parsed, inputs, means) catch mistake { return :waiting(mistake.message) }
       total = spread.added_to(carried)
       if not total.is_finite() { return :waiting("The uncertainty is too large to work out.") }
       ranking = budget.ranking(total)
-      :found(Answer { quantity: total, formula: goal, inputs, means, scatter: spread, ranking })
+      :found(Answer { quantity: total, formula: parsed, inputs, means, scatter: spread, ranking })
     }
     :wrong(message) => :waiting(message)
     :missing => {
-      name = goal.names().first_where(it => inputs.get(it) is not some(:known(_)))
+      name = parsed.names().first_where(it => inputs.get(it) is not some(:known(_)))
         else panic("only a missing input leaves a formula without a value")
       if not is_from_line(name) { return :waiting("{name} has no value yet.") }
       :waiting(plotting.why_no_line(lab, sheet.plan, points))
@@ -206,7 +167,7 @@ fn means_in(goal: Formula, lab: Experiment, sheet: Worksheet) -> List<Mean> fail
   var means = List<Mean>()
   for symbol in goal.averaged() {
     column = lab.columns.first_where(it => it.symbol == symbol)
-      else panic("only a column's mean gets past parse_goal")
+      else panic("only a column's mean gets past goal.parse")
     mean = average.mean_of(column, lab, sheet)
       else fail Mistake { message: "{symbol} has no value in any row that's in use." }
     if not (mean.quantity.is_finite() and mean.deviation.is_finite()) {

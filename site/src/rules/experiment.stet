@@ -1,6 +1,7 @@
 // All that the student has entered for one experiment. Nothing here is calculated.
 import json { Json }
 import ./formula
+import ./goal { is_from_line }
 import ./readings { Instrument, Mistake, ScaleRule }
 
 // A `reading` is taken in every row, and a `constant` is measured once for the whole experiment.
@@ -105,7 +106,7 @@ pub fn Experiment.check_symbol(self, symbol: Str, id: Int) fails Mistake {
     fail Mistake { message: "Give it a symbol, such as L or T2." }
   }
 
-  if symbol is "slope" | "intercept" or not formula.is_name(symbol) {
+  if is_from_line(symbol) or not formula.is_name(symbol) {
     fail Mistake {
       message: "“{symbol}” can't be a symbol. Use a word of your own that starts with a letter.",
     }

@@ -4,6 +4,7 @@
 // a formula that uses both of them, or uses that constant again, counts each measurement once.
 import ./calculus { chained }
 import ./experiment { Graph }
+import ./goal { LinePart }
 import ./line { Dot, Line }
 import ./quantity { Doubt, Quantity, Source, Term, exact }
 
@@ -22,6 +23,13 @@ pub data Fit {
   freedom: Int,
   scatter: F64,
   is_weighted: Bool,
+}
+
+pub fn Fit.part(self, part: LinePart) -> read Quantity {
+  match part {
+    :slope => @slope
+    :intercept => @intercept
+  }
 }
 
 // The weights depend on the slope, and it on them. They settle within a few rounds if the points

@@ -2,8 +2,8 @@
 import icons { Icon }
 import widgets/dialog
 import ../bench
-import ../rules/analysis
 import ../rules/experiment { Goal }
+import ../rules/goal
 import ../rules/readings
 import ./formula_field { FormulaField }
 import ./hinted_field { HintedField }
@@ -24,8 +24,7 @@ view GoalDialog(start: Goal, on.close) {
   var accepted = start.accepted?.without_exponent() else ""
   var problem: Text? = none
   live columns = bench.lab.columns.map(it => it.symbol)
-  live symbols =
-    ["slope", "intercept"] + @columns.filter(it => bench.found.sheet.plan.shared.has(it))
+  live symbols = goal.line_names() + @columns.filter(it => bench.found.sheet.plan.shared.has(it))
   live varying = @columns.filter(it => not bench.found.sheet.plan.shared.has(it))
 
   // The form may be taller than the screen, and the message is just above its buttons.
@@ -35,7 +34,7 @@ view GoalDialog(start: Goal, on.close) {
   }
 
   fn save() {
-    _ = analysis.parse_goal(@draft.formula, bench.lab.columns) catch mistake {
+    _ = goal.parse(@draft.formula, bench.lab.columns) catch mistake {
       refuse(mistake.message)
       return
     }
@@ -46,14 +45,14 @@ view GoalDialog(start: Goal, on.close) {
       return
     }
 
-    goal = Goal {
+    typed = Goal {
       symbol: @draft.symbol.trim(),
       unit: @draft.unit.trim(),
       formula: @draft.formula.trim(),
       accepted: number,
     }
 
-    bench.change(lab => lab.goal = goal)
+    bench.change(lab => lab.goal = typed)
     on.close()
   }
 
