@@ -2,16 +2,15 @@
 import ./average { Mean }
 import ./budget { Share }
 import ./calculus
-import ./evaluate { evaluate }
 import ./experiment { Column, Experiment }
 import ./fit { Fit, Point }
 import ./formula { Formula }
 import ./goal { LinePart, is_from_line }
 import ./plotting { are_plotted, can_plot }
-import ./quantity { Doubt, Quantity, Source }
+import ./quantity { Quantity, Source }
 import ./readings { Mistake }
 import ./rounding
-import ./scatter { Part, Scatter }
+import ./row_scatter { RowScatter }
 import ./suspects { OddCell, Stray }
 import ./worked_out { is_worked_out }
 import ./worksheet { Cells, Plan, Worksheet }
@@ -22,7 +21,7 @@ pub data Answer {
   formula: Formula,
   inputs: Cells,
   means: List<Mean>,
-  scatter: Scatter,
+  row_scatter: RowScatter,
   ranking: List<Share>,
 }
 
@@ -144,11 +143,21 @@ fn outcome(lab: Experiment, sheet: Worksheet, points: [Point], fitted: Fit?) -> 
 
   match worksheet.calculate(parsed, inputs) {
     :known(carried) => {
-      spread = scatter_in(parsed, inputs, means) catch mistake { return :waiting(mistake.message) }
+      spread = RowScatter.of(parsed, inputs, means) catch mistake {
+        return :waiting(mistake.message)
+      }
+
       total = spread.added_to(carried)
       if not total.is_finite() { return :waiting("The uncertainty is too large to work out.") }
       ranking = budget.ranking(total)
-      :found(Answer { quantity: total, formula: parsed, inputs, means, scatter: spread, ranking })
+      :found(Answer {
+        quantity: total,
+        formula: parsed,
+        inputs,
+        means,
+        row_scatter: spread,
+        ranking,
+      })
     }
     :wrong(message) => :waiting(message)
     :missing => {
@@ -178,19 +187,4 @@ fn means_in(goal: Formula, lab: Experiment, sheet: Worksheet) -> List<Mean> fail
   }
 
   means
-}
-
-// The goal's derivative by a mean is its rate by a source that only that mean has.
-fn scatter_in(goal: Formula, inputs: Cells, means: [Mean]) -> Scatter fails Mistake {
-  claim if succeeds and means.is_empty() { result.excess() == 0.0 }
-
-  var parts = List<Part>()
-  for mean in means.filter(scatter.has_a_part) {
-    var probed = copy inputs
-    probe = quantity.measured(mean.quantity.value, :between_rows, Doubt { scatter: 1.0 })
-    probed[mean.column.symbol] = :known(probe)
-    parts.push(Part { mean, rate: evaluate(goal, probed).rate(:between_rows) })
-  }
-
-  Scatter.of(parts)
 }

@@ -1,6 +1,6 @@
 import ./budget
 import ./helpers { constant, lab_with, reading }
-import ./scatter { Scatter }
+import ./row_scatter { RowScatter }
 
 // Each x is uncertain by 0.2, and so is k.
 fn trial(rows: [Str]) -> Experiment {
@@ -13,7 +13,7 @@ fn mean_in(lab: Experiment, id: Int = 1) -> Mean? {
 
 fn average(lab: Experiment, id: Int = 1) -> Quantity {
   mean = mean_in(lab, id: id) else panic("there's something to average")
-  Scatter.about(mean).added_to(mean.quantity)
+  RowScatter.about(mean).added_to(mean.quantity)
 }
 
 fn causes(mean: Quantity) -> List<budget.Cause> { budget.ranking(mean).map(share => share.cause) }

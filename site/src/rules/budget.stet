@@ -16,6 +16,7 @@ fn cause_of(source: Source) -> Cause {
     :accuracy(instrument, _) => :accuracy(instrument)
     :line(_) => :line
     :between_rows => :between_rows
+    :probe => panic("a probe never leaves evaluate.rate_by")
   }
 }
 

@@ -3,7 +3,7 @@ import math
 import ./calculus
 import ./formula { Formula, Function, Operator }
 import ./noise { unless_noise }
-import ./quantity { Quantity, Source, exact }
+import ./quantity { Doubt, Quantity, Source, exact }
 import ./readings { Mistake }
 import ./worksheet { Cells }
 
@@ -33,6 +33,13 @@ pub fn evaluate(formula: Formula, cells: Cells) -> Quantity fails Mistake {
   }
 
   output
+}
+
+// Returns the formula's partial derivative by one of its names, where that has this value.
+pub fn rate_by(name: Str, value: F64, formula: Formula, cells: Cells) -> F64 fails Mistake {
+  var probed = copy cells
+  probed[name] = :known(quantity.measured(value, :probe, Doubt { scatter: 1.0 }))
+  evaluate(formula, probed).rate(:probe)
 }
 
 fn join(left: Quantity, operator: Operator, right: Quantity) -> Quantity fails Mistake {

@@ -1,4 +1,5 @@
-import ./quantity { Doubt, measured }
+import ./quantity { measured }
+import ./worksheet { Cell }
 
 fn at(text: Str, x: F64, y: F64 = 0.0) -> Quantity fails Mistake {
   var cells: Cells = Map()
@@ -30,6 +31,13 @@ test "each rate matches a nudge of its reading" (function: Function, operator: O
   found = at(text, x, y: y)
   expect found.rate(:reading(1, 0)).is_near(by_x, 1e-6 * (1.0 + by_x.abs()))
   expect found.rate(:reading(2, 0)).is_near(by_y, 1e-6 * (1.0 + by_y.abs()))
+}
+
+test "a derivative by one name holds the others still, even if they have the same reading" {
+  reading = measured(3.0, :reading(1, 0), Doubt { scale: 0.1 })
+  cells: Cells = Map.of(["x", "y"], name => ("{name}", Cell.known(reading)))
+  product = worksheet.parse_among("x^2 * y", ["x", "y"])
+  expect rate_by("x", 3.0, product, cells) == 18.0 and rate_by("y", 3.0, product, cells) == 9.0
 }
 
 test "a value that doesn't exist is explained" {

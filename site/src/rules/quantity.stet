@@ -10,12 +10,16 @@ import ./noise { unless_noise }
 // once and is shared by every row. `line` is a point's scatter about the line, beyond what its
 // instruments explain, and `between_rows` is the same for the rows' scatter about all the means. An
 // instrument's `accuracy` is in every value that it reads.
+//
+// A `probe` isn't an error. It tags one input while `evaluate.rate_by` finds a derivative, and no
+// quantity that's kept or shown has one.
 pub type Source =
   | reading(column: Int, row: Int)
   | constant(column: Int)
   | line(row: Int)
   | between_rows
   | accuracy(instrument: Int, part: AccuracyPart)
+  | probe
 
 // One error scales all of an instrument's values, and the other shifts them all.
 pub table AccuracyPart | label: Str {
@@ -119,7 +123,7 @@ pub fn Quantity.own_variance(self) -> F64 {
 spec fn own_squares(sources: [Source], terms: Map<Source, Term>) -> F64 {
   last = sources.last() else return 0.0
   rest = own_squares(sources[..sources.size - 1], terms)
-  if last is :constant(_) | :between_rows | :accuracy(_, _) { return rest }
+  if last is :constant(_) | :between_rows | :accuracy(_, _) | :probe { return rest }
   rest + (terms.get(last)?.effect() else 0.0).powi(2)
 }
 

@@ -9,7 +9,7 @@ import ./quantity { AccuracyPart, Quantity, Term }
 import ./readings { Instrument, Measurement, ScaleRule }
 import ./repeats
 import ./rounding { plain }
-import ./scatter { Part, Scatter }
+import ./row_scatter { Part, RowScatter }
 import ./wording { as_typed, instrument_name, with_spare_figures }
 import ./worksheet { Cells, Worksheet }
 
@@ -146,7 +146,7 @@ fn carried(label: Str, term: Term, doubt: Str) -> Effect {
 }
 
 // A mean is shown as it would be by itself, with its own scatter between rows.
-fn by_itself(mean: Mean) -> Quantity { Scatter.about(mean).added_to(mean.quantity) }
+fn by_itself(mean: Mean) -> Quantity { RowScatter.about(mean).added_to(mean.quantity) }
 
 pub fn mean_step(lab: Experiment, mean: Mean) -> Step {
   quantity = by_itself(mean)
@@ -165,7 +165,7 @@ fn mean_lines(mean: Mean, average: Str) -> List<Line> {
   if count == 1 { return [Line { label: "Mean", sum: average }] }
 
   added = mean.values.map(value => bracketed(in_full(value))).join(" + ")
-  own = Scatter.about(mean)
+  own = RowScatter.about(mean)
   lines: List<Line> = [
     Line { label: "Mean", sum: "({added}) / {count} = {average}" },
     Line { label: "Scatter, s/√n", sum: "{brief(mean.deviation)} / √{count} = {brief(own.seen)}" },
@@ -175,7 +175,7 @@ fn mean_lines(mean: Mean, average: Str) -> List<Line> {
 }
 
 // The two may be close, so they need more figures for the subtraction to be repeated.
-fn excess_lines(found: Scatter) -> List<Line> {
+fn excess_lines(found: RowScatter) -> List<Line> {
   if found.excess() == 0.0 { return [] }
   gap = found.seen - found.explained
   squares = [found.seen, found.explained].map(it => "{bracketed(with_spare_figures(it, gap))}²")
@@ -199,7 +199,7 @@ pub fn answer_step(lab: Experiment, answer: Answer, row: Int?) -> Step {
 // Works out the scatter between rows for a formula of several means, with this row's sum in full.
 // The scatter of a lone mean is already in its own step.
 fn scatter_lines(answer: Answer, row: Int?) -> List<Line> {
-  found = answer.scatter
+  found = answer.row_scatter
   if answer.means.size < 2 or found.parts.is_empty() { return [] }
 
   var lines = found.parts.map(part => Line {
