@@ -1,5 +1,6 @@
 // Builds experiments for the tests, and reads what they come to.
-import ./analysis { Answer, analyze }
+import ./analysis { analyze }
+import ./answer { Answer }
 import ./experiment { Column, Experiment, Kind }
 import ./fit { Point }
 import ./quantity { Quantity }

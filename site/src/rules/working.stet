@@ -1,5 +1,5 @@
 // Writes out one row's calculation, step by step, as a lab report would show it.
-import ./analysis { Answer }
+import ./answer { Answer }
 import ./average { Mean }
 import ./borrowing { Loan }
 import ./budget

@@ -193,7 +193,7 @@ fn measured_cell(lab: Experiment, column: Column, loan: F64?, row: Int?) -> Cell
   if measured.is_finite() { :known(measured) } else { :wrong("That's too large to work with.") }
 }
 
-pub fn calculate(parsed: Formula, cells: Cells) -> Cell {
+fn calculate(parsed: Formula, cells: Cells) -> Cell {
   claim is_calculated(result, parsed, cells)
 
   if parsed.names().any(name => cells.get(name) is not some(:known(_))) { return :missing }

@@ -1,6 +1,6 @@
 // The answer, and the ranking of what limits it.
 import ../bench
-import ../rules/analysis { Answer }
+import ../rules/answer { Answer }
 import ../rules/budget { Share }
 import ../rules/rounding { two_figures }
 import ../rules/verdict
