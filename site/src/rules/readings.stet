@@ -23,6 +23,9 @@ pub table ScaleRule | label: Str        | divisor: F64 {
 
 pub ScaleRule is Json
 
+// How uncertain one reading is from the size of a division.
+pub fn Instrument.scale_doubt(self, rule: ScaleRule) -> F64 { @division / rule.divisor }
+
 // How uncertain one part of the accuracy is. For the percent, that's a fraction of the value.
 pub fn Instrument.accuracy(self, part: AccuracyPart, rule: ScaleRule) -> F64 {
   stated = if part == :percent { @percent / 100.0 } else { @fixed }
@@ -292,7 +295,7 @@ pub fn measure(
   // Repeats average away their scatter, but can't make the scale any finer.
   spread = spread_of(used)
   doubt = Doubt {
-    scale: instrument.division / rule.divisor,
+    scale: instrument.scale_doubt(rule),
     scatter: if used.size == 1 {
       borrowed else 0.0
     } else {

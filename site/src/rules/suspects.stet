@@ -6,6 +6,7 @@ import ./experiment { Column, Experiment, Graph }
 import ./fit { Fit, Point }
 import ./line
 import ./noise { lenient }
+import ./pooling { Pool, PooledColumn }
 import ./readings { Reading }
 import ./repeats { Repeat }
 
@@ -96,67 +97,17 @@ fn judge(point: Point, others: Fit) -> Stray? {
   Stray { row: point.row, gap, expected: max(by_instruments, by_scatter) }
 }
 
-// The scatter within cells, added up so that several cells' can be pooled.
-pub data Pool { squares: F64 = 0.0, freedom: Int = 0 }
-
-pub fn Pool.of(repeats: [Reading]) -> Pool {
-  values = readings.in_use(repeats)
-  if values.size < 2 { return Pool {} }
-  freedom = values.size - 1
-  Pool { squares: readings.spread_of(values).deviation.powi(2) * F64(freedom), freedom }
-}
-
-pub fn Pool.joining(pools: [Pool]) -> Pool {
-  Pool { squares: pools.sum(pool => pool.squares), freedom: pools.sum(pool => pool.freedom) }
-}
-
-pub fn Pool.deviation(self) -> F64 { (@squares / F64(@freedom)).sqrt() }
-
-// A cell is wild if it scatters more than this many times what's typical of its column.
-const wild_ratio = 5.0
-
-// Returns the pools that a column's cells are judged by. A wild cell's is left out, or else two
-// slips would each widen the scatter that the other is judged by.
-pub fn tame_pools(cells: [List<Reading>], scale_doubt: F64) -> List<Pool> {
-  pools = in_order(pools_of(cells))
-  if pools.is_empty() { return [] }
-
-  deviations = pools.map(pool => pool.deviation()).sorted_by(it => it.ordered_bits())
-  median = (deviations[(pools.size - 1) / 2] + deviations[pools.size / 2]) / 2.0
-  typical = max(median, scale_doubt)
-  pools.filter(pool => typical == 0.0 or pool.deviation() <= lenient(wild_ratio * typical))
-}
-
-fn pools_of(cells: [List<Reading>]) -> List<Pool> {
-  cells.map(cell => Pool.of(cell)).filter(pool => pool.freedom > 0)
-}
-
-// A sum of floats depends on their order, which mustn't be that of the rows.
-fn in_order(pools: [Pool]) -> List<Pool> { pools.sorted_by(pool => pool.rank()) }
-
-fn Pool.rank(self) -> (u64, Int) { (@squares.ordered_bits(), @freedom) }
-
-// A cell isn't judged by its own pool. Any other that's equal to it can be left out in its place.
-pub fn pools_besides(cell: [Reading], pools: [Pool]) -> List<Pool> {
-  own = pools.find(Pool.of(cell)) else return pools
-  pools[..own] + pools[own + 1..]
-}
-
 // Returns the column's cells whose repeats disagree. A row that's excluded isn't judged.
 pub fn odd_cells(lab: Experiment, column: Column) -> List<OddCell> {
-  instrument = column.instrument() else return []
-  rows = repeats.rows_of(lab, column).filter(row => not lab.is_excluded(row))
-  cells = rows.map(row => repeats.in_cell(lab, column, row))
-  scale_doubt = instrument.division / lab.scale_rule.divisor
-  pools = tame_pools(cells, scale_doubt)
+  pooled = PooledColumn.of(lab, column) else return []
   var found = List<OddCell>()
-  for at, row in rows {
-    cell = cells[at]
-    elsewhere = pools_besides(cell, pools)
-    if odd_repeat(cell, elsewhere, scale_doubt) is some(odd) {
+  for at, row in pooled.rows {
+    cell = pooled.cells[at]
+    elsewhere = pooled.pools_besides(cell)
+    if odd_repeat(cell, elsewhere, pooled.scale_doubt) is some(odd) {
       repeat = Repeat { column, row, position: odd.position, reading: odd.reading }
       found.push(OddCell { repeat, rest: :several(odd.others_mean) })
-    } else if odd_pair(cell, elsewhere, scale_doubt) is some((first, second)) {
+    } else if odd_pair(cell, elsewhere, pooled.scale_doubt) is some((first, second)) {
       repeat = Repeat { column, row, position: first, reading: cell[first] }
       other = Repeat { column, row, position: second, reading: cell[second] }
       found.push(OddCell { repeat, rest: :one(other) })
@@ -213,19 +164,4 @@ fn odd_pair(repeats: [Reading], elsewhere: [Pool], scale_doubt: F64) -> (Int, In
 pub proof fn either_order(a: Reading, b: Reading, elsewhere: [Pool], scale_doubt: F64) {
   claim (odd_pair([a, b], elsewhere, scale_doubt) is none)
     == (odd_pair([b, a], elsewhere, scale_doubt) is none)
-}
-
-// What a column's cells are judged by doesn't depend on the order of its rows, to the last bit.
-pub proof fn any_row_order(cells: [List<Reading>], reordered: [List<Reading>], scale_doubt: F64) {
-  require is_permutation(cells, reordered)
-  claim identical(tame_pools(cells, scale_doubt), tame_pools(reordered, scale_doubt))
-
-  sorts_alike(pools_of(cells), pools_of(reordered))
-}
-
-proof fn sorts_alike(a: [Pool], b: [Pool]) {
-  require is_permutation(a, b)
-  claim identical(in_order(a), in_order(b))
-
-  permutation_sorted(in_order(a), in_order(b), (p, q) => p.rank() < q.rank())
 }
