@@ -10,6 +10,24 @@ pub data Loan { deviation: F64, cells: Int }
 // With fewer cells that have repeats, there's no telling whether one is wild.
 const least_cells = 3
 
+// Each column's loan, by the column's id.
+pub type Loans = Map<Int, Loan>
+
+pub spec fn are_loans_of(loans: Loans, lab: Experiment) -> Bool {
+  every column in lab.columns { identical(loans.get(column.id), loan_for(lab, column)) }
+}
+
+pub fn loans_in(lab: Experiment) -> Loans {
+  claim are_loans_of(result, lab)
+
+  var loans: Loans = Map()
+  for column in lab.columns {
+    if loan_for(lab, column) is some(loan) { loans[column.id] = loan }
+  }
+
+  loans
+}
+
 // Returns what a cell of this column borrows, if it has just one reading in use.
 pub fn loan_for(lab: Experiment, column: Column) -> Loan? {
   // What's measured once never borrows.

@@ -3,6 +3,7 @@
 // A cell holds one reading, or several repeats with spaces between them. One that the student has
 // excluded stays in the cell, in brackets, as it would stay in a notebook with a line through it.
 import json { Json }
+import ./borrowing { Loan }
 import ./calculus { beside }
 import ./noise { unless_noise }
 import ./quantity { AccuracyPart, Doubt }
@@ -254,15 +255,16 @@ pub fn spread_of(values: [F64]) -> Spread {
   Spread { mean, deviation: if values.size == 1 { 0.0 } else { (squares / (count - 1.0)).sqrt() } }
 }
 
-// `used` has the repeats that went into it, and `value` is their mean less the zero error.
-pub data Measurement { used: List<F64>, spread: Spread, value: F64, doubt: Doubt }
+// `used` has the repeats that went into it, and `value` is their mean less the zero error. It has
+// a `loan` if its scatter is borrowed.
+pub data Measurement { used: List<F64>, spread: Spread, value: F64, doubt: Doubt, loan: Loan? }
 
-// `borrowed` is the scatter that it's given if just one reading is in use.
+// It only takes the loan if just one reading is in use.
 pub fn measure(
   readings: [Reading],
   instrument: Instrument,
   rule: ScaleRule,
-  borrowed: F64?,
+  loan: Loan?,
 ) -> Measurement? {
   // Every repeat counts, however odd it is, until it's excluded.
   claim (result is none) == readings.all(reading => reading.is_excluded)
@@ -282,7 +284,7 @@ pub fn measure(
       and identical(
         made.doubt.scatter,
         if made.used.size == 1 {
-          borrowed else 0.0
+          loan?.deviation else 0.0
         } else {
           deviation_about(mean_of(made.used), made.used) / F64(made.used.size).sqrt()
         },
@@ -297,15 +299,15 @@ pub fn measure(
   doubt = Doubt {
     scale: instrument.scale_doubt(rule),
     scatter: if used.size == 1 {
-      borrowed else 0.0
+      loan?.deviation else 0.0
     } else {
       spread.deviation / F64(used.size).sqrt()
     },
-    is_all_borrowed: used.size == 1 and instrument.division == 0.0 and borrowed is not none,
+    is_all_borrowed: used.size == 1 and instrument.division == 0.0 and loan is not none,
   }
 
   value = unless_noise(spread.mean - instrument.zero_error, largest(used))
-  Measurement { used, spread, value, doubt }
+  Measurement { used, spread, value, doubt, loan: if used.size == 1 { loan } else { none } }
 }
 
 // Borrowing changes no cell's value, and nothing at all in a cell that has repeats in use.
@@ -313,10 +315,10 @@ pub proof fn borrowing_changes_no_more(
   readings: [Reading],
   instrument: Instrument,
   rule: ScaleRule,
-  borrowed: F64,
+  loan: Loan,
 ) {
   spec alone = measure(readings, instrument, rule, none)
-  spec lent = measure(readings, instrument, rule, borrowed)
-  claim identical(lent?.value, alone?.value)
-  claim if readings.count(reading => not reading.is_excluded) > 1 { identical(lent, alone) }
+  spec with_loan = measure(readings, instrument, rule, loan)
+  claim identical(with_loan?.value, alone?.value)
+  claim if readings.count(reading => not reading.is_excluded) > 1 { identical(with_loan, alone) }
 }

@@ -1,5 +1,5 @@
 // What a worksheet has to hold, for claims to compare the code with. None of this runs.
-import ./borrowing
+import ./borrowing { Loan }
 import ./calculus
 import ./experiment { Column, Experiment }
 import ./formula { Formula }
@@ -48,7 +48,7 @@ pub spec fn is_measured(cell: Cell, lab: Experiment, column: Column, row: Int?) 
     :reading(instrument) => {
       at = row else return cell is :missing
       typed = lab.rows.get(at)?.cells.get(column.id) else ""
-      loan = borrowing.loan_for(lab, column)?.deviation
+      loan = borrowing.loan_for(lab, column)
       is_read_from(cell, typed, instrument, read_on, lab.scale_rule, loan, :reading(column.id, at))
     }
     :formula(_) => false
@@ -62,7 +62,7 @@ spec fn is_read_from(
   instrument: Instrument,
   read_on: Int,
   rule: ScaleRule,
-  loan: F64?,
+  loan: Loan?,
   source: Source,
 ) -> Bool {
   repeats = readings.parse(readings.on_one_line(typed)) catch _ { return cell is :wrong(_) }

@@ -7,7 +7,6 @@ import ./experiment { Column, Experiment }
 import ./formula { Formula }
 import ./quantity { AccuracyPart, Quantity, Term }
 import ./readings { Instrument, Measurement, ScaleRule }
-import ./repeats
 import ./rounding { plain }
 import ./row_scatter { Part, RowScatter }
 import ./wording { as_typed, instrument_name, with_spare_figures }
@@ -41,11 +40,12 @@ pub fn steps(lab: Experiment, sheet: Worksheet, row: Int?) -> List<Step> {
 fn measured_step(lab: Experiment, sheet: Worksheet, column: Column, row: Int?) -> Step? {
   :known(quantity) = sheet.cell(column.symbol, row) else return none
   instrument = try column.instrument()
-  loan = borrowing.loan_for(lab, column)
-  typed = repeats.in_cell(lab, column, row)
-  made = try readings.measure(typed, instrument, lab.scale_rule, loan?.deviation)
+  made = try (worksheet.measure(lab, column, sheet.loans, row) catch _ {
+    panic("a cell that has a value can be read")
+  })
+
   var doubts = own_doubts(made, instrument, lab.scale_rule)
-  if made.used.size == 1 and loan is some(lent) { doubts.push(borrowed(lent, column)) }
+  if made.loan is some(loan) { doubts.push(loan_doubt(loan, column)) }
   for (part, term) in quantity.accuracy_terms(try column.instrument_id()) {
     sum = accuracy_sum(part, instrument, lab.scale_rule, quantity, term.effect())
     doubts.push(Effect { label: part.label, sum, size: term.effect() })
@@ -87,7 +87,7 @@ fn own_doubts(made: Measurement, instrument: Instrument, rule: ScaleRule) -> Lis
   [from_scale, Effect { label: "Scatter, s/√n", sum: scatter, size: made.doubt.scatter }]
 }
 
-fn borrowed(loan: Loan, column: Column) -> Effect {
+fn loan_doubt(loan: Loan, column: Column) -> Effect {
   sum = "s pooled over {loan.cells} cells of {column.symbol} = {brief(loan.deviation)}"
   Effect { label: "Borrowed scatter", sum, size: loan.deviation }
 }

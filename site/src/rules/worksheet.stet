@@ -1,11 +1,11 @@
 // Works out every cell of an experiment.
-import ./borrowing
+import ./borrowing { Loans, are_loans_of }
 import ./calculus
 import ./evaluate { evaluate }
 import ./experiment { Column, Experiment }
 import ./formula { Formula }
 import ./quantity { Quantity, Source }
-import ./readings { Mistake }
+import ./readings { Measurement, Mistake }
 import ./worked_out {
   are_in_order, are_steps_of, is_calculated, is_done, is_measured, is_worked_out,
 }
@@ -22,8 +22,8 @@ pub data Step { symbol: Text, formula: Formula }
 // worked out. `shared` has the symbols whose value is the same in every row.
 pub data Plan { steps: List<Step>, faults: Map<Text, Text>, shared: Set<Text> }
 
-// Each row has the constants too.
-pub data Worksheet { plan: Plan, constants: Cells, rows: List<Cells> }
+// Each row has the constants too, and `loans` has what the lone readings could borrow.
+pub data Worksheet { plan: Plan, loans: Loans, constants: Cells, rows: List<Cells> }
 
 pub fn work_out(lab: Experiment) -> Worksheet {
   claim is_worked_out(result.constants, lab, none)
@@ -31,9 +31,9 @@ pub fn work_out(lab: Experiment) -> Worksheet {
   claim every row, cells in result.rows { is_worked_out(cells, lab, row) }
 
   plan = plan_for(lab.columns)
-  loans = lab.columns.map(column => borrowing.loan_for(lab, column)?.deviation)
+  loans = borrowing.loans_in(lab)
   rows = List.filled_by(lab.rows.size, row => cells_of(lab, plan, loans, row))
-  Worksheet { constants: cells_of(lab, plan, loans, none), plan, rows }
+  Worksheet { constants: cells_of(lab, plan, loans, none), plan, loans, rows }
 }
 
 // Outside the rows, there are only the constants.
@@ -120,13 +120,9 @@ pub fn parse_among(text: Str, symbols: [Text]) -> Formula fails Mistake {
   parsed
 }
 
-// `loans` has the scatter that each column lends, so that it isn't pooled again for every row.
-fn cells_of(lab: Experiment, plan: Plan, loans: [F64?], row: Int?) -> Cells {
+fn cells_of(lab: Experiment, plan: Plan, loans: Loans, row: Int?) -> Cells {
   proved require are_steps_of(plan.steps, lab.columns), are_in_order(plan.steps)
-  proved require loans.size == lab.columns.size and every at, column in lab.columns {
-    identical(loans[at], borrowing.loan_for(lab, column)?.deviation)
-  }
-
+  proved require are_loans_of(loans, lab)
   claim is_worked_out(result, lab, row)
 
   var cells = Map<Text, Cell>()
@@ -140,7 +136,7 @@ fn cells_of(lab: Experiment, plan: Plan, loans: [F64?], row: Int?) -> Cells {
     }
 
     if column.kind is not :formula(_) {
-      cells[column.symbol] = measured_cell(lab, column, loans[done], row)
+      cells[column.symbol] = measured_cell(lab, column, loans, row)
     }
   }
 
@@ -180,13 +176,21 @@ pub fn source_of(column: Column, row: Int?) -> Source {
   :constant(column.id)
 }
 
-fn measured_cell(lab: Experiment, column: Column, loan: F64?, row: Int?) -> Cell {
-  proved require identical(loan, borrowing.loan_for(lab, column)?.deviation)
+// Measures what's typed in a cell, for both its value and its working.
+pub fn measure(lab: Experiment, column: Column, loans: Loans, row: Int?) -> Measurement?
+    fails Mistake {
+  instrument = try column.instrument()
+  typed = readings.parse(lab.cell(column, row))
+  readings.measure(typed, instrument, lab.scale_rule, loans.get(column.id))
+}
+
+fn measured_cell(lab: Experiment, column: Column, loans: Loans, row: Int?) -> Cell {
+  proved require identical(loans.get(column.id), borrowing.loan_for(lab, column))
   claim column.kind is :formula(_) or is_measured(result, lab, column, row)
 
   (some(instrument), some(id)) = (column.instrument(), column.instrument_id()) else return :missing
-  typed = readings.parse(lab.cell(column, row)) catch mistake { return :wrong(mistake.message) }
-  made = readings.measure(typed, instrument, lab.scale_rule, loan) else return :missing
+  made = (measure(lab, column, loans, row) catch mistake { return :wrong(mistake.message) })
+    else return :missing
   measured = quantity.measured(made.value, source_of(column, row), made.doubt)
     .with_accuracy(id, :percent, instrument.accuracy(:percent, lab.scale_rule))
     .with_accuracy(id, :fixed, instrument.accuracy(:fixed, lab.scale_rule))
