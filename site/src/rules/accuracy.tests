@@ -16,7 +16,9 @@ fn shown(lab: Experiment, symbol: Str, row: Int?) -> Text {
 fn shown_answer(lab: Experiment) -> Text { wording.amount(answer_of(lab).quantity, :usual) }
 
 fn ranked(lab: Experiment) -> List<Text> {
-  answer_of(lab).ranking.map(it => "{verdict.source_name(lab, it)} {verdict.percent(it.percent())}")
+  answer_of(lab).ranking.map(it => {
+    "{verdict.source_name(lab, it.cause).text()} {verdict.percent(it.percent())}"
+  })
 }
 
 fn line_of(lab: Experiment) -> Fit { analyze(lab).fit else panic("there's a line") }

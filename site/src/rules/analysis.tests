@@ -24,8 +24,8 @@ test "the sources of error are ranked by their share of the variance" {
   answer = answer_of(trial(straight, goal: "k * slope"))
   expect answer.quantity.value.is_near(8.0, 1e-9)
   expect answer.quantity.uncertainty().is_near(0.2366432, 1e-7)
-  expect answer.ranking.map(share => (share.column(), share.percent().to_fixed(1)))
-    == [(some(3), "71.4"), (some(2), "28.6")]
+  expect answer.ranking.map(share => (share.cause, share.percent().to_fixed(1)))
+    == [(:column(3), "71.4"), (:column(2), "28.6")]
 }
 
 test "a constant that's in the graph and divided out again doesn't count at all" {
@@ -33,7 +33,7 @@ test "a constant that's in the graph and divided out again doesn't count at all"
   lab.graph.y = 4
   answer = answer_of(lab)
   expect answer.quantity.uncertainty().is_near(0.0316228, 1e-7)
-  expect answer.ranking.map(share => share.column()) == [some(2)]
+  expect answer.ranking.map(share => share.cause) == [:column(2)]
 }
 
 test "the line is surest at its middle, where the slope's error and the intercept's cancel" {

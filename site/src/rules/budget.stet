@@ -20,10 +20,6 @@ fn cause_of(source: Source) -> Cause {
   }
 }
 
-pub fn Share.column(self) -> Int? {
-  if @cause is :column(id) { id } else { none }
-}
-
 pub fn Share.percent(self) -> F64 { F64(@billionths) / 1e7 }
 
 // Returns the sources that matter at all, with the one that limits the result first.

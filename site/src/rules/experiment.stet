@@ -84,6 +84,11 @@ pub fn Experiment.column(self, id: Int?) -> read Column? {
   @columns.first_where(column => column.id == id)
 }
 
+// For an id that came from this experiment's own analysis, and so has to be a column's.
+pub fn Experiment.known_column(self, id: Int) -> read Column {
+  @column(id) else panic("an analysis only names its own experiment's columns")
+}
+
 // The columns that this instrument reads.
 pub fn Experiment.columns_on(self, instrument: Int) -> List<Column> {
   @columns.filter(column => column.instrument_id() == instrument)

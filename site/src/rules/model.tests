@@ -143,7 +143,7 @@ test "the answer and its sources of error are those of a plain model" (
     wanted = answer(rows, weights, 2.5, lab.graph)
     expect given.quantity.value.is_near(wanted, if is_weighted { 1e-7 } else { 1e-12 })
     for at, doubt in doubts_of(rows, weights, lab.graph) {
-      shares = given.ranking.filter(share => share.column() == [1, 2, 6][at])
+      shares = given.ranking.filter(share => share.cause == :column([1, 2, 6][at]))
 
       // A source isn't listed if its share of the variance is under half a billionth.
       expect shares.size == 1 or doubt < 3e-5 * given.quantity.uncertainty()

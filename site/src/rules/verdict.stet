@@ -1,48 +1,60 @@
 // Says in words what the answer's uncertainty means for the student.
-import ./budget { Share }
-import ./experiment { Experiment }
+import ./budget { Cause, Share }
+import ./experiment { Column, Experiment }
 import ./noise { lenient }
-import ./quantity { Quantity }
+import ./quantity { Doubt, Quantity }
 import ./wording
 
-// What a source of error is called in a sentence.
-pub fn source_name(lab: Experiment, share: Share) -> Text {
-  if share.cause is :accuracy(instrument) {
-    return "Accuracy of {wording.instrument_name(lab, instrument)}"
-  }
+// What a source of error is called. Only a column has a symbol, and its label may be empty.
+pub data SourceName { label: Text, symbol: Text? = none }
 
-  if share.cause == :between_rows { return "Scatter between rows" }
-  column = lab.column(share.column()) else return "Scatter about the line"
-  if column.label.is_empty() { column.symbol } else { "{column.label} {column.symbol}" }
+pub fn source_name(lab: Experiment, cause: Cause) -> SourceName {
+  match cause {
+    :column(id) => {
+      column = lab.known_column(id)
+      SourceName { label: column.label, symbol: column.symbol }
+    }
+    :accuracy(id) => SourceName { label: "Accuracy of {wording.instrument_name(lab, id)}" }
+    :line => SourceName { label: "Scatter about the line" }
+    :between_rows => SourceName { label: "Scatter between rows" }
+  }
+}
+
+// The name as it's written in a sentence.
+pub fn SourceName.text(self) -> Text {
+  symbol = @symbol else return @label
+  if @label.is_empty() { symbol } else { "{@label} {symbol}" }
 }
 
 // What would do most to shrink this source of error.
 pub fn advice(lab: Experiment, share: Share, has_strays: Bool) -> Text {
-  if share.cause is :accuracy(_) {
-    return "Repeats and more rows can't shrink this. "
+  match share.cause {
+    :column(id) => column_advice(lab.known_column(id), share.doubt)
+    :accuracy(_) => "Repeats and more rows can't shrink this. "
       + "Use a more accurate instrument, or calibrate this one."
+    :line => line_advice(has_strays)
+    :between_rows =>
+      "The rows differ more than the instruments explain. Look for a misread row, or add more."
   }
+}
 
-  if share.cause == :between_rows {
-    return "The rows differ more than the instruments explain. Look for a misread row, or add more."
-  }
-
-  column = lab.column(share.column()) else {
-    remedy = if has_strays {
-      "Start with the marked rows."
-    } else {
-      "Look for a curve in the residuals, or repeat each reading."
-    }
-
-    return "The points stray more than the instruments explain. {remedy}"
-  }
-
-  if share.doubt.scatter > lenient(share.doubt.scale) {
+fn column_advice(column: Column, doubt: Doubt) -> Text {
+  if doubt.scatter > lenient(doubt.scale) {
     return "It's mostly scatter between repeats. Four times as many would halve that."
   }
 
   rows = if column.kind is :reading(_) { ", or add rows over a wider range" } else { "" }
   "It's mostly the size of a division, which repeats can't shrink. Use a finer instrument{rows}."
+}
+
+fn line_advice(has_strays: Bool) -> Text {
+  remedy = if has_strays {
+    "Start with the marked rows."
+  } else {
+    "Look for a curve in the residuals, or repeat each reading."
+  }
+
+  "The points stray more than the instruments explain. {remedy}"
 }
 
 pub fn percent(share: F64) -> Text {

@@ -2,7 +2,7 @@
 import ./answer { Answer }
 import ./average { Mean }
 import ./borrowing { Loan }
-import ./budget
+import ./budget { Share }
 import ./experiment { Column, Experiment }
 import ./formula { Formula }
 import ./quantity { AccuracyPart, Quantity, Term }
@@ -227,22 +227,19 @@ fn departure(part: Part, row: Int) -> Text? {
 
 // Returns a line for each source of error, in the ranking's order.
 fn by_cause(lab: Experiment, total: Quantity) -> List<Line> {
-  var effects = List<Effect>()
-  for share in budget.ranking(total) {
-    if share.cause is :accuracy(instrument) {
-      for (part, term) in total.accuracy_terms(instrument) {
-        name = "{part.label.lower_ascii()} of {instrument_name(lab, instrument)}"
-        effects.push(coming_from(name, term.effect()))
-      }
-    } else if share.cause == :between_rows {
-      effects.push(coming_from("scatter between rows", share.doubt.size()))
-    } else {
-      name = lab.column(share.column())?.symbol else "line scatter"
-      effects.push(coming_from(name, share.doubt.size()))
-    }
-  }
+  added_up(budget.ranking(total).flat_map(share => effects_of(share, lab, total)), total)
+}
 
-  added_up(effects, total)
+// The ranking puts an instrument's two errors together, where the working has a line for each.
+fn effects_of(share: Share, lab: Experiment, total: Quantity) -> List<Effect> {
+  match share.cause {
+    :column(id) => [coming_from(lab.known_column(id).symbol, share.doubt.size())]
+    :accuracy(id) => total.accuracy_terms(id).map(((part, term)) => {
+      coming_from("{part.label.lower_ascii()} of {instrument_name(lab, id)}", term.effect())
+    })
+    :line => [coming_from("line scatter", share.doubt.size())]
+    :between_rows => [coming_from("scatter between rows", share.doubt.size())]
+  }
 }
 
 fn coming_from(name: Str, size: F64) -> Effect {

@@ -57,11 +57,11 @@ view Ranking(shares: [Share]) {
   first = shares.first() else return
 
   <p class="limit">
-    <strong>"{verdict.source_name(bench.lab, first)} limits the answer. "</strong>
+    <strong>"{verdict.source_name(bench.lab, first.cause).text()} limits the answer. "</strong>
     {verdict.advice(bench.lab, first, not bench.found.strays.is_empty())}
   </p>
   <ol class="ranking" aria-label="Sources of error, by their share of the variance">
-    for share in shares key "{share.cause}" { <Source share={share}/> }
+    for share in shares key "{share.cause}" { <RankedSource share={share}/> }
   </ol>
   <p class="hint legend">
     <span>"Shares of the uncertainty², from"</span>
@@ -73,16 +73,17 @@ view Ranking(shares: [Share]) {
   </p>
 }
 
-view Source(share: Share) {
+view RankedSource(share: Share) {
+  name = verdict.source_name(bench.lab, share.cause)
   from_scale = share.percent() * (share.doubt.scale / share.doubt.size()).powi(2)
 
   <li>
     <span class="source">
-      if bench.lab.column(share.column()) is some(column) {
-        "{column.label} "
-        <Symbol name={column.symbol}/>
+      if name.symbol is some(symbol) {
+        "{name.label} "
+        <Symbol name={symbol}/>
       } else {
-        {verdict.source_name(bench.lab, share)}
+        {name.label}
       }
     </span>
     <span class="bar">
