@@ -1,7 +1,7 @@
 // The pieces that the table and the constants share.
 import icons { Icon }
 import ../bench
-import ../rules/column_form
+import ../rules/degrees
 import ../rules/experiment { Column }
 import ../rules/wording
 import ./column_dialog
@@ -29,7 +29,7 @@ pub view ColumnHeading(column: Column) {
 fn caution(column: Column) -> Text? {
   :formula(text) = column.kind else return none
   if bench.found.sheet.plan.faults.get(column.symbol) is some(fault) { return fault }
-  column_form.degrees_warning(text, bench.lab.columns)
+  degrees.warning(text, bench.lab.columns)
 }
 
 // A cell's value after the zero error is taken off or the formula is worked out.

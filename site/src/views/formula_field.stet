@@ -1,7 +1,6 @@
 // A field for a formula, which shows how it's being read.
-import ../bench
-import ../rules/column_form
 import ../rules/formula { Function }
+import ./degrees_warning { DegreesWarning }
 import ./hinted_field { HintedField }
 import ./math { Math, MeanOf, Symbol }
 
@@ -54,10 +53,4 @@ pub view FormulaField(edit text: Text, symbols: [Text], varying: List<Text>? = n
     }
   </p>
   <DegreesWarning text={@text}/>
-}
-
-pub view DegreesWarning(text: Str) {
-  if column_form.degrees_warning(text, bench.lab.columns) is some(warning) {
-    <p class="alert warning">{warning}</p>
-  }
 }

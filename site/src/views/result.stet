@@ -5,7 +5,7 @@ import ../rules/budget { Share }
 import ../rules/rounding { two_figures }
 import ../rules/verdict
 import ../rules/wording
-import ./formula_field { DegreesWarning }
+import ./degrees_warning { DegreesWarning }
 import ./goal_dialog { GoalButton }
 import ./math { Math, Symbol }
 
