@@ -60,3 +60,15 @@ pub fn analyze(lab: Experiment) -> Analysis {
     sheet,
   }
 }
+
+// How a row is shown, in the table and on the graph.
+pub type Standing = ordinary | suspect | excluded
+
+pub fn Analysis.standing(self, lab: Experiment, row: Int) -> Standing {
+  if lab.is_excluded(row) { return :excluded }
+  if @strays.any(it => it.row == row) or @odd_cells.any(it => it.repeat.row == row) {
+    return :suspect
+  }
+
+  :ordinary
+}

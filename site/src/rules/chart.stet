@@ -1,5 +1,5 @@
 // Lays out the graph and its residuals, in the units of the drawing.
-import ./analysis { Analysis }
+import ./analysis { Analysis, Standing }
 import ./axis { Axis }
 import ./experiment { Experiment }
 import ./fit { Fit, Point }
@@ -8,8 +8,6 @@ import ./quantity { Quantity, exact }
 pub const width = 500.0
 pub const left = 58.0
 pub const right = 486.0
-
-pub type Standing = ordinary | suspect | excluded
 
 // A point, and how far its error bars reach to each side.
 pub data Mark { key row: Int, x: F64, y: F64, x_reach: F64, y_reach: F64, standing: Standing }
@@ -33,7 +31,7 @@ pub fn lay_out(lab: Experiment, found: Analysis) -> Chart? {
     y: point.y.value,
     x_reach: point.x.uncertainty(),
     y_reach: point.y.uncertainty(),
-    standing: standing(lab, found, point.row),
+    standing: found.standing(lab, point.row),
   })
 
   origin: List<F64> = if lab.graph.is_through_origin and not marks.is_empty() { [0.0] } else { [] }
@@ -56,15 +54,6 @@ pub fn lay_out(lab: Experiment, found: Analysis) -> Chart? {
     band: frame.band(fitted),
     residuals: residuals(frame.x_axis, found.points, marks, fitted),
   }
-}
-
-pub fn standing(lab: Experiment, found: Analysis, row: Int) -> Standing {
-  if lab.is_excluded(row) { return :excluded }
-  if found.strays.any(it => it.row == row) or found.odd_cells.any(it => it.repeat.row == row) {
-    return :suspect
-  }
-
-  :ordinary
 }
 
 fn heights(marks: [Mark]) -> List<F64> {

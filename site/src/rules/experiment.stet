@@ -89,6 +89,11 @@ pub fn Experiment.known_column(self, id: Int) -> read Column {
   @column(id) else panic("an analysis only names its own experiment's columns")
 }
 
+// The ids of the table's columns that are typed into, from left to right.
+pub fn Experiment.reading_ids(self) -> List<Int> {
+  @columns.filter(column => column.kind is :reading(_)).map(column => column.id)
+}
+
 // The columns that this instrument reads.
 pub fn Experiment.columns_on(self, instrument: Int) -> List<Column> {
   @columns.filter(column => column.instrument_id() == instrument)

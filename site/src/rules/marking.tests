@@ -1,7 +1,6 @@
 // Which readings of a whole experiment are marked, whichever check finds them.
 import random
 import ./analysis { analyze }
-import ./chart
 import ./experiment { Experiment, Graph, Kind }
 import ./helpers { constant, known, lab_with, reading }
 import ./readings { ScaleRule }
@@ -17,9 +16,7 @@ fn circuit(cells: [Text]) -> Experiment {
 
 fn marked_rows(lab: Experiment) -> List<Int> {
   found = analyze(lab)
-  List
-    .filled_by(lab.rows.size, row => row)
-    .filter(row => chart.standing(lab, found, row) == :suspect)
+  List.filled_by(lab.rows.size, row => row).filter(row => found.standing(lab, row) == :suspect)
 }
 
 test "a slipped decimal point is marked, however many repeats were taken" (seed: u32) {

@@ -2,11 +2,6 @@
 import ./experiment { Experiment }
 import ./readings { Mistake }
 
-// The ids of the columns that are typed into, from left to right.
-pub fn reading_ids(lab: Experiment) -> List<Int> {
-  lab.columns.filter(column => column.kind is :reading(_)).map(column => column.id)
-}
-
 spec fn typed_in(lab: Experiment, id: Int, row: Int) -> [u8] {
   lab.rows.get(row)?.cells.get(id) else ""
 }
@@ -34,13 +29,13 @@ spec fn is_pasted(
 pub fn paste(edit lab: Experiment, id: Int, row: Int, block: [List<Text>]) fails Mistake {
   claim if fails { identical(lab, old lab) }
   claim fails
-    == (reading_ids(old lab).find(id) is some(corner)
-      and any line in block { corner + line.size > reading_ids(old lab).size })
-  claim if succeeds and reading_ids(old lab).find(id) is some(corner) {
-    is_pasted(old lab, lab, reading_ids(old lab), corner, row, block)
+    == ((old lab).reading_ids().find(id) is some(corner)
+      and any line in block { corner + line.size > (old lab).reading_ids().size })
+  claim if succeeds and (old lab).reading_ids().find(id) is some(corner) {
+    is_pasted(old lab, lab, (old lab).reading_ids(), corner, row, block)
   }
 
-  ids = reading_ids(lab)
+  ids = lab.reading_ids()
   first = ids.find(id) else return
   if block.any(line => line.size > ids.size - first) {
     fail Mistake {

@@ -41,7 +41,7 @@ pub view CellValue(column: Column, row: Int?) {
   }
 }
 
-pub fn field_id(column: Int, row: Int?) -> Text { "cell-{column}-{row else 0}" }
+pub fn field_id(column: Int, row: Int?) -> HtmlName { "cell-{column}-{row else 0}" }
 
 pub view ReadingField(column: Column, row: Int?, ...input) {
   text = bench.draft_in(:cell(column.id, row)) else bench.lab.cell(column, row)
@@ -51,7 +51,7 @@ pub view ReadingField(column: Column, row: Int?, ...input) {
   // A field cuts off what it has no room for, so paper gets text that can break between repeats.
   <span class="printed-reading" class.marked={is_odd}>{text.replace(";", "; ")}</span>
   <input
-    id="cell-{column.id}-{row else 0}"
+    id={field_id(column.id, row)}
     class="reading screen-only"
     class.odd={is_odd}
     aria-label={

@@ -39,7 +39,7 @@ fn press(id: Int, row: Int, event: KeyEvent) {
 
 // Enter goes along a row and then on to the next, which is the order that readings are taken in.
 fn move(id: Int, row: Int, event: KeyEvent) {
-  ids = pasting.reading_ids(bench.lab)
+  ids = bench.lab.reading_ids()
   at = ids.find(id) else return
   (next_id, next_row) = match event.key {
     "Enter" if at + 1 < ids.size => (ids[at + 1], row)

@@ -1,7 +1,6 @@
 // The panel that the student types into.
 import icons { Icon }
 import ../bench
-import ../rules/pasting
 import ./column_dialog { add_column }
 import ./constants { Constants }
 import ./readings_table { ReadingsTable }
@@ -23,7 +22,7 @@ pub view Observations() {
     </header>
     if not bench.found.sheet.plan.shared.is_empty() { <Constants/> }
     if bench.found.sheet.plan.shared.size < bench.lab.columns.size { <ReadingsTable/> }
-    if pasting.reading_ids(bench.lab).is_empty() {
+    if bench.lab.reading_ids().is_empty() {
       <div class="empty">
         <Icon name={icons.ruler}/>
         <p>

@@ -3,7 +3,6 @@ import fields
 import icons { Icon }
 import extra/data_table { Query }
 import ../bench
-import ../rules/chart
 import ../rules/experiment { Column }
 import ./cells { ColumnHeading }
 import ./entry { Entry }
@@ -45,7 +44,7 @@ pub view ReadingsTable() {
 
 // The style sheet colors the whole row by its number's class.
 view RowNumber(row: Int) {
-  standing = chart.standing(bench.lab, bench.found, row)
+  standing = bench.found.standing(bench.lab, row)
 
   <span class="row-number {standing.name}" class.chosen={bench.worked_row == row}>
     "{row + 1}"

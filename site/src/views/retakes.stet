@@ -1,7 +1,6 @@
 // The readings that are worth taking again, and those that the student has excluded.
 import icons { Icon }
 import ../bench
-import ../rules/pasting
 import ../rules/repeats { Repeat }
 import ../rules/rounding { plain }
 import ../rules/suspects { Stray }
@@ -47,7 +46,7 @@ view StrayRow(stray: Stray) {
       }
       "."
     </p>
-    if pasting.reading_ids(bench.lab).first() is some(id) {
+    if bench.lab.reading_ids().first() is some(id) {
       <button
         class="small"
         aria-label="Retake row {row + 1}"
@@ -138,7 +137,7 @@ fn in_row(name: Str, row: Int?) -> Text {
   if row is some(at) { "{name} in row {at + 1}" } else { name }
 }
 
-fn place_of(repeat: Repeat) -> Text { cells.field_id(repeat.column.id, repeat.row) }
+fn place_of(repeat: Repeat) -> HtmlName { cells.field_id(repeat.column.id, repeat.row) }
 
 // Each reading has buttons of its own. One that passed to the next reading would take the second
 // half of a double click, which the page ignores on a new button.
