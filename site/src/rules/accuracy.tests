@@ -23,7 +23,7 @@ fn ranked(lab: Experiment) -> List<Text> {
 
 fn line_of(lab: Experiment) -> Fit { analyze(lab).fit else panic("there's a line") }
 
-fn chi_squared(lab: Experiment) -> Text { plain(line_of(lab).scatter, figures: 2) }
+fn chi_squared(lab: Experiment) -> Text { plain(line_of(lab).residual_variance, figures: 2) }
 
 test "accuracy comes after the zero error, and repeats don't shrink it" {
   var lab = lab_with(

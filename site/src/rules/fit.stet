@@ -12,7 +12,7 @@ pub data Point { row: Int, x: Quantity, y: Quantity }
 
 // - `rows` has the row of each dot.
 // - `freedom` is how many points there are beyond those that the line needs.
-// - `scatter` is Σ weight × residual² / freedom, which for a weighted fit is the reduced χ².
+// - `residual_variance` is Σ weight × residual² / freedom. In a weighted fit, it's the reduced χ².
 // - `is_weighted` is false if a point has no uncertainty of its own to be weighted by.
 pub data Fit {
   slope: Quantity,
@@ -21,7 +21,7 @@ pub data Fit {
   dots: List<Dot>,
   rows: List<Int>,
   freedom: Int,
-  scatter: F64,
+  residual_variance: F64,
   is_weighted: Bool,
 }
 
@@ -85,13 +85,13 @@ pub fn fit(points: [Point], graph: Graph) -> Fit? {
   if not (slope.is_finite() and intercept.is_finite()) { return none }
 
   Fit {
-    slope: without_noise(slope, points, dots, best, 1.0 / best.spread),
-    intercept: without_noise(intercept, points, dots, best, best.looseness(0.0)),
+    slope: with_accuracy_canceled(slope, points, dots, best, 1.0 / best.spread),
+    intercept: with_accuracy_canceled(intercept, points, dots, best, best.looseness(0.0)),
     line: best,
     dots,
     rows: points.map(point => point.row),
     freedom,
-    scatter: if freedom == 0 { 0.0 } else { misfit / F64(freedom) },
+    residual_variance: if freedom == 0 { 0.0 } else { misfit / F64(freedom) },
     is_weighted,
   }
 }
@@ -257,9 +257,12 @@ fn carry_uncertainty(
 }
 
 // An accuracy cancels in a sum over all the points, which leaves more noise than one subtraction
-// does. So it's taken to cancel if it has under a billionth of the effect that it could have had.
+// does. So it's taken to cancel if it has under this share of the effect that it could have had.
+const least_accuracy_share = 1e-9
+
+// Takes out each accuracy that cancels in the slope or the intercept, and changes nothing else.
 // `looseness` is the variance of what was `found`, if each dot's is 1 / weight.
-fn without_noise(
+fn with_accuracy_canceled(
   take found: Quantity,
   points: [Point],
   dots: [Dot],
@@ -274,10 +277,9 @@ fn without_noise(
   }
 
   for source, edit term in found.terms {
-    if source is :accuracy(_, _)
-        and term.rate.abs() < 1e-9 * (reach(source, points, dots, best) * looseness.sqrt()) {
-      term.rate = 0.0
-    }
+    if source is not :accuracy(_, _) { continue }
+    most = reach(source, points, dots, best) * looseness.sqrt()
+    if term.rate.abs() < least_accuracy_share * most { term.rate = 0.0 }
   }
 
   found

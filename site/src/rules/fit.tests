@@ -18,7 +18,7 @@ test "when scatter outweighs the instruments, the errors are the textbook's" {
     expect is_about(found.intercept, 2.2, 0.9380832, tolerance)
   }
 
-  expect fitted(points_at(scattered, 0.1)).scatter.is_near(80.0, 1e-9)
+  expect fitted(points_at(scattered, 0.1)).residual_variance.is_near(80.0, 1e-9)
 }
 
 test "points that line up well are still as uncertain as their instrument" {

@@ -1,4 +1,6 @@
 // Least squares on plain numbers.
+import ./noise { noise_share }
+
 part proofs/line
 
 pub data Dot { x: F64, y: F64, weight: F64 }
@@ -7,9 +9,6 @@ pub data Dot { x: F64, y: F64, weight: F64 }
 // origin. `spread` is Σ weight × (x − centre_x)², and `centre_share` is 1 / Σ weight, or 0 if the
 // line is pinned to the origin.
 pub data Line { slope: F64, centre_x: F64, centre_y: F64, spread: F64, centre_share: F64 }
-
-// Differences smaller than this share of a number are a float's noise.
-const noise = 1e-13
 
 // The line of least squares has every dot in each of its sums, with nothing rounded.
 pub spec fn is_least_squares(best: Line, dots: [Dot], is_through_origin: Bool) -> Bool {
@@ -69,7 +68,7 @@ pub fn through(dots: [Dot], is_through_origin: Bool) -> Line? {
     has_a_line(dots, is_through_origin, centre_x, centre_y)
   }
 
-  if dots.all(dot => (dot.x - centre_x).abs() <= noise * dot.x.abs()) { return none }
+  if dots.all(dot => (dot.x - centre_x).abs() <= noise_share * dot.x.abs()) { return none }
 
   spread = dots.sum(dot => dot.weight * (dot.x - centre_x).powi(2))
   slope = dots.sum(dot => dot.weight * (dot.x - centre_x) * (dot.y - centre_y)) / spread
@@ -88,7 +87,7 @@ pub fn Line.residual(self, x: F64, y: F64) -> F64 {
 
   gap = y - @at(x)
   size = y.abs() + @centre_y.abs() + (@slope * x).abs()
-  if gap.abs() <= noise * size { 0.0 } else { gap }
+  if gap.abs() <= noise_share * size { 0.0 } else { gap }
 }
 
 // The variance of the line's height at x, if each dot's variance is 1 / weight.

@@ -239,7 +239,7 @@ fn figures_of(lab: Experiment) -> List<F64> {
   fitted = found.fit else panic("there's a line")
   cells = found.sheet.rows.flat_map(row => row.values())
   cells.map(cell => if cell is :known(it) { it.value } else { -1.0 })
-    + [fitted.slope.value, fitted.intercept.value, fitted.scatter, given.quantity.value]
+    + [fitted.slope.value, fitted.intercept.value, fitted.residual_variance, given.quantity.value]
     + fitted.dots.map(dot => dot.weight)
     + fitted.rows.map(row => given.quantity.terms.get(:line(row))?.effect() else 0.0)
     + found.strays.flat_map(stray => [F64(stray.row), stray.gap, stray.expected])

@@ -27,8 +27,9 @@ pub table AccuracyPart | label: Str {
   fixed                | "Fixed accuracy"
 }
 
-// How uncertain one measurement is, from its instrument's scale and from its repeats. A count that
-// was taken once would be exact, but for its column's scatter, so its doubt `is_all_borrowed`.
+// How uncertain one measurement is, from its instrument's scale and from its repeats. Both are
+// uncertainties, in the measurement's unit, and neither is squared. A count that was taken once
+// would be exact, but for its column's scatter, so its doubt `is_all_borrowed`.
 pub data Doubt { scale: F64 = 0.0, scatter: F64 = 0.0, is_all_borrowed: Bool = false }
 
 pub fn Doubt.size(self) -> F64 { @scale.hypot(@scatter) }

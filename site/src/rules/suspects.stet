@@ -69,16 +69,19 @@ fn worst_position(fitted: Fit, graph: Graph) -> Int {
   worst
 }
 
+// A dot with less slack than this has bent the line all the way to itself.
+const least_slack = 1e-9
+
 // The square of a dot's gap from the line through the others, over that gap's variance. It's none
 // if the others don't settle a line.
 fn misfit_of(fitted: Fit, at: Int, graph: Graph) -> F64? {
   dot = fitted.dots[at]
   slack = fitted.line.slack(dot)
-  if slack >= 1e-9 {
+  if slack >= least_slack {
     return dot.weight * fitted.line.residual(dot.x, dot.y).powi(2) / slack
   }
 
-  // The line has bent all the way to this dot, so that shortcut would divide noise by noise.
+  // With no slack, that shortcut would divide noise by noise.
   others = try line.through(fitted.dots[..at] + fitted.dots[at + 1..], graph.is_through_origin)
   others.residual(dot.x, dot.y).powi(2) / (1.0 / dot.weight + others.looseness(dot.x))
 }
@@ -90,7 +93,8 @@ fn judge(point: Point, others: Fit) -> Stray? {
   predicted = others.slope.times(point.x).plus(others.intercept)
   by_instruments = point.y.minus(predicted).own_variance().sqrt()
   own_share = if others.is_weighted { point.variance(others.slope.value) } else { 1.0 }
-  by_scatter = (others.scatter * (own_share + others.line.looseness(point.x.value))).sqrt()
+  looseness = own_share + others.line.looseness(point.x.value)
+  by_scatter = (others.residual_variance * looseness).sqrt()
   limit = max(least_margin * by_instruments, margin(others.freedom) * by_scatter)
   if gap.abs() <= lenient(limit) { return none }
 

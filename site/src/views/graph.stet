@@ -98,7 +98,7 @@ fn fit_note(fitted: Fit) -> Text {
   var note = "{method} fit to {fitted.rows.size} of {bench.lab.rows.size.with_noun("row", "rows")}"
   if bench.lab.graph.is_through_origin { note.add(", through the origin") }
   if fitted.is_weighted and fitted.freedom > 0 {
-    note.add(", with reduced χ² = {plain(fitted.scatter, figures: 2)}")
+    note.add(", with reduced χ² = {plain(fitted.residual_variance, figures: 2)}")
   }
 
   note.add(".")
