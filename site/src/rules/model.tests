@@ -325,7 +325,7 @@ test "a mean and its uncertainty are those of a plain model" (
 }
 
 // The number that a line of the working ends with.
-fn outcome_of(line: working.Line) -> F64 {
+fn outcome_of(line: working.StepLine) -> F64 {
   last = line.sum.split_text("= ").list().last() else panic("there's a part")
   (figures, power) = last.cut_text(" × 10⁻")
   places = ["⁰", "¹", "²", "³", "⁴", "⁵", "⁶", "⁷", "⁸", "⁹"].find(power else "⁰")

@@ -5,7 +5,7 @@ import ./experiment { Column, Experiment }
 import ./formula { Formula }
 import ./quantity { Source }
 import ./readings { Instrument, ScaleRule }
-import ./worksheet { Cell, Cells, Step }
+import ./worksheet { Cell, Cells, Definition }
 
 // Each cell is what its column says: one measurement of its own, or its formula of the row's other
 // cells. So a reading that arrives by several columns is still one measurement.
@@ -80,29 +80,31 @@ spec fn as_stated(accuracy: F64, rule: ScaleRule) -> F64 {
   }
 }
 
-spec fn is_step_of(step: Step, column: Column) -> Bool {
-  column.symbol == step.symbol
+spec fn is_definition_of(definition: Definition, column: Column) -> Bool {
+  column.symbol == definition.symbol
     and column.kind is :formula(text)
     and formula.parse(text) returns parsed
-    and identical(parsed, step.formula)
+    and identical(parsed, definition.formula)
     and has_no_mean(parsed)
 }
 
-pub spec fn are_steps_of(steps: [Step], columns: [Column]) -> Bool {
-  every step in steps {
-    any column in columns { is_step_of(step, column) }
+pub spec fn are_definitions_of(definitions: [Definition], columns: [Column]) -> Bool {
+  every definition in definitions {
+    any column in columns { is_definition_of(definition, column) }
   }
 }
 
-// No step needs its own value, or a later step's.
-pub spec fn are_in_order(steps: [Step]) -> Bool {
-  every i, step in steps {
-    every j in i..steps.size { not calculus.mentions(step.formula, steps[j].symbol) }
+// No definition needs its own value, or a later one's.
+pub spec fn are_in_order(definitions: [Definition]) -> Bool {
+  every i, definition in definitions {
+    every j in i..definitions.size {
+      not calculus.mentions(definition.formula, definitions[j].symbol)
+    }
   }
 }
 
-pub spec fn is_done(step: Step, cells: Cells) -> Bool {
-  cells.get(step.symbol) is some(cell) and is_calculated(cell, step.formula, cells)
+pub spec fn is_done(definition: Definition, cells: Cells) -> Bool {
+  cells.get(definition.symbol) is some(cell) and is_calculated(cell, definition.formula, cells)
 }
 
 pub proof fn stays_calculated(cell: Cell, parsed: Formula, before: Cells, after: Cells) {

@@ -10,9 +10,9 @@ import ./readings { Instrument, Measurement, ScaleRule }
 import ./rounding { plain }
 import ./row_scatter { Part, RowScatter }
 import ./wording { as_typed, instrument_name, with_spare_figures }
-import ./worksheet { Cells, Worksheet }
+import ./worksheet { Cells, Definition, Worksheet }
 
-pub data Line { label: Text, sum: Text }
+pub data StepLine { label: Text, sum: Text }
 
 // A line that gives one part of an uncertainty.
 data Effect { label: Text, sum: Text, size: F64 }
@@ -27,14 +27,14 @@ pub data Step {
   quantity: Quantity,
   formula: Formula? = none,
   values: Map<Text, Text> = Map(),
-  lines: List<Line>,
+  lines: List<StepLine>,
 }
 
 // The measurements come first, and each formula after those that it uses. A cell that has no value
 // has no step.
 pub fn steps(lab: Experiment, sheet: Worksheet, row: Int?) -> List<Step> {
   measured = lab.columns.filter_map(column => measured_step(lab, sheet, column, row))
-  measured + sheet.plan.steps.filter_map(step => calculated_step(lab, sheet, step, row))
+  measured + sheet.plan.definitions.filter_map(it => calculated_step(lab, sheet, it, row))
 }
 
 fn measured_step(lab: Experiment, sheet: Worksheet, column: Column, row: Int?) -> Step? {
@@ -55,18 +55,18 @@ fn measured_step(lab: Experiment, sheet: Worksheet, column: Column, row: Int?) -
   Step { symbol: column.symbol, label: column.label, unit: column.unit, quantity, lines }
 }
 
-fn value_lines(made: Measurement, instrument: Instrument, corrected: Str) -> List<Line> {
+fn value_lines(made: Measurement, instrument: Instrument, corrected: Str) -> List<StepLine> {
   mean = with_spare_figures(made.spread.mean, made.doubt.size())
   added = made.used.map(value => bracketed(as_typed(value))).join(" + ")
-  var lines: List<Line> = if made.used.size == 1 {
-    [Line { label: "Reading", sum: as_typed(made.used[0]) }]
+  var lines: List<StepLine> = if made.used.size == 1 {
+    [StepLine { label: "Reading", sum: as_typed(made.used[0]) }]
   } else {
-    [Line { label: "Mean", sum: "({added}) / {made.used.size} = {mean}" }]
+    [StepLine { label: "Mean", sum: "({added}) / {made.used.size} = {mean}" }]
   }
 
   if instrument.zero_error != 0.0 {
     zero_error = bracketed(as_typed(instrument.zero_error))
-    lines.push(Line { label: "Zero error", sum: "{mean} − {zero_error} = {corrected}" })
+    lines.push(StepLine { label: "Zero error", sum: "{mean} − {zero_error} = {corrected}" })
   }
 
   lines
@@ -110,13 +110,13 @@ fn accuracy_sum(
 
 // Its uncertainty is traced back to the measurements themselves, with one line for each, however
 // many times and by whichever columns the formula reaches it. So is each part of an accuracy.
-fn calculated_step(lab: Experiment, sheet: Worksheet, step: worksheet.Step, row: Int?) -> Step? {
-  :known(quantity) = sheet.cell(step.symbol, row) else return none
-  column = try lab.columns.first_where(it => it.symbol == step.symbol)
+fn calculated_step(lab: Experiment, sheet: Worksheet, definition: Definition, row: Int?) -> Step? {
+  :known(quantity) = sheet.cell(definition.symbol, row) else return none
+  column = try lab.columns.first_where(it => it.symbol == definition.symbol)
   var effects = List<Effect>()
   for input in lab.columns {
     term = quantity.terms.get(worksheet.source_of(input, row)) else continue
-    label = "|∂{step.symbol}/∂{input.symbol}| δ{input.symbol}"
+    label = "|∂{definition.symbol}/∂{input.symbol}| δ{input.symbol}"
     effects.push(carried(label, term, brief(term.doubt.size())))
   }
 
@@ -130,11 +130,11 @@ fn calculated_step(lab: Experiment, sheet: Worksheet, step: worksheet.Step, row:
 
   values = values_in(sheet.cells(row))
   Step {
-    symbol: step.symbol,
+    symbol: definition.symbol,
     label: column.label,
     unit: column.unit,
     quantity,
-    formula: step.formula,
+    formula: definition.formula,
     values,
     lines: added_up(effects, quantity),
   }
@@ -160,26 +160,30 @@ pub fn mean_step(lab: Experiment, mean: Mean) -> Step {
   }
 }
 
-fn mean_lines(mean: Mean, average: Str) -> List<Line> {
+fn mean_lines(mean: Mean, average: Str) -> List<StepLine> {
   count = mean.values.size
-  if count == 1 { return [Line { label: "Mean", sum: average }] }
+  if count == 1 { return [StepLine { label: "Mean", sum: average }] }
 
   added = mean.values.map(value => bracketed(in_full(value))).join(" + ")
   own = RowScatter.about(mean)
-  lines: List<Line> = [
-    Line { label: "Mean", sum: "({added}) / {count} = {average}" },
-    Line { label: "Scatter, s/√n", sum: "{brief(mean.deviation)} / √{count} = {brief(own.seen)}" },
+  lines: List<StepLine> = [
+    StepLine { label: "Mean", sum: "({added}) / {count} = {average}" },
+    StepLine {
+      label: "Scatter, s/√n",
+      sum: "{brief(mean.deviation)} / √{count} = {brief(own.seen)}",
+    },
   ]
 
   lines + excess_lines(own)
 }
 
 // The two may be close, so they need more figures for the subtraction to be repeated.
-fn excess_lines(found: RowScatter) -> List<Line> {
+fn excess_lines(found: RowScatter) -> List<StepLine> {
   if found.excess() == 0.0 { return [] }
   gap = found.seen - found.explained
   squares = [found.seen, found.explained].map(it => "{bracketed(with_spare_figures(it, gap))}²")
-  [Line { label: "Beyond the readings", sum: "√({squares.join(" − ")}) = {brief(found.excess())}" }]
+  sum = "√({squares.join(" − ")}) = {brief(found.excess())}"
+  [StepLine { label: "Beyond the readings", sum }]
 }
 
 pub fn answer_step(lab: Experiment, answer: Answer, row: Int?) -> Step {
@@ -198,23 +202,23 @@ pub fn answer_step(lab: Experiment, answer: Answer, row: Int?) -> Step {
 
 // Works out the scatter between rows for a formula of several means, with this row's sum in full.
 // The scatter of a lone mean is already in its own step.
-fn scatter_lines(answer: Answer, row: Int?) -> List<Line> {
+fn scatter_lines(answer: Answer, row: Int?) -> List<StepLine> {
   found = answer.row_scatter
   if answer.means.size < 2 or found.parts.is_empty() { return [] }
 
-  var lines = found.parts.map(part => Line {
+  var lines = found.parts.map(part => StepLine {
     label: "∂/∂mean({part.mean.column.symbol})",
     sum: plain(part.rate),
   })
 
   if row is some(at) and found.sums.get(at) is some(sum) {
     added = found.parts.filter_map(part => departure(part, at)).join(" + ")
-    lines.push(Line { label: "Departures in row {at + 1}", sum: "{added} = {brief(sum)}" })
+    lines.push(StepLine { label: "Departures in row {at + 1}", sum: "{added} = {brief(sum)}" })
   }
 
   squares = found.sums.keys().sorted().map(at => "{bracketed(brief(found.sums[at]))}²").join(" + ")
-  lines.push(Line { label: "Scatter of all rows", sum: "√({squares}) = {brief(found.seen)}" })
-  lines.push(Line { label: "The readings explain", sum: brief(found.explained) })
+  lines.push(StepLine { label: "Scatter of all rows", sum: "√({squares}) = {brief(found.seen)}" })
+  lines.push(StepLine { label: "The readings explain", sum: brief(found.explained) })
   lines + excess_lines(found)
 }
 
@@ -226,7 +230,7 @@ fn departure(part: Part, row: Int) -> Text? {
 }
 
 // Returns a line for each source of error, in the ranking's order.
-fn by_cause(lab: Experiment, total: Quantity) -> List<Line> {
+fn by_cause(lab: Experiment, total: Quantity) -> List<StepLine> {
   added_up(budget.ranking(total).flat_map(share => effects_of(share, lab, total)), total)
 }
 
@@ -247,11 +251,11 @@ fn coming_from(name: Str, size: F64) -> Effect {
 }
 
 // Returns a line for each effect, and one that puts them together if there are several.
-fn added_up(effects: [Effect], total: Quantity) -> List<Line> {
-  lines = effects.map(effect => Line { label: effect.label, sum: effect.sum })
+fn added_up(effects: [Effect], total: Quantity) -> List<StepLine> {
+  lines = effects.map(effect => StepLine { label: effect.label, sum: effect.sum })
   if effects.size < 2 { return lines }
   squares = effects.map(effect => "{bracketed(brief(effect.size))}²").join(" + ")
-  lines + [Line { label: "Together", sum: "√({squares}) = {brief(total.uncertainty())}" }]
+  lines + [StepLine { label: "Together", sum: "√({squares}) = {brief(total.uncertainty())}" }]
 }
 
 fn values_in(cells: Cells) -> Map<Text, Text> {

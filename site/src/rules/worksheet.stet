@@ -7,7 +7,7 @@ import ./formula { Formula }
 import ./quantity { Quantity, Source }
 import ./readings { Measurement, Mistake }
 import ./worked_out {
-  are_in_order, are_steps_of, is_calculated, is_done, is_measured, is_worked_out,
+  are_definitions_of, are_in_order, is_calculated, is_done, is_measured, is_worked_out,
 }
 
 // A cell is `missing` if it's blank, or if it needs another cell that has no value.
@@ -16,11 +16,12 @@ pub type Cell = missing | wrong(Text) | known(Quantity)
 // The cells of one row, or the constants, by symbol.
 pub type Cells = Map<Text, Cell>
 
-pub data Step { symbol: Text, formula: Formula }
+// A calculated column, with its formula parsed.
+pub data Definition { symbol: Text, formula: Formula }
 
-// `steps` has the formulas, each after those that it uses, and `faults` says why any other can't be
-// worked out. `shared` has the symbols whose value is the same in every row.
-pub data Plan { steps: List<Step>, faults: Map<Text, Text>, shared: Set<Text> }
+// `definitions` has the formulas, each after those that it uses, and `faults` says why any other
+// can't be worked out. `shared` has the symbols whose value is the same in every row.
+pub data Plan { definitions: List<Definition>, faults: Map<Text, Text>, shared: Set<Text> }
 
 // Each row has the constants too, and `loans` has what the lone readings could borrow.
 pub data Worksheet { plan: Plan, loans: Loans, constants: Cells, rows: List<Cells> }
@@ -46,12 +47,12 @@ pub fn Worksheet.cell(self, symbol: Str, row: Int?) -> Cell {
 }
 
 pub fn plan_for(columns: [Column]) -> Plan {
-  claim are_steps_of(result.steps, columns)
-  claim are_in_order(result.steps)
+  claim are_definitions_of(result.definitions, columns)
+  claim are_in_order(result.definitions)
 
-  var plan = Plan { steps: [], faults: Map(), shared: Set() }, waiting = List<Step>()
+  var plan = Plan { definitions: [], faults: Map(), shared: Set() }, waiting = List<Definition>()
   for column in columns {
-    invariant are_steps_of(waiting, columns)
+    invariant are_definitions_of(waiting, columns)
 
     if column.kind is :constant(_, _) { plan.shared.add(column.symbol) }
     :formula(text) = column.kind else continue
@@ -60,23 +61,27 @@ pub fn plan_for(columns: [Column]) -> Plan {
       continue
     }
 
-    waiting.push(Step { symbol: column.symbol, formula: parsed })
+    waiting.push(Definition { symbol: column.symbol, formula: parsed })
   }
 
-  while waiting.find_where(step => not step.uses_any(waiting)) is some(at) {
-    invariant are_steps_of(waiting, columns) and are_steps_of(plan.steps, columns)
-    invariant are_in_order(plan.steps)
-    invariant every done in plan.steps {
+  while waiting.find_where(definition => not definition.uses_any(waiting)) is some(at) {
+    invariant are_definitions_of(waiting, columns) and are_definitions_of(plan.definitions, columns)
+    invariant are_in_order(plan.definitions)
+    invariant every done in plan.definitions {
       every later in waiting { not calculus.mentions(done.formula, later.symbol) }
     }
 
-    step = waiting.remove(at)
-    if step.formula.names().all(name => plan.shared.has(name)) { plan.shared.add(step.symbol) }
-    plan.steps.push(step)
+    definition = waiting.remove(at)
+    if definition.formula.names().all(name => plan.shared.has(name)) {
+      plan.shared.add(definition.symbol)
+    }
+
+    plan.definitions.push(definition)
   }
 
-  for step in waiting {
-    plan.faults[step.symbol] = "{step.symbol} depends on a formula that needs its own value."
+  for definition in waiting {
+    plan.faults[definition.symbol] =
+      "{definition.symbol} depends on a formula that needs its own value."
   }
 
   plan
@@ -86,15 +91,15 @@ pub fn plan_for(columns: [Column]) -> Plan {
 pub fn Plan.why_broken(self, symbol: Str) -> Text? {
   var causes = Map<Text, Text>()
   for broken, fault in @faults { causes[broken] = "{broken} can't be worked out. {fault}" }
-  for step in @steps {
-    needed = step.formula.names().first_where(name => causes.has(name)) else continue
-    causes[step.symbol] = causes[needed]
+  for definition in @definitions {
+    needed = definition.formula.names().first_where(name => causes.has(name)) else continue
+    causes[definition.symbol] = causes[needed]
   }
 
   causes.get(symbol)
 }
 
-fn Step.uses_any(self, others: [Step]) -> Bool {
+fn Definition.uses_any(self, others: [Definition]) -> Bool {
   names = @formula.names()
   others.any(other => names.has(other.symbol))
 }
@@ -121,7 +126,7 @@ pub fn parse_among(text: Str, symbols: [Text]) -> Formula fails Mistake {
 }
 
 fn cells_of(lab: Experiment, plan: Plan, loans: Loans, row: Int?) -> Cells {
-  proved require are_steps_of(plan.steps, lab.columns), are_in_order(plan.steps)
+  proved require are_definitions_of(plan.definitions, lab.columns), are_in_order(plan.definitions)
   proved require are_loans_of(loans, lab)
   claim is_worked_out(result, lab, row)
 
@@ -140,27 +145,28 @@ fn cells_of(lab: Experiment, plan: Plan, loans: Loans, row: Int?) -> Cells {
     }
   }
 
-  for done, step in plan.steps {
+  for done, definition in plan.definitions {
     invariant every column in lab.columns {
       if column.kind is :formula(_) {
-        not cells.has(column.symbol) or any at in 0..done { plan.steps[at].symbol == column.symbol }
+        not cells.has(column.symbol)
+          or any at in 0..done { plan.definitions[at].symbol == column.symbol }
       } else {
         cells.get(column.symbol) is some(cell) and is_measured(cell, lab, column, row)
       }
     }
 
-    invariant every at in 0..done { is_done(plan.steps[at], cells) }
+    invariant every at in 0..done { is_done(plan.definitions[at], cells) }
 
     spec before = cells
-    cells[step.symbol] = calculate(step.formula, cells)
-    prove every at in 0..=done { is_done(plan.steps[at], cells) } by {
-      prove if plan.steps[at].symbol == step.symbol {
-        identical(plan.steps[at].formula, step.formula)
+    cells[definition.symbol] = calculate(definition.formula, cells)
+    prove every at in 0..=done { is_done(plan.definitions[at], cells) } by {
+      prove if plan.definitions[at].symbol == definition.symbol {
+        identical(plan.definitions[at].formula, definition.formula)
       }
 
       worked_out.stays_calculated(
-        cells[plan.steps[at].symbol],
-        plan.steps[at].formula,
+        cells[plan.definitions[at].symbol],
+        plan.definitions[at].formula,
         before,
         cells,
       )

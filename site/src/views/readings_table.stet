@@ -7,20 +7,20 @@ import ../rules/experiment { Column }
 import ./cells { ColumnHeading }
 import ./entry { Entry }
 
-data Line { number: Int }
-Line is fields.Fields
+data TableRow { number: Int }
+TableRow is fields.Fields
 
 live columns = bench.lab.columns.filter(it => not bench.found.sheet.plan.shared.has(it.symbol))
 
 fn column_for(field: Str) -> Column? { @columns.first_where(column => "{column.id}" == field) }
 
 pub view ReadingsTable() {
-  live lines = List.filled_by(bench.lab.rows.size + 1, at => Line { number: at + 1 })
+  live rows = List.filled_by(bench.lab.rows.size + 1, at => TableRow { number: at + 1 })
   live layout = [data_table.column("number", "Row", sortable: false, width: 48)]
     + @columns.map(it => data_table.column("{it.id}", it.symbol, has_data: false))
     + [data_table.actions_column("Use", width: 64)]
   live table =
-    data_table.table(@lines, line => "{line.number}", @layout, Query { page_size: @lines.size })
+    data_table.table(@rows, row => "{row.number}", @layout, Query { page_size: @rows.size })
 
   <data_table.Table table={@table} label="Readings" cards={false} class="readings pin-first">
     view header(_, heading) {
@@ -30,13 +30,13 @@ pub view ReadingsTable() {
         <th scope="col" class="plain-heading">{heading.label}</th>
       }
     }
-    view cell(line, field) {
+    view cell(row, field) {
       if column_for(field) is some(column) {
-        <Entry column={column} row={line.number - 1}/>
+        <Entry column={column} row={row.number - 1}/>
       } else if field == "number" {
-        <RowNumber row={line.number - 1}/>
+        <RowNumber row={row.number - 1}/>
       } else {
-        <RowControls row={line.number - 1}/>
+        <RowControls row={row.number - 1}/>
       }
     }
   </data_table.Table>
