@@ -21,7 +21,11 @@ pub fn loans_in(lab: Experiment) -> Loans {
   claim are_loans_of(result, lab)
 
   var loans: Loans = Map()
-  for column in lab.columns {
+  for done, column in lab.columns {
+    invariant every at, other in lab.columns {
+      identical(loans.get(other.id), if at < done { loan_for(lab, other) } else { none })
+    }
+
     if loan_for(lab, column) is some(loan) { loans[column.id] = loan }
   }
 
