@@ -1,21 +1,35 @@
 # Lab Observation Table
 
-A student's table of readings that carries instrument uncertainty through calculated columns, fits a line and shows which measurement limits the answer. It's one web page with no server, and keeps its notebook in the browser. It's written in Stet, whose pages are experimental, and has only been tried in Chromium.
+This page is a student's table of readings for an engineering lab. It carries each instrument's uncertainty through calculated columns, fits a line or takes a mean, and marks the readings that are worth taking again while the apparatus is still set up. It gives a properly rounded result, a ranking of the sources of error and one fully worked row.
 
-    stet run --watch    # serves it at http://127.0.0.1:8080, with Node 22.15 or later
-    stet test --scripts # the script prints tables to PDF in Chromium
-    stet prove
+It has no server, and keeps its notebook in the browser. It's written in Stet, whose pages are experimental, and has only been tried in Chromium.
 
-## Using it
+## A first lab
 
-It opens on an example with one misread row. **Notebook** has three more, and the one on Ohm's law shows what accuracy does. For your own, press **New experiment**.
+With Stet and Node 22.15 or later, run `stet run --watch` in this folder, and open http://127.0.0.1:8080. The page opens on a finished example with one misread row. These steps find the stiffness of a spring, from how far five masses stretch it.
 
-1. Add a column of **Readings** for each thing that you read, with its instrument's smallest division, zero error and any accuracy. Add what every row shares, such as a wire's diameter, as **Measured once**.
-2. Type the readings, with a space between repeats, or paste them from a spreadsheet.
-3. Add a **Formula** such as `(t / 20)^2`, and pick two columns to plot if the lab has a graph.
-4. Under **What to find**, write the answer in terms of `slope`, `intercept`, what was measured once, and means such as `mean(f)`.
+1. Press **New experiment**.
+2. Press **Readings**. Give the symbol `m`, the unit `kg` and the smallest division `0.001`, and press **Add**.
+3. Do the same for the extension, with the symbol `x`, the unit `mm` and the smallest division `1`.
+4. Click the first cell under m, and type these readings along each row, with Enter after each cell. Each extension was read twice, so it has a space between its repeats.
 
-The page marks the readings that are worth taking again, and gives the rounded result, a ranking of its sources of error and one worked row. **Export** prints a report, or saves a CSV or a file for a lab partner to open. **Method** explains the calculation, and has the settings that courses differ on.
+   | m | x |
+   |-|-|
+   | 0.100 | 39 40 |
+   | 0.200 | 79 78 |
+   | 0.300 | 118 118 |
+   | 0.400 | 156 157 |
+   | 0.500 | 197 196 |
+
+5. Press **Formula**. Give the symbol `F`, the unit `N` and the formula `9.81 * m`, and press **Add**.
+6. Under **Graph**, choose `F` against `x`.
+7. Press **What to find**. Give the symbol `k`, the unit `N/m` and the formula `1000 * slope`, since x is in millimeters, and press **Save**.
+
+The result is **k = 25.02 ± 0.15 N/m**. Under it the page says "x limits the answer." and ranks the sources of error, with x at 93% and m at 7%. The worked row, further down, shows every step.
+
+For your own lab, add what every row shares, such as a wire's diameter, as **Measured once**. **Method** explains the calculation, and has the settings that courses differ on. **Export** prints a report, or saves a CSV or a file for a lab partner to open. **Notebook** has three more examples, and the one on Ohm's law shows what an instrument's accuracy does.
+
+## The rules
 
 On paper, every page of the table has its headings, every row is whole, and every repeat is printed.
 
