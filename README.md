@@ -220,39 +220,79 @@ The drawing, the worked row and the warning about degrees are only tested, again
 
 ## Limits
 
-- Uncertainty is carried to first order, which is poor where it's a large part of the value.
-- A value at a turning point is worked out to first order too, as courses teach. So the cosine of 0° ± 0.5° is shown as an exact 1, and such a point can turn the line's weighting off. The square root of a measured 0 is refused, which leaves its row out of the fit.
-- An accuracy also costs a cell its value wherever any other uncertainty would: if it makes the 1 in `asin` or `acos` uncertain, or the power of a negative number, or is so large that it overflows. Overflow can cost the line too.
-- Borrowing never costs a cell its value, short of overflow. So where a formula has no slope, as in the square root of a lone count of 0, the borrowed scatter isn't carried through that step, and the cell is as sure as it was without it. That root stays an exact 0, which is too sure.
-- The line's weights are worked out six times, and may not settle when the points are far from a line. The page doesn't say when they haven't.
-- Weighting is too sure of itself with two or three repeats, since a cell whose repeats happen to agree takes too much of the weight. Of 500 honest simulated pendulum labs with two timings a row, 44 said "Disagrees", against 6 without weighting. With three timings it was 24 and 4.
-- With fewer than three cells that have repeats, a lone reading borrows nothing. It can then take most of the line's weight, make the result too sure and get good rows marked.
-- Two misread rows can hide each other in a short table. Of six rows, neither may be marked, and it can take eight to mark both.
-- Two slips in one cell can hide each other too, as in `36.94 370.6 37.06 369.9 37.01`.
-- A gross slip among three repeats that are measured once may not be marked, as in `0.48 0.47 0.98`. It takes a fourth repeat.
-- Slips in one column may still hide each other when half of its cells with repeats, or more, have one. So may slips that are too small to make their cells wild, and those among counts whose typical scatter is 0.
-- The scatter about the line and the scatter between rows are separate sources, even where they come from the same readings. So a formula with both a mean and `slope` or `intercept` can be less sure than it should be, or too sure.
-- No row is marked for being far from a mean. Marks come only from the line and from repeats.
-- The advice for a mean can be meant for a line. It may say to add rows over a wider range, which would spoil the mean.
+Those that a student is likeliest to meet come first.
+
+### Units, angles and typing
+
+- Units are only labels, and aren't converted.
+- The warning about degrees doesn't follow an angle through a column that has no unit. There's none for `sin(θ * 180 / pi)`, which is the conversion upside down, while the sound `sin(θ * 3.1416 / 180)` gets one.
+- An angle that's worked out, as by `atan`, is in radians even if its column's unit is °, and there's no warning.
 - With an ordinary space, `1 250` is two repeats.
 - A pasted column whose lines end in a bare carriage return lands in one cell, as repeats.
-- Units are only labels, and aren't converted. Angles are in radians, and the page warns if you take the sine of a column in degrees, but works it out as written. The warning stays in the column's heading or under the result, on screen and on paper, for as long as it applies. It doesn't follow an angle through a column that has no unit.
-- An angle that's worked out, as by `atan`, is in radians even if its column's unit is °, and there's no warning. Nor is there one for `sin(θ * 180 / pi)`, which is the conversion upside down, while the sound `sin(θ * 3.1416 / 180)` gets one.
-- Two numbers that agree to 13 figures are taken to cancel exactly, since what's left is a float's noise. Likewise a mean, a sine, a cosine, a tangent or a logarithm is 0 if it's that close to it, so the sine of 180° is 0, and 90° has no tangent. An accuracy is taken to cancel in the slope or the intercept if it has under a billionth of the effect that it could have had there.
-- There may be no line if a plotted value is so large or small that its square overflows or vanishes, beyond about 10¹⁵⁰ or 10⁻¹⁵⁰. The page says so. There may be no mean of values that large either, and values that small show no scatter.
-- It's meant for a lab's tens of rows. With a thousand, each entry takes about a second.
-- About ten columns fit across a printed A4 page. The browser has to shrink a wider table, or cuts it off. It doesn't repeat headings that take over a quarter of the page, as an 80-character formula can in a narrow column, and it has to split a row that's taller than a page.
-- Tabs share the open experiment. Turning to another in one tab turns every tab, and any change in one closes a half-filled form in the others.
+
+### An uncertainty that misleads
+
+- Weighting is too sure of itself with two or three repeats, since a cell whose repeats happen to agree takes too much of the weight. Of 500 honest simulated pendulum labs with two timings a row, 44 said "Disagrees", against 6 without weighting. With three timings it was 24 and 4.
+- With fewer than three cells that have repeats, a lone reading borrows nothing. It can then take most of the line's weight, make the result too sure and get good rows marked.
+- Uncertainty is carried to first order, which is poor where it's a large part of the value.
+- The advice for a mean can be meant for a line. It may say to add rows over a wider range, which would spoil the mean.
+- The scatter about the line and the scatter between rows are separate sources, even where they come from the same readings. So a formula with both a mean and `slope` or `intercept` can be less sure than it should be, or too sure.
+- The line's weights are worked out six times, and may not settle when the points are far from a line. The page doesn't say when they haven't.
+
+### Slips that aren't marked
+
+- No row is marked for being far from a mean. Marks come only from the line and from repeats.
+- A gross slip among three repeats that are measured once may not be marked, as in `0.48 0.47 0.98`. It takes a fourth repeat.
+- Two misread rows can hide each other in a short table. Of six rows, neither may be marked, and it can take eight to mark both.
+- Two slips in one cell can hide each other too, as in `36.94 370.6 37.06 369.9 37.01`.
+- Slips in one column may hide each other when half of its cells with repeats, or more, have one. So may slips that are too small to make their cells wild, and those among counts whose typical scatter is 0.
+
+### The browser and the printer
+
 - Undo lasts until the page is reloaded, or another tab changes the notebook.
+- Tabs share the open experiment. Turning to another in one tab turns every tab, and any change in one closes a half-filled form in the others.
+- About ten columns fit across a printed A4 page. The browser has to shrink a wider table, or cuts it off. It doesn't repeat headings that take over a quarter of the page, as an 80-character formula can in a narrow column, and it has to split a row that's taller than a page.
+- The page is meant for a lab's tens of rows. With a thousand, each entry can take a second.
+
+### Where a formula is flat or has no slope
+
+- A value at a turning point is worked out to first order, as courses teach. So the cosine of 0° ± 0.5° is shown as an exact 1, and such a point can turn the line's weighting off.
+- The square root of a measured 0 is refused, which leaves its row out of the fit.
+- The square root of a lone count of 0 is an exact 0, which is too sure. Borrowed scatter isn't carried through any step where a formula has no slope, so the cell is as sure as it was without it.
+- An accuracy costs a cell its value wherever any other uncertainty would. That's if it makes uncertain the 0 in a square root, the 1 in `asin` or `acos`, or the power of a negative number, or if it's so large that it overflows. Overflow can cost the line too.
+
+### Extreme numbers
+
+- Two numbers that agree to 13 figures are taken to cancel exactly, since what's left is a float's noise. Likewise a mean, a sine, a cosine, a tangent or a logarithm is 0 if it's that close to it, so the sine of 180° is 0, and 90° has no tangent.
+- An accuracy is taken to cancel in the slope or the intercept if it has under a billionth of the effect that it could have had there.
+- There may be no line if a plotted value is so large or small that its square overflows or vanishes, beyond about 10¹⁵⁰ or 10⁻¹⁵⁰. The page says so. There may be no mean of values that large either, and values that small show no scatter.
 
 ## The code
 
-- site/src/rules has the calculation, with no vars or views. Start at analysis.stet and quantity.stet.
-- There, calculus.stet and worked_out.stet say what a formula and a worksheet mean, for the claims, and proofs/ has lemmas. None of those runs. model.tests, borrowing.tests and several_means.tests compare whole experiments with plain models.
-- site/src/bench.stet has the page's state, and site/src/views has its views.
-- test/printing.mjs prints the built page in Chromium, since a page test can't see where pages break.
+site/src/app.stet lays out the page, bench.stet beside it has the page's state, and site/src/views has the views. site/src/rules has the calculation, with no vars or views. Start there with analysis.stet, which puts the steps together, and quantity.stet, whose numbers remember the measurements that they came from.
 
-It uses Stet's look, data table, undo, dialogs, menus, toasts, tooltips, shortcuts, icons and file button. These parts might have fitted, and were left:
+| The job | Its files in site/src/rules |
+|-|-|
+| Keeping what the student entered | experiment, notebook, examples, and exchange for files |
+| Changing it | column_form, pasting, and repeats for excluding one |
+| Measuring a cell | readings, pooling for its column's scatter, and borrowing |
+| Working out formulas | formula to parse, evaluate, worksheet for every cell, and degrees for the warning |
+| Fitting the line | plotting for the points, fit, and line for plain least squares |
+| Marking rows and repeats | suspects |
+| Finding the result | goal to check its formula, answer, average, row_scatter, and budget for the ranking |
+| Showing it | rounding, wording, verdict, working for the worked row, and chart and axis for the graph |
+| Telling a float's noise from a value | noise |
+| Saying what the claims mean, in code that never runs | calculus, worked_out, and the lemmas in proofs/ |
+
+The spec functions and the tests' plain models repeat the code on purpose, with constants of their own. Keep them apart from what they check, or one slip would change both.
+
+- The tests are in the .tests files beside the code. Those of the rules share rules/helpers.tests, and those of the page share page_helpers.tests.
+- In rules/, model.tests and several_means.tests compare whole experiments with plain models. repeats_model.tests has the model that marking.tests and borrowing.tests use.
+- first_lab.tests follows "A first lab" from this file's own text, so run it when you reword that section.
+- test/printing.mjs prints the built page in Chromium, since a page test can't see where pages break.
+- At the project's top, Stet writes proofs/found for proofs that took a long search, and saved/ for the layouts of what's been saved.
+
+The page uses Stet's look, data table, undo, dialogs, menus, toasts, tooltips, shortcuts, icons and file button. These parts might have fitted, and were left:
 
 - The data table's `grid` has no place for a heading of one's own, and refuses a paste that runs past the last row. So the cells are plain fields in a `data_table.Table`, and only its clipboard reader is used.
 - `CodeField` edits many lines, where a formula is one line and Enter should save it.
