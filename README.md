@@ -40,7 +40,7 @@ For your own lab, add what every row shares, such as a wire's diameter, as **Mea
 
 ### A cell's value and uncertainty
 
-- A cell's value is the mean of its repeats in use, less the zero error, which is taken as exact.
+- A repeat is in use until you exclude it. A cell's value is the mean of its repeats in use, less the zero error, which is taken as exact.
 - One reading is uncertain by half a division, unless you choose otherwise. That's added in quadrature to the standard error of the cell's repeats.
 - A heading says "counted" for a division of 0, unless there's an accuracy.
 - Each row's readings are independent of the other rows', apart from their instrument's accuracy.
@@ -108,7 +108,7 @@ Under What to find, `mean(f)` is the average of any column f that changes from r
 If the values scatter more than their own readings explain, the excess is added, and the ranking calls it "Scatter between rows". It counts once, for the whole formula. So with r = `d / 2`, `mean(d) / mean(r)` is exactly 2.
 
 - In each row, each averaged value's departure from its mean is multiplied by the result's derivative by that mean, and divided by √(n(n − 1)) for that mean's n rows. These are added with their signs, and the squares of the rows' sums add up to the variance that's seen.
-- Only what the averaged readings don't explain is added, so values that agree too well never shrink the uncertainty. For a mean by itself, the readings and any excess together come to s/√n.
+- Only what the averaged readings don't explain is added, so values that agree too well never shrink the uncertainty. If a mean by itself has an excess, that and its readings together come to s/√n.
 - A mean of one row has no scatter, so its reading explains none of another mean's.
 - The worked row shows each mean's sum, and the mean as it would be by itself. If there are several, the result's step then has the derivatives, the chosen row's sum, and what all the rows come to.
 
@@ -164,7 +164,7 @@ The proofs are about the calculation, in site/src/rules, whenever it finishes. T
 
 **Proved.** Every cell that an instrument reads, in any row or column, has the same percent error and the same fixed ±. Each is as typed, or divided by √3 under that rule, and counts once in a formula, the line, a mean and the result. A cell of readings has the same value whatever the accuracy. The function that gives a value's own uncertainty, for the weights and the marks, leaves accuracy out.
 
-**Only tested.** The effect on the result is compared with a model that scales and shifts all of an instrument's values. An effect has to be small enough to count as canceled in the line. The ranking puts the two errors together. Stating an accuracy leaves the formulas' values, the weights, the line, χ², the scatter and the marks the same.
+**Only tested.** The effect on the result is compared with a model that scales and shifts all of an instrument's values. Only a tiny effect counts as canceled in the line. The ranking puts the two errors together. Stating an accuracy leaves the formulas' values, the weights, the line, χ², the scatter and the marks the same.
 
 ### Sharing an instrument
 
@@ -188,7 +188,7 @@ The proofs are about the calculation, in site/src/rules, whenever it finishes. T
 
 ### Means
 
-**Proved.** Each mean in the result is the plain average of exactly the rows that have a value and aren't excluded. Their uncertainties are carried into it however well they agree, and nothing else is. No mean has a scatter of its own in the result, which has at most one source for the scatter between rows. A result with no mean in its formula comes from the line and what's measured once, and nothing else. A result never uses both `f` and `mean(f)`, and a column with a mean in its formula has no value.
+**Proved.** Each mean in the result is the plain average of exactly the rows that have a value and aren't excluded. Their uncertainties are carried into it however well they agree, and nothing else is, apart from the excess scatter. No mean has a scatter of its own in the result, which has at most one source for the scatter between rows. A result with no mean in its formula comes from the line and what's measured once, and nothing else. A result never uses both `f` and `mean(f)`, and a column with a mean in its formula has no value.
 
 **Only tested.** The scatter between rows is the right size, and comes from just those rows. So it's only tested that a sum of means is as sure as the mean of the sums, and that means of the same readings cancel. The result waits for a mean only if there's nothing to average, or the values are too large.
 
@@ -258,7 +258,7 @@ Those that a student is likeliest to meet come first.
 
 - A value at a turning point is worked out to first order, as courses teach. So the cosine of 0° ± 0.5° is shown as an exact 1, and such a point can turn the line's weighting off.
 - The square root of a measured 0 is refused, which leaves its row out of the fit.
-- The square root of a lone count of 0 is an exact 0, which is too sure. Borrowed scatter isn't carried through any step where a formula has no slope, so the cell is as sure as it was without it.
+- The square root of a lone count of 0 is an exact 0, which is too sure, and can turn the weighting off too. Borrowed scatter isn't carried through any step where a formula has no slope, so the cell is as sure as it was without it.
 - An accuracy costs a cell its value wherever any other uncertainty would. That's if it makes uncertain the 0 in a square root, the 1 in `asin` or `acos`, or the power of a negative number, or if it's so large that it overflows. Overflow can cost the line too.
 
 ### Extreme numbers
